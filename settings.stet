@@ -1,0 +1,32 @@
+// The shape of a signature: its size, the bits that a term sets, and how full it may get.
+
+import splitmix
+
+// A term has only 64 bits, so more than 64 couldn't tell terms apart any better.
+pub type BitsPerTerm = Int where 1 <= it <= 64
+pub type Percent = Int where 0 <= it <= 100
+
+// With the defaults, a batch takes 4 KiB and holds about 2,800 different terms, and a term that it
+// lacks seems to be there once in 256 times.
+pub data Settings {
+  signature_bits: Size = 32_768,
+  bits_per_term: BitsPerTerm = 8,
+  max_fill_percent: Percent = 50,
+} where signature_bits > 0
+
+// The most bits that a signature can have set without being over `percent` full.
+pub fn Settings.bit_limit(self, percent: Percent) -> Size { @signature_bits * percent / 100 }
+
+const multipliers: List<u64> = List.filled_by(64, n => splitmix.mix(u64(n + 1)) | 1)
+
+// The row of a term's nth bit. The term is scrambled first, so that plain ids work as terms.
+pub inline fn Settings.row(self, term: u64, n: Size) -> Size {
+  require n < @bits_per_term
+
+  scrambled = splitmix.mix(term +% splitmix.increment) *% multipliers[n]
+  Size(scrambled.mul_high(u64(@signature_bits)))
+}
+
+pub fn Settings.rows(self, term: u64) -> List<Size> {
+  List.filled_by(@bits_per_term, n => @row(term, n))
+}

@@ -1,0 +1,17 @@
+test "consecutive ids spread evenly over the rows" {
+  settings = Settings { signature_bits: 100 }
+  var counts = List.filled(100, 0)
+  for id in 0..10_000 {
+    for row in settings.rows(u64(id)) { counts[row] += 1 }
+  }
+
+  // Each row expects 800, with a standard deviation of 28.
+  expect counts.all(count => 680 <= count <= 920)
+}
+
+test "a term's bits differ, even for the hashes 0 and all ones" {
+  expect Set.of(Settings {}.rows(each(0, 1, u64.max_value()))).size == 8
+}
+
+expect Settings {}.bit_limit(50) == 16_384
+expect Settings { signature_bits: 7 }.bit_limit(50) == 3
