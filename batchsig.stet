@@ -9,6 +9,8 @@ pub module
 import bitset { BitSet }
 import ./batch as batches
 import ./grid { Grid }
+import ./mask
+import ./query as queries
 import ./settings as signature
 
 pub type BitsPerTerm = signature.BitsPerTerm
@@ -17,6 +19,12 @@ pub type Settings = signature.Settings
 pub type Percent = signature.Percent
 pub type Span = batches.Span
 pub type Batch = batches.Batch
+pub type Query = queries.Query
+
+pub data Leads {
+  // The records worth reading, oldest first. Each span is one whole batch.
+  spans: List<Span>,
+}
 
 pub type Index {
   pub readonly settings: Settings,
@@ -53,6 +61,26 @@ pub fn Index.seal(edit self) {
   if @open_batch().records.size() == 0 { return }
   @batches.push(Batch.empty_at(@record_count()))
   @grid.add_column()
+}
+
+// Finds the batches that might hold a match, the open one included. No match lies outside them.
+pub fn Index.search(self, query: Query) -> Leads {
+  // An empty open batch has nothing to read, even for the empty query.
+  count = @batches.size - Int(@open_batch().records.size() == 0)
+  var found = mask.first_columns(count, @grid.mask_size())
+  for clause in query.clauses() { mask.intersect(edit found, @columns_with_any(clause)) }
+
+  Leads { spans: mask.columns(found).map(column => @batches[column].records) }
+}
+
+// Returns a mask of the batches that seem to have at least one of the terms.
+fn Index.columns_with_any(self, terms: [u64]) -> List<u64> {
+  var found = List.filled(@grid.mask_size(), u64(0))
+  for term in terms {
+    mask.unite(edit found, @grid.columns_with(@settings.rows(term)))
+  }
+
+  found
 }
 
 // Whether the terms would set at most `spare` more bits of the last column.

@@ -49,3 +49,46 @@ test "sealing never leaves an empty batch behind" {
   index.seal()
   expect index.bounds() == [(0, 1), (1, 1)]
 }
+
+fn Index.found(self, query: Query) -> List<(Int, Int)> { bounds(@search(query).spans) }
+
+// Makes an index with one sealed batch for each record.
+fn one_batch_each(records: [List<u64>], settings: Settings = Settings {}) -> Index {
+  var index = Index.new(settings)
+  for record in records {
+    index.add(record)
+    index.seal()
+  }
+
+  index
+}
+
+test "a search needs all of the required terms, and one of each group of alternatives" {
+  index = one_batch_each([[1, 2], [1, 3], [2, 3], [1, 4]])
+  expect index.found(Query { required: [1] }) == [(0, 1), (1, 2), (3, 4)]
+  expect index.found(Query { required: [1, 3] }) == [(1, 2)]
+  expect index.found(Query { alternatives: [[2, 4]] }) == [(0, 1), (2, 3), (3, 4)]
+  expect index.found(Query { required: [1], alternatives: [[2, 4]] }) == [(0, 1), (3, 4)]
+  expect index.found(Query { alternatives: [[1, 2], [3, 5]] }) == [(1, 2), (2, 3)]
+  expect index.found(Query { required: [5] }) == []
+}
+
+test "the open batch is searched with the sealed ones" {
+  var index = one_batch_each([[1], [2]])
+  index.add([1])
+  expect index.found(Query { required: [1] }) == [(0, 1), (2, 3)]
+}
+
+test "the empty query finds every record, and an empty group finds none" {
+  index = one_batch_each([[1], []])
+  expect index.found(Query {}) == [(0, 1), (1, 2)]
+  expect index.found(Query { alternatives: [[]] }) == []
+  expect Index.new().found(Query {}) == []
+}
+
+test "one search covers thousands of batches" {
+  records: List<List<u64>> = List.filled_by(3000, n => [u64(n % 1000)])
+  index = one_batch_each(records, Settings { signature_bits: 512 })
+  expect index.found(Query { required: [63] }) == [(63, 64), (1063, 1064), (2063, 2064)]
+  expect index.found(Query { required: [999] }) == [(999, 1000), (1999, 2000), (2999, 3000)]
+}

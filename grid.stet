@@ -5,6 +5,8 @@
 // that writing stays within one small block of memory. A full tile is dealt out to the ends of the
 // rows, so that a search reads each row straight through.
 
+import ./mask
+
 pub type Grid {
   rows: List<List<u64>>,  // The columns before the tile's.
   tile: List<u64>,
@@ -43,23 +45,19 @@ pub fn Grid.add_column(edit self) {
   @last += 1
 }
 
-// Returns a mask of the columns that have all of these rows set. Column c is bit c % 64 of word
-// c / 64. The bits past the last column mean nothing.
-pub simd fn Grid.columns_with(self, rows: [Size]) -> List<u64> {
+// The number of words in a mask of this grid's columns.
+pub fn Grid.mask_size(self) -> Size { @last / 64 + 1 }
+
+// Returns a mask of the columns that have all of these rows set.
+pub fn Grid.columns_with(self, rows: [Size]) -> List<u64> {
   require every row in rows { row < @height() }
 
   full = @last / 64
-  var mask = List.filled(full + 1, u64.max_value())
+  var found = mask.first_columns(@last + 1, @mask_size())
   for row in rows {
-    intersect(edit mask[..full], @rows[row])
-    mask[full] &= @tile[row]
+    mask.intersect(edit found[..full], @rows[row])
+    found[full] &= @tile[row]
   }
 
-  mask
-}
-
-inline fn intersect(edit mask: [u64], other: [u64]) {
-  require mask.size == other.size
-
-  for at in 0..mask.size { mask[at] &= other[at] }
+  found
 }

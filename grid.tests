@@ -13,16 +13,6 @@ fn patterned(last: Size) -> Grid {
   grid
 }
 
-fn Grid.list_columns_with(self, rows: [Size]) -> List<Size> {
-  mask = @columns_with(rows)
-  var columns = List<Size>()
-  for column in 0..=@last {
-    if (mask[column / 64] >> (column % 64)) & 1 == 1 { columns.push(column) }
-  }
-
-  columns
-}
-
 test "a bit is new only once in each column" {
   var grid = Grid.new(3)
   expect grid.mark(1) and not grid.mark(1)
@@ -38,6 +28,6 @@ test "rows pick out their columns, on both sides of a tile's edge" {
   for rows in choices {
     all_columns = List.filled_by(last + 1, column => Size(column))
     expected = all_columns.filter(column => rows.all(row => is_in_pattern(row, column)))
-    expect grid.list_columns_with(rows) == expected
+    expect mask.columns(grid.columns_with(rows)) == expected
   }
 }
