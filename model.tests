@@ -1,0 +1,132 @@
+// Compares the index with a plain version that keeps every record, and works out each signature
+// afresh. All that the two share is the choice of rows for a term.
+
+import random
+import ./batchsig { Index, Query, Settings, Span }
+
+type Model { settings: Settings, records: List<List<u64>> = [], starts: List<Size> = [0] }
+
+fn Model.spans(self) -> List<Span> {
+  List.filled_by(@starts.size, at => {
+    Span { start: @starts[at], end: @starts.get(at + 1) else @records.size }
+  })
+}
+
+fn Model.signature(self, start: Size, end: Size) -> Set<Size> {
+  Set.of(@records[start..end].flatten().flat_map(term => @settings.rows(term)))
+}
+
+fn Model.is_crowded(self, start: Size, end: Size, percent: Int) -> Bool {
+  @signature(start, end).size * 100 > @settings.signature_bits * percent
+}
+
+fn Model.seal_at(edit self, record: Size) { @starts.push_unique(record) }
+
+fn Model.add(edit self, terms: List<u64>) {
+  @records.push(terms)
+  end = @records.size
+  percent = @settings.max_fill_percent
+  if @is_crowded(@starts[@starts.size - 1], end, percent) { @seal_at(end - 1) }
+  if @is_crowded(end - 1, end, percent) { @seal_at(end) }
+}
+
+fn is_met(query: Query, has: fn(u64) -> Bool) -> Bool {
+  query.required.all(term => has(term))
+    and query.alternatives.all(group => group.any(term => has(term)))
+}
+
+fn Model.search(self, query: Query) -> List<Span> {
+  @spans().filter(span => {
+    signature = @signature(span.start, span.end)
+    span.start < span.end
+      and is_met(query, term => @settings.rows(term).all(row => signature.has(row)))
+  })
+}
+
+// There are few terms, so that records and queries often share them.
+type Term = u64 where it < 24
+type Step = add(List<Term>) | seal | search(List<Term>, List<List<Term>>)
+
+fn widened(terms: [Term]) -> List<u64> { terms.map(term => u64(term)) }
+
+fn expect_same_search(index: Index, model: Model, query: Query) {
+  leads = index.search(query)
+  expect leads.spans == model.search(query)
+  for record, terms in model.records {
+    is_match = is_met(query, term => terms.has(term))
+    expect query.matches(terms) == is_match
+    if is_match {
+      expect leads.spans.count(span => span.start <= record < span.end) == 1
+    }
+  }
+}
+
+fn expect_same_batches(index: Index, model: Model) {
+  expect index.record_count() == model.records.size
+  expect index.batches.map(batch => batch.records) == model.spans()
+  for batch in index.batches {
+    expect batch.set_bits == model.signature(batch.records.start, batch.records.end).size
+  }
+}
+
+fn run(settings: Settings, steps: [Step]) -> Index {
+  var index = Index.new(settings), model = Model { settings }
+  for step in steps {
+    match step {
+      :add(terms) => {
+        expect index.add(widened(terms)) == model.records.size
+        model.add(widened(terms))
+      }
+      :seal => {
+        index.seal()
+        model.seal_at(model.records.size)
+      }
+      :search(required, groups) => {
+        query = Query { required: widened(required), alternatives: groups.map(widened) }
+        expect_same_search(index, model, query)
+      }
+    }
+  }
+
+  expect_same_batches(index, model)
+  for term in 0..24 {
+    expect_same_search(index, model, Query { required: [u64(term)] })
+  }
+
+  index
+}
+
+type SmallSize = Int where 1 <= it <= 130
+type FewBits = Int where 1 <= it <= 5
+
+test "the index agrees with the model" (
+  signature_bits: SmallSize,
+  bits_per_term: FewBits,
+  max_fill_percent: batchsig.Percent,
+  steps: List<Step>,
+) {
+  _ = run(Settings { signature_bits, bits_per_term, max_fill_percent }, steps)
+}
+
+fn random_terms(edit rng: random.Rng, most: Int) -> List<Term> {
+  List.filled_by(rng.below(most + 1), _ => Term(rng.below(24)))
+}
+
+fn random_step(edit rng: random.Rng) -> Step {
+  match rng.below(100) {
+    0..=1 => {
+      required = random_terms(edit rng, 2)
+      :search(required, List.filled_by(rng.below(3), _ => random_terms(edit rng, 3)))
+    }
+    2..=29 => :seal
+    else => :add(random_terms(edit rng, 5))
+  }
+}
+
+// Generated lists are too short to fill a tile of 64 batches.
+test "the index agrees with the model over several tiles" {
+  var rng = random.new(each(0..4))
+  steps = List.filled_by(900, _ => random_step(edit rng))
+  index = run(Settings { signature_bits: 40, bits_per_term: 2, max_fill_percent: 30 }, steps)
+  expect index.batches.size > 128
+}
