@@ -8,6 +8,7 @@ pub module
 
 import bitset { BitSet }
 import ./batch as batches
+import ./estimate
 import ./grid { Grid }
 import ./mask
 import ./query as queries
@@ -24,6 +25,9 @@ pub type Query = queries.Query
 pub data Leads {
   // The records worth reading, oldest first. Each span is one whole batch.
   spans: List<Span>,
+  // About how many of the spans lack the query's terms, and are here only because other terms set
+  // the same bits. A span that has the terms, but in different records, isn't counted.
+  false_leads: F64,
 }
 
 pub type Index {
@@ -67,10 +71,20 @@ pub fn Index.seal(edit self) {
 pub fn Index.search(self, query: Query) -> Leads {
   // An empty open batch has nothing to read, even for the empty query.
   count = @batches.size - Int(@open_batch().records.size() == 0)
-  var found = mask.first_columns(count, @grid.mask_size())
-  for clause in query.clauses() { mask.intersect(edit found, @columns_with_any(clause)) }
+  searched = mask.first_columns(count, @grid.mask_size())
+  clauses = query.clauses().map(terms => {
+    estimate.Clause { term_count: terms.size, passed: @columns_with_any(terms) }
+  })
 
-  Leads { spans: mask.columns(found).map(column => @batches[column].records) }
+  var found = copy searched
+  for clause in clauses { mask.intersect(edit found, clause.passed) }
+
+  columns = mask.columns(found)
+  flukes = columns.map(column => @settings.fluke_chance(@batches[column].set_bits))
+  Leads {
+    spans: columns.map(column => @batches[column].records),
+    false_leads: estimate.false_leads(clauses, searched, flukes),
+  }
 }
 
 // Returns a mask of the batches that seem to have at least one of the terms.

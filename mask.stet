@@ -24,6 +24,15 @@ pub simd fn unite(edit mask: [u64], other: [u64]) {
   for at in 0..mask.size { mask[at] |= other[at] }
 }
 
+// Counts the columns of `mask` that aren't in `other`.
+pub simd fn count_outside(mask: [u64], other: [u64]) -> Size {
+  require mask.size == other.size
+
+  var count = 0
+  for at in 0..mask.size { count += (mask[at] & ~other[at]).count_ones() }
+  count
+}
+
 // Lists the mask's columns in order.
 pub fn columns(mask: [u64]) -> List<Size> {
   var found = List<Size>()

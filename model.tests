@@ -52,6 +52,7 @@ fn widened(terms: [Term]) -> List<u64> { terms.map(term => u64(term)) }
 fn expect_same_search(index: Index, model: Model, query: Query) {
   leads = index.search(query)
   expect leads.spans == model.search(query)
+  expect 0.0 <= leads.false_leads <= F64(leads.spans.size)
   for record, terms in model.records {
     is_match = is_met(query, term => terms.has(term))
     expect query.matches(terms) == is_match
