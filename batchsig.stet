@@ -8,6 +8,7 @@ pub module
 
 import bitset { BitSet }
 import ./batch as batches
+import ./combining
 import ./estimate
 import ./grid { Grid }
 import ./mask
@@ -65,6 +66,28 @@ pub fn Index.seal(edit self) {
   if @open_batch().records.size() == 0 { return }
   @batches.push(Batch.empty_at(@record_count()))
   @grid.add_column()
+}
+
+// Combines sparse neighbors among the sealed batches that lie wholly within records `from..before`,
+// and returns how many fewer batches there are. Going from the oldest, a batch joins the one before
+// it if together they're no more than `max_fill_percent` full, which defaults to the index's own
+// limit. A higher one saves more room, and gives more false leads.
+//
+// It takes time for each batch from `from` on, so pass that to skip those that were done before.
+pub fn Index.combine(
+  edit self,
+  before: Int,
+  from: Int = 0,
+  max_fill_percent: Percent? = none,
+) -> ignorable Size {
+  first = @batches.partition_point(batch => batch.records.start < from)
+  end = @batches[..@batches.size - 1].partition_point(batch => batch.records.end <= before)
+  if end - first < 2 { return 0 }
+
+  limit = @settings.bit_limit(max_fill_percent else @settings.max_fill_percent)
+  old_count = @batches.size
+  combining.combine(edit @batches, edit @grid, first, end, limit)
+  old_count - @batches.size
 }
 
 // Finds the batches that might hold a match, the open one included. No match lies outside them.

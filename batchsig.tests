@@ -92,3 +92,33 @@ test "one search covers thousands of batches" {
   expect index.found(Query { required: [63] }) == [(63, 64), (1063, 1064), (2063, 2064)]
   expect index.found(Query { required: [999] }) == [(999, 1000), (1999, 2000), (2999, 3000)]
 }
+
+test "sparse neighbors are combined as far as they fit, and their records are still found" {
+  var index = one_batch_each([terms(10, 15), terms(13, 20), [20], [10]], ten_terms)
+  expect index.combine(before: 4) == 2
+  expect index.bounds() == [(0, 2), (2, 4), (4, 4)]
+  expect index.found(Query { required: [19] }) == [(0, 2)]
+  expect index.found(Query { required: [10] }) == [(0, 2), (2, 4)]
+  expect index.combine(before: 4) == 0
+  expect index.combine(before: 4, max_fill_percent: 2) == 1
+}
+
+test "only batches that lie wholly in the range are combined" {
+  var index = Index.new()
+  for record in 0..10 {
+    index.add([1])
+    if record % 2 == 1 { index.seal() }
+  }
+
+  expect index.combine(before: 7, from: 1) == 1
+  expect index.bounds() == [(0, 2), (2, 6), (6, 8), (8, 10), (10, 10)]
+}
+
+test "the open batch is never combined, and goes on filling afterward" {
+  var index = one_batch_each(List.filled_by(200, n => [u64(n)]))
+  index.add([500])
+  expect index.combine(before: Int.max_value(), from: Int.min_value()) == 199
+  expect index.add([501]) == 201
+  expect index.found(Query { required: [500, 501] }) == [(200, 202)]
+  expect index.found(Query { required: [0, 199] }) == [(0, 200)]
+}

@@ -61,3 +61,47 @@ pub fn Grid.columns_with(self, rows: [Size]) -> List<u64> {
 
   found
 }
+
+// Columns that were copied out of a grid, as tiles. They keep the numbers that they had there.
+pub data Columns { first_tile: Size, tiles: List<List<u64>> }
+
+// Copies out the columns from `first` on, along with any before it in the same tile.
+pub fn Grid.columns_from(self, first: Size) -> Columns {
+  require first <= @last
+
+  var tiles = List<List<u64>>()
+  for at in first / 64..@last / 64 { tiles.push(@rows.map(words => words[at])) }
+  tiles.push(@tile)
+  Columns { first_tile: first / 64, tiles }
+}
+
+// Blanks a column and drops all those after it, so that it becomes the last.
+pub fn Grid.rewind(edit self, column: Size) {
+  require column <= @last
+
+  at = column / 64
+  if at < @last / 64 {
+    @tile = @rows.map(words => words[at])
+    for edit words in @rows { words.truncate(at) }
+  }
+
+  kept = (u64(1) << (column % 64)) - 1
+  for edit word in @tile { word &= kept }
+  @last = column
+}
+
+// Sets in the last column every bit that's set in one of the source's columns.
+pub simd fn Grid.merge(edit self, source: Columns, column: Size) {
+  tile = source.tiles[column / 64 - source.first_tile]
+  (from, to) = (column % 64, @last % 64)
+  for row in 0..@tile.size { @tile[row] |= ((tile[row] >> from) & 1) << to }
+}
+
+// Counts the bits that the last column would have after that merge.
+pub simd fn Grid.count_merged(self, source: Columns, column: Size) -> Size {
+  tile = source.tiles[column / 64 - source.first_tile]
+  (from, to) = (column % 64, @last % 64)
+  var count: u64 = 0
+  for row in 0..@tile.size { count += ((tile[row] >> from) | (@tile[row] >> to)) & 1 }
+  Size(count)
+}

@@ -31,3 +31,19 @@ test "rows pick out their columns, on both sides of a tile's edge" {
     expect mask.columns(grid.columns_with(rows)) == expected
   }
 }
+
+test "columns that are taken out and laid down again are as they were" {
+  first: Size = each(0, 1, 63, 64, 100, 128, 130)
+  var grid = patterned(130)
+  source = grid.columns_from(first)
+  grid.rewind(first)
+  expect grid.last == first and every row in 0..8 { not grid.is_marked(row) }
+
+  for column in first..=130 {
+    if column > first { grid.add_column() }
+    expect grid.count_merged(source, column) == u8.wrap(column * 37).count_ones()
+    grid.merge(source, column)
+  }
+
+  expect grid == patterned(130)
+}

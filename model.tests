@@ -2,7 +2,7 @@
 // afresh. All that the two share is the choice of rows for a term.
 
 import random
-import ./batchsig { Index, Query, Settings, Span }
+import ./batchsig { Index, Percent, Query, Settings, Span }
 
 type Model { settings: Settings, records: List<List<u64>> = [], starts: List<Size> = [0] }
 
@@ -30,6 +30,18 @@ fn Model.add(edit self, terms: List<u64>) {
   if @is_crowded(end - 1, end, percent) { @seal_at(end) }
 }
 
+fn Model.combine(edit self, from: Int, before: Int, percent: Int) {
+  var at = 0
+  while at + 2 < @starts.size {
+    (start, end) = (@starts[at], @starts[at + 2])
+    if from <= start and end <= before and not @is_crowded(start, end, percent) {
+      @starts.remove(at + 1)
+    } else {
+      at += 1
+    }
+  }
+}
+
 fn is_met(query: Query, has: fn(u64) -> Bool) -> Bool {
   query.required.all(term => has(term))
     and query.alternatives.all(group => group.any(term => has(term)))
@@ -45,7 +57,12 @@ fn Model.search(self, query: Query) -> List<Span> {
 
 // There are few terms, so that records and queries often share them.
 type Term = u64 where it < 24
-type Step = add(List<Term>) | seal | search(List<Term>, List<List<Term>>)
+
+type Step =
+  | add(List<Term>)
+  | seal
+  | combine(Int, Int, Percent?)
+  | search(List<Term>, List<List<Term>>)
 
 fn widened(terms: [Term]) -> List<u64> { terms.map(term => u64(term)) }
 
@@ -82,6 +99,12 @@ fn run(settings: Settings, steps: [Step]) -> Index {
         index.seal()
         model.seal_at(model.records.size)
       }
+      :combine(from, before, percent) => {
+        old_count = model.starts.size
+        model.combine(from, before, percent else settings.max_fill_percent)
+        expect index.combine(before, from, percent) == old_count - model.starts.size
+        expect_same_batches(index, model)
+      }
       :search(required, groups) => {
         query = Query { required: widened(required), alternatives: groups.map(widened) }
         expect_same_search(index, model, query)
@@ -103,7 +126,7 @@ type FewBits = Int where 1 <= it <= 5
 test "the index agrees with the model" (
   signature_bits: SmallSize,
   bits_per_term: FewBits,
-  max_fill_percent: batchsig.Percent,
+  max_fill_percent: Percent,
   steps: List<Step>,
 ) {
   _ = run(Settings { signature_bits, bits_per_term, max_fill_percent }, steps)
@@ -119,7 +142,11 @@ fn random_step(edit rng: random.Rng) -> Step {
       required = random_terms(edit rng, 2)
       :search(required, List.filled_by(rng.below(3), _ => random_terms(edit rng, 3)))
     }
-    2..=29 => :seal
+    2..=3 => {
+      from = rng.below(600)
+      :combine(from, from + rng.below(300), if rng.chance(0.7) { none } else { some(45) })
+    }
+    4..=29 => :seal
     else => :add(random_terms(edit rng, 5))
   }
 }
