@@ -13,6 +13,7 @@ import ./estimate
 import ./grid { Grid }
 import ./mask
 import ./query as queries
+import ./saving
 import ./settings as signature
 
 pub type BitsPerTerm = signature.BitsPerTerm
@@ -22,6 +23,7 @@ pub type Percent = signature.Percent
 pub type Span = batches.Span
 pub type Batch = batches.Batch
 pub type Query = queries.Query
+pub type Damaged = saving.Damaged
 
 pub data Leads {
   // The records worth reading, oldest first. Each span is one whole batch.
@@ -108,6 +110,15 @@ pub fn Index.search(self, query: Query) -> Leads {
     spans: columns.map(column => @batches[column].records),
     false_leads: estimate.false_leads(clauses, searched, flukes),
   }
+}
+
+// Returns the whole index, with its open batch, as bytes to keep.
+pub fn Index.to_bytes(self) -> List<u8> { saving.encode(@settings, @batches, @grid) }
+
+// Reads what `to_bytes` wrote. The index carries on from record number `record_count()`.
+pub fn Index.from_bytes(saved: [u8]) -> Index fails Damaged {
+  (settings, loaded, grid) = saving.decode(saved)
+  Index { settings, batches: loaded, grid }
 }
 
 // Returns a mask of the batches that seem to have at least one of the terms.

@@ -61,6 +61,7 @@ type Term = u64 where it < 24
 type Step =
   | add(List<Term>)
   | seal
+  | reload
   | combine(Int, Int, Percent?)
   | search(List<Term>, List<List<Term>>)
 
@@ -99,6 +100,7 @@ fn run(settings: Settings, steps: [Step]) -> Index {
         index.seal()
         model.seal_at(model.records.size)
       }
+      :reload => index = Index.from_bytes(index.to_bytes())
       :combine(from, before, percent) => {
         old_count = model.starts.size
         model.combine(from, before, percent else settings.max_fill_percent)
@@ -146,7 +148,8 @@ fn random_step(edit rng: random.Rng) -> Step {
       from = rng.below(600)
       :combine(from, from + rng.below(300), if rng.chance(0.7) { none } else { some(45) })
     }
-    4..=29 => :seal
+    4 => :reload
+    5..=29 => :seal
     else => :add(random_terms(edit rng, 5))
   }
 }

@@ -15,3 +15,6 @@ test "a term's bits differ, even for the hashes 0 and all ones" {
 
 expect Settings {}.bit_limit(50) == 16_384
 expect Settings { signature_bits: 7 }.bit_limit(50) == 3
+
+// Saved indexes depend on the choice of rows, so it must never change.
+expect Settings {}.rows(1) == [5124, 12273, 28101, 3676, 299, 11640, 10728, 24298]

@@ -1,0 +1,63 @@
+// Turns an index's parts into bytes and back, so that a restart needn't read the stream again.
+// The bytes are a SavedIndex, and then its CRC-32. Without that, one flipped bit could hide a
+// record from every later search.
+
+import bytes { Bytes }
+import crc
+import ./batch { Batch, Span }
+import ./grid { Columns, Grid }
+import ./settings { Settings }
+
+// The bytes were cut short or changed, or were never an index.
+pub data Damaged {}
+
+Damaged is Shown {
+  fn text(self) -> Text { "these bytes aren't a whole, undamaged index" }
+}
+
+// `ends` has the end of each batch's span, and `tiles` has the grid's tiles as little-endian words.
+data SavedIndex is Bytes { settings: Settings, ends: List<Size>, tiles: [u8] }
+
+pub fn encode(settings: Settings, batches: [Batch], grid: Grid) -> List<u8> {
+  var tiles = List<u8>()
+  for tile in grid.columns_from(0).tiles { tiles.put_le64s(tile, word => word) }
+
+  ends = batches.map(batch => batch.records.end)
+  var out = bytes.encode(SavedIndex { settings, ends, tiles })
+  out.put_le32(crc.crc32(0, out))
+  out
+}
+
+pub fn decode(saved: [u8]) -> (Settings, List<Batch>, Grid) fails Damaged {
+  body = saved.slice(0, saved.size - 4) else fail Damaged {}
+  if saved.le32(body.size) != crc.crc32(0, body) { fail Damaged {} }
+
+  index = bytes.try_decode<SavedIndex>(body) else fail Damaged {}
+  height = index.settings.signature_bits
+  if index.ends.is_empty() { fail Damaged {} }
+  source = read_tiles(index.tiles, index.ends.size.ceil_div(64), height)
+
+  var batches = List<Batch>(), grid = Grid.new(height), start: Size = 0
+  for column, end in index.ends {
+    is_open = column == index.ends.size - 1
+    if end < start or (end == start and not is_open) { fail Damaged {} }
+    if column > 0 { grid.add_column() }
+    set_bits = grid.count_merged(source, column)
+    batches.push(Batch { records: Span { start, end }, set_bits })
+    grid.merge(source, column)
+    start = end
+  }
+
+  (index.settings, batches, grid)
+}
+
+// This checks the size first, since the height comes from the input and decides what's allocated.
+fn read_tiles(words: [u8], count: Size, height: Size) -> Columns fails Damaged {
+  if count.checked_mul(height * 8) != words.size { fail Damaged {} }
+
+  tiles = List.filled_by(count, at => {
+    List.filled_by(height, row => words.load_le64((at * height + row) * 8))
+  })
+
+  Columns { first_tile: 0, tiles }
+}

@@ -1,0 +1,51 @@
+import codec
+import ./batchsig { Index, Query }
+
+const small = Settings { signature_bits: 8, bits_per_term: 2 }
+
+fn sample() -> Index {
+  var index = Index.new(small)
+  index.add([1, 2])
+  index.seal()
+  index.add([3])
+  index
+}
+
+test "an index that the first version saved can still be read" {
+  hex = "830e13d813dca183362f82e6e2f90802183242010258400200000000000000010000000000000003"
+    + "00000000000000000000000000000000000000000000000000000000000000010000000000000000"
+    + "00000000000000de09221a"
+
+  index = Index.from_bytes(codec.from_hex(hex) else panic("the sample is in hex"))
+  expect index.settings == small and index.batches == sample().batches
+  expect index.search(Query { required: [1, 2] }).spans == [Span { start: 0, end: 1 }]
+}
+
+test "any flipped bit or lost ending is refused" {
+  saved = sample().to_bytes()
+  for at in 0..saved.size {
+    expect Index.from_bytes(saved[..at]) fails Damaged {}
+    for bit in 0..8 {
+      var changed = copy saved
+      changed[at] ^= u8(1) << bit
+      expect Index.from_bytes(changed) fails Damaged {}
+    }
+  }
+}
+
+fn with_checksum(body: [u8]) -> List<u8> { concat([body, crc.crc32(0, body).le_bytes()]) }
+
+fn forged(settings: Settings, ends: List<Size>, tile_bytes: Size) -> List<u8> {
+  tiles = List.filled(tile_bytes, u8(0))
+  with_checksum(bytes.encode(SavedIndex { settings, ends, tiles }))
+}
+
+test "a good checksum doesn't excuse parts that don't fit together" {
+  expect Index.from_bytes(forged(small, [1, 1], 64)).record_count() == 1
+  expect Index.from_bytes(forged(small, [], 0)) fails Damaged {}
+  expect Index.from_bytes(forged(small, [2, 1], 64)) fails Damaged {}
+  expect Index.from_bytes(forged(small, [1, 1, 2], 64)) fails Damaged {}
+  expect Index.from_bytes(forged(small, [1], each(0, 56, 65, 128))) fails Damaged {}
+  expect Index.from_bytes(forged(Settings { signature_bits: 1 << 55 }, [1], 64)) fails Damaged {}
+  expect Index.from_bytes(with_checksum("not an index")) fails Damaged {}
+}
