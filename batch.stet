@@ -13,3 +13,24 @@ pub data Batch { records: Span, set_bits: Size }
 pub fn Batch.empty_at(start: Size) -> Batch {
   Batch { records: Span { start, end: start }, set_bits: 0 }
 }
+
+// Whether the batches start at record 0 and follow each other with no gap or overlap, and none but
+// the last is empty.
+pub spec fn cover_stream(batches: [Batch]) -> Bool {
+  batches.size > 0
+    and batches[0].records.start == 0
+    and (every at in 1..batches.size { batches[at].records.start == batches[at - 1].records.end })
+    and (every at in 0..batches.size - 1 { batches[at].records.start < batches[at].records.end })
+    and every later in 0..batches.size {
+      every at in 0..later { batches[at].records.end <= batches[later].records.start }
+    }
+}
+
+pub proof fn some_batch_has(batches: [Batch], record: Int) {
+  require cover_stream(batches)
+  claim if 0 <= record < batches[batches.size - 1].records.end {
+    any batch in batches { batch.records.has(record) }
+  }
+
+  if batches.size > 1 { some_batch_has(batches[..batches.size - 1], record) }
+}

@@ -7,7 +7,7 @@
 pub module
 
 import bitset { BitSet }
-import ./batch as batches
+import ./batch as batching
 import ./combining
 import ./estimate
 import ./grid { Grid }
@@ -17,11 +17,10 @@ import ./saving
 import ./settings as signature
 
 pub type BitsPerTerm = signature.BitsPerTerm
-
 pub type Settings = signature.Settings
 pub type Percent = signature.Percent
-pub type Span = batches.Span
-pub type Batch = batches.Batch
+pub type Span = batching.Span
+pub type Batch = batching.Batch
 pub type Query = queries.Query
 pub type Damaged = saving.Damaged
 
@@ -39,8 +38,12 @@ pub type Index {
   pub readonly batches: List<Batch>,
   grid: Grid,  // A column for each batch.
 }
+  claim batching.cover_stream(@batches)
+  claim @grid.height() == @settings.signature_bits and @grid.last == @batches.size - 1
 
 pub fn Index.new(settings: Settings = Settings {}) -> Index {
+  claim result.record_count() == 0 and result.settings == settings
+
   Index { settings, batches: [Batch.empty_at(0)], grid: Grid.new(settings.signature_bits) }
 }
 
@@ -51,6 +54,10 @@ fn Index.open_batch(self) -> Batch { @batches[@batches.size - 1] }
 // Adds the stream's next record, and returns its number. If the record would overcrowd the open
 // batch, it starts a new one. If it's too much even for an empty batch, it gets one to itself.
 pub fn Index.add(edit self, terms: [u64]) -> ignorable Size {
+  claim result == old @record_count() and @record_count() == result + 1
+  claim every term in terms { @summarizes(result, term) }
+  claim @keeps_all_of(old self)
+
   limit = @settings.bit_limit(@settings.max_fill_percent)
   if not fits(@grid, @settings, terms, limit - @open_batch().set_bits) { @seal() }
 
@@ -65,6 +72,9 @@ pub fn Index.add(edit self, terms: [u64]) -> ignorable Size {
 // Ends the open batch early, as at the end of a file or of a day, so that the next record starts a
 // new one. It does nothing if the open batch is empty.
 pub fn Index.seal(edit self) {
+  claim @record_count() == old @record_count() and @open_batch().records.size() == 0
+  claim @keeps_all_of(old self)
+
   if @open_batch().records.size() == 0 { return }
   @batches.push(Batch.empty_at(@record_count()))
   @grid.add_column()
@@ -82,6 +92,9 @@ pub fn Index.combine(
   from: Int = 0,
   max_fill_percent: Percent? = none,
 ) -> ignorable Size {
+  claim @open_batch() == old @open_batch()
+  claim @keeps_all_of(old self)
+
   first = @batches.partition_point(batch => batch.records.start < from)
   end = @batches[..@batches.size - 1].partition_point(batch => batch.records.end <= before)
   if end - first < 2 { return 0 }
@@ -94,22 +107,61 @@ pub fn Index.combine(
 
 // Finds the batches that might hold a match, the open one included. No match lies outside them.
 pub fn Index.search(self, query: Query) -> Leads {
+  // No match is missed.
+  claim every record: Int {
+    every terms: List<u64> {
+      if query.matches(terms) and @summarizes_all(record, terms) {
+        any span in result.spans { span.has(record) }
+      }
+    }
+  }
+
+  // Each span is a batch whose signature fits the query, and they come in order.
+  claim every span in result.spans {
+    any column, batch in @batches {
+      span == batch.records and span.start < span.end and @passes(column, query)
+    }
+  }
+
+  claim every later, span in result.spans {
+    every at in 0..later { result.spans[at].end <= span.start }
+  }
+
   // An empty open batch has nothing to read, even for the empty query.
   count = @batches.size - Int(@open_batch().records.size() == 0)
   searched = mask.first_columns(count, @grid.mask_size())
-  clauses = query.clauses().map(terms => {
-    estimate.Clause { term_count: terms.size, passed: @columns_with_any(terms) }
-  })
+  var found = copy searched, clauses = List<estimate.Clause>()
+  asked = query.clauses()
+  for at, terms in asked {
+    invariant found.size == searched.size
+    invariant every column: Int {
+      mask.has(found, column) == (0 <= column < count and @passes_all(column, asked[..at]))
+    }
 
-  var found = copy searched
-  for clause in clauses { mask.intersect(edit found, clause.passed) }
-
-  columns = mask.columns(found)
-  flukes = columns.map(column => @settings.fluke_chance(@batches[column].set_bits))
-  Leads {
-    spans: columns.map(column => @batches[column].records),
-    false_leads: estimate.false_leads(clauses, searched, flukes),
+    passed = @columns_with_any(terms)
+    mask.intersect(edit found, passed)
+    clauses.push(estimate.Clause { term_count: terms.size, passed })
   }
+
+  prove every column in 0..count { @passes_all(column, asked) == @passes(column, query) }
+  columns = mask.columns(found)
+  spans = columns.map(column => @batches[column].records)
+  prove every column, batch in @batches {
+    if batch.records.size() > 0 and @passes(column, query) { spans.has(batch.records) }
+  }
+
+  prove every record: Int {
+    every terms: List<u64> {
+      if query.matches(terms) and @summarizes_all(record, terms) {
+        any span in spans { span.has(record) }
+      }
+    }
+  } by {
+    batching.some_batch_has(@batches, record)
+  }
+
+  flukes = columns.map(column => @settings.fluke_chance(@batches[column].set_bits))
+  Leads { spans, false_leads: estimate.false_leads(clauses, searched, flukes) }
 }
 
 // Returns the whole index, with its open batch, as bytes to keep.
@@ -123,6 +175,12 @@ pub fn Index.from_bytes(saved: [u8]) -> Index fails Damaged {
 
 // Returns a mask of the batches that seem to have at least one of the terms.
 fn Index.columns_with_any(self, terms: [u64]) -> List<u64> {
+  claim result.size == @grid.mask_size()
+  claim every column: Int {
+    mask.has(result, column)
+      == (0 <= column < @batches.size and any term in terms { @seems_to_have(column, term) })
+  }
+
   var found = List.filled(@grid.mask_size(), u64(0))
   for term in terms {
     mask.unite(edit found, @grid.columns_with(@settings.rows(term)))
@@ -151,10 +209,63 @@ fn fits(grid: Grid, settings: Settings, terms: [u64], spare: Int) -> Bool {
 
 // Sets the terms' bits in the last column, and returns how many were new.
 fn mark_terms(edit grid: Grid, settings: Settings, terms: [u64]) -> Size {
+  require grid.height() == settings.signature_bits
+  claim grid.height() == old grid.height() and grid.last == old grid.last
+  claim every row: Int {
+    every column: Int {
+      if (old grid).has(row, column) { grid.has(row, column) }
+    }
+  }
+
+  claim every term in terms {
+    every n in 0..settings.bits_per_term { grid.has(settings.row(term, n), grid.last) }
+  }
+
   var count = 0
   for term in terms {
     for n in 0..settings.bits_per_term { count += Int(grid.mark(settings.row(term, n))) }
   }
 
   count
+}
+
+// The claims above are written in terms of these definitions, which are never compiled.
+
+// Whether a batch's signature has all of a term's bits.
+pub spec fn Index.seems_to_have(self, column: Int, term: u64) -> Bool {
+  every n in 0..@settings.bits_per_term { @grid.has(@settings.row(term, n), column) }
+}
+
+// Whether a batch's signature fits a query.
+pub spec fn Index.passes(self, column: Int, query: Query) -> Bool {
+  (every term in query.required { @seems_to_have(column, term) })
+    and every group in query.alternatives {
+      any term in group { @seems_to_have(column, term) }
+    }
+}
+
+spec fn Index.passes_all(self, column: Int, clauses: [List<u64>]) -> Bool {
+  every clause in clauses {
+    any term in clause { @seems_to_have(column, term) }
+  }
+}
+
+// Whether the record has been added, and its batch's signature has the term.
+pub spec fn Index.summarizes(self, record: Int, term: u64) -> Bool {
+  0 <= record < @record_count() and every column, batch in @batches {
+    if batch.records.has(record) { @seems_to_have(column, term) }
+  }
+}
+
+pub spec fn Index.summarizes_all(self, record: Int, terms: [u64]) -> Bool {
+  0 <= record < @record_count() and every term in terms { @summarizes(record, term) }
+}
+
+// Whether this index still summarizes all that an earlier one did.
+pub spec fn Index.keeps_all_of(self, earlier: Index) -> Bool {
+  @settings == earlier.settings and every record: Int {
+    every term: u64 {
+      if earlier.summarizes(record, term) { @summarizes(record, term) }
+    }
+  }
 }

@@ -12,9 +12,29 @@ pub type Grid {
   tile: List<u64>,
   pub readonly last: Size,  // The number of the last column.
 }
+  claim @rows.size == @tile.size and every words in @rows { words.size == @last / 64 }
+  // The columns after the last are blank.
+  claim every word in @tile {
+    every bit in @last % 64 + 1..64 { not has_bit(word, bit) }
+  }
+
+// Whether a bit is set. None is, outside the grid.
+pub spec fn Grid.has(self, row: Int, column: Int) -> Bool {
+  0 <= row < @tile.size
+    and 0 <= column <= @last
+    and has_bit(
+      if column / 64 < @last / 64 { @rows[row][column / 64] } else { @tile[row] },
+      column % 64,
+    )
+}
 
 // Makes a grid with one blank column.
 pub fn Grid.new(height: Size) -> Grid {
+  claim result.height() == height and result.last == 0
+  claim every r: Int {
+    every c: Int { not result.has(r, c) }
+  }
+
   Grid { rows: List.filled(height, List<u64>()), tile: List.filled(height, u64(0)), last: 0 }
 }
 
@@ -22,6 +42,7 @@ pub fn Grid.height(self) -> Size { @tile.size }
 
 pub fn Grid.is_marked(self, row: Size) -> Bool {
   require row < @height()
+  claim result == @has(row, @last)
 
   (@tile[row] >> (@last % 64)) & 1 == 1
 }
@@ -29,6 +50,13 @@ pub fn Grid.is_marked(self, row: Size) -> Bool {
 // Sets a bit of the last column, and returns whether it was clear before.
 pub fn Grid.mark(edit self, row: Size) -> Bool {
   require row < @height()
+  claim @height() == old @height() and @last == old @last
+  claim result == not (old self).has(row, @last)
+  claim every r: Int {
+    every c: Int {
+      @has(r, c) == ((old self).has(r, c) or (r == row and c == @last))
+    }
+  }
 
   was_marked = @is_marked(row)
   @tile[row] |= u64(1) << (@last % 64)
@@ -37,6 +65,11 @@ pub fn Grid.mark(edit self, row: Size) -> Bool {
 
 // Adds a blank column, which becomes the last.
 pub fn Grid.add_column(edit self) {
+  claim @height() == old @height() and @last == old @last + 1
+  claim every r: Int {
+    every c: Int { @has(r, c) == (old self).has(r, c) }
+  }
+
   if @last % 64 == 63 {
     for row, word in @tile { @rows[row].push(word) }
     @tile.fill(0)
@@ -50,7 +83,11 @@ pub fn Grid.mask_size(self) -> Size { @last / 64 + 1 }
 
 // Returns a mask of the columns that have all of these rows set.
 pub fn Grid.columns_with(self, rows: [Size]) -> List<u64> {
-  require every row in rows { row < @height() }
+  proved require every row in rows { row < @height() }
+  claim result.size == @mask_size()
+  claim every c: Int {
+    mask.has(result, c) == (0 <= c <= @last and every r in rows { @has(r, c) })
+  }
 
   full = @last / 64
   var found = mask.first_columns(@last + 1, @mask_size())
@@ -65,9 +102,20 @@ pub fn Grid.columns_with(self, rows: [Size]) -> List<u64> {
 // Columns that were copied out of a grid, as tiles. They keep the numbers that they had there.
 pub data Columns { first_tile: Size, tiles: List<List<u64>> }
 
+pub spec fn Columns.has(self, row: Int, column: Int) -> Bool {
+  at = column / 64 - @first_tile
+  0 <= column
+    and 0 <= at < @tiles.size
+    and 0 <= row < @tiles[at].size
+    and has_bit(@tiles[at][row], column % 64)
+}
+
 // Copies out the columns from `first` on, along with any before it in the same tile.
 pub fn Grid.columns_from(self, first: Size) -> Columns {
   require first <= @last
+  claim every r: Int {
+    every c in first..=@last { result.has(r, c) == @has(r, c) }
+  }
 
   var tiles = List<List<u64>>()
   for at in first / 64..@last / 64 { tiles.push(@rows.map(words => words[at])) }
@@ -78,6 +126,10 @@ pub fn Grid.columns_from(self, first: Size) -> Columns {
 // Blanks a column and drops all those after it, so that it becomes the last.
 pub fn Grid.rewind(edit self, column: Size) {
   require column <= @last
+  claim @height() == old @height() and @last == column
+  claim every r: Int {
+    every c: Int { @has(r, c) == (c < column and (old self).has(r, c)) }
+  }
 
   at = column / 64
   if at < @last / 64 {
@@ -85,13 +137,21 @@ pub fn Grid.rewind(edit self, column: Size) {
     for edit words in @rows { words.truncate(at) }
   }
 
-  kept = (u64(1) << (column % 64)) - 1
+  kept = mask.low_bits(column % 64)
   for edit word in @tile { word &= kept }
   @last = column
 }
 
 // Sets in the last column every bit that's set in one of the source's columns.
 pub simd fn Grid.merge(edit self, source: Columns, column: Size) {
+  claim @height() == old @height() and @last == old @last
+  claim every r: Int {
+    every c: Int {
+      @has(r, c)
+        == ((old self).has(r, c) or (c == @last and r < @height() and source.has(r, column)))
+    }
+  }
+
   tile = source.tiles[column / 64 - source.first_tile]
   (from, to) = (column % 64, @last % 64)
   for row in 0..@tile.size { @tile[row] |= ((tile[row] >> from) & 1) << to }

@@ -12,15 +12,47 @@ pub fn Query.matches(self, terms: [u64]) -> Bool {
 // Repeats are dropped, as are groups that a required term already meets, so that they cost no time
 // and don't count as more evidence against a false lead.
 internal fn Query.clauses(self) -> List<List<u64>> {
+  claim every clause in result { @implies(clause) }
+  claim every term in @required { result.has([term]) }
+  claim every group in @alternatives { @is_covered(group, result) }
+
   var clauses = List<List<u64>>()
-  for term in @required { clauses.push([term]) }
+  for at, term in @required {
+    invariant every clause in clauses { @implies(clause) }
+    invariant every done in @required[..at] { clauses.has([done]) }
+
+    clauses.push([term])
+  }
 
   required = Set.of(@required)
-  for group in @alternatives {
+  for at, group in @alternatives {
+    invariant every clause in clauses { @implies(clause) }
+    invariant every term in @required { clauses.has([term]) }
+    invariant every done in @alternatives[..at] { @is_covered(done, clauses) }
+
     if not group.any(term => required.has(term)) { clauses.push(without_repeats(group)) }
   }
 
   without_repeats(clauses)
 }
 
-fn without_repeats<T: Key + Copy>(items: [T]) -> List<T> { Set.of(items).keys() }
+fn without_repeats<T: Key + Copy>(items: [T]) -> List<T> {
+  claim (every item in items { result.has(item) }) and every item in result { items.has(item) }
+
+  Set.of(items).keys()
+}
+
+// Whatever meets the query meets this clause.
+internal spec fn Query.implies(self, clause: [u64]) -> Bool {
+  (any term in @required { clause.has(term) })
+    or any group in @alternatives { is_within(group, clause) }
+}
+
+// Whatever has the required terms and meets the clauses meets this group.
+internal spec fn Query.is_covered(self, group: [u64], clauses: [List<u64>]) -> Bool {
+  (any term in @required { group.has(term) }) or any clause in clauses { is_within(clause, group) }
+}
+
+spec fn is_within(terms: [u64], others: [u64]) -> Bool {
+  every term in terms { others.has(term) }
+}

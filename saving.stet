@@ -4,7 +4,7 @@
 
 import bytes { Bytes }
 import crc
-import ./batch { Batch, Span }
+import ./batch { Batch, Span, cover_stream }
 import ./grid { Columns, Grid }
 import ./settings { Settings }
 
@@ -29,6 +29,12 @@ pub fn encode(settings: Settings, batches: [Batch], grid: Grid) -> List<u8> {
 }
 
 pub fn decode(saved: [u8]) -> (Settings, List<Batch>, Grid) fails Damaged {
+  claim if succeeds {
+    cover_stream(result.1)
+      and result.2.height() == result.0.signature_bits
+      and result.2.last == result.1.size - 1
+  }
+
   body = saved.slice(0, saved.size - 4) else fail Damaged {}
   if saved.le32(body.size) != crc.crc32(0, body) { fail Damaged {} }
 
@@ -39,6 +45,15 @@ pub fn decode(saved: [u8]) -> (Settings, List<Batch>, Grid) fails Damaged {
 
   var batches = List<Batch>(), grid = Grid.new(height), start: Size = 0
   for column, end in index.ends {
+    invariant batches.size == column and grid.height() == height and grid.last == max(column - 1, 0)
+    invariant if column == 0 {
+      start == 0
+    } else {
+      cover_stream(batches) and start == batches[column - 1].records.end
+    }
+
+    invariant if 0 < column < index.ends.size { batches[column - 1].records.start < start }
+
     is_open = column == index.ends.size - 1
     if end < start or (end == start and not is_open) { fail Damaged {} }
     if column > 0 { grid.add_column() }

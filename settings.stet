@@ -27,6 +27,7 @@ const multipliers: List<u64> = List.filled_by(64, n => splitmix.mix(u64(n + 1)) 
 // The row of a term's nth bit. The term is scrambled first, so that plain ids work as terms.
 pub inline fn Settings.row(self, term: u64, n: Size) -> Size {
   require n < @bits_per_term
+  claim result < @signature_bits
 
   scrambled = splitmix.mix(term +% splitmix.increment) *% multipliers[n]
   Size(scrambled.mul_high(u64(@signature_bits)))
