@@ -6,6 +6,8 @@
 
 pub module
 
+must only panic explicitly
+
 import bitset { BitSet }
 import ./batch as batching
 import ./combining
@@ -63,7 +65,8 @@ pub fn Index.add(edit self, terms: [u64]) -> ignorable Size {
 
   record = @record_count()
   edit open = @batches[@batches.size - 1]
-  open.set_bits += mark_terms(edit @grid, @settings, terms)
+  set_bits = open.set_bits + mark_terms(edit @grid, @settings, terms)
+  open.set_bits = Size.of(set_bits) else panic("each of a signature's bits is counted once")
   open.records.end += 1
   if open.set_bits > limit { @seal() }
   record
@@ -191,6 +194,8 @@ fn Index.columns_with_any(self, terms: [u64]) -> List<u64> {
 
 // Whether the terms would set at most `spare` more bits of the last column.
 fn fits(grid: Grid, settings: Settings, terms: [u64], spare: Int) -> Bool {
+  require grid.height() == settings.signature_bits
+
   // Most records would fit even if all their bits were new.
   if terms.size * settings.bits_per_term <= spare { return true }
 

@@ -13,6 +13,8 @@ pub data Clause { term_count: Size, passed: List<u64> }
 // `searched` is a mask of all the batches. `term_flukes` has, for each batch that passed every
 // clause, the chance that a term which it lacks would seem to be there.
 pub fn false_leads(clauses: [Clause], searched: [u64], term_flukes: [F64]) -> F64 {
+  require every clause in clauses { clause.passed.size == searched.size }
+
   if term_flukes.is_empty() { return 0.0 }
 
   var real_chances = List.filled(term_flukes.size, 1.0)
@@ -27,6 +29,9 @@ pub fn false_leads(clauses: [Clause], searched: [u64], term_flukes: [F64]) -> F6
 
 // For each clause, counts the batches that failed it and no other.
 simd fn near_misses(clauses: [Clause], searched: [u64]) -> List<Size> {
+  require every clause in clauses { clause.passed.size == searched.size }
+  claim result.size == clauses.size
+
   var failed_once = List.filled(searched.size, u64(0))
   var close = copy searched
   for clause in clauses {

@@ -102,6 +102,11 @@ pub fn Grid.columns_with(self, rows: [Size]) -> List<u64> {
 // Columns that were copied out of a grid, as tiles. They keep the numbers that they had there.
 pub data Columns { first_tile: Size, tiles: List<List<u64>> }
 
+// Whether one of the tiles holds this column, and has this many rows.
+pub fn Columns.holds(self, column: Size, height: Size) -> Bool {
+  @tiles.get(column / 64 - @first_tile) is some(tile) and tile.size == height
+}
+
 pub spec fn Columns.has(self, row: Int, column: Int) -> Bool {
   at = column / 64 - @first_tile
   0 <= column
@@ -113,6 +118,7 @@ pub spec fn Columns.has(self, row: Int, column: Int) -> Bool {
 // Copies out the columns from `first` on, along with any before it in the same tile.
 pub fn Grid.columns_from(self, first: Size) -> Columns {
   require first <= @last
+  claim every c in first..=@last { result.holds(c, @height()) }
   claim every r: Int {
     every c in first..=@last { result.has(r, c) == @has(r, c) }
   }
@@ -144,6 +150,7 @@ pub fn Grid.rewind(edit self, column: Size) {
 
 // Sets in the last column every bit that's set in one of the source's columns.
 pub simd fn Grid.merge(edit self, source: Columns, column: Size) {
+  require source.holds(column, @height())
   claim @height() == old @height() and @last == old @last
   claim every r: Int {
     every c: Int {
@@ -159,6 +166,8 @@ pub simd fn Grid.merge(edit self, source: Columns, column: Size) {
 
 // Counts the bits that the last column would have after that merge.
 pub simd fn Grid.count_merged(self, source: Columns, column: Size) -> Size {
+  require source.holds(column, @height())
+
   tile = source.tiles[column / 64 - source.first_tile]
   (from, to) = (column % 64, @last % 64)
   var count: u64 = 0

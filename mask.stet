@@ -7,8 +7,8 @@ pub spec fn has(mask: [u64], column: Int) -> Bool {
 }
 
 // The mask of the first `count` columns, in `size` words.
-pub fn first_columns(count: Size, size: Size) -> List<u64> {
-  require count <= size * 64
+pub fn first_columns(count: Int, size: Size) -> List<u64> {
+  require 0 <= count <= size * 64
   claim result.size == size
   claim every column: Int { has(result, column) == (0 <= column < count) }
 
