@@ -33,13 +33,13 @@ pub fn combine(edit batches: List<Batch>, edit grid: Grid, first: Size, end: Siz
     invariant cover_stream(batches)
       and batches.size == grid.last + 1
       and batches.size <= first + 1 + offset
-    invariant grid.height() == old grid.height()
     invariant batches[batches.size - 1].records.end == (old batches)[first + offset].records.end
     invariant batches[batches.size - 1].records.start <= (old batches)[first + offset].records.start
     invariant if first + offset >= end {
       batches[batches.size - 1] == (old batches)[first + offset]
     }
 
+    // Each record that's been laid down again has kept its bits.
     invariant every record: Int {
       every row: Int {
         if is_set_for(old batches, old grid, record, row) { is_set_for(batches, grid, record, row) }

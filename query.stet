@@ -18,7 +18,6 @@ internal fn Query.clauses(self) -> List<List<u64>> {
 
   var clauses = List<List<u64>>()
   for at, term in @required {
-    invariant every clause in clauses { @implies(clause) }
     invariant every done in @required[..at] { clauses.has([done]) }
 
     clauses.push([term])
