@@ -66,5 +66,7 @@ fn real_share(flukes: [F64], misses: Size) -> F64 {
   smoothed_share((low + high) / 2.0, batches)
 }
 
-// Adds half a batch to each side, so that a few batches never make a share certain.
-fn smoothed_share(real: F64, batches: Int) -> F64 { (real + 0.5) / (F64(batches) + 1.0) }
+// Adds a little to each side, so that a few batches never make a share certain. Much more than this
+// would make the estimates too low for terms that are in one batch or none, which are the usual
+// ones.
+fn smoothed_share(real: F64, batches: Int) -> F64 { (real + 0.1) / (F64(batches) + 0.2) }
