@@ -11,3 +11,12 @@
 4. Combining batches loses no record, and changes no record's number.
 5. No batch is more crowded than I allowed, unless one record alone makes it so.
 6. I'm only sent to batches whose signatures fit my query, and the estimate of false leads is never below zero or above the number of spans.
+
+## Other rules
+- A record may have no terms, or the same term twice. It gets a number like any other.
+- A record that overcrowds a batch all by itself gets a batch of its own, which is sealed at once.
+- The empty query matches every record. An empty group of alternatives matches none.
+- Neighboring spans aren't joined, so each span is one batch. An empty open batch is never returned.
+- `combine` goes from the oldest batch, and joins each to the one before it if the two fit together. It only runs when it's called.
+- Nothing is ever forgotten, so an index grows with its stream.
+- Saved indexes depend on which bits a term sets, so that choice must never change. It has no secret key, so someone who chooses terms can cause false leads, though never a miss.

@@ -1,2 +1,76 @@
 # batchsig
-Summarizes an endless stream of records as one small signature per batch, and says which batches might have what you're looking for.
+Which batches might have it? This package summarizes an endless stream of records, such as log lines or shipments, as one small signature (a Bloom filter) per batch. The signatures are stored sideways, as rows of bits across batches, so one search checks thousands of batches together. It answers with the spans of records that are worth reading. You keep the records, and read only those.
+
+Add it to your program with `stet add PATH/TO/batchsig local/batchsig`.
+
+```stet
+import fnv
+import local/batchsig { Index, Query }
+
+fn term(word: Str) -> u64 { fnv.hash_64(word) }
+
+fn terms_of(line: Str) -> List<u64> { line.words().map(word => term(word)) }
+
+fn main() {
+  log: List<Text> = ["info web started", "error db timeout", "info db started", "error web crashed"]
+  var index = Index.new()
+  for line in log { index.add(terms_of(line)) }
+
+  // error AND (db OR cache)
+  query = Query { required: [term("error")], alternatives: [[term("db"), term("cache")]] }
+  for span in index.search(query).spans {
+    for line in log[span.start..span.end] {
+      if query.matches(terms_of(line)) { Console.print(line) }  // error db timeout
+    }
+  }
+}
+```
+
+A term is any u64, such as a word's hash or an id. Records are numbered from 0. For a fuller example, build and run the demo: `stet build demo/main.stet -o tmp/demo && tmp/demo`.
+
+| Call | What it does |
+|-|-|
+| `Index.new(settings)` | Makes an empty index. The settings are optional. |
+| `add(terms)` | Adds a record and returns its number. A record that would overcrowd the open batch starts a new one. |
+| `seal()` | Ends the open batch early, as at the end of a file. A stream that only repeats itself never crowds a batch, so use this to keep its spans short. |
+| `search(query)` | Returns `spans`, one for each batch that might hold a match, and `false_leads`, an estimate. The open batch is searched too. |
+| `combine(before, from, max_fill_percent)` | Joins sparse sealed neighbors that lie wholly within records `from..before`, and returns how many batches that saved. Only `before` is needed. |
+| `batches`, `record_count()` | Show the batches, with the open one last, and the number of records. |
+| `to_bytes()`, `Index.from_bytes(saved)` | Save and load the index. Loading fails with `Damaged` if the bytes were changed. |
+| `query.matches(terms)` | Tests one record exactly. It needs every required term, and one from each group of alternatives. |
+
+| Setting | Default | What it does |
+|-|-|-|
+| `signature_bits` | 32,768 | The size of a batch's signature. A larger one makes longer batches. |
+| `bits_per_term` | 8 | How many bits a term sets. More give fewer false leads, and shorter batches. |
+| `max_fill_percent` | 50 | How much of a signature may be set. |
+
+With the defaults, a batch takes 4 KiB and holds about 2,800 different terms, and a term that it lacks seems to be there once in 256 times.
+
+## False leads
+`false_leads` estimates how many spans lack the query's terms, and came up only because other terms set the same bits. It goes by how crowded those batches are, and by how many others came close to passing. In the tests, its total over many searches is within about 20% of the truth, but up to 60% high for rare terms that always occur together. A single search can be further off.
+
+**It doesn't count a batch that has the terms in different records.** A signature can't tell those from a match. If you often ask for a pair of terms, give each record a term for the pair too.
+
+## Speed
+bench/main.stet indexes a made-up log with five terms to a record. On one core of an AMD EPYC:
+
+| Records | Batches | Adding them | Finding one id | Combining all | Signatures |
+|-|-|-|-|-|-|
+| 10 million | 4,257 | 0.35 s | under 2 µs | 0.05 s | 17 MB |
+| 1 billion | 425,657 | 33 s | 72 µs | 4.7 s | 1.7 GB |
+
+Rows grow by doubling, so an index can take twice the memory of its signatures. `combine` briefly needs a copy of those from `from` on, and saving or loading needs a few copies of them all.
+
+## What's proved
+- Once a record is added, every query that it matches returns a span that holds it: at once, and after any later adding, sealing and combining (proved.stet).
+- The batches start at record 0, end at the last record, and have no gaps or overlaps, so no record is split. Only the open batch can be empty. That holds for a loaded index too.
+- A search returns only whole batches whose signatures fit the query, in order and once each.
+- Combining leaves the open batch's span as it was.
+- Every index and size in the package is in range. What's left to run time is that counts don't overflow, and that a signature's count of set bits stays a valid size.
+
+These are only tested, mostly against a plain model that keeps every record:
+- Where batches are sealed, which ones are combined, and so how crowded they get.
+- That a signature has no bits but those of its own records.
+- The estimate of false leads, and that it lies between zero and the number of spans.
+- That a loaded index has the signatures that were saved, and that damaged bytes are refused.
