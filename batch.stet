@@ -10,7 +10,7 @@ pub fn Span.has(self, record: Int) -> Bool { @start <= record < @end }
 // A run of records that share a signature, and how many of that signature's bits are set.
 pub data Batch { records: Span, set_bits: Size }
 
-pub fn Batch.empty_at(start: Size) -> Batch {
+internal fn Batch.empty_at(start: Size) -> Batch {
   Batch { records: Span { start, end: start }, set_bits: 0 }
 }
 

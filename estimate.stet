@@ -67,6 +67,5 @@ fn real_share(flukes: [F64], misses: Size) -> F64 {
 }
 
 // Adds a little to each side, so that a few batches never make a share certain. Much more than this
-// would make the estimates too low for terms that are in one batch or none, which are the usual
-// ones.
+// would make the estimate too low for the usual search, for a term that's in one batch or none.
 fn smoothed_share(real: F64, batches: Int) -> F64 { (real + 0.1) / (F64(batches) + 0.2) }

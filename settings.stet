@@ -15,17 +15,17 @@ pub data Settings {
 } where signature_bits > 0
 
 // The most bits that a signature can have set without being over `percent` full.
-pub fn Settings.bit_limit(self, percent: Percent) -> Size { @signature_bits * percent / 100 }
+internal fn Settings.bit_limit(self, percent: Percent) -> Size { @signature_bits * percent / 100 }
 
 // The chance that a signature with this many bits set has all the bits of a term that it lacks.
-pub fn Settings.fluke_chance(self, set_bits: Size) -> F64 {
+internal fn Settings.fluke_chance(self, set_bits: Size) -> F64 {
   (F64(set_bits) / F64(@signature_bits)).powi(@bits_per_term)
 }
 
 const multipliers: List<u64> = List.filled_by(64, n => splitmix.mix(u64(n + 1)) | 1)
 
 // The row of a term's nth bit. The term is scrambled first, so that plain ids work as terms.
-pub inline fn Settings.row(self, term: u64, n: Size) -> Size {
+internal inline fn Settings.row(self, term: u64, n: Size) -> Size {
   require n < @bits_per_term
   claim result < @signature_bits
 
@@ -33,6 +33,6 @@ pub inline fn Settings.row(self, term: u64, n: Size) -> Size {
   Size(scrambled.mul_high(u64(@signature_bits)))
 }
 
-pub fn Settings.rows(self, term: u64) -> List<Size> {
+internal fn Settings.rows(self, term: u64) -> List<Size> {
   List.filled_by(@bits_per_term, n => @row(term, n))
 }
