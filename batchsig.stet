@@ -163,8 +163,8 @@ pub fn Index.search(self, query: Query) -> Leads {
     batching.some_batch_has(@batches, record)
   }
 
-  flukes = columns.map(column => @settings.fluke_chance(@batches[column].set_bits))
-  Leads { spans, false_leads: estimate.false_leads(clauses, searched, flukes) }
+  set_bits = columns.map(column => F64(@batches[column].set_bits))
+  Leads { spans, false_leads: estimate.false_leads(@settings, clauses, searched, set_bits) }
 }
 
 // Returns the whole index, with its open batch, as bytes to keep.

@@ -1,4 +1,6 @@
-import ./batchsig { Index, Query, Settings }
+import random
+import ./batchsig { Index, Query }
+import ./plain_estimate
 
 test "a near miss fails one clause and no other" {
   clauses = [
@@ -7,6 +9,53 @@ test "a near miss fails one clause and no other" {
   ]
 
   expect near_misses(clauses, [0b11111]) == [2, 1]
+}
+
+// Makes masks in which the leads come first, and then each clause's near misses.
+fn expect_plain_estimate(settings: Settings, plain: [plain_estimate.Clause], set_bits: [Size]) {
+  batches = set_bits.size + plain.sum(clause => clause.misses)
+  size = batches / 64 + 1
+  var clauses = List<Clause>(), start = set_bits.size
+  for clause in plain {
+    before = mask.first_columns(start, size)
+    start += clause.misses
+    through = mask.first_columns(start, size)
+    passed = List.filled_by(size, at => before[at] | ~through[at])
+    clauses.push(Clause { term_count: clause.term_count, passed })
+  }
+
+  searched = mask.first_columns(batches, size)
+  fast = false_leads(settings, clauses, searched, set_bits.map(bits => F64(bits)))
+  expect fast.bits() == plain_estimate.false_leads(settings, plain, set_bits).bits()
+}
+
+// Small numbers are as likely as large ones.
+fn any_scale(edit rng: random.Rng, bits: Int) -> Size { rng.below(1 << rng.below(bits + 1)) }
+
+test "the estimate is exactly the plain one" (seed: u32) {
+  var rng = random.new(Int(seed))
+  signature_bits = 1 + any_scale(edit rng, 16)
+  settings = Settings { signature_bits, bits_per_term: 1 + any_scale(edit rng, 6) }
+  clauses = List.filled_by(rng.below(4), _ => {
+    plain_estimate.Clause {
+      term_count: 1 + any_scale(edit rng, 8),
+      misses: any_scale(edit rng, 17),
+    }
+  })
+
+  (fullest, sparse_share) = (rng.below(signature_bits + 1), rng.float().powi(3))
+  set_bits: List<Size> = List.filled_by(any_scale(edit rng, 11), _ => {
+    if rng.chance(sparse_share) { rng.below(fullest + 1) } else { fullest }
+  })
+
+  expect_plain_estimate(settings, clauses, set_bits)
+}
+
+// With full signatures and no misses, the first guess explains itself, so rounding decides.
+test "the estimate is exactly the plain one for ties, and for blank signatures" {
+  set_bits = List.filled(each(1, 15, 16, 17, 1000, 40_001), Size(each(0, 32_768)))
+  clause = plain_estimate.Clause { term_count: each(1, 3), misses: each(0, 1) }
+  expect_plain_estimate(Settings {}, [clause], set_bits)
 }
 
 // The rest compare the estimate with the truth, on 1,000 batches of one record each. Terms 0 to 9

@@ -1,8 +1,9 @@
 // Compares the index with a plain version that keeps every record, and works out each signature
-// afresh. All that the two share is the choice of rows for a term.
+// afresh. All that the two share is the choice of rows for a term, and of the estimate's clauses.
 
 import random
 import ./batchsig { Index, Percent, Query, Settings, Span }
+import ./plain_estimate
 
 type Model { settings: Settings, records: List<List<u64>> = [], starts: List<Size> = [0] }
 
@@ -55,6 +56,21 @@ fn Model.search(self, query: Query) -> List<Span> {
   })
 }
 
+fn Model.false_leads(self, query: Query) -> F64 {
+  asked = query.clauses()
+  var clauses = asked.map(terms => plain_estimate.Clause { term_count: terms.size, misses: 0 })
+  var set_bits = List<Size>()
+  for span in @spans().filter(span => span.start < span.end) {
+    signature = @signature(span.start, span.end)
+    passed =
+      asked.map(terms => terms.any(term => @settings.rows(term).all(row => signature.has(row))))
+    if passed.all(it_passed => it_passed) { set_bits.push(signature.size) }
+    if passed.find(false) is some(at) and passed.find_last(false) == at { clauses[at].misses += 1 }
+  }
+
+  plain_estimate.false_leads(@settings, clauses, set_bits)
+}
+
 // There are few terms, so that records and queries often share them.
 type Term = u64 where it < 24
 
@@ -70,6 +86,7 @@ fn widened(terms: [Term]) -> List<u64> { terms.map(term => u64(term)) }
 fn expect_same_search(index: Index, model: Model, query: Query) {
   leads = index.search(query)
   expect leads.spans == model.search(query)
+  expect leads.false_leads == model.false_leads(query)
   expect 0.0 <= leads.false_leads <= F64(leads.spans.size)
   for record, terms in model.records {
     is_match = is_met(query, term => terms.has(term))
