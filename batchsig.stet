@@ -8,7 +8,6 @@ pub module
 
 must only panic explicitly
 
-import bitset { BitSet }
 import ./batch as batching
 import ./combining
 import ./estimate
@@ -16,11 +15,12 @@ import ./grid { Grid }
 import ./mask
 import ./query as queries
 import ./saving
-import ./settings as signature
+import ./settings as shape
+import ./signature { Signature }
 
-pub type BitsPerTerm = signature.BitsPerTerm
-pub type Settings = signature.Settings
-pub type Percent = signature.Percent
+pub type BitsPerTerm = shape.BitsPerTerm
+pub type Settings = shape.Settings
+pub type Percent = shape.Percent
 pub type Span = batching.Span
 pub type Batch = batching.Batch
 pub type Query = queries.Query
@@ -38,7 +38,9 @@ pub type Index {
   pub readonly settings: Settings,
   // Oldest first. The last is the open batch, which is still being filled and may be empty.
   pub readonly batches: List<Batch>,
-  grid: Grid,  // A column for each batch.
+  grid: Grid,  // A column for each sealed batch, and a blank one after them.
+  open: Signature,
+  bit_limit: Size,
 }
   claim batching.cover_stream(@batches)
   claim @grid.height() == @settings.signature_bits and @grid.last == @batches.size - 1
@@ -46,7 +48,12 @@ pub type Index {
 pub fn Index.new(settings: Settings = Settings {}) -> Index {
   claim result.record_count() == 0 and result.settings == settings
 
-  Index { settings, batches: [Batch.empty_at(0)], grid: Grid.new(settings.signature_bits) }
+  Index.of([Batch.empty_at(0)], Grid.new(settings.signature_bits), Signature.new(settings))
+}
+
+fn Index.of(take batches: List<Batch>, take grid: Grid, take open: Signature) -> Index {
+  settings = open.settings
+  Index { settings, batches, grid, open, bit_limit: settings.bit_limit(settings.max_fill_percent) }
 }
 
 pub fn Index.record_count(self) -> Size { @open_batch().records.end }
@@ -60,15 +67,15 @@ pub fn Index.add(edit self, terms: [u64]) -> ignorable Size {
   claim every term in terms { @summarizes(result, term) }
   claim @keeps_all_of(old self)
 
-  limit = @settings.bit_limit(@settings.max_fill_percent)
-  if not fits(@grid, @settings, terms, limit - @open_batch().set_bits) { @seal() }
+  if not @open.has_room(terms, @bit_limit - @open_batch().set_bits) { @seal() }
 
-  record = @record_count()
-  edit open = @batches[@batches.size - 1]
-  set_bits = open.set_bits + mark_terms(edit @grid, @settings, terms)
-  open.set_bits = Size.of(set_bits) else panic("each of a signature's bits is counted once")
-  open.records.end += 1
-  if open.set_bits > limit { @seal() }
+  new_bits = @open.add(terms)
+  edit batch = @batches[@batches.size - 1]
+  record = batch.records.end
+  set_bits = batch.set_bits + new_bits
+  batch.set_bits = Size.of(set_bits) else panic("each of a signature's bits is counted once")
+  batch.records.end += 1
+  if batch.set_bits > @bit_limit { @seal() }
   record
 }
 
@@ -80,7 +87,8 @@ pub fn Index.seal(edit self) {
 
   if @open_batch().records.size() == 0 { return }
   @batches.push(Batch.empty_at(@record_count()))
-  @grid.add_column()
+  @grid.push(@open.marks)
+  @open.clear()
 }
 
 // Combines sparse neighbors among the sealed batches that lie wholly within records `from..before`,
@@ -168,12 +176,12 @@ pub fn Index.search(self, query: Query) -> Leads {
 }
 
 // Returns the whole index, with its open batch, as bytes to keep.
-pub fn Index.to_bytes(self) -> List<u8> { saving.encode(@settings, @batches, @grid) }
+pub fn Index.to_bytes(self) -> List<u8> { saving.encode(@batches, @grid, @open) }
 
 // Reads what `to_bytes` wrote. The index carries on from record number `record_count()`.
 pub fn Index.from_bytes(saved: [u8]) -> Index fails Damaged {
-  (settings, loaded, grid) = saving.decode(saved)
-  Index { settings, batches: loaded, grid }
+  (loaded, grid, open) = saving.decode(saved)
+  Index.of(loaded, grid, open)
 }
 
 // Returns a mask of the batches that seem to have at least one of the terms.
@@ -189,56 +197,22 @@ fn Index.columns_with_any(self, terms: [u64]) -> List<u64> {
     mask.unite(edit found, @grid.columns_with(@settings.rows(term)))
   }
 
+  if terms.any(term => @open.has_term(term)) {
+    found[@grid.last / 64] |= u64(1) << (@grid.last % 64)
+  }
+
   found
-}
-
-// Whether the terms would set at most `spare` more bits of the last column.
-fn fits(grid: Grid, settings: Settings, terms: [u64], spare: Int) -> Bool {
-  require grid.height() == settings.signature_bits
-
-  // Most records would fit even if all their bits were new.
-  if terms.size * settings.bits_per_term <= spare { return true }
-
-  var new_rows = BitSet.new(), count = 0
-  for term in terms {
-    for n in 0..settings.bits_per_term {
-      row = settings.row(term, n)
-      if not grid.is_marked(row) and new_rows.add(row) { count += 1 }
-    }
-
-    if count > spare { return false }
-  }
-
-  true
-}
-
-// Sets the terms' bits in the last column, and returns how many were new.
-fn mark_terms(edit grid: Grid, settings: Settings, terms: [u64]) -> Size {
-  require grid.height() == settings.signature_bits
-  claim grid.height() == old grid.height() and grid.last == old grid.last
-  claim every row: Int {
-    every column: Int {
-      if (old grid).has(row, column) { grid.has(row, column) }
-    }
-  }
-
-  claim every term in terms {
-    every n in 0..settings.bits_per_term { grid.has(settings.row(term, n), grid.last) }
-  }
-
-  var count = 0
-  for term in terms {
-    for n in 0..settings.bits_per_term { count += Int(grid.mark(settings.row(term, n))) }
-  }
-
-  count
 }
 
 // The claims above are written in terms of these definitions, which are never compiled.
 
 // Whether a batch's signature has all of a term's bits.
 pub spec fn Index.seems_to_have(self, column: Int, term: u64) -> Bool {
-  every n in 0..@settings.bits_per_term { @grid.has(@settings.row(term, n), column) }
+  every n in 0..@settings.bits_per_term { @has_bit(@settings.row(term, n), column) }
+}
+
+pub spec fn Index.has_bit(self, row: Int, column: Int) -> Bool {
+  if column == @batches.size - 1 { @open.marks.get(row) == 1 } else { @grid.has(row, column) }
 }
 
 // Whether a batch's signature fits a query.

@@ -6,6 +6,7 @@
 // rows, so that a search reads each row straight through.
 
 import ./mask
+import ./signature { Mark }
 
 pub type Grid {
   rows: List<List<u64>>,  // The columns before the tile's.
@@ -40,27 +41,13 @@ pub fn Grid.new(height: Size) -> Grid {
 
 pub fn Grid.height(self) -> Size { @tile.size }
 
-pub fn Grid.is_marked(self, row: Size) -> Bool {
-  require row < @height()
-  claim result == @has(row, @last)
+// Fills in the last column, which has to be blank, and adds another after it.
+pub simd fn Grid.push(edit self, marks: [Mark]) {
+  require marks.size == @height()
 
-  (@tile[row] >> (@last % 64)) & 1 == 1
-}
-
-// Sets a bit of the last column, and returns whether it was clear before.
-pub fn Grid.mark(edit self, row: Size) -> Bool {
-  require row < @height()
-  claim @height() == old @height() and @last == old @last
-  claim result == not (old self).has(row, @last)
-  claim every r: Int {
-    every c: Int {
-      @has(r, c) == ((old self).has(r, c) or (r == row and c == @last))
-    }
-  }
-
-  was_marked = @is_marked(row)
-  @tile[row] |= u64(1) << (@last % 64)
-  not was_marked
+  bit = @last % 64
+  for row, mark in marks { @tile[row] |= u64(mark) << bit }
+  @add_column()
 }
 
 // Adds a blank column, which becomes the last.

@@ -1,24 +1,14 @@
 // Column c has the bits of c * 37, so that no two neighbors are alike.
 fn is_in_pattern(row: Size, column: Size) -> Bool { ((column * 37) >> row) & 1 == 1 }
 
+// The last column is blank.
 fn patterned(last: Size) -> Grid {
   var grid = Grid.new(8)
-  for column in 0..=last {
-    if column > 0 { grid.add_column() }
-    for row in 0..8 {
-      if is_in_pattern(row, column) { expect grid.mark(row) }
-    }
+  for column in 0..last {
+    grid.push(List.filled_by(8, row => Mark(Int(is_in_pattern(row, column)))))
   }
 
   grid
-}
-
-test "a bit is new only once in each column" {
-  var grid = Grid.new(3)
-  expect grid.mark(1) and not grid.mark(1)
-  expect grid.is_marked(1) and not grid.is_marked(0)
-  grid.add_column()
-  expect not grid.is_marked(1)
 }
 
 test "rows pick out their columns, on both sides of a tile's edge" {
@@ -27,7 +17,8 @@ test "rows pick out their columns, on both sides of a tile's edge" {
   choices: List<List<Size>> = [[], [0], [7], [1, 4], [2, 2, 5, 6]]
   for rows in choices {
     all_columns = List.filled_by(last + 1, column => Size(column))
-    expected = all_columns.filter(column => rows.all(row => is_in_pattern(row, column)))
+    expected =
+      all_columns.filter(column => rows.all(row => column < last and is_in_pattern(row, column)))
     expect mask.columns(grid.columns_with(rows)) == expected
   }
 }
@@ -37,12 +28,12 @@ test "columns that are taken out and laid down again are as they were" {
   var grid = patterned(130)
   source = grid.columns_from(first)
   grid.rewind(first)
-  expect grid.last == first and every row in 0..8 { not grid.is_marked(row) }
+  expect grid == patterned(first)
 
-  for column in first..=130 {
-    if column > first { grid.add_column() }
+  for column in first..130 {
     expect grid.count_merged(source, column) == u8.wrap(column * 37).count_ones()
     grid.merge(source, column)
+    grid.add_column()
   }
 
   expect grid == patterned(130)

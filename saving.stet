@@ -7,6 +7,7 @@ import crc
 import ./batch { Batch, Span, cover_stream }
 import ./grid { Columns, Grid }
 import ./settings { Settings }
+import ./signature { Mark, Signature }
 
 // The bytes were cut short or changed, or were never an index.
 pub data Damaged {}
@@ -18,21 +19,24 @@ Damaged is Shown {
 // `ends` has the end of each batch's span, and `tiles` has the grid's tiles as little-endian words.
 data SavedIndex is Bytes { settings: Settings, ends: List<Size>, tiles: [u8] }
 
-pub fn encode(settings: Settings, batches: [Batch], grid: Grid) -> List<u8> {
+pub fn encode(batches: [Batch], grid: Grid, open: Signature) -> List<u8> {
+  var words = grid.columns_from(0).tiles
+  for row, mark in open.marks { words[words.size - 1][row] |= u64(mark) << (grid.last % 64) }
+
   var tiles = List<u8>()
-  for tile in grid.columns_from(0).tiles { tiles.put_le64s(tile, word => word) }
+  for tile in words { tiles.put_le64s(tile, word => word) }
 
   ends = batches.map(batch => batch.records.end)
-  var out = bytes.encode(SavedIndex { settings, ends, tiles })
+  var out = bytes.encode(SavedIndex { settings: open.settings, ends, tiles })
   out.put_le32(crc.crc32(0, out))
   out
 }
 
-pub fn decode(saved: [u8]) -> (Settings, List<Batch>, Grid) fails Damaged {
+pub fn decode(saved: [u8]) -> (List<Batch>, Grid, Signature) fails Damaged {
   claim if succeeds {
-    cover_stream(result.1)
-      and result.2.height() == result.0.signature_bits
-      and result.2.last == result.1.size - 1
+    cover_stream(result.0)
+      and result.1.height() == result.2.settings.signature_bits
+      and result.1.last == result.0.size - 1
   }
 
   body = saved.slice(0, saved.size - 4) else fail Damaged {}
@@ -59,11 +63,12 @@ pub fn decode(saved: [u8]) -> (Settings, List<Batch>, Grid) fails Damaged {
     if column > 0 { grid.add_column() }
     set_bits = grid.count_merged(source, column)
     batches.push(Batch { records: Span { start, end }, set_bits })
-    grid.merge(source, column)
+    if not is_open { grid.merge(source, column) }
     start = end
   }
 
-  (index.settings, batches, grid)
+  marks = source.tiles[grid.last / 64].map(word => Mark((word >> (grid.last % 64)) & 1))
+  (batches, grid, Signature.of(index.settings, marks))
 }
 
 // This checks the size first, since the height comes from the input and decides what's allocated.

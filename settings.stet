@@ -14,6 +14,11 @@ pub data Settings {
   max_fill_percent: Percent = 50,
 } where signature_bits > 0
 
+// Whether terms set the same bits as they do with the default settings.
+internal inline fn Settings.has_default_shape(self) -> Bool {
+  @signature_bits == Settings {}.signature_bits and @bits_per_term == Settings {}.bits_per_term
+}
+
 // The most bits that a signature can have set without being over `percent` full.
 internal fn Settings.bit_limit(self, percent: Percent) -> Size { @signature_bits * percent / 100 }
 
