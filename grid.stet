@@ -116,23 +116,30 @@ pub fn Grid.columns_from(self, first: Size) -> Columns {
   Columns { first_tile: first / 64, tiles }
 }
 
-// Blanks a column and drops all those after it, so that it becomes the last.
-pub fn Grid.rewind(edit self, column: Size) {
-  require column <= @last
-  claim @height() == old @height() and @last == column
-  claim every r: Int {
-    every c: Int { @has(r, c) == (c < column and (old self).has(r, c)) }
-  }
+// Adds the first `count` columns of a tile, whose others have to be blank.
+pub fn Grid.push_tile(edit self, take tile: List<u64>, count: Size) {
+  require @last % 64 == 0, tile.size == @height(), 1 <= count <= 64
 
-  at = column / 64
-  if at < @last / 64 {
-    @tile = @rows.map(words => words[at])
-    for edit words in @rows { words.truncate(at) }
-  }
+  @tile = tile
+  @last += count - 1
+  @add_column()
+}
 
-  kept = mask.low_bits(column % 64)
-  for edit word in @tile { word &= kept }
-  @last = column
+// Tiles that were taken out of a grid, with the oldest last.
+pub type Tiles { left: List<List<u64>> }
+
+pub fn Tiles.next(edit self) -> List<u64> { @left.pop() else panic("no tile is read twice") }
+
+// Removes the tiles from number `first` on.
+pub fn Grid.split_off(edit self, first: Size) -> Tiles {
+  require first <= @last / 64
+
+  var left = @columns_from(first * 64).tiles
+  left.reverse()
+  for edit words in @rows { words.truncate(first) }
+  @tile.fill(0)
+  @last = first * 64
+  Tiles { left }
 }
 
 // Sets in the last column every bit that's set in one of the source's columns.

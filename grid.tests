@@ -23,18 +23,13 @@ test "rows pick out their columns, on both sides of a tile's edge" {
   }
 }
 
-test "columns that are taken out and laid down again are as they were" {
-  first: Size = each(0, 1, 63, 64, 100, 128, 130)
-  var grid = patterned(130)
-  source = grid.columns_from(first)
-  grid.rewind(first)
-  expect grid == patterned(first)
+test "tiles that are taken out and laid down again are as they were" {
+  last: Size = each(128, 130, 191)
+  first: Size = each(0, 1, 2)
+  var grid = patterned(last)
+  var tiles = grid.split_off(first)
+  expect grid == patterned(first * 64)
 
-  for column in first..130 {
-    expect grid.count_merged(source, column) == u8.wrap(column * 37).count_ones()
-    grid.merge(source, column)
-    grid.add_column()
-  }
-
-  expect grid == patterned(130)
+  while grid.last < last { grid.push_tile(tiles.next(), min(last - grid.last, 64)) }
+  expect grid == patterned(last)
 }
