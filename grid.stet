@@ -86,34 +86,33 @@ pub fn Grid.columns_with(self, rows: [Size]) -> List<u64> {
   found
 }
 
-// Columns that were copied out of a grid, as tiles. They keep the numbers that they had there.
-pub data Columns { first_tile: Size, tiles: List<List<u64>> }
-
-// Whether one of the tiles holds this column, and has this many rows.
-pub fn Columns.holds(self, column: Size, height: Size) -> Bool {
-  @tiles.get(column / 64 - @first_tile) is some(tile) and tile.size == height
+fn Grid.copy_tile(self, at: Size) -> List<u64> {
+  if at < @last / 64 { @rows.map(words => words[at]) } else { @tile }
 }
 
-pub spec fn Columns.has(self, row: Int, column: Int) -> Bool {
-  at = column / 64 - @first_tile
-  0 <= column
-    and 0 <= at < @tiles.size
-    and 0 <= row < @tiles[at].size
-    and has_bit(@tiles[at][row], column % 64)
+// Writes every tile, as little-endian words.
+pub fn Grid.write(self, edit out: [u8]) {
+  require out.size == @mask_size() * @height() * 8
+
+  for at in 0..@mask_size() {
+    for row, word in @copy_tile(at) { out.store_le64((at * @height() + row) * 8, word) }
+  }
 }
 
-// Copies out the columns from `first` on, along with any before it in the same tile.
-pub fn Grid.columns_from(self, first: Size) -> Columns {
-  require first <= @last
-  claim every c in first..=@last { result.holds(c, @height()) }
-  claim every r: Int {
-    every c in first..=@last { result.has(r, c) == @has(r, c) }
+// Makes a grid of the first `count` columns of tiles that are laid out as `write` does.
+pub fn Grid.read(words: [u8], height: Size, count: Size) -> Grid {
+  require words.size == (count / 64 + 1) * height * 8
+
+  var grid = Grid.new(height)
+  for tile in words.chunks(height * 8) {
+    columns = min(count - grid.last, 64)
+    kept = if columns == 64 { u64.max_value() } else { mask.low_bits(columns) }
+    if columns > 0 {
+      grid.push_tile(tile.load_le64s(word => word & kept), columns)
+    }
   }
 
-  var tiles = List<List<u64>>()
-  for at in first / 64..@last / 64 { tiles.push(@rows.map(words => words[at])) }
-  tiles.push(@tile)
-  Columns { first_tile: first / 64, tiles }
+  grid
 }
 
 // Adds the first `count` columns of a tile, whose others have to be blank.
@@ -134,37 +133,9 @@ pub fn Tiles.next(edit self) -> List<u64> { @left.pop() else panic("no tile is r
 pub fn Grid.split_off(edit self, first: Size) -> Tiles {
   require first <= @last / 64
 
-  var left = @columns_from(first * 64).tiles
-  left.reverse()
+  left = List.filled_by(@mask_size() - first, back => @copy_tile(@last / 64 - back))
   for edit words in @rows { words.truncate(first) }
   @tile.fill(0)
   @last = first * 64
   Tiles { left }
-}
-
-// Sets in the last column every bit that's set in one of the source's columns.
-pub simd fn Grid.merge(edit self, source: Columns, column: Size) {
-  require source.holds(column, @height())
-  claim @height() == old @height() and @last == old @last
-  claim every r: Int {
-    every c: Int {
-      @has(r, c)
-        == ((old self).has(r, c) or (c == @last and r < @height() and source.has(r, column)))
-    }
-  }
-
-  tile = source.tiles[column / 64 - source.first_tile]
-  (from, to) = (column % 64, @last % 64)
-  for row in 0..@tile.size { @tile[row] |= ((tile[row] >> from) & 1) << to }
-}
-
-// Counts the bits that the last column would have after that merge.
-pub simd fn Grid.count_merged(self, source: Columns, column: Size) -> Size {
-  require source.holds(column, @height())
-
-  tile = source.tiles[column / 64 - source.first_tile]
-  (from, to) = (column % 64, @last % 64)
-  var count: u64 = 0
-  for row in 0..@tile.size { count += ((tile[row] >> from) | (@tile[row] >> to)) & 1 }
-  Size(count)
 }

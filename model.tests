@@ -1,6 +1,8 @@
 // Compares the index with a plain version that keeps every record, and works out each signature
 // afresh. All that the two share is the choice of rows for a term, and of the estimate's clauses.
 
+import bytes { Bytes }
+import crc
 import random
 import ./batchsig { Index, Percent, Query, Settings, Span }
 import ./plain_estimate
@@ -71,6 +73,23 @@ fn Model.false_leads(self, query: Query) -> F64 {
   plain_estimate.false_leads(@settings, clauses, set_bits)
 }
 
+fn Model.to_bytes(self) -> List<u8> {
+  (spans, height) = (@spans(), @settings.signature_bits)
+  var tiles = List.filled(spans.size.ceil_div(64) * height * 8, u8(0))
+  for column, span in spans {
+    for row in @signature(span.start, span.end) {
+      tiles[(column / 64 * height + row) * 8 + column % 64 / 8] |= u8(1) << (column % 8)
+    }
+  }
+
+  var out =
+    bytes.encode(PlainSaved { settings: @settings, ends: spans.map(span => span.end), tiles })
+  out.put_le32(crc.crc32(0, out))
+  out
+}
+
+data PlainSaved is Bytes { settings: Settings, ends: List<Size>, tiles: List<u8> }
+
 // There are few terms, so that records and queries often share them.
 type Term = u64 where it < 24
 
@@ -117,7 +136,11 @@ fn run(settings: Settings, steps: [Step]) -> Index {
         index.seal()
         model.seal_at(model.records.size)
       }
-      :reload => index = Index.from_bytes(index.to_bytes())
+      :reload => {
+        saved = index.to_bytes()
+        expect saved == model.to_bytes()
+        index = Index.from_bytes(saved)
+      }
       :combine(from, before, percent) => {
         old_count = model.starts.size
         model.combine(from, before, percent else settings.max_fill_percent)

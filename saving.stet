@@ -5,7 +5,7 @@
 import bytes { Bytes }
 import crc
 import ./batch { Batch, Span, cover_stream }
-import ./grid { Columns, Grid }
+import ./grid { Grid }
 import ./settings { Settings }
 import ./signature { Mark, Signature }
 
@@ -19,16 +19,34 @@ Damaged is Shown {
 // `ends` has the end of each batch's span, and `tiles` has the grid's tiles as little-endian words.
 data SavedIndex is Bytes { settings: Settings, ends: List<Size>, tiles: [u8] }
 
+// The tiles are nearly all of the bytes, so they're written straight to their place.
 pub fn encode(batches: [Batch], grid: Grid, open: Signature) -> List<u8> {
-  var words = grid.columns_from(0).tiles
-  for row, mark in open.marks { words[words.size - 1][row] |= u64(mark) << (grid.last % 64) }
+  tile_size = grid.height() * 8
+  tiles_size = grid.mask_size() * tile_size
+  start = before_tiles(open.settings, batches.map(batch => batch.records.end), tiles_size)
+  end = start.size + tiles_size
 
-  var tiles = List<u8>()
-  for tile in words { tiles.put_le64s(tile, word => word) }
+  var out = List.filled(end + 4, u8(0))
+  out[..start.size].copy_from(start)
+  grid.write(edit out[start.size..end])
 
-  ends = batches.map(batch => batch.records.end)
-  var out = bytes.encode(SavedIndex { settings: open.settings, ends, tiles })
-  out.put_le32(crc.crc32(0, out))
+  // The open batch is saved as the last column.
+  (byte, bit) = (end - tile_size + grid.last % 64 / 8, grid.last % 8)
+  for row, mark in open.marks { out[byte + row * 8] |= u8(mark) << bit }
+
+  out.store_le32(end, crc.crc32(0, out[..end]))
+  out
+}
+
+// Returns the bytes of a SavedIndex up to those of its tiles, which the format puts last.
+fn before_tiles(settings: Settings, ends: List<Size>, tiles_size: Size) -> List<u8> {
+  var out = bytes.encode(SavedIndex { settings, ends, tiles: [] })
+
+  // A run of bytes starts with its size, which is written as a number is, but for its kind.
+  kind = out.pop() else panic("the empty run of tiles takes one byte")
+  at = out.size
+  bytes.encode_to(tiles_size, edit out)
+  out[at] |= kind
   out
 }
 
@@ -43,13 +61,17 @@ pub fn decode(saved: [u8]) -> (List<Batch>, Grid, Signature) fails Damaged {
   if saved.le32(body.size) != crc.crc32(0, body) { fail Damaged {} }
 
   index = bytes.try_decode<SavedIndex>(body) else fail Damaged {}
-  height = index.settings.signature_bits
   if index.ends.is_empty() { fail Damaged {} }
-  source = read_tiles(index.tiles, index.ends.size.ceil_div(64), height)
 
-  var batches = List<Batch>(), grid = Grid.new(height), start: Size = 0
+  // The height comes from the input and decides what's allocated, so it's checked first.
+  (height, last) = (index.settings.signature_bits, index.ends.size - 1)
+  tile_size = height * 8
+  if (last / 64 + 1).checked_mul(tile_size) != index.tiles.size { fail Damaged {} }
+
+  set_bits = List.filled_by(last / 64 + 1, at => count_columns(index.tiles.chunk(at, tile_size)))
+  var batches = List<Batch>(), start: Size = 0
   for column, end in index.ends {
-    invariant batches.size == column and grid.height() == height and grid.last == max(column - 1, 0)
+    invariant batches.size == column
     invariant if column == 0 {
       start == 0
     } else {
@@ -58,26 +80,41 @@ pub fn decode(saved: [u8]) -> (List<Batch>, Grid, Signature) fails Damaged {
 
     invariant if 0 < column < index.ends.size { batches[column - 1].records.start < start }
 
-    is_open = column == index.ends.size - 1
-    if end < start or (end == start and not is_open) { fail Damaged {} }
-    if column > 0 { grid.add_column() }
-    set_bits = grid.count_merged(source, column)
-    batches.push(Batch { records: Span { start, end }, set_bits })
-    if not is_open { grid.merge(source, column) }
+    if end < start or (end == start and column != last) { fail Damaged {} }
+    batches.push(Batch {
+      records: Span { start, end },
+      set_bits: set_bits[column / 64][column % 64],
+    })
+
     start = end
   }
 
-  marks = source.tiles[grid.last / 64].map(word => Mark((word >> (grid.last % 64)) & 1))
-  (batches, grid, Signature.of(index.settings, marks))
+  marks = index.tiles.last_items(tile_size).load_le64s(word => Mark((word >> (last % 64)) & 1))
+  (batches, Grid.read(index.tiles, height, last), Signature.of(index.settings, marks))
 }
 
-// This checks the size first, since the height comes from the input and decides what's allocated.
-fn read_tiles(words: [u8], count: Size, height: Size) -> Columns fails Damaged {
-  if count.checked_mul(height * 8) != words.size { fail Damaged {} }
+// Counts the set bits in each column of a saved tile.
+simd fn count_columns(tile: [u8]) -> [Size; 64] {
+  var counts: [Size; 64] = [0; 64]
 
-  tiles = List.filled_by(count, at => {
-    List.filled_by(height, row => words.load_le64((at * height + row) * 8))
-  })
+  // Each byte counts one column of every eighth row, and can count up to 255.
+  for part in tile.chunks(255 * 64) {
+    var sums = [[u8(0); 64]; 8]
+    for at in 0..part.size / 64 {
+      rows = part[at * 64..][..64]
+      for bit in 0..8 {
+        for k in 0..64 { sums[bit][k] += (rows[k] >> bit) & 1 }
+      }
+    }
 
-  Columns { first_tile: 0, tiles }
+    for bit in 0..8 {
+      for k in 0..64 { counts[k % 8 * 8 + bit] += sums[bit][k] }
+    }
+  }
+
+  for k, byte in tile.last_items(tile.size % 64) {
+    for bit in 0..8 { counts[k % 8 * 8 + bit] += (byte >> bit) & 1 }
+  }
+
+  counts
 }

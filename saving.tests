@@ -49,3 +49,30 @@ test "a good checksum doesn't excuse parts that don't fit together" {
   expect Index.from_bytes(forged(Settings { signature_bits: 1 << 55 }, [1], 64)) fails Damaged {}
   expect Index.from_bytes(with_checksum("not an index")) fails Damaged {}
 }
+
+test "the tiles are introduced as the format would do it, at any size" {
+  tiles = List.filled(each(8, 23, 24, 255, 256, 65_535, 65_536, 1 << 24), u8(0))
+  whole = bytes.encode(SavedIndex { settings: small, ends: [3, 700], tiles })
+  expect before_tiles(small, [3, 700], tiles.size) == whole[..whole.size - tiles.size]
+}
+
+test "the columns of a tile are counted, even if they're full and tall" {
+  height = each(1, 7, 8, 9, 2039, 2040, 2041, 2048, 5000)
+  words = List.filled_by(height, row => (u64(row) *% 0x9e37_79b9_7f4a_7c15) | 0x8000_00f0_0000_0001)
+  var tile = List<u8>()
+  tile.put_le64s(words, word => word)
+  expected = List.filled_by(64, column => Size(words.count(word => (word >> column) & 1 == 1)))
+  expect count_columns(tile).list() == expected
+}
+
+test "stray bits after the last column reach no batch" {
+  tiles = List.filled(64, u8(0b1111_1100))
+  saved = bytes.encode(SavedIndex { settings: small, ends: [1, 1], tiles })
+  var index = Index.from_bytes(with_checksum(saved))
+  for _ in 0..20 {
+    index.add([])
+    index.seal()
+  }
+
+  expect index.search(Query { required: [1] }).spans == []
+}
