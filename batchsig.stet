@@ -38,12 +38,12 @@ pub type Index {
   pub readonly settings: Settings,
   // Oldest first. The last is the open batch, which is still being filled and may be empty.
   pub readonly batches: List<Batch>,
-  grid: Grid,  // A column for each sealed batch, and a blank one after them.
+  grid: Grid,  // A column for each sealed batch.
   open: Signature,
   bit_limit: Size,
 }
   claim batching.cover_stream(@batches)
-  claim @grid.height() == @settings.signature_bits and @grid.last == @batches.size - 1
+  claim @grid.height() == @settings.signature_bits and @grid.width == @batches.size - 1
 
 pub fn Index.new(settings: Settings = Settings {}) -> Index {
   claim result.record_count() == 0 and result.settings == settings
@@ -193,12 +193,10 @@ fn Index.columns_with_any(self, terms: [u64]) -> List<u64> {
   }
 
   var found = List.filled(@grid.mask_size(), u64(0))
-  for term in terms {
-    mask.unite(edit found, @grid.columns_with(@settings.rows(term)))
-  }
+  for term in terms { @grid.find(@settings.rows(term), edit found) }
 
   if terms.any(term => @open.has_term(term)) {
-    found[@grid.last / 64] |= u64(1) << (@grid.last % 64)
+    found[@grid.width / 64] |= u64(1) << (@grid.width % 64)
   }
 
   found

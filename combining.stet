@@ -7,9 +7,9 @@ import ./sheet { Sheet }
 // Joins each of `batches[first + 1..end]` to the batch before it, if their signatures together
 // have at most `limit` bits set. The grid has a column for each batch but the last.
 pub fn combine(edit batches: List<Batch>, edit grid: Grid, first: Size, end: Size, limit: Size) {
-  require first < end < batches.size, batches.size == grid.last + 1
+  require first < end < batches.size, batches.size == grid.width + 1
 
-  (start, sealed) = (first / 64 * 64, grid.last)
+  (start, sealed) = (first / 64 * 64, grid.width)
   var tiles = grid.split_off(first / 64)
   var source = Sheet.blank(0), target = Sheet.blank(grid.height())
   var kept = start  // How many batches have been laid down.
@@ -29,7 +29,7 @@ pub fn combine(edit batches: List<Batch>, edit grid: Grid, first: Size, end: Siz
       }
     }
 
-    if kept == grid.last + 64 {
+    if kept == grid.width + 64 {
       grid.push_tile(replace(edit target, Sheet.blank(grid.height())).into_tile(), 64)
     }
 
@@ -38,6 +38,6 @@ pub fn combine(edit batches: List<Batch>, edit grid: Grid, first: Size, end: Siz
     kept += 1
   }
 
-  grid.push_tile(target.into_tile(), kept - grid.last)
+  grid.push_tile(target.into_tile(), kept - grid.width)
   batches.remove_range(kept, sealed)
 }

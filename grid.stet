@@ -1,141 +1,182 @@
-// The signatures, stored sideways: a column for each batch, and a row for each bit of a signature.
-// One word of a row holds the same bit of 64 neighboring batches.
+// The sealed batches' signatures, stored sideways: a column for each batch, and a row for each bit
+// of a signature. One word of a row holds the same bit of 64 neighboring batches.
 //
-// Only the last column is ever written. It lives in a tile, which has one word for each row, so
-// that writing stays within one small block of memory. A full tile is dealt out to the ends of the
-// rows, so that a search reads each row straight through.
+// Writing wants a column to be compact, and searching wants a row to be. So as columns arrive, they
+// are gathered into ever wider pieces: a strip of 8, a tile of 64, and a block of many tiles.
 
+import ./block { Block, block_tiles }
 import ./mask
 import ./signature { Mark }
 
+// The fields hold the columns in this order, and each holds only what doesn't fill the one above.
 pub type Grid {
-  rows: List<List<u64>>,  // The columns before the tile's.
-  tile: List<u64>,
-  pub readonly last: Size,  // The number of the last column.
+  blocks: List<Block>,
+  tiles: List<List<u64>>,  // A word for each row.
+  tile: List<u64>,         // The strips that don't fill a tile, and blanks.
+  strip: List<u8>,         // The columns that don't fill a strip, and blanks.
+  pub readonly width: Size,
 }
-  claim @rows.size == @tile.size and every words in @rows { words.size == @last / 64 }
-  // The columns after the last are blank.
-  claim every word in @tile {
-    every bit in @last % 64 + 1..64 { not has_bit(word, bit) }
-  }
 
 // Whether a bit is set. None is, outside the grid.
 pub spec fn Grid.has(self, row: Int, column: Int) -> Bool {
-  0 <= row < @tile.size
-    and 0 <= column <= @last
-    and has_bit(
-      if column / 64 < @last / 64 { @rows[row][column / 64] } else { @tile[row] },
-      column % 64,
-    )
+  0 <= row < @height() and 0 <= column < @width and has_bit(@word(row, column / 64), column % 64)
 }
 
-// Makes a grid with one blank column.
-pub fn Grid.new(height: Size) -> Grid {
-  claim result.height() == height and result.last == 0
-  claim every r: Int {
-    every c: Int { not result.has(r, c) }
+spec fn Grid.word(self, row: Size, tile: Size) -> u64 {
+  if tile / block_tiles < @blocks.size {
+    @blocks[tile / block_tiles].word(row, tile % block_tiles)
+  } else if tile < @width / 64 {
+    @tiles[tile % block_tiles][row]
+  } else {
+    @last_word(row)
   }
+}
 
-  Grid { rows: List.filled(height, List<u64>()), tile: List.filled(height, u64(0)), last: 0 }
+pub fn Grid.new(height: Size) -> Grid {
+  Grid {
+    blocks: [],
+    tiles: [],
+    tile: List.filled(height, u64(0)),
+    strip: List.filled(height, u8(0)),
+    width: 0,
+  }
 }
 
 pub fn Grid.height(self) -> Size { @tile.size }
 
-// Fills in the last column, which has to be blank, and adds another after it.
+// The number of words in a mask of this grid's columns, with room for one more column.
+pub fn Grid.mask_size(self) -> Size { @width / 64 + 1 }
+
+// Adds a column.
 pub simd fn Grid.push(edit self, marks: [Mark]) {
   require marks.size == @height()
 
-  bit = @last % 64
-  for row, mark in marks { @tile[row] |= u64(mark) << bit }
-  @add_column()
+  (bit, shift) = (u8(1) << (@width % 8), @strip_start())
+  edit strip = @strip[..marks.size]
+  for row, mark in marks {
+    strip[row] |= if mark == 0 { 0 } else { bit }
+  }
+
+  if @width % 8 == 7 {
+    edit tile = @tile[..strip.size]
+    for row, byte in strip { tile[row] |= u64(byte) <<% shift }
+    strip.fill(0)
+  }
+
+  @width += 1
+  if @width % 64 == 0 { @keep(replace(edit @tile, List.filled(marks.size, u64(0)))) }
 }
 
-// Adds a blank column, which becomes the last.
-pub fn Grid.add_column(edit self) {
-  claim @height() == old @height() and @last == old @last + 1
-  claim every r: Int {
-    every c: Int { @has(r, c) == (old self).has(r, c) }
-  }
+// Where the strip belongs in the last tile.
+inline fn Grid.strip_start(self) -> Size { @width % 64 / 8 * 8 }
 
-  if @last % 64 == 63 {
-    for row, word in @tile { @rows[row].push(word) }
-    @tile.fill(0)
-  }
-
-  @last += 1
-}
-
-// The number of words in a mask of this grid's columns.
-pub fn Grid.mask_size(self) -> Size { @last / 64 + 1 }
-
-// Returns a mask of the columns that have all of these rows set.
-pub fn Grid.columns_with(self, rows: [Size]) -> List<u64> {
-  proved require every row in rows { row < @height() }
-  claim result.size == @mask_size()
-  claim every c: Int {
-    mask.has(result, c) == (0 <= c <= @last and every r in rows { @has(r, c) })
-  }
-
-  full = @last / 64
-  var found = mask.first_columns(@last + 1, @mask_size())
-  for row in rows {
-    mask.intersect(edit found[..full], @rows[row])
-    found[full] &= @tile[row]
-  }
-
-  found
-}
-
-fn Grid.copy_tile(self, at: Size) -> List<u64> {
-  if at < @last / 64 { @rows.map(words => words[at]) } else { @tile }
-}
-
-// Writes every tile, as little-endian words.
-pub fn Grid.write(self, edit out: [u8]) {
-  require out.size == @mask_size() * @height() * 8
-
-  for at in 0..@mask_size() {
-    for row, word in @copy_tile(at) { out.store_le64((at * @height() + row) * 8, word) }
-  }
-}
-
-// Makes a grid of the first `count` columns of tiles that are laid out as `write` does.
-pub fn Grid.read(words: [u8], height: Size, count: Size) -> Grid {
-  require words.size == (count / 64 + 1) * height * 8
-
-  var grid = Grid.new(height)
-  for tile in words.chunks(height * 8) {
-    columns = min(count - grid.last, 64)
-    kept = if columns == 64 { u64.max_value() } else { mask.low_bits(columns) }
-    if columns > 0 {
-      grid.push_tile(tile.load_le64s(word => word & kept), columns)
-    }
-  }
-
-  grid
+// A row of the last tile, with the strip in its place.
+inline fn Grid.last_word(self, row: Size) -> u64 {
+  @tile[row] | (u64(@strip[row]) <<% @strip_start())
 }
 
 // Adds the first `count` columns of a tile, whose others have to be blank.
 pub fn Grid.push_tile(edit self, take tile: List<u64>, count: Size) {
-  require @last % 64 == 0, tile.size == @height(), 1 <= count <= 64
+  require @width % 64 == 0, tile.size == @height(), count <= 64
 
-  @tile = tile
-  @last += count - 1
-  @add_column()
+  @width += count
+  if count == 64 {
+    @keep(tile)
+  } else {
+    start = @strip_start()
+    @strip = tile.map(word => u8(word >> start))
+    @tile = tile.map(word => word & mask.low_bits(start))
+  }
 }
 
-// Tiles that were taken out of a grid, with the oldest last.
-pub type Tiles { left: List<List<u64>> }
+fn Grid.keep(edit self, take tile: List<u64>) {
+  @tiles.push(tile)
+  if @tiles.size == block_tiles {
+    @blocks.push(Block.of(@tiles))
+    @tiles.clear()
+  }
+}
 
-pub fn Tiles.next(edit self) -> List<u64> { @left.pop() else panic("no tile is read twice") }
+// Adds to a mask the columns that have all of these rows set.
+pub simd fn Grid.find(self, rows: [Size], edit found: [u64]) {
+  require rows.size > 0, found.size == @mask_size()
+
+  for at, block in @blocks {
+    block.find(rows, edit found[at * block_tiles..][..block_tiles])
+  }
+
+  for at, tile in @tiles {
+    var word = u64.max_value()
+    for row in rows { word &= tile[row] }
+    found[@blocks.size * block_tiles + at] |= word
+  }
+
+  var word = u64.max_value()
+  for row in rows { word &= @last_word(row) }
+  found[@width / 64] |= word
+}
+
+// Tiles that were taken out of a grid. Both lists have the oldest last.
+pub type Tiles { ready: List<List<u64>>, blocks: List<Block>, rest: List<List<u64>> }
+
+pub fn Tiles.next(edit self) -> List<u64> {
+  if @ready.is_empty() {
+    @ready = if @blocks.pop() is some(block) { block.tiles() } else { @rest.take() }
+    @ready.reverse()
+  }
+
+  @ready.pop() else panic("no more tiles are read than were taken out")
+}
 
 // Removes the tiles from number `first` on.
 pub fn Grid.split_off(edit self, first: Size) -> Tiles {
-  require first <= @last / 64
+  require first <= @width / 64
 
-  left = List.filled_by(@mask_size() - first, back => @copy_tile(@last / 64 - back))
-  for edit words in @rows { words.truncate(first) }
+  var rest = @tiles.take()
+  rest.push(List.filled_by(@height(), row => @last_word(row)))
+  var blocks = @blocks.split_off(first / block_tiles)
+  blocks.reverse()
+  var taken = Tiles { ready: [], blocks, rest }
+
+  for _ in 0..first % block_tiles { @tiles.push(taken.next()) }
   @tile.fill(0)
-  @last = first * 64
-  Tiles { left }
+  @strip.fill(0)
+  @width = first * 64
+  taken
+}
+
+// Writes every tile, as little-endian words. The last has room for one more column.
+pub fn Grid.write(self, edit out: [u8]) {
+  require out.size == @mask_size() * @height() * 8
+
+  tile_size = @height() * 8
+  for at, block in @blocks { block.write(edit out.chunk(at, block_tiles * tile_size)) }
+
+  for at, tile in @tiles {
+    edit part = out.chunk(@blocks.size * block_tiles + at, tile_size)
+    for row, word in tile { part.store_le64(row * 8, word) }
+  }
+
+  edit last = out.last_items(tile_size)
+  for row in 0..@height() { last.store_le64(row * 8, @last_word(row)) }
+}
+
+// Makes a grid of the first `width` columns of tiles that are laid out as `write` does.
+pub fn Grid.read(words: [u8], height: Size, width: Size) -> Grid {
+  require words.size == (width / 64 + 1) * height * 8
+
+  tile_size = height * 8
+  var grid = Grid.new(height)
+  grid.blocks = List.filled_by(width / 64 / block_tiles, at => {
+    Block.read(words.chunk(at, block_tiles * tile_size))
+  })
+
+  grid.width = grid.blocks.size * block_tiles * 64
+  for at in grid.width / 64..width / 64 {
+    grid.push_tile(words.chunk(at, tile_size).load_le64s(word => word), 64)
+  }
+
+  kept = mask.low_bits(width % 64)
+  grid.push_tile(words.last_items(tile_size).load_le64s(word => word & kept), width % 64)
+  grid
 }

@@ -1,35 +1,74 @@
-// Column c has the bits of c * 37, so that no two neighbors are alike.
-fn is_in_pattern(row: Size, column: Size) -> Bool { ((column * 37) >> row) & 1 == 1 }
+import splitmix
 
-// The last column is blank.
-fn patterned(last: Size) -> Grid {
-  var grid = Grid.new(8)
-  for column in 0..last {
-    grid.push(List.filled_by(8, row => Mark(Int(is_in_pattern(row, column)))))
+fn is_in_pattern(row: Size, column: Size) -> Bool {
+  splitmix.mix(u64(column * 1000 + row)) & 1 == 1
+}
+
+fn patterned(width: Size, height: Size = 8) -> Grid {
+  var grid = Grid.new(height)
+  for column in 0..width {
+    grid.push(List.filled_by(height, row => Mark(Int(is_in_pattern(row, column)))))
   }
 
   grid
 }
 
-test "rows pick out their columns, on both sides of a tile's edge" {
-  last: Size = each(0, 62, 63, 64, 65, 127, 128, 700)
-  grid = patterned(last)
-  choices: List<List<Size>> = [[], [0], [7], [1, 4], [2, 2, 5, 6]]
+const block_width = block_tiles * 64
+
+// These are on both sides of the edge of a strip, a tile and a block.
+const widths: List<Size> = [
+  0,
+  7,
+  8,
+  9,
+  62,
+  63,
+  64,
+  65,
+  127,
+  128,
+  700,
+  block_width - 1,
+  block_width,
+  block_width + 1,
+  2 * block_width + 203,
+]
+
+test "rows pick out their columns" {
+  width = each(widths)
+  grid = patterned(width)
+  choices: List<List<Size>> = [[0], [7], [1, 4], [2, 2, 5, 6]]
   for rows in choices {
-    all_columns = List.filled_by(last + 1, column => Size(column))
-    expected =
-      all_columns.filter(column => rows.all(row => column < last and is_in_pattern(row, column)))
-    expect mask.columns(grid.columns_with(rows)) == expected
+    all_columns = List.filled_by(width, column => Size(column))
+    var found = List.filled(grid.mask_size(), u64(0))
+    grid.find(rows, edit found)
+    expect mask.columns(found)
+      == all_columns.filter(column => rows.all(row => is_in_pattern(row, column)))
   }
 }
 
 test "tiles that are taken out and laid down again are as they were" {
-  last: Size = each(128, 130, 191)
-  first: Size = each(0, 1, 2)
-  var grid = patterned(last)
+  width = each(widths)
+  first = min(each(0, 1, 2, block_tiles, block_tiles + 1, 1000), width / 64)
+  var grid = patterned(width)
   var tiles = grid.split_off(first)
   expect grid == patterned(first * 64)
 
-  while grid.last < last { grid.push_tile(tiles.next(), min(last - grid.last, 64)) }
-  expect grid == patterned(last)
+  while grid.width < width { grid.push_tile(tiles.next(), min(width - grid.width, 64)) }
+  expect grid == patterned(width)
+}
+
+test "a grid is written a tile at a time, and read back" {
+  (width, height) = (each(widths), each(1, 8, 77))
+  grid = patterned(width, height)
+  var out = List.filled(grid.mask_size() * height * 8, u8(0))
+  grid.write(edit out)
+  for at, word in out.load_le64s(word => word) {
+    for bit in 0..64 {
+      column = at / height * 64 + bit
+      expect ((word >> bit) & 1 == 1) == (column < width and is_in_pattern(at % height, column))
+    }
+  }
+
+  expect Grid.read(out, height, width) == grid
 }

@@ -34,16 +34,6 @@ pub simd fn intersect(edit mask: [u64], other: [u64]) {
   for at in 0..mask.size { mask[at] &= other[at] }
 }
 
-pub simd fn unite(edit mask: [u64], other: [u64]) {
-  require mask.size == other.size
-  claim every at in 0..mask.size { mask[at] == (old mask)[at] | other[at] }
-  claim every column: Int {
-    has(mask, column) == (has(old mask, column) or has(other, column))
-  }
-
-  for at in 0..mask.size { mask[at] |= other[at] }
-}
-
 // Counts the columns of `mask` that aren't in `other`.
 pub simd fn count_outside(mask: [u64], other: [u64]) -> Size {
   require mask.size == other.size

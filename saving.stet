@@ -31,7 +31,7 @@ pub fn encode(batches: [Batch], grid: Grid, open: Signature) -> List<u8> {
   grid.write(edit out[start.size..end])
 
   // The open batch is saved as the last column.
-  (byte, bit) = (end - tile_size + grid.last % 64 / 8, grid.last % 8)
+  (byte, bit) = (end - tile_size + grid.width % 64 / 8, grid.width % 8)
   for row, mark in open.marks { out[byte + row * 8] |= u8(mark) << bit }
 
   out.store_le32(end, crc.crc32(0, out[..end]))
@@ -54,7 +54,7 @@ pub fn decode(saved: [u8]) -> (List<Batch>, Grid, Signature) fails Damaged {
   claim if succeeds {
     cover_stream(result.0)
       and result.1.height() == result.2.settings.signature_bits
-      and result.1.last == result.0.size - 1
+      and result.1.width == result.0.size - 1
   }
 
   body = saved.slice(0, saved.size - 4) else fail Damaged {}
