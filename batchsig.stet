@@ -10,8 +10,10 @@ must only panic explicitly
 
 import ./batch as batching
 import ./combining
+import ./crowding { Crowding }
 import ./estimate
 import ./grid { Grid }
+import ./leads
 import ./mask
 import ./query as queries
 import ./saving
@@ -40,6 +42,7 @@ pub type Index {
   pub readonly batches: List<Batch>,
   grid: Grid,  // A column for each sealed batch.
   open: Signature,
+  crowding: Crowding,
   bit_limit: Size,
 }
   claim batching.cover_stream(@batches)
@@ -53,7 +56,15 @@ pub fn Index.new(settings: Settings = Settings {}) -> Index {
 
 fn Index.of(take batches: List<Batch>, take grid: Grid, take open: Signature) -> Index {
   settings = open.settings
-  Index { settings, batches, grid, open, bit_limit: settings.bit_limit(settings.max_fill_percent) }
+  crowding = Crowding.of(settings, batches)
+  Index {
+    settings,
+    batches,
+    grid,
+    open,
+    crowding,
+    bit_limit: settings.bit_limit(settings.max_fill_percent),
+  }
 }
 
 pub fn Index.record_count(self) -> Size { @open_batch().records.end }
@@ -87,6 +98,7 @@ pub fn Index.seal(edit self) {
 
   if @open_batch().records.size() == 0 { return }
   @batches.push(Batch.empty_at(@record_count()))
+  @crowding.update(@batches, from: @grid.width)
   @grid.push(@open.marks)
   @open.clear()
 }
@@ -113,6 +125,7 @@ pub fn Index.combine(
   limit = @settings.bit_limit(max_fill_percent else @settings.max_fill_percent)
   old_count = @batches.size
   combining.combine(edit @batches, edit @grid, first, end, limit)
+  @crowding.update(@batches, from: first)
   old_count - @batches.size
 }
 
@@ -155,8 +168,7 @@ pub fn Index.search(self, query: Query) -> Leads {
   }
 
   prove every column in 0..count { @passes_all(column, asked) == @passes(column, query) }
-  columns = mask.columns(found)
-  spans = columns.map(column => @batches[column].records)
+  (spans, false_leads) = leads.collect(@batches, @crowding, clauses, searched, found)
   prove every column, batch in @batches {
     if batch.records.size() > 0 and @passes(column, query) { spans.has(batch.records) }
   }
@@ -171,8 +183,7 @@ pub fn Index.search(self, query: Query) -> Leads {
     batching.some_batch_has(@batches, record)
   }
 
-  set_bits = columns.map(column => F64(@batches[column].set_bits))
-  Leads { spans, false_leads: estimate.false_leads(@settings, clauses, searched, set_bits) }
+  Leads { spans, false_leads }
 }
 
 // Returns the whole index, with its open batch, as bytes to keep.

@@ -64,6 +64,14 @@ pub simd fn Block.write(self, edit out: [u8]) {
   })
 }
 
+// Asks for each cache line of these rows, which may not start on one.
+pub inline fn Block.prefetch(self, rows: [Size]) {
+  for row in rows {
+    for k in 0..block_tiles by 8 { @words.prefetch(row * block_tiles + k) }
+    @words.prefetch(row * block_tiles + block_tiles - 1)
+  }
+}
+
 // Adds to a mask the columns that have all of these rows set.
 pub inline fn Block.find(self, rows: [Size], edit found: [u64]) {
   require found.size == block_tiles

@@ -5,39 +5,27 @@
 // pass is false. So we also estimate how common the clause is, from the batches that passed all of
 // the other clauses, and Bayes' rule puts the two together.
 //
-// A search may have tens of thousands of leads, so this works on a group of them at a time. It has
-// to round exactly as plain_estimate.tests does, so mind the order of its sums.
+// This has to round exactly as plain_estimate.tests does, so mind the order of its sums.
 
+import ./flukes { Group, Spread, Tally, flukes_of, group_at, lanes, powers }
 import ./mask
 import ./settings { Settings }
 
 // What a search learned about one clause: its size, and a mask of the batches that passed it.
 pub data Clause { term_count: Size, passed: List<u64> }
 
-const lanes = 16
+// A clause's size, and how many batches failed it and no other.
+pub data Condition { term_count: Size, misses: Size }
 
-// A number for each of a few leads.
-type Group = [F64; lanes]
-
-// `searched` is a mask of all the batches. `set_bits` has the number of bits that are set in each
-// batch that passed every clause.
-pub fn false_leads(
-  settings: Settings,
-  clauses: [Clause],
-  searched: [u64],
-  take set_bits: List<F64>,
-) -> F64 {
+// `searched` is a mask of all the batches.
+pub fn conditions(clauses: [Clause], searched: [u64]) -> List<Condition> {
   require every clause in clauses { clause.passed.size == searched.size }
 
-  if set_bits.is_empty() or clauses.is_empty() { return 0.0 }
-
-  flukes = Flukes.of(settings, set_bits)
-  var odds = List<Odds>()
-  for at, misses in near_misses(clauses, searched) {
-    odds.push(flukes.likeliest_odds(clauses[at].term_count, misses))
-  }
-
-  flukes.sum_in_order(odds, is_false: true)
+  misses = near_misses(clauses, searched)
+  List.filled_by(clauses.size, at => Condition {
+    term_count: clauses[at].term_count,
+    misses: misses[at],
+  })
 }
 
 // For each clause, counts the batches that failed it and no other.
@@ -57,87 +45,94 @@ simd fn near_misses(clauses: [Clause], searched: [u64]) -> List<Size> {
   clauses.map(clause => mask.count_outside(close, clause.passed))
 }
 
+// `set_bits` has the number of bits that are set in each batch that passed every clause.
+pub fn false_leads(settings: Settings, asked: [Condition], take set_bits: List<F64>) -> F64 {
+  leads = Flukes.of(settings, set_bits)
+  clauses = asked.map(condition => {
+    likeliest_odds(condition, leads.spread.count, (odds, guess) => leads.has_more_real(odds, guess))
+  })
+
+  leads.sum_in_order(group => false_chances_of(clauses, group))
+}
+
+// Returns the chance that a lead is false, for each number of set bits that these leads may have.
+// Those add up to what `false_leads` gives. It's none if the spread alone doesn't settle them.
+pub fn false_chances(settings: Settings, asked: [Condition], spread: Spread) -> List<F64>? {
+  var is_settled = true
+  clauses = asked.map(condition => {
+    likeliest_odds(condition, spread.count, (odds, guess) => {
+      answer = bounded_has_more_real(spread, odds, guess)
+      is_settled = is_settled and answer is not none
+      answer == true
+    })
+  })
+
+  if not is_settled { return none }
+
+  // More bits never make a lower fluke, so this finds the fewest that no lead has.
+  var low = 0, high = settings.signature_bits + 1
+  while low < high {
+    middle = (low + high) / 2
+    if settings.fluke_chance(middle) <= spread.highest { low = middle + 1 } else { high = middle }
+  }
+
+  tabulate(settings, clauses, low)
+}
+
+simd fn tabulate(settings: Settings, clauses: [Odds], size: Size) -> List<F64> {
+  var chances = List<F64>(), set_bits: Group = [0.0; lanes]
+  chances.reserve_exact(size + lanes)
+  for k in 0..lanes { set_bits[k] = F64(k) }
+  while chances.size < size {
+    chances.extend(false_chances_of(clauses, flukes_of(settings, set_bits)))
+    for k in 0..lanes { set_bits[k] += F64(lanes) }
+  }
+
+  chances
+}
+
 // A clause's size, and the share of batches that are thought really to have one of its terms.
 data Odds { term_count: Size, share: F64 }
 
-// The chance that each lead's pass of the clause is real.
-inline fn Odds.real_chances(self, flukes: Group) -> Group {
-  var chances = flukes
+// The chance that a lead's pass of the clause is real.
+fn Odds.real_chance(self, fluke: F64) -> F64 { @given(1.0 - (1.0 - fluke).powi(@term_count)) }
+
+inline fn Odds.real_chances(self, group: Group) -> Group {
+  var chances = group
   for k in 0..lanes { chances[k] = 1.0 - chances[k] }
   if @term_count != 1 { chances = powers(chances, @term_count) }
   for k in 0..lanes { chances[k] = @given(1.0 - chances[k]) }
   chances
 }
 
-fn Odds.real_chance(self, fluke: F64) -> F64 { @given(1.0 - (1.0 - fluke).powi(@term_count)) }
-
 // The chance that a pass is real, if a batch without the terms passes with this chance.
 inline fn Odds.given(self, chance: F64) -> F64 { @share / (@share + (1.0 - @share) * chance) }
 
-// This multiplies in the same order as `powi`.
-inline fn powers(bases: Group, exponent: Size) -> Group {
-  var products: Group = [1.0; lanes], squares = bases, rest = exponent
-  loop {
-    if rest % 2 == 1 {
-      for k in 0..lanes { products[k] *= squares[k] }
-    }
-
-    rest /= 2
-    if rest == 0 { return products }
-    for k in 0..lanes { squares[k] *= squares[k] }
-  }
-}
-
-// For each of `count` leads, the chance that a term which it lacks would seem to be there. Zeros
-// fill up the last group.
-type Flukes { chances: List<F64>, count: Size, mean: F64, most: F64 }
-
-simd fn Flukes.of(settings: Settings, take set_bits: List<F64>) -> Flukes {
-  count = set_bits.size
-  var chances = take set_bits
-  chances.grow_to(count.round_up(lanes), 0.0)
-
-  var sums: Group = [0.0; lanes], most: Group = [0.0; lanes]
-  for at in 0..chances.size / lanes {
-    edit part = chances[at * lanes..][..lanes]
-    var group: Group = [0.0; lanes]
-    for k in 0..lanes { group[k] = part[k] / F64(settings.signature_bits) }
-    group = powers(group, settings.bits_per_term)
-    for k in 0..lanes { part[k] = group[k] }
-    for k in 0..lanes { sums[k] += group[k] }
-    for k in 0..lanes {
-      most[k] = if group[k] > most[k] { group[k] } else { most[k] }
-    }
+// For each fluke, the chance that the pass of some clause isn't real.
+inline fn false_chances_of(clauses: [Odds], group: Group) -> Group {
+  var products: Group = [1.0; lanes]
+  for odds in clauses {
+    chances = odds.real_chances(group)
+    for k in 0..lanes { products[k] *= chances[k] }
   }
 
-  var highest = 0.0
-  for chance in most {
-    highest = if chance > highest { chance } else { highest }
-  }
-
-  Flukes { chances, count, mean: sums.sum() / F64(count), most: highest }
-}
-
-inline fn Flukes.group(self, at: Size) -> Group {
-  part = @chances[at * lanes..][..lanes]
-  var group: Group = [0.0; lanes]
-  for k in 0..lanes { group[k] = part[k] }
-  group
+  for k in 0..lanes { products[k] = 1.0 - products[k] }
+  products
 }
 
 // This finds the number of real passes to one part in 8,000, which is well within chance variation.
 const halvings = 12
 
-// Estimates the share of batches that really have a clause's terms, given that `misses` failed it.
-// It looks for the number of real passes that explains itself, by making the leads' chances of
-// being real add up to that same number.
-fn Flukes.likeliest_odds(self, term_count: Size, misses: Size) -> Odds {
-  var low = 0.0, high = F64(@count)
-  batches = @count + misses
+// Estimates the share of batches that really have a clause's terms. It looks for the number of real
+// passes that explains itself, by making the leads' chances of being real add up to that same
+// number. `has_more_real` says whether those chances, added up in order, come to more than a guess.
+fn likeliest_odds(condition: Condition, leads: Size, has_more_real: fn(Odds, F64) -> Bool) -> Odds {
+  var low = 0.0, high = F64(leads)
+  (term_count, batches) = (condition.term_count, leads + condition.misses)
   for _ in 0..halvings {
     guess = (low + high) / 2.0
     odds = Odds { term_count, share: smoothed_share(guess, batches) }
-    if @has_more_real(odds, guess) { low = guess } else { high = guess }
+    if has_more_real(odds, guess) { low = guess } else { high = guess }
   }
 
   Odds { term_count, share: smoothed_share((low + high) / 2.0, batches) }
@@ -147,59 +142,69 @@ fn Flukes.likeliest_odds(self, term_count: Size, misses: Size) -> Odds {
 // would make the estimate too low for the usual search, for a term that's in one batch or none.
 fn smoothed_share(real: F64, batches: Int) -> F64 { (real + 0.1) / (F64(batches) + 0.2) }
 
-// Whether the leads' chances of being real, added up in order, come to more than `guess`. Cheaper
-// sums nearly always settle that.
-fn Flukes.has_more_real(self, odds: Odds, guess: F64) -> Bool {
-  count = F64(@count)
+// This is several times what rounding can do to a sum of chances. Each addition is off by less than
+// `count` epsilons, and each chance by `term_count` or so, magnified by up to 1 / share.
+fn Odds.slack(self, count: F64) -> F64 {
+  16.0 * F64.epsilon() * count * (count + F64(@term_count + 2) / @share)
+}
 
-  // This is several times what rounding can do to any of these sums. Each addition is off by less
-  // than `count` epsilons, and each chance by `term_count` or so, magnified by up to 1 / share.
-  slack = 16.0 * F64.epsilon() * count * (count + F64(odds.term_count + 2) / odds.share)
+// The chance of being real is convex in the fluke. So among all flukes with this spread, the sum of
+// the chances is least if they're all the same, and greatest if each is either zero or the highest.
+fn bounded_has_more_real(spread: Spread, odds: Odds, guess: F64) -> Bool? {
+  count = F64(spread.count)
+  if count * odds.real_chance(spread.mean) > guess + odds.slack(count) { return true }
 
-  // The chance is convex in the fluke. So among all flukes with this mean, the sum is least if
-  // they're all the same, and greatest if each is either zero or the highest.
-  if count * odds.real_chance(@mean) > guess + slack { return true }
-  if count * (1.0 - @mean / @most * (1.0 - odds.real_chance(@most))) < guess - slack {
-    return false
+  most = count * (1.0 - spread.mean / spread.highest * (1.0 - odds.real_chance(spread.highest)))
+  if most < guess - odds.slack(count) { false } else { none }
+}
+
+// Each lead's fluke. Zeros fill up the last group.
+type Flukes { chances: List<F64>, spread: Spread }
+
+simd fn Flukes.of(settings: Settings, take set_bits: List<F64>) -> Flukes {
+  count = set_bits.size
+  var chances = take set_bits, tally = Tally.new()
+  chances.grow_to(count.round_up(lanes), 0.0)
+  for at in 0..chances.size / lanes {
+    group = flukes_of(settings, group_at(chances, at * lanes))
+    for k in 0..lanes { chances[at * lanes + k] = group[k] }
+    tally.add(group)
   }
 
+  Flukes { chances, spread: tally.spread(count) }
+}
+
+// This tries the cheapest way first, and only a near tie needs the last.
+fn Flukes.has_more_real(self, odds: Odds, guess: F64) -> Bool {
+  if bounded_has_more_real(@spread, odds, guess) is some(answer) { return answer }
+
   rough = @sum_in_lanes(odds)
-  if (rough - guess).abs() > slack { return rough > guess }
-  @sum_in_order([odds], is_false: false) > guess
+  if (rough - guess).abs() > odds.slack(F64(@spread.count)) { return rough > guess }
+  @sum_in_order(group => odds.real_chances(group)) > guess
 }
 
 // Adds up the leads' chances of being real, in whatever order is fastest.
 simd fn Flukes.sum_in_lanes(self, odds: Odds) -> F64 {
   var sums: Group = [0.0; lanes]
   for at in 0..@chances.size / lanes {
-    chances = odds.real_chances(@group(at))
+    chances = odds.real_chances(group_at(@chances, at * lanes))
     for k in 0..lanes { sums[k] += chances[k] }
   }
 
   // Each of the zeros at the end has added 1.
-  sums.sum() - F64(@chances.size - @count)
+  sums.sum() - F64(@chances.size - @spread.count)
 }
 
-// Adds up each lead's chance of having really passed all of these clauses, or else of not having.
-simd fn Flukes.sum_in_order(self, clauses: [Odds], is_false: Bool) -> F64 {
+// Adds up what `f` makes of each lead's fluke.
+simd fn Flukes.sum_in_order(self, f: fn(Group) -> Group) -> F64 {
   var sum = 0.0
   for at in 0..@chances.size / lanes {
-    flukes = @group(at)
-    var products: Group = [1.0; lanes]
-    for odds in clauses {
-      chances = odds.real_chances(flukes)
-      for k in 0..lanes { products[k] *= chances[k] }
-    }
-
-    if is_false {
-      for k in 0..lanes { products[k] = 1.0 - products[k] }
-    }
-
-    left = @count - at * lanes
+    numbers = f(group_at(@chances, at * lanes))
+    left = @spread.count - at * lanes
     if left >= lanes {
-      for k in 0..lanes { sum += products[k] }
+      for k in 0..lanes { sum += numbers[k] }
     } else {
-      for k in 0..left { sum += products[k] }
+      for k in 0..left { sum += numbers[k] }
     }
   }
 

@@ -1,5 +1,7 @@
 import random
+import ./batch { Batch }
 import ./batchsig { Index, Query }
+import ./crowding { Crowding }
 import ./plain_estimate
 
 test "a near miss fails one clause and no other" {
@@ -11,22 +13,33 @@ test "a near miss fails one clause and no other" {
   expect near_misses(clauses, [0b11111]) == [2, 1]
 }
 
-// Makes masks in which the leads come first, and then each clause's near misses.
-fn expect_plain_estimate(settings: Settings, plain: [plain_estimate.Clause], set_bits: [Size]) {
-  batches = set_bits.size + plain.sum(clause => clause.misses)
-  size = batches / 64 + 1
-  var clauses = List<Clause>(), start = set_bits.size
-  for clause in plain {
-    before = mask.first_columns(start, size)
-    start += clause.misses
-    through = mask.first_columns(start, size)
-    passed = List.filled_by(size, at => before[at] | ~through[at])
-    clauses.push(Clause { term_count: clause.term_count, passed })
+// Tries both ways of estimating, and returns whether the table could be made.
+fn expect_plain_estimate(
+  settings: Settings,
+  plain: [plain_estimate.Clause],
+  set_bits: [Size],
+) -> ignorable Bool {
+  expected = plain_estimate.false_leads(settings, plain, set_bits).bits()
+  asked = plain.map(clause => Condition { term_count: clause.term_count, misses: clause.misses })
+  expect false_leads(settings, asked, set_bits.map(bits => F64(bits))).bits() == expected
+
+  // Every third batch is a full one that isn't a lead.
+  var batches = List<Batch>(), found = List<u64>()
+  for bits in set_bits {
+    if batches.size % 3 == 0 {
+      batches.push(Batch { ..Batch.empty_at(0), set_bits: settings.signature_bits })
+    }
+
+    found.grow_to(batches.size / 64 + 1, 0)
+    found[batches.size / 64] |= u64(1) << (batches.size % 64)
+    batches.push(Batch { ..Batch.empty_at(0), set_bits: bits })
   }
 
-  searched = mask.first_columns(batches, size)
-  fast = false_leads(settings, clauses, searched, set_bits.map(bits => F64(bits)))
-  expect fast.bits() == plain_estimate.false_leads(settings, plain, set_bits).bits()
+  if batches.is_empty() { return false }
+  spread = Crowding.of(settings, batches).spread(batches, found)
+  chances = false_chances(settings, asked, spread) else return false
+  expect set_bits.sum(bits => chances[bits]).bits() == expected
+  true
 }
 
 // Small numbers are as likely as large ones.
@@ -56,6 +69,13 @@ test "the estimate is exactly the plain one for ties, and for blank signatures" 
   set_bits = List.filled(each(1, 15, 16, 17, 1000, 40_001), Size(each(0, 32_768)))
   clause = plain_estimate.Clause { term_count: each(1, 3), misses: each(0, 1) }
   expect_plain_estimate(Settings {}, [clause], set_bits)
+}
+
+test "a table serves for a common term in nearly full batches" {
+  set_bits: List<Size> =
+    List.filled_by(20_000, n => if n % 10 == 0 { n / 2 } else { 16_384 - n % 20 })
+  clauses = [plain_estimate.Clause { term_count: each(1, 3), misses: each(0, 1000) }]
+  expect expect_plain_estimate(Settings {}, clauses, set_bits)
 }
 
 // The rest compare the estimate with the truth, on 1,000 batches of one record each. Terms 0 to 9

@@ -102,6 +102,7 @@ pub simd fn Grid.find(self, rows: [Size], edit found: [u64]) {
   require rows.size > 0, found.size == @mask_size()
 
   for at, block in @blocks {
+    if @blocks.get(at + 2) is some(later) { later.prefetch(rows) }
     block.find(rows, edit found[at * block_tiles..][..block_tiles])
   }
 

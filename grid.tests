@@ -39,11 +39,13 @@ test "rows pick out their columns" {
   grid = patterned(width)
   choices: List<List<Size>> = [[0], [7], [1, 4], [2, 2, 5, 6]]
   for rows in choices {
-    all_columns = List.filled_by(width, column => Size(column))
+    all_columns = List.filled_by(width + 1, column => Size(column))
     var found = List.filled(grid.mask_size(), u64(0))
     grid.find(rows, edit found)
-    expect mask.columns(found)
-      == all_columns.filter(column => rows.all(row => is_in_pattern(row, column)))
+    var columns = List<Size>()
+    mask.visit(found, all_columns, column => columns.push(column))
+    expect columns
+      == all_columns[..width].filter(column => rows.all(row => is_in_pattern(row, column)))
   }
 }
 

@@ -34,6 +34,33 @@ pub simd fn intersect(edit mask: [u64], other: [u64]) {
   for at in 0..mask.size { mask[at] &= other[at] }
 }
 
+pub inline fn count_columns(mask: [u64]) -> Size { mask.sum(word => word.count_ones()) }
+
+// Calls `f` on the item of each of the mask's columns, in order.
+pub inline fn visit<T>(mask: [u64], items: [T], f: fn(T)) {
+  require mask.size == items.size.ceil_div(64)
+
+  whole = items.size / 64
+  for at, word in mask[..whole] {
+    part = items[at * 64..][..64]
+    if word == u64.max_value() {
+      for item in part { f(item) }
+    } else {
+      visit_word(word, part, f)
+    }
+  }
+
+  if whole < mask.size { visit_word(mask[whole], items[whole * 64..], f) }
+}
+
+inline fn visit_word<T>(word: u64, items: [T], f: fn(T)) {
+  var rest = word
+  while rest != 0 {
+    f(items[masks.first_set_bit(rest)])
+    rest = masks.clear_first_set_bit(rest)
+  }
+}
+
 // Counts the columns of `mask` that aren't in `other`.
 pub simd fn count_outside(mask: [u64], other: [u64]) -> Size {
   require mask.size == other.size
@@ -41,41 +68,4 @@ pub simd fn count_outside(mask: [u64], other: [u64]) -> Size {
   var count = 0
   for at in 0..mask.size { count += (mask[at] & ~other[at]).count_ones() }
   count
-}
-
-// Lists the mask's columns in order.
-pub fn columns(mask: [u64]) -> List<Size> {
-  claim lists_up_to(result, mask, mask.size * 64)
-
-  var found = List<Size>()
-  for at, word in mask {
-    invariant lists_up_to(found, mask, at * 64)
-
-    var rest = word
-    spec var from = 0
-    while rest != 0 {
-      invariant 0 <= from <= 64 and lists_up_to(found, mask, at * 64 + from)
-      invariant every bit in 0..64 { has_bit(rest, bit) == (bit >= from and has_bit(word, bit)) }
-
-      bit = masks.first_set_bit(rest)
-      found.push(at * 64 + bit)
-      rest = masks.clear_first_set_bit(rest)
-      spec from = bit + 1
-    }
-  }
-
-  found
-}
-
-// Whether `found` is exactly the mask's columns below `end`, in order.
-pub spec fn lists_up_to(found: [Size], mask: [u64], end: Int) -> Bool {
-  (every column in found { column < end and has(mask, column) })
-    and (every column in 0..end {
-      if has(mask, column) {
-        any each in found { each == column }
-      }
-    })
-    and every j in 0..found.size {
-      every i in 0..j { found[i] < found[j] }
-    }
 }

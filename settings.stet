@@ -22,6 +22,11 @@ internal inline fn Settings.has_default_shape(self) -> Bool {
 // The most bits that a signature can have set without being over `percent` full.
 internal fn Settings.bit_limit(self, percent: Percent) -> Size { @signature_bits * percent / 100 }
 
+// The chance that a signature with this many bits set has all the bits of a term that it lacks.
+internal fn Settings.fluke_chance(self, set_bits: Size) -> F64 {
+  (F64(set_bits) / F64(@signature_bits)).powi(@bits_per_term)
+}
+
 const multipliers: List<u64> = List.filled_by(64, n => splitmix.mix(u64(n + 1)) | 1)
 
 // The row of a term's nth bit. The term is scrambled first, so that plain ids work as terms.

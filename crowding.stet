@@ -1,0 +1,50 @@
+// Keeps each batch's fluke, so that a search with many leads can sum up theirs in one quick pass.
+
+import ./batch { Batch }
+import ./flukes { Group, Spread, Tally, group_at, lanes }
+import ./mask
+import ./settings { Settings }
+
+// `sealed` has a fluke for each batch but the open one, whose own keeps changing.
+pub type Crowding { pub readonly settings: Settings, sealed: List<F64> }
+
+pub fn Crowding.of(settings: Settings, batches: [Batch]) -> Crowding {
+  var crowding = Crowding { settings, sealed: [] }
+  crowding.update(batches, from: 0)
+  crowding
+}
+
+// Catches up with changes to the batches from number `from` on.
+pub fn Crowding.update(edit self, batches: [Batch], from: Size) {
+  @sealed.truncate(from)
+  for at in @sealed.size..batches.size - 1 {
+    @sealed.push(@settings.fluke_chance(batches[at].set_bits))
+  }
+}
+
+// Sums up the flukes of the batches in a mask.
+pub simd fn Crowding.spread(self, batches: [Batch], found: [u64]) -> Spread {
+  require found.size == batches.size.ceil_div(64), @sealed.size == batches.size - 1
+
+  var tally = Tally.new()
+  whole = @sealed.size / 64
+  for at, word in found[..whole] {
+    part = @sealed[at * 64..][..64]
+    for start in 0..64 by lanes {
+      var group = group_at(part, start)
+      for k in 0..lanes {
+        group[k] = if (word >> start) & (u64(1) << k) != 0 { group[k] } else { 0.0 }
+      }
+
+      tally.add(group)
+    }
+  }
+
+  mask.visit(found[whole..], batches[whole * 64..], batch => {
+    var group: Group = [0.0; lanes]
+    group[0] = @settings.fluke_chance(batch.set_bits)
+    tally.add(group)
+  })
+
+  tally.spread(mask.count_columns(found))
+}
