@@ -4,6 +4,7 @@
 // Writing wants a column to be compact, and searching wants a row to be. So as columns arrive, they
 // are gathered into ever wider pieces: a strip of 8, a tile of 64, and a block of many tiles.
 
+import parallel
 import ./block { Block, block_tiles }
 import ./mask
 import ./signature { Mark }
@@ -151,7 +152,8 @@ pub fn Grid.write(self, edit out: [u8]) {
   require out.size == @mask_size() * @height() * 8
 
   tile_size = @height() * 8
-  for at, block in @blocks { block.write(edit out.chunk(at, block_tiles * tile_size)) }
+  block_size = block_tiles * tile_size
+  parallel.each_index(@blocks.size, at => @blocks[at].write(edit out.chunk(at, block_size)))
 
   for at, tile in @tiles {
     edit part = out.chunk(@blocks.size * block_tiles + at, tile_size)
@@ -168,7 +170,7 @@ pub fn Grid.read(words: [u8], height: Size, width: Size) -> Grid {
 
   tile_size = height * 8
   var grid = Grid.new(height)
-  grid.blocks = List.filled_by(width / 64 / block_tiles, at => {
+  grid.blocks = parallel.filled_by(width / 64 / block_tiles, at => {
     Block.read(words.chunk(at, block_tiles * tile_size))
   })
 

@@ -4,6 +4,7 @@
 
 import bytes { Bytes }
 import crc
+import parallel
 import ./batch { Batch, Span, cover_stream }
 import ./grid { Grid }
 import ./settings { Settings }
@@ -68,7 +69,8 @@ pub fn decode(saved: [u8]) -> (List<Batch>, Grid, Signature) fails Damaged {
   tile_size = height * 8
   if (last / 64 + 1).checked_mul(tile_size) != index.tiles.size { fail Damaged {} }
 
-  set_bits = List.filled_by(last / 64 + 1, at => count_columns(index.tiles.chunk(at, tile_size)))
+  set_bits =
+    parallel.filled_by(last / 64 + 1, at => count_columns(index.tiles.chunk(at, tile_size)))
   var batches = List<Batch>(), start: Size = 0
   for column, end in index.ends {
     invariant batches.size == column
@@ -97,23 +99,20 @@ pub fn decode(saved: [u8]) -> (List<Batch>, Grid, Signature) fails Damaged {
 simd fn count_columns(tile: [u8]) -> [Size; 64] {
   var counts: [Size; 64] = [0; 64]
 
-  // Each byte counts one column of every eighth row, and can count up to 255.
-  for part in tile.chunks(255 * 64) {
-    var sums = [[u8(0); 64]; 8]
-    for at in 0..part.size / 64 {
-      rows = part[at * 64..][..64]
-      for bit in 0..8 {
-        for k in 0..64 { sums[bit][k] += (rows[k] >> bit) & 1 }
-      }
-    }
-
+  // Each byte of a sum counts one column, and can count up to 255.
+  ones: u64 = 0x0101_0101_0101_0101
+  for start in 0..tile.size by 248 * 8 {
+    part = tile[start..].first_items(248 * 8)
     for bit in 0..8 {
-      for k in 0..64 { counts[k % 8 * 8 + bit] += sums[bit][k] }
-    }
-  }
+      var sum: u64 = 0
+      for row in 0..part.size / 8 {
+        invariant sum <= u64(row) * ones
 
-  for k, byte in tile.last_items(tile.size % 64) {
-    for bit in 0..8 { counts[k % 8 * 8 + bit] += (byte >> bit) & 1 }
+        sum += (part.load_le64(row * 8) >> bit) & ones
+      }
+
+      for byte in 0..8 { counts[byte * 8 + bit] += Int((sum >> (byte * 8)) & 255) }
+    }
   }
 
   counts
