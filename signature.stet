@@ -78,6 +78,7 @@ fn Signature.has_room_exactly(self, terms: [u64], spare: Int) -> Bool {
   for term in terms {
     if @recent[slot_of(term, @recent.size)] == term { continue }
     for n in 0..@settings.bits_per_term { most += 1 - Int(@marks[@settings.row(term, n)]) }
+    if most > spare { break }
   }
 
   if most <= spare { return true }
