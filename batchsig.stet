@@ -47,6 +47,7 @@ pub type Index {
 }
   claim batching.cover_stream(@batches)
   claim @grid.height() == @settings.signature_bits and @grid.width == @batches.size - 1
+  claim @open.settings == @settings and @crowding.size() == @grid.width
 
 pub fn Index.new(settings: Settings = Settings {}) -> Index {
   claim result.record_count() == 0 and result.settings == settings
@@ -55,6 +56,10 @@ pub fn Index.new(settings: Settings = Settings {}) -> Index {
 }
 
 fn Index.of(take batches: List<Batch>, take grid: Grid, take open: Signature) -> Index {
+  proved require batching.cover_stream(batches), grid.width == batches.size - 1
+  proved require grid.height() == open.settings.signature_bits
+  claim result.batches == batches and result.settings == open.settings
+
   settings = open.settings
   crowding = Crowding.of(settings, batches)
   Index {
@@ -158,6 +163,7 @@ pub fn Index.search(self, query: Query) -> Leads {
   asked = query.clauses()
   for at, terms in asked {
     invariant found.size == searched.size
+      and every clause in clauses { clause.passed.size == searched.size }
     invariant every column: Int {
       mask.has(found, column) == (0 <= column < count and @passes_all(column, asked[..at]))
     }
@@ -204,7 +210,15 @@ fn Index.columns_with_any(self, terms: [u64]) -> List<u64> {
   }
 
   var found = List.filled(@grid.mask_size(), u64(0))
-  for term in terms { @grid.find(@settings.rows(term), edit found) }
+  for at, term in terms {
+    invariant found.size == @grid.mask_size()
+    invariant every column: Int {
+      mask.has(found, column)
+        == (0 <= column < @grid.width and any done in terms[..at] { @seems_to_have(column, done) })
+    }
+
+    @grid.find(@settings.rows(term), edit found)
+  }
 
   if terms.any(term => @open.has_term(term)) {
     found[@grid.width / 64] |= u64(1) << (@grid.width % 64)

@@ -9,61 +9,117 @@ const line_rows = 8
 const saving_rows = 64
 
 pub type Block { words: List<u64> }
+  claim @words.size % block_tiles == 0
 
-fn Block.height(self) -> Size { @words.size / block_tiles }
+pub fn Block.height(self) -> Size { @words.size / block_tiles }
 
-pub spec fn Block.word(self, row: Size, tile: Size) -> u64 { @words[row * block_tiles + tile] }
-
-// Calls `visit` with each tile's number and a few rows, until it has covered them all.
-inline fn in_bands(height: Size, band: Size, visit: fn(Size, Size, Size)) {
-  for start in 0..height by band {
-    for tile in 0..block_tiles { visit(tile, start, min(start + band, height)) }
-  }
+pub spec fn Block.word(self, row: Int, tile: Int) -> u64 {
+  @words.get(row * block_tiles + tile) else 0
 }
 
-pub simd fn Block.of(tiles: [List<u64>]) -> Block {
-  require tiles.size == block_tiles
+pub simd fn Block.of(tiles: [List<u64>], height: Size) -> Block {
+  proved require tiles.size == block_tiles, every tile in tiles { tile.size == height }
+  claim result.height() == height
+  claim every row in 0..height {
+    every at in 0..block_tiles { result.word(row, at) == tiles[at][row] }
+  }
 
-  var words = List.filled(tiles[0].size * block_tiles, u64(0))
-  in_bands(tiles[0].size, line_rows, (tile, start, end) => {
-    for row in start..end { words[row * block_tiles + tile] = tiles[tile][row] }
-  })
+  var words = List.filled(height * block_tiles, u64(0))
+  for band in 0..height.ceil_div(line_rows) {
+    invariant every w in 0..min(band * line_rows, height) * block_tiles {
+      words[w] == tiles[w % block_tiles][w / block_tiles]
+    }
+
+    (start, end) = (band * line_rows, min(band * line_rows + line_rows, height))
+    for at, tile in tiles {
+      invariant every w in 0..end * block_tiles {
+        if w / block_tiles < start or w % block_tiles < at {
+          words[w] == tiles[w % block_tiles][w / block_tiles]
+        }
+      }
+
+      for row in start..end {
+        invariant every w in 0..end * block_tiles {
+          if w / block_tiles < start
+              or w % block_tiles < at
+              or (w % block_tiles == at and w / block_tiles < row) {
+            words[w] == tiles[w % block_tiles][w / block_tiles]
+          }
+        }
+
+        words[row * block_tiles + at] = tile[row]
+      }
+    }
+  }
 
   Block { words }
 }
 
 pub simd fn Block.tiles(self) -> List<List<u64>> {
-  var tiles = List.filled_by(block_tiles, _ => List.filled(@height(), u64(0)))
-  in_bands(@height(), line_rows, (tile, start, end) => {
-    edit words = tiles[tile]
-    for row in start..end { words[row] = @words[row * block_tiles + tile] }
-  })
+  claim result.size == block_tiles and every tile in result { tile.size == @height() }
+  claim every at in 0..block_tiles {
+    every row in 0..@height() { result[at][row] == @word(row, at) }
+  }
+
+  height = @height()
+  var tiles = List.filled_by(block_tiles, _ => List.filled(height, u64(0)))
+  for band in 0..height.ceil_div(line_rows) {
+    invariant tiles.size == block_tiles and every tile in tiles { tile.size == height }
+    invariant every t in 0..block_tiles {
+      every r in 0..min(band * line_rows, height) { tiles[t][r] == @word(r, t) }
+    }
+
+    (start, end) = (band * line_rows, min(band * line_rows + line_rows, height))
+    for at in 0..block_tiles {
+      invariant tiles.size == block_tiles and every tile in tiles { tile.size == height }
+      invariant every t in 0..block_tiles {
+        every r in 0..if t < at { end } else { start } { tiles[t][r] == @word(r, t) }
+      }
+
+      @copy_rows(at, start, end, edit tiles[at])
+    }
+  }
 
   tiles
 }
 
+inline fn Block.copy_rows(self, at: Size, start: Size, end: Size, edit tile: [u64]) {
+  proved require at < block_tiles, start <= end <= @height(), tile.size == @height()
+  claim every row in 0..tile.size {
+    tile[row] == if start <= row < end { @word(row, at) } else { (old tile)[row] }
+  }
+
+  for row in start..end { tile[row] = @words[row * block_tiles + at] }
+}
+
 // Reads one tile after another, as little-endian words.
-pub simd fn Block.read(saved: [u8]) -> Block {
-  height = saved.size / 8 / block_tiles
+pub simd fn Block.read(saved: [u8], height: Size) -> Block {
+  require saved.size == height * block_tiles * 8
+  claim result.height() == height
+
   var words = List.filled(height * block_tiles, u64(0))
-  in_bands(height, line_rows, (tile, start, end) => {
-    for row in start..end {
-      words[row * block_tiles + tile] = saved.load_le64((tile * height + row) * 8)
+  for start in 0..height by line_rows {
+    for at in 0..block_tiles {
+      for row in start..min(start + line_rows, height) {
+        words[row * block_tiles + at] = saved.load_le64((at * height + row) * 8)
+      }
     }
-  })
+  }
 
   Block { words }
 }
 
 pub simd fn Block.write(self, edit out: [u8]) {
-  require out.size == @words.size * 8
+  require out.size == @height() * block_tiles * 8
 
   height = @height()
-  in_bands(height, saving_rows, (tile, start, end) => {
-    for row in start..end {
-      out.store_le64((tile * height + row) * 8, @words[row * block_tiles + tile])
+  for start in 0..height by saving_rows {
+    for at in 0..block_tiles {
+      for row in start..min(start + saving_rows, height) {
+        out.store_le64((at * height + row) * 8, @words[row * block_tiles + at])
+      }
     }
-  })
+  }
 }
 
 // Asks for each cache line of these rows, which may not start on one.
@@ -76,10 +132,22 @@ pub inline fn Block.prefetch(self, rows: [Size]) {
 
 // Adds to a mask the columns that have all of these rows set.
 pub inline fn Block.find(self, rows: [Size], edit found: [u64]) {
-  require found.size == block_tiles
+  proved require found.size == block_tiles, every row in rows { row < @height() }
+  claim every at in 0..block_tiles {
+    every bit in 0..64 {
+      has_bit(found[at], bit)
+        == (has_bit((old found)[at], bit) or every row in rows { has_bit(@word(row, at), bit) })
+    }
+  }
 
   var all = [u64.max_value(); block_tiles]
-  for row in rows {
+  for done, row in rows {
+    invariant every at in 0..block_tiles {
+      every bit in 0..64 {
+        has_bit(all[at], bit) == every r in 0..done { has_bit(@word(rows[r], at), bit) }
+      }
+    }
+
     words = @words[row * block_tiles..][..block_tiles]
     for k in 0..block_tiles { all[k] &= words[k] }
   }

@@ -9,13 +9,21 @@ import ./settings { Settings }
 pub type Crowding { pub readonly settings: Settings, sealed: List<F64> }
 
 pub fn Crowding.of(settings: Settings, batches: [Batch]) -> Crowding {
+  require batches.size > 0
+  claim result.size() == batches.size - 1
+
   var crowding = Crowding { settings, sealed: [] }
   crowding.update(batches, from: 0)
   crowding
 }
 
+pub fn Crowding.size(self) -> Size { @sealed.size }
+
 // Catches up with changes to the batches from number `from` on.
 pub fn Crowding.update(edit self, batches: [Batch], from: Size) {
+  require from < batches.size
+  claim @size() == batches.size - 1
+
   @sealed.truncate(from)
   for at in @sealed.size..batches.size - 1 {
     @sealed.push(@settings.fluke_chance(batches[at].set_bits))
@@ -24,7 +32,7 @@ pub fn Crowding.update(edit self, batches: [Batch], from: Size) {
 
 // Sums up the flukes of the batches in a mask.
 pub simd fn Crowding.spread(self, batches: [Batch], found: [u64]) -> Spread {
-  require found.size == batches.size.ceil_div(64), @sealed.size == batches.size - 1
+  require found.size == batches.size.ceil_div(64), @size() == batches.size - 1
 
   var tally = Tally.new()
   whole = @sealed.size / 64
@@ -40,11 +48,11 @@ pub simd fn Crowding.spread(self, batches: [Batch], found: [u64]) -> Spread {
     }
   }
 
-  mask.visit(found[whole..], batches[whole * 64..], batch => {
+  for bit, batch in batches[whole * 64..] {
     var group: Group = [0.0; lanes]
-    group[0] = @settings.fluke_chance(batch.set_bits)
+    if (found[whole] >> bit) & 1 == 1 { group[0] = @settings.fluke_chance(batch.set_bits) }
     tally.add(group)
-  })
+  }
 
   tally.spread(mask.count_columns(found))
 }

@@ -19,7 +19,7 @@ pub data Condition { term_count: Size, misses: Size }
 
 // `searched` is a mask of all the batches.
 pub fn conditions(clauses: [Clause], searched: [u64]) -> List<Condition> {
-  require every clause in clauses { clause.passed.size == searched.size }
+  proved require every clause in clauses { clause.passed.size == searched.size }
 
   misses = near_misses(clauses, searched)
   List.filled_by(clauses.size, at => Condition {
@@ -30,7 +30,7 @@ pub fn conditions(clauses: [Clause], searched: [u64]) -> List<Condition> {
 
 // For each clause, counts the batches that failed it and no other.
 simd fn near_misses(clauses: [Clause], searched: [u64]) -> List<Size> {
-  require every clause in clauses { clause.passed.size == searched.size }
+  proved require every clause in clauses { clause.passed.size == searched.size }
   claim result.size == clauses.size
 
   var failed_once = List.filled(searched.size, u64(0))
@@ -69,21 +69,21 @@ pub fn false_chances(settings: Settings, asked: [Condition], spread: Spread) -> 
 
   if not is_settled { return none }
 
-  // More bits never make a lower fluke, so this finds the fewest that no lead has.
-  var low = 0, high = settings.signature_bits + 1
+  // More bits never make a lower fluke, so this finds the most that a lead may have.
+  var low: Size = 0, high = settings.signature_bits
   while low < high {
-    middle = (low + high) / 2
-    if settings.fluke_chance(middle) <= spread.highest { low = middle + 1 } else { high = middle }
+    middle = (low + high + 1) / 2
+    if settings.fluke_chance(middle) <= spread.highest { low = middle } else { high = middle - 1 }
   }
 
   tabulate(settings, clauses, low)
 }
 
-simd fn tabulate(settings: Settings, clauses: [Odds], size: Size) -> List<F64> {
+simd fn tabulate(settings: Settings, clauses: [Odds], most_bits: Size) -> List<F64> {
   var chances = List<F64>(), set_bits: Group = [0.0; lanes]
-  chances.reserve_exact(size + lanes)
+  chances.reserve_exact(most_bits + lanes)
   for k in 0..lanes { set_bits[k] = F64(k) }
-  while chances.size < size {
+  while chances.size <= most_bits {
     chances.extend(false_chances_of(clauses, flukes_of(settings, set_bits)))
     for k in 0..lanes { set_bits[k] += F64(lanes) }
   }

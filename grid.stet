@@ -4,39 +4,61 @@
 // Writing wants a column to be compact, and searching wants a row to be. So as columns arrive, they
 // are gathered into ever wider pieces: a strip of 8, a tile of 64, and a block of many tiles.
 
-import parallel
-import ./block { Block, block_tiles }
+import masks
 import ./mask
+import ./shelf { Shelf, Taken }
 import ./signature { Mark }
 
-// The fields hold the columns in this order, and each holds only what doesn't fill the one above.
 pub type Grid {
-  blocks: List<Block>,
-  tiles: List<List<u64>>,  // A word for each row.
-  tile: List<u64>,         // The strips that don't fill a tile, and blanks.
-  strip: List<u8>,         // The columns that don't fill a strip, and blanks.
+  shelf: Shelf,
+  tile: List<u64>,  // The strips that don't fill a tile.
+  strip: List<u8>,  // The columns that don't fill a strip.
   pub readonly width: Size,
+}
+  claim @tile.size == @shelf.height
+    and @strip.size == @shelf.height
+    and @shelf.size() == @width / 64
+  // The rest of each is blank.
+  claim every word in @tile { is_blank_from(word, strip_start(@width)) }
+  claim every byte in @strip { is_blank_from(u64(byte), @width % 8) }
+
+pub spec fn is_blank_from(word: u64, first: Int) -> Bool {
+  every bit in 0..64 { bit < first or not has_bit(word, bit) }
+}
+
+// Where the strip belongs in the last tile.
+inline fn strip_start(width: Size) -> masks.Lane64 { width % 64 / 8 * 8 }
+
+// A row of the last tile, with the strip in its place.
+inline fn joined(word: u64, byte: u8, width: Size) -> u64 {
+  claim every bit in 0..64 {
+    has_bit(result, bit)
+      == (has_bit(word, bit)
+        or (bit >= strip_start(width) and has_bit(u64(byte), bit - strip_start(width))))
+  }
+
+  word | (u64(byte) << strip_start(width))
 }
 
 // Whether a bit is set. None is, outside the grid.
 pub spec fn Grid.has(self, row: Int, column: Int) -> Bool {
-  0 <= row < @height() and 0 <= column < @width and has_bit(@word(row, column / 64), column % 64)
-}
-
-spec fn Grid.word(self, row: Size, tile: Size) -> u64 {
-  if tile / block_tiles < @blocks.size {
-    @blocks[tile / block_tiles].word(row, tile % block_tiles)
-  } else if tile < @width / 64 {
-    @tiles[tile % block_tiles][row]
-  } else {
-    @last_word(row)
-  }
+  0 <= row < @height()
+    and 0 <= column < @width
+    and has_bit(
+      if column / 64 < @width / 64 {
+        @shelf.word(row, column / 64)
+      } else {
+        joined(@tile[row], @strip[row], @width)
+      },
+      column % 64,
+    )
 }
 
 pub fn Grid.new(height: Size) -> Grid {
+  claim result.height() == height and result.width == 0
+
   Grid {
-    blocks: [],
-    tiles: [],
+    shelf: Shelf.new(height),
     tile: List.filled(height, u64(0)),
     strip: List.filled(height, u8(0)),
     width: 0,
@@ -49,137 +71,148 @@ pub fn Grid.height(self) -> Size { @tile.size }
 pub fn Grid.mask_size(self) -> Size { @width / 64 + 1 }
 
 // Adds a column.
-pub simd fn Grid.push(edit self, marks: [Mark]) {
+pub fn Grid.push(edit self, marks: [Mark]) {
   require marks.size == @height()
-
-  (bit, shift) = (u8(1) << (@width % 8), @strip_start())
-  edit strip = @strip[..marks.size]
-  for row, mark in marks {
-    strip[row] |= if mark == 0 { 0 } else { bit }
+  claim @height() == old @height() and @width == old @width + 1
+  claim every r in 0..@height() {
+    every c in 0..@width {
+      @has(r, c) == if c < old @width { (old self).has(r, c) } else { marks[r] == 1 }
+    }
   }
 
+  add_to_strip(edit @strip, marks, @width % 8)
   if @width % 8 == 7 {
-    edit tile = @tile[..strip.size]
-    for row, byte in strip { tile[row] |= u64(byte) <<% shift }
-    strip.fill(0)
+    add_to_tile(edit @tile, @strip, @width)
+    @strip.fill(0)
+  }
+
+  if @width % 64 == 63 {
+    @shelf.push(replace(edit @tile, List.filled(marks.size, u64(0))))
   }
 
   @width += 1
-  if @width % 64 == 0 { @keep(replace(edit @tile, List.filled(marks.size, u64(0)))) }
 }
 
-// Where the strip belongs in the last tile.
-inline fn Grid.strip_start(self) -> Size { @width % 64 / 8 * 8 }
+simd fn add_to_strip(edit strip: [u8], marks: [Mark], column: Size) {
+  require strip.size == marks.size, column < 8
+  claim every row in 0..strip.size {
+    strip[row] == with_mark((old strip)[row], marks[row], column)
+  }
 
-// A row of the last tile, with the strip in its place.
-inline fn Grid.last_word(self, row: Size) -> u64 {
-  @tile[row] | (u64(@strip[row]) <<% @strip_start())
+  for row in 0..strip.size { strip[row] = with_mark(strip[row], marks[row], column) }
 }
 
-// Adds the first `count` columns of a tile, whose others have to be blank.
+inline fn with_mark(byte: u8, mark: Mark, column: Size) -> u8 {
+  require column < 8
+  claim every bit in 0..64 {
+    has_bit(u64(result), bit) == (has_bit(u64(byte), bit) or (bit == column and mark == 1))
+  }
+
+  bit = u8(1) << column
+  byte | if mark == 0 { 0 } else { bit }
+}
+
+simd fn add_to_tile(edit tile: [u64], strip: [u8], width: Size) {
+  require tile.size == strip.size
+  claim every row in 0..tile.size { tile[row] == joined((old tile)[row], strip[row], width) }
+
+  for row in 0..tile.size { tile[row] = joined(tile[row], strip[row], width) }
+}
+
+// Adds the first `count` columns of a tile.
 pub fn Grid.push_tile(edit self, take tile: List<u64>, count: Size) {
   require @width % 64 == 0, tile.size == @height(), count <= 64
-
-  @width += count
-  if count == 64 {
-    @keep(tile)
-  } else {
-    start = @strip_start()
-    @strip = tile.map(word => u8(word >> start))
-    @tile = tile.map(word => word & mask.low_bits(start))
+  claim @height() == old @height() and @width == old @width + count
+  claim every r in 0..@height() {
+    every c in 0..@width {
+      @has(r, c) == if c < old @width { (old self).has(r, c) } else { has_bit(tile[r], c % 64) }
+    }
   }
+
+  if count == 64 {
+    @shelf.push(tile)
+  } else {
+    @strip = tile.map(word => strip_of(word, count))
+    @tile = tile.map(word => word & mask.low_bits(strip_start(count)))
+  }
+
+  @width = Size.of(@width + count) else panic("each column has a batch in memory")
 }
 
-fn Grid.keep(edit self, take tile: List<u64>) {
-  @tiles.push(tile)
-  if @tiles.size == block_tiles {
-    @blocks.push(Block.of(@tiles))
-    @tiles.clear()
+// Of a word's first `count` columns, returns those that don't fill a strip.
+inline fn strip_of(word: u64, count: masks.Lane64) -> u8 {
+  claim every bit in 0..64 {
+    has_bit(u64(result), bit) == (bit < count % 8 and has_bit(word, strip_start(count) + bit))
   }
+
+  u8((word >> strip_start(count)) & mask.low_bits(count % 8))
 }
 
 // Adds to a mask the columns that have all of these rows set.
-pub simd fn Grid.find(self, rows: [Size], edit found: [u64]) {
-  require rows.size > 0, found.size == @mask_size()
-
-  for at, block in @blocks {
-    if @blocks.get(at + 2) is some(later) { later.prefetch(rows) }
-    block.find(rows, edit found[at * block_tiles..][..block_tiles])
+pub fn Grid.find(self, rows: [Size], edit found: [u64]) {
+  require found.size == @mask_size(), rows.size > 0
+  proved require every row in rows { row < @height() }
+  claim every c: Int {
+    mask.has(found, c) == (mask.has(old found, c) or every r in rows { @has(r, c) })
   }
 
-  for at, tile in @tiles {
-    var word = u64.max_value()
-    for row in rows { word &= tile[row] }
-    found[@blocks.size * block_tiles + at] |= word
-  }
+  @shelf.find(rows, edit found[..@width / 64])
 
   var word = u64.max_value()
-  for row in rows { word &= @last_word(row) }
+  for done, row in rows {
+    invariant every bit in 0..64 {
+      has_bit(word, bit) == every r in 0..done { @has(rows[r], @width / 64 * 64 + bit) }
+    }
+
+    word &= joined(@tile[row], @strip[row], @width)
+  }
+
   found[@width / 64] |= word
 }
 
-// Tiles that were taken out of a grid. Both lists have the oldest last.
-pub type Tiles { ready: List<List<u64>>, blocks: List<Block>, rest: List<List<u64>> }
-
-pub fn Tiles.next(edit self) -> List<u64> {
-  if @ready.is_empty() {
-    @ready = if @blocks.pop() is some(block) { block.tiles() } else { @rest.take() }
-    @ready.reverse()
+// Removes the tiles from number `first` on, the last of which isn't full.
+pub fn Grid.split_off(edit self, first: Size) -> Taken {
+  require first <= @width / 64
+  claim @height() == old @height() and @width == first * 64
+  claim result.height == @height() and result.size() == old @mask_size() - first
+  claim every r in 0..@height() {
+    every c in 0..old @width {
+      (old self).has(r, c)
+        == if c < @width { @has(r, c) } else { has_bit(result.word(r, c / 64 - first), c % 64) }
+    }
   }
 
-  @ready.pop() else panic("no more tiles are read than were taken out")
-}
-
-// Removes the tiles from number `first` on.
-pub fn Grid.split_off(edit self, first: Size) -> Tiles {
-  require first <= @width / 64
-
-  var rest = @tiles.take()
-  rest.push(List.filled_by(@height(), row => @last_word(row)))
-  var blocks = @blocks.split_off(first / block_tiles)
-  blocks.reverse()
-  var taken = Tiles { ready: [], blocks, rest }
-
-  for _ in 0..first % block_tiles { @tiles.push(taken.next()) }
-  @tile.fill(0)
+  height = @height()
+  var last = replace(edit @tile, List.filled(height, u64(0)))
+  add_to_tile(edit last, @strip, @width)
   @strip.fill(0)
   @width = first * 64
-  taken
+  @shelf.split_off(first, last)
 }
 
 // Writes every tile, as little-endian words. The last has room for one more column.
 pub fn Grid.write(self, edit out: [u8]) {
   require out.size == @mask_size() * @height() * 8
 
-  tile_size = @height() * 8
-  block_size = block_tiles * tile_size
-  parallel.each_index(@blocks.size, at => @blocks[at].write(edit out.chunk(at, block_size)))
-
-  for at, tile in @tiles {
-    edit part = out.chunk(@blocks.size * block_tiles + at, tile_size)
-    for row, word in tile { part.store_le64(row * 8, word) }
+  start = out.size - @height() * 8
+  @shelf.write(edit out[..start])
+  for row in 0..@height() {
+    out.store_le64(start + row * 8, joined(@tile[row], @strip[row], @width))
   }
-
-  edit last = out.last_items(tile_size)
-  for row in 0..@height() { last.store_le64(row * 8, @last_word(row)) }
 }
 
 // Makes a grid of the first `width` columns of tiles that are laid out as `write` does.
-pub fn Grid.read(words: [u8], height: Size, width: Size) -> Grid {
-  require words.size == (width / 64 + 1) * height * 8
+pub fn Grid.read(saved: [u8], height: Size, width: Size) -> Grid {
+  require saved.size == (width / 64 + 1) * height * 8
+  claim result.height() == height and result.width == width
 
-  tile_size = height * 8
-  var grid = Grid.new(height)
-  grid.blocks = parallel.filled_by(width / 64 / block_tiles, at => {
-    Block.read(words.chunk(at, block_tiles * tile_size))
-  })
-
-  grid.width = grid.blocks.size * block_tiles * 64
-  for at in grid.width / 64..width / 64 {
-    grid.push_tile(words.chunk(at, tile_size).load_le64s(word => word), 64)
+  start = saved.size - height * 8
+  var grid = Grid {
+    ..Grid.new(height),
+    shelf: Shelf.read(saved[..start], height, width / 64),
+    width: width / 64 * 64,
   }
 
-  kept = mask.low_bits(width % 64)
-  grid.push_tile(words.last_items(tile_size).load_le64s(word => word & kept), width % 64)
+  grid.push_tile(saved[start..].load_le64s(word => word), width % 64)
   grid
 }

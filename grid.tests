@@ -1,4 +1,5 @@
 import splitmix
+import ./block { block_tiles }
 
 fn is_in_pattern(row: Size, column: Size) -> Bool {
   splitmix.mix(u64(column * 1000 + row)) & 1 == 1
@@ -39,13 +40,12 @@ test "rows pick out their columns" {
   grid = patterned(width)
   choices: List<List<Size>> = [[0], [7], [1, 4], [2, 2, 5, 6]]
   for rows in choices {
-    all_columns = List.filled_by(width + 1, column => Size(column))
     var found = List.filled(grid.mask_size(), u64(0))
     grid.find(rows, edit found)
-    var columns = List<Size>()
-    mask.visit(found, all_columns, column => columns.push(column))
-    expect columns
-      == all_columns[..width].filter(column => rows.all(row => is_in_pattern(row, column)))
+    for column in 0..found.size * 64 {
+      expect ((found[column / 64] >> (column % 64)) & 1 == 1)
+        == (column < width and rows.all(row => is_in_pattern(row, column)))
+    }
   }
 }
 

@@ -1,7 +1,8 @@
 // Turns a mask of the batches that passed a search into their spans, and an estimate of how many
 // are false leads. Either way of doing so reads each batch once.
 
-import ./batch { Batch, Span }
+import masks
+import ./batch { Batch, Span, cover_stream }
 import ./crowding { Crowding }
 import ./estimate { Clause }
 import ./flukes { lanes }
@@ -15,10 +16,13 @@ pub fn collect(
   searched: [u64],
   found: [u64],
 ) -> (List<Span>, F64) {
-  require found.size == batches.size.ceil_div(64)
+  require found.size == batches.size.ceil_div(64), crowding.size() == batches.size - 1
+  proved require cover_stream(batches), is_within(found, batches)
+  proved require every clause in clauses { clause.passed.size == searched.size }
+  claim lists_up_to(result.0, batches, found, batches.size)
 
   count = mask.count_columns(found)
-  if count == 0 { return ([], 0.0) }
+  if found.all(word => word == 0) { return ([], 0.0) }
 
   settings = crowding.settings
   conditions = estimate.conditions(clauses, searched)
@@ -35,14 +39,12 @@ pub fn collect(
 }
 
 simd fn spans_and_set_bits(batches: [Batch], found: [u64], count: Size) -> (List<Span>, List<F64>) {
-  var spans = List<Span>(), set_bits = List<F64>()
-  spans.reserve_exact(count)
-  set_bits.reserve_exact(count + lanes)
-  mask.visit(found, batches, batch => {
-    spans.push(batch.records)
-    set_bits.push(F64(batch.set_bits))
-  })
+  proved require cover_stream(batches), is_within(found, batches)
+  claim lists_up_to(result.0, batches, found, batches.size)
 
+  var set_bits = List<F64>()
+  set_bits.reserve_exact(count + lanes)
+  spans = pick(batches, found, count, bits => set_bits.push(F64(bits)))
   (spans, set_bits)
 }
 
@@ -53,12 +55,98 @@ simd fn spans_and_total(
   count: Size,
   chances: [F64],
 ) -> (List<Span>, F64) {
-  var spans = List<Span>(), total = 0.0
-  spans.reserve_exact(count)
-  mask.visit(found, batches, batch => {
-    spans.push(batch.records)
-    total += chances.get(batch.set_bits) else panic("the table reaches the fullest lead")
+  proved require cover_stream(batches), is_within(found, batches)
+  claim lists_up_to(result.0, batches, found, batches.size)
+
+  var total = 0.0
+  spans = pick(batches, found, count, bits => {
+    total += chances.get(bits) else panic("the table reaches the fullest lead")
   })
 
   (spans, total)
+}
+
+// Returns the span of each of the mask's `count` batches, and passes its number of set bits to
+// `note`.
+inline fn pick(batches: [Batch], found: [u64], count: Size, note: fn(Size)) -> List<Span> {
+  proved require cover_stream(batches), is_within(found, batches)
+  claim lists_up_to(result, batches, found, batches.size)
+
+  var spans = List<Span>()
+  spans.reserve_exact(count)
+  whole = batches.size / 64
+  for at, word in found[..whole] {
+    invariant lists_up_to(spans, batches, found, at * 64)
+
+    if word == u64.max_value() {
+      for bit, batch in batches[at * 64..at * 64 + 64] {
+        invariant lists_up_to(spans, batches, found, at * 64 + bit)
+
+        spans.push(batch.records)
+        note(batch.set_bits)
+      }
+    } else {
+      pick_word(edit spans, batches, found, at, 64, note)
+    }
+  }
+
+  if whole < found.size {
+    pick_word(edit spans, batches, found, whole, batches.size % 64, note)
+  }
+
+  spans
+}
+
+// Does that for one word of the mask, which covers `size` batches.
+inline fn pick_word(
+  edit spans: List<Span>,
+  batches: [Batch],
+  found: [u64],
+  at: Size,
+  size: Size,
+  note: fn(Size),
+) {
+  proved require cover_stream(batches), is_within(found, batches), at < found.size
+  proved require size == min(batches.size - at * 64, 64),
+    lists_up_to(spans, batches, found, at * 64)
+  claim lists_up_to(spans, batches, found, at * 64 + size)
+
+  part = batches[at * 64..at * 64 + size]
+  var rest = found[at]
+  spec var from = 0
+  while rest != 0 {
+    invariant 0 <= from <= size and lists_up_to(spans, batches, found, at * 64 + from)
+    invariant every bit in 0..64 {
+      has_bit(rest, bit) == (bit >= from and has_bit(found[at], bit))
+    }
+
+    bit = masks.first_set_bit(rest)
+    prove mask.has(found, at * 64 + bit)
+    spans.push(part[bit].records)
+    note(part[bit].set_bits)
+    rest = masks.clear_first_set_bit(rest)
+    spec from = bit + 1
+  }
+}
+
+// Whether the mask has a bit for each batch, and no others are set.
+pub spec fn is_within(found: [u64], batches: [Batch]) -> Bool {
+  found.size == (batches.size + 63) / 64
+    and every column in batches.size..found.size * 64 { not mask.has(found, column) }
+}
+
+// Whether the spans are exactly those of the mask's batches before number `end`, in order.
+pub spec fn lists_up_to(spans: [Span], batches: [Batch], found: [u64], end: Int) -> Bool {
+  0 <= end <= batches.size
+    and (every span in spans {
+      any column in 0..end { mask.has(found, column) and span == batches[column].records }
+    })
+    and (every column in 0..end {
+      if mask.has(found, column) {
+        any span in spans { span == batches[column].records }
+      }
+    })
+    and every later, span in spans {
+      every at in 0..later { spans[at].end <= span.start }
+    }
 }

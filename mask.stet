@@ -34,32 +34,14 @@ pub simd fn intersect(edit mask: [u64], other: [u64]) {
   for at in 0..mask.size { mask[at] &= other[at] }
 }
 
+pub simd fn unite(edit mask: [u64], other: [u64]) {
+  require mask.size == other.size
+  claim every at in 0..mask.size { mask[at] == (old mask)[at] | other[at] }
+
+  for at in 0..mask.size { mask[at] |= other[at] }
+}
+
 pub inline fn count_columns(mask: [u64]) -> Size { mask.sum(word => word.count_ones()) }
-
-// Calls `f` on the item of each of the mask's columns, in order.
-pub inline fn visit<T>(mask: [u64], items: [T], f: fn(T)) {
-  require mask.size == items.size.ceil_div(64)
-
-  whole = items.size / 64
-  for at, word in mask[..whole] {
-    part = items[at * 64..][..64]
-    if word == u64.max_value() {
-      for item in part { f(item) }
-    } else {
-      visit_word(word, part, f)
-    }
-  }
-
-  if whole < mask.size { visit_word(mask[whole], items[whole * 64..], f) }
-}
-
-inline fn visit_word<T>(word: u64, items: [T], f: fn(T)) {
-  var rest = word
-  while rest != 0 {
-    f(items[masks.first_set_bit(rest)])
-    rest = masks.clear_first_set_bit(rest)
-  }
-}
 
 // Counts the columns of `mask` that aren't in `other`.
 pub simd fn count_outside(mask: [u64], other: [u64]) -> Size {

@@ -22,8 +22,10 @@ data SavedIndex is Bytes { settings: Settings, ends: List<Size>, tiles: [u8] }
 
 // The tiles are nearly all of the bytes, so they're written straight to their place.
 pub fn encode(batches: [Batch], grid: Grid, open: Signature) -> List<u8> {
+  require open.marks.size == grid.height()
+
   tile_size = grid.height() * 8
-  tiles_size = grid.mask_size() * tile_size
+  tiles_size = Size.of(i128(grid.mask_size()) * tile_size) else panic("the grid is in memory")
   start = before_tiles(open.settings, batches.map(batch => batch.records.end), tiles_size)
   end = start.size + tiles_size
 
@@ -102,8 +104,14 @@ simd fn count_columns(tile: [u8]) -> [Size; 64] {
   // Each byte of a sum counts one column, and can count up to 255.
   ones: u64 = 0x0101_0101_0101_0101
   for start in 0..tile.size by 248 * 8 {
+    invariant every count in counts { count <= start }
+
     part = tile[start..].first_items(248 * 8)
     for bit in 0..8 {
+      invariant every column, count in counts {
+        count <= start + if column % 8 < bit { 255 } else { 0 }
+      }
+
       var sum: u64 = 0
       for row in 0..part.size / 8 {
         invariant sum <= u64(row) * ones

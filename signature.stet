@@ -18,9 +18,23 @@ const sift_size = 16
 pub type Signature {
   pub readonly settings: Settings,
   pub readonly marks: List<Mark>,
-  // A term that's in its own slot here has all of its bits set.
   recent: List<u64>,
   unseen: [u64; sift_size] = [0; sift_size],  // Scratch space.
+}
+  claim @marks.size == @settings.signature_bits and @recent.size == recent_size(@settings)
+  // A term that's in its own slot has all of its bits set.
+  claim every slot, term in @recent {
+    if slot_of(term, @recent.size) == slot { covers(@marks, @settings, term) }
+  }
+
+// Whether all of a term's bits are set.
+pub spec fn covers(marks: [Mark], settings: Settings, term: u64) -> Bool {
+  marks.size == settings.signature_bits
+    and every n in 0..settings.bits_per_term { marks[settings.row(term, n)] == 1 }
+}
+
+pub spec fn keeps(marks: [Mark], earlier: [Mark]) -> Bool {
+  marks.size == earlier.size and every row in 0..marks.size { earlier[row] <= marks[row] }
 }
 
 fn recent_size(settings: Settings) -> Size {
@@ -28,15 +42,20 @@ fn recent_size(settings: Settings) -> Size {
 }
 
 inline fn slot_of(term: u64, slots: Size) -> Size {
+  claim slots == 0 or result < slots
+
   Size((term *% splitmix.increment).mul_high(u64(slots)))
 }
 
 pub fn Signature.new(settings: Settings) -> Signature {
+  claim result.settings == settings
+
   Signature.of(settings, List.filled(settings.signature_bits, Mark(0)))
 }
 
 pub fn Signature.of(settings: Settings, take marks: List<Mark>) -> Signature {
   require marks.size == settings.signature_bits
+  claim result.settings == settings
 
   var recent = List.filled(recent_size(settings), u64(0))
   forget(edit recent)
@@ -44,19 +63,24 @@ pub fn Signature.of(settings: Settings, take marks: List<Mark>) -> Signature {
 }
 
 pub fn Signature.clear(edit self) {
+  claim @settings == old @settings
+
   @marks.fill(0)
   forget(edit @recent)
 }
 
 // Leaves no term in its own slot. That of the term 0 is the first, and that of 1 never is.
 fn forget(edit recent: [u64]) {
-  require recent.size >= 2
+  require 2 <= recent.size <= most_recent
+  claim every slot, term in recent { slot_of(term, recent.size) != slot }
 
   recent.fill(0)
   recent[0] = 1
 }
 
 pub fn Signature.has_term(self, term: u64) -> Bool {
+  claim result == covers(@marks, @settings, term)
+
   for n in 0..@settings.bits_per_term {
     if @marks[@settings.row(term, n)] == 0 { return false }
   }
@@ -98,46 +122,112 @@ fn Signature.has_room_exactly(self, terms: [u64], spare: Int) -> Bool {
 
 // Sets the terms' bits, and returns how many were new.
 pub inline fn Signature.add(edit self, terms: [u64]) -> Size {
+  claim @settings == old @settings and keeps(@marks, old @marks)
+  claim every term in terms { covers(@marks, @settings, term) }
+
   // This copy of the code has the default sizes built in, which turns multiplications into shifts.
   if @settings.has_default_shape() and terms.size <= sift_size {
-    @add_few(Settings {}, most_recent, terms)
+    @add_few(Settings { max_fill_percent: @settings.max_fill_percent }, most_recent, terms)
   } else {
     @add_any(terms)
   }
 }
 
 fn Signature.add_any(edit self, terms: [u64]) -> Size {
-  hint.no_inline()
+  claim @settings == old @settings and keeps(@marks, old @marks)
+  claim every term in terms { covers(@marks, @settings, term) }
 
-  var count = 0
-  for few in terms.chunks(sift_size) { count += @add_few(@settings, @recent.size, few) }
+  hint.no_inline()
+  var count: Size = 0, start: Size = 0
+  while start < terms.size {
+    invariant start <= terms.size and @settings == old @settings and keeps(@marks, old @marks)
+    invariant every at in 0..start { covers(@marks, @settings, terms[at]) }
+
+    end = min(start + sift_size, terms.size)
+    new_bits = @add_few(@settings, @recent.size, terms[start..end])
+    count = Size.of(count + new_bits) else panic("each of a signature's bits is counted once")
+    start = end
+  }
+
   count
 }
 
-inline fn Signature.add_few(edit self, shape: Settings, slots: Size, terms: [u64]) -> Size {
-  edit recent = @recent[..slots]
-  edit marks = @marks[..shape.signature_bits]
+inline fn Signature.add_few(edit self, settings: Settings, slots: Size, terms: [u64]) -> Size {
+  proved require settings == @settings, slots == @recent.size, terms.size <= sift_size
+  claim @settings == old @settings and keeps(@marks, old @marks)
+  claim every term in terms { covers(@marks, @settings, term) }
+
+  count = sift(terms, slots, edit @recent[..slots], edit @unseen)
+  mark(settings, @unseen[..count], edit @marks[..settings.signature_bits])
+}
+
+// Makes the terms recent. Those that weren't are put in `unseen`, and counted.
+inline fn sift(
+  terms: [u64],
+  slots: Size,
+  edit recent: [u64],
+  edit unseen: [u64; sift_size],
+) -> Size {
+  proved require slots == recent.size, slots > 0, terms.size <= sift_size
+  claim result <= terms.size
+  claim every term in terms {
+    (old recent)[slot_of(term, slots)] == term or is_among(term, unseen, result)
+  }
+
+  claim every slot, term in recent { (old recent)[slot] == term or is_among(term, unseen, result) }
 
   // Whether a term is recent can't be predicted, so nothing branches on it. The constant bound
   // unrolls the loop.
-  var count = 0
+  var count: Size = 0
   for at in 0..sift_size {
+    invariant count <= at <= terms.size
+    invariant every done in 0..at {
+      (old recent)[slot_of(terms[done], slots)] == terms[done]
+        or is_among(terms[done], unseen, count)
+    }
+
+    invariant every slot, term in recent {
+      (old recent)[slot] == term or is_among(term, unseen, count)
+    }
+
     if at >= terms.size { break }
     term = terms[at]
     slot = slot_of(term, slots)
-    @unseen[count] = term
+    unseen[count] = term
     count += Int(recent[slot] != term)
     recent[slot] = term
   }
 
-  var repeats = 0
-  for term in @unseen[..count] {
-    for n in 0..shape.bits_per_term {
-      row = shape.row(term, n)
+  count
+}
+
+spec fn is_among(term: u64, terms: [u64], count: Int) -> Bool {
+  any at in 0..min(count, terms.size) { terms[at] == term }
+}
+
+// Sets the terms' bits, and returns how many were new.
+inline fn mark(settings: Settings, terms: [u64], edit marks: [Mark]) -> Size {
+  proved require marks.size == settings.signature_bits, terms.size <= sift_size
+  claim keeps(marks, old marks)
+  claim every term in terms { covers(marks, settings, term) }
+
+  var bits = 0, repeats = 0
+  for at, term in terms {
+    invariant 0 <= repeats <= bits <= at * 64 and keeps(marks, old marks)
+    invariant every done in 0..at { covers(marks, settings, terms[done]) }
+
+    spec before = marks
+    for n in 0..settings.bits_per_term {
+      invariant 0 <= repeats <= bits + n and keeps(marks, before)
+      invariant every done in 0..n { marks[settings.row(term, done)] == 1 }
+
+      row = settings.row(term, n)
       repeats += marks[row]
       marks[row] = 1
     }
+
+    bits += settings.bits_per_term
   }
 
-  count * shape.bits_per_term - repeats
+  bits - repeats
 }
