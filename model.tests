@@ -201,3 +201,20 @@ test "the index agrees with the model over several tiles" {
   index = run(Settings { signature_bits: 40, bits_per_term: 2, max_fill_percent: 30 }, steps)
   expect index.batches.size > 128
 }
+
+// A block has 2,048 batches. These ranges start and end inside blocks, and on their edges.
+test "the index agrees with the model over several blocks" {
+  set_time_limit(120s)
+  (from, before) = each((0, 9000), (700, 2500), (2048, 4096), (2047, 2050), (4100, 4400))
+  var rng = random.new(from), steps = List<Step>()
+  for _ in 0..4500 { steps.extend([:add(random_terms(edit rng, 3)), :seal]) }
+  steps.extend([:add([1]), :search([], [[2, 3, 4], [5, 6, 7, 8]]), :reload])
+  steps.extend([:combine(from, before, some(12)), :add([2]), :seal, :reload])
+  index = run(Settings { signature_bits: 70, bits_per_term: 3 }, steps)
+  expect index.batches.size > 2048
+}
+
+test "the index agrees with the model at the default settings" {
+  var rng = random.new(1)
+  _ = run(Settings {}, List.filled_by(300, _ => random_step(edit rng)))
+}
