@@ -211,7 +211,6 @@ fn Index.columns_with_any(self, terms: [u64]) -> List<u64> {
 
   var found = List.filled(@grid.mask_size(), u64(0))
   for at, term in terms {
-    invariant found.size == @grid.mask_size()
     invariant every column: Int {
       mask.has(found, column)
         == (0 <= column < @grid.width and any done in terms[..at] { @seems_to_have(column, done) })

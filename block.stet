@@ -26,18 +26,8 @@ pub simd fn Block.of(tiles: [List<u64>], height: Size) -> Block {
 
   var words = List.filled(height * block_tiles, u64(0))
   for band in 0..height.ceil_div(line_rows) {
-    invariant every w in 0..min(band * line_rows, height) * block_tiles {
-      words[w] == tiles[w % block_tiles][w / block_tiles]
-    }
-
     (start, end) = (band * line_rows, min(band * line_rows + line_rows, height))
     for at, tile in tiles {
-      invariant every w in 0..end * block_tiles {
-        if w / block_tiles < start or w % block_tiles < at {
-          words[w] == tiles[w % block_tiles][w / block_tiles]
-        }
-      }
-
       for row in start..end {
         invariant every w in 0..end * block_tiles {
           if w / block_tiles < start
@@ -64,14 +54,12 @@ pub simd fn Block.tiles(self) -> List<List<u64>> {
   height = @height()
   var tiles = List.filled_by(block_tiles, _ => List.filled(height, u64(0)))
   for band in 0..height.ceil_div(line_rows) {
-    invariant tiles.size == block_tiles and every tile in tiles { tile.size == height }
     invariant every t in 0..block_tiles {
       every r in 0..min(band * line_rows, height) { tiles[t][r] == @word(r, t) }
     }
 
     (start, end) = (band * line_rows, min(band * line_rows + line_rows, height))
     for at in 0..block_tiles {
-      invariant tiles.size == block_tiles and every tile in tiles { tile.size == height }
       invariant every t in 0..block_tiles {
         every r in 0..if t < at { end } else { start } { tiles[t][r] == @word(r, t) }
       }

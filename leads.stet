@@ -76,8 +76,6 @@ inline fn pick(batches: [Batch], found: [u64], count: Size, note: fn(Size)) -> L
   spans.reserve_exact(count)
   whole = batches.size / 64
   for at, word in found[..whole] {
-    invariant lists_up_to(spans, batches, found, at * 64)
-
     if word == u64.max_value() {
       for bit, batch in batches[at * 64..at * 64 + 64] {
         invariant lists_up_to(spans, batches, found, at * 64 + bit)

@@ -75,7 +75,6 @@ pub fn decode(saved: [u8]) -> (List<Batch>, Grid, Signature) fails Damaged {
     parallel.filled_by(last / 64 + 1, at => count_columns(index.tiles.chunk(at, tile_size)))
   var batches = List<Batch>(), start: Size = 0
   for column, end in index.ends {
-    invariant batches.size == column
     invariant if column == 0 {
       start == 0
     } else {

@@ -81,6 +81,8 @@ simd fn turn(edit words: [u64], span: Size) {
   require words.size == span * 64
   claim is_turned(words, old words, span, 1)
 
+  // Each step turns the squares that the last one moved. Every step cites the lemma, though the
+  // prover can do without some.
   swap_corners(edit words, span, 32)
   spec at_32 = words
   swap_corners(edit words, span, 16)

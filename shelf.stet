@@ -86,13 +86,7 @@ inline fn common_bits(tile: [u64], rows: [Size]) -> u64 {
   }
 
   var word = u64.max_value()
-  for done, row in rows {
-    invariant every bit in 0..64 {
-      has_bit(word, bit) == every r in 0..done { has_bit(tile[rows[r]], bit) }
-    }
-
-    word &= tile[row]
-  }
+  for row in rows { word &= tile[row] }
 
   word
 }

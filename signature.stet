@@ -140,9 +140,6 @@ fn Signature.add_any(edit self, terms: [u64]) -> Size {
   hint.no_inline()
   var count: Size = 0, start: Size = 0
   while start < terms.size {
-    invariant start <= terms.size and @settings == old @settings and keeps(@marks, old @marks)
-    invariant every at in 0..start { covers(@marks, @settings, terms[at]) }
-
     end = min(start + sift_size, terms.size)
     new_bits = @add_few(@settings, @recent.size, terms[start..end])
     count = Size.of(count + new_bits) else panic("each of a signature's bits is counted once")
@@ -180,12 +177,6 @@ inline fn sift(
   // unrolls the loop.
   var count: Size = 0
   for at in 0..sift_size {
-    invariant count <= at <= terms.size
-    invariant every done in 0..at {
-      (old recent)[slot_of(terms[done], slots)] == terms[done]
-        or is_among(terms[done], unseen, count)
-    }
-
     invariant every slot, term in recent {
       (old recent)[slot] == term or is_among(term, unseen, count)
     }
@@ -212,10 +203,7 @@ inline fn mark(settings: Settings, terms: [u64], edit marks: [Mark]) -> Size {
   claim every term in terms { covers(marks, settings, term) }
 
   var bits = 0, repeats = 0
-  for at, term in terms {
-    invariant 0 <= repeats <= bits <= at * 64 and keeps(marks, old marks)
-    invariant every done in 0..at { covers(marks, settings, terms[done]) }
-
+  for term in terms {
     spec before = marks
     for n in 0..settings.bits_per_term {
       invariant 0 <= repeats <= bits + n and keeps(marks, before)
