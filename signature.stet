@@ -3,7 +3,6 @@
 // stream's terms are repeats whose bits are already set.
 
 import bitset { BitSet }
-import hint
 import splitmix
 import ./settings { Settings }
 
@@ -95,8 +94,6 @@ pub inline fn Signature.has_room(self, terms: [u64], spare: Int) -> Bool {
 }
 
 fn Signature.has_room_exactly(self, terms: [u64], spare: Int) -> Bool {
-  hint.no_inline()
-
   // Most of the others fit even if none of their new bits are the same.
   var most = 0
   for term in terms {
@@ -137,7 +134,6 @@ fn Signature.add_any(edit self, terms: [u64]) -> Size {
   claim @settings == old @settings and keeps(@marks, old @marks)
   claim every term in terms { covers(@marks, @settings, term) }
 
-  hint.no_inline()
   var count: Size = 0, start: Size = 0
   while start < terms.size {
     end = min(start + sift_size, terms.size)
