@@ -53,24 +53,34 @@ With the defaults, a batch takes 4 KiB and holds about 2,800 different terms, an
 **It doesn't count a batch that has the terms in different records.** A signature can't tell those from a match. If you often ask for a pair of terms, give each record a term for the pair too.
 
 ## Speed
-bench/main.stet indexes a made-up log with five terms to a record. On one core of an AMD EPYC:
+These times are from a shared AMD EPYC with four cores, where they vary by about a quarter from run to run. Saving and loading use every core, and everything else uses one.
+
+bench/service_log.stet runs a service log of 100 million records, with 5 to 10 terms each. That makes 83,202 batches, and 341 MB of signatures.
+
+| Adding and sealing | 40,000 searches | 20 combines | 4 saves and loads | In all | Peak memory |
+|-|-|-|-|-|-|
+| 3.7 s | 2.0 s | 0.4 s | 0.5 s | 6.5 s | 1,036 MB |
+
+bench/main.stet indexes a made-up log with five terms to a record.
 
 | Records | Batches | Adding them | Finding one id | Combining all | Signatures |
 |-|-|-|-|-|-|
-| 10 million | 4,257 | 0.35 s | under 2 µs | 0.05 s | 17 MB |
-| 1 billion | 425,657 | 33 s | 72 µs | 4.7 s | 1.7 GB |
+| 10 million | 4,257 | 0.21 s | under 2 µs | 0.01 s | 17 MB |
+| 1 billion | 425,657 | 21 s | 67 µs | 0.6 s | 1.7 GB |
 
-Rows grow by doubling, so an index can take twice the memory of its signatures. `combine` briefly needs a copy of those from `from` on, and saving or loading needs a few copies of them all.
+An index takes little more memory than its signatures, even during `combine`. Its saved bytes are as large again, and so is an index that's loaded from them. The peak above is all three at once, so drop the old index before you load if memory is short.
+
+Signatures are kept in blocks of 2,048 batches, and `combine` repacks every block from the one that has `from`. With the defaults, that takes a few milliseconds for each, so combine many batches at a time. bench/unusual.stet times that, along with tiny indexes and odd settings.
 
 ## What's proved
 - Once a record is added, every query that it matches returns a span that holds it: at once, and after any later adding, sealing and combining (proved.stet).
 - The batches start at record 0, end at the last record, and have no gaps or overlaps, so no record is split. Only the open batch can be empty. That holds for a loaded index too.
 - A search returns only whole batches whose signatures fit the query, in order and once each.
 - Combining leaves the open batch's span as it was.
-- Every index and size in the package is in range. What's left to run time is that counts don't overflow, and that a signature's count of set bits stays a valid size.
+- Every index and size in the package is in range. What's left to run time is that counts don't overflow, that the counts of set bits, batches and saved bytes stay valid sizes, that the estimate's table reaches the fullest lead, and that the saved header isn't empty.
 
 These are only tested, mostly against a plain model that keeps every record:
 - Where batches are sealed, which ones are combined, and so how crowded they get.
 - That a signature has no bits but those of its own records.
-- The estimate of false leads, and that it lies between zero and the number of spans.
-- That a loaded index has the signatures that were saved, and that damaged bytes are refused.
+- The estimate of false leads: that it lies between zero and the number of spans, and that its shortcuts give the plain version's answer to the last bit.
+- That the saved bytes are those of the plain format, that a loaded index has the signatures that were saved, and that damaged bytes are refused.
