@@ -41,3 +41,10 @@ internal inline fn Settings.row(self, term: u64, n: Size) -> Size {
 internal fn Settings.rows(self, term: u64) -> List<Size> {
   List.filled_by(@bits_per_term, n => @row(term, n))
 }
+
+// Whether any of the terms sets this row's bit.
+pub spec fn Settings.sets(self, terms: [u64], row: Int) -> Bool {
+  any term in terms {
+    any n in 0..@bits_per_term { @row(term, n) == row }
+  }
+}

@@ -36,6 +36,19 @@ pub spec fn keeps(marks: [Mark], earlier: [Mark]) -> Bool {
   marks.size == earlier.size and every row in 0..marks.size { earlier[row] <= marks[row] }
 }
 
+// Whether each bit that wasn't set earlier is one of the terms'.
+pub spec fn adds_only(marks: [Mark], earlier: [Mark], settings: Settings, terms: [u64]) -> Bool {
+  marks.size == earlier.size
+    and every row in 0..marks.size { marks[row] == earlier[row] or settings.sets(terms, row) }
+}
+
+// The number of bits that are set.
+pub spec fn count_set(marks: [Mark]) -> Int {
+  claim 0 <= result <= marks.size
+
+  marks.count(mark => mark == 1)
+}
+
 fn recent_size(settings: Settings) -> Size {
   (settings.signature_bits / settings.bits_per_term).clamp(2, most_recent)
 }
@@ -47,14 +60,14 @@ inline fn slot_of(term: u64, slots: Size) -> Size {
 }
 
 pub fn Signature.new(settings: Settings) -> Signature {
-  claim result.settings == settings
+  claim result.settings == settings and every mark in result.marks { mark == 0 }
 
   Signature.of(settings, List.filled(settings.signature_bits, Mark(0)))
 }
 
 pub fn Signature.of(settings: Settings, take marks: List<Mark>) -> Signature {
   require marks.size == settings.signature_bits
-  claim result.settings == settings
+  claim result.settings == settings and result.marks == marks
 
   var recent = List.filled(recent_size(settings), u64(0))
   forget(edit recent)
@@ -62,7 +75,7 @@ pub fn Signature.of(settings: Settings, take marks: List<Mark>) -> Signature {
 }
 
 pub fn Signature.clear(edit self) {
-  claim @settings == old @settings
+  claim @settings == old @settings and every mark in @marks { mark == 0 }
 
   @marks.fill(0)
   forget(edit @recent)
@@ -121,6 +134,8 @@ fn Signature.has_room_exactly(self, terms: [u64], spare: Int) -> Bool {
 pub inline fn Signature.add(edit self, terms: [u64]) -> Size {
   claim @settings == old @settings and keeps(@marks, old @marks)
   claim every term in terms { covers(@marks, @settings, term) }
+  claim adds_only(@marks, old @marks, @settings, terms)
+  claim result == count_set(@marks) - count_set(old @marks)
 
   // This copy of the code has the default sizes built in, which turns multiplications into shifts.
   if @settings.has_default_shape() and terms.size <= sift_size {
@@ -133,12 +148,16 @@ pub inline fn Signature.add(edit self, terms: [u64]) -> Size {
 fn Signature.add_any(edit self, terms: [u64]) -> Size {
   claim @settings == old @settings and keeps(@marks, old @marks)
   claim every term in terms { covers(@marks, @settings, term) }
+  claim adds_only(@marks, old @marks, @settings, terms)
+  claim result == count_set(@marks) - count_set(old @marks)
 
   var count: Size = 0, start: Size = 0
   while start < terms.size {
+    invariant count == count_set(@marks) - count_set(old @marks)
+    invariant adds_only(@marks, old @marks, @settings, terms)
+
     end = min(start + sift_size, terms.size)
-    new_bits = @add_few(@settings, @recent.size, terms[start..end])
-    count = Size.of(count + new_bits) else panic("each of a signature's bits is counted once")
+    count += @add_few(@settings, @recent.size, terms[start..end])
     start = end
   }
 
@@ -149,6 +168,8 @@ inline fn Signature.add_few(edit self, settings: Settings, slots: Size, terms: [
   proved require settings == @settings, slots == @recent.size, terms.size <= sift_size
   claim @settings == old @settings and keeps(@marks, old @marks)
   claim every term in terms { covers(@marks, @settings, term) }
+  claim adds_only(@marks, old @marks, @settings, terms)
+  claim result == count_set(@marks) - count_set(old @marks)
 
   count = sift(terms, slots, edit @recent[..slots], edit @unseen)
   mark(settings, @unseen[..count], edit @marks[..settings.signature_bits])
@@ -162,7 +183,7 @@ inline fn sift(
   edit unseen: [u64; sift_size],
 ) -> Size {
   proved require slots == recent.size, slots > 0, terms.size <= sift_size
-  claim result <= terms.size
+  claim result <= terms.size and every at in 0..result { terms.has(unseen[at]) }
   claim every term in terms {
     (old recent)[slot_of(term, slots)] == term or is_among(term, unseen, result)
   }
@@ -173,6 +194,7 @@ inline fn sift(
   // unrolls the loop.
   var count: Size = 0
   for at in 0..sift_size {
+    invariant every done in 0..count { terms.has(unseen[done]) }
     invariant every slot, term in recent {
       (old recent)[slot] == term or is_among(term, unseen, count)
     }
@@ -197,6 +219,8 @@ inline fn mark(settings: Settings, terms: [u64], edit marks: [Mark]) -> Size {
   proved require marks.size == settings.signature_bits, terms.size <= sift_size
   claim keeps(marks, old marks)
   claim every term in terms { covers(marks, settings, term) }
+  claim adds_only(marks, old marks, settings, terms)
+  claim result == count_set(marks) - count_set(old marks)
 
   var bits = 0, repeats = 0
   for term in terms {
@@ -204,6 +228,8 @@ inline fn mark(settings: Settings, terms: [u64], edit marks: [Mark]) -> Size {
     for n in 0..settings.bits_per_term {
       invariant 0 <= repeats <= bits + n and keeps(marks, before)
       invariant every done in 0..n { marks[settings.row(term, done)] == 1 }
+      invariant adds_only(marks, old marks, settings, terms)
+      invariant bits + n - repeats == count_set(marks) - count_set(old marks)
 
       row = settings.row(term, n)
       repeats += marks[row]
