@@ -2,6 +2,8 @@
 // bit, so that setting one is a plain store, and it remembers recent terms, since most of a
 // stream's terms are repeats whose bits are already set.
 
+part proofs/signature
+
 import bitset { BitSet }
 import splitmix
 import ./settings { Settings }
@@ -47,6 +49,34 @@ pub spec fn count_set(marks: [Mark]) -> Int {
   claim 0 <= result <= marks.size
 
   marks.count(mark => mark == 1)
+}
+
+// The signature that these terms would leave.
+pub spec fn with_terms(marks: [Mark], settings: Settings, terms: [u64]) -> [Mark] {
+  opaque
+
+  require marks.size == settings.signature_bits
+  claim keeps(result, marks) and adds_only(result, marks, settings, terms)
+  claim every term in terms { covers(result, settings, term) }
+  claim 0 <= count_set(result) - count_set(marks) <= terms.size * settings.bits_per_term
+
+  var after = marks
+  for at, term in terms {
+    invariant keeps(after, marks) and adds_only(after, marks, settings, terms)
+    invariant every done in terms[..at] { covers(after, settings, done) }
+    invariant 0 <= count_set(after) - count_set(marks) <= at * settings.bits_per_term
+
+    before = after
+    for n in 0..settings.bits_per_term {
+      invariant keeps(after, before) and adds_only(after, marks, settings, terms)
+      invariant every done in 0..n { after[settings.row(term, done)] == 1 }
+      invariant 0 <= count_set(after) - count_set(before) <= n
+
+      after = after.with_item_at(settings.row(term, n), 1)
+    }
+  }
+
+  after
 }
 
 fn recent_size(settings: Settings) -> Size {
@@ -100,33 +130,70 @@ pub fn Signature.has_term(self, term: u64) -> Bool {
   true
 }
 
+pub spec fn Signature.new_bits(self, terms: [u64]) -> Int {
+  count_set(with_terms(@marks, @settings, terms)) - count_set(@marks)
+}
+
 // Whether the terms would set at most `spare` more bits.
 pub inline fn Signature.has_room(self, terms: [u64], spare: Int) -> Bool {
+  claim if spare >= 0 { result == (@new_bits(terms) <= spare) }
+
   // Most records would fit even if all their bits were new.
   terms.size * @settings.bits_per_term <= spare or @has_room_exactly(terms, spare)
 }
 
 fn Signature.has_room_exactly(self, terms: [u64], spare: Int) -> Bool {
+  claim if spare >= 0 { result == (@new_bits(terms) <= spare) }
+
   // Most of the others fit even if none of their new bits are the same.
   var most = 0
-  for term in terms {
+  spec all = with_terms(@marks, @settings, terms)
+  spec var after = @marks[..]
+  for at, term in terms {
+    invariant keeps(after, @marks) and count_set(after) - count_set(@marks) <= most
+    invariant every done in terms[..at] { covers(after, @settings, done) }
+
     if @recent[slot_of(term, @recent.size)] == term { continue }
-    for n in 0..@settings.bits_per_term { most += 1 - Int(@marks[@settings.row(term, n)]) }
+    spec before = after
+    for n in 0..@settings.bits_per_term {
+      invariant keeps(after, before) and count_set(after) - count_set(@marks) <= most
+      invariant every done in 0..n { after[@settings.row(term, done)] == 1 }
+
+      most += 1 - Int(@marks[@settings.row(term, n)])
+      spec after = after.with_item_at(@settings.row(term, n), 1)
+    }
+
     if most > spare { break }
   }
 
+  proof counts_no_fewer(after, all)
   if most <= spare { return true }
 
   var new_rows = BitSet.new(), count = 0
-  for term in terms {
+  spec after = @marks[..]
+  for at, term in terms {
+    invariant count <= max(spare, 0) and keeps(after, @marks)
+    invariant every done in terms[..at] { covers(after, @settings, done) }
+
+    spec before = after
     for n in 0..@settings.bits_per_term {
+      invariant keeps(after, before) and keeps(all, after)
+      invariant every done in 0..n { after[@settings.row(term, done)] == 1 }
+      invariant count == count_set(after) - count_set(@marks)
+      invariant every row in 0..after.size {
+        (after[row] == 1) == (@marks[row] == 1 or new_rows.has(row))
+      }
+
       row = @settings.row(term, n)
       if @marks[row] == 0 and new_rows.add(row) { count += 1 }
+      spec after = after.with_item_at(row, 1)
     }
 
+    proof counts_no_fewer(all, after)
     if count > spare { return false }
   }
 
+  proof counts_no_fewer(after, all)
   true
 }
 
@@ -136,6 +203,9 @@ pub inline fn Signature.add(edit self, terms: [u64]) -> Size {
   claim every term in terms { covers(@marks, @settings, term) }
   claim adds_only(@marks, old @marks, @settings, terms)
   claim result == count_set(@marks) - count_set(old @marks)
+  claim result == (old self).new_bits(terms) by {
+    is_with_terms(@marks, old @marks, @settings, terms)
+  }
 
   // This copy of the code has the default sizes built in, which turns multiplications into shifts.
   if @settings.has_default_shape() and terms.size <= sift_size {
