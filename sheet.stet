@@ -4,11 +4,19 @@
 // With `span` words to a column, row `r` is bit `r / span` of word `r % span`. In that order,
 // turning a tile only ever swaps bits between whole runs of words, which suits vectors.
 
+part proofs/sheet
+
 import masks { Lane64 }
 import ./mask
 
 pub type Sheet { words: List<u64>, pub readonly height: Size, span: Size }
   claim @span == @height.ceil_div(64) and @words.size == @span * 64
+  // The rows that round it up to whole words are blank, so counting can go by words.
+  claim every row in @height..@span * 64 {
+    every column in 0..64 {
+      not has_bit(word_of(@words, @span, column, row % @span), row / @span)
+    }
+  }
 
 pub spec fn Sheet.has(self, row: Int, column: Int) -> Bool {
   0 <= row < @height and has_bit(word_of(@words, @span, column, row % @span), row / @span)
@@ -20,6 +28,9 @@ spec fn word_of(words: [u64], span: Int, run: Int, at: Int) -> u64 {
 
 pub fn Sheet.blank(height: Size) -> Sheet {
   claim result.height == height
+  claim every row in 0..height {
+    every column in 0..64 { not result.has(row, column) }
+  }
 
   span = height.ceil_div(64)
   Sheet { words: List.filled(span * 64, u64(0)), height, span }
@@ -64,15 +75,32 @@ pub fn Sheet.merge(edit self, column: Lane64, source: Sheet, from: Lane64) {
     edit @words[column * @span..column * @span + @span],
     source.words[from * @span..from * @span + @span],
   )
+
+  prove every at in 0..@span {
+    every c in 0..64 {
+      word_of(@words, @span, c, at)
+        == word_of(old @words, @span, c, at)
+          | if c == column { word_of(source.words, @span, from, at) } else { 0 }
+    }
+  }
 }
 
 // Counts the bits that the column would have after that merge.
 pub simd fn Sheet.count_merged(self, column: Lane64, source: Sheet, from: Lane64) -> Size {
   require source.height == @height
+  claim result == range_list(0, @height).count(row => @has(row, column) or source.has(row, from))
 
   words = @words[column * @span..][..@span]
   var count = 0
-  for at, word in source.words[from * @span..][..@span] { count += (words[at] | word).count_ones() }
+  spec merged = range_list(0, @span)
+    .map(at => word_of(@words, @span, column, at) | word_of(source.words, @span, from, at))
+  for at, word in source.words[from * @span..][..@span] {
+    invariant count == merged[..at].sum(done => done.count_ones())
+
+    count += (words[at] | word).count_ones()
+  }
+
+  proof counts_rows(merged, @height, row => @has(row, column) or source.has(row, from))
   count
 }
 
