@@ -1,5 +1,7 @@
 // A block holds many tiles a row at a time, so that a search reads each of its rows in one run.
 
+import ./layout
+
 // More would make the runs longer, but also leave more tiles waiting for a block.
 pub const block_tiles = 32
 
@@ -84,11 +86,23 @@ inline fn Block.copy_rows(self, at: Size, start: Size, end: Size, edit tile: [u6
 pub simd fn Block.read(saved: [u8], height: Size) -> Block {
   require saved.size == height * block_tiles * 8
   claim result.height() == height
+  claim every row in 0..height {
+    every at in 0..block_tiles { result.word(row, at) == layout.word(saved, height, row, at) }
+  }
 
   var words = List.filled(height * block_tiles, u64(0))
-  for start in 0..height by line_rows {
+  for band in 0..height.ceil_div(line_rows) {
+    (start, end) = (band * line_rows, min(band * line_rows + line_rows, height))
     for at in 0..block_tiles {
-      for row in start..min(start + line_rows, height) {
+      for row in start..end {
+        invariant every w in 0..end * block_tiles {
+          if w / block_tiles < start
+              or w % block_tiles < at
+              or (w % block_tiles == at and w / block_tiles < row) {
+            words[w] == layout.word(saved, height, w / block_tiles, w % block_tiles)
+          }
+        }
+
         words[row * block_tiles + at] = saved.load_le64((at * height + row) * 8)
       }
     }

@@ -5,6 +5,7 @@
 // are gathered into ever wider pieces: a strip of 8, a tile of 64, and a block of many tiles.
 
 import masks
+import ./layout
 import ./mask
 import ./shelf { Shelf, Taken }
 import ./signature { Mark }
@@ -52,6 +53,11 @@ pub spec fn Grid.has(self, row: Int, column: Int) -> Bool {
       },
       column % 64,
     )
+}
+
+// The number of bits that are set in a column.
+pub spec fn Grid.count_set(self, column: Int) -> Int {
+  range_list(0, @height()).count(row => @has(row, column))
 }
 
 pub fn Grid.new(height: Size) -> Grid {
@@ -205,6 +211,9 @@ pub fn Grid.write(self, edit out: [u8]) {
 pub fn Grid.read(saved: [u8], height: Size, width: Size) -> Grid {
   require saved.size == (width / 64 + 1) * height * 8
   claim result.height() == height and result.width == width
+  claim every r in 0..height {
+    every c in 0..width { result.has(r, c) == layout.has(saved, height, r, c) }
+  }
 
   start = saved.size - height * 8
   var grid = Grid {
@@ -213,6 +222,8 @@ pub fn Grid.read(saved: [u8], height: Size, width: Size) -> Grid {
     width: width / 64 * 64,
   }
 
+  proof layout.keeps_words(saved, saved[..start], height, 0, width / 64)
+  proof layout.keeps_words(saved, saved[start..], height, width / 64, 1)
   grid.push_tile(saved[start..].load_le64s(word => word), width % 64)
   grid
 }

@@ -7,8 +7,9 @@ import crc
 import parallel
 import ./batch { Batch, Span, cover_stream }
 import ./grid { Grid }
+import ./layout
 import ./settings { Settings }
-import ./signature { Mark, Signature }
+import ./signature { Mark, Signature, count_set }
 
 // The bytes were cut short or changed, or were never an index.
 pub data Damaged {}
@@ -60,6 +61,11 @@ pub fn decode(saved: [u8]) -> (List<Batch>, Grid, Signature) fails Damaged {
       and result.1.width == result.0.size - 1
   }
 
+  claim if succeeds {
+    (every column in 0..result.1.width { result.0[column].set_bits == result.1.count_set(column) })
+      and result.0[result.1.width].set_bits == count_set(result.2.marks)
+  }
+
   body = saved.slice(0, saved.size - 4) else fail Damaged {}
   if saved.le32(body.size) != crc.crc32(0, body) { fail Damaged {} }
 
@@ -73,6 +79,19 @@ pub fn decode(saved: [u8]) -> (List<Batch>, Grid, Signature) fails Damaged {
 
   set_bits =
     parallel.filled_by(last / 64 + 1, at => count_columns(index.tiles.chunk(at, tile_size)))
+  prove every column in 0..last + 1 {
+    set_bits[column / 64][column % 64]
+      == range_list(0, height).count(row => layout.has(index.tiles, height, row, column))
+  } by {
+    tile = index.tiles.chunk(column / 64, tile_size)
+    layout.keeps_words(index.tiles, tile, height, column / 64, 1)
+    count_same(
+      range_list(0, height),
+      row => has_bit(layout.word_at(tile, row), column % 64),
+      row => layout.has(index.tiles, height, row, column),
+    )
+  }
+
   var batches = List<Batch>(), start: Size = 0
   for column, end in index.ends {
     invariant if column == 0 {
@@ -82,6 +101,9 @@ pub fn decode(saved: [u8]) -> (List<Batch>, Grid, Signature) fails Damaged {
     }
 
     invariant if 0 < column < index.ends.size { batches[column - 1].records.start < start }
+    invariant every done, batch in batches {
+      batch.records.end == index.ends[done] and batch.set_bits == set_bits[done / 64][done % 64]
+    }
 
     if end < start or (end == start and column != last) { fail Damaged {} }
     batches.push(Batch {
@@ -93,34 +115,76 @@ pub fn decode(saved: [u8]) -> (List<Batch>, Grid, Signature) fails Damaged {
   }
 
   marks = index.tiles.last_items(tile_size).load_le64s(word => Mark((word >> (last % 64)) & 1))
-  (batches, Grid.read(index.tiles, height, last), Signature.of(index.settings, marks))
+  proof layout.keeps_words(index.tiles, index.tiles.last_items(tile_size), height, last / 64, 1)
+  prove every row in 0..height {
+    (marks[row] == 1) == layout.has(index.tiles, height, row, last)
+  }
+
+  grid = Grid.read(index.tiles, height, last)
+  prove every column in 0..last { batches[column].set_bits == grid.count_set(column) }
+  prove batches[last].set_bits == count_set(marks)
+  (batches, grid, Signature.of(index.settings, marks))
 }
+
+// Each byte of a sum counts one column, and can count up to 255.
+const rows_at_once = 248
 
 // Counts the set bits in each column of a saved tile.
 simd fn count_columns(tile: [u8]) -> [Size; 64] {
+  claim every column in 0..64 {
+    result[column] == layout.count_set(tile, tile.size / 8, column)
+  }
+
   var counts: [Size; 64] = [0; 64]
+  height = tile.size / 8
+  for band in 0..height.ceil_div(rows_at_once) {
+    invariant every column in 0..64 {
+      counts[column] == layout.count_set(tile, min(band * rows_at_once, height), column)
+    }
 
-  // Each byte of a sum counts one column, and can count up to 255.
-  ones: u64 = 0x0101_0101_0101_0101
-  for start in 0..tile.size by 248 * 8 {
-    invariant every count in counts { count <= start }
-
-    part = tile[start..].first_items(248 * 8)
+    (start, end) = (band * rows_at_once, min(band * rows_at_once + rows_at_once, height))
     for bit in 0..8 {
-      invariant every column, count in counts {
-        count <= start + if column % 8 < bit { 255 } else { 0 }
+      invariant every column in 0..64 {
+        counts[column] == layout.count_set(tile, if column % 8 < bit { end } else { start }, column)
       }
 
-      var sum: u64 = 0
-      for row in 0..part.size / 8 {
-        invariant sum <= u64(row) * ones
-
-        sum += (part.load_le64(row * 8) >> bit) & ones
-      }
-
+      sum = count_in_bytes(tile, start, end, bit)
       for byte in 0..8 { counts[byte * 8 + bit] += Int((sum >> (byte * 8)) & 255) }
     }
   }
 
   counts
+}
+
+// Counts eight columns at once in rows `start..end`: those of one bit of each byte.
+inline fn count_in_bytes(tile: [u8], start: Size, end: Size, bit: Size) -> u64 {
+  require start <= end <= tile.size / 8, end - start <= rows_at_once, bit < 8
+  claim every byte in 0..8 {
+    byte_of(result, byte)
+      == layout.count_set(tile, end, byte * 8 + bit) - layout.count_set(tile, start, byte * 8 + bit)
+  }
+
+  var sum: u64 = 0
+  for row in start..end {
+    invariant every byte in 0..8 { byte_of(sum, byte) <= row - start }
+    invariant every byte in 0..8 {
+      byte_of(sum, byte)
+        == layout.count_set(tile, row, byte * 8 + bit)
+          - layout.count_set(tile, start, byte * 8 + bit)
+    }
+
+    sum = with_row(sum, tile.load_le64(row * 8), bit)
+  }
+
+  sum
+}
+
+inline fn with_row(sum: u64, word: u64, bit: Size) -> u64 {
+  require bit < 8
+  proved require every byte in 0..8 { byte_of(sum, byte) < 255 }
+  claim every byte in 0..8 {
+    byte_of(result, byte) == byte_of(sum, byte) + Int(has_bit(word, byte * 8 + bit))
+  }
+
+  sum + ((word >> bit) & 0x0101_0101_0101_0101)
 }

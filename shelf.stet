@@ -3,6 +3,7 @@
 
 import parallel
 import ./block { Block, block_tiles }
+import ./layout
 
 pub type Shelf { pub readonly height: Size, blocks: List<Block>, tiles: List<List<u64>> }
   claim @tiles.size < block_tiles and are_tall(@blocks, @tiles, @height)
@@ -175,6 +176,9 @@ pub fn Shelf.write(self, edit out: [u8]) {
 pub fn Shelf.read(saved: [u8], height: Size, count: Size) -> Shelf {
   require saved.size == count * height * 8
   claim result.height == height and result.size() == count
+  claim every row in 0..height {
+    every at in 0..count { result.word(row, at) == layout.word(saved, height, row, at) }
+  }
 
   blocks = parallel.filled_by(count / block_tiles, at => {
     Block.read(saved.chunk(at, height * block_tiles * 8), height)
@@ -183,6 +187,28 @@ pub fn Shelf.read(saved: [u8], height: Size, count: Size) -> Shelf {
   tiles = List.filled_by(count % block_tiles, at => {
     saved.chunk(blocks.size * block_tiles + at, height * 8).load_le64s(word => word)
   })
+
+  prove every b in 0..blocks.size {
+    every row in 0..height {
+      every at in 0..block_tiles {
+        blocks[b].word(row, at) == layout.word(saved, height, row, b * block_tiles + at)
+      }
+    }
+  } by {
+    layout.keeps_words(
+      saved,
+      saved.chunk(b, height * block_tiles * 8),
+      height,
+      b * block_tiles,
+      block_tiles,
+    )
+  }
+
+  prove every at in 0..tiles.size {
+    every row in 0..height {
+      tiles[at][row] == layout.word(saved, height, row, blocks.size * block_tiles + at)
+    }
+  }
 
   Shelf { height, blocks, tiles }
 }
