@@ -113,12 +113,34 @@ pub simd fn Block.read(saved: [u8], height: Size) -> Block {
 
 pub simd fn Block.write(self, edit out: [u8]) {
   require out.size == @height() * block_tiles * 8
+  claim every row in 0..@height() {
+    every at in 0..block_tiles { layout.word(out, @height(), row, at) == @word(row, at) }
+  }
 
   height = @height()
-  for start in 0..height by saving_rows {
+  for band in 0..height.ceil_div(saving_rows) {
+    invariant every t in 0..block_tiles {
+      every r in 0..min(band * saving_rows, height) {
+        layout.word(out, height, r, t) == @word(r, t)
+      }
+    }
+
+    (start, end) = (band * saving_rows, min(band * saving_rows + saving_rows, height))
     for at in 0..block_tiles {
-      for row in start..min(start + saving_rows, height) {
-        out.store_le64((at * height + row) * 8, @words[row * block_tiles + at])
+      invariant every t in 0..block_tiles {
+        every r in 0..if t < at { end } else { start } {
+          layout.word(out, height, r, t) == @word(r, t)
+        }
+      }
+
+      for row in start..end {
+        invariant every t in 0..block_tiles {
+          every r in 0..if t < at { end } else if t == at { row } else { start } {
+            layout.word(out, height, r, t) == @word(r, t)
+          }
+        }
+
+        layout.put(edit out, height, row, at, @words[row * block_tiles + at])
       }
     }
   }

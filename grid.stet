@@ -199,11 +199,20 @@ pub fn Grid.split_off(edit self, first: Size) -> Taken {
 // Writes every tile, as little-endian words. The last has room for one more column.
 pub fn Grid.write(self, edit out: [u8]) {
   require out.size == @mask_size() * @height() * 8
+  claim every r in 0..@height() {
+    every c in 0..=@width { layout.has(out, @height(), r, c) == @has(r, c) }
+  }
 
   start = out.size - @height() * 8
   @shelf.write(edit out[..start])
+  proof layout.keeps_words(out, out[..start], @height(), 0, @width / 64)
   for row in 0..@height() {
-    out.store_le64(start + row * 8, joined(@tile[row], @strip[row], @width))
+    invariant @shelf.is_written(out, @width / 64)
+    invariant every done in 0..row {
+      layout.word(out, @height(), done, @width / 64) == joined(@tile[done], @strip[done], @width)
+    }
+
+    layout.put(edit out, @height(), row, @width / 64, joined(@tile[row], @strip[row], @width))
   }
 }
 

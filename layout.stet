@@ -13,6 +13,18 @@ pub spec fn has(saved: [u8], height: Int, row: Int, column: Int) -> Bool {
   has_bit(word(saved, height, row, column / 64), column % 64)
 }
 
+pub inline fn put(edit saved: [u8], height: Size, row: Size, tile: Size, new_word: u64) {
+  require row < height, (tile * height + row) * 8 + 8 <= saved.size
+  claim word(saved, height, row, tile) == new_word
+  claim every t: Size {
+    every r in 0..height {
+      if t != tile or r != row { word(saved, height, r, t) == word(old saved, height, r, t) }
+    }
+  }
+
+  saved.store_le64((tile * height + row) * 8, new_word)
+}
+
 // Cutting out a run of tiles only changes their numbers.
 pub proof fn keeps_words(saved: [u8], part: [u8], height: Int, first: Int, count: Int) {
   require height >= 0, first >= 0, count >= 0, (first + count) * height * 8 <= saved.size

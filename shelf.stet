@@ -160,15 +160,34 @@ pub fn Shelf.split_off(edit self, first: Size, take last: List<u64>) -> Taken {
 // Writes every tile, as little-endian words.
 pub fn Shelf.write(self, edit out: [u8]) {
   require out.size == @size() * @height * 8
+  claim @is_written(out, @size())
 
   if @blocks.first() is some(first) {
     block_size = first.height() * block_tiles * 8
-    parallel.each_index(@blocks.size, at => @blocks[at].write(edit out.chunk(at, block_size)))
+    parallel.each_index(@blocks.size, at => {
+      invariant @is_written(out, at * block_tiles)
+
+      @blocks[at].write(edit out.chunk(at, block_size))
+    })
   }
 
   for at, tile in @tiles {
-    edit part = out.chunk(@blocks.size * block_tiles + at, @height * 8)
-    for row, word in tile { part.store_le64(row * 8, word) }
+    invariant @is_written(out, @blocks.size * block_tiles + at)
+
+    number = @blocks.size * block_tiles + at
+    for row, word in tile {
+      invariant @is_written(out, number)
+      invariant every done in 0..row { layout.word(out, @height, done, number) == tile[done] }
+
+      layout.put(edit out, @height, row, number, word)
+    }
+  }
+}
+
+// Whether the bytes have the first `count` tiles.
+pub spec fn Shelf.is_written(self, out: [u8], count: Int) -> Bool {
+  every row in 0..@height {
+    every at in 0..count { layout.word(out, @height, row, at) == @word(row, at) }
   }
 }
 
