@@ -18,7 +18,7 @@ import ./mask
 import ./query as queries
 import ./saving
 import ./settings as shape
-import ./signature { Signature }
+import ./signature { Signature, count_set }
 
 pub type BitsPerTerm = shape.BitsPerTerm
 pub type Settings = shape.Settings
@@ -48,6 +48,9 @@ pub type Index {
   claim batching.cover_stream(@batches)
   claim @grid.height() == @settings.signature_bits and @grid.width == @batches.size - 1
   claim @open.settings == @settings and @crowding.size() == @grid.width
+  // Each batch's `set_bits` is the true count.
+  claim combining.has_true_counts(@batches, @grid)
+  claim @batches[@batches.size - 1].set_bits == count_set(@open.marks)
 
 pub fn Index.new(settings: Settings = Settings {}) -> Index {
   claim result.record_count() == 0 and result.settings == settings
@@ -58,6 +61,8 @@ pub fn Index.new(settings: Settings = Settings {}) -> Index {
 fn Index.of(take batches: List<Batch>, take grid: Grid, take open: Signature) -> Index {
   proved require batching.cover_stream(batches), grid.width == batches.size - 1
   proved require grid.height() == open.settings.signature_bits
+  proved require combining.has_true_counts(batches, grid)
+  proved require batches[batches.size - 1].set_bits == count_set(open.marks)
   claim result.batches == batches and result.settings == open.settings
 
   settings = open.settings
@@ -88,8 +93,7 @@ pub fn Index.add(edit self, terms: [u64]) -> ignorable Size {
   new_bits = @open.add(terms)
   edit batch = @batches[@batches.size - 1]
   record = batch.records.end
-  set_bits = batch.set_bits + new_bits
-  batch.set_bits = Size.of(set_bits) else panic("each of a signature's bits is counted once")
+  batch.set_bits += new_bits
   batch.records.end += 1
   if batch.set_bits > @bit_limit { @seal() }
   record

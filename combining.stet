@@ -1,7 +1,7 @@
 // Combines sparse neighbors, by taking columns out of the grid and laying them down again.
 
 import masks { Lane64 }
-import ./batch { Batch, cover_stream }
+import ./batch { Batch, Span, cover_stream }
 import ./grid { Grid }
 import ./sheet { Sheet }
 
@@ -12,11 +12,34 @@ pub spec fn is_set_for(batches: [Batch], grid: Grid, record: Int, row: Int) -> B
   }
 }
 
+// Whether each sealed batch's `set_bits` is the number that its column has.
+pub spec fn has_true_counts(batches: [Batch], grid: Grid) -> Bool {
+  grid.width <= batches.size
+    and every column in 0..grid.width { batches[column].set_bits == grid.count_set(column) }
+}
+
+// Whether a bit is set in the signature of some batch that lies within the span.
+pub spec fn is_set_within(batches: [Batch], grid: Grid, span: Span, row: Int) -> Bool {
+  any column, batch in batches {
+    span.start <= batch.records.start and batch.records.end <= span.end and grid.has(row, column)
+  }
+}
+
+// Whether a batch is one of these, or is made from `batches[first..end]` and within the limit.
+pub spec fn is_allowed(batch: Batch, batches: [Batch], first: Int, end: Int, limit: Int) -> Bool {
+  require 0 <= first < end <= batches.size
+
+  batches.has(batch)
+    or (batch.set_bits <= limit
+      and batches[first].records.start <= batch.records.start
+      and batch.records.end <= batches[end - 1].records.end)
+}
+
 // Joins each of `batches[first + 1..end]` to the batch before it, if their signatures together
 // have at most `limit` bits set. The grid has a column for each batch but the last.
 pub fn combine(edit batches: List<Batch>, edit grid: Grid, first: Size, end: Size, limit: Size) {
   require first < end < batches.size, batches.size == grid.width + 1
-  proved require cover_stream(batches)
+  proved require cover_stream(batches), has_true_counts(batches, grid)
   claim cover_stream(batches) and batches.size == grid.width + 1
   claim first < batches.size <= old batches.size and grid.height() == old grid.height()
   claim batches[batches.size - 1] == (old batches)[old batches.size - 1]
@@ -26,6 +49,15 @@ pub fn combine(edit batches: List<Batch>, edit grid: Grid, first: Size, end: Siz
     }
   }
 
+  claim every column, batch in batches {
+    every row: Int {
+      if grid.has(row, column) { is_set_within(old batches, old grid, batch.records, row) }
+    }
+  }
+
+  claim has_true_counts(batches, grid)
+  claim every batch in batches { is_allowed(batch, old batches, first, end, limit) }
+
   // The columns are read and laid down a tile at a time, from the start of the one that has
   // `first`.
   start = first / 64 * 64
@@ -33,6 +65,9 @@ pub fn combine(edit batches: List<Batch>, edit grid: Grid, first: Size, end: Siz
   var source = Sheet.of(tiles.next())
   var output = Output.new(replace(edit grid, Grid.new(0)), source, 0)
   later = batches.split_off(start + 1)
+  prove every c in 0..=start { output.count_set(c) == (old grid).count_set(c) } by {
+    counts_alike(output, c, old grid, c)
+  }
 
   for offset, batch in later[..later.size - 1] {
     invariant cover_stream(batches) and batches.size == output.width()
@@ -68,9 +103,23 @@ pub fn combine(edit batches: List<Batch>, edit grid: Grid, first: Size, end: Siz
       }
     }
 
+    // No batch has gained any other bits, or is miscounted or overcrowded.
+    invariant every c, laid in batches {
+      every row in 0..output.height() {
+        if output.has(row, c) { is_set_within(old batches, old grid, laid.records, row) }
+      }
+    }
+
+    invariant every c, laid in batches { laid.set_bits == output.count_set(c) }
+    invariant every laid in batches { is_allowed(laid, old batches, first, end, limit) }
+    invariant if start + offset >= first {
+      (old batches)[first].records.start <= batches[batches.size - 1].records.start
+    }
+
     column = start + 1 + offset
     if column % 64 == 0 { source = Sheet.of(tiles.next()) }
 
+    spec width_before = output.width()
     together = if first < column < end {
       some(output.count_merged(source, column % 64))
     } else {
@@ -87,6 +136,13 @@ pub fn combine(edit batches: List<Batch>, edit grid: Grid, first: Size, end: Siz
     }
 
     output.merge(source, column % 64)
+    prove every row in 0..output.height() {
+      source.has(row, column % 64) == (old grid).has(row, column)
+    }
+
+    proof if output.width() > width_before {
+      counts_alike(output, output.width() - 1, old grid, column)
+    }
   }
 
   batches.push(later[later.size - 1])
@@ -96,6 +152,10 @@ pub fn combine(edit batches: List<Batch>, edit grid: Grid, first: Size, end: Siz
 // A grid that's being laid down. Its last tile is kept upright, and has `count` columns so far.
 type Output { grid: Grid, sheet: Sheet, count: Int where 1 <= it <= 64 }
   claim @grid.width % 64 == 0 and @sheet.height == @grid.height()
+  // The rest are blank.
+  claim every r in 0..@sheet.height {
+    every c in @count..64 { not @sheet.has(r, c) }
+  }
 
 spec fn Output.width(self) -> Int { @grid.width + @count }
 
@@ -109,13 +169,24 @@ spec fn Output.has(self, row: Int, column: Int) -> Bool {
   }
 }
 
+spec fn Output.count_set(self, column: Int) -> Int {
+  opaque
+  range_list(0, @height()).count(row => @has(row, column))
+}
+
+proof fn counts_alike(output: Output, column: Int, grid: Grid, from: Int) {
+  require output.height() == grid.height()
+  require every row in 0..grid.height() { output.has(row, column) == grid.has(row, from) }
+  claim output.count_set(column) == grid.count_set(from)
+}
+
 // Starts with one of the source's columns after the grid's.
 fn Output.new(take grid: Grid, source: Sheet, from: Lane64) -> Output {
   require grid.width % 64 == 0, source.height == grid.height()
   claim result.width() == grid.width + 1 and result.height() == grid.height()
   claim every r in 0..grid.height() {
     every c in 0..=grid.width {
-      if grid.has(r, c) or (c == grid.width and source.has(r, from)) { result.has(r, c) }
+      result.has(r, c) == (grid.has(r, c) or (c == grid.width and source.has(r, from)))
     }
   }
 
@@ -127,8 +198,10 @@ fn Output.new(take grid: Grid, source: Sheet, from: Lane64) -> Output {
 fn Output.add_column(edit self) {
   claim @width() == old @width() + 1 and @height() == old @height()
   claim every r in 0..@height() {
-    every c in 0..old @width() { @has(r, c) == (old self).has(r, c) }
+    every c in 0..@width() { @has(r, c) == (c < old @width() and (old self).has(r, c)) }
   }
+
+  claim every c in 0..old @width() { @count_set(c) == (old self).count_set(c) }
 
   if @count < 64 {
     @count += 1
@@ -149,14 +222,22 @@ fn Output.merge(edit self, source: Sheet, from: Lane64) {
     }
   }
 
+  claim every c in 0..@width() - 1 { @count_set(c) == (old self).count_set(c) }
+  claim @count_set(@width() - 1) == (old self).count_with(source, from)
+
   @sheet.merge(@count - 1, source, from)
 }
 
 // Counts the bits that the last column would have after that merge.
 fn Output.count_merged(self, source: Sheet, from: Lane64) -> Size {
   proved require source.height == @height()
+  claim result == @count_with(source, from)
 
   @sheet.count_merged(@count - 1, source, from)
+}
+
+spec fn Output.count_with(self, source: Sheet, from: Int) -> Int {
+  range_list(0, @height()).count(row => @has(row, @width() - 1) or source.has(row, from))
 }
 
 fn Output.finish(take self) -> Grid {
@@ -164,6 +245,8 @@ fn Output.finish(take self) -> Grid {
   claim every r in 0..@height() {
     every c in 0..@width() { result.has(r, c) == @has(r, c) }
   }
+
+  claim every c in 0..@width() { result.count_set(c) == @count_set(c) }
 
   Output { grid, sheet, count } = take self
   var finished = take grid

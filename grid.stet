@@ -8,7 +8,7 @@ import masks
 import ./layout
 import ./mask
 import ./shelf { Shelf, Taken }
-import ./signature { Mark }
+import ./signature { Mark, count_set }
 
 pub type Grid {
   shelf: Shelf,
@@ -57,6 +57,7 @@ pub spec fn Grid.has(self, row: Int, column: Int) -> Bool {
 
 // The number of bits that are set in a column.
 pub spec fn Grid.count_set(self, column: Int) -> Int {
+  opaque
   range_list(0, @height()).count(row => @has(row, column))
 }
 
@@ -85,6 +86,9 @@ pub fn Grid.push(edit self, marks: [Mark]) {
       @has(r, c) == if c < old @width { (old self).has(r, c) } else { marks[r] == 1 }
     }
   }
+
+  claim every c in 0..old @width { @count_set(c) == (old self).count_set(c) }
+  claim @count_set(old @width) == count_set(marks)
 
   add_to_strip(edit @strip, marks, @width % 8)
   if @width % 8 == 7 {
