@@ -196,6 +196,7 @@ fn Output.new(take grid: Grid, source: Sheet, from: Lane64) -> Output {
 }
 
 fn Output.add_column(edit self) {
+  proved require @width() <= Size.largest()
   claim @width() == old @width() + 1 and @height() == old @height()
   claim every r in 0..@height() {
     every c in 0..@width() { @has(r, c) == (c < old @width() and (old self).has(r, c)) }
@@ -241,6 +242,7 @@ spec fn Output.count_with(self, source: Sheet, from: Int) -> Int {
 }
 
 fn Output.finish(take self) -> Grid {
+  proved require @width() <= Size.largest()
   claim result.width == @width() and result.height() == @height()
   claim every r in 0..@height() {
     every c in 0..@width() { result.has(r, c) == @has(r, c) }

@@ -132,6 +132,7 @@ simd fn add_to_tile(edit tile: [u64], strip: [u8], width: Size) {
 // Adds the first `count` columns of a tile.
 pub fn Grid.push_tile(edit self, take tile: List<u64>, count: Size) {
   require @width % 64 == 0, tile.size == @height(), count <= 64
+  proved require @width + count <= Size.largest()
   claim @height() == old @height() and @width == old @width + count
   claim every r in 0..@height() {
     every c in 0..@width {
@@ -146,7 +147,7 @@ pub fn Grid.push_tile(edit self, take tile: List<u64>, count: Size) {
     @tile = tile.map(word => word & mask.low_bits(strip_start(count)))
   }
 
-  @width = Size.of(@width + count) else panic("each column has a batch in memory")
+  @width += count
 }
 
 // Of a word's first `count` columns, returns those that don't fill a strip.
