@@ -14,6 +14,15 @@ internal fn Batch.empty_at(start: Size) -> Batch {
   Batch { records: Span { start, end: start }, set_bits: 0 }
 }
 
+// Whether a batch has no more bits set than it may. Only a lone record may go over the limit.
+internal fn Batch.keeps_to(self, limit: Size) -> Bool {
+  match @records.size() {
+    0 => @set_bits == 0
+    1 => true
+    else => @set_bits <= limit
+  }
+}
+
 // Whether the batches start at record 0 and follow each other with no gap or overlap, and none but
 // the last is empty.
 pub spec fn cover_stream(batches: [Batch]) -> Bool {

@@ -51,6 +51,8 @@ pub type Index {
   // Each batch's `set_bits` is the true count.
   claim combining.has_true_counts(@batches, @grid)
   claim @batches[@batches.size - 1].set_bits == count_set(@open.marks)
+  claim @bit_limit == @settings.bit_limit(@settings.max_fill_percent)
+  claim @batches[@batches.size - 1].keeps_to(@bit_limit)
 
 pub fn Index.new(settings: Settings = Settings {}) -> Index {
   claim result.record_count() == 0 and result.settings == settings
@@ -63,6 +65,9 @@ fn Index.of(take batches: List<Batch>, take grid: Grid, take open: Signature) ->
   proved require grid.height() == open.settings.signature_bits
   proved require combining.has_true_counts(batches, grid)
   proved require batches[batches.size - 1].set_bits == count_set(open.marks)
+  proved require batches[batches.size - 1].keeps_to(
+    open.settings.bit_limit(open.settings.max_fill_percent)
+  )
   claim result.batches == batches and result.settings == open.settings
 
   settings = open.settings

@@ -64,6 +64,9 @@ pub fn decode(saved: [u8]) -> (List<Batch>, Grid, Signature) fails Damaged {
   claim if succeeds {
     (every column in 0..result.1.width { result.0[column].set_bits == result.1.count_set(column) })
       and result.0[result.1.width].set_bits == count_set(result.2.marks)
+      and result.0[result.1.width].keeps_to(
+        result.2.settings.bit_limit(result.2.settings.max_fill_percent)
+      )
   }
 
   body = saved.slice(0, saved.size - 4) else fail Damaged {}
@@ -113,6 +116,10 @@ pub fn decode(saved: [u8]) -> (List<Batch>, Grid, Signature) fails Damaged {
 
     start = end
   }
+
+  // No index is saved in such a state, and later records would inherit it.
+  limit = index.settings.bit_limit(index.settings.max_fill_percent)
+  if not batches[last].keeps_to(limit) { fail Damaged {} }
 
   marks = index.tiles.last_items(tile_size).load_le64s(word => Mark((word >> (last % 64)) & 1))
   proof layout.keeps_words(index.tiles, index.tiles.last_items(tile_size), height, last / 64, 1)

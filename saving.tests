@@ -50,6 +50,30 @@ test "a good checksum doesn't excuse parts that don't fit together" {
   expect Index.from_bytes(with_checksum("not an index")) fails Damaged {}
 }
 
+// Loads an index of one batch, the open one, whose first few bits are set.
+fn load_open_batch(records: Size, set_bits: Size) -> Index {
+  tiles = List.filled_by(64, at => u8(Int(at % 8 == 0 and at / 8 < set_bits)))
+  Index.from_bytes(with_checksum(bytes.encode(SavedIndex {
+    settings: small,
+    ends: [records],
+    tiles,
+  })))
+}
+
+// The records that came next would join it, and be in an overcrowded batch or have stray bits.
+test "an open batch is refused if it's overcrowded, or has bits and no records" {
+  expect load_open_batch(records: 2, set_bits: 4).batches[0].set_bits == 4
+  expect load_open_batch(records: 0, set_bits: 0).record_count() == 0
+  expect load_open_batch(records: 2, set_bits: 5) fails Damaged {}
+  expect load_open_batch(records: 0, set_bits: 1) fails Damaged {}
+}
+
+test "no record joins a loaded open batch that its first has overcrowded" {
+  var index = load_open_batch(records: 1, set_bits: 5)
+  index.add([])
+  expect index.batches.map(batch => batch.records.size()) == [1, 1]
+}
+
 test "the tiles are introduced as the format would do it, at any size" {
   tiles = List.filled(each(8, 23, 24, 255, 256, 65_535, 65_536, 1 << 24), u8(0))
   whole = bytes.encode(SavedIndex { settings: small, ends: [3, 700], tiles })

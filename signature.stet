@@ -136,14 +136,14 @@ pub spec fn Signature.new_bits(self, terms: [u64]) -> Int {
 
 // Whether the terms would set at most `spare` more bits.
 pub inline fn Signature.has_room(self, terms: [u64], spare: Int) -> Bool {
-  claim if spare >= 0 { result == (@new_bits(terms) <= spare) }
+  claim result == (@new_bits(terms) <= spare)
 
   // Most records would fit even if all their bits were new.
   terms.size * @settings.bits_per_term <= spare or @has_room_exactly(terms, spare)
 }
 
 fn Signature.has_room_exactly(self, terms: [u64], spare: Int) -> Bool {
-  claim if spare >= 0 { result == (@new_bits(terms) <= spare) }
+  claim result == (@new_bits(terms) <= spare)
 
   // Most of the others fit even if none of their new bits are the same.
   var most = 0
@@ -172,7 +172,7 @@ fn Signature.has_room_exactly(self, terms: [u64], spare: Int) -> Bool {
   var new_rows = BitSet.new(), count = 0
   spec after = @marks[..]
   for at, term in terms {
-    invariant count <= max(spare, 0) and keeps(after, @marks)
+    invariant keeps(after, @marks)
     invariant every done in terms[..at] { covers(after, @settings, done) }
 
     spec before = after
@@ -194,7 +194,8 @@ fn Signature.has_room_exactly(self, terms: [u64], spare: Int) -> Bool {
   }
 
   proof counts_no_fewer(after, all)
-  true
+  proof counts_no_fewer(all, after)
+  count <= spare
 }
 
 // Sets the terms' bits, and returns how many were new.
