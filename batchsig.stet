@@ -56,6 +56,7 @@ pub type Index {
 
 pub fn Index.new(settings: Settings = Settings {}) -> Index {
   claim result.record_count() == 0 and result.settings == settings
+  claim result.batches.size == 1 and result.batches[0].set_bits == 0
 
   Index.of([Batch.empty_at(0)], Grid.new(settings.signature_bits), Signature.new(settings))
 }
@@ -92,6 +93,11 @@ pub fn Index.add(edit self, terms: [u64]) -> ignorable Size {
   claim result == old @record_count() and @record_count() == result + 1
   claim every term in terms { @summarizes(result, term) }
   claim @keeps_all_of(old self)
+  claim @crowds_no_more_than(old self, @settings.max_fill_percent)
+
+  // Sealed batches stay as they are, and the open one is only sealed if the record doesn't fit.
+  claim (old @batches)[..old @batches.size - 1].is_prefix_of(@batches)
+  claim if (old self).has_room_for(terms) { @batches.size == old @batches.size }
 
   if not @open.has_room(terms, @bit_limit - @open_batch().set_bits) { @seal() }
 
@@ -109,6 +115,12 @@ pub fn Index.add(edit self, terms: [u64]) -> ignorable Size {
 pub fn Index.seal(edit self) {
   claim @record_count() == old @record_count() and @open_batch().records.size() == 0
   claim @keeps_all_of(old self)
+  claim @batches
+    == if old @open_batch().records.size() == 0 {
+      old @batches
+    } else {
+      old @batches + [Batch.empty_at(@record_count())]
+    }
 
   if @open_batch().records.size() == 0 { return }
   @batches.push(Batch.empty_at(@record_count()))
@@ -131,6 +143,11 @@ pub fn Index.combine(
 ) -> ignorable Size {
   claim @open_batch() == old @open_batch()
   claim @keeps_all_of(old self)
+  claim @crowds_no_more_than(old self, max_fill_percent else @settings.max_fill_percent)
+  claim result == old @batches.size - @batches.size
+  claim every batch in @batches {
+    (old @batches).has(batch) or (from <= batch.records.start and batch.records.end <= before)
+  }
 
   first = @batches.partition_point(batch => batch.records.start < from)
   end = @batches[..@batches.size - 1].partition_point(batch => batch.records.end <= before)
@@ -277,5 +294,22 @@ pub spec fn Index.keeps_all_of(self, earlier: Index) -> Bool {
     every term: u64 {
       if earlier.summarizes(record, term) { @summarizes(record, term) }
     }
+  }
+}
+
+// Whether a signature with this many bits set is no more than `percent` full.
+pub spec fn Index.is_within(self, set_bits: Int, percent: Int) -> Bool {
+  set_bits * 100 <= @settings.signature_bits * percent
+}
+
+// Whether the open batch could take a record without getting too full.
+pub spec fn Index.has_room_for(self, terms: [u64]) -> Bool {
+  @is_within(@open_batch().set_bits + @open.new_bits(terms), @settings.max_fill_percent)
+}
+
+// Whether each batch that's new since an earlier index is within `percent`, or has just one record.
+pub spec fn Index.crowds_no_more_than(self, earlier: Index, percent: Int) -> Bool {
+  every batch in @batches {
+    earlier.batches.has(batch) or @is_within(batch.set_bits, percent) or batch.records.size() == 1
   }
 }

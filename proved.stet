@@ -1,5 +1,5 @@
-// The package's promise, from its user's side. This file is only here for its proof.
-import ./batchsig { Index, Leads, Percent, Query }
+// The package's promises, from its user's side. This file is only here for its proofs.
+import ./batchsig { Index, Leads, Percent, Query, Settings }
 
 pub type Change = add(List<u64>) | seal | combine(Int, Int, Percent?)
 
@@ -25,13 +25,41 @@ pub fn add_then_search(
   for change in changes {
     invariant index.summarizes_all(record, terms)
 
-    match change {
-      :add(later) => index.add(later)
-      :seal => index.seal()
-      :combine(before, from, percent) => index.combine(before, from, percent)
-    }
+    apply(edit index, change)
   }
 
   prove if has_required and has_alternatives { query.matches(terms) }
   index.search(query)
+}
+
+// No batch is fuller than the settings or a call of `combine` allowed, unless it has one record.
+pub fn fill_within(settings: Settings, changes: [Change], most: Percent) -> Index {
+  proved require settings.max_fill_percent <= most
+  proved require every change in changes {
+    if change is :combine(_, _, some(percent)) { percent <= most }
+  }
+
+  claim every batch in result.batches {
+    batch.set_bits * 100 <= settings.signature_bits * most or batch.records.size() == 1
+  }
+
+  var index = Index.new(settings)
+  for change in changes {
+    invariant index.settings == settings
+    invariant every batch in index.batches {
+      index.is_within(batch.set_bits, most) or batch.records.size() == 1
+    }
+
+    apply(edit index, change)
+  }
+
+  index
+}
+
+fn apply(edit index: Index, change: Change) {
+  match change {
+    :add(terms) => index.add(terms)
+    :seal => index.seal()
+    :combine(before, from, percent) => index.combine(before, from, percent)
+  }
 }
