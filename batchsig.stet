@@ -8,6 +8,8 @@ pub module
 
 must only panic explicitly
 
+part proofs/batchsig
+
 import ./batch as batching
 import ./combining
 import ./crowding { Crowding }
@@ -57,6 +59,7 @@ pub type Index {
 pub fn Index.new(settings: Settings = Settings {}) -> Index {
   claim result.record_count() == 0 and result.settings == settings
   claim result.batches.size == 1 and result.batches[0].set_bits == 0
+  claim every stream: List<List<u64>> { result.follows(stream) }
 
   Index.of([Batch.empty_at(0)], Grid.new(settings.signature_bits), Signature.new(settings))
 }
@@ -70,6 +73,7 @@ fn Index.of(take batches: List<Batch>, take grid: Grid, take open: Signature) ->
     open.settings.bit_limit(open.settings.max_fill_percent)
   )
   claim result.batches == batches and result.settings == open.settings
+  claim identical(result.grid, grid) and result.open.marks == open.marks
 
   settings = open.settings
   crowding = Crowding.of(settings, batches)
@@ -93,6 +97,12 @@ pub fn Index.add(edit self, terms: [u64]) -> ignorable Size {
   claim result == old @record_count() and @record_count() == result + 1
   claim every term in terms { @summarizes(result, term) }
   claim @keeps_all_of(old self)
+  claim every stream: List<List<u64>> {
+    if (old self).follows(stream) and result < stream.size and stream[result] == terms {
+      @follows(stream)
+    }
+  }
+
   claim @crowds_no_more_than(old self, @settings.max_fill_percent)
 
   // Sealed batches stay as they are, and the open one is only sealed if the record doesn't fit.
@@ -100,13 +110,35 @@ pub fn Index.add(edit self, terms: [u64]) -> ignorable Size {
   claim if (old self).has_room_for(terms) { @batches.size == old @batches.size }
 
   if not @open.has_room(terms, @bit_limit - @open_batch().set_bits) { @seal() }
+  record = @add_to_open_batch(terms)
+  if @open_batch().set_bits > @bit_limit { @seal() }
+  record
+}
+
+inline fn Index.add_to_open_batch(edit self, terms: [u64]) -> Size {
+  proved require @open_batch().records.size() == 0 or @has_room_for(terms)
+  claim result == old @record_count() and @record_count() == result + 1
+  claim @batches == (old @batches).with_item_at(old @batches.size - 1, @open_batch())
+  claim @open_batch().records.start == old @open_batch().records.start
+  claim @open_batch().set_bits == old @open_batch().set_bits + (old @open).new_bits(terms)
+  claim every term in terms { @summarizes(result, term) }
+  claim @keeps_all_of(old self)
+  claim every stream: List<List<u64>> {
+    if (old self).follows(stream) and result < stream.size and stream[result] == terms {
+      @follows(stream)
+    }
+  } by {
+    one_more_record(@settings, stream, old @open_batch().records, @open_batch().records)
+    prove every row in 0..@settings.signature_bits {
+      (@open.marks[row] == 1) == ((old @open.marks)[row] == 1 or @settings.sets(terms, row))
+    }
+  }
 
   new_bits = @open.add(terms)
   edit batch = @batches[@batches.size - 1]
   record = batch.records.end
   batch.set_bits += new_bits
   batch.records.end += 1
-  if batch.set_bits > @bit_limit { @seal() }
   record
 }
 
@@ -114,7 +146,7 @@ pub fn Index.add(edit self, terms: [u64]) -> ignorable Size {
 // new one. It does nothing if the open batch is empty.
 pub fn Index.seal(edit self) {
   claim @record_count() == old @record_count() and @open_batch().records.size() == 0
-  claim @keeps_all_of(old self)
+  claim @keeps_all_of(old self) and @follows_like(old self)
   claim @batches
     == if old @open_batch().records.size() == 0 {
       old @batches
@@ -142,7 +174,7 @@ pub fn Index.combine(
   max_fill_percent: Percent? = none,
 ) -> ignorable Size {
   claim @open_batch() == old @open_batch()
-  claim @keeps_all_of(old self)
+  claim @keeps_all_of(old self) and @follows_like(old self)
   claim @crowds_no_more_than(old self, max_fill_percent else @settings.max_fill_percent)
   claim result == old @batches.size - @batches.size
   claim every batch in @batches {
@@ -157,6 +189,12 @@ pub fn Index.combine(
   old_count = @batches.size
   combining.combine(edit @batches, edit @grid, first, end, limit)
   @crowding.update(@batches, from: first)
+  prove every stream: List<List<u64>> {
+    if (old self).follows(stream) { @follows(stream) }
+  } by {
+    combined_follows(old self, self, stream)
+  }
+
   old_count - @batches.size
 }
 
@@ -171,11 +209,15 @@ pub fn Index.search(self, query: Query) -> Leads {
     }
   }
 
-  // Each span is a batch whose signature fits the query, and they come in order.
+  // The spans are those of the batches whose signatures fit the query, in order.
   claim every span in result.spans {
     any column, batch in @batches {
       span == batch.records and span.start < span.end and @passes(column, query)
     }
+  }
+
+  claim every column, batch in @batches {
+    if batch.records.size() > 0 and @passes(column, query) { result.spans.has(batch.records) }
   }
 
   claim every later, span in result.spans {
@@ -294,6 +336,29 @@ pub spec fn Index.keeps_all_of(self, earlier: Index) -> Bool {
     every term: u64 {
       if earlier.summarizes(record, term) { @summarizes(record, term) }
     }
+  }
+}
+
+// Whether this is an index of the stream's first records: each signature has exactly the bits that
+// its own records set.
+pub spec fn Index.follows(self, stream: [List<u64>]) -> Bool {
+  @record_count() <= stream.size and every column, batch in @batches {
+    every row in 0..@settings.signature_bits {
+      @has_bit(row, column) == is_set_by(@settings, stream, batch.records, row)
+    }
+  }
+}
+
+pub spec fn is_set_by(settings: Settings, stream: [List<u64>], span: Span, row: Int) -> Bool {
+  any record, terms in stream {
+    span.start <= record < span.end and settings.sets(terms, row)
+  }
+}
+
+// Whether this index follows every stream that an earlier one did.
+pub spec fn Index.follows_like(self, earlier: Index) -> Bool {
+  every stream: List<List<u64>> {
+    if earlier.follows(stream) { @follows(stream) }
   }
 }
 

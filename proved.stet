@@ -1,5 +1,5 @@
 // The package's promises, from its user's side. This file is only here for its proofs.
-import ./batchsig { Index, Leads, Percent, Query, Settings }
+import ./batchsig { Index, Leads, Percent, Query, Settings, Span, is_set_by }
 
 pub type Change = add(List<u64>) | seal | combine(Int, Int, Percent?)
 
@@ -54,6 +54,75 @@ pub fn fill_within(settings: Settings, changes: [Change], most: Percent) -> Inde
   }
 
   index
+}
+
+// Each batch's `set_bits` counts just the bits that its own records set, and a search returns just
+// the batches whose own records set the bits that the query needs.
+pub fn fill_then_search(settings: Settings, changes: [Change], query: Query) -> (Index, Leads) {
+  spec stream = added(changes)
+  claim result.0.record_count() == stream.size
+  claim every batch in result.0.batches {
+    batch.set_bits == range_list(0, settings.signature_bits)
+      .count(row => is_set_by(settings, stream, batch.records, row))
+  }
+
+  claim every span: Span {
+    result.1.spans.has(span)
+      == (span.size() > 0
+        and (any batch in result.0.batches { batch.records == span })
+        and fits(settings, stream, span, query))
+  }
+
+  var index = Index.new(settings)
+  for at, change in changes {
+    invariant index.settings == settings and index.follows(stream)
+    invariant index.record_count() == added(changes[..at]).size
+
+    proof starts_alike(changes, at + 1)
+    apply(edit index, change)
+  }
+
+  prove every column, batch in index.batches {
+    batch.set_bits == range_list(0, settings.signature_bits)
+      .count(row => is_set_by(settings, stream, batch.records, row))
+  } by {
+    batchsig.count_follows(index, stream, column)
+  }
+
+  prove every column, batch in index.batches {
+    index.passes(column, query) == fits(settings, stream, batch.records, query)
+  }
+
+  leads = index.search(query)
+  (index, leads)
+}
+
+// The stream of records that the changes add.
+spec fn added(changes: [Change]) -> [List<u64>] {
+  claim result.size <= changes.size
+
+  last = changes.last() else return []
+  earlier = added(changes[..changes.size - 1])
+  if last is :add(terms) { earlier + [terms] } else { earlier }
+}
+
+proof fn starts_alike(changes: [Change], count: Int) {
+  require 0 <= count <= changes.size
+  claim added(changes[..count]).is_prefix_of(added(changes))
+
+  if count < changes.size { starts_alike(changes[..changes.size - 1], count) }
+}
+
+// Whether a span's records, between them, set the bits of the terms that a query needs.
+spec fn fits(settings: Settings, stream: [List<u64>], span: Span, query: Query) -> Bool {
+  (every term in query.required { sets_all_of(settings, stream, span, term) })
+    and every group in query.alternatives {
+      any term in group { sets_all_of(settings, stream, span, term) }
+    }
+}
+
+spec fn sets_all_of(settings: Settings, stream: [List<u64>], span: Span, term: u64) -> Bool {
+  every n in 0..settings.bits_per_term { is_set_by(settings, stream, span, settings.row(term, n)) }
 }
 
 fn apply(edit index: Index, change: Change) {
