@@ -4,6 +4,7 @@
 
 import bytes { Bytes }
 import crc
+import masks { Lane64 }
 import parallel
 import ./batch { Batch, Span, cover_stream }
 import ./grid { Grid }
@@ -21,25 +22,99 @@ Damaged is Shown {
 // `ends` has the end of each batch's span, and `tiles` has the grid's tiles as little-endian words.
 data SavedIndex is Bytes { settings: Settings, ends: List<Size>, tiles: [u8] }
 
+// Whether these are the undamaged bytes of an index with these parts.
+pub spec fn holds(saved: [u8], batches: [Batch], grid: Grid, open: Signature) -> Bool {
+  opaque
+  unwrap(saved) is some(index)
+    and index.settings == open.settings
+    and index.ends.size == batches.size
+    and (every at, batch in batches { index.ends[at] == batch.records.end })
+    and has_bits(index.tiles, grid, open.marks)
+}
+
+// The open batch is saved as the last column.
+spec fn has_bits(tiles: [u8], grid: Grid, open: [Mark]) -> Bool {
+  tiles.size == grid.mask_size() * grid.height() * 8
+    and open.size == grid.height()
+    and every row in 0..grid.height() {
+      every column in 0..=grid.width {
+        layout.has(tiles, grid.height(), row, column)
+          == if column < grid.width { grid.has(row, column) } else { open[row] == 1 }
+      }
+    }
+}
+
 // The tiles are nearly all of the bytes, so they're written straight to their place.
 pub fn encode(batches: [Batch], grid: Grid, open: Signature) -> List<u8> {
   require open.marks.size == grid.height()
+  claim holds(result, batches, grid, open)
 
   tile_size = grid.height() * 8
   tiles_size = Size.of(i128(grid.mask_size()) * tile_size) else panic("the grid is in memory")
-  start = before_tiles(open.settings, batches.map(batch => batch.records.end), tiles_size)
+  ends = batches.map(batch => batch.records.end)
+  start = before_tiles(open.settings, ends, tiles_size)
   end = start.size + tiles_size
 
   var out = List.filled(end + 4, u8(0))
   out[..start.size].copy_from(start)
-  grid.write(edit out[start.size..end])
+  write_tiles(grid, open.marks, edit out[start.size..end])
+  finish(out, open.settings, ends, start.size)
+}
 
-  // The open batch is saved as the last column.
-  (byte, bit) = (end - tile_size + grid.width % 64 / 8, grid.width % 8)
-  for row, mark in open.marks { out[byte + row * 8] |= u8(mark) << bit }
+fn write_tiles(grid: Grid, open: [Mark], edit out: [u8]) {
+  require open.size == grid.height(), out.size == grid.mask_size() * grid.height() * 8
+  claim has_bits(out, grid, open)
 
-  out.store_le32(end, crc.crc32(0, out[..end]))
-  out
+  grid.write(edit out)
+  spec sealed = out
+  (height, last) = (grid.height(), grid.width / 64)
+  for row, mark in open {
+    invariant every tile in 0..=last {
+      every r in 0..height {
+        layout.word(out, height, r, tile)
+          == if tile == last and r < row {
+            with_mark(layout.word(sealed, height, r, tile), open[r], grid.width % 64)
+          } else {
+            layout.word(sealed, height, r, tile)
+          }
+      }
+    }
+
+    word = out.load_le64((last * height + row) * 8)
+    layout.put(edit out, height, row, last, with_mark(word, mark, grid.width % 64))
+  }
+}
+
+inline fn with_mark(word: u64, mark: Mark, column: Lane64) -> u64 {
+  claim every bit in 0..64 {
+    has_bit(result, bit) == (has_bit(word, bit) or (bit == column and mark == 1))
+  }
+
+  word | (u64(mark) << column)
+}
+
+// Fills in the checksum, for which `out` has room after the tiles.
+fn finish(take out: List<u8>, settings: Settings, ends: List<Size>, tiles_start: Size) -> List<u8> {
+  require tiles_start + 4 <= out.size
+  claim unwrap(result) == SavedIndex { settings, ends, tiles: out[tiles_start..out.size - 4] }
+
+  // `before_tiles` relies on a detail of the format that can't be proved, so its work is read back.
+  // That's quick, since the tiles are only borrowed. If it's wrong, they're copied the plain way.
+  var saved = take out
+  index = SavedIndex { settings, ends, tiles: saved[tiles_start..saved.size - 4] }
+  if bytes.try_decode<SavedIndex>(saved[..saved.size - 4]) != index {
+    saved = concat([bytes.encode(index), [0, 0, 0, 0]])
+  }
+
+  end = saved.size - 4
+  saved.store_le32(end, crc.crc32(0, saved[..end]))
+  saved
+}
+
+fn unwrap(saved: [u8]) -> SavedIndex? {
+  body = try saved.slice(0, saved.size - 4)
+  if saved.le32(body.size) != crc.crc32(0, body) { return none }
+  bytes.try_decode<SavedIndex>(body)
 }
 
 // Returns the bytes of a SavedIndex up to those of its tiles, which the format puts last.
@@ -47,7 +122,7 @@ fn before_tiles(settings: Settings, ends: List<Size>, tiles_size: Size) -> List<
   var out = bytes.encode(SavedIndex { settings, ends, tiles: [] })
 
   // A run of bytes starts with its size, which is written as a number is, but for its kind.
-  kind = out.pop() else panic("the empty run of tiles takes one byte")
+  kind = out.remove(out.size - 1)
   at = out.size
   bytes.encode_to(tiles_size, edit out)
   out[at] |= kind
@@ -69,10 +144,9 @@ pub fn decode(saved: [u8]) -> (List<Batch>, Grid, Signature) fails Damaged {
       )
   }
 
-  body = saved.slice(0, saved.size - 4) else fail Damaged {}
-  if saved.le32(body.size) != crc.crc32(0, body) { fail Damaged {} }
+  claim if succeeds { holds(saved, result.0, result.1, result.2) }
 
-  index = bytes.try_decode<SavedIndex>(body) else fail Damaged {}
+  index = unwrap(saved) else fail Damaged {}
   if index.ends.is_empty() { fail Damaged {} }
 
   // The height comes from the input and decides what's allocated, so it's checked first.

@@ -80,6 +80,18 @@ test "the tiles are introduced as the format would do it, at any size" {
   expect before_tiles(small, [3, 700], tiles.size) == whole[..whole.size - tiles.size]
 }
 
+test "tiles that were introduced wrongly are saved the plain way" {
+  tiles = List.filled_by(64, at => u8(at))
+  start = each(
+    before_tiles(small, [3], 64),
+    before_tiles(small, [3], 63),
+    before_tiles(small, [4], 64),
+    [],
+  )
+  expect finish(concat([start, tiles, [0, 0, 0, 0]]), small, [3], start.size)
+    == with_checksum(bytes.encode(SavedIndex { settings: small, ends: [3], tiles }))
+}
+
 test "the columns of a tile are counted, even if they're full and tall" {
   height = each(1, 7, 8, 9, 2039, 2040, 2041, 2048, 5000)
   words = List.filled_by(height, row => (u64(row) *% 0x9e37_79b9_7f4a_7c15) | 0x8000_00f0_0000_0001)
