@@ -65,15 +65,9 @@ pub fn Index.new(settings: Settings = Settings {}) -> Index {
 }
 
 fn Index.of(take batches: List<Batch>, take grid: Grid, take open: Signature) -> Index {
-  proved require batching.cover_stream(batches), grid.width == batches.size - 1
-  proved require grid.height() == open.settings.signature_bits
-  proved require combining.has_true_counts(batches, grid)
-  proved require batches[batches.size - 1].set_bits == count_set(open.marks)
-  proved require batches[batches.size - 1].keeps_to(
-    open.settings.bit_limit(open.settings.max_fill_percent)
-  )
+  proved require saving.fit_together(batches, grid, open)
   claim result.batches == batches and result.settings == open.settings
-  claim identical(result.grid, grid) and result.open.marks == open.marks
+  claim identical(result.grid, grid) and identical(result.open, open)
 
   settings = open.settings
   crowding = Crowding.of(settings, batches)
@@ -261,10 +255,24 @@ pub fn Index.search(self, query: Query) -> Leads {
 }
 
 // Returns the whole index, with its open batch, as bytes to keep.
-pub fn Index.to_bytes(self) -> List<u8> { saving.encode(@batches, @grid, @open) }
+pub fn Index.to_bytes(self) -> List<u8> {
+  claim @is_saved_as(result)
+
+  saving.encode(@batches, @grid, @open)
+}
 
 // Reads what `to_bytes` wrote. The index carries on from record number `record_count()`.
 pub fn Index.from_bytes(saved: [u8]) -> Index fails Damaged {
+  claim every index: Index {
+    if index.is_saved_as(saved) { succeeds and result.is_copy_of(index) }
+  } by {
+    prove saving.fit_together(index.batches, index.grid, index.open)
+    prove succeeds
+    saving.holds_one(
+      saved, index.batches, index.grid, index.open, result.batches, result.grid, result.open,
+    )
+  }
+
   (loaded, grid, open) = saving.decode(saved)
   Index.of(loaded, grid, open)
 }
@@ -376,5 +384,16 @@ pub spec fn Index.has_room_for(self, terms: [u64]) -> Bool {
 pub spec fn Index.crowds_no_more_than(self, earlier: Index, percent: Int) -> Bool {
   every batch in @batches {
     earlier.batches.has(batch) or @is_within(batch.set_bits, percent) or batch.records.size() == 1
+  }
+}
+
+pub spec fn Index.is_saved_as(self, saved: [u8]) -> Bool {
+  saving.holds(saved, @batches, @grid, @open)
+}
+
+// Whether this index has the same settings, batches and signatures as another.
+pub spec fn Index.is_copy_of(self, other: Index) -> Bool {
+  @settings == other.settings and @batches == other.batches and every column in 0..@batches.size {
+    every row in 0..@settings.signature_bits { @has_bit(row, column) == other.has_bit(row, column) }
   }
 }

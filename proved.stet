@@ -1,10 +1,10 @@
 // The package's promises, from its user's side. This file is only here for its proofs.
 import ./batchsig { Index, Leads, Percent, Query, Settings, Span, is_set_by }
 
-pub type Change = add(List<u64>) | seal | combine(Int, Int, Percent?)
+pub type Change = add(List<u64>) | seal | combine(Int, Int, Percent?) | reload
 
 // Once a record has been added, any query that it matches leads to it: at once, and after any
-// number of later records, seals and combinings.
+// number of later records, seals, combinings and reloads.
 pub fn add_then_search(
   edit index: Index,
   terms: List<u64>,
@@ -17,9 +17,10 @@ pub fn add_then_search(
     any term in group { terms.has(term) }
   }
 
-  claim if has_required and has_alternatives {
-    any span in result.spans { span.start <= number < span.end }
-  }
+  claim succeeds
+    and if has_required and has_alternatives {
+      any span in result.spans { span.start <= number < span.end }
+    }
 
   record = index.add(terms)
   for change in changes {
@@ -39,7 +40,7 @@ pub fn fill_within(settings: Settings, changes: [Change], most: Percent) -> Inde
     if change is :combine(_, _, some(percent)) { percent <= most }
   }
 
-  claim every batch in result.batches {
+  claim succeeds and every batch in result.batches {
     batch.set_bits * 100 <= settings.signature_bits * most or batch.records.size() == 1
   }
 
@@ -60,13 +61,13 @@ pub fn fill_within(settings: Settings, changes: [Change], most: Percent) -> Inde
 // the batches whose own records set the bits that the query needs.
 pub fn fill_then_search(settings: Settings, changes: [Change], query: Query) -> (Index, Leads) {
   spec stream = added(changes)
-  claim result.0.record_count() == stream.size
-  claim every batch in result.0.batches {
+  claim succeeds and result.0.record_count() == stream.size
+  claim succeeds and every batch in result.0.batches {
     batch.set_bits == range_list(0, settings.signature_bits)
       .count(row => is_set_by(settings, stream, batch.records, row))
   }
 
-  claim every span: Span {
+  claim succeeds and every span: Span {
     result.1.spans.has(span)
       == (span.size() > 0
         and (any batch in result.0.batches { batch.records == span })
@@ -125,10 +126,19 @@ spec fn sets_all_of(settings: Settings, stream: [List<u64>], span: Span, term: u
   every n in 0..settings.bits_per_term { is_set_by(settings, stream, span, settings.row(term, n)) }
 }
 
+// What was saved always loads, as the same index.
+pub fn reloaded(index: Index) -> Index {
+  claim succeeds and result.is_copy_of(index)
+  claim succeeds and result.keeps_all_of(index) and result.follows_like(index)
+
+  Index.from_bytes(index.to_bytes())
+}
+
 fn apply(edit index: Index, change: Change) {
   match change {
     :add(terms) => index.add(terms)
     :seal => index.seal()
     :combine(before, from, percent) => index.combine(before, from, percent)
+    :reload => index = reloaded(index)
   }
 }

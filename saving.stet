@@ -2,11 +2,14 @@
 // The bytes are a SavedIndex, and then its CRC-32. Without that, one flipped bit could hide a
 // record from every later search.
 
+part proofs/saving
+
 import bytes { Bytes }
 import crc
 import masks { Lane64 }
 import parallel
 import ./batch { Batch, Span, cover_stream }
+import ./combining { has_true_counts }
 import ./grid { Grid }
 import ./layout
 import ./settings { Settings }
@@ -22,14 +25,28 @@ Damaged is Shown {
 // `ends` has the end of each batch's span, and `tiles` has the grid's tiles as little-endian words.
 data SavedIndex is Bytes { settings: Settings, ends: List<Size>, tiles: [u8] }
 
+// Whether these can be the parts of an index.
+pub spec fn fit_together(batches: [Batch], grid: Grid, open: Signature) -> Bool {
+  settings = open.settings
+  cover_stream(batches)
+    and grid.height() == settings.signature_bits
+    and grid.width == batches.size - 1
+    and has_true_counts(batches, grid)
+    and batches[grid.width].set_bits == count_set(open.marks)
+    and batches[grid.width].keeps_to(settings.bit_limit(settings.max_fill_percent))
+}
+
 // Whether these are the undamaged bytes of an index with these parts.
 pub spec fn holds(saved: [u8], batches: [Batch], grid: Grid, open: Signature) -> Bool {
   opaque
-  unwrap(saved) is some(index)
-    and index.settings == open.settings
-    and index.ends.size == batches.size
-    and (every at, batch in batches { index.ends[at] == batch.records.end })
-    and has_bits(index.tiles, grid, open.marks)
+  unwrap(saved) is some(index) and index.has_parts(batches, grid, open)
+}
+
+spec fn SavedIndex.has_parts(self, batches: [Batch], grid: Grid, open: Signature) -> Bool {
+  @settings == open.settings
+    and @ends.size == batches.size
+    and (every at, batch in batches { @ends[at] == batch.records.end })
+    and has_bits(@tiles, grid, open.marks)
 }
 
 // The open batch is saved as the last column.
@@ -131,22 +148,49 @@ fn before_tiles(settings: Settings, ends: List<Size>, tiles_size: Size) -> List<
 
 pub fn decode(saved: [u8]) -> (List<Batch>, Grid, Signature) fails Damaged {
   claim if succeeds {
-    cover_stream(result.0)
-      and result.1.height() == result.2.settings.signature_bits
-      and result.1.width == result.0.size - 1
+    fit_together(result.0, result.1, result.2) and holds(saved, result.0, result.1, result.2)
   }
 
+  // Whatever was saved is accepted.
+  claim every batches: List<Batch> {
+    every grid: Grid {
+      every open: Signature {
+        if fit_together(batches, grid, open) and holds(saved, batches, grid, open) { succeeds }
+      }
+    }
+  } by {
+    saves_soundly(saved, batches, grid, open)
+  }
+
+  load(unwrap(saved) else fail Damaged {})
+}
+
+spec fn SavedIndex.is_sound(self) -> Bool {
+  (height, last) = (@settings.signature_bits, @ends.size - 1)
+  last >= 0
+    and @tiles.size == (last / 64 + 1) * height * 8
+    and (every column in 0..last { @start(column) < @ends[column] })
+    and match @ends[last] - @start(last) {
+      0 => @count_set(last) == 0
+      1 => true
+      else => @ends[last] > @start(last)
+        and @count_set(last) <= @settings.bit_limit(@settings.max_fill_percent)
+    }
+}
+
+spec fn SavedIndex.start(self, column: Int) -> Int { @ends.get(column - 1) else 0 }
+
+spec fn SavedIndex.count_set(self, column: Int) -> Int {
+  height = @settings.signature_bits
+  range_list(0, height).count(row => layout.has(@tiles, height, row, column))
+}
+
+fn load(index: SavedIndex) -> (List<Batch>, Grid, Signature) fails Damaged {
+  claim if index.is_sound() { succeeds }
   claim if succeeds {
-    (every column in 0..result.1.width { result.0[column].set_bits == result.1.count_set(column) })
-      and result.0[result.1.width].set_bits == count_set(result.2.marks)
-      and result.0[result.1.width].keeps_to(
-        result.2.settings.bit_limit(result.2.settings.max_fill_percent)
-      )
+    fit_together(result.0, result.1, result.2) and index.has_parts(result.0, result.1, result.2)
   }
 
-  claim if succeeds { holds(saved, result.0, result.1, result.2) }
-
-  index = unwrap(saved) else fail Damaged {}
   if index.ends.is_empty() { fail Damaged {} }
 
   // The height comes from the input and decides what's allocated, so it's checked first.
@@ -157,8 +201,7 @@ pub fn decode(saved: [u8]) -> (List<Batch>, Grid, Signature) fails Damaged {
   set_bits =
     parallel.filled_by(last / 64 + 1, at => count_columns(index.tiles.chunk(at, tile_size)))
   prove every column in 0..last + 1 {
-    set_bits[column / 64][column % 64]
-      == range_list(0, height).count(row => layout.has(index.tiles, height, row, column))
+    set_bits[column / 64][column % 64] == index.count_set(column)
   } by {
     tile = index.tiles.chunk(column / 64, tile_size)
     layout.keeps_words(index.tiles, tile, height, column / 64, 1)
