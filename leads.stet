@@ -30,8 +30,9 @@ pub fn collect(
   // A table costs about as much as this many leads.
   if count > settings.signature_bits / 2 + batches.size / 8
       and estimate.false_chances(settings, conditions, crowding.spread(batches, found))
-        is some(chances) {
-    return spans_and_total(batches, found, count, chances)
+        is some(chances)
+      and spans_and_total(batches, found, count, chances) is some(answer) {
+    return answer
   }
 
   (spans, set_bits) = spans_and_set_bits(batches, found, count)
@@ -48,22 +49,24 @@ simd fn spans_and_set_bits(batches: [Batch], found: [u64], count: Size) -> (List
   (spans, set_bits)
 }
 
-// `chances` says how likely a lead is to be false, by its number of set bits.
+// `chances` says how likely a lead is to be false, by its number of set bits. It's meant to reach
+// the fullest lead, but that depends on rounding. If it doesn't, this returns none, and the search
+// goes the other way.
 simd fn spans_and_total(
   batches: [Batch],
   found: [u64],
   count: Size,
   chances: [F64],
-) -> (List<Span>, F64) {
+) -> (List<Span>, F64)? {
   proved require cover_stream(batches), is_within(found, batches)
-  claim lists_up_to(result.0, batches, found, batches.size)
+  claim if result is some((spans, _)) { lists_up_to(spans, batches, found, batches.size) }
 
-  var total = 0.0
+  var total = 0.0, is_short = false
   spans = pick(batches, found, count, bits => {
-    total += chances.get(bits) else panic("the table reaches the fullest lead")
+    if chances.get(bits) is some(chance) { total += chance } else { is_short = true }
   })
 
-  (spans, total)
+  if is_short { none } else { (spans, total) }
 }
 
 // Returns the span of each of the mask's `count` batches, and passes its number of set bits to
