@@ -49,7 +49,9 @@ pub type Index {
 }
   claim batching.cover_stream(@batches)
   claim @grid.height() == @settings.signature_bits and @grid.width == @batches.size - 1
-  claim @open.settings == @settings and @crowding.size() == @grid.width
+  claim @open.settings == @settings
+    and @crowding.size() == @grid.width
+    and @crowding.settings == @settings
   // Each batch's `set_bits` is the true count.
   claim combining.has_true_counts(@batches, @grid)
   claim @batches[@batches.size - 1].set_bits == count_set(@open.marks)
@@ -217,6 +219,8 @@ pub fn Index.search(self, query: Query) -> Leads {
   claim every later, span in result.spans {
     every at in 0..later { result.spans[at].end <= span.start }
   }
+
+  claim 0.0 <= result.false_leads <= F64(result.spans.size)
 
   // An empty open batch has nothing to read, even for the empty query.
   count = @batches.size - Int(@open_batch().records.size() == 0)

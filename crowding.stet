@@ -10,7 +10,7 @@ pub type Crowding { pub readonly settings: Settings, sealed: List<F64> }
 
 pub fn Crowding.of(settings: Settings, batches: [Batch]) -> Crowding {
   require batches.size > 0
-  claim result.size() == batches.size - 1
+  claim result.size() == batches.size - 1 and result.settings == settings
 
   var crowding = Crowding { settings, sealed: [] }
   crowding.update(batches, from: 0)
@@ -22,7 +22,7 @@ pub fn Crowding.size(self) -> Size { @sealed.size }
 // Catches up with changes to the batches from number `from` on.
 pub fn Crowding.update(edit self, batches: [Batch], from: Size) {
   require from < batches.size
-  claim @size() == batches.size - 1
+  claim @size() == batches.size - 1 and @settings == old @settings
 
   @sealed.truncate(from)
   for at in @sealed.size..batches.size - 1 {

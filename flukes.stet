@@ -8,8 +8,20 @@ pub const lanes = 16
 // A number for each of a few batches.
 pub type Group = [F64; lanes]
 
+pub spec fn is_chance(x: F64) -> Bool { 0.0 <= x <= 1.0 }
+
+pub spec fn are_chances(xs: [F64]) -> Bool {
+  every x in xs { is_chance(x) }
+}
+
+// Whether a signature can have this many bits set.
+pub spec fn is_bit_count(settings: Settings, bits: F64) -> Bool {
+  0.0 <= bits <= F64(settings.signature_bits)
+}
+
 pub inline fn group_at(numbers: [F64], start: Size) -> Group {
   require start + lanes <= numbers.size
+  claim every k in 0..lanes { identical(result[k], numbers[start + k]) }
 
   var group: Group = [0.0; lanes]
   for k in 0..lanes { group[k] = numbers[start + k] }
@@ -18,6 +30,10 @@ pub inline fn group_at(numbers: [F64], start: Size) -> Group {
 
 // This gives what `Settings.fluke_chance` does.
 pub inline fn flukes_of(settings: Settings, set_bits: Group) -> Group {
+  claim every k in 0..lanes {
+    if is_bit_count(settings, set_bits[k]) { is_chance(result[k]) }
+  }
+
   var fills = set_bits
   for k in 0..lanes { fills[k] /= F64(settings.signature_bits) }
   powers(fills, settings.bits_per_term)
@@ -25,8 +41,16 @@ pub inline fn flukes_of(settings: Settings, set_bits: Group) -> Group {
 
 // This multiplies in the same order as `powi`.
 pub inline fn powers(bases: Group, exponent: Size) -> Group {
+  claim every k in 0..lanes {
+    if is_chance(bases[k]) { is_chance(result[k]) }
+  }
+
   var products: Group = [1.0; lanes], squares = bases, rest = exponent
   loop {
+    invariant every k in 0..lanes {
+      if is_chance(bases[k]) { is_chance(products[k]) and is_chance(squares[k]) }
+    }
+
     if rest % 2 == 1 {
       for k in 0..lanes { products[k] *= squares[k] }
     }

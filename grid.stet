@@ -58,6 +58,9 @@ pub spec fn Grid.has(self, row: Int, column: Int) -> Bool {
 // The number of bits that are set in a column.
 pub spec fn Grid.count_set(self, column: Int) -> Int {
   opaque
+
+  claim 0 <= result <= @height()
+
   range_list(0, @height()).count(row => @has(row, column))
 }
 
