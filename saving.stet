@@ -310,5 +310,6 @@ inline fn with_row(sum: u64, word: u64, bit: Size) -> u64 {
     byte_of(result, byte) == byte_of(sum, byte) + Int(has_bit(word, byte * 8 + bit))
   }
 
-  sum + ((word >> bit) & 0x0101_0101_0101_0101)
+  // This never wraps, as the claim shows, but the guard on a `+` would keep it out of vectors.
+  sum +% ((word >> bit) & 0x0101_0101_0101_0101)
 }
