@@ -52,6 +52,7 @@ pub type Index {
   claim @open.settings == @settings
     and @crowding.size() == @grid.width
     and @crowding.settings == @settings
+  claim @crowding.is_fresh(@batches, @grid.width)
   // Each batch's `set_bits` is the true count.
   claim combining.has_true_counts(@batches, @grid)
   claim @batches[@batches.size - 1].set_bits == count_set(@open.marks)

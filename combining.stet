@@ -56,6 +56,7 @@ pub fn combine(edit batches: List<Batch>, edit grid: Grid, first: Size, end: Siz
   }
 
   claim has_true_counts(batches, grid)
+  claim every at in 0..first { batches[at] == (old batches)[at] }
   claim every batch in batches { is_allowed(batch, old batches, first, end, limit) }
 
   // The columns are read and laid down a tile at a time, from the start of the one that has
@@ -111,6 +112,7 @@ pub fn combine(edit batches: List<Batch>, edit grid: Grid, first: Size, end: Siz
     }
 
     invariant every c, laid in batches { laid.set_bits == output.count_set(c) }
+    invariant every at in 0..min(first, batches.size) { batches[at] == (old batches)[at] }
     invariant every laid in batches { is_allowed(laid, old batches, first, end, limit) }
     invariant if start + offset >= first {
       (old batches)[first].records.start <= batches[batches.size - 1].records.start

@@ -8,9 +8,17 @@ import ./settings { Settings }
 // `sealed` has a fluke for each batch but the open one, whose own keeps changing.
 pub type Crowding { pub readonly settings: Settings, sealed: List<F64> }
 
+// Whether it has the fluke of each batch before number `end`, as that is now.
+pub spec fn Crowding.is_fresh(self, batches: [Batch], end: Int) -> Bool {
+  end <= @sealed.size and end <= batches.size and every at in 0..end {
+    identical(@sealed[at], @settings.fluke_chance(batches[at].set_bits))
+  }
+}
+
 pub fn Crowding.of(settings: Settings, batches: [Batch]) -> Crowding {
   require batches.size > 0
   claim result.size() == batches.size - 1 and result.settings == settings
+  claim result.is_fresh(batches, result.size())
 
   var crowding = Crowding { settings, sealed: [] }
   crowding.update(batches, from: 0)
@@ -22,7 +30,8 @@ pub fn Crowding.size(self) -> Size { @sealed.size }
 // Catches up with changes to the batches from number `from` on.
 pub fn Crowding.update(edit self, batches: [Batch], from: Size) {
   require from < batches.size
-  claim @size() == batches.size - 1 and @settings == old @settings
+  proved require @is_fresh(batches, from)
+  claim @size() == batches.size - 1 and @settings == old @settings and @is_fresh(batches, @size())
 
   @sealed.truncate(from)
   for at in @sealed.size..batches.size - 1 {
