@@ -48,7 +48,19 @@ A term is any u64, such as a word's hash or an id. Records are numbered from 0. 
 With the defaults, a batch takes 4 KiB and holds about 2,800 different terms, and a term that it lacks seems to be there once in 256 times.
 
 ## False leads
-`false_leads` estimates how many spans lack the query's terms, and came up only because other terms set the same bits. It goes by how crowded those batches are, and by how many others came close to passing. In the tests, its total over many searches is within about 20% of the truth, but up to 60% high for rare terms that always occur together. A single search can be further off.
+`false_leads` estimates how many spans lack the query's terms, and came up only because other terms set the same bits. It goes by how crowded those batches are, and by how many others came close to passing.
+
+**With the defaults, it runs low,** most of all when a search has few leads, since a lone lead looks like a real one. A full batch gives a false lead once in 256 searches for a term that it lacks, and this is how much of that the estimate reports, over 2,000 searches (test/accuracy.stet).
+
+| Batches | False leads for one id | An id that's absent | An id in one batch | Any of ten absent ids |
+|-|-|-|-|-|
+| 30 | 0.12 | 10% (10%) | 89% (95%) | 53% (55%) |
+| 475 | 1.9 | 56% (63%) | 79% (86%) | 83% (87%) |
+| 4,000 | 16 | 71% (87%) | 76% (89%) | 90% (95%) |
+
+The first figures are for the log of bench/main.stet, and those in parentheses are for a stream of nothing but ids. The log does worse because some of its terms are in every batch. An id that shares a bit with one passes more often, and so seems real. More batches don't cure that: at 40,000, the estimate for one id is still about 75% of the truth.
+
+With 1,024 bits and 3 to a term, where a search has more false leads, the total is within 20% of the truth, but up to 60% high for rare terms that always occur together (estimate.tests). A single search can be further off with any settings.
 
 **It doesn't count a batch that has the terms in different records.** A signature can't tell those from a match. If you often ask for a pair of terms, give each record a term for the pair too.
 
