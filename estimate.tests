@@ -71,6 +71,21 @@ test "the estimate is exactly the plain one for ties, and for blank signatures" 
   expect_plain_estimate(Settings {}, [clause], set_bits)
 }
 
+// The shortcuts round differently, so they have to leave such a guess to the sum in order.
+test "a guess that's within rounding of the sum is judged as the plain version would" {
+  (count, step) = (each(3, 100, 5000), each(0, 1, 7))
+  odds = Odds { term_count: each(1, 3), share: each(0.001, 0.3) }
+  set_bits = List.filled_by(count, lead => F64(16_384 - lead * step % 5000))
+  sum = set_bits.sum(bits => {
+    fluke = 1.0 - (1.0 - (bits / 32_768.0).powi(8)).powi(odds.term_count)
+    odds.share / (odds.share + (1.0 - odds.share) * fluke)
+  })
+
+  leads = Flukes.of(Settings {}, set_bits)
+  expect not leads.has_more_real(odds, sum)
+  expect leads.has_more_real(odds, F64.from_bits(sum.bits() - 1))
+}
+
 test "a table serves for a common term in nearly full batches" {
   set_bits: List<Size> =
     List.filled_by(20_000, n => if n % 10 == 0 { n / 2 } else { 16_384 - n % 20 })
