@@ -126,9 +126,6 @@ inline fn Index.add_to_open_batch(edit self, terms: [u64]) -> Size {
     }
   } by {
     one_more_record(@settings, stream, old @open_batch().records, @open_batch().records)
-    prove every row in 0..@settings.signature_bits {
-      (@open.marks[row] == 1) == ((old @open.marks)[row] == 1 or @settings.sets(terms, row))
-    }
   }
 
   new_bits = @open.add(terms)
@@ -271,8 +268,6 @@ pub fn Index.from_bytes(saved: [u8]) -> Index fails Damaged {
   claim every index: Index {
     if index.is_saved_as(saved) { succeeds and result.is_copy_of(index) }
   } by {
-    prove saving.fit_together(index.batches, index.grid, index.open)
-    prove succeeds
     saving.holds_one(
       saved, index.batches, index.grid, index.open, result.batches, result.grid, result.open,
     )

@@ -127,12 +127,6 @@ pub simd fn Block.write(self, edit out: [u8]) {
 
     (start, end) = (band * saving_rows, min(band * saving_rows + saving_rows, height))
     for at in 0..block_tiles {
-      invariant every t in 0..block_tiles {
-        every r in 0..if t < at { end } else { start } {
-          layout.word(out, height, r, t) == @word(r, t)
-        }
-      }
-
       for row in start..end {
         invariant every t in 0..block_tiles {
           every r in 0..if t < at { end } else if t == at { row } else { start } {

@@ -160,10 +160,6 @@ inline fn false_chances_of(clauses: [Odds], group: Group) -> Group {
 
   var products: Group = [1.0; lanes]
   for odds in clauses {
-    invariant every k in 0..lanes {
-      if is_chance(group[k]) { is_chance(products[k]) }
-    }
-
     chances = odds.real_chances(group)
     for k in 0..lanes { products[k] *= chances[k] }
   }
@@ -182,6 +178,7 @@ fn likeliest_odds(condition: Condition, leads: Size, has_more_real: fn(Odds, F64
   var low = 0.0, high = F64(leads)
   (term_count, batches) = (condition.term_count, leads + condition.misses)
   for step in 0..halvings {
+    // No guess is more than the number of leads, so no share is more than 1.
     invariant is_short_of(low, leads, step) and 0.0 <= high <= F64(leads)
 
     proof halves_within(low, high, leads, step)
@@ -274,6 +271,7 @@ simd fn Flukes.sum_in_order(self, f: fn(Group) -> Group) -> F64 {
 
   var sum = 0.0
   for at in 0..@chances.size / lanes {
+    // Each lead adds at most 1, and the zeros that fill up the last group add nothing.
     invariant 0.0 <= sum <= F64(min(at * lanes, @spread.count))
 
     numbers = f(group_at(@chances, at * lanes))
@@ -299,8 +297,6 @@ inline fn add_in_order(earlier: F64, done: Size, chances: Group, count: Int) -> 
 
   var sum = earlier
   for k in 0..count {
-    invariant 0.0 <= sum <= F64(done + k)
-
     proof adds_within(sum, chances[k], done + k)
     sum += chances[k]
   }

@@ -213,7 +213,6 @@ pub fn Grid.write(self, edit out: [u8]) {
 
   start = out.size - @height() * 8
   @shelf.write(edit out[..start])
-  proof layout.keeps_words(out, out[..start], @height(), 0, @width / 64)
   for row in 0..@height() {
     invariant @shelf.is_written(out, @width / 64)
     invariant every done in 0..row {

@@ -146,12 +146,9 @@ inline fn pick<N: Notes>(batches: [Batch], found: [u64], count: Size, edit notes
   spans.reserve_exact(count)
   whole = batches.size / 64
   for at, word in found[..whole] {
-    invariant notes.could_be_of(batches, spans.size)
-
     if word == u64.max_value() {
       for bit, batch in batches[at * 64..at * 64 + 64] {
         invariant lists_up_to(spans, batches, found, at * 64 + bit)
-        invariant notes.could_be_of(batches, spans.size)
 
         take_lead(edit spans, edit notes, batches, batch)
       }
@@ -188,7 +185,6 @@ inline fn pick_word<N: Notes>(
   spec var from = 0
   while rest != 0 {
     invariant 0 <= from <= size and lists_up_to(spans, batches, found, at * 64 + from)
-    invariant notes.could_be_of(batches, spans.size)
     invariant every bit in 0..64 {
       has_bit(rest, bit) == (bit >= from and has_bit(found[at], bit))
     }

@@ -29,7 +29,6 @@ pub fn add_then_search(
     apply(edit index, change)
   }
 
-  prove if has_required and has_alternatives { query.matches(terms) }
   index.search(query)
 }
 

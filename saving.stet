@@ -245,7 +245,15 @@ fn load(index: SavedIndex) -> (List<Batch>, Grid, Signature) fails Damaged {
   }
 
   grid = Grid.read(index.tiles, height, last)
-  prove every column in 0..last { batches[column].set_bits == grid.count_set(column) }
+  prove every column in 0..last { batches[column].set_bits == grid.count_set(column) } by {
+    // The grid has the saved bits, so it has their counts.
+    count_same(
+      range_list(0, height),
+      row => grid.has(row, column),
+      row => layout.has(index.tiles, height, row, column),
+    )
+  }
+
   prove batches[last].set_bits == count_set(marks)
   (batches, grid, Signature.of(index.settings, marks))
 }
@@ -290,7 +298,6 @@ inline fn count_in_bytes(tile: [u8], start: Size, end: Size, bit: Size) -> u64 {
 
   var sum: u64 = 0
   for row in start..end {
-    invariant every byte in 0..8 { byte_of(sum, byte) <= row - start }
     invariant every byte in 0..8 {
       byte_of(sum, byte)
         == layout.count_set(tile, row, byte * 8 + bit)

@@ -172,15 +172,8 @@ pub fn Shelf.write(self, edit out: [u8]) {
   }
 
   for at, tile in @tiles {
-    invariant @is_written(out, @blocks.size * block_tiles + at)
-
     number = @blocks.size * block_tiles + at
-    for row, word in tile {
-      invariant @is_written(out, number)
-      invariant every done in 0..row { layout.word(out, @height, done, number) == tile[done] }
-
-      layout.put(edit out, @height, row, number, word)
-    }
+    for row, word in tile { layout.put(edit out, @height, row, number, word) }
   }
 }
 
@@ -212,20 +205,6 @@ pub fn Shelf.read(saved: [u8], height: Size, count: Size) -> Shelf {
       every at in 0..block_tiles {
         blocks[b].word(row, at) == layout.word(saved, height, row, b * block_tiles + at)
       }
-    }
-  } by {
-    layout.keeps_words(
-      saved,
-      saved.chunk(b, height * block_tiles * 8),
-      height,
-      b * block_tiles,
-      block_tiles,
-    )
-  }
-
-  prove every at in 0..tiles.size {
-    every row in 0..height {
-      tiles[at][row] == layout.word(saved, height, row, blocks.size * block_tiles + at)
     }
   }
 

@@ -172,7 +172,6 @@ fn Signature.has_room_exactly(self, terms: [u64], spare: Int) -> Bool {
   var new_rows = BitSet.new(), count = 0
   spec after = @marks[..]
   for at, term in terms {
-    invariant keeps(after, @marks)
     invariant every done in terms[..at] { covers(after, @settings, done) }
 
     spec before = after
@@ -189,7 +188,6 @@ fn Signature.has_room_exactly(self, terms: [u64], spare: Int) -> Bool {
       spec after = after.with_item_at(row, 1)
     }
 
-    proof counts_no_fewer(all, after)
     if count > spare { return false }
   }
 
@@ -224,9 +222,6 @@ fn Signature.add_any(edit self, terms: [u64]) -> Size {
 
   var count: Size = 0, start: Size = 0
   while start < terms.size {
-    invariant count == count_set(@marks) - count_set(old @marks)
-    invariant adds_only(@marks, old @marks, @settings, terms)
-
     end = min(start + sift_size, terms.size)
     count += @add_few(@settings, @recent.size, terms[start..end])
     start = end
@@ -265,7 +260,6 @@ inline fn sift(
   // unrolls the loop.
   var count: Size = 0
   for at in 0..sift_size {
-    invariant every done in 0..count { terms.has(unseen[done]) }
     invariant every slot, term in recent {
       (old recent)[slot] == term or is_among(term, unseen, count)
     }
@@ -297,9 +291,9 @@ inline fn mark(settings: Settings, terms: [u64], edit marks: [Mark]) -> Size {
   for term in terms {
     spec before = marks
     for n in 0..settings.bits_per_term {
+      // The count of repeats can't overflow, and the earlier terms' bits stay set.
       invariant 0 <= repeats <= bits + n and keeps(marks, before)
       invariant every done in 0..n { marks[settings.row(term, done)] == 1 }
-      invariant adds_only(marks, old marks, settings, terms)
       invariant bits + n - repeats == count_set(marks) - count_set(old marks)
 
       row = settings.row(term, n)

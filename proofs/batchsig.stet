@@ -47,14 +47,6 @@ proof fn combined_follows(before: Index, after: Index, stream: [List<u64>]) {
   } by {
     prove combining.is_set_for(before.batches, before.grid, record, row)
   }
-
-  prove every column in 0..after.grid.width {
-    every row in 0..after.settings.signature_bits {
-      if is_set_by(after.settings, stream, after.batches[column].records, row) {
-        after.grid.has(row, column)
-      }
-    }
-  }
 }
 
 internal proof fn count_follows(index: Index, stream: [List<u64>], column: Int) {

@@ -19,5 +19,4 @@ pub proof fn adds_within(sum: F64, chance: F64, count: Size) {
   claim 0.0 <= sum + chance <= F64(count + 1)
 
   prove sum + chance <= F64(count) + 1.0
-  prove F64(count) + 1.0 == F64(count + 1)
 }

@@ -7,7 +7,6 @@ proof fn saves_counts(index: SavedIndex, batches: [Batch], grid: Grid, open: Sig
   }
 
   prove every column in 0..grid.width { grid.count_set(column) == index.count_set(column) }
-  prove count_set(open.marks) == index.count_set(grid.width)
 }
 
 proof fn saves_soundly(saved: [u8], batches: [Batch], grid: Grid, open: Signature) {

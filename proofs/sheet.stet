@@ -8,11 +8,7 @@ proof fn counts_rows(words: [u64], height: Int, is_set: fn(Int) -> Bool) {
 
   counts_low_rows(words, 64)
   prove every word in words { word.count_ones() == count_low(word, 64) } by { counts_all(word) }
-  sum_same(words, word => word.count_ones(), word => count_low(word, 64))
-  range_list_join(0, height, words.size * 64)
-  count_join(range_list(0, height), range_list(height, words.size * 64), row => has_row(words, row))
   count_range(range_list(height, words.size * 64), row => has_row(words, row))
-  count_same(range_list(0, height), row => has_row(words, row), is_set)
 }
 
 spec fn has_row(words: [u64], row: Int) -> Bool {
