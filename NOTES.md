@@ -3,6 +3,7 @@
 ## Open questions
 - **What counts as a false lead?** Here it's a span that was returned only because other terms happened to set the same bits. A batch that has two required terms in different records is returned too, and isn't counted, since a signature doesn't say which record a term came from. So for a query with several conditions, more spans than the estimate may hold no match.
 - **How do alternatives combine?** Here a query has any number of groups of them, and a record needs every required term and one term of each group.
+- **How close does the estimate have to be?** The spec doesn't say. With the defaults it runs low, and far too low for a search that has only a lead or two (README.md has the figures). It has been left as it is, since mending that would change the answers that callers get.
 
 ## Rules that must always hold
 1. A search never misses a record: every record that matches lies inside a returned span.
@@ -18,5 +19,6 @@
 - The empty query matches every record. An empty group of alternatives matches none.
 - Neighboring spans aren't joined, so each span is one batch. An empty open batch is never returned.
 - `combine` goes from the oldest batch, and joins each to the one before it if the two fit together. It only runs when it's called.
+- Loading refuses an open batch that breaks rule 5, or that has bits and no records, even if the checksum is good.
 - Nothing is ever forgotten, so an index grows with its stream.
 - Saved indexes depend on which bits a term sets, so that choice must never change. It has no secret key, so someone who chooses terms can cause false leads, though never a miss.

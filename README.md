@@ -85,14 +85,22 @@ An index takes little more memory than its signatures, even during `combine`. It
 Signatures are kept in blocks of 2,048 batches, and `combine` repacks every block from the one that has `from`. With the defaults, that takes a few milliseconds for each, so combine many batches at a time. bench/unusual.stet times that, along with tiny indexes and odd settings.
 
 ## What's proved
-- Once a record is added, every query that it matches returns a span that holds it: at once, and after any later adding, sealing and combining (proved.stet).
-- The batches start at record 0, end at the last record, and have no gaps or overlaps, so no record is split. Only the open batch can be empty. That holds for a loaded index too.
-- A search returns only whole batches whose signatures fit the query, in order and once each.
-- Combining leaves the open batch's span as it was.
-- Every index and size in the package is in range. What's left to run time is that counts don't overflow, that the counts of set bits, batches and saved bytes stay valid sizes, that the estimate's table reaches the fullest lead, and that the saved header isn't empty.
+These hold for any settings and records, and any order of adding, sealing, combining, saving and loading. The laws about whole runs are in proved.stet, and the claims on each call are in batchsig.stet.
+
+- Once a record is added, every query that it matches returns a span that holds it, at once and ever after.
+- The batches start at record 0, end at the last record, and have no gaps or overlaps, so no record is split. Only the open batch can be empty.
+- A batch's signature has the bits of its own records' terms and no others, and `set_bits` is their number.
+- A search returns exactly the batches that have records and whose signatures fit the query, whole, in order and once each.
+- No batch is fuller than `max_fill_percent`, unless it has just one record. For a batch that `combine` made, the limit is that of the call.
+- `add` seals a batch only if the record doesn't fit in it. `combine` leaves the open batch alone, and any batch that isn't wholly within its range.
+- What `to_bytes` returns always loads, with the same settings, batches and signatures. For that, each save reads its own header back, and would fall back on a plain, slower encoder.
+- `false_leads` is a number from zero to the number of spans, even with rounding.
+- Every index and size in the package is in range. What's checked at run time is that there are no more than 2^56 records or batches, and that the saved bytes fit in a list. That last is the package's one explicit panic.
+
+The proofs say nothing of time or memory. Nor can they vouch for bytes that `to_bytes` didn't write. If those load, their batches cover the stream and their counts are true, but their signatures and the crowding of their sealed batches are taken on trust.
 
 These are only tested, mostly against a plain model that keeps every record:
-- Where batches are sealed, which ones are combined, and so how crowded they get.
-- That a signature has no bits but those of its own records.
-- The estimate of false leads: that it lies between zero and the number of spans, and that its shortcuts give the plain version's answer to the last bit.
-- That the saved bytes are those of the plain format, that a loaded index has the signatures that were saved, and that damaged bytes are refused.
+- That `combine` joins every batch that it could. One that joined none would pass the proofs.
+- The value of `false_leads`: how near the truth it is, and that its shortcuts give the plain version's answer to the last bit.
+- Which bits a term sets: that they're spread evenly, and never change. The claims take that choice as given.
+- That damaged bytes are refused, that the saved format stays the same, and that saving needs no fallback.
