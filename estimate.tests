@@ -146,6 +146,19 @@ test "the estimates add up to about the truth" {
   expect actual > 500.0 and 0.8 * actual < estimated < most * actual
 }
 
+// All three terms are absent, so every span is a false lead.
+test "false leads are counted when two groups share a term" {
+  groups: List<List<u64>> = each([[0, 100], [100, 0]], [[0], [0, 100]], [[0, 100], [0, 200]])
+  (estimated, actual) = totals(
+    _ => 200,
+    n => {
+      Query { alternatives: groups.map(group => group.map(term => 5000 + term + n)) }
+    },
+  )
+
+  expect actual > 500.0 and 0.8 * actual < estimated < 1.2 * actual
+}
+
 test "terms that are in every batch give next to no false leads" {
   (estimated, actual) = totals(_ => 200, n => Query { required: [n % 10] })
   expect actual == 0.0 and estimated / 100.0 < 0.1
