@@ -102,8 +102,9 @@ fn record(number: Int, crowd: Int) -> List<u64> {
     + List.filled_by(crowd, n => u64(1_000_000 + number * 1000 + n))
 }
 
-// Returns the estimated and the true number of false leads, each added up over the queries.
-fn totals(crowd: fn(Int) -> Int, query: fn(u64) -> Query) -> (F64, F64) {
+type Stream { records: List<List<u64>>, index: Index }
+
+fn Stream.new(crowd: fn(Int) -> Int) -> Stream {
   records = List.filled_by(1000, number => record(number, crowd(number)))
   var index = Index.new(Settings { signature_bits: 1024, bits_per_term: 3 })
   for terms in records {
@@ -111,12 +112,17 @@ fn totals(crowd: fn(Int) -> Int, query: fn(u64) -> Query) -> (F64, F64) {
     index.seal()
   }
 
+  Stream { records, index }
+}
+
+// Returns the estimated and the true number of false leads, each added up over the queries.
+fn Stream.totals(self, query: fn(u64) -> Query, searches: Int = 100) -> (F64, F64) {
   var estimated = 0.0, actual = 0
-  for n in 0..100 {
+  for n in 0..searches {
     asked = query(u64(n))
-    leads = index.search(asked)
+    leads = @index.search(asked)
     estimated += leads.false_leads
-    actual += leads.spans.count(span => not asked.matches(records[span.start]))
+    actual += leads.spans.count(span => not asked.matches(@records[span.start]))
   }
 
   (estimated, F64(actual))
@@ -138,29 +144,68 @@ fn Kind.query(self, n: u64) -> Query {
 test "the estimates add up to about the truth" {
   kind = each(Kind.all)
   is_uneven = each(false, true)
-  (estimated, actual) =
-    totals(number => if is_uneven { number * 7 % 300 } else { 200 }, n => kind.query(n))
+  stream = Stream.new(number => if is_uneven { number * 7 % 300 } else { 200 })
+  (estimated, actual) = stream.totals(n => kind.query(n))
 
   // Clauses are judged one at a time, which is too wary of rare terms that always come together.
   most = if kind is :together { 1.6 } else { 1.2 }
   expect actual > 500.0 and 0.8 * actual < estimated < most * actual
 }
 
+type Rarity = absent | rare | everywhere
+
+// The term that has this place in the nth search.
+fn Rarity.term(self, place: Int, n: u64) -> u64 {
+  match self {
+    :absent => 5000 + u64(place) * 100 + n
+    :rare => 1000 + u64(place) * 30 + n
+    :everywhere => u64(place)
+  }
+}
+
+// The seven groups that can be made of three terms.
+const subsets: List<List<Int>> = [[0], [1], [2], [0, 1], [0, 2], [1, 2], [0, 1, 2]]
+
+// With repeats, three groups can say anything that `and` and `or` can about three terms.
+test "the estimates add up to about the truth for a query of any shape" {
+  stream = Stream.new(_ => 120)
+  for (a, b, c) in unordered_triples(Rarity.all.size) {
+    rarities = [Rarity.all[a], Rarity.all[b], Rarity.all[c]]
+    for (first, second, third) in unordered_triples(subsets.size) {
+      groups = [subsets[first], subsets[second].reversed(), subsets[third]]
+      (estimated, actual) = stream.totals(searches: 20, query: n => {
+        Query { alternatives: groups.map(group => group.map(at => rarities[at].term(at, n))) }
+      })
+
+      // A lone lead is hard to judge, so half a lead is allowed for each search.
+      expect (estimated - actual).abs() <= 0.4 * actual + 10.0
+    }
+  }
+}
+
+fn unordered_triples(count: Int) -> List<(Int, Int, Int)> {
+  var triples = List<(Int, Int, Int)>()
+  for a in 0..count {
+    for b in a..count {
+      for c in b..count { triples.push((a, b, c)) }
+    }
+  }
+
+  triples
+}
+
 // All three terms are absent, so every span is a false lead.
 test "false leads are counted when two groups share a term" {
   groups: List<List<u64>> = each([[0, 100], [100, 0]], [[0], [0, 100]], [[0, 100], [0, 200]])
-  (estimated, actual) = totals(
-    _ => 200,
-    n => {
-      Query { alternatives: groups.map(group => group.map(term => 5000 + term + n)) }
-    },
-  )
+  (estimated, actual) = Stream.new(_ => 200).totals(n => {
+    Query { alternatives: groups.map(group => group.map(term => 5000 + term + n)) }
+  })
 
   expect actual > 500.0 and 0.8 * actual < estimated < 1.2 * actual
 }
 
 test "terms that are in every batch give next to no false leads" {
-  (estimated, actual) = totals(_ => 200, n => Query { required: [n % 10] })
+  (estimated, actual) = Stream.new(_ => 200).totals(n => Query { required: [n % 10] })
   expect actual == 0.0 and estimated / 100.0 < 0.1
 }
 
