@@ -234,7 +234,7 @@ pub fn Index.search(self, query: Query) -> Leads {
 
     passed = @columns_with_any(terms)
     mask.intersect(edit found, passed)
-    clauses.push(estimate.Clause { term_count: terms.size, passed })
+    clauses.push(estimate.Clause { terms, passed })
   }
 
   prove every column in 0..count { @passes_all(column, asked) == @passes(column, query) }

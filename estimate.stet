@@ -3,7 +3,8 @@
 // How crowded a batch is says how easily it passes a clause without having its terms. That isn't
 // enough: if a term is in nearly every batch, nearly every pass is real, and if it's in none, every
 // pass is false. So we also estimate how common the clause is, from the batches that passed all of
-// the other clauses, and Bayes' rule puts the two together.
+// the other clauses, and Bayes' rule puts the two together. Terms that several clauses share are
+// also judged as a clause of their own (overlaps.stet).
 //
 // This has to round exactly as plain_estimate.tests does, so mind the order of its sums.
 
@@ -13,12 +14,14 @@ import ./flukes {
   Group, Spread, Tally, are_chances, flukes_of, group_at, is_bit_count, is_chance, lanes, powers,
 }
 import ./mask
+import ./overlaps
 import ./settings { Settings }
 
-// What a search learned about one clause: its size, and a mask of the batches that passed it.
-pub data Clause { term_count: Size, passed: List<u64> }
+// What a search learned about one clause: its terms, and a mask of the batches that passed it.
+pub data Clause { terms: List<u64>, passed: List<u64> }
 
-// A clause's size, and how many batches failed it and no other.
+// The size of a clause, or of a set of terms that clauses share, and how many batches failed but
+// would have passed with any one of its terms.
 pub data Condition { term_count: Size, misses: Size }
 
 // `searched` is a mask of all the batches.
@@ -26,10 +29,12 @@ pub fn conditions(clauses: [Clause], searched: [u64]) -> List<Condition> {
   proved require every clause in clauses { clause.passed.size == searched.size }
 
   misses = near_misses(clauses, searched)
-  List.filled_by(clauses.size, at => Condition {
-    term_count: clauses[at].term_count,
+  own = List.filled_by(clauses.size, at => Condition {
+    term_count: clauses[at].terms.size,
     misses: misses[at],
   })
+
+  own + overlaps.conditions(clauses, searched)
 }
 
 // For each clause, counts the batches that failed it and no other.

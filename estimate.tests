@@ -5,10 +5,7 @@ import ./crowding { Crowding }
 import ./plain_estimate
 
 test "a near miss fails one clause and no other" {
-  clauses = [
-    Clause { term_count: 1, passed: [0b00011] },
-    Clause { term_count: 1, passed: [0b01101] },
-  ]
+  clauses = [Clause { terms: [1], passed: [0b00011] }, Clause { terms: [2], passed: [0b01101] }]
 
   expect near_misses(clauses, [0b11111]) == [2, 1]
 }

@@ -61,16 +61,31 @@ fn Model.search(self, query: Query) -> List<Span> {
 fn Model.false_leads(self, query: Query) -> F64 {
   asked = query.clauses()
   var clauses = asked.map(terms => plain_estimate.Clause { term_count: terms.size, misses: 0 })
-  var set_bits = List<Size>()
+  var set_bits = List<Size>(), failures = List<List<Size>>()
   for span in @spans().filter(span => span.start < span.end) {
     signature = @signature(span.start, span.end)
     passed =
       asked.map(terms => terms.any(term => @settings.rows(term).all(row => signature.has(row))))
     if passed.all(it_passed => it_passed) { set_bits.push(signature.size) }
     if passed.find(false) is some(at) and passed.find_last(false) == at { clauses[at].misses += 1 }
+    failures.push(positions(passed.size, at => not passed[at]))
+  }
+
+  // Terms that are in the same clauses count as one more clause, if they could mend several
+  // failures.
+  places =
+    Set.of(asked.flatten()).keys().map(term => positions(asked.size, at => asked[at].has(term)))
+  for place in Set.of(places) {
+    misses = failures.count(failed => failed.size > 1 and failed.all(at => place.has(at)))
+    term_count = places.count(other => other == place)
+    if misses > 0 { clauses.push(plain_estimate.Clause { term_count, misses }) }
   }
 
   plain_estimate.false_leads(@settings, clauses, set_bits)
+}
+
+fn positions(count: Size, is_wanted: fn(Size) -> Bool) -> List<Size> {
+  List.filled_by(count, at => Size(at)).filter(at => is_wanted(at))
 }
 
 fn Model.to_bytes(self) -> List<u8> {
@@ -212,6 +227,17 @@ test "the index agrees with the model over several blocks" {
   steps.extend([:combine(from, before, some(12)), :add([2]), :seal, :reload])
   index = run(Settings { signature_bits: 70, bits_per_term: 3 }, steps)
   expect index.batches.size > 2048
+}
+
+// A batch may fail any number of these groups, so its count of failures needs several digits.
+test "the index agrees with the model on many groups that share terms" {
+  var rng = random.new(each(0..3)), steps = List<Step>()
+  for _ in 0..150 { steps.extend([:add(random_terms(edit rng, 12)), :seal]) }
+  for count in 2..=17 {
+    steps.push(:search([], List.filled_by(count, _ => random_terms(edit rng, 8) + [0])))
+  }
+
+  _ = run(Settings { signature_bits: 130, bits_per_term: 2 }, steps)
 }
 
 test "the index agrees with the model at the default settings" {

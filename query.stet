@@ -10,7 +10,7 @@ pub fn Query.matches(self, terms: [u64]) -> Bool {
 
 // The query as a list of clauses, each of which a record meets by having any one of its terms.
 // Repeats are dropped, as are groups that a required term already meets, so that they cost no time
-// and don't count as more evidence against a false lead.
+// and don't count as more evidence against a false lead. Clauses may still share terms.
 internal fn Query.clauses(self) -> List<List<u64>> {
   claim every clause in result { @implies(clause) }
   claim every term in @required { result.has([term]) }
