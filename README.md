@@ -92,7 +92,8 @@ These hold for any settings and records, and any order of adding, sealing, combi
 - A batch's signature has the bits of its own records' terms and no others, and `set_bits` is their number.
 - A search returns exactly the batches that have records and whose signatures fit the query, whole, in order and once each.
 - No batch is fuller than `max_fill_percent`, unless it has just one record. For a batch that `combine` made, the limit is that of the call.
-- `add` seals a batch only if the record doesn't fit in it. `combine` leaves the open batch alone, and any batch that isn't wholly within its range.
+- `add` seals the open batch only if the record doesn't fit in it, and the record's own batch only if the record alone overcrowds it.
+- `combine` leaves the open batch alone, and any batch that isn't wholly within its range.
 - What `to_bytes` returns always loads, with the same settings, batches and signatures. For that, each save reads its own header back, and would fall back on a plain, slower encoder.
 - `false_leads` is a number from zero to the number of spans, even with rounding.
 - Every index and size in the package is in range. What's checked at run time is that there are no more than 2^56 records or batches, and that the saved bytes fit in a list. That last is the package's one explicit panic.

@@ -106,6 +106,13 @@ pub fn Index.add(edit self, terms: [u64]) -> ignorable Size {
   claim (old @batches)[..old @batches.size - 1].is_prefix_of(@batches)
   claim if (old self).has_room_for(terms) { @batches.size == old @batches.size }
 
+  // The record's own batch is sealed just when the record overcrowds it.
+  claim every column, batch in @batches {
+    if batch.records.has(result) {
+      (column == @batches.size - 1) == @is_within(batch.set_bits, @settings.max_fill_percent)
+    }
+  }
+
   if not @open.has_room(terms, @bit_limit - @open_batch().set_bits) { @seal() }
   record = @add_to_open_batch(terms)
   if @open_batch().set_bits > @bit_limit { @seal() }
