@@ -93,7 +93,7 @@ These hold for any settings and records, and any order of adding, sealing, combi
 - A search returns exactly the batches that have records and whose signatures fit the query, whole, in order and once each.
 - No batch is fuller than `max_fill_percent`, unless it has just one record. For a batch that `combine` made, the limit is that of the call.
 - `add` seals the open batch only if the record doesn't fit in it, and the record's own batch only if the record alone overcrowds it.
-- `combine` leaves the open batch alone, and any batch that isn't wholly within its range.
+- `combine` leaves the open batch alone, and any batch that isn't wholly within its range. Within the range, it leaves no two neighbors that would fit together.
 - What `to_bytes` returns always loads, with the same settings, batches and signatures. For that, each save reads its own header back, and would fall back on a plain, slower encoder.
 - `false_leads` is a number from zero to the number of spans, even with rounding.
 - Every index and size in the package is in range. What's checked at run time is that there are no more than 2^56 records or batches, and that the saved bytes fit in a list. That last is the package's one explicit panic.
@@ -101,7 +101,7 @@ These hold for any settings and records, and any order of adding, sealing, combi
 The proofs say nothing of time or memory. Nor can they vouch for bytes that `to_bytes` didn't write. If those load, their batches cover the stream and their counts are true, but their signatures and the crowding of their sealed batches are taken on trust.
 
 These are only tested, mostly against a plain model that keeps every record:
-- That `combine` joins every batch that it could. One that joined none would pass the proofs.
+- That `combine` goes from the oldest, when a batch would fit with either neighbor.
 - The value of `false_leads`: how near the truth it is, and that its shortcuts give the plain version's answer to the last bit.
 - Which bits a term sets: that they're spread evenly, and never change. The claims take that choice as given.
 - That damaged bytes are refused, that the saved format stays the same, and that saving needs no fallback.

@@ -182,6 +182,13 @@ pub fn Index.combine(
     (old @batches).has(batch) or (from <= batch.records.start and batch.records.end <= before)
   }
 
+  // No two neighbors that are left in the range would fit together.
+  claim every column in 1..@batches.size - 1 {
+    if from <= @batches[column - 1].records.start and @batches[column].records.end <= before {
+      not @is_within(@grid.count_pair(column), max_fill_percent else @settings.max_fill_percent)
+    }
+  }
+
   first = @batches.partition_point(batch => batch.records.start < from)
   end = @batches[..@batches.size - 1].partition_point(batch => batch.records.end <= before)
   if end - first < 2 { return 0 }

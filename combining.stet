@@ -58,6 +58,11 @@ pub fn combine(edit batches: List<Batch>, edit grid: Grid, first: Size, end: Siz
   claim has_true_counts(batches, grid)
   claim every at in 0..first { batches[at] == (old batches)[at] }
   claim every batch in batches { is_allowed(batch, old batches, first, end, limit) }
+  claim every column in first + 1..grid.width {
+    if batches[column].records.end <= (old batches)[end - 1].records.end {
+      grid.count_pair(column) > limit
+    }
+  }
 
   // The columns are read and laid down a tile at a time, from the start of the one that has
   // `first`.
@@ -118,10 +123,17 @@ pub fn combine(edit batches: List<Batch>, edit grid: Grid, first: Size, end: Siz
       (old batches)[first].records.start <= batches[batches.size - 1].records.start
     }
 
+    // Neighbors that didn't fit together still don't, since a column only gains bits.
+    invariant every c in first + 1..batches.size {
+      if batches[c].records.end <= (old batches)[end - 1].records.end {
+        output.count_pair(c) > limit
+      }
+    }
+
     column = start + 1 + offset
     if column % 64 == 0 { source = Sheet.of(tiles.next()) }
 
-    spec width_before = output.width()
+    spec earlier = output
     together = if first < column < end {
       some(output.count_merged(source, column % 64))
     } else {
@@ -142,8 +154,9 @@ pub fn combine(edit batches: List<Batch>, edit grid: Grid, first: Size, end: Siz
       source.has(row, column % 64) == (old grid).has(row, column)
     }
 
-    proof if output.width() > width_before {
+    proof if output.width() > earlier.width() {
       counts_alike(output, output.width() - 1, old grid, column)
+      pair_was_counted(output, earlier, source, column % 64)
     }
   }
 
@@ -176,10 +189,26 @@ spec fn Output.count_set(self, column: Int) -> Int {
   range_list(0, @height()).count(row => @has(row, column))
 }
 
+spec fn Output.count_pair(self, column: Int) -> Int {
+  opaque
+  range_list(0, @height()).count(row => @has(row, column - 1) or @has(row, column))
+}
+
 proof fn counts_alike(output: Output, column: Int, grid: Grid, from: Int) {
   require output.height() == grid.height()
   require every row in 0..grid.height() { output.has(row, column) == grid.has(row, from) }
   claim output.count_set(column) == grid.count_set(from)
+}
+
+// A new column and the one before it have the bits that merging them would have left.
+proof fn pair_was_counted(output: Output, earlier: Output, source: Sheet, from: Int) {
+  require output.height() == earlier.height()
+  require every row in 0..output.height() {
+    output.has(row, earlier.width() - 1) == earlier.has(row, earlier.width() - 1)
+      and output.has(row, earlier.width()) == source.has(row, from)
+  }
+
+  claim output.count_pair(earlier.width()) == earlier.count_with(source, from)
 }
 
 // Starts with one of the source's columns after the grid's.
@@ -205,6 +234,7 @@ fn Output.add_column(edit self) {
   }
 
   claim every c in 0..old @width() { @count_set(c) == (old self).count_set(c) }
+  claim every c in 1..old @width() { @count_pair(c) == (old self).count_pair(c) }
 
   if @count < 64 {
     @count += 1
@@ -227,6 +257,7 @@ fn Output.merge(edit self, source: Sheet, from: Lane64) {
 
   claim every c in 0..@width() - 1 { @count_set(c) == (old self).count_set(c) }
   claim @count_set(@width() - 1) == (old self).count_with(source, from)
+  claim every c in 1..@width() { @count_pair(c) >= (old self).count_pair(c) }
 
   @sheet.merge(@count - 1, source, from)
 }
@@ -251,6 +282,7 @@ fn Output.finish(take self) -> Grid {
   }
 
   claim every c in 0..@width() { result.count_set(c) == @count_set(c) }
+  claim every c in 1..@width() { result.count_pair(c) == @count_pair(c) }
 
   Output { grid, sheet, count } = take self
   var finished = take grid

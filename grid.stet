@@ -64,6 +64,12 @@ pub spec fn Grid.count_set(self, column: Int) -> Int {
   range_list(0, @height()).count(row => @has(row, column))
 }
 
+// The number of bits that are set in a column or the one before it.
+pub spec fn Grid.count_pair(self, column: Int) -> Int {
+  opaque
+  range_list(0, @height()).count(row => @has(row, column - 1) or @has(row, column))
+}
+
 pub fn Grid.new(height: Size) -> Grid {
   claim result.height() == height and result.width == 0
 
