@@ -1,9 +1,9 @@
 # Notes
 
 ## Open questions
-- **What counts as a false lead?** Here it's a span that was returned only because other terms happened to set the same bits. A batch that has two required terms in different records is returned too, and isn't counted, since a signature doesn't say which record a term came from. So for a query with several conditions, more spans than the estimate may hold no match.
+- **What counts as a false lead?** Here it's a span that was returned only because other terms happened to set the same bits. A batch that has two required terms in different records is returned too, and isn't counted, since a signature doesn't say which record a term came from. So for a query with several conditions, more spans than the estimate may hold no match: in the demo, 5 of the 8 spans for pianos to Busan or Santos hold none, and the estimate is 0.00.
 - **How do alternatives combine?** Here a query has any number of groups of them, and a record needs every required term and one term of each group.
-- **How close does the estimate have to be?** The spec doesn't say. With the defaults it runs low, and far too low for a search that has only a lead or two (README.md has the figures). It has been left as it is, since mending that would change the answers that callers get.
+- **How close does the estimate have to be?** The spec doesn't say. With the defaults it runs low, and far too low for a search that has only a lead or two, for a stream whose batches share most of their terms, and for a new term when the old batches are more crowded (README.md has the figures). In the first two, a false lead looks just like a real one, so the choice is which way to be wrong: calling every lead false would be exact for an absent id, and ten times too high for one that's in one batch of 30. The third could be mended by going by the crowding of the batches that failed, which would change the estimate for nearly every search. It has been left as it is.
 
 ## Rules that must always hold
 1. A search never misses a record: every record that matches lies inside a returned span.

@@ -2,18 +2,18 @@
 // these figures, so change it along with them.
 import batchsig { Index, Query }
 
-const searches = 2000
-
 fn term(field: u64, value: Int) -> u64 { (field << 56) | u64(value) }
 
 fn id(number: Int) -> u64 { term(5, number) }
 
-// A service's log is that of bench/main.stet, where 254 terms are in every batch.
-type Stream = service | ids_only
+// A service's log is that of bench/main.stet, where 254 terms are in every batch. In the last
+// stream, half of a batch's terms are.
+type Stream = service | ids_only | half_common
 
 fn Stream.terms(self, record: Int) -> List<u64> {
   match self {
     :ids_only => [id(record)]
+    :half_common => [term(1, record % 1400), id(record)]
     :service => [
       term(1, record % 4),
       term(2, record % 50),
@@ -30,7 +30,7 @@ table Ask    | real_spans: Int | terms: Int {
   ten_absent | 0               | 10
 }
 
-fn Ask.query(self, n: Int, records: Int) -> Query {
+fn Ask.query(self, n: Int, searches: Int, records: Int) -> Query {
   match self {
     :absent_id => Query { required: [id(records + n)] }
     :present_id => Query { required: [id(n * records / searches)] }
@@ -39,29 +39,59 @@ fn Ask.query(self, n: Int, records: Int) -> Query {
 }
 
 // `percents` has, for each kind of search, the total of the estimates as a share of the truth.
-fn check(stream: Stream, batches: Int, percents: [Int; 3]) -> Bool {
+fn check(stream: Stream, batches: Int, percents: [Int; 3], searches: Int = 2000) -> Bool {
   var index = Index.new(), is_right = true
   while index.batches.size <= batches { index.add(stream.terms(index.record_count())) }
 
   for ask in Ask.all {
     var estimated = 0.0, actual = 0
     for n in 0..searches {
-      leads = index.search(ask.query(n, index.record_count()))
+      leads = index.search(ask.query(n, searches, index.record_count()))
       estimated += leads.false_leads
       actual += leads.spans.size - ask.real_spans
     }
 
     // A full batch seems to have a term that it lacks once in 256 times.
     rate = F64(actual) * 256.0 / F64(searches * batches * ask.terms)
-    percent = 100.0 * estimated / F64(actual)
-    (stated, mean) = (percents[Int(ask)], F64(actual) / F64(searches))
-    Console.print(
-      "{stream}, {batches} batches, {ask}: {mean.to_fixed(2)} false leads, estimated at {percent.to_fixed(0)}% (stated: {stated}%)"
-    )
-    is_right = is_right and 0.85 < rate < 1.15 and (percent - F64(stated)).abs() <= 1.0
+    mean = F64(actual) / F64(searches)
+    name = "{stream}, {batches} batches, {ask}, {mean.to_fixed(2)} false leads"
+    is_near = is_as_stated(name, 100.0 * estimated / F64(actual), percents[Int(ask)])
+    is_right = is_right and is_near and 0.85 < rate < 1.15
   }
 
   is_right
+}
+
+// The terms first appear halfway through the stream, and the half before is combined to 80% full.
+fn check_new_terms(stated: Int) -> Bool {
+  half = 2_000_000
+  var index = Index.new()
+  for record in 0..half { index.add([id(record)]) }
+  index.seal()
+  for record in half..2 * half { index.add([id(record), term(1, record % 100)]) }
+  index.combine(before: half, max_fill_percent: 80)
+
+  var estimated = 0.0, actual = 0
+  for n in 0..100 {
+    leads = index.search(Query { required: [term(1, n)] })
+    estimated += leads.false_leads
+    actual += leads.spans.count(span => span.end <= half)
+  }
+
+  is_as_stated("new terms", 100.0 * estimated / F64(actual), stated)
+}
+
+// The one lead is real. `stated` is the chance that the estimate gives it of being false.
+fn check_long_query(terms: Int, stated: Int) -> Bool {
+  var index = Index.new()
+  for record in 0..1_000_000 { index.add([id(record)]) }
+  leads = index.search(Query { required: List.filled_by(terms, n => id(n)) })
+  leads.spans.size == 1 and is_as_stated("{terms} terms", 100.0 * leads.false_leads, stated)
+}
+
+fn is_as_stated(name: Str, percent: F64, stated: Int) -> Bool {
+  Console.print("{name}: estimated at {percent.to_fixed(0)}% (stated: {stated}%)")
+  (percent - F64(stated)).abs() <= 1.0
 }
 
 fn main() -> u8 {
@@ -72,6 +102,10 @@ fn main() -> u8 {
     check(:ids_only, 30, [10, 95, 55]),
     check(:ids_only, 475, [63, 86, 87]),
     check(:ids_only, 4000, [87, 89, 95]),
+    // A few ids cause most of this stream's false leads, so its figures take longer to settle.
+    check(:half_common, 4000, [39, 42, 67], searches: 20_000),
+    check_new_terms(7),
+    check_long_query(1000, 30),
   ]
 
   if results.has(false) { 1 } else { 0 }
