@@ -85,7 +85,7 @@ bench/main.stet indexes a made-up log with five terms to a record.
 | 10 million | 4,257 | 0.21 s | under 2 µs | 0.01 s | 17 MB |
 | 1 billion | 425,657 | 21 s | 67 µs | 0.6 s | 1.7 GB |
 
-An index takes little more memory than its signatures, even during `combine`. Its saved bytes are as large again, and so is an index that's loaded from them. The peak above is all three at once, so drop the old index before you load if memory is short.
+A large index takes little more memory than its signatures, even during `combine`. The extra is room for about 80 signatures, and for 2,048 more while a block of them is packed or unpacked. That's 8 MiB with the defaults, but 1 GiB with signatures of 4 million bits. Its saved bytes are as large again, in steps of 64 signatures, and so is an index that's loaded from them. The peak above is all three at once, so drop the old index before you load if memory is short.
 
 Signatures are kept in blocks of 2,048 batches, and `combine` repacks every block from the one that has `from`. With the defaults, that takes a few milliseconds for each, so combine many batches at a time. bench/unusual.stet times that, along with tiny indexes and odd settings.
 
