@@ -128,6 +128,7 @@ pub simd fn Block.write(self, edit out: [u8]) {
     (start, end) = (band * saving_rows, min(band * saving_rows + saving_rows, height))
     for at in 0..block_tiles {
       for row in start..end {
+        // Earlier tiles have this band, and later ones only the bands before it.
         invariant every t in 0..block_tiles {
           every r in 0..if t < at { end } else if t == at { row } else { start } {
             layout.word(out, height, r, t) == @word(r, t)

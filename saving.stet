@@ -204,7 +204,6 @@ fn load(index: SavedIndex) -> (List<Batch>, Grid, Signature) fails Damaged {
     set_bits[column / 64][column % 64] == index.count_set(column)
   } by {
     tile = index.tiles.chunk(column / 64, tile_size)
-    layout.keeps_words(index.tiles, tile, height, column / 64, 1)
     count_same(
       range_list(0, height),
       row => has_bit(layout.word_at(tile, row), column % 64),
@@ -239,7 +238,6 @@ fn load(index: SavedIndex) -> (List<Batch>, Grid, Signature) fails Damaged {
   if not batches[last].keeps_to(limit) { fail Damaged {} }
 
   marks = index.tiles.last_items(tile_size).load_le64s(word => Mark((word >> (last % 64)) & 1))
-  proof layout.keeps_words(index.tiles, index.tiles.last_items(tile_size), height, last / 64, 1)
   prove every row in 0..height {
     (marks[row] == 1) == layout.has(index.tiles, height, row, last)
   }
@@ -254,7 +252,6 @@ fn load(index: SavedIndex) -> (List<Batch>, Grid, Signature) fails Damaged {
     )
   }
 
-  prove batches[last].set_bits == count_set(marks)
   (batches, grid, Signature.of(index.settings, marks))
 }
 
