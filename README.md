@@ -65,7 +65,7 @@ Other streams and queries can be much further off (test/accuracy.stet):
 - It supposes that a term is as likely in a crowded batch as in any other. For a term that's in every recent batch and no old one, after the old ones are combined to 80% full, it's 7% of the truth.
 - Each condition adds a little doubt, so a very long query runs high. A real lead for 1,000 required terms counts as 0.3 of a false one.
 
-With 1,024 bits and 3 to a term, where a search has more false leads, the total is within 20% of the truth, but up to 60% high for rare terms that always occur together (estimate.tests). Groups of alternatives may share terms, and the estimate allows for that. A single search can be further off with any settings.
+With 1,024 bits and 3 to a term, where a search has more false leads, the total for simple queries is within 20% of the truth, but up to 60% high for rare terms that always occur together. For every query of three unrelated terms, including those whose groups share a term, it's within 40% and half a lead for each search (estimate.tests). A single search can be further off with any settings.
 
 **It doesn't count a batch that has the terms in different records.** A signature can't tell those from a match. If you often ask for a pair of terms, give each record a term for the pair too.
 
