@@ -1,5 +1,5 @@
 import random
-import ./batch { Batch }
+import ./batch { Batch, Span }
 import ./batchsig { Index, Query }
 import ./crowding { Crowding }
 import ./plain_estimate
@@ -90,7 +90,7 @@ test "a table serves for a common term in nearly full batches" {
   expect expect_plain_estimate(Settings {}, clauses, set_bits)
 }
 
-// The rest compare the estimate with the truth, on 1,000 batches of one record each. Terms 0 to 9
+// These compare the estimate with the truth, on 1,000 batches of one record each. Terms 0 to 9
 // are in every record, and terms 1,000 + n and 2,000 + n are in those whose numbers end in the two
 // digits n. Other terms make up the crowd.
 fn record(number: Int, crowd: Int) -> List<u64> {
@@ -112,6 +112,10 @@ fn Stream.new(crowd: fn(Int) -> Int) -> Stream {
   Stream { records, index }
 }
 
+fn Stream.lacks(self, span: Span, query: Query) -> Bool {
+  not query.matches(@records[span.start..span.end].flatten())
+}
+
 // Returns the estimated and the true number of false leads, each added up over the queries.
 fn Stream.totals(self, query: fn(u64) -> Query, searches: Int = 100) -> (F64, F64) {
   var estimated = 0.0, actual = 0
@@ -119,7 +123,7 @@ fn Stream.totals(self, query: fn(u64) -> Query, searches: Int = 100) -> (F64, F6
     asked = query(u64(n))
     leads = @index.search(asked)
     estimated += leads.false_leads
-    actual += leads.spans.count(span => not asked.matches(@records[span.start]))
+    actual += leads.spans.count(span => @lacks(span, asked))
   }
 
   (estimated, F64(actual))
@@ -217,4 +221,79 @@ test "a full signature says nothing, so its pass is as likely false as real" {
   var index = Index.new(Settings { signature_bits: 1 })
   index.add([1])
   expect 0.49 < index.search(Query { required: [2] }).false_leads < 0.51
+}
+
+// The rest are about terms that favor crowded batches or sparse ones. Batches come to differ when a
+// period's are combined or sealed early, or when some here and there are sealed early.
+type Cause = combined(CombinedPercent) | sealed_early(EarlySize) | scattered(EarlySize)
+
+// With 4 bits to a term, 70% full gives as many flukes as 84% does with the default 8.
+type CombinedPercent = Int where 55 <= it <= 70
+
+// A full batch has 170 terms.
+type EarlySize = Int where 40 <= it <= 160
+
+type Habit { favors_crowded: Bool, usual_percent: UsualPercent, stray_percent: StrayPercent }
+type UsualPercent = Int where 20 <= it <= 100
+type StrayPercent = Int where 0 <= it <= 10
+
+// The nth search is for tag n. Tag 100 + n always comes with it, term 0 is in every record, and
+// terms 500 to 999 are in none.
+type Shape = alone | together | with_common | or_absent | in_two_groups
+
+fn Shape.query(self, n: u64) -> Query {
+  match self {
+    :alone => Query { required: [n] }
+    :together => Query { required: [n, 100 + n] }
+    :with_common => Query { required: [0, n] }
+    :or_absent => Query { alternatives: [[n, 500 + n, 600 + n]] }
+    :in_two_groups => Query { alternatives: [[n, 500 + n], [n, 600 + n]] }
+  }
+}
+
+const tag_count = 16
+
+fn Stream.uneven(cause: Cause, habit: Habit, seed: Int) -> Stream {
+  var rng = random.new(seed), records = List<List<u64>>()
+  var index = Index.new(Settings { signature_bits: 1024, bits_per_term: 4 })
+  for number in 0..600 {
+    is_crowded = if cause is :scattered(_) { rng.chance(0.5) } else { number < 300 }
+    size = match cause {
+      :combined(_) => if is_crowded { 70 } else { 170 }
+      :sealed_early(early) | :scattered(early) => if is_crowded { 170 } else { early }
+    }
+
+    percent = if is_crowded == habit.favors_crowded {
+      habit.usual_percent
+    } else {
+      habit.stray_percent
+    }
+
+    var terms: List<u64> = [0]
+    if rng.below(100) < percent {
+      for n in 1..=tag_count { terms.extend([u64(n), u64(100 + n)]) }
+    }
+
+    while terms.size < size { terms.push(u64(1000 + rng.below(1 << 40))) }
+    index.add(terms)
+    index.seal()
+    records.push(terms)
+  }
+
+  if cause is :combined(percent) { index.combine(before: 300, max_fill_percent: percent) }
+  Stream { records, index }
+}
+
+test "the estimates add up to about the truth, whichever batches a term favors" (
+  cause: Cause,
+  habit: Habit,
+  seed: u32,
+) {
+  stream = Stream.uneven(cause, habit, Int(seed))
+  for shape in Shape.all {
+    (estimated, actual) = stream.totals(n => shape.query(n + 1), searches: tag_count)
+
+    // The 25 allows for chance, when there are few false leads.
+    expect (estimated - actual).abs() <= 0.3 * actual + 25.0
+  }
 }
