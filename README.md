@@ -54,9 +54,9 @@ With the defaults, a batch takes 4 KiB and holds about 2,800 different terms, an
 
 | Batches | False leads for one id | An id that's absent | An id in one batch | Any of ten absent ids |
 |-|-|-|-|-|
-| 30 | 0.12 | 10% (10%) | 89% (95%) | 53% (55%) |
-| 475 | 1.9 | 56% (63%) | 79% (86%) | 83% (87%) |
-| 4,000 | 16 | 71% (87%) | 76% (89%) | 90% (95%) |
+| 30 | 0.12 | 10% (11%) | 95% (102%) | 61% (64%) |
+| 475 | 1.9 | 63% (71%) | 88% (95%) | 86% (91%) |
+| 4,000 | 16 | 73% (90%) | 78% (93%) | 90% (97%) |
 
 The first figures are for the log of bench/main.stet, and those in parentheses are for a stream of nothing but ids. The log does worse because some of its terms are in every batch. An id that shares a bit with one passes more often, and so seems real. More batches don't cure that: at 40,000, the estimate for one id is still about 75% of the truth.
 

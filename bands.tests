@@ -1,25 +1,31 @@
+import ./batch { Span }
+
 fn batches_with(set_bits: [Size]) -> List<Batch> {
-  set_bits.map(bits => Batch { ..Batch.empty_at(0), set_bits: bits })
+  set_bits.map(bits => Batch { records: Span { start: 0, end: 1 }, set_bits: bits })
 }
 
 test "batches are counted with those that are about as crowded, and the open one by itself" {
   settings = Settings {}
   batches = batches_with([16_384, 26_000, 16_000, 0, 16_300, 16_384])
-  tallies = Bands.of(settings, batches).tally(batches[5], leads: [0b100011], misses: [0b010100])
+  bands = Bands.of(settings, batches)
+  tallies = bands.tally(batches[5], [0b100011])
   expect tallies == [
-    Tally { fluke: 0.0, leads: 0, misses: 0 },
-    Tally { fluke: settings.fluke_chance(16_228), leads: 1, misses: 2 },
-    Tally { fluke: settings.fluke_chance(26_000), leads: 1, misses: 0 },
-    Tally { fluke: 1.0 / 256.0, leads: 1, misses: 0 },
+    Tally { level: 0, fluke: 0.0, leads: 0, misses: 1 },
+    Tally { level: 16, fluke: settings.fluke_chance(16_228), leads: 1, misses: 2 },
+    Tally { level: 41, fluke: settings.fluke_chance(26_000), leads: 1, misses: 0 },
+    Tally { level: none, fluke: 1.0 / 256.0, leads: 1, misses: 0 },
   ]
+
+  expect bands.recount(tallies, [0b000100]).map(tally => tally.misses) == [0, 1, 0, 0]
 }
 
-test "a band's flukes are close together, unless they're all tiny" {
+test "a band's flukes are within 30% of each other, or else within 0.001" {
   settings = Settings { signature_bits: 2000, bits_per_term: each(1, 3, 8, 64) }
   for low in 0..=2000 {
     var high = low
     while high < 2000 and level_of(settings, high + 1) == level_of(settings, low) { high += 1 }
-    expect settings.fluke_chance(high) < max(1.3 * settings.fluke_chance(low), 0.003)
+    least = settings.fluke_chance(low)
+    expect settings.fluke_chance(high) - least < max(0.3 * least, 0.001)
   }
 }
 
@@ -32,8 +38,9 @@ test "bands that have caught up with changes count as new ones do" {
   bands.update(after, from)
 
   leads = List.filled(after.size.ceil_div(64), u64(0x1111_1111_1111_1111))
-  (open, misses) = (after[after.size - 1], leads.map(word => ~word))
-  tallies = bands.tally(open, leads, misses)
-  expect tallies == Bands.of(settings, after).tally(open, leads, misses)
+  open = after[after.size - 1]
+  tallies = bands.tally(open, leads)
+  expect tallies == Bands.of(settings, after).tally(open, leads)
   expect tallies.sum(tally => tally.leads + tally.misses) == after.size
+  expect bands.recount(tallies, leads.map(word => ~word)) == tallies
 }

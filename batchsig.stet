@@ -10,9 +10,9 @@ must only panic explicitly
 
 part proofs/batchsig
 
+import ./bands { Bands }
 import ./batch as batching
 import ./combining
-import ./crowding { Crowding }
 import ./estimate
 import ./grid { Grid }
 import ./leads
@@ -44,15 +44,15 @@ pub type Index {
   pub readonly batches: List<Batch>,
   grid: Grid,  // A column for each sealed batch.
   open: Signature,
-  crowding: Crowding,
+  bands: Bands,
   bit_limit: Size,
 }
   claim batching.cover_stream(@batches)
   claim @grid.height() == @settings.signature_bits and @grid.width == @batches.size - 1
   claim @open.settings == @settings
-    and @crowding.size() == @grid.width
-    and @crowding.settings == @settings
-  claim @crowding.is_fresh(@batches, @grid.width)
+    and @bands.size() == @grid.width
+    and @bands.settings == @settings
+  claim @bands.is_fresh(@batches, @grid.width)
   // Each batch's `set_bits` is the true count.
   claim combining.has_true_counts(@batches, @grid)
   claim @batches[@batches.size - 1].set_bits == count_set(@open.marks)
@@ -73,13 +73,13 @@ fn Index.of(take batches: List<Batch>, take grid: Grid, take open: Signature) ->
   claim identical(result.grid, grid) and identical(result.open, open)
 
   settings = open.settings
-  crowding = Crowding.of(settings, batches)
+  bands = Bands.of(settings, batches)
   Index {
     settings,
     batches,
     grid,
     open,
-    crowding,
+    bands,
     bit_limit: settings.bit_limit(settings.max_fill_percent),
   }
 }
@@ -157,7 +157,7 @@ pub fn Index.seal(edit self) {
 
   if @open_batch().records.size() == 0 { return }
   @batches.push(Batch.empty_at(@record_count()))
-  @crowding.update(@batches, from: @grid.width)
+  @bands.update(@batches, from: @grid.width)
   @grid.push(@open.marks)
   @open.clear()
 }
@@ -196,7 +196,7 @@ pub fn Index.combine(
   limit = @settings.bit_limit(max_fill_percent else @settings.max_fill_percent)
   old_count = @batches.size
   combining.combine(edit @batches, edit @grid, first, end, limit)
-  @crowding.update(@batches, from: first)
+  @bands.update(@batches, from: first)
   prove every stream: List<List<u64>> {
     if (old self).follows(stream) { @follows(stream) }
   } by {
@@ -252,7 +252,7 @@ pub fn Index.search(self, query: Query) -> Leads {
   }
 
   prove every column in 0..count { @passes_all(column, asked) == @passes(column, query) }
-  (spans, false_leads) = leads.collect(@batches, @crowding, clauses, searched, found)
+  spans = leads.collect(@batches, found)
   prove every column, batch in @batches {
     if batch.records.size() > 0 and @passes(column, query) { spans.has(batch.records) }
   }
@@ -267,6 +267,7 @@ pub fn Index.search(self, query: Query) -> Leads {
     batching.some_batch_has(@batches, record)
   }
 
+  false_leads = estimate.false_leads(@bands, @open_batch(), clauses, searched, found, spans.size)
   Leads { spans, false_leads }
 }
 

@@ -1,42 +1,40 @@
 import random
 import ./batch { Batch, Span }
-import ./batchsig { Index, Query }
-import ./crowding { Crowding }
-import ./plain_estimate
+import ./batchsig { Index, Query, Settings }
+import ./plain_estimate { Tried, positions }
 
-test "a near miss fails one clause and no other" {
-  clauses = [Clause { terms: [1], passed: [0b00011] }, Clause { terms: [2], passed: [0b01101] }]
+test "a near miss fails one clause or two, and no other" {
+  clauses = [
+    Clause { terms: [1], passed: [0b000011] },
+    Clause { terms: [2], passed: [0b001101] },
+    Clause { terms: [3], passed: [0b011111] },
+  ]
 
-  expect near_misses(clauses, [0b11111]) == [2, 1]
+  (once, twice) = near_misses(clauses, [0b111111])
+  expect once == [0b001110] and twice == [0b010000]
 }
 
-// Tries both ways of estimating, and returns whether the table could be made.
-fn expect_plain_estimate(
-  settings: Settings,
-  plain: [plain_estimate.Clause],
-  set_bits: [Size],
-) -> ignorable Bool {
-  expected = plain_estimate.false_leads(settings, plain, set_bits).bits()
-  asked = plain.map(clause => Condition { term_count: clause.term_count, misses: clause.misses })
-  expect false_leads(settings, asked, set_bits.map(bits => F64(bits))).bits() == expected
-
-  // Every third batch is a full one that isn't a lead.
-  var batches = List<Batch>(), found = List<u64>()
-  for bits in set_bits {
-    if batches.size % 3 == 0 {
-      batches.push(Batch { ..Batch.empty_at(0), set_bits: settings.signature_bits })
-    }
-
-    found.grow_to(batches.size / 64 + 1, 0)
-    found[batches.size / 64] |= u64(1) << (batches.size % 64)
-    batches.push(Batch { ..Batch.empty_at(0), set_bits: bits })
+fn mask_of(batches: [Tried], is_wanted: fn(Tried) -> Bool) -> List<u64> {
+  var words = List.filled(batches.size.ceil_div(64), u64(0))
+  for at, batch in batches {
+    if is_wanted(batch) { words[at / 64] |= u64(1) << (at % 64) }
   }
 
-  if batches.is_empty() { return false }
-  spread = Crowding.of(settings, batches).spread(batches, found)
-  chances = false_chances(settings, asked, spread) else return false
-  expect set_bits.sum(bits => chances[bits]).bits() == expected
-  true
+  words
+}
+
+// The last batch has to be the open one.
+fn expect_plain_estimate(settings: Settings, asked: [List<u64>], tried: [Tried]) {
+  batches =
+    tried.map(batch => Batch { records: Span { start: 0, end: 1 }, set_bits: batch.set_bits })
+  clauses = List.filled_by(asked.size, at => {
+    Clause { terms: asked[at], passed: mask_of(tried, batch => not batch.failed.has(at)) }
+  })
+
+  (bands, open) = (Bands.of(settings, batches), batches[batches.size - 1])
+  (searched, found) = (mask_of(tried, _ => true), mask_of(tried, batch => batch.failed == []))
+  estimate = false_leads(bands, open, clauses, searched, found, mask.count_columns(found))
+  expect estimate.bits() == plain_estimate.false_leads(settings, asked, tried).bits()
 }
 
 // Small numbers are as likely as large ones.
@@ -46,48 +44,34 @@ test "the estimate is exactly the plain one" (seed: u32) {
   var rng = random.new(Int(seed))
   signature_bits = 1 + any_scale(edit rng, 16)
   settings = Settings { signature_bits, bits_per_term: 1 + any_scale(edit rng, 6) }
-  clauses = List.filled_by(rng.below(4), _ => {
-    plain_estimate.Clause {
-      term_count: 1 + any_scale(edit rng, 8),
-      misses: any_scale(edit rng, 17),
+  asked = List.filled_by(rng.below(5), _ => {
+    first = any_scale(edit rng, 12)
+    List.filled_by(1 + any_scale(edit rng, 8), n => u64(first + n))
+  })
+
+  failure_chances = asked.map(_ => rng.float().powi(2))
+  (fullest, sparse_share) = (rng.below(signature_bits + 1), rng.float().powi(3))
+  sealed = any_scale(edit rng, 11)
+  tried = List.filled_by(sealed + 1, at => Tried {
+    set_bits: if rng.chance(sparse_share) { rng.below(fullest + 1) } else { fullest },
+    is_open: at == sealed,
+    failed: positions(asked.size, number => rng.chance(failure_chances[number])),
+  })
+
+  expect_plain_estimate(settings, asked, tried)
+}
+
+test "the estimate is exactly the plain one for full signatures, and for blank ones" {
+  (leads, misses, set_bits) = (each(1, 63, 64, 65, 1000, 40_001), each(0, 1), each(0, 32_768))
+  tried = List.filled_by(misses + leads, at => {
+    Tried {
+      set_bits,
+      is_open: at == misses + leads - 1,
+      failed: if at < misses { [0] } else { [] },
     }
   })
 
-  (fullest, sparse_share) = (rng.below(signature_bits + 1), rng.float().powi(3))
-  set_bits: List<Size> = List.filled_by(any_scale(edit rng, 11), _ => {
-    if rng.chance(sparse_share) { rng.below(fullest + 1) } else { fullest }
-  })
-
-  expect_plain_estimate(settings, clauses, set_bits)
-}
-
-// With full signatures and no misses, the first guess explains itself, so rounding decides.
-test "the estimate is exactly the plain one for ties, and for blank signatures" {
-  set_bits = List.filled(each(1, 15, 16, 17, 1000, 40_001), Size(each(0, 32_768)))
-  clause = plain_estimate.Clause { term_count: each(1, 3), misses: each(0, 1) }
-  expect_plain_estimate(Settings {}, [clause], set_bits)
-}
-
-// The shortcuts round differently, so they have to leave such a guess to the sum in order.
-test "a guess that's within rounding of the sum is judged as the plain version would" {
-  (count, step) = (each(3, 100, 5000), each(0, 1, 7))
-  odds = Odds { term_count: each(1, 3), share: each(0.001, 0.3) }
-  set_bits = List.filled_by(count, lead => F64(16_384 - lead * step % 5000))
-  sum = set_bits.sum(bits => {
-    fluke = 1.0 - (1.0 - (bits / 32_768.0).powi(8)).powi(odds.term_count)
-    odds.share / (odds.share + (1.0 - odds.share) * fluke)
-  })
-
-  leads = Flukes.of(Settings {}, set_bits)
-  expect not leads.has_more_real(odds, sum)
-  expect leads.has_more_real(odds, F64.from_bits(sum.bits() - 1))
-}
-
-test "a table serves for a common term in nearly full batches" {
-  set_bits: List<Size> =
-    List.filled_by(20_000, n => if n % 10 == 0 { n / 2 } else { 16_384 - n % 20 })
-  clauses = [plain_estimate.Clause { term_count: each(1, 3), misses: each(0, 1000) }]
-  expect expect_plain_estimate(Settings {}, clauses, set_bits)
+  expect_plain_estimate(Settings {}, [List.filled_by(each(1, 3), n => u64(n))], tried)
 }
 
 // These compare the estimate with the truth, on 1,000 batches of one record each. Terms 0 to 9
@@ -147,10 +131,7 @@ test "the estimates add up to about the truth" {
   is_uneven = each(false, true)
   stream = Stream.new(number => if is_uneven { number * 7 % 300 } else { 200 })
   (estimated, actual) = stream.totals(n => kind.query(n))
-
-  // Clauses are judged one at a time, which is too wary of rare terms that always come together.
-  most = if kind is :together { 1.6 } else { 1.2 }
-  expect actual > 500.0 and 0.8 * actual < estimated < most * actual
+  expect actual > 500.0 and 0.8 * actual < estimated < 1.2 * actual
 }
 
 type Rarity = absent | rare | everywhere

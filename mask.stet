@@ -1,6 +1,7 @@
 // A mask is a set of columns, as a list of words.
 
 import masks
+import cpu/simd512
 
 pub spec fn has(mask: [u64], column: Int) -> Bool {
   0 <= column < mask.size * 64 and has_bit(mask[column / 64], column % 64)
@@ -41,13 +42,37 @@ pub simd fn unite(edit mask: [u64], other: [u64]) {
   for at in 0..mask.size { mask[at] |= other[at] }
 }
 
-pub inline fn count_columns(mask: [u64]) -> Size { mask.sum(word => word.count_ones()) }
-
-// Counts the columns of `mask` that aren't in `other`.
-pub simd fn count_outside(mask: [u64], other: [u64]) -> Size {
+// Takes the columns of `other` out of `mask`.
+pub simd fn subtract(edit mask: [u64], other: [u64]) {
   require mask.size == other.size
 
+  for at in 0..mask.size { mask[at] &= ~other[at] }
+}
+
+pub fn in_both(mask: [u64], other: [u64]) -> List<u64> {
+  require mask.size == other.size
+  claim result.size == mask.size
+
+  var both = copy mask
+  intersect(edit both, other)
+  both
+}
+
+pub inline fn is_empty(mask: [u64]) -> Bool { mask.all(word => word == 0) }
+
+pub inline fn count_columns(mask: [u64]) -> Size { mask.sum(word => word.count_ones()) }
+
+pub simd fn count_in_both(mask: [u64], other: [u64]) -> Size {
+  require mask.size == other.size
+  claim result <= count_columns(mask)
+
+  simd512.enable()
   var count = 0
-  for at in 0..mask.size { count += (mask[at] & ~other[at]).count_ones() }
+  for at in 0..mask.size {
+    invariant count <= mask[..at].sum(word => word.count_ones())
+
+    count += (mask[at] & other[at]).count_ones()
+  }
+
   count
 }

@@ -60,32 +60,17 @@ fn Model.search(self, query: Query) -> List<Span> {
 
 fn Model.false_leads(self, query: Query) -> F64 {
   asked = query.clauses()
-  var clauses = asked.map(terms => plain_estimate.Clause { term_count: terms.size, misses: 0 })
-  var set_bits = List<Size>(), failures = List<List<Size>>()
-  for span in @spans().filter(span => span.start < span.end) {
+  tried = @spans().filter(span => span.start < span.end).map(span => {
     signature = @signature(span.start, span.end)
-    passed =
-      asked.map(terms => terms.any(term => @settings.rows(term).all(row => signature.has(row))))
-    if passed.all(it_passed => it_passed) { set_bits.push(signature.size) }
-    if passed.find(false) is some(at) and passed.find_last(false) == at { clauses[at].misses += 1 }
-    failures.push(positions(passed.size, at => not passed[at]))
-  }
+    failed = plain_estimate.positions(asked.size, at => {
+      not asked[at].any(term => @settings.rows(term).all(row => signature.has(row)))
+    })
 
-  // Terms that are in the same clauses count as one more clause, if they could mend several
-  // failures.
-  places =
-    Set.of(asked.flatten()).keys().map(term => positions(asked.size, at => asked[at].has(term)))
-  for place in Set.of(places) {
-    misses = failures.count(failed => failed.size > 1 and failed.all(at => place.has(at)))
-    term_count = places.count(other => other == place)
-    if misses > 0 { clauses.push(plain_estimate.Clause { term_count, misses }) }
-  }
+    is_open = span.start == @starts[@starts.size - 1]
+    plain_estimate.Tried { set_bits: signature.size, is_open, failed }
+  })
 
-  plain_estimate.false_leads(@settings, clauses, set_bits)
-}
-
-fn positions(count: Size, is_wanted: fn(Size) -> Bool) -> List<Size> {
-  List.filled_by(count, at => Size(at)).filter(at => is_wanted(at))
+  plain_estimate.false_leads(@settings, asked, tried)
 }
 
 fn Model.to_bytes(self) -> List<u8> {

@@ -8,6 +8,7 @@ import ./mask
 // are the batches that failed at least two of those clauses, and no other.
 pub fn conditions(clauses: [Clause], searched: [u64]) -> List<Condition> {
   proved require every clause in clauses { clause.passed.size == searched.size }
+  claim every condition in result { condition.misses.size == searched.size }
 
   var found = List<Condition>()
   overlaps = shared_terms(clauses)
@@ -20,8 +21,9 @@ pub fn conditions(clauses: [Clause], searched: [u64]) -> List<Condition> {
   for numbers, terms in overlaps {
     var own = Failures.new(clauses.size, searched.size)
     for number in numbers { own.add(clauses[number].passed) }
-    misses = mask.count_outside(several, own.differences(all))
-    if misses > 0 { found.push(Condition { term_count: terms.size, misses }) }
+    var misses = copy several
+    mask.subtract(edit misses, own.differences(all))
+    if not mask.is_empty(misses) { found.push(Condition { term_count: terms.size, misses }) }
   }
 
   found

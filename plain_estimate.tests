@@ -1,37 +1,103 @@
-// The estimate of false leads, a lead at a time. estimate.stet has to give exactly these answers.
+// The estimate of false leads, a batch at a time. estimate.stet has to give exactly these answers.
 
 import ./settings { Settings }
 
-// `misses` counts the batches that failed this clause and no other.
-pub data Clause { term_count: Size, misses: Size }
+// A batch that was searched, with the numbers of the clauses that it failed.
+pub data Tried { set_bits: Size, is_open: Bool, failed: List<Size> }
 
-// `set_bits` has a count for each batch that passed every clause.
-pub fn false_leads(settings: Settings, clauses: [Clause], set_bits: [Size]) -> F64 {
-  term_flukes =
-    set_bits.map(bits => (F64(bits) / F64(settings.signature_bits)).powi(settings.bits_per_term))
+// One band's fluke, and how many of its batches passed and how many missed in some one way.
+type Count { fluke: F64, leads: F64, misses: F64 }
 
-  var real_chances = List.filled(term_flukes.size, 1.0)
-  for clause in clauses {
-    flukes = term_flukes.map(fluke => 1.0 - (1.0 - fluke).powi(clause.term_count))
-    share = real_share(flukes, clause.misses)
-    for lead, fluke in flukes { real_chances[lead] *= real_chance(share, fluke) }
+pub fn false_leads(settings: Settings, clauses: [List<u64>], batches: [Tried]) -> F64 {
+  bands = in_bands(settings, batches)
+  sizes = Set.of(clauses.map(terms => terms.size)).keys()
+  var passes = 0.0, pairs = 0.0
+  for size in sizes {
+    counts = count(settings, bands, failed => failed.size == 1 and clauses[failed[0]].size == size)
+    passes += chance_passes(counts, size)
   }
 
-  real_chances.sum(chance => 1.0 - chance)
-}
-
-fn real_chance(share: F64, fluke: F64) -> F64 { share / (share + (1.0 - share) * fluke) }
-
-fn real_share(flukes: [F64], misses: Size) -> F64 {
-  var low = 0.0, high = F64(flukes.size)
-  batches = flukes.size + misses
-  for _ in 0..12 {
-    guess = (low + high) / 2.0
-    share = smoothed_share(guess, batches)
-    if flukes.sum(fluke => real_chance(share, fluke)) > guess { low = guess } else { high = guess }
+  // Terms that are in the same clauses count as one more clause, if they could mend several
+  // failures.
+  places = Set.of(clauses.flatten())
+    .keys()
+    .map(term => positions(clauses.size, at => clauses[at].has(term)))
+  for place in Set.of(places) {
+    if batches.any(batch => mends(place, batch.failed)) {
+      counts = count(settings, bands, failed => mends(place, failed))
+      passes += chance_passes(counts, places.count(other => other == place))
+    }
   }
 
-  smoothed_share((low + high) / 2.0, batches)
+  for at, size in sizes {
+    for other in reverse sizes[at..] {
+      counts = count(settings, bands, failed => {
+        failed.map(number => clauses[number].size).sorted() == [size, other].sorted()
+          and not places.any(place => mends(place, failed))
+      })
+
+      pairs += chance_pairs(counts, size, other)
+    }
+  }
+
+  if passes == 0.0 { return 0.0 }
+  min(passes * (passes / (passes + 2.0 * pairs)), F64(batches.count(batch => batch.failed == [])))
 }
 
-fn smoothed_share(real: F64, batches: Int) -> F64 { (real + 0.1) / (F64(batches) + 0.2) }
+fn mends(place: [Size], failed: [Size]) -> Bool {
+  failed.size > 1 and failed.all(at => place.has(at))
+}
+
+pub fn positions(count: Size, is_wanted: fn(Size) -> Bool) -> List<Size> {
+  List.filled_by(count, at => Size(at)).filter(at => is_wanted(at))
+}
+
+fn fluke(settings: Settings, set_bits: Int) -> F64 {
+  (F64(set_bits) / F64(settings.signature_bits)).powi(settings.bits_per_term)
+}
+
+fn in_bands(settings: Settings, batches: [Tried]) -> List<List<Tried>> {
+  var bands = List.filled(66, List<Tried>())
+  for batch in batches {
+    level = (fluke(settings, batch.set_bits).sqrt().sqrt() * 64.0).ceil()
+    bands[if batch.is_open { 65 } else { level.to_int() else panic("no level") }].push(batch)
+  }
+
+  bands.filter(band => not band.is_empty())
+}
+
+fn count(settings: Settings, bands: [List<Tried>], is_miss: fn([Size]) -> Bool) -> List<Count> {
+  bands.map(band => Count {
+    fluke: fluke(settings, band.sum(batch => batch.set_bits) / band.size),
+    leads: F64(band.count(batch => batch.failed.is_empty())),
+    misses: F64(band.count(batch => is_miss(batch.failed))),
+  })
+}
+
+fn chance_passes(counts: [Count], term_count: Size) -> F64 {
+  var misses = 0.0, possible = 0.0, passes = 0.0
+  for band in counts {
+    misses += band.misses
+    possible += (band.leads + band.misses) * (1.0 - band.fluke).powi(term_count)
+  }
+
+  overall = share(misses, possible, 0.5)
+  for band in counts {
+    (size, miss) = (band.leads + band.misses, (1.0 - band.fluke).powi(term_count))
+    passes += size * share(band.misses, size * miss, overall) * (1.0 - miss)
+  }
+
+  passes
+}
+
+fn chance_pairs(counts: [Count], term_count: Size, other_count: Size) -> F64 {
+  counts.sum(band => {
+    size = band.leads + band.misses
+    (a, b) = ((1.0 - band.fluke).powi(term_count), (1.0 - band.fluke).powi(other_count))
+    size * share(band.misses, size * (a * b), 0.0) * ((1.0 - a) * (1.0 - b))
+  })
+}
+
+fn share(misses: F64, possible: F64, otherwise: F64) -> F64 {
+  (misses + max(1.0 - possible, 0.0) * otherwise) / max(possible, 1.0)
+}

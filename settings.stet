@@ -1,6 +1,7 @@
 // The shape of a signature: its size, the bits that a term sets, and how full it may get.
 
 import splitmix
+import ./chances { is_chance }
 
 // A term has only 64 bits, so more than 64 couldn't tell terms apart any better.
 pub type BitsPerTerm = Int where 1 <= it <= 64
@@ -24,7 +25,9 @@ internal fn Settings.bit_limit(self, percent: Percent) -> Size { @signature_bits
 
 // The chance that a signature with this many bits set has all the bits of a term that it lacks.
 internal fn Settings.fluke_chance(self, set_bits: Size) -> F64 {
-  (F64(set_bits) / F64(@signature_bits)).powi(@bits_per_term)
+  claim if set_bits <= @signature_bits { is_chance(result) }
+
+  chances.of_all(F64(set_bits) / F64(@signature_bits), @bits_per_term)
 }
 
 const multipliers: List<u64> = List.filled_by(64, n => splitmix.mix(u64(n + 1)) | 1)

@@ -96,16 +96,16 @@ fn is_as_stated(name: Str, percent: F64, stated: Int) -> Bool {
 
 fn main() -> u8 {
   results = [
-    check(:service, 30, [10, 89, 53]),
-    check(:service, 475, [56, 79, 83]),
-    check(:service, 4000, [71, 76, 90]),
-    check(:ids_only, 30, [10, 95, 55]),
-    check(:ids_only, 475, [63, 86, 87]),
-    check(:ids_only, 4000, [87, 89, 95]),
+    check(:service, 30, [10, 95, 61]),
+    check(:service, 475, [63, 88, 86]),
+    check(:service, 4000, [73, 78, 90]),
+    check(:ids_only, 30, [11, 102, 64]),
+    check(:ids_only, 475, [71, 95, 91]),
+    check(:ids_only, 4000, [90, 93, 97]),
     // A few ids cause most of this stream's false leads, so its figures take longer to settle.
-    check(:half_common, 4000, [39, 42, 67], searches: 20_000),
-    check_new_terms(7),
-    check_long_query(1000, 30),
+    check(:half_common, 4000, [39, 43, 67], searches: 20_000),
+    check_new_terms(99),
+    check_long_query(1000, 0),
   ]
 
   if results.has(false) { 1 } else { 0 }

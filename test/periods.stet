@@ -1,5 +1,5 @@
 // Compares the estimate of false leads with the truth for terms that belong to one period, before
-// and after the older half of a stream is combined to 80% full. README.md gives these figures.
+// and after the older half of a stream is combined to 80% full.
 import batchsig { Index, Query, Span }
 
 const half = 1_000_000
