@@ -48,9 +48,11 @@ A term is any u64, such as a word's hash or an id. Records are numbered from 0. 
 With the defaults, a batch takes 4 KiB and holds about 2,800 different terms, and a term that it lacks seems to be there once in 256 times.
 
 ## False leads
-`false_leads` estimates how many spans lack the query's terms, and came up only because other terms set the same bits. It goes by how crowded those batches are, and by how many others came close to passing.
+`false_leads` estimates how many spans lack the query's terms, and came up only because other terms set the same bits. It goes by the batches that nearly passed, and how crowded they are. So it holds up whether a term is mostly in crowded batches or in sparse ones, however they came to differ.
 
-**With the defaults, it runs low,** most of all when a search has few leads, since a lone lead looks like a real one. A full batch gives a false lead once in 256 searches for a term that it lacks, and this is how much of that the estimate reports, over 2,000 searches (test/accuracy.stet).
+With the older half of a stream combined to 80% full, its total over 100 searches is within 30% of the truth for a term that's only in the old batches, only in the new ones, in one record or in none (test/periods.stet). **No single search has a bound,** beyond being from zero to the number of spans.
+
+**It runs low for a rare term,** most of all when a search has few leads, since a lone lead looks like a real one. With the defaults, a full batch gives a false lead once in 256 searches for a term that it lacks, and this is how much of that the estimate reports, over 2,000 searches (test/accuracy.stet).
 
 | Batches | False leads for one id | An id that's absent | An id in one batch | Any of ten absent ids |
 |-|-|-|-|-|
@@ -62,12 +64,19 @@ The first figures are for the log of bench/main.stet, and those in parentheses a
 
 Other streams and queries can be much further off (test/accuracy.stet):
 - If half of a batch's terms are in every batch, the estimate for one id in 4,000 batches is about 40% of the truth.
-- It supposes that a term is as likely in a crowded batch as in any other. For a term that's in every recent batch and no old one, after the old ones are combined to 80% full, it's 7% of the truth.
-- Each condition adds a little doubt, so a very long query runs high. A real lead for 1,000 required terms counts as 0.3 of a false one.
+- Few leads run low after combining too. With the older half 80% full, an absent id gets 69% of the truth in 55 batches, and 93% in 1,084.
+- A batch that's so crowded that it would pass anyway says nothing, so it's taken to be like the others. For a term that's in every recent batch and no old one, the estimate is 99% of the truth if the old ones are combined to 80% full, but 0% if they're combined to 100%.
+- A very long query may run high. A group of 5,000 alternatives passes any full batch, so half of its spans count as false even if all are real. A real lead for 1,000 required terms does count as real.
 
-With 1,024 bits and 3 to a term, where a search has more false leads, the total for simple queries is within 20% of the truth, but up to 60% high for rare terms that always occur together. For every query of three unrelated terms, including those whose groups share a term, it's within 40% and half a lead for each search (estimate.tests). A single search can be further off with any settings.
+With 1,024 bits and 3 to a term, where a search has more false leads, the total for simple queries is within 20% of the truth. For every query of three unrelated terms, including those whose groups share a term, it's within 40% and half a lead for each search (estimate.tests).
 
 **It doesn't count a batch that has the terms in different records.** A signature can't tell those from a match. If you often ask for a pair of terms, give each record a term for the pair too.
+
+## Only for input that you trust
+The package isn't built to withstand hostile terms or saved bytes.
+
+- **Chosen terms can cause false leads.** There's no secret key, and which bits a term sets never changes, so anyone can pick terms that seem to be in many batches. They can't cause a miss.
+- **Forged bytes can cause misses, or stop the program.** The checksum is there for accidents, and anyone can make a good one. Load only what you saved yourself.
 
 ## Speed
 These times are from a shared AMD EPYC with four cores, where they vary by about a quarter from run to run. Saving and loading use every core, and everything else uses one.
@@ -76,14 +85,14 @@ bench/service_log.stet runs a service log of 100 million records, with 5 to 10 t
 
 | Adding and sealing | 40,000 searches | 20 combines | 4 saves and loads | In all | Peak memory |
 |-|-|-|-|-|-|
-| 3.7 s | 2.0 s | 0.4 s | 0.5 s | 6.5 s | 1,036 MB |
+| 3.3 s | 1.5 s | 0.4 s | 0.5 s | 5.7 s | 1,036 MB |
 
 bench/main.stet indexes a made-up log with five terms to a record.
 
 | Records | Batches | Adding them | Finding one id | Combining all | Signatures |
 |-|-|-|-|-|-|
 | 10 million | 4,257 | 0.21 s | under 2 µs | 0.01 s | 17 MB |
-| 1 billion | 425,657 | 21 s | 67 µs | 0.6 s | 1.7 GB |
+| 1 billion | 425,657 | 21 s | 70 µs | 0.6 s | 1.7 GB |
 
 A large index takes little more memory than its signatures, even during `combine`. The extra is room for about 80 signatures, and for 2,048 more while a block of them is packed or unpacked. That's 8 MiB with the defaults, but 1 GiB with signatures of 4 million bits. Its saved bytes are as large again, in steps of 64 signatures, and so is an index that's loaded from them. The peak above is all three at once, so drop the old index before you load if memory is short.
 
@@ -100,13 +109,13 @@ These hold for any settings and records, and any order of adding, sealing, combi
 - `add` seals the open batch only if the record doesn't fit in it, and the record's own batch only if the record alone overcrowds it.
 - `combine` leaves the open batch alone, and any batch that isn't wholly within its range. Within the range, it leaves no two neighbors that would fit together.
 - What `to_bytes` returns always loads, with the same settings, batches and signatures. For that, each save reads its own header back, and would fall back on a plain, slower encoder.
-- `false_leads` is a number from zero to the number of spans, even with rounding.
+- `false_leads` is a number from zero to the number of spans, even with rounding. It's capped at that number on every call.
 - Every index and size in the package is in range. What's checked at run time is that there are no more than 2^56 records or batches, and that the saved bytes fit in a list. That last is the package's one explicit panic.
 
 The proofs say nothing of time or memory. Nor can they vouch for bytes that `to_bytes` didn't write. If those load, their batches cover the stream and their counts are true, but their signatures and the crowding of their sealed batches are taken on trust.
 
 These are only tested, mostly against a plain model that keeps every record:
 - That `combine` goes from the oldest, when a batch would fit with either neighbor.
-- The value of `false_leads`: how near the truth it is, and that its shortcuts give the plain version's answer to the last bit.
+- The value of `false_leads`: how near the truth it is, and that it gives the plain version's answer to the last bit.
 - Which bits a term sets: that they're spread evenly, and never change. The claims take that choice as given.
 - That damaged bytes are refused, that the saved format stays the same, and that saving needs no fallback.

@@ -1,6 +1,6 @@
 // Compares the estimate of false leads with the truth, at the default settings. README.md gives
 // these figures, so change it along with them.
-import batchsig { Index, Query }
+import batchsig { Index, Percent, Query }
 
 fn term(field: u64, value: Int) -> u64 { (field << 56) | u64(value) }
 
@@ -62,15 +62,19 @@ fn check(stream: Stream, batches: Int, percents: [Int; 3], searches: Int = 2000)
   is_right
 }
 
-// The terms first appear halfway through the stream, and the half before is combined to 80% full.
-fn check_new_terms(stated: Int) -> Bool {
-  half = 2_000_000
+// Some terms first appear halfway through the stream, and the half before is combined.
+fn half_combined(half: Int, percent: Percent) -> Index {
   var index = Index.new()
   for record in 0..half { index.add([id(record)]) }
   index.seal()
   for record in half..2 * half { index.add([id(record), term(1, record % 100)]) }
-  index.combine(before: half, max_fill_percent: 80)
+  index.combine(before: half, max_fill_percent: percent)
+  index
+}
 
+fn check_new_terms(percent: Percent, stated: Int) -> Bool {
+  half = 2_000_000
+  index = half_combined(half, percent)
   var estimated = 0.0, actual = 0
   for n in 0..100 {
     leads = index.search(Query { required: [term(1, n)] })
@@ -78,7 +82,30 @@ fn check_new_terms(stated: Int) -> Bool {
     actual += leads.spans.count(span => span.end <= half)
   }
 
-  is_as_stated("new terms", 100.0 * estimated / F64(actual), stated)
+  is_as_stated("new terms, combined to {percent}%", 100.0 * estimated / F64(actual), stated)
+}
+
+fn check_absent_after_combining(half: Int, stated: Int) -> Bool {
+  index = half_combined(half, 80)
+  var estimated = 0.0, actual = 0
+  for n in 0..2000 {
+    leads = index.search(Query { required: [id(2 * half + n)] })
+    estimated += leads.false_leads
+    actual += leads.spans.size
+  }
+
+  name = "absent ids, {index.batches.size} batches after combining"
+  is_as_stated(name, 100.0 * estimated / F64(actual), stated)
+}
+
+// Every lead is real, but the group is so large that any full batch would pass it. `stated` is the
+// share of the spans that the estimate calls false.
+fn check_large_group(terms: Int, stated: Int) -> Bool {
+  var index = Index.new()
+  while index.batches.size <= 100 { index.add([id(index.record_count()), term(1, 0)]) }
+  for _ in 0..2800 { index.add([id(index.record_count()), term(1, 0)]) }
+  leads = index.search(Query { alternatives: [List.filled_by(terms, n => term(1, n))] })
+  is_as_stated("{terms} alternatives", 100.0 * leads.false_leads / F64(leads.spans.size), stated)
 }
 
 // The one lead is real. `stated` is the chance that the estimate gives it of being false.
@@ -104,7 +131,11 @@ fn main() -> u8 {
     check(:ids_only, 4000, [90, 93, 97]),
     // A few ids cause most of this stream's false leads, so its figures take longer to settle.
     check(:half_common, 4000, [39, 43, 67], searches: 20_000),
-    check_new_terms(99),
+    check_new_terms(80, 99),
+    check_new_terms(100, 0),
+    check_absent_after_combining(2_000_000, 93),
+    check_absent_after_combining(100_000, 69),
+    check_large_group(5000, 50),
     check_long_query(1000, 0),
   ]
 
