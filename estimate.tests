@@ -220,7 +220,7 @@ type StrayPercent = Int where 0 <= it <= 10
 
 // The nth search is for tag n. Tag 100 + n always comes with it, term 0 is in every record, and
 // terms 500 to 999 are in none.
-type Shape = alone | together | with_common | or_absent | in_two_groups
+type Shape = alone | together | with_common | or_absent | in_two_groups | in_two_wide_groups
 
 fn Shape.query(self, n: u64) -> Query {
   match self {
@@ -229,6 +229,9 @@ fn Shape.query(self, n: u64) -> Query {
     :with_common => Query { required: [0, n] }
     :or_absent => Query { alternatives: [[n, 500 + n, 600 + n]] }
     :in_two_groups => Query { alternatives: [[n, 500 + n], [n, 600 + n]] }
+    :in_two_wide_groups => Query {
+      alternatives: [[n, 500 + n, 550 + n, 600 + n], [n, 650 + n, 700 + n, 750 + n, 800 + n]],
+    }
   }
 }
 
@@ -265,16 +268,36 @@ fn Stream.uneven(cause: Cause, habit: Habit, seed: Int) -> Stream {
   Stream { records, index }
 }
 
-test "the estimates add up to about the truth, whichever batches a term favors" (
-  cause: Cause,
-  habit: Habit,
-  seed: u32,
-) {
-  stream = Stream.uneven(cause, habit, Int(seed))
+fn expect_about_the_truth(stream: Stream) {
   for shape in Shape.all {
     (estimated, actual) = stream.totals(n => shape.query(n + 1), searches: tag_count)
 
     // The 25 allows for chance, when there are few false leads.
     expect (estimated - actual).abs() <= 0.3 * actual + 25.0
   }
+}
+
+test "the estimates add up to about the truth, whichever batches a term favors" (
+  cause: Cause,
+  habit: Habit,
+  seed: u32,
+) {
+  expect_about_the_truth(Stream.uneven(cause, habit, Int(seed)))
+}
+
+test "the estimates add up to about the truth for a term that's only in one kind of batch" {
+  cause = each(Cause.combined(70), Cause.sealed_early(40), Cause.scattered(40))
+  habit = Habit {
+    favors_crowded: each(false, true),
+    usual_percent: each(20, 100),
+    stray_percent: 0,
+  }
+
+  expect_about_the_truth(Stream.uneven(cause, habit, 0))
+}
+
+// Chance makes this stream's false leads few, so it leaves little room for an estimate that's high.
+test "a lead isn't counted twice for passing two groups that share a term" {
+  habit = Habit { favors_crowded: false, usual_percent: 83, stray_percent: 3 }
+  expect_about_the_truth(Stream.uneven(:combined(69), habit, 10))
 }
