@@ -54,35 +54,58 @@ fn from_near_misses(bands: Bands, tallies: [Tally], clauses: [Clause], searched:
   var (once, twice) = near_misses(clauses, searched)
   sizes = failures_by_size(clauses, searched.size)
 
-  // The number of times that a lead passed a condition by chance.
-  var passes = 0.0
+  // How many times a lead passed a condition by chance, and how many times one passed two clauses.
+  var passes = 0.0, pairs = 0.0
   for size in sizes {
     misses = mask.in_both(once, size.failed)
     passes += chance_passes(bands.recount(tallies, misses), size.term_count)
   }
 
   for shared in overlaps.conditions(clauses, searched) {
+    invariant not pairs < 0.0
+
     passes += chance_passes(bands.recount(tallies, shared.misses), shared.term_count)
-    mask.subtract(edit twice, shared.misses)
+    own = mask.in_both(twice, shared.misses)
+    mask.subtract(edit twice, own)
+    pairs += pairs_from(bands, tallies, sizes, own, shared.term_count)
   }
 
-  // The number of times that one passed two clauses by chance.
-  var pairs = 0.0
+  distinct_leads(passes, pairs + pairs_from(bands, tallies, sizes, twice, shared: 0))
+}
+
+// Estimates how many leads passed two clauses by separate chances. `twice` is a mask of batches
+// that each failed two clauses, which have `shared` terms in common.
+fn pairs_from(
+  bands: Bands,
+  tallies: [Tally],
+  sizes: [Failures],
+  take twice: List<u64>,
+  shared: Size,
+) -> F64 {
+  require twice.size == bands.size() / 64 + 1
+  proved require every size in sizes { size.failed.size == twice.size }
+  claim not result < 0.0
+
+  var pairs = 0.0, left = take twice
   for at, size in sizes {
     invariant not pairs < 0.0
+
+    if mask.count_in_both(left, size.failed) == 0 { continue }
 
     // A size is paired with itself last, when its batches that failed another size are gone.
     for other in reverse sizes[at..] {
       invariant not pairs < 0.0
 
-      misses = mask.in_both(mask.in_both(twice, size.failed), other.failed)
-      if mask.is_empty(misses) { continue }
-      pairs += chance_pairs(bands.recount(tallies, misses), size.term_count, other.term_count)
-      mask.subtract(edit twice, misses)
+      misses = mask.in_both(mask.in_both(left, size.failed), other.failed)
+      mask.subtract(edit left, misses)
+      (first, second) = (size.term_count - shared, other.term_count - shared)
+      if first > 0 and second > 0 and not mask.is_empty(misses) {
+        pairs += chance_pairs(bands.recount(tallies, misses), first, second, shared)
+      }
     }
   }
 
-  distinct_leads(passes, pairs)
+  pairs
 }
 
 // Returns masks of the batches that failed just one clause, and just two.
@@ -149,12 +172,14 @@ fn chance_passes(tallies: [Tally], term_count: Size) -> F64 {
 }
 
 // Estimates how many leads passed two clauses by chance, from the batches that missed only those.
-fn chance_pairs(tallies: [Tally], term_count: Size, other_count: Size) -> F64 {
+// Each clause has some terms of its own, besides those that they share.
+fn chance_pairs(tallies: [Tally], own: Size, other_own: Size, shared: Size) -> F64 {
   claim not result < 0.0
 
   tallies.sum(tally => {
-    (first, second) = (tally.miss_chance(term_count), tally.miss_chance(other_count))
-    passed_anyway(tally, miss: first * second, pass: (1.0 - first) * (1.0 - second), otherwise: 0.0)
+    (first, second) = (tally.miss_chance(own), tally.miss_chance(other_own))
+    miss = first * second * tally.miss_chance(shared)
+    passed_anyway(tally, miss, pass: (1.0 - first) * (1.0 - second), otherwise: 0.0)
   })
 }
 

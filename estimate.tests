@@ -286,7 +286,7 @@ test "the estimates add up to about the truth, whichever batches a term favors" 
 }
 
 test "the estimates add up to about the truth for a term that's only in one kind of batch" {
-  cause = each(Cause.combined(70), Cause.sealed_early(40), Cause.scattered(40))
+  cause = each(Cause.combined(58), Cause.combined(70), Cause.sealed_early(40), Cause.scattered(40))
   habit = Habit {
     favors_crowded: each(false, true),
     usual_percent: each(20, 100),

@@ -10,9 +10,8 @@ type Count { fluke: F64, leads: F64, misses: F64 }
 
 pub fn false_leads(settings: Settings, clauses: [List<u64>], batches: [Tried]) -> F64 {
   bands = in_bands(settings, batches)
-  sizes = Set.of(clauses.map(terms => terms.size)).keys()
   var passes = 0.0, pairs = 0.0
-  for size in sizes {
+  for size in Set.of(clauses.map(terms => terms.size)) {
     counts = count(settings, bands, failed => failed.size == 1 and clauses[failed[0]].size == size)
     passes += chance_passes(counts, size)
   }
@@ -24,24 +23,45 @@ pub fn false_leads(settings: Settings, clauses: [List<u64>], batches: [Tried]) -
     .map(term => positions(clauses.size, at => clauses[at].has(term)))
   for place in Set.of(places) {
     if batches.any(batch => mends(place, batch.failed)) {
-      counts = count(settings, bands, failed => mends(place, failed))
-      passes += chance_passes(counts, places.count(other => other == place))
-    }
-  }
-
-  for at, size in sizes {
-    for other in reverse sizes[at..] {
-      counts = count(settings, bands, failed => {
-        failed.map(number => clauses[number].size).sorted() == [size, other].sorted()
-          and not places.any(place => mends(place, failed))
+      shared = places.count(other => other == place)
+      passes += chance_passes(count(settings, bands, failed => mends(place, failed)), shared)
+      pairs += all_pairs(settings, bands, clauses, shared, failed => {
+        places.find_where(other => mends(other, failed)) == places.find(place)
       })
-
-      pairs += chance_pairs(counts, size, other)
     }
   }
+
+  pairs += all_pairs(settings, bands, clauses, 0, failed => {
+    not places.any(place => mends(place, failed))
+  })
 
   if passes == 0.0 { return 0.0 }
   min(passes * (passes / (passes + 2.0 * pairs)), F64(batches.count(batch => batch.failed == [])))
+}
+
+// Goes by the wanted batches that failed two clauses, which have `shared` terms in common.
+fn all_pairs(
+  settings: Settings,
+  bands: [List<Tried>],
+  clauses: [List<u64>],
+  shared: Size,
+  is_wanted: fn([Size]) -> Bool,
+) -> F64 {
+  sizes = Set.of(clauses.map(terms => terms.size)).keys()
+  var pairs = 0.0
+  for at, size in sizes {
+    for other in reverse sizes[at..] {
+      if min(size, other) <= shared { continue }
+      counts = count(settings, bands, failed => {
+        failed.map(number => clauses[number].size).sorted() == [size, other].sorted()
+          and is_wanted(failed)
+      })
+
+      pairs += chance_pairs(counts, size - shared, other - shared, shared)
+    }
+  }
+
+  pairs
 }
 
 fn mends(place: [Size], failed: [Size]) -> Bool {
@@ -90,11 +110,12 @@ fn chance_passes(counts: [Count], term_count: Size) -> F64 {
   passes
 }
 
-fn chance_pairs(counts: [Count], term_count: Size, other_count: Size) -> F64 {
+fn chance_pairs(counts: [Count], own: Size, other_own: Size, shared: Size) -> F64 {
   counts.sum(band => {
     size = band.leads + band.misses
-    (a, b) = ((1.0 - band.fluke).powi(term_count), (1.0 - band.fluke).powi(other_count))
-    size * share(band.misses, size * (a * b), 0.0) * ((1.0 - a) * (1.0 - b))
+    (a, b) = ((1.0 - band.fluke).powi(own), (1.0 - band.fluke).powi(other_own))
+    miss = a * b * (1.0 - band.fluke).powi(shared)
+    size * share(band.misses, size * miss, 0.0) * ((1.0 - a) * (1.0 - b))
   })
 }
 
