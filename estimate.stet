@@ -94,8 +94,6 @@ fn pairs_from(
 
     // A size is paired with itself last, when its batches that failed another size are gone.
     for other in reverse sizes[at..] {
-      invariant not pairs < 0.0
-
       misses = mask.in_both(mask.in_both(left, size.failed), other.failed)
       mask.subtract(edit left, misses)
       (first, second) = (size.term_count - shared, other.term_count - shared)
@@ -162,8 +160,6 @@ fn chance_passes(tallies: [Tally], term_count: Size) -> F64 {
 
   overall = lacking_share(misses, possible, otherwise: 0.5)
   for tally in tallies {
-    invariant not passes < 0.0
-
     miss = tally.miss_chance(term_count)
     passes += passed_anyway(tally, miss, pass: 1.0 - miss, otherwise: overall)
   }

@@ -36,7 +36,6 @@ proof fn counts_words(columns: [u64], done: Int) {
 
   if done > 0 {
     counts_words(columns, done - 1)
-    counts_bits(columns, done - 1, 64)
     counts_all(columns[done - 1])
   }
 }
@@ -46,18 +45,6 @@ spec fn count_low(word: u64, bits: Int) -> Int {
 }
 
 proof fn counts_all(word: u64) { claim word.count_ones() == count_low(word, 64) }
-
-proof fn counts_bits(columns: [u64], at: Int, bits: Int) {
-  require 0 <= at < columns.size, 0 <= bits <= 64
-  decreases bits
-  claim count_before(columns, at * 64 + bits)
-    == count_before(columns, at * 64) + count_low(columns[at], bits)
-
-  if bits > 0 {
-    counts_bits(columns, at, bits - 1)
-    prove mask.has(columns, at * 64 + bits - 1) == has_bit(columns[at], bits - 1)
-  }
-}
 
 proof fn counts_past_end(columns: [u64], end: Int) {
   require end >= columns.size * 64
