@@ -1,20 +1,28 @@
 # Notes
 
 ## Open questions
-- **What should the estimate say of a batch that would pass anyway?** One that's combined to 100% full, or asked for hundreds of alternatives, looks the same whether it has the terms or not. Here it's taken to be like the batches that do say something. So rule 7 can't hold for it: it's called real for a term that's only in the new batches, and false for one that's only in the old.
+None.
 
 ## Rules that must always hold
-1. A search never misses a record: every record that matches lies inside a returned span.
+1. A search never misses a record: every record that matches lies inside a returned span, whenever I marked or unmarked a term, and whatever I combined, saved or loaded since.
 2. Every record is in exactly one batch, whole. Batches follow each other with no gap or overlap.
 3. A record can be found as soon as it's added, before its batch is sealed.
 4. Combining batches loses no record, and changes no record's number.
-5. No batch is more crowded than I allowed, unless one record alone makes it so.
+5. No batch is more crowded than I allowed, unless one record alone makes it so. Pairs count toward that as terms do.
 6. I'm only sent to batches whose signatures fit my query, and the estimate of false leads is never below zero or above the number of spans.
-7. Combining old batches doesn't make the estimate mislead me about a term that's only in the old ones, or only in the new ones. Nor does sealing early.
+7. Combining old batches doesn't make the estimate mislead me about a term that's only in the old ones, or only in the new ones. Nor does sealing early. This doesn't cover a batch that would pass anyway.
 8. An index that I saved before still loads, and a search of it returns the same spans.
+9. If I require two terms, I'm never sent to a batch that's paired for one of them and whose signature lacks their pair.
 
 ## Other rules
-- A false lead is a span that lacks the query's terms. One that has them in different records isn't counted.
+- Marking or unmarking a term takes effect from the next record. Neither seals a batch or changes a signature, and doing either twice does nothing more.
+- A record that has a marked term also adds a pair of that term with each of its other, different terms. A pair has no order, and sets as many bits as a term.
+- A batch is paired for a term if that term was marked when each of its records was added. That goes for the open batch and for combined ones. Pairing has no say in which neighbors are combined.
+- Two terms go together in a batch unless they differ, the batch is paired for one of them, and its signature lacks their pair. A required term counts as a group of one. A batch is returned just when every group has a term that seems to be in it, and that goes together with a term from each other group that also seems to be in it.
+- A saved index keeps its marks, and what each batch is paired for. One from before there were marks loads with none.
+- An index that never had a mark gives the same batches, spans, estimates and saved bytes as before there were marks, about as fast. With 1,000 marks on terms that few records have, adding takes no more than about twice as long as with none.
+- A false lead is a span that's returned only because other bits happen to cover a term, or a pair in a paired batch. One that has the terms in different records isn't counted, unless it needed such a pair.
+- A batch that would pass anyway is taken to be like the others, and the estimate has no bound there, high or low.
 - A record needs every required term, and one term from each group of alternatives.
 - The estimates add up to within 30% of the truth in each case of test/periods.stet. No single search has a bound beyond rule 6. The estimate may run low where a false lead looks just like a real one (a lone lead, or batches that share most of their terms), and high for a very long query.
 - An index gives the same estimates after it's saved and loaded.
@@ -26,4 +34,4 @@
 - `combine` goes from the oldest batch, and joins each to the one before it if the two fit together. It only runs when it's called.
 - Loading refuses an open batch that breaks rule 5, or that has bits and no records, even if the checksum is good.
 - Nothing is ever forgotten, so an index grows with its stream.
-- Saved indexes depend on which bits a term sets, so that choice must never change.
+- Saved indexes depend on which bits a term or a pair sets, so that choice must never change.
