@@ -16,6 +16,7 @@ import ./combining
 import ./estimate
 import ./grid { Grid }
 import ./leads
+import ./marking { Marking }
 import ./mask
 import ./query as queries
 import ./saving
@@ -44,6 +45,7 @@ pub type Index {
   pub readonly batches: List<Batch>,
   grid: Grid,  // A column for each sealed batch.
   open: Signature,
+  marking: Marking,
   bands: Bands,
   bit_limit: Size,
 }
@@ -79,6 +81,7 @@ fn Index.of(take batches: List<Batch>, take grid: Grid, take open: Signature) ->
     batches,
     grid,
     open,
+    marking: Marking.new(),
     bands,
     bit_limit: settings.bit_limit(settings.max_fill_percent),
   }
@@ -161,6 +164,17 @@ pub fn Index.seal(edit self) {
   @grid.push(@open.marks)
   @open.clear()
 }
+
+// Marks a term, from the next record on. A record that has a marked term also adds a pair of it
+// with each of its other terms, so that a search can pass over batches where the two never met.
+pub fn Index.mark(edit self, term: u64) { @marking.mark(term, next: @record_count()) }
+
+// Unmarks a term, from the next record on. Batches whose records all came while it was marked stay
+// paired for it.
+pub fn Index.unmark(edit self, term: u64) { @marking.unmark(term, open: @open_batch().records) }
+
+// Lists the terms that are marked now, in ascending order.
+pub fn Index.marked_terms(self) -> List<u64> { @marking.terms() }
 
 // Combines sparse neighbors among the sealed batches that lie wholly within records `from..before`,
 // and returns how many fewer batches there are. Going from the oldest, a batch joins the one before

@@ -122,3 +122,21 @@ test "the open batch is never combined, and goes on filling afterward" {
   expect index.found(Query { required: [500, 501] }) == [(200, 202)]
   expect index.found(Query { required: [0, 199] }) == [(0, 200)]
 }
+
+test "marked terms are listed once each, in ascending order" {
+  var index = Index.new()
+  for term in [9, u64.max_value(), 8, 9, 0, 5] { index.mark(term) }
+  index.add([1])
+  for term in [5, 5, 6] { index.unmark(u64(term)) }
+  expect index.marked_terms() == [0, 8, 9, u64.max_value()]
+}
+
+test "marking and unmarking seal no batch, and change no signature" {
+  var index = Index.new()
+  index.add([1, 9])
+  before = copy index.batches
+  index.mark(9)
+  expect index.batches == before
+  index.unmark(9)
+  expect index.batches == before
+}

@@ -1,0 +1,44 @@
+// Keeps which terms are marked, and when each was. It goes by records and not by batches, so
+// sealing and combining have nothing to keep up to date.
+
+import ./batch { Span }
+
+// The records that were added while a term wasn't marked: those in the gaps, which are oldest
+// first, and all from `unmarked_from` on. That's none while the term is marked.
+pub data History { gaps: List<Span> = [], unmarked_from: Size? = 0 }
+
+// A term that has no history was never marked.
+pub type Marking { pub readonly histories: Map<u64, History> }
+
+pub fn Marking.new() -> Marking { Marking { histories: Map() } }
+
+pub fn Marking.has(self, term: u64) -> Bool {
+  @histories.get(term) is some(history) and history.unmarked_from is none
+}
+
+// The terms that are marked, in ascending order.
+pub fn Marking.terms(self) -> List<u64> { @histories.keys().filter(term => @has(term)).sorted() }
+
+// `next` is the number of the next record.
+pub fn Marking.mark(edit self, term: u64, next: Size) {
+  edit history = @histories.get_or_insert(term, History {})
+  start = history.unmarked_from else return
+  if start < next { history.gaps.push(Span { start, end: next }) }
+  history.unmarked_from = none
+}
+
+// `open` has the records of the open batch.
+pub fn Marking.unmark(edit self, term: u64, open: Span) {
+  if not @has(term) { return }
+  edit history = @histories[term]
+  history.unmarked_from = open.end
+
+  // A mark that came too late for the open batch, or that met no record, can never pair a batch.
+  // Forgetting it leaves a term at most one gap for each batch, however often it's marked.
+  if history.gaps.last() is some(gap) and (gap.end > open.start or gap.end == open.end) {
+    history.unmarked_from = gap.start
+    _ = history.gaps.pop()
+  }
+
+  if history == History {} { @histories.swap_remove(term) }
+}
