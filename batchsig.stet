@@ -116,6 +116,11 @@ pub fn Index.add(edit self, terms: [u64]) -> ignorable Size {
     }
   }
 
+  if @marking.has_any(terms) { @add_terms(@marking.with_pairs(terms)) } else { @add_terms(terms) }
+}
+
+// Adds a record whose pairs are among its terms.
+inline fn Index.add_terms(edit self, terms: [u64]) -> Size {
   if not @open.has_room(terms, @bit_limit - @open_batch().set_bits) { @seal() }
   record = @add_to_open_batch(terms)
   if @open_batch().set_bits > @bit_limit { @seal() }

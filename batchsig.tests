@@ -140,3 +140,25 @@ test "marking and unmarking seal no batch, and change no signature" {
   index.unmark(9)
   expect index.batches == before
 }
+
+test "a pair sets as many bits as a term, and has no order" {
+  var index = Index.new()
+  index.mark(9)
+  index.add([9, 9])
+  expect index.batches[0].set_bits == 8
+  index.add([9, 1])
+  expect index.batches[0].set_bits == 24
+  index.mark(1)
+  index.add([1, 9])
+  expect index.batches[0].set_bits == 24
+}
+
+test "pairs count toward crowding, so they can give a record a batch to itself" {
+  is_marked = each(false, true)
+  var index = Index.new()
+  if is_marked { index.mark(9) }
+  index.add([1])
+  index.add([u64(9)] + terms(1000, 3000))
+  index.add([2])
+  expect index.bounds() == if is_marked { [(0, 1), (1, 2), (2, 3)] } else { [(0, 3)] }
+}

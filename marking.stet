@@ -1,7 +1,17 @@
 // Keeps which terms are marked, and when each was. It goes by records and not by batches, so
 // sealing and combining have nothing to keep up to date.
 
+import splitmix
 import ./batch { Span }
+import ./query { without_repeats }
+
+// The first digits of pi. Any number would do that callers don't hash their own terms with.
+const pair_seed: u64 = 0x243f_6a88_85a3_08d3
+
+// The term that stands for two terms in one record. Saved indexes depend on it.
+pub fn pair(term: u64, other: u64) -> u64 {
+  splitmix.mix(splitmix.mix(min(term, other) +% pair_seed) +% max(term, other))
+}
 
 // The records that were added while a term wasn't marked: those in the gaps, which are oldest
 // first, and all from `unmarked_from` on. That's none while the term is marked.
@@ -18,6 +28,23 @@ pub fn Marking.has(self, term: u64) -> Bool {
 
 // The terms that are marked, in ascending order.
 pub fn Marking.terms(self) -> List<u64> { @histories.keys().filter(term => @has(term)).sorted() }
+
+// Whether a record with these terms adds any pairs.
+pub inline fn Marking.has_any(self, terms: [u64]) -> Bool {
+  not @histories.is_empty() and terms.any(term => @has(term))
+}
+
+// Returns a record's terms, and then the pairs that it adds.
+pub fn Marking.with_pairs(self, terms: [u64]) -> List<u64> {
+  var all = copy terms
+  for marked in without_repeats(terms.filter(term => @has(term))) {
+    for other in terms {
+      if other != marked { all.push(pair(marked, other)) }
+    }
+  }
+
+  all
+}
 
 // `next` is the number of the next record.
 pub fn Marking.mark(edit self, term: u64, next: Size) {

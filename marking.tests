@@ -32,3 +32,23 @@ test "marks that come and go within a batch leave nothing behind" {
   marking.unmark(9, open: span(100, 100))
   expect marking.histories.is_empty()
 }
+
+// Saved indexes depend on these, so they must never change. They were worked out apart from this
+// code, from the formula.
+expect pair(1, 9) == 0x9b56_ae49_b3f1_6995 and pair(9, 1) == pair(1, 9)
+expect pair(u64.max_value(), 0) == 0x8e17_87ac_6ef6_edc4
+expect pair(1 << 63, u64.max_value() - 1) == 0x06b9_4fc4_4613_a51a
+
+test "the pairs of plain numbers differ from each other, and from those numbers" {
+  var all = Set<u64>()
+  for term in 0..300 {
+    expect all.add(u64(term))
+    for other in 0..term { expect all.add(pair(u64(term), u64(other))) }
+  }
+}
+
+test "a marked term that's repeated makes its pairs once" {
+  var marking = Marking.new()
+  marking.mark(9, next: 0)
+  expect marking.with_pairs([9, 1, 9, 3]) == [9, 1, 9, 3, pair(9, 1), pair(9, 3)]
+}

@@ -1,13 +1,21 @@
 // Compares the index with a plain version that keeps every record, and works out each signature
-// afresh. All that the two share is the choice of rows for a term, and of the estimate's clauses.
+// afresh. All that the two share is the choice of rows for a term or a pair, and of the estimate's
+// clauses.
 
 import bytes { Bytes }
 import crc
 import random
 import ./batchsig { Index, Percent, Query, Settings, Span }
+import ./marking { pair }
 import ./plain_estimate
 
-type Model { settings: Settings, records: List<List<u64>> = [], starts: List<Size> = [0] }
+type Model {
+  settings: Settings,
+  records: List<List<u64>> = [],
+  starts: List<Size> = [0],
+  marked: Set<u64> = Set(),
+  marked_at: List<Set<u64>> = [],  // What was marked when each record was added.
+}
 
 fn Model.spans(self) -> List<Span> {
   List.filled_by(@starts.size, at => {
@@ -16,7 +24,18 @@ fn Model.spans(self) -> List<Span> {
 }
 
 fn Model.signature(self, start: Size, end: Size) -> Set<Size> {
-  Set.of(@records[start..end].flatten().flat_map(term => @settings.rows(term)))
+  var rows = Set<Size>()
+  for record in start..end {
+    for term in @records[record] {
+      rows.extend(@settings.rows(term))
+      if not @marked_at[record].has(term) { continue }
+      for other in @records[record] {
+        if other != term { rows.extend(@settings.rows(pair(term, other))) }
+      }
+    }
+  }
+
+  rows
 }
 
 fn Model.is_crowded(self, start: Size, end: Size, percent: Int) -> Bool {
@@ -27,6 +46,7 @@ fn Model.seal_at(edit self, record: Size) { @starts.push_unique(record) }
 
 fn Model.add(edit self, terms: List<u64>) {
   @records.push(terms)
+  @marked_at.push(@marked)
   end = @records.size
   percent = @settings.max_fill_percent
   if @is_crowded(@starts[@starts.size - 1], end, percent) { @seal_at(end - 1) }
@@ -96,6 +116,8 @@ type Term = u64 where it < 24
 type Step =
   | add(List<Term>)
   | seal
+  | mark(Term)
+  | unmark(Term)
   | reload
   | combine(Int, Int, Percent?)
   | search(List<Term>, List<List<Term>>)
@@ -118,6 +140,7 @@ fn expect_same_search(index: Index, model: Model, query: Query) {
 
 fn expect_same_batches(index: Index, model: Model) {
   expect index.record_count() == model.records.size
+  expect index.marked_terms() == model.marked.keys().sorted()
   expect index.batches.map(batch => batch.records) == model.spans()
   for batch in index.batches {
     expect batch.set_bits == model.signature(batch.records.start, batch.records.end).size
@@ -136,10 +159,19 @@ fn run(settings: Settings, steps: [Step]) -> Index {
         index.seal()
         model.seal_at(model.records.size)
       }
+      :mark(term) => {
+        index.mark(term)
+        model.marked.add(term)
+      }
+      :unmark(term) => {
+        index.unmark(term)
+        model.marked.swap_remove(term)
+      }
       :reload => {
         saved = index.to_bytes()
         expect saved == model.to_bytes()
         index = Index.from_bytes(saved)
+        model.marked.clear()  // Marks aren't saved yet.
       }
       :combine(from, before, percent) => {
         old_count = model.starts.size

@@ -35,7 +35,7 @@ internal fn Query.clauses(self) -> List<List<u64>> {
   without_repeats(clauses)
 }
 
-fn without_repeats<T: Key + Copy>(items: [T]) -> List<T> {
+internal fn without_repeats<T: Key + Copy>(items: [T]) -> List<T> {
   claim (every item in items { result.has(item) }) and every item in result { items.has(item) }
 
   Set.of(items).keys()
