@@ -16,7 +16,7 @@ import ./combining
 import ./estimate
 import ./grid { Grid }
 import ./leads
-import ./marking { Marking }
+import ./marking { Histories, Marking }
 import ./mask
 import ./query as queries
 import ./saving
@@ -60,19 +60,26 @@ pub type Index {
   claim @batches[@batches.size - 1].set_bits == count_set(@open.marks)
   claim @bit_limit == @settings.bit_limit(@settings.max_fill_percent)
   claim @batches[@batches.size - 1].keeps_to(@bit_limit)
+  claim marking.end_by(@marking.histories, @batches[@batches.size - 1].records.end)
 
 pub fn Index.new(settings: Settings = Settings {}) -> Index {
   claim result.record_count() == 0 and result.settings == settings
   claim result.batches.size == 1 and result.batches[0].set_bits == 0
   claim every stream: List<List<u64>> { result.follows(stream) }
 
-  Index.of([Batch.empty_at(0)], Grid.new(settings.signature_bits), Signature.new(settings))
+  Index.of([Batch.empty_at(0)], Grid.new(settings.signature_bits), Signature.new(settings), Map())
 }
 
-fn Index.of(take batches: List<Batch>, take grid: Grid, take open: Signature) -> Index {
-  proved require saving.fit_together(batches, grid, open)
+fn Index.of(
+  take batches: List<Batch>,
+  take grid: Grid,
+  take open: Signature,
+  take marked: Histories,
+) -> Index {
+  proved require saving.fit_together(batches, grid, open, marked)
   claim result.batches == batches and result.settings == open.settings
   claim identical(result.grid, grid) and identical(result.open, open)
+  claim identical(result.marking.histories, marked)
 
   settings = open.settings
   bands = Bands.of(settings, batches)
@@ -81,7 +88,7 @@ fn Index.of(take batches: List<Batch>, take grid: Grid, take open: Signature) ->
     batches,
     grid,
     open,
-    marking: Marking.new(),
+    marking: Marking.of(marked),
     bands,
     bit_limit: settings.bit_limit(settings.max_fill_percent),
   }
@@ -290,11 +297,11 @@ pub fn Index.search(self, query: Query) -> Leads {
   Leads { spans, false_leads }
 }
 
-// Returns the whole index, with its open batch, as bytes to keep.
+// Returns the whole index, with its open batch and its marks, as bytes to keep.
 pub fn Index.to_bytes(self) -> List<u8> {
   claim @is_saved_as(result)
 
-  saving.encode(@batches, @grid, @open)
+  saving.encode(@batches, @grid, @open, @marking.histories)
 }
 
 // Reads what `to_bytes` wrote. The index carries on from record number `record_count()`.
@@ -303,12 +310,13 @@ pub fn Index.from_bytes(saved: [u8]) -> Index fails Damaged {
     if index.is_saved_as(saved) { succeeds and result.is_copy_of(index) }
   } by {
     saving.holds_one(
-      saved, index.batches, index.grid, index.open, result.batches, result.grid, result.open,
+      saved, index.batches, index.grid, index.open, index.marking.histories, result.batches,
+      result.grid, result.open, result.marking.histories,
     )
   }
 
-  (loaded, grid, open) = saving.decode(saved)
-  Index.of(loaded, grid, open)
+  (loaded, grid, open, marked) = saving.decode(saved)
+  Index.of(loaded, grid, open, marked)
 }
 
 // Returns a mask of the batches that seem to have at least one of the terms.
@@ -422,12 +430,17 @@ pub spec fn Index.crowds_no_more_than(self, earlier: Index, percent: Int) -> Boo
 }
 
 pub spec fn Index.is_saved_as(self, saved: [u8]) -> Bool {
-  saving.holds(saved, @batches, @grid, @open)
+  saving.holds(saved, @batches, @grid, @open, @marking.histories)
 }
 
-// Whether this index has the same settings, batches and signatures as another.
+// Whether this index has the same settings, batches, marks and signatures as another.
 pub spec fn Index.is_copy_of(self, other: Index) -> Bool {
-  @settings == other.settings and @batches == other.batches and every column in 0..@batches.size {
-    every row in 0..@settings.signature_bits { @has_bit(row, column) == other.has_bit(row, column) }
-  }
+  @settings == other.settings
+    and @batches == other.batches
+    and @marking.histories == other.marking.histories
+    and every column in 0..@batches.size {
+      every row in 0..@settings.signature_bits {
+        @has_bit(row, column) == other.has_bit(row, column)
+      }
+    }
 }

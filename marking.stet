@@ -17,10 +17,21 @@ pub fn pair(term: u64, other: u64) -> u64 {
 // first, and all from `unmarked_from` on. That's none while the term is marked.
 pub data History { gaps: List<Span> = [], unmarked_from: Size? = 0 }
 
-// A term that has no history was never marked.
-pub type Marking { pub readonly histories: Map<u64, History> }
+// A term that has no history counts as never marked.
+pub type Histories = Map<u64, History>
 
-pub fn Marking.new() -> Marking { Marking { histories: Map() } }
+// Whether the histories speak only of a stream's first `count` records.
+pub fn end_by(histories: Histories, count: Size) -> Bool {
+  every _, history in histories {
+    (history.unmarked_from else 0) <= count and history.gaps.all(gap => gap.end <= count)
+  }
+}
+
+pub type Marking { pub readonly histories: Histories }
+
+pub fn Marking.of(take histories: Histories) -> Marking { Marking { histories } }
+
+pub fn Marking.new() -> Marking { Marking.of(Map()) }
 
 pub fn Marking.has(self, term: u64) -> Bool {
   @histories.get(term) is some(history) and history.unmarked_from is none

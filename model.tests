@@ -6,7 +6,7 @@ import bytes { Bytes }
 import crc
 import random
 import ./batchsig { Index, Percent, Query, Settings, Span }
-import ./marking { pair }
+import ./marking { Histories, pair }
 import ./plain_estimate
 
 type Model {
@@ -93,7 +93,8 @@ fn Model.false_leads(self, query: Query) -> F64 {
   plain_estimate.false_leads(@settings, asked, tried)
 }
 
-fn Model.to_bytes(self) -> List<u8> {
+// The histories are left to the index, and searches check what they mean.
+fn Model.to_bytes(self, marked: Histories) -> List<u8> {
   (spans, height) = (@spans(), @settings.signature_bits)
   var tiles = List.filled(spans.size.ceil_div(64) * height * 8, u8(0))
   for column, span in spans {
@@ -102,13 +103,33 @@ fn Model.to_bytes(self) -> List<u8> {
     }
   }
 
-  var out =
-    bytes.encode(PlainSaved { settings: @settings, ends: spans.map(span => span.end), tiles })
+  ends = spans.map(span => span.end)
+  var out = if marked.is_empty() {
+    bytes.encode(PlainSaved { settings: @settings, ends, tiles })
+  } else {
+    bytes.encode(PlainMarked { settings: @settings, ends, marked, tiles })
+  }
+
   out.put_le32(crc.crc32(0, out))
   out
 }
 
 data PlainSaved is Bytes { settings: Settings, ends: List<Size>, tiles: List<u8> }
+
+data PlainMarked is Bytes {
+  settings: Settings,
+  ends: List<Size>,
+  marked: Histories = Map(),
+  tiles: List<u8>,
+}
+
+fn expect_same_bytes(saved: [u8], model: Model) {
+  parts = bytes.try_decode<PlainMarked>(saved[..saved.size - 4]) else panic("it can't be read")
+  expect saved == model.to_bytes(parts.marked)
+  for term, _ in parts.marked {
+    expect model.marked.has(term) or model.marked_at.any(marked => marked.has(term))
+  }
+}
 
 // There are few terms, so that records and queries often share them.
 type Term = u64 where it < 24
@@ -169,9 +190,8 @@ fn run(settings: Settings, steps: [Step]) -> Index {
       }
       :reload => {
         saved = index.to_bytes()
-        expect saved == model.to_bytes()
+        expect_same_bytes(saved, model)
         index = Index.from_bytes(saved)
-        model.marked.clear()  // Marks aren't saved yet.
       }
       :combine(from, before, percent) => {
         old_count = model.starts.size

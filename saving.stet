@@ -12,6 +12,7 @@ import ./batch { Batch, Span, cover_stream }
 import ./combining { has_true_counts }
 import ./grid { Grid }
 import ./layout
+import ./marking { Histories, end_by }
 import ./settings { Settings }
 import ./signature { Mark, Signature, count_set }
 
@@ -23,10 +24,18 @@ Damaged is Shown {
 }
 
 // `ends` has the end of each batch's span, and `tiles` has the grid's tiles as little-endian words.
-data SavedIndex is Bytes { settings: Settings, ends: List<Size>, tiles: [u8] }
+data SavedIndex is Bytes {
+  settings: Settings,
+  ends: List<Size>,
+  marked: Histories = Map(),
+  tiles: [u8],
+}
+
+// An index with nothing in `marked` is saved without it, just as before there were marks.
+data UnmarkedIndex is Bytes { settings: Settings, ends: List<Size>, tiles: [u8] }
 
 // Whether these can be the parts of an index.
-pub spec fn fit_together(batches: [Batch], grid: Grid, open: Signature) -> Bool {
+pub spec fn fit_together(batches: [Batch], grid: Grid, open: Signature, marked: Histories) -> Bool {
   settings = open.settings
   cover_stream(batches)
     and grid.height() == settings.signature_bits
@@ -34,18 +43,32 @@ pub spec fn fit_together(batches: [Batch], grid: Grid, open: Signature) -> Bool 
     and has_true_counts(batches, grid)
     and batches[grid.width].set_bits == count_set(open.marks)
     and batches[grid.width].keeps_to(settings.bit_limit(settings.max_fill_percent))
+    and end_by(marked, batches[grid.width].records.end)
 }
 
 // Whether these are the undamaged bytes of an index with these parts.
-pub spec fn holds(saved: [u8], batches: [Batch], grid: Grid, open: Signature) -> Bool {
+pub spec fn holds(
+  saved: [u8],
+  batches: [Batch],
+  grid: Grid,
+  open: Signature,
+  marked: Histories,
+) -> Bool {
   opaque
-  unwrap(saved) is some(index) and index.has_parts(batches, grid, open)
+  unwrap(saved) is some(index) and index.has_parts(batches, grid, open, marked)
 }
 
-spec fn SavedIndex.has_parts(self, batches: [Batch], grid: Grid, open: Signature) -> Bool {
+spec fn SavedIndex.has_parts(
+  self,
+  batches: [Batch],
+  grid: Grid,
+  open: Signature,
+  marked: Histories,
+) -> Bool {
   @settings == open.settings
     and @ends.size == batches.size
     and (every at, batch in batches { @ends[at] == batch.records.end })
+    and @marked == marked
     and has_bits(@tiles, grid, open.marks)
 }
 
@@ -62,20 +85,20 @@ spec fn has_bits(tiles: [u8], grid: Grid, open: [Mark]) -> Bool {
 }
 
 // The tiles are nearly all of the bytes, so they're written straight to their place.
-pub fn encode(batches: [Batch], grid: Grid, open: Signature) -> List<u8> {
+pub fn encode(batches: [Batch], grid: Grid, open: Signature, marked: Histories) -> List<u8> {
   require open.marks.size == grid.height()
-  claim holds(result, batches, grid, open)
+  claim holds(result, batches, grid, open, marked)
 
   tile_size = grid.height() * 8
   tiles_size = Size.of(i128(grid.mask_size()) * tile_size) else panic("the grid is in memory")
   ends = batches.map(batch => batch.records.end)
-  start = before_tiles(open.settings, ends, tiles_size)
+  start = before_tiles(open.settings, ends, marked, tiles_size)
   end = start.size + tiles_size
 
   var out = List.filled(end + 4, u8(0))
   out[..start.size].copy_from(start)
   write_tiles(grid, open.marks, edit out[start.size..end])
-  finish(out, open.settings, ends, start.size)
+  finish(out, open.settings, ends, marked, start.size)
 }
 
 fn write_tiles(grid: Grid, open: [Mark], edit out: [u8]) {
@@ -111,14 +134,21 @@ inline fn with_mark(word: u64, mark: Mark, column: Lane64) -> u64 {
 }
 
 // Fills in the checksum, for which `out` has room after the tiles.
-fn finish(take out: List<u8>, settings: Settings, ends: List<Size>, tiles_start: Size) -> List<u8> {
+fn finish(
+  take out: List<u8>,
+  settings: Settings,
+  ends: List<Size>,
+  marked: Histories,
+  tiles_start: Size,
+) -> List<u8> {
   require tiles_start + 4 <= out.size
-  claim unwrap(result) == SavedIndex { settings, ends, tiles: out[tiles_start..out.size - 4] }
+  claim unwrap(result)
+    == SavedIndex { settings, ends, marked, tiles: out[tiles_start..out.size - 4] }
 
   // `before_tiles` relies on a detail of the format that can't be proved, so its work is read back.
   // That's quick, since the tiles are only borrowed. If it's wrong, they're copied the plain way.
   var saved = take out
-  index = SavedIndex { settings, ends, tiles: saved[tiles_start..saved.size - 4] }
+  index = SavedIndex { settings, ends, marked, tiles: saved[tiles_start..saved.size - 4] }
   if bytes.try_decode<SavedIndex>(saved[..saved.size - 4]) != index {
     saved = concat([bytes.encode(index), [0, 0, 0, 0]])
   }
@@ -135,8 +165,17 @@ fn unwrap(saved: [u8]) -> SavedIndex? {
 }
 
 // Returns the bytes of a SavedIndex up to those of its tiles, which the format puts last.
-fn before_tiles(settings: Settings, ends: List<Size>, tiles_size: Size) -> List<u8> {
-  var out = bytes.encode(SavedIndex { settings, ends, tiles: [] })
+fn before_tiles(
+  settings: Settings,
+  ends: List<Size>,
+  marked: Histories,
+  tiles_size: Size,
+) -> List<u8> {
+  var out = if marked.is_empty() {
+    bytes.encode(UnmarkedIndex { settings, ends, tiles: [] })
+  } else {
+    bytes.encode(SavedIndex { settings, ends, marked, tiles: [] })
+  }
 
   // A run of bytes starts with its size, which is written as a number is, but for its kind.
   kind = out.remove(out.size - 1)
@@ -146,20 +185,26 @@ fn before_tiles(settings: Settings, ends: List<Size>, tiles_size: Size) -> List<
   out
 }
 
-pub fn decode(saved: [u8]) -> (List<Batch>, Grid, Signature) fails Damaged {
+pub fn decode(saved: [u8]) -> (List<Batch>, Grid, Signature, Histories) fails Damaged {
   claim if succeeds {
-    fit_together(result.0, result.1, result.2) and holds(saved, result.0, result.1, result.2)
+    fit_together(result.0, result.1, result.2, result.3)
+      and holds(saved, result.0, result.1, result.2, result.3)
   }
 
   // Whatever was saved is accepted.
   claim every batches: List<Batch> {
     every grid: Grid {
       every open: Signature {
-        if fit_together(batches, grid, open) and holds(saved, batches, grid, open) { succeeds }
+        every marked: Histories {
+          if fit_together(batches, grid, open, marked)
+              and holds(saved, batches, grid, open, marked) {
+            succeeds
+          }
+        }
       }
     }
   } by {
-    saves_soundly(saved, batches, grid, open)
+    saves_soundly(saved, batches, grid, open, marked)
   }
 
   load(unwrap(saved) else fail Damaged {})
@@ -170,6 +215,7 @@ spec fn SavedIndex.is_sound(self) -> Bool {
   last >= 0
     and @tiles.size == (last / 64 + 1) * height * 8
     and (every column in 0..last { @start(column) < @ends[column] })
+    and end_by(@marked, @ends[last])
     and match @ends[last] - @start(last) {
       0 => @count_set(last) == 0
       1 => true
@@ -185,10 +231,11 @@ spec fn SavedIndex.count_set(self, column: Int) -> Int {
   range_list(0, height).count(row => layout.has(@tiles, height, row, column))
 }
 
-fn load(index: SavedIndex) -> (List<Batch>, Grid, Signature) fails Damaged {
+fn load(index: SavedIndex) -> (List<Batch>, Grid, Signature, Histories) fails Damaged {
   claim if index.is_sound() { succeeds }
   claim if succeeds {
-    fit_together(result.0, result.1, result.2) and index.has_parts(result.0, result.1, result.2)
+    fit_together(result.0, result.1, result.2, result.3)
+      and index.has_parts(result.0, result.1, result.2, result.3)
   }
 
   if index.ends.is_empty() { fail Damaged {} }
@@ -236,6 +283,7 @@ fn load(index: SavedIndex) -> (List<Batch>, Grid, Signature) fails Damaged {
   // No index is saved in such a state, and later records would inherit it.
   limit = index.settings.bit_limit(index.settings.max_fill_percent)
   if not batches[last].keeps_to(limit) { fail Damaged {} }
+  if not end_by(index.marked, index.ends[last]) { fail Damaged {} }
 
   marks = index.tiles.last_items(tile_size).load_le64s(word => Mark((word >> (last % 64)) & 1))
   prove every row in 0..height {
@@ -252,7 +300,7 @@ fn load(index: SavedIndex) -> (List<Batch>, Grid, Signature) fails Damaged {
     )
   }
 
-  (batches, grid, Signature.of(index.settings, marks))
+  (batches, grid, Signature.of(index.settings, marks), index.marked)
 }
 
 // Each byte of a sum counts one column, and can count up to 255.

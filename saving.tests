@@ -1,5 +1,6 @@
 import codec
 import ./batchsig { Index, Query }
+import ./marking { History }
 
 const small = Settings { signature_bits: 8, bits_per_term: 2 }
 
@@ -21,8 +22,29 @@ test "an index that the first version saved can still be read" {
   expect index.search(Query { required: [1, 2] }).spans == [Span { start: 0, end: 1 }]
 }
 
+fn marked_sample() -> Index {
+  var index = sample()
+  index.mark(9)
+  index.mark(300)
+  index.seal()
+  index.add([9])
+  index.unmark(300)
+  index
+}
+
+test "an index with marks is saved as it was when they were new, and keeps them" {
+  hex = "840e13d8135982dca183362f82e6e2f908021832430102036409829e221b8ba102241ff4610200e0"
+    + "192c01829e221b8ba102241ff4610200035840020000000000000001000000000000000300000000"
+    + "00000000000000000000000000000000000000040000000000000001000000000000000400000000"
+    + "0000004cc78415"
+
+  expect codec.hex(marked_sample().to_bytes()) == hex
+  index = Index.from_bytes(codec.from_hex(hex) else panic("the sample is in hex"))
+  expect index.marked_terms() == [9] and codec.hex(index.to_bytes()) == hex
+}
+
 test "any flipped bit or lost ending is refused" {
-  saved = sample().to_bytes()
+  saved = (if each(false, true) { marked_sample() } else { sample() }).to_bytes()
   for at in 0..saved.size {
     expect Index.from_bytes(saved[..at]) fails Damaged {}
     for bit in 0..8 {
@@ -48,6 +70,22 @@ test "a good checksum doesn't excuse parts that don't fit together" {
   expect Index.from_bytes(forged(small, [1], each(0, 56, 65, 128))) fails Damaged {}
   expect Index.from_bytes(forged(Settings { signature_bits: 1 << 55 }, [1], 64)) fails Damaged {}
   expect Index.from_bytes(with_checksum("not an index")) fails Damaged {}
+}
+
+fn history_of_9(history: History) -> Histories { Map.of_pairs([(u64(9), history)]) }
+
+fn load_history(history: History) -> Index {
+  (marked, tiles) = (history_of_9(history), List.filled(64, u8(0)))
+  saved = bytes.encode(SavedIndex { settings: small, ends: [5], marked, tiles })
+  Index.from_bytes(with_checksum(saved))
+}
+
+test "a history is refused if it speaks of records that haven't come yet" {
+  (past, future) = (Span { start: 0, end: 5 }, Span { start: 0, end: 6 })
+  expect load_history(History { gaps: [past], unmarked_from: none }).marked_terms() == [9]
+  expect load_history(History { unmarked_from: 5 }).marked_terms() == []
+  expect load_history(History { gaps: [future], unmarked_from: none }) fails Damaged {}
+  expect load_history(History { unmarked_from: 6 }) fails Damaged {}
 }
 
 // Loads an index of one batch, the open one, whose first few bits are set.
@@ -76,20 +114,25 @@ test "no record joins a loaded open batch that its first has overcrowded" {
 
 test "the tiles are introduced as the format would do it, at any size" {
   tiles = List.filled(each(8, 23, 24, 255, 256, 65_535, 65_536, 1 << 24), u8(0))
-  whole = bytes.encode(SavedIndex { settings: small, ends: [3, 700], tiles })
-  expect before_tiles(small, [3, 700], tiles.size) == whole[..whole.size - tiles.size]
+  unmarked = bytes.encode(UnmarkedIndex { settings: small, ends: [3, 700], tiles })
+  expect before_tiles(small, [3, 700], Map(), tiles.size) == unmarked[..unmarked.size - tiles.size]
+  marked = history_of_9(History { unmarked_from: none })
+  whole = bytes.encode(SavedIndex { settings: small, ends: [3, 700], marked, tiles })
+  expect before_tiles(small, [3, 700], marked, tiles.size) == whole[..whole.size - tiles.size]
 }
 
 test "tiles that were introduced wrongly are saved the plain way" {
   tiles = List.filled_by(64, at => u8(at))
+  marked = history_of_9(History { unmarked_from: 2 })
   start = each(
-    before_tiles(small, [3], 64),
-    before_tiles(small, [3], 63),
-    before_tiles(small, [4], 64),
+    before_tiles(small, [3], marked, 64),
+    before_tiles(small, [3], marked, 63),
+    before_tiles(small, [4], marked, 64),
+    before_tiles(small, [3], Map(), 64),
     [],
   )
-  expect finish(concat([start, tiles, [0, 0, 0, 0]]), small, [3], start.size)
-    == with_checksum(bytes.encode(SavedIndex { settings: small, ends: [3], tiles }))
+  expect finish(concat([start, tiles, [0, 0, 0, 0]]), small, [3], marked, start.size)
+    == with_checksum(bytes.encode(SavedIndex { settings: small, ends: [3], marked, tiles }))
 }
 
 test "the columns of a tile are counted, even if they're full and tall" {

@@ -1,7 +1,13 @@
 part of saving
 
-proof fn saves_counts(index: SavedIndex, batches: [Batch], grid: Grid, open: Signature) {
-  require fit_together(batches, grid, open), index.has_parts(batches, grid, open)
+proof fn saves_counts(
+  index: SavedIndex,
+  batches: [Batch],
+  grid: Grid,
+  open: Signature,
+  marked: Histories,
+) {
+  require fit_together(batches, grid, open, marked), index.has_parts(batches, grid, open, marked)
   claim every column, batch in batches {
     batch.set_bits == index.count_set(column) and batch.records.start == index.start(column)
   }
@@ -9,11 +15,17 @@ proof fn saves_counts(index: SavedIndex, batches: [Batch], grid: Grid, open: Sig
   prove every column in 0..grid.width { grid.count_set(column) == index.count_set(column) }
 }
 
-proof fn saves_soundly(saved: [u8], batches: [Batch], grid: Grid, open: Signature) {
-  require fit_together(batches, grid, open), holds(saved, batches, grid, open)
+proof fn saves_soundly(
+  saved: [u8],
+  batches: [Batch],
+  grid: Grid,
+  open: Signature,
+  marked: Histories,
+) {
+  require fit_together(batches, grid, open, marked), holds(saved, batches, grid, open, marked)
   claim unwrap(saved) is some(index) and index.is_sound()
 
-  if unwrap(saved) is some(index) { saves_counts(index, batches, grid, open) }
+  if unwrap(saved) is some(index) { saves_counts(index, batches, grid, open, marked) }
 }
 
 // The same bytes can't hold two different indexes.
@@ -22,21 +34,23 @@ pub proof fn holds_one(
   batches: [Batch],
   grid: Grid,
   open: Signature,
+  marked: Histories,
   other_batches: [Batch],
   other_grid: Grid,
   other_open: Signature,
+  other_marked: Histories,
 ) {
-  require fit_together(batches, grid, open), holds(saved, batches, grid, open)
-  require fit_together(other_batches, other_grid, other_open)
-  require holds(saved, other_batches, other_grid, other_open)
+  require fit_together(batches, grid, open, marked), holds(saved, batches, grid, open, marked)
+  require fit_together(other_batches, other_grid, other_open, other_marked)
+  require holds(saved, other_batches, other_grid, other_open, other_marked)
   claim batches == other_batches and open.settings == other_open.settings
-  claim open.marks == other_open.marks
+  claim open.marks == other_open.marks and marked == other_marked
   claim every row: Int {
     every column: Int { grid.has(row, column) == other_grid.has(row, column) }
   }
 
   if unwrap(saved) is some(index) {
-    saves_counts(index, batches, grid, open)
-    saves_counts(index, other_batches, other_grid, other_open)
+    saves_counts(index, batches, grid, open, marked)
+    saves_counts(index, other_batches, other_grid, other_open, other_marked)
   }
 }
