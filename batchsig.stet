@@ -8,7 +8,7 @@ pub module
 
 must only panic explicitly
 
-part proofs/batchsig
+part pairing, proofs/batchsig
 
 import ./bands { Bands }
 import ./batch as batching
@@ -278,6 +278,10 @@ pub fn Index.search(self, query: Query) -> Leads {
   }
 
   prove every column in 0..count { @passes_all(column, asked) == @passes(column, query) }
+  if asked.size > 1 and not mask.is_empty(found) and @marking.knows_any(asked) {
+    found = @columns_together(asked.map(terms => @group_of(terms)), found)
+  }
+
   spans = leads.collect(@batches, found)
   prove every column, batch in @batches {
     if batch.records.size() > 0 and @passes(column, query) { spans.has(batch.records) }

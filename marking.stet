@@ -2,7 +2,8 @@
 // sealing and combining have nothing to keep up to date.
 
 import splitmix
-import ./batch { Span }
+import ./batch { Batch, Span }
+import ./mask
 import ./query { without_repeats }
 
 // The first digits of pi. Any number would do that callers don't hash their own terms with.
@@ -79,4 +80,25 @@ pub fn Marking.unmark(edit self, term: u64, open: Span) {
   }
 
   if history == History {} { @histories.swap_remove(term) }
+}
+
+// Whether any of the clauses' terms has a history. If not, no batch is paired for them.
+pub inline fn Marking.knows_any(self, clauses: [List<u64>]) -> Bool {
+  not @histories.is_empty() and clauses.any(terms => terms.any(term => @histories.has(term)))
+}
+
+// Returns a mask of the batches that are paired for a term. An empty open batch isn't in it.
+pub fn Marking.paired_columns(self, term: u64, batches: [Batch]) -> List<u64> {
+  size = (batches.size + 63) / 64
+  history = @histories.get(term) else return List.filled(size, u64(0))
+  end = history.unmarked_from else Size.largest()
+  count = batches.partition_point(batch => batch.records.size() > 0 and batch.records.end <= end)
+  var columns = mask.first_columns(count, size)
+  for gap in history.gaps {
+    first = batches.partition_point(batch => batch.records.end <= gap.start)
+    after = batches.partition_point(batch => batch.records.start < gap.end)
+    mask.remove_range(edit columns, first, after)
+  }
+
+  columns
 }

@@ -49,6 +49,20 @@ pub simd fn subtract(edit mask: [u64], other: [u64]) {
   for at in 0..mask.size { mask[at] &= ~other[at] }
 }
 
+// Takes the columns `start..end` out of a mask.
+pub fn remove_range(edit mask: [u64], start: Size, end: Size) {
+  require end <= mask.size * 64
+
+  for at in start / 64..end.ceil_div(64) {
+    mask[at] &= ~word_before(end, at) | word_before(start, at)
+  }
+}
+
+// One word of the mask of all the columns before `end`.
+inline fn word_before(end: Size, at: Size) -> u64 {
+  if at < end / 64 { u64.max_value() } else if at == end / 64 { low_bits(end % 64) } else { 0 }
+}
+
 pub fn in_both(mask: [u64], other: [u64]) -> List<u64> {
   require mask.size == other.size
   claim result.size == mask.size

@@ -70,11 +70,40 @@ fn is_met(query: Query, has: fn(u64) -> Bool) -> Bool {
     and query.alternatives.all(group => group.any(term => has(term)))
 }
 
+fn Model.is_paired(self, span: Span, term: u64) -> Bool {
+  @marked_at[span.start..span.end].all(marked => marked.has(term))
+}
+
 fn Model.search(self, query: Query) -> List<Span> {
+  groups = query.required.map(term => [term].list()) + query.alternatives
   @spans().filter(span => {
     signature = @signature(span.start, span.end)
-    span.start < span.end
-      and is_met(query, term => @settings.rows(term).all(row => signature.has(row)))
+    seen = groups.map(group => group.filter(term => @is_in(signature, term)))
+    span.start < span.end and plain_estimate.positions(seen.size, _ => true).all(at => {
+      seen[at].any(term => {
+        seen[..at].all(others => @has_partner(span, signature, term, others))
+          and seen[at + 1..].all(others => @has_partner(span, signature, term, others))
+      })
+    })
+  })
+}
+
+fn Model.is_in(self, signature: Set<Size>, term: u64) -> Bool {
+  @settings.rows(term).all(row => signature.has(row))
+}
+
+fn Model.has_partner(self, span: Span, signature: Set<Size>, term: u64, others: [u64]) -> Bool {
+  others.any(other => {
+    is_paired = @is_paired(span, term) or @is_paired(span, other)
+    not (term != other and is_paired and not @is_in(signature, pair(term, other)))
+  })
+}
+
+// Whether some batch is paired for one of the query's terms, and it has more than one clause.
+fn Model.uses_pairs(self, query: Query) -> Bool {
+  asked = query.clauses()
+  asked.size > 1 and @spans().any(span => {
+    span.start < span.end and asked.flatten().any(term => @is_paired(span, term))
   })
 }
 
@@ -83,7 +112,7 @@ fn Model.false_leads(self, query: Query) -> F64 {
   tried = @spans().filter(span => span.start < span.end).map(span => {
     signature = @signature(span.start, span.end)
     failed = plain_estimate.positions(asked.size, at => {
-      not asked[at].any(term => @settings.rows(term).all(row => signature.has(row)))
+      not asked[at].any(term => @is_in(signature, term))
     })
 
     is_open = span.start == @starts[@starts.size - 1]
@@ -148,7 +177,7 @@ fn widened(terms: [Term]) -> List<u64> { terms.map(term => u64(term)) }
 fn expect_same_search(index: Index, model: Model, query: Query) {
   leads = index.search(query)
   expect leads.spans == model.search(query)
-  expect leads.false_leads == model.false_leads(query)
+  if not model.uses_pairs(query) { expect leads.false_leads == model.false_leads(query) }
   expect 0.0 <= leads.false_leads <= F64(leads.spans.size)
   for record, terms in model.records {
     is_match = is_met(query, term => terms.has(term))
@@ -209,6 +238,10 @@ fn run(settings: Settings, steps: [Step]) -> Index {
   expect_same_batches(index, model)
   for term in 0..24 {
     expect_same_search(index, model, Query { required: [u64(term)] })
+  }
+
+  for term in Set.of(model.marked_at.flat_map(marked => marked.keys())) {
+    expect_same_search(index, model, Query { required: [term, (term + 1) % 24] })
   }
 
   index
@@ -280,4 +313,56 @@ test "the index agrees with the model on many groups that share terms" {
 test "the index agrees with the model at the default settings" {
   var rng = random.new(1)
   _ = run(Settings {}, List.filled_by(300, _ => random_step(edit rng)))
+}
+
+// Marks come and go on a few terms, which records and queries often have.
+fn marking_step(edit rng: random.Rng, records: Int, change_percent: Int) -> Step {
+  if rng.below(100) < change_percent {
+    term = Term(rng.below(4))
+    return if rng.chance(0.7) { :mark(term) } else { :unmark(term) }
+  }
+
+  match rng.below(100) {
+    0..=11 => {
+      required = early_terms(edit rng, rng.below(3))
+      :search(required, List.filled_by(rng.below(4), _ => early_terms(edit rng, 1 + rng.below(3))))
+    }
+    12..=13 => {
+      from = rng.below(records + 1)
+      :combine(from, from + rng.below(20), if rng.chance(0.7) { none } else { some(70) })
+    }
+    14..=15 => :reload
+    16..=39 => :seal
+    else => :add(early_terms(edit rng, rng.below(5)))
+  }
+}
+
+fn early_terms(edit rng: random.Rng, count: Int) -> List<Term> {
+  List.filled_by(count, _ => Term(rng.below(8)))
+}
+
+test "the index agrees with the model while marks come and go" {
+  set_time_limit(120s)
+  (signature_bits, change_percent) = (each(40, 500), each(2, 15, 60))
+  var rng = random.new(each(0..2))
+  steps = List.filled_by(1000, at => marking_step(edit rng, at / 2, change_percent))
+  index = run(Settings { signature_bits, bits_per_term: 2 }, steps)
+  expect index.batches.size > 32
+}
+
+// The marks change inside batches and between them, and on both sides of a mask's words.
+test "the index agrees with the model when marks last for many batches" {
+  changes: List<Int> = each([0, 126], [127, 129], [128, 256], [3, 5, 7, 385, 390], [255, 257, 384])
+  var steps = List<Step>()
+  for record in 0..400 {
+    if changes.find(record) is some(at) {
+      steps.push(if at % 2 == 0 { :mark(0) } else { :unmark(0) })
+    }
+
+    steps.push(:add([Term(record % 2)]))
+    if record % 2 == 1 { steps.push(:seal) }
+  }
+
+  steps.extend([:search([0, 1], []), :combine(120, 134, none), :reload])
+  _ = run(Settings { signature_bits: 130, bits_per_term: 3 }, steps)
 }

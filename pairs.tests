@@ -1,0 +1,124 @@
+// Small searches with marks, at the default settings.
+
+import codec
+import ./batchsig { Index, Query }
+
+type Step = add(List<u64>) | seal | mark(u64) | unmark(u64)
+
+fn apply(edit index: Index, steps: [Step]) {
+  for step in steps {
+    match step {
+      :add(terms) => index.add(terms)
+      :seal => index.seal()
+      :mark(term) => index.mark(term)
+      :unmark(term) => index.unmark(term)
+    }
+  }
+}
+
+fn index_of(steps: [Step]) -> Index {
+  var index = Index.new()
+  apply(edit index, steps)
+  index
+}
+
+fn found(
+  index: Index,
+  required: List<u64>,
+  alternatives: List<List<u64>> = [],
+) -> List<(Int, Int)> {
+  index.search(Query { required, alternatives }).spans.map(span => (Int(span.start), Int(span.end)))
+}
+
+test "a batch is passed over if a marked term never came with another that's required" {
+  var index = index_of([:mark(9)]), unmarked = Index.new()
+  steps: List<Step> = [
+    :add([1, 9]),
+    :add([2]),
+    :seal,
+    :add([1]),
+    :add([2, 9]),
+    :seal,
+    :add([9, 1, 3, 9]),
+  ]
+  apply(edit index, steps)
+  apply(edit unmarked, steps)
+  expect found(index, [1, 9]) == [(0, 2), (4, 5)]
+  expect found(unmarked, [1, 9]) == [(0, 2), (2, 4), (4, 5)]
+  expect found(index, [1, 2]) == [(0, 2), (2, 4)]
+  expect found(index, [9]) == [(0, 2), (2, 4), (4, 5)] and found(index, [9, 9]) == found(index, [9])
+}
+
+test "a group needs a term that goes together with one from each other group" {
+  var index = index_of([:mark(9), :mark(8), :mark(9), :add([1, 8]), :add([2]), :seal])
+  apply(edit index, [:add([1]), :add([3, 9]), :seal, :add([2, 9]), :add([8]), :seal])
+  apply(edit index, [:add([1]), :add([7]), :add([3, 8]), :seal])
+  expect index.marked_terms() == [8, 9]
+  expect found(index, [1], [[8, 9]]) == [(0, 2)]
+  expect found(index, [], [[1, 2], [8, 9]]) == [(0, 2), (4, 6)]
+  expect found(index, [1], [[7, 9]]) == [(6, 9)]
+  expect found(index, [9], [[9, 1]]) == [(2, 4), (4, 6)]
+  expect found(index, [8, 9]) == []
+}
+
+test "one term of a group has to go with all the other groups" {
+  index = index_of([:mark(8), :mark(9), :add([1, 2]), :add([1, 8]), :add([2, 9])])
+  expect found(index, [1], [[8, 9]]) == [(0, 3)] and found(index, [2], [[8, 9]]) == [(0, 3)]
+  expect found(index, [1, 2], [[8, 9]]) == []
+}
+
+// Of its five batches, 2..4, 4..6 and the open 8..10 are paired for 9.
+fn marked_now_and_then() -> Index {
+  var index =
+    index_of([:add([1, 9]), :mark(9), :add([2, 9]), :seal, :add([1]), :add([2, 9]), :seal])
+  apply(edit index, [:add([1]), :unmark(9), :mark(9), :add([2, 9]), :seal])
+  apply(edit index, [:add([1]), :unmark(9), :add([2, 9]), :seal, :mark(9), :add([1]), :add([2, 9])])
+  index
+}
+
+test "a batch is only paired for a term that was marked for each of its records" {
+  expect found(marked_now_and_then(), [1, 9]) == [(0, 2), (6, 8)]
+}
+
+test "a combined batch is only paired if all of its parts were" {
+  var index = marked_now_and_then()
+  expect index.combine(before: 6, from: 2) == 1 and found(index, [1, 9]) == [(0, 2), (6, 8)]
+  expect index.combine(before: 6) == 1 and found(index, [1, 9]) == [(0, 6), (6, 8)]
+}
+
+test "a saved index keeps its marks, and what each batch is paired for" {
+  (index, query) = (marked_now_and_then(), Query { required: [1, 9] })
+  var loaded = Index.from_bytes(index.to_bytes())
+  expect loaded.marked_terms() == [9] and loaded.search(query) == index.search(query)
+  loaded.add([9, 1])
+  expect found(loaded, [1, 9]) == [(0, 2), (6, 8), (8, 11)]
+}
+
+// What the package saved for [1, 9], seal, [1], [2, 9] before there were marks. It's mostly zeros.
+fn saved_before_marks() -> List<u8> {
+  var tile = List.filled(32_768 * 8, u8(0))
+  for row in [299, 3676, 5124, 9532, 10728, 11640, 11880, 12273] { tile[row * 8] = 3 }
+  for row in [16680, 18364, 23559, 23938, 24298, 24657, 28101, 31788] { tile[row * 8] = 3 }
+  for row in [8368, 19050, 21929, 24311, 27536, 28381, 31783, 32740] { tile[row * 8] = 2 }
+  start = codec.from_hex("830e13d813dca183362f82e6e2f91900800818324201035a000004")
+    else panic("it's in hex")
+  concat([start, tile, [0xd4, 0x66, 0x5f, 0x57]])
+}
+
+test "an index from before there were marks has none, and its batches aren't paired" {
+  expect index_of([:add([1, 9]), :seal, :add([1]), :add([2, 9])]).to_bytes() == saved_before_marks()
+  var index = Index.from_bytes(saved_before_marks())
+  expect index.marked_terms() == []
+  apply(edit index, [:mark(9), :seal, :add([1]), :add([2, 9])])
+  expect found(index, [1, 9]) == [(0, 1), (1, 3)]
+}
+
+test "a record that starts a batch pairs it, though its mark came too late for the one before" {
+  var index = index_of([:add(List.filled_by(2500, n => u64(1000 + n))), :mark(9)])
+  apply(edit index, [
+    :add([u64(9)] + List.filled_by(500, n => u64(5000 + n))),
+    :add([1]),
+    :unmark(9),
+  ])
+  expect found(index, [9]) == [(1, 3)] and found(index, [1, 9]) == []
+}
