@@ -8,7 +8,7 @@ pub module
 
 must only panic explicitly
 
-part pairing, proofs/batchsig
+part pairing, routes, proofs/batchsig
 
 import ./bands { Bands }
 import ./batch as batching
@@ -19,6 +19,7 @@ import ./leads
 import ./marking { Histories, Marking }
 import ./mask
 import ./query as queries
+import ./route { Route }
 import ./saving
 import ./settings as shape
 import ./signature { Signature, count_set }
@@ -278,8 +279,14 @@ pub fn Index.search(self, query: Query) -> Leads {
   }
 
   prove every column in 0..count { @passes_all(column, asked) == @passes(column, query) }
+  var with_pairs: F64? = none
   if asked.size > 1 and not mask.is_empty(found) and @marking.knows_any(asked) {
-    found = @columns_together(asked.map(terms => @group_of(terms)), found)
+    groups = asked.map(terms => @group_of(terms))
+    if groups.any(group => not group.paired.is_empty()) {
+      outcome = Outcome { searched, candidates: found, found: @columns_together(groups, found) }
+      with_pairs = @false_leads_with_pairs(groups, outcome)
+      found = outcome.found
+    }
   }
 
   spans = leads.collect(@batches, found)
@@ -297,7 +304,12 @@ pub fn Index.search(self, query: Query) -> Leads {
     batching.some_batch_has(@batches, record)
   }
 
-  false_leads = estimate.false_leads(@bands, @open_batch(), clauses, searched, found, spans.size)
+  false_leads = if with_pairs is some(expected) {
+    estimate.at_most(expected, spans.size)
+  } else {
+    estimate.false_leads(@bands, @open_batch(), clauses, searched, found, spans.size)
+  }
+
   Leads { spans, false_leads }
 }
 

@@ -13,12 +13,13 @@ import ./batch { Batch }
 import ./chances { is_chance }
 import ./mask
 import ./overlaps
+import ./route { Route }
 
 // What a search learned about one clause: its terms, and a mask of the batches that passed it.
 pub data Clause { terms: List<u64>, passed: List<u64> }
 
-// A mask of the batches that failed, but would have passed with any one of this many terms.
-pub data Condition { term_count: Size, misses: List<u64> }
+// A mask of the batches that failed, but would have passed with any one of these terms.
+pub data Condition { terms: List<u64>, misses: List<u64> }
 
 // `searched` is a mask of all the batches that were tried, and `found` of the `lead_count` that
 // passed.
@@ -42,7 +43,13 @@ pub fn false_leads(
     else => from_near_misses(bands, tallies, clauses, searched)
   }
 
-  // Fewer leads may have turned up than there were false ones to expect.
+  at_most(expected, lead_count)
+}
+
+// Fewer leads may have turned up than there were false ones to expect.
+pub fn at_most(expected: F64, lead_count: Size) -> F64 {
+  claim if not expected < 0.0 { 0.0 <= result <= F64(lead_count) }
+
   if expected < F64(lead_count) { expected } else { F64(lead_count) }
 }
 
@@ -64,13 +71,53 @@ fn from_near_misses(bands: Bands, tallies: [Tally], clauses: [Clause], searched:
   for shared in overlaps.conditions(clauses, searched) {
     invariant not pairs < 0.0
 
-    passes += chance_passes(bands.recount(tallies, shared.misses), shared.term_count)
+    passes += chance_passes(bands.recount(tallies, shared.misses), shared.terms.size)
     own = mask.in_both(twice, shared.misses)
     mask.subtract(edit twice, own)
-    pairs += pairs_from(bands, tallies, sizes, own, shared.term_count)
+    pairs += pairs_from(bands, tallies, sizes, own, shared.terms.size)
   }
 
   distinct_leads(passes, pairs + pairs_from(bands, tallies, sizes, twice, shared: 0))
+}
+
+// Does for one route what `from_near_misses` does for a query, though here the size of a clause may
+// differ from batch to batch. `found` has all of the search's leads.
+pub fn along(route: Route, bands: Bands, open: Batch, found: [u64]) -> F64 {
+  var leads = mask.in_both(found, route.searched), missed = copy route.searched
+  mask.subtract(edit missed, found)
+  for clause in route.clauses { mask.intersect(edit leads, clause.passed) }
+  var (once, twice) = near_misses(route.clauses, missed)
+
+  var passes = 0.0, pairs = 0.0, sizes = List<Failures>()
+  for term_count, size in route.by_size() {
+    tallies = bands.tally(open, mask.in_both(leads, size.tried))
+    passes += chance_passes(bands.recount(tallies, mask.in_both(once, size.failed)), term_count)
+    sizes.push(Failures { term_count, failed: size.failed })
+  }
+
+  all = bands.tally(open, leads)
+  for shared in overlaps.conditions(route.clauses, missed) {
+    for (term_count, tried) in route.by_term_count(shared.terms) {
+      (tallies, misses) =
+        (bands.tally(open, mask.in_both(leads, tried)), mask.in_both(shared.misses, tried))
+      passes += chance_passes(bands.recount(tallies, misses), term_count)
+      own = mask.in_both(twice, misses)
+      mask.subtract(edit twice, own)
+      pairs += pairs_from(bands, all, sizes, own, term_count)
+    }
+  }
+
+  distinct_leads(passes, pairs + pairs_from(bands, all, sizes, twice, shared: 0))
+}
+
+// Estimates the false leads of two alternatives, from those that passed by each alone. Some more
+// passed by both, since their chances are separate. The tallies have the batches that missed both.
+pub fn either(first: F64, second: F64, tallies: [Tally]) -> F64 {
+  // A crowded batch weighs more, since it's likelier to pass by each.
+  weight = tallies.sum(tally => F64(tally.misses) * tally.fluke)
+  squares = tallies.sum(tally => F64(tally.misses) * tally.fluke * tally.fluke)
+  both = if weight > 0.0 { first * second * squares / (weight * weight) } else { 0.0 }
+  first + second + both
 }
 
 // Estimates how many leads passed two clauses by separate chances. `twice` is a mask of batches

@@ -72,6 +72,8 @@ pub fn in_both(mask: [u64], other: [u64]) -> List<u64> {
   both
 }
 
+pub inline fn complement(mask: [u64]) -> List<u64> { mask.map(word => ~word) }
+
 pub inline fn is_empty(mask: [u64]) -> Bool { mask.all(word => word == 0) }
 
 pub inline fn count_columns(mask: [u64]) -> Size { mask.sum(word => word.count_ones()) }

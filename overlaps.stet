@@ -1,6 +1,7 @@
 // Clauses that share a term don't pass independently, since one fluke of that term passes them all.
 // So a batch that failed several clauses still came close, if one term is in each of those.
 
+import ./counts { Counts }
 import ./estimate { Clause, Condition }
 import ./mask
 
@@ -14,16 +15,16 @@ pub fn conditions(clauses: [Clause], searched: [u64]) -> List<Condition> {
   overlaps = shared_terms(clauses)
   if overlaps.is_empty() { return found }
 
-  var all = Failures.new(clauses.size, searched.size)
-  for clause in clauses { all.add(clause.passed) }
+  var all = Counts.new(clauses.size, searched.size)
+  for clause in clauses { all.add(mask.complement(clause.passed)) }
   several = all.more_than_one(searched)
 
   for numbers, terms in overlaps {
-    var own = Failures.new(clauses.size, searched.size)
-    for number in numbers { own.add(clauses[number].passed) }
+    var own = Counts.new(clauses.size, searched.size)
+    for number in numbers { own.add(mask.complement(clauses[number].passed)) }
     var misses = copy several
     mask.subtract(edit misses, own.differences(all))
-    if not mask.is_empty(misses) { found.push(Condition { term_count: terms.size, misses }) }
+    if not mask.is_empty(misses) { found.push(Condition { terms, misses }) }
   }
 
   found
@@ -56,45 +57,4 @@ fn shared_terms(clauses: [Clause]) -> Map<List<Size>, List<u64>> {
 
 spec fn are_below(numbers: [Size], limit: Int) -> Bool {
   every number in numbers { number < limit }
-}
-
-// How many clauses each batch failed, as a mask for each binary digit, with the lowest first.
-type Failures { mask_size: Size, digits: List<List<u64>> }
-  claim every digit in @digits { digit.size == @mask_size }
-
-// There are enough digits for a count of `most`.
-fn Failures.new(most: Size, mask_size: Size) -> Failures {
-  Failures { mask_size, digits: List.filled(u64(most).bit_width(), List.filled(mask_size, u64(0))) }
-}
-
-simd fn Failures.add(edit self, passed: [u64]) {
-  require passed.size == @mask_size
-
-  var carry = passed.map(word => ~word)
-  for edit digit in @digits {
-    for at in 0..carry.size {
-      (digit[at], carry[at]) = (digit[at] ^ carry[at], digit[at] & carry[at])
-    }
-  }
-}
-
-fn Failures.more_than_one(self, searched: [u64]) -> List<u64> {
-  require searched.size == @mask_size
-
-  var found = List.filled(@mask_size, u64(0))
-  for place in 1..@digits.size { mask.unite(edit found, @digits[place]) }
-  mask.intersect(edit found, searched)
-  found
-}
-
-// Returns a mask of the batches whose two counts differ.
-simd fn Failures.differences(self, other: Failures) -> List<u64> {
-  require other.mask_size == @mask_size, other.digits.size == @digits.size
-
-  var found = List.filled(@mask_size, u64(0))
-  for place, digit in @digits {
-    for at, word in other.digits[place] { found[at] |= word ^ digit[at] }
-  }
-
-  found
 }

@@ -1,0 +1,64 @@
+// A count for each batch, kept sideways.
+
+import ./mask
+
+// There's a mask for each binary digit, with the lowest first.
+pub type Counts { pub readonly mask_size: Size, digits: List<List<u64>> }
+  claim every digit in @digits { digit.size == @mask_size }
+
+// There are enough digits for a count of `most`.
+pub fn Counts.new(most: Size, mask_size: Size) -> Counts {
+  Counts { mask_size, digits: List.filled(u64(most).bit_width(), List.filled(mask_size, u64(0))) }
+}
+
+// Adds one for each of a mask's batches.
+pub simd fn Counts.add(edit self, take columns: List<u64>) {
+  require columns.size == @mask_size
+
+  var carry = take columns
+  for edit digit in @digits {
+    for at in 0..carry.size {
+      (digit[at], carry[at]) = (digit[at] ^ carry[at], digit[at] & carry[at])
+    }
+  }
+}
+
+pub fn Counts.more_than_one(self, searched: [u64]) -> List<u64> {
+  require searched.size == @mask_size
+
+  var found = List.filled(@mask_size, u64(0))
+  for place in 1..@digits.size { mask.unite(edit found, @digits[place]) }
+  mask.intersect(edit found, searched)
+  found
+}
+
+// Returns a mask of the batches whose two counts differ.
+pub simd fn Counts.differences(self, other: Counts) -> List<u64> {
+  require other.mask_size == @mask_size, other.digits.size == @digits.size
+
+  var found = List.filled(@mask_size, u64(0))
+  for place, digit in @digits {
+    for at, word in other.digits[place] { found[at] |= word ^ digit[at] }
+  }
+
+  found
+}
+
+// Sorts a mask's batches by their counts. It returns each count that there is, with its mask.
+pub fn Counts.split(self, columns: [u64]) -> List<(Size, List<u64>)> {
+  require columns.size == @mask_size
+
+  var parts = List<(Size, List<u64>)>()
+  parts.push((0, columns))
+  for digit in reverse @digits {
+    for (count, part) in parts.take() {
+      var zeros = copy part
+      mask.subtract(edit zeros, digit)
+      ones = mask.in_both(part, digit)
+      if not mask.is_empty(zeros) { parts.push((count * 2, zeros)) }
+      if not mask.is_empty(ones) { parts.push((count * 2 + 1, ones)) }
+    }
+  }
+
+  parts
+}

@@ -1,0 +1,160 @@
+// Estimates the false leads of a search in which some batches are paired for the query's terms.
+//
+// A batch that lacks a term lacks its pairs too. So where a pair is needed, a lead is false just
+// when the pair is there by chance, however its terms came to be seen. That gives a false lead
+// several routes, each of which is judged as a query of its own:
+// - by the terms that its batch isn't paired for
+// - by the pairs of the required terms
+// - by the pairs of one term of a group of alternatives
+//
+// A route only counts the batches that passed all that it leaves out, and no pair is in two routes.
+
+part of batchsig
+
+// The masks have the batches that were tried, those that seem to have the query's terms, and the
+// leads.
+type Outcome { searched: List<u64>, candidates: List<u64>, found: List<u64> }
+
+fn Index.false_leads_with_pairs(self, groups: [Group], outcome: Outcome) -> F64 {
+  var total = @false_leads_by(route_by_terms(groups, outcome.searched), outcome)
+  total += @false_leads_by(@route_by_required(groups, outcome.candidates), outcome)
+
+  var parted = copy outcome.candidates
+  mask.subtract(edit parted, outcome.found)
+  misses = @bands.recount(@bands.tally(@open_batch(), outcome.found), parted)
+
+  var done = Set.of(required_terms(groups).map(asked => asked.term))
+  for place, alternatives in paired_alternatives(groups, done) {
+    partners = @partners_outside(place, groups, outcome.candidates)
+    var by_any = 0.0
+    for asked in alternatives {
+      var route =
+        Route.new(mask.in_both(mask.in_both(outcome.candidates, asked.seen), asked.paired))
+      for others in partners { @require_partner(edit route, asked, others, done) }
+      by_any = estimate.either(by_any, @false_leads_by(route, outcome), misses)
+      done.add(asked.term)
+    }
+
+    total += by_any
+  }
+
+  total
+}
+
+fn Index.false_leads_by(self, route: Route, outcome: Outcome) -> F64 {
+  estimate.along(route, @bands, @open_batch(), outcome.found)
+}
+
+fn route_by_terms(groups: [Group], searched: [u64]) -> Route {
+  var route = Route.new(searched)
+  places = paired_places(groups)
+  for group in groups {
+    var passed = copy group.plain
+    for asked in group.paired {
+      // A term that's in every group is its own partner, so it needs no pair.
+      var unpaired = copy searched
+      if places.get(asked.term)?.size != groups.size { mask.subtract(edit unpaired, asked.paired) }
+      mask.unite(edit passed, mask.in_both(asked.seen, unpaired))
+      route.count_only_in(asked.term, unpaired)
+    }
+
+    route.add(group.terms.map(asked => asked.term), passed)
+  }
+
+  route
+}
+
+fn Index.route_by_required(self, groups: [Group], candidates: [u64]) -> Route {
+  var route = Route.new(candidates), done = Set<u64>()
+  required = required_terms(groups)
+  paired = required.filter(asked => asked.is_paired)
+  if paired.is_empty() { return route }
+
+  places = paired_places(groups)
+  place = paired.flat_map(asked => places.get(asked.term) else [])
+  partners = @partners_outside(place, groups, candidates).filter(others => others.size > 1)
+  for asked in paired {
+    done.add(asked.term)
+    for other in required {
+      if done.has(other.term) { continue }
+      var passed = copy candidates, counted = copy asked.paired
+      mask.subtract(edit passed, @columns_apart(asked, other))
+      mask.unite(edit counted, other.paired)
+      pair = marking.pair(asked.term, other.term)
+      route.count_only_in(pair, counted)
+      route.add([pair], passed)
+    }
+
+    for others in partners { @require_partner(edit route, asked, others, done) }
+  }
+
+  route
+}
+
+// Adds a clause of a term's pairs with some others. If a batch is paired for one of those that's
+// `done`, then their pair was counted with that one.
+fn Index.require_partner(self, edit route: Route, asked: Asked, others: [Asked], done: Set<u64>) {
+  var passed = List.filled(asked.seen.size, u64(0)), pairs = List<u64>()
+  for other in others {
+    var together = copy other.seen, counted = mask.in_both(other.seen, asked.paired)
+    mask.subtract(edit together, @columns_apart(asked, other))
+    mask.unite(edit passed, together)
+    if done.has(other.term) { mask.subtract(edit counted, other.paired) }
+    pair = marking.pair(asked.term, other.term)
+    route.count_only_in(pair, counted)
+    pairs.push(pair)
+  }
+
+  route.add(pairs, passed)
+}
+
+// Returns the terms of each group whose number isn't in `place`. A term is only seen where it has
+// partners in all of those groups.
+fn Index.partners_outside(
+  self,
+  place: [Size],
+  groups: [Group],
+  candidates: [u64],
+) -> List<List<Asked>> {
+  var partners = List<List<Asked>>()
+  for at, group in groups {
+    if place.has(at) { continue }
+    skipped = place + [at]
+    partners.push(group.terms.map(asked => Asked {
+      ..asked,
+      seen: @columns_backing(asked, groups, skipped, candidates),
+    }))
+  }
+
+  partners
+}
+
+// The terms that are groups of one.
+fn required_terms(groups: [Group]) -> List<Asked> {
+  groups.filter_map(group => if group.terms is [only] { only } else { none })
+}
+
+// Returns the numbers of the groups that each paired term is in.
+fn paired_places(groups: [Group]) -> Map<u64, List<Size>> {
+  var places = Map<u64, List<Size>>()
+  for at, group in groups {
+    for asked in group.paired { places.get_or_insert(asked.term, []).push(at) }
+  }
+
+  places
+}
+
+// Returns the paired terms that aren't required, by the numbers of the groups that they're in.
+fn paired_alternatives(groups: [Group], required: Set<u64>) -> Map<List<Size>, List<Asked>> {
+  var alternatives = Map<List<Size>, List<Asked>>(), listed = copy required
+  places = paired_places(groups)
+  for group in groups {
+    for asked in group.paired {
+      if listed.add(asked.term) and places.get(asked.term) is some(place) {
+        alternatives.get_or_insert(place, []).push(asked)
+      }
+    }
+  }
+
+  alternatives
+}
