@@ -3,6 +3,7 @@
 
 import splitmix
 import ./batch { Batch, Span }
+import ./hints { Hints }
 import ./mask
 import ./query { without_repeats }
 
@@ -28,14 +29,29 @@ pub fn end_by(histories: Histories, count: Size) -> Bool {
   }
 }
 
-pub type Marking { pub readonly histories: Histories }
+pub type Marking { pub readonly histories: Histories, hints: Hints }
 
-pub fn Marking.of(take histories: Histories) -> Marking { Marking { histories } }
+pub fn Marking.of(take histories: Histories) -> Marking {
+  hints = hints_for(histories)
+  Marking { histories, hints }
+}
+
+// Leaves room for as many terms again, so that making new hints takes little time for each mark.
+fn hints_for(histories: Histories) -> Hints {
+  var hints = Hints.new(2 * histories.size + 64)
+  for term, history in histories {
+    if history.unmarked_from is none { hints.add(term) }
+  }
+
+  hints
+}
 
 pub fn Marking.new() -> Marking { Marking.of(Map()) }
 
-pub fn Marking.has(self, term: u64) -> Bool {
-  @histories.get(term) is some(history) and history.unmarked_from is none
+pub inline fn Marking.has(self, term: u64) -> Bool {
+  @hints.might_have(term)
+    and @histories.get(term) is some(history)
+    and history.unmarked_from is none
 }
 
 // The terms that are marked, in ascending order.
@@ -64,6 +80,7 @@ pub fn Marking.mark(edit self, term: u64, next: Size) {
   start = history.unmarked_from else return
   if start < next { history.gaps.push(Span { start, end: next }) }
   history.unmarked_from = none
+  if @hints.room > 0 { @hints.add(term) } else { @hints = hints_for(@histories) }
 }
 
 // `open` has the records of the open batch.

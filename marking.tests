@@ -52,3 +52,15 @@ test "a marked term that's repeated makes its pairs once" {
   marking.mark(9, next: 0)
   expect marking.with_pairs([9, 1, 9, 3]) == [9, 1, 9, 3, pair(9, 1), pair(9, 3)]
 }
+
+test "a term is marked just from its mark to its unmark, however many others come and go" {
+  var marking = Marking.new()
+  for n in 0..3000 {
+    marking.mark(u64(n), next: n)
+    if n % 3 == 2 { marking.unmark(u64(n - 1), open: span(n - n % 10, n)) }
+    expect marking.has_any([5000, u64(n)]) and not marking.has_any([u64(n + 1)])
+  }
+
+  expected = List.filled_by(3000, n => u64(n)).filter(n => n % 3 != 1)
+  expect marking.terms() == expected and Marking.of(marking.histories).terms() == expected
+}
