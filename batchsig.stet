@@ -16,7 +16,7 @@ import ./combining
 import ./estimate
 import ./grid { Grid }
 import ./leads
-import ./marking { Histories, Marking }
+import ./marking { Histories, Marking, pair }
 import ./mask
 import ./query as queries
 import ./route { Route }
@@ -66,7 +66,8 @@ pub type Index {
 pub fn Index.new(settings: Settings = Settings {}) -> Index {
   claim result.record_count() == 0 and result.settings == settings
   claim result.batches.size == 1 and result.batches[0].set_bits == 0
-  claim every stream: List<List<u64>> { result.follows(stream) }
+  claim every stream: List<Entry> { result.follows(stream) and result.follows_marks(stream) }
+  claim every term: u64 { not result.is_marked(term) }
 
   Index.of([Batch.empty_at(0)], Grid.new(settings.signature_bits), Signature.new(settings), Map())
 }
@@ -103,11 +104,15 @@ fn Index.open_batch(self) -> Batch { @batches[@batches.size - 1] }
 // batch, it starts a new one. If it's too much even for an empty batch, it gets one to itself.
 pub fn Index.add(edit self, terms: [u64]) -> ignorable Size {
   claim result == old @record_count() and @record_count() == result + 1
-  claim every term in terms { @summarizes(result, term) }
-  claim @keeps_all_of(old self)
-  claim every stream: List<List<u64>> {
-    if (old self).follows(stream) and result < stream.size and stream[result] == terms {
-      @follows(stream)
+  claim @summarizes_all(result, terms)
+  claim @keeps_all_of(old self) and identical(@marking, old @marking)
+  claim every stream: List<Entry> {
+    if (old self).follows(stream) and (old self).is_next(stream, terms) { @follows(stream) }
+  }
+
+  claim every stream: List<Entry> {
+    if (old self).follows_marks(stream) and (old self).is_next(stream, terms) {
+      @follows_marks(stream)
     }
   }
 
@@ -115,7 +120,9 @@ pub fn Index.add(edit self, terms: [u64]) -> ignorable Size {
 
   // Sealed batches stay as they are, and the open one is only sealed if the record doesn't fit.
   claim (old @batches)[..old @batches.size - 1].is_prefix_of(@batches)
-  claim if (old self).has_room_for(terms) { @batches.size == old @batches.size }
+  claim if (old @marking).with_pairs(terms) returns all {
+    if (old self).has_room_for(all) { @batches.size == old @batches.size }
+  }
 
   // The record's own batch is sealed just when the record overcrowds it.
   claim every column, batch in @batches {
@@ -124,11 +131,56 @@ pub fn Index.add(edit self, terms: [u64]) -> ignorable Size {
     }
   }
 
-  if @marking.has_any(terms) { @add_terms(@marking.with_pairs(terms)) } else { @add_terms(terms) }
+  spec var added = terms
+  record = if @marking.has_any(terms) {
+    all = @marking.with_pairs(terms)
+    spec added = all
+    @add_terms(all)
+  } else {
+    @add_terms(terms)
+  }
+
+  prove marking.lists_with_pairs(added, @marking.histories, terms)
+  prove every term: u64 { @was_marked(term, record) == @is_marked(term) }
+  prove every stream: List<Entry> {
+    if (old self).is_next(stream, terms) { stream[record].sets_like(@settings, added) }
+  } by {
+    sets_like_list(old self, stream[record], added)
+  }
+
+  record
 }
 
 // Adds a record whose pairs are among its terms.
 inline fn Index.add_terms(edit self, terms: [u64]) -> Size {
+  claim result == old @record_count() and @record_count() == result + 1
+  claim every term in terms { @summarizes(result, term) }
+  claim @keeps_all_of(old self) and identical(@marking, old @marking)
+  claim every stream: List<Entry> {
+    if (old self).follows(stream)
+        and result < stream.size
+        and stream[result].sets_like(@settings, terms) {
+      @follows(stream)
+    }
+  }
+
+  claim @crowds_no_more_than(old self, @settings.max_fill_percent)
+  claim (old @batches)[..old @batches.size - 1].is_prefix_of(@batches)
+  claim if (old self).has_room_for(terms) { @batches.size == old @batches.size }
+  claim every column, batch in @batches {
+    if batch.records.has(result) {
+      (column == @batches.size - 1) == @is_within(batch.set_bits, @settings.max_fill_percent)
+    }
+  }
+
+  claim every batch in @batches {
+    batch.records.size() == 0
+      or (old @batches).has(batch)
+      or (batch.records.end == result + 1
+        and (batch.records.start == result
+          or batch.records.start == old @open_batch().records.start))
+  }
+
   if not @open.has_room(terms, @bit_limit - @open_batch().set_bits) { @seal() }
   record = @add_to_open_batch(terms)
   if @open_batch().set_bits > @bit_limit { @seal() }
@@ -142,9 +194,11 @@ inline fn Index.add_to_open_batch(edit self, terms: [u64]) -> Size {
   claim @open_batch().records.start == old @open_batch().records.start
   claim @open_batch().set_bits == old @open_batch().set_bits + (old @open).new_bits(terms)
   claim every term in terms { @summarizes(result, term) }
-  claim @keeps_all_of(old self)
-  claim every stream: List<List<u64>> {
-    if (old self).follows(stream) and result < stream.size and stream[result] == terms {
+  claim @keeps_all_of(old self) and identical(@marking, old @marking)
+  claim every stream: List<Entry> {
+    if (old self).follows(stream)
+        and result < stream.size
+        and stream[result].sets_like(@settings, terms) {
       @follows(stream)
     }
   } by {
@@ -163,7 +217,8 @@ inline fn Index.add_to_open_batch(edit self, terms: [u64]) -> Size {
 // new one. It does nothing if the open batch is empty.
 pub fn Index.seal(edit self) {
   claim @record_count() == old @record_count() and @open_batch().records.size() == 0
-  claim @keeps_all_of(old self) and @follows_like(old self)
+  claim @keeps_all_of(old self) and @follows_like(old self) and @follows_marks_like(old self)
+  claim identical(@marking, old @marking)
   claim @batches
     == if old @open_batch().records.size() == 0 {
       old @batches
@@ -180,14 +235,37 @@ pub fn Index.seal(edit self) {
 
 // Marks a term, from the next record on. A record that has a marked term also adds a pair of it
 // with each of its other terms, so that a search can pass over batches where the two never met.
-pub fn Index.mark(edit self, term: u64) { @marking.mark(term, next: @record_count()) }
+pub fn Index.mark(edit self, term: u64) {
+  claim every other: u64 {
+    @is_marked(other) == (other == term or (old self).is_marked(other))
+  }
+
+  claim @has_signatures_of(old self)
+  claim @keeps_all_of(old self) and @follows_like(old self) and @follows_marks_like(old self)
+
+  @marking.mark(term, next: @record_count())
+}
 
 // Unmarks a term, from the next record on. Batches whose records all came while it was marked stay
 // paired for it.
-pub fn Index.unmark(edit self, term: u64) { @marking.unmark(term, open: @open_batch().records) }
+pub fn Index.unmark(edit self, term: u64) {
+  claim every other: u64 {
+    @is_marked(other) == (other != term and (old self).is_marked(other))
+  }
+
+  claim @has_signatures_of(old self)
+  claim @keeps_all_of(old self) and @follows_like(old self) and @follows_marks_like(old self)
+
+  @marking.unmark(term, open: @open_batch().records)
+}
 
 // Lists the terms that are marked now, in ascending order.
-pub fn Index.marked_terms(self) -> List<u64> { @marking.terms() }
+pub fn Index.marked_terms(self) -> List<u64> {
+  claim every term: u64 { result.has(term) == @is_marked(term) }
+  claim every at in 1..result.size { result[at - 1] < result[at] }
+
+  @marking.terms()
+}
 
 // Combines sparse neighbors among the sealed batches that lie wholly within records `from..before`,
 // and returns how many fewer batches there are. Going from the oldest, a batch joins the one before
@@ -202,7 +280,8 @@ pub fn Index.combine(
   max_fill_percent: Percent? = none,
 ) -> ignorable Size {
   claim @open_batch() == old @open_batch()
-  claim @keeps_all_of(old self) and @follows_like(old self)
+  claim @keeps_all_of(old self) and @follows_like(old self) and @follows_marks_like(old self)
+  claim identical(@marking, old @marking)
   claim @crowds_no_more_than(old self, max_fill_percent else @settings.max_fill_percent)
   claim result == old @batches.size - @batches.size
   claim every batch in @batches {
@@ -224,10 +303,16 @@ pub fn Index.combine(
   old_count = @batches.size
   combining.combine(edit @batches, edit @grid, first, end, limit)
   @bands.update(@batches, from: first)
-  prove every stream: List<List<u64>> {
+  prove every stream: List<Entry> {
     if (old self).follows(stream) { @follows(stream) }
   } by {
     combined_follows(old self, self, stream)
+  }
+
+  prove every stream: List<Entry> {
+    if (old self).follows_marks(stream) { @follows_marks(stream) }
+  } by {
+    combined_follows_marks(old self, self, stream)
   }
 
   old_count - @batches.size
@@ -270,7 +355,7 @@ pub fn Index.search(self, query: Query) -> Leads {
     invariant found.size == searched.size
       and every clause in clauses { clause.passed.size == searched.size }
     invariant every column: Int {
-      mask.has(found, column) == (0 <= column < count and @passes_all(column, asked[..at]))
+      mask.has(found, column) == (0 <= column < count and @seems_to_meet(column, asked[..at]))
     }
 
     passed = @columns_with_any(terms)
@@ -278,15 +363,9 @@ pub fn Index.search(self, query: Query) -> Leads {
     clauses.push(estimate.Clause { terms, passed })
   }
 
-  prove every column in 0..count { @passes_all(column, asked) == @passes(column, query) }
-  var with_pairs: F64? = none
-  if asked.size > 1 and not mask.is_empty(found) and @marking.knows_any(asked) {
-    groups = asked.map(terms => @group_of(terms))
-    if groups.any(group => not group.paired.is_empty()) {
-      outcome = Outcome { searched, candidates: found, found: @columns_together(groups, found) }
-      with_pairs = @false_leads_with_pairs(groups, outcome)
-      found = outcome.found
-    }
+  with_pairs = @narrow_by_pairs(asked, searched, edit found)
+  prove every column in 0..count { mask.has(found, column) == @passes(column, query) } by {
+    clauses_pass_alike(self, column, query, asked)
   }
 
   spans = leads.collect(@batches, found)
@@ -302,6 +381,11 @@ pub fn Index.search(self, query: Query) -> Leads {
     }
   } by {
     batching.some_batch_has(@batches, record)
+    prove every column, batch in @batches {
+      if batch.records.has(record) { @passes(column, query) }
+    } by {
+      match_passes(self, column, record, terms, query)
+    }
   }
 
   false_leads = if with_pairs is some(expected) {
@@ -371,15 +455,46 @@ pub spec fn Index.has_bit(self, row: Int, column: Int) -> Bool {
   if column == @batches.size - 1 { @open.marks.get(row) == 1 } else { @grid.has(row, column) }
 }
 
+pub spec fn Index.is_marked(self, term: u64) -> Bool { marking.is_marked(@marking.histories, term) }
+
+pub spec fn Index.was_marked(self, term: u64, record: Int) -> Bool {
+  marking.was_marked(@marking.histories, term, record)
+}
+
+// Whether a batch has records, and the term was marked when each was added.
+pub spec fn Index.is_paired(self, column: Int, term: u64) -> Bool {
+  @batches.get(column) is some(batch) and marking.is_paired(@marking.histories, term, batch.records)
+}
+
+pub spec fn Index.go_together(self, column: Int, term: u64, other: u64) -> Bool {
+  term == other
+    or not (@is_paired(column, term) or @is_paired(column, other))
+    or @seems_to_have(column, pair(term, other))
+}
+
 // Whether a batch's signature fits a query.
 pub spec fn Index.passes(self, column: Int, query: Query) -> Bool {
-  (every term in query.required { @seems_to_have(column, term) })
+  (every term in query.required { @backs(column, term, query) })
     and every group in query.alternatives {
-      any term in group { @seems_to_have(column, term) }
+      any term in group { @backs(column, term, query) }
     }
 }
 
-spec fn Index.passes_all(self, column: Int, clauses: [List<u64>]) -> Bool {
+// Whether a batch seems to have a term, and a partner for it from each of the query's groups. In
+// its own group, that can be the term itself.
+pub spec fn Index.backs(self, column: Int, term: u64, query: Query) -> Bool {
+  @seems_to_have(column, term)
+    and (every other in query.required { @is_partner(column, term, other) })
+    and every group in query.alternatives {
+      any other in group { @is_partner(column, term, other) }
+    }
+}
+
+pub spec fn Index.is_partner(self, column: Int, term: u64, other: u64) -> Bool {
+  @seems_to_have(column, other) and @go_together(column, term, other)
+}
+
+spec fn Index.seems_to_meet(self, column: Int, clauses: [List<u64>]) -> Bool {
   every clause in clauses {
     any term in clause { @seems_to_have(column, term) }
   }
@@ -392,22 +507,62 @@ pub spec fn Index.summarizes(self, record: Int, term: u64) -> Bool {
   }
 }
 
+// The same for all of a record's terms, and for the pairs of those that were marked for it.
 pub spec fn Index.summarizes_all(self, record: Int, terms: [u64]) -> Bool {
-  0 <= record < @record_count() and every term in terms { @summarizes(record, term) }
+  0 <= record < @record_count()
+    and (every term in terms { @summarizes(record, term) })
+    and every term in terms {
+      every other in terms {
+        if other != term and @was_marked(term, record) { @summarizes(record, pair(term, other)) }
+      }
+    }
 }
 
-// Whether this index still summarizes all that an earlier one did.
+// Whether this index still summarizes all that an earlier one did, and expects no more pairs.
 pub spec fn Index.keeps_all_of(self, earlier: Index) -> Bool {
-  @settings == earlier.settings and every record: Int {
-    every term: u64 {
-      if earlier.summarizes(record, term) { @summarizes(record, term) }
+  @settings == earlier.settings
+    and (every record: Int {
+      every term: u64 {
+        if earlier.summarizes(record, term) { @summarizes(record, term) }
+      }
+    })
+    and earlier.record_count() <= @record_count()
+    and every record in 0..earlier.record_count() {
+      every term: u64 {
+        if @was_marked(term, record) { earlier.was_marked(term, record) }
+      }
+    }
+}
+
+// A record, and the terms that were marked when it was added. Only claims use this.
+pub data Entry { terms: List<u64>, marked: List<u64> }
+
+// Whether one of the record's terms or pairs sets this row's bit.
+pub spec fn Entry.sets(self, settings: Settings, row: Int) -> Bool {
+  opaque
+  settings.sets(@terms, row) or any term in @terms {
+    any other in @terms {
+      @marked.has(term)
+        and other != term
+        and any n in 0..settings.bits_per_term { settings.row(pair(term, other), n) == row }
     }
   }
 }
 
+spec fn Entry.sets_like(self, settings: Settings, terms: [u64]) -> Bool {
+  every row in 0..settings.signature_bits { @sets(settings, row) == settings.sets(terms, row) }
+}
+
+// Whether the stream's next record has these terms, and the marks that the index has now.
+pub spec fn Index.is_next(self, stream: [Entry], terms: [u64]) -> Bool {
+  stream.get(@record_count()) is some(entry)
+    and entry.terms == terms
+    and every term: u64 { entry.marked.has(term) == @is_marked(term) }
+}
+
 // Whether this is an index of the stream's first records: each signature has exactly the bits that
 // its own records set.
-pub spec fn Index.follows(self, stream: [List<u64>]) -> Bool {
+pub spec fn Index.follows(self, stream: [Entry]) -> Bool {
   @record_count() <= stream.size and every column, batch in @batches {
     every row in 0..@settings.signature_bits {
       @has_bit(row, column) == is_set_by(@settings, stream, batch.records, row)
@@ -415,15 +570,44 @@ pub spec fn Index.follows(self, stream: [List<u64>]) -> Bool {
   }
 }
 
-pub spec fn is_set_by(settings: Settings, stream: [List<u64>], span: Span, row: Int) -> Bool {
-  any record, terms in stream {
-    span.start <= record < span.end and settings.sets(terms, row)
+pub spec fn is_set_by(settings: Settings, stream: [Entry], span: Span, row: Int) -> Bool {
+  any record, entry in stream {
+    span.start <= record < span.end and entry.sets(settings, row)
+  }
+}
+
+// Whether the index has made up no mark, and has forgotten none that lasted for a whole batch.
+pub spec fn Index.follows_marks(self, stream: [Entry]) -> Bool {
+  @record_count() <= stream.size
+    and (every term: u64 {
+      every record in 0..@record_count() {
+        if @was_marked(term, record) { stream[record].marked.has(term) }
+      }
+    })
+    and every term: u64 {
+      every batch in @batches {
+        if is_marked_for(stream, batch.records, term) {
+          every record in batch.records.start..batch.records.end { @was_marked(term, record) }
+        }
+      }
+    }
+}
+
+pub spec fn is_marked_for(stream: [Entry], span: Span, term: u64) -> Bool {
+  every record, entry in stream {
+    if span.start <= record < span.end { entry.marked.has(term) }
+  }
+}
+
+pub spec fn Index.follows_marks_like(self, earlier: Index) -> Bool {
+  every stream: List<Entry> {
+    if earlier.follows_marks(stream) { @follows_marks(stream) }
   }
 }
 
 // Whether this index follows every stream that an earlier one did.
 pub spec fn Index.follows_like(self, earlier: Index) -> Bool {
-  every stream: List<List<u64>> {
+  every stream: List<Entry> {
     if earlier.follows(stream) { @follows(stream) }
   }
 }
@@ -449,14 +633,14 @@ pub spec fn Index.is_saved_as(self, saved: [u8]) -> Bool {
   saving.holds(saved, @batches, @grid, @open, @marking.histories)
 }
 
-// Whether this index has the same settings, batches, marks and signatures as another.
+// Whether this index has the same settings, batches and signatures as another.
+pub spec fn Index.has_signatures_of(self, other: Index) -> Bool {
+  @settings == other.settings and @batches == other.batches and every column in 0..@batches.size {
+    every row in 0..@settings.signature_bits { @has_bit(row, column) == other.has_bit(row, column) }
+  }
+}
+
+// Whether it has the same marks too, and the same histories of them.
 pub spec fn Index.is_copy_of(self, other: Index) -> Bool {
-  @settings == other.settings
-    and @batches == other.batches
-    and @marking.histories == other.marking.histories
-    and every column in 0..@batches.size {
-      every row in 0..@settings.signature_bits {
-        @has_bit(row, column) == other.has_bit(row, column)
-      }
-    }
+  @has_signatures_of(other) and @marking.histories == other.marking.histories
 }

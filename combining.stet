@@ -25,6 +25,14 @@ pub spec fn is_set_within(batches: [Batch], grid: Grid, span: Span, row: Int) ->
   }
 }
 
+// Whether a span's edges cut none of the batches in two.
+pub spec fn splits_none(span: Span, batches: [Batch]) -> Bool {
+  every batch in batches {
+    not (batch.records.start < span.start < batch.records.end)
+      and not (batch.records.start < span.end < batch.records.end)
+  }
+}
+
 // Whether a batch is one of these, or is made from `batches[first..end]` and within the limit.
 pub spec fn is_allowed(batch: Batch, batches: [Batch], first: Int, end: Int, limit: Int) -> Bool {
   require 0 <= first < end <= batches.size
@@ -58,6 +66,7 @@ pub fn combine(edit batches: List<Batch>, edit grid: Grid, first: Size, end: Siz
   claim has_true_counts(batches, grid)
   claim every at in 0..first { batches[at] == (old batches)[at] }
   claim every batch in batches { is_allowed(batch, old batches, first, end, limit) }
+  claim every batch in batches { splits_none(batch.records, old batches) }
   claim every column in first + 1..grid.width {
     if batches[column].records.end <= (old batches)[end - 1].records.end {
       grid.count_pair(column) > limit
@@ -119,6 +128,7 @@ pub fn combine(edit batches: List<Batch>, edit grid: Grid, first: Size, end: Siz
     invariant every c, laid in batches { laid.set_bits == output.count_set(c) }
     invariant every at in 0..min(first, batches.size) { batches[at] == (old batches)[at] }
     invariant every laid in batches { is_allowed(laid, old batches, first, end, limit) }
+    invariant every laid in batches { splits_none(laid.records, old batches) }
     invariant if start + offset >= first {
       (old batches)[first].records.start <= batches[batches.size - 1].records.start
     }

@@ -4,10 +4,12 @@ import ./mask
 
 // There's a mask for each binary digit, with the lowest first.
 pub type Counts { pub readonly mask_size: Size, digits: List<List<u64>> }
-  claim every digit in @digits { digit.size == @mask_size }
+  claim @digits.size <= 56 and every digit in @digits { digit.size == @mask_size }
 
 // There are enough digits for a count of `most`.
 pub fn Counts.new(most: Size, mask_size: Size) -> Counts {
+  require most < 1 << 56
+
   Counts { mask_size, digits: List.filled(u64(most).bit_width(), List.filled(mask_size, u64(0))) }
 }
 
@@ -47,16 +49,21 @@ pub simd fn Counts.differences(self, other: Counts) -> List<u64> {
 // Sorts a mask's batches by their counts. It returns each count that there is, with its mask.
 pub fn Counts.split(self, columns: [u64]) -> List<(Size, List<u64>)> {
   require columns.size == @mask_size
+  claim every part in result { part.1.size == @mask_size }
 
   var parts = List<(Size, List<u64>)>()
   parts.push((0, columns))
-  for digit in reverse @digits {
+  for place, digit in @digits {
+    invariant every part in parts { part.0 < 1 << place and part.1.size == @mask_size }
+
     for (count, part) in parts.take() {
+      invariant every done in parts { done.0 < 2 << place and done.1.size == @mask_size }
+
       var zeros = copy part
       mask.subtract(edit zeros, digit)
       ones = mask.in_both(part, digit)
-      if not mask.is_empty(zeros) { parts.push((count * 2, zeros)) }
-      if not mask.is_empty(ones) { parts.push((count * 2 + 1, ones)) }
+      if not mask.is_empty(zeros) { parts.push((count, zeros)) }
+      if not mask.is_empty(ones) { parts.push((count + (1 << place), ones)) }
     }
   }
 

@@ -83,6 +83,10 @@ fn from_near_misses(bands: Bands, tallies: [Tally], clauses: [Clause], searched:
 // Does for one route what `from_near_misses` does for a query, though here the size of a clause may
 // differ from batch to batch. `found` has all of the search's leads.
 pub fn along(route: Route, bands: Bands, open: Batch, found: [u64]) -> F64 {
+  require route.searched.size == bands.size() / 64 + 1, found.size == route.searched.size
+  proved require open.set_bits <= bands.settings.signature_bits
+  claim not result < 0.0
+
   var leads = mask.in_both(found, route.searched), missed = copy route.searched
   mask.subtract(edit missed, found)
   for clause in route.clauses { mask.intersect(edit leads, clause.passed) }
@@ -97,7 +101,11 @@ pub fn along(route: Route, bands: Bands, open: Batch, found: [u64]) -> F64 {
 
   all = bands.tally(open, leads)
   for shared in overlaps.conditions(route.clauses, missed) {
+    invariant not pairs < 0.0
+
     for (term_count, tried) in route.by_term_count(shared.terms) {
+      invariant not pairs < 0.0
+
       (tallies, misses) =
         (bands.tally(open, mask.in_both(leads, tried)), mask.in_both(shared.misses, tried))
       passes += chance_passes(bands.recount(tallies, misses), term_count)
@@ -113,11 +121,13 @@ pub fn along(route: Route, bands: Bands, open: Batch, found: [u64]) -> F64 {
 // Estimates the false leads of two alternatives, from those that passed by each alone. Some more
 // passed by both, since their chances are separate. The tallies have the batches that missed both.
 pub fn either(first: F64, second: F64, tallies: [Tally]) -> F64 {
+  claim if not first < 0.0 and not second < 0.0 { not result < 0.0 }
+
   // A crowded batch weighs more, since it's likelier to pass by each.
   weight = tallies.sum(tally => F64(tally.misses) * tally.fluke)
   squares = tallies.sum(tally => F64(tally.misses) * tally.fluke * tally.fluke)
-  both = if weight > 0.0 { first * second * squares / (weight * weight) } else { 0.0 }
-  first + second + both
+  both = first * second * squares / (weight * weight)
+  if weight > 0.0 and both > 0.0 { first + second + both } else { first + second }
 }
 
 // Estimates how many leads passed two clauses by separate chances. `twice` is a mask of batches

@@ -13,6 +13,7 @@ const most_words = 1 << 34
 
 pub fn Hints.new(room: Size) -> Hints {
   require 0 < room <= most_words
+  claim result.room == room
 
   Hints { words: List.filled(room, u64(0)), room }
 }
@@ -30,6 +31,10 @@ pub inline fn Hints.might_have(self, term: u64) -> Bool {
 
 pub fn Hints.add(edit self, term: u64) {
   require @room > 0
+  claim @room == old @room - 1 and @might_have(term)
+  claim every other: u64 {
+    if (old self).might_have(other) { @might_have(other) }
+  }
 
   bit = @bit(term)
   @words[bit / 64] |= u64(1) << (bit % 64)

@@ -38,6 +38,9 @@ pub simd fn intersect(edit mask: [u64], other: [u64]) {
 pub simd fn unite(edit mask: [u64], other: [u64]) {
   require mask.size == other.size
   claim every at in 0..mask.size { mask[at] == (old mask)[at] | other[at] }
+  claim every column: Int {
+    has(mask, column) == (has(old mask, column) or has(other, column))
+  }
 
   for at in 0..mask.size { mask[at] |= other[at] }
 }
@@ -45,6 +48,10 @@ pub simd fn unite(edit mask: [u64], other: [u64]) {
 // Takes the columns of `other` out of `mask`.
 pub simd fn subtract(edit mask: [u64], other: [u64]) {
   require mask.size == other.size
+  claim every at in 0..mask.size { mask[at] == (old mask)[at] & ~other[at] }
+  claim every column: Int {
+    has(mask, column) == (has(old mask, column) and not has(other, column))
+  }
 
   for at in 0..mask.size { mask[at] &= ~other[at] }
 }
@@ -52,6 +59,9 @@ pub simd fn subtract(edit mask: [u64], other: [u64]) {
 // Takes the columns `start..end` out of a mask.
 pub fn remove_range(edit mask: [u64], start: Size, end: Size) {
   require end <= mask.size * 64
+  claim every column: Int {
+    has(mask, column) == (has(old mask, column) and not (start <= column < end))
+  }
 
   for at in start / 64..end.ceil_div(64) {
     mask[at] &= ~word_before(end, at) | word_before(start, at)
@@ -60,12 +70,17 @@ pub fn remove_range(edit mask: [u64], start: Size, end: Size) {
 
 // One word of the mask of all the columns before `end`.
 inline fn word_before(end: Size, at: Size) -> u64 {
+  claim every bit in 0..64 { has_bit(result, bit) == (at * 64 + bit < end) }
+
   if at < end / 64 { u64.max_value() } else if at == end / 64 { low_bits(end % 64) } else { 0 }
 }
 
 pub fn in_both(mask: [u64], other: [u64]) -> List<u64> {
   require mask.size == other.size
   claim result.size == mask.size
+  claim every column: Int {
+    has(result, column) == (has(mask, column) and has(other, column))
+  }
 
   var both = copy mask
   intersect(edit both, other)

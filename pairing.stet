@@ -11,9 +11,59 @@ type Asked { term: u64, seen: List<u64>, paired: List<u64>, is_paired: Bool }
 // query goes by its pairs that have a marked term, and not by all of its pairs.
 type Group { terms: List<Asked>, paired: List<Asked>, plain: List<u64> }
 
+// Takes out of `found`, which has the batches that seem to meet the clauses, those whose terms
+// don't go together. It returns about how many false leads to expect, or none if pairs had no say.
+fn Index.narrow_by_pairs(
+  self,
+  clauses: [List<u64>],
+  searched: [u64],
+  edit found: List<u64>,
+) -> F64? {
+  proved require searched.size == @grid.mask_size(), found.size == searched.size
+  proved require every column: Int {
+    if mask.has(found, column) {
+      0 <= column < @batches.size and @seems_to_meet(column, clauses)
+    }
+  }
+
+  claim found.size == searched.size
+  claim every column: Int {
+    mask.has(found, column) == (mask.has(old found, column) and @passes_all(column, clauses))
+  }
+
+  claim if result is some(expected) { not expected < 0.0 }
+
+  if clauses.size < 2 or not @marking.knows_any(clauses) or mask.is_empty(found) { return none }
+  groups = clauses.map(terms => @group_of(terms))
+  prove every at, terms in clauses { @describes(groups[at]) and groups[at].is_of(terms) }
+  if groups.all(group => group.paired.is_empty()) {
+    prove every terms in clauses {
+      every term in terms {
+        every column: Int { not @is_paired(column, term) }
+      }
+    }
+
+    return none
+  }
+
+  prove every column: Int {
+    @passes_all(column, clauses)
+      == every group in groups { @backs_any(column, group.terms, groups) }
+  } by {
+    groups_pass_alike(self, column, clauses, groups)
+  }
+
+  candidates = replace(edit found, @columns_together(groups, found))
+  @false_leads_with_pairs(groups, Outcome { searched, candidates, found })
+}
+
 fn Index.group_of(self, terms: [u64]) -> Group {
+  claim @describes(result) and result.is_of(terms)
+
   var group = Group { terms: [], paired: [], plain: List.filled(@grid.mask_size(), u64(0)) }
-  for term in terms {
+  for at, term in terms {
+    invariant @describes(group) and group.is_of(terms[..at])
+
     paired = @marking.paired_columns(term, @batches)
     asked = Asked {
       term,
@@ -37,11 +87,37 @@ fn Index.group_of(self, terms: [u64]) -> Group {
 // Of a mask's batches, which seem to have a term of every group, returns those in which each group
 // has a term that's backed by all the others.
 fn Index.columns_together(self, groups: [Group], candidates: [u64]) -> List<u64> {
+  proved require @are_candidates(candidates, groups)
+  claim result.size == candidates.size
+  claim every column: Int {
+    mask.has(result, column)
+      == (mask.has(candidates, column)
+        and every group in groups { @backs_any(column, group.terms, groups) })
+  }
+
   var found = copy candidates
   for at, group in groups {
+    invariant found.size == candidates.size
+    invariant every column: Int {
+      mask.has(found, column)
+        == (mask.has(candidates, column)
+          and every done in groups[..at] { @backs_any(column, done.terms, groups) })
+    }
+
     var met = List.filled(found.size, u64(0))
-    for asked in group.terms {
-      mask.unite(edit met, @columns_backing(asked, groups, [at], found))
+    for next, asked in group.terms {
+      invariant met.size == found.size
+      invariant every column: Int {
+        mask.has(met, column)
+          == (mask.has(found, column) and @backs_any(column, group.terms[..next], groups))
+      }
+
+      backed = @columns_backing(asked, groups, [at], found)
+      prove every column: Int {
+        if @seems_to_have(column, asked.term) { @has_partner(column, asked.term, group.terms) }
+      }
+
+      mask.unite(edit met, backed)
     }
 
     found = met
@@ -59,8 +135,29 @@ fn Index.columns_backing(
   skipped: [Size],
   candidates: [u64],
 ) -> List<u64> {
+  proved require @knows(asked), @are_candidates(candidates, groups)
+  claim result.size == candidates.size
+  claim every column: Int {
+    mask.has(result, column)
+      == (mask.has(candidates, column)
+        and @seems_to_have(column, asked.term)
+        and every at, group in groups {
+          skipped.has(at) or @has_partner(column, asked.term, group.terms)
+        })
+  }
+
   var found = mask.in_both(candidates, asked.seen)
   for at, group in groups {
+    invariant found.size == candidates.size
+    invariant every column: Int {
+      mask.has(found, column)
+        == (mask.has(candidates, column)
+          and @seems_to_have(column, asked.term)
+          and every done in 0..at {
+            skipped.has(done) or @has_partner(column, asked.term, groups[done].terms)
+          })
+    }
+
     if (asked.is_paired or not group.paired.is_empty()) and not skipped.has(at) {
       if mask.is_empty(found) { break }
       mask.intersect(edit found, @columns_with_partner(asked, group))
@@ -73,9 +170,23 @@ fn Index.columns_backing(
 // Returns a mask of the batches that seem to have a term of the group which goes together with this
 // one.
 fn Index.columns_with_partner(self, asked: Asked, group: Group) -> List<u64> {
+  proved require @knows(asked), @describes(group)
+  claim result.size == @grid.mask_size()
+  claim every column: Int {
+    mask.has(result, column)
+      == (0 <= column < @batches.size and @has_partner(column, asked.term, group.terms))
+  }
+
   var found = if asked.is_paired { List.filled(group.plain.size, u64(0)) } else { group.plain }
   others = if asked.is_paired { group.terms[..] } else { group.paired[..] }
-  for other in others {
+  for at, other in others {
+    invariant found.size == @grid.mask_size()
+    invariant every column: Int {
+      mask.has(found, column)
+        == ((not asked.is_paired and mask.has(group.plain, column))
+          or (0 <= column < @batches.size and @has_partner(column, asked.term, others[..at])))
+    }
+
     var partners = copy other.seen
     mask.subtract(edit partners, @columns_apart(asked, other))
     mask.unite(edit found, partners)
@@ -86,9 +197,86 @@ fn Index.columns_with_partner(self, asked: Asked, group: Group) -> List<u64> {
 
 // Returns a mask of the batches in which two terms don't go together.
 fn Index.columns_apart(self, asked: Asked, other: Asked) -> List<u64> {
+  proved require asked.paired.size == @grid.mask_size(), other.paired.size == @grid.mask_size()
+  claim result.size == @grid.mask_size()
+  claim if @knows(asked) and @knows(other) {
+    every column: Int {
+      mask.has(result, column) == not @go_together(column, asked.term, other.term)
+    }
+  }
+
   if asked.term == other.term { return List.filled(asked.paired.size, u64(0)) }
   var apart = copy asked.paired
   mask.unite(edit apart, other.paired)
-  mask.subtract(edit apart, @columns_with_any([marking.pair(asked.term, other.term)]))
+  mask.subtract(edit apart, @columns_with_any([pair(asked.term, other.term)]))
   apart
+}
+
+// `passes` and `backs`, for a query's clauses.
+spec fn Index.passes_all(self, column: Int, clauses: [List<u64>]) -> Bool {
+  every clause in clauses {
+    any term in clause { @backs_all(column, term, clauses) }
+  }
+}
+
+spec fn Index.backs_all(self, column: Int, term: u64, clauses: [List<u64>]) -> Bool {
+  @seems_to_have(column, term) and every clause in clauses {
+    any other in clause { @is_partner(column, term, other) }
+  }
+}
+
+// Whether a batch seems to have one of the terms, and a partner for it in each group.
+spec fn Index.backs_any(self, column: Int, terms: [Asked], groups: [Group]) -> Bool {
+  any asked in terms {
+    @seems_to_have(column, asked.term)
+      and every group in groups { @has_partner(column, asked.term, group.terms) }
+  }
+}
+
+spec fn Index.has_partner(self, column: Int, term: u64, others: [Asked]) -> Bool {
+  any other in others { @is_partner(column, term, other.term) }
+}
+
+// Whether a term's masks are right.
+spec fn Index.knows(self, asked: Asked) -> Bool {
+  asked.has_size(@grid.mask_size())
+    and (every column: Int {
+      mask.has(asked.seen, column)
+        == (0 <= column < @batches.size and @seems_to_have(column, asked.term))
+    })
+    and (every column: Int {
+      mask.has(asked.paired, column) == @is_paired(column, asked.term)
+    })
+    and (asked.is_paired or every column: Int { not @is_paired(column, asked.term) })
+}
+
+spec fn Asked.has_size(self, size: Int) -> Bool { @seen.size == size and @paired.size == size }
+
+spec fn Index.describes(self, group: Group) -> Bool {
+  group.plain.size == @grid.mask_size()
+    and (every asked in group.terms {
+      @knows(asked) and (group.paired.has(asked) or not asked.is_paired)
+    })
+    and (every asked in group.paired { @knows(asked) and group.terms.has(asked) })
+    and every column: Int {
+      mask.has(group.plain, column)
+        == any asked in group.terms { not asked.is_paired and mask.has(asked.seen, column) }
+    }
+}
+
+spec fn Group.is_of(self, terms: [u64]) -> Bool {
+  @terms.size == terms.size and every at, term in terms { @terms[at].term == term }
+}
+
+// Whether each of a mask's batches seems to have a term of every group.
+spec fn Index.are_candidates(self, columns: [u64], groups: [Group]) -> Bool {
+  columns.size == @grid.mask_size()
+    and (every group in groups { @describes(group) })
+    and every column: Int {
+      if mask.has(columns, column) {
+        0 <= column < @batches.size and every group in groups {
+          any asked in group.terms { @seems_to_have(column, asked.term) }
+        }
+      }
+    }
 }

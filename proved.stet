@@ -1,10 +1,17 @@
 // The package's promises, from its user's side. This file is only here for its proofs.
-import ./batchsig { Index, Leads, Percent, Query, Settings, Span, is_set_by }
+import ./batchsig { Entry, Index, Leads, Percent, Query, Settings, Span, is_marked_for, is_set_by }
+import ./marking { pair }
 
-pub type Change = add(List<u64>) | seal | combine(Int, Int, Percent?) | reload
+pub type Change =
+  | add(List<u64>)
+  | seal
+  | mark(u64)
+  | unmark(u64)
+  | combine(Int, Int, Percent?)
+  | reload
 
 // Once a record has been added, any query that it matches leads to it: at once, and after any
-// number of later records, seals, combinings and reloads.
+// number of later records, seals, marks, unmarks, combinings and reloads.
 pub fn add_then_search(
   edit index: Index,
   terms: List<u64>,
@@ -61,6 +68,7 @@ pub fn fill_within(settings: Settings, changes: [Change], most: Percent) -> Inde
 pub fn fill_then_search(settings: Settings, changes: [Change], query: Query) -> (Index, Leads) {
   spec stream = added(changes)
   claim succeeds and result.0.record_count() == stream.size
+  claim succeeds and every term: u64 { result.0.is_marked(term) == marked(changes).has(term) }
   claim succeeds and every batch in result.0.batches {
     batch.set_bits == range_list(0, settings.signature_bits)
       .count(row => is_set_by(settings, stream, batch.records, row))
@@ -75,8 +83,9 @@ pub fn fill_then_search(settings: Settings, changes: [Change], query: Query) -> 
 
   var index = Index.new(settings)
   for at, change in changes {
-    invariant index.settings == settings and index.follows(stream)
+    invariant index.settings == settings and index.follows(stream) and index.follows_marks(stream)
     invariant index.record_count() == added(changes[..at]).size
+    invariant every term: u64 { index.is_marked(term) == marked(changes[..at]).has(term) }
 
     proof starts_alike(changes, at + 1)
     apply(edit index, change)
@@ -90,45 +99,135 @@ pub fn fill_then_search(settings: Settings, changes: [Change], query: Query) -> 
   }
 
   prove every column, batch in index.batches {
-    index.passes(column, query) == fits(settings, stream, batch.records, query)
+    if batch.records.size() > 0 {
+      index.passes(column, query) == fits(settings, stream, batch.records, query)
+    }
+  } by {
+    passes_if_fits(index, stream, column, query)
   }
 
   leads = index.search(query)
   (index, leads)
 }
 
+// Two required terms never lead to a batch that had one of them marked for each of its records, and
+// whose records don't set the bits of their pair.
+pub fn fill_then_require(settings: Settings, changes: [Change], query: Query) -> Leads {
+  spec stream = added(changes)
+  claim succeeds and every span in result.spans {
+    every term in query.required {
+      every other in query.required {
+        if other != term and is_marked_for(stream, span, term) {
+          sets_all_of(settings, stream, span, pair(term, other))
+        }
+      }
+    }
+  }
+
+  fill_then_search(settings, changes, query).1
+}
+
 // The stream of records that the changes add.
-spec fn added(changes: [Change]) -> [List<u64>] {
+spec fn added(changes: [Change]) -> [Entry] {
+  require changes.size <= Size.max_items()
   claim result.size <= changes.size
 
   last = changes.last() else return []
   earlier = added(changes[..changes.size - 1])
-  if last is :add(terms) { earlier + [terms] } else { earlier }
+  if last is :add(terms) {
+    earlier + [Entry { terms, marked: marked(changes[..changes.size - 1]) }]
+  } else {
+    earlier
+  }
+}
+
+// The terms that are marked after the changes.
+spec fn marked(changes: [Change]) -> [u64] {
+  claim result.size <= changes.size
+
+  last = changes.last() else return []
+  earlier = marked(changes[..changes.size - 1])
+  match last {
+    :mark(term) => earlier + [term]
+    :unmark(term) => earlier.filter(other => other != term)
+    else => earlier
+  }
 }
 
 proof fn starts_alike(changes: [Change], count: Int) {
-  require 0 <= count <= changes.size
+  require 0 <= count <= changes.size <= Size.max_items()
   claim added(changes[..count]).is_prefix_of(added(changes))
 
   if count < changes.size { starts_alike(changes[..changes.size - 1], count) }
 }
 
-// Whether a span's records, between them, set the bits of the terms that a query needs.
-spec fn fits(settings: Settings, stream: [List<u64>], span: Span, query: Query) -> Bool {
-  (every term in query.required { sets_all_of(settings, stream, span, term) })
+// Whether a span's records, between them, set the bits of the terms and pairs that a query needs.
+spec fn fits(settings: Settings, stream: [Entry], span: Span, query: Query) -> Bool {
+  (every term in query.required { fits_with(settings, stream, span, query, term) })
     and every group in query.alternatives {
-      any term in group { sets_all_of(settings, stream, span, term) }
+      any term in group { fits_with(settings, stream, span, query, term) }
     }
 }
 
-spec fn sets_all_of(settings: Settings, stream: [List<u64>], span: Span, term: u64) -> Bool {
+spec fn fits_with(
+  settings: Settings,
+  stream: [Entry],
+  span: Span,
+  query: Query,
+  term: u64,
+) -> Bool {
+  sets_all_of(settings, stream, span, term)
+    and (every other in query.required { comes_with(settings, stream, span, term, other) })
+    and every group in query.alternatives {
+      any other in group { comes_with(settings, stream, span, term, other) }
+    }
+}
+
+// Whether the other term seems to be in the span, and goes together with the first.
+spec fn comes_with(settings: Settings, stream: [Entry], span: Span, term: u64, other: u64) -> Bool {
+  needs_pair =
+    term != other and (is_marked_for(stream, span, term) or is_marked_for(stream, span, other))
+  sets_all_of(settings, stream, span, other)
+    and (not needs_pair or sets_all_of(settings, stream, span, pair(term, other)))
+}
+
+proof fn passes_if_fits(index: Index, stream: [Entry], column: Int, query: Query) {
+  require index.follows(stream), index.follows_marks(stream)
+  require 0 <= column < index.batches.size, index.batches[column].records.size() > 0
+
+  spec span = index.batches[column].records
+  claim index.passes(column, query) == fits(index.settings, stream, span, query)
+
+  prove every term: u64 {
+    index.seems_to_have(column, term) == sets_all_of(index.settings, stream, span, term)
+  }
+
+  prove every term: u64 {
+    index.is_paired(column, term) == is_marked_for(stream, span, term)
+  }
+
+  prove every term: u64 {
+    every other: u64 {
+      index.is_partner(column, term, other) == comes_with(index.settings, stream, span, term, other)
+    }
+  }
+
+  prove every term: u64 {
+    index.backs(column, term, query) == fits_with(index.settings, stream, span, query, term)
+  }
+}
+
+spec fn sets_all_of(settings: Settings, stream: [Entry], span: Span, term: u64) -> Bool {
   every n in 0..settings.bits_per_term { is_set_by(settings, stream, span, settings.row(term, n)) }
 }
 
 // What was saved always loads, as the same index.
 pub fn reloaded(index: Index) -> Index {
   claim succeeds and result.is_copy_of(index)
-  claim succeeds and result.keeps_all_of(index) and result.follows_like(index)
+  claim succeeds
+    and result.keeps_all_of(index)
+    and result.follows_like(index)
+    and result.follows_marks_like(index)
 
   Index.from_bytes(index.to_bytes())
 }
@@ -137,6 +236,8 @@ fn apply(edit index: Index, change: Change) {
   match change {
     :add(terms) => index.add(terms)
     :seal => index.seal()
+    :mark(term) => index.mark(term)
+    :unmark(term) => index.unmark(term)
     :combine(before, from, percent) => index.combine(before, from, percent)
     :reload => index = reloaded(index)
   }

@@ -16,6 +16,10 @@ part of batchsig
 type Outcome { searched: List<u64>, candidates: List<u64>, found: List<u64> }
 
 fn Index.false_leads_with_pairs(self, groups: [Group], outcome: Outcome) -> F64 {
+  proved require @are_candidates(outcome.candidates, groups)
+  proved require outcome.searched.size == @grid.mask_size(), outcome.found.size == @grid.mask_size()
+  claim not result < 0.0
+
   var total = @false_leads_by(route_by_terms(groups, outcome.searched), outcome)
   total += @false_leads_by(@route_by_required(groups, outcome.candidates), outcome)
 
@@ -25,9 +29,13 @@ fn Index.false_leads_with_pairs(self, groups: [Group], outcome: Outcome) -> F64 
 
   var done = Set.of(required_terms(groups).map(asked => asked.term))
   for place, alternatives in paired_alternatives(groups, done) {
+    invariant not total < 0.0
+
     partners = @partners_outside(place, groups, outcome.candidates)
     var by_any = 0.0
     for asked in alternatives {
+      invariant not by_any < 0.0
+
       var route =
         Route.new(mask.in_both(mask.in_both(outcome.candidates, asked.seen), asked.paired))
       for others in partners { @require_partner(edit route, asked, others, done) }
@@ -42,10 +50,19 @@ fn Index.false_leads_with_pairs(self, groups: [Group], outcome: Outcome) -> F64 
 }
 
 fn Index.false_leads_by(self, route: Route, outcome: Outcome) -> F64 {
+  proved require route.searched.size == @grid.mask_size(), outcome.found.size == @grid.mask_size()
+  claim not result < 0.0
+
   estimate.along(route, @bands, @open_batch(), outcome.found)
 }
 
 fn route_by_terms(groups: [Group], searched: [u64]) -> Route {
+  proved require every group in groups {
+    group.plain.size == searched.size and have_size(group.paired, searched.size)
+  }
+
+  claim result.searched == searched
+
   var route = Route.new(searched)
   places = paired_places(groups)
   for group in groups {
@@ -65,6 +82,9 @@ fn route_by_terms(groups: [Group], searched: [u64]) -> Route {
 }
 
 fn Index.route_by_required(self, groups: [Group], candidates: [u64]) -> Route {
+  proved require @are_candidates(candidates, groups)
+  claim result.searched == candidates
+
   var route = Route.new(candidates), done = Set<u64>()
   required = required_terms(groups)
   paired = required.filter(asked => asked.is_paired)
@@ -80,9 +100,9 @@ fn Index.route_by_required(self, groups: [Group], candidates: [u64]) -> Route {
       var passed = copy candidates, counted = copy asked.paired
       mask.subtract(edit passed, @columns_apart(asked, other))
       mask.unite(edit counted, other.paired)
-      pair = marking.pair(asked.term, other.term)
-      route.count_only_in(pair, counted)
-      route.add([pair], passed)
+      both = pair(asked.term, other.term)
+      route.count_only_in(both, counted)
+      route.add([both], passed)
     }
 
     for others in partners { @require_partner(edit route, asked, others, done) }
@@ -94,15 +114,19 @@ fn Index.route_by_required(self, groups: [Group], candidates: [u64]) -> Route {
 // Adds a clause of a term's pairs with some others. If a batch is paired for one of those that's
 // `done`, then their pair was counted with that one.
 fn Index.require_partner(self, edit route: Route, asked: Asked, others: [Asked], done: Set<u64>) {
+  proved require route.searched.size == @grid.mask_size()
+  proved require asked.has_size(@grid.mask_size()), have_size(others, @grid.mask_size())
+  claim route.searched == old route.searched
+
   var passed = List.filled(asked.seen.size, u64(0)), pairs = List<u64>()
   for other in others {
     var together = copy other.seen, counted = mask.in_both(other.seen, asked.paired)
     mask.subtract(edit together, @columns_apart(asked, other))
     mask.unite(edit passed, together)
     if done.has(other.term) { mask.subtract(edit counted, other.paired) }
-    pair = marking.pair(asked.term, other.term)
-    route.count_only_in(pair, counted)
-    pairs.push(pair)
+    both = pair(asked.term, other.term)
+    route.count_only_in(both, counted)
+    pairs.push(both)
   }
 
   route.add(pairs, passed)
@@ -116,6 +140,9 @@ fn Index.partners_outside(
   groups: [Group],
   candidates: [u64],
 ) -> List<List<Asked>> {
+  proved require @are_candidates(candidates, groups)
+  claim every others in result { have_size(others, candidates.size) }
+
   var partners = List<List<Asked>>()
   for at, group in groups {
     if place.has(at) { continue }
@@ -131,6 +158,10 @@ fn Index.partners_outside(
 
 // The terms that are groups of one.
 fn required_terms(groups: [Group]) -> List<Asked> {
+  claim every asked in result {
+    any group in groups { group.terms.has(asked) }
+  }
+
   groups.filter_map(group => if group.terms is [only] { only } else { none })
 }
 
@@ -146,6 +177,12 @@ fn paired_places(groups: [Group]) -> Map<u64, List<Size>> {
 
 // Returns the paired terms that aren't required, by the numbers of the groups that they're in.
 fn paired_alternatives(groups: [Group], required: Set<u64>) -> Map<List<Size>, List<Asked>> {
+  claim every _, terms in result {
+    every asked in terms {
+      any group in groups { group.paired.has(asked) }
+    }
+  }
+
   var alternatives = Map<List<Size>, List<Asked>>(), listed = copy required
   places = paired_places(groups)
   for group in groups {
@@ -157,4 +194,8 @@ fn paired_alternatives(groups: [Group], required: Set<u64>) -> Map<List<Size>, L
   }
 
   alternatives
+}
+
+spec fn have_size(terms: [Asked], size: Int) -> Bool {
+  every asked in terms { asked.has_size(size) }
 }

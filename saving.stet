@@ -46,7 +46,8 @@ pub spec fn fit_together(batches: [Batch], grid: Grid, open: Signature, marked: 
     and end_by(marked, batches[grid.width].records.end)
 }
 
-// Whether these are the undamaged bytes of an index with these parts.
+// Whether these are the undamaged bytes of an index with these parts. It leaves out a reader that
+// runs out of memory.
 pub spec fn holds(
   saved: [u8],
   batches: [Batch],
@@ -55,8 +56,12 @@ pub spec fn holds(
   marked: Histories,
 ) -> Bool {
   opaque
-  unwrap(saved) is some(index) and index.has_parts(batches, grid, open, marked)
+  if unwrap(saved) returns body {
+    body is some(index) and index.has_parts(batches, grid, open, marked)
+  }
 }
+
+pub spec fn is_readable(saved: [u8]) -> Bool { unwrap(saved) returns _ }
 
 spec fn SavedIndex.has_parts(
   self,
@@ -148,7 +153,13 @@ fn finish(
   // `before_tiles` relies on a detail of the format that can't be proved, so its work is read back.
   // That's quick, since the tiles are only borrowed. If it's wrong, they're copied the plain way.
   var saved = take out
-  index = SavedIndex { settings, ends, marked, tiles: saved[tiles_start..saved.size - 4] }
+  index = SavedIndex {
+    settings,
+    ends,
+    marked: copy marked,
+    tiles: saved[tiles_start..saved.size - 4],
+  }
+
   if bytes.try_decode<SavedIndex>(saved[..saved.size - 4]) != index {
     saved = concat([bytes.encode(index), [0, 0, 0, 0]])
   }
@@ -174,7 +185,7 @@ fn before_tiles(
   var out = if marked.is_empty() {
     bytes.encode(UnmarkedIndex { settings, ends, tiles: [] })
   } else {
-    bytes.encode(SavedIndex { settings, ends, marked, tiles: [] })
+    bytes.encode(SavedIndex { settings, ends, marked: copy marked, tiles: [] })
   }
 
   // A run of bytes starts with its size, which is written as a number is, but for its kind.
@@ -190,6 +201,8 @@ pub fn decode(saved: [u8]) -> (List<Batch>, Grid, Signature, Histories) fails Da
     fit_together(result.0, result.1, result.2, result.3)
       and holds(saved, result.0, result.1, result.2, result.3)
   }
+
+  claim is_readable(saved)
 
   // Whatever was saved is accepted.
   claim every batches: List<Batch> {

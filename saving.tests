@@ -80,12 +80,13 @@ fn load_history(history: History) -> Index {
   Index.from_bytes(with_checksum(saved))
 }
 
-test "a history is refused if it speaks of records that haven't come yet" {
+test "a history is refused if it speaks of records that haven't come yet, or has an empty gap" {
   (past, future) = (Span { start: 0, end: 5 }, Span { start: 0, end: 6 })
   expect load_history(History { gaps: [past], unmarked_from: none }).marked_terms() == [9]
   expect load_history(History { unmarked_from: 5 }).marked_terms() == []
   expect load_history(History { gaps: [future], unmarked_from: none }) fails Damaged {}
   expect load_history(History { unmarked_from: 6 }) fails Damaged {}
+  expect load_history(History { gaps: [Span { start: 2, end: 2 }] }) fails Damaged {}
 }
 
 // Loads an index of one batch, the open one, whose first few bits are set.

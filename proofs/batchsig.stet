@@ -1,15 +1,15 @@
 part of batchsig
 
-proof fn one_more_record(settings: Settings, stream: [List<u64>], span: Span, longer: Span) {
+proof fn one_more_record(settings: Settings, stream: [Entry], span: Span, longer: Span) {
   require longer.start == span.start, longer.end == span.end + 1, span.end < stream.size
   claim every row in 0..settings.signature_bits {
     is_set_by(settings, stream, longer, row)
-      == (is_set_by(settings, stream, span, row) or settings.sets(stream[span.end], row))
+      == (is_set_by(settings, stream, span, row) or stream[span.end].sets(settings, row))
   }
 }
 
 // If combining loses no bit and makes none up, each signature is still that of its records.
-proof fn combined_follows(before: Index, after: Index, stream: [List<u64>]) {
+proof fn combined_follows(before: Index, after: Index, stream: [Entry]) {
   require before.follows(stream), after.settings == before.settings
   require after.open_batch() == before.open_batch(), after.open.marks == before.open.marks
   require every record: Int {
@@ -40,7 +40,7 @@ proof fn combined_follows(before: Index, after: Index, stream: [List<u64>]) {
 
   prove every record in 0..before.open_batch().records.start {
     every row in 0..after.settings.signature_bits {
-      if after.settings.sets(stream[record], row) {
+      if stream[record].sets(after.settings, row) {
         combining.is_set_for(after.batches, after.grid, record, row)
       }
     }
@@ -49,7 +49,7 @@ proof fn combined_follows(before: Index, after: Index, stream: [List<u64>]) {
   }
 }
 
-internal proof fn count_follows(index: Index, stream: [List<u64>], column: Int) {
+internal proof fn count_follows(index: Index, stream: [Entry], column: Int) {
   require index.follows(stream), 0 <= column < index.batches.size
 
   spec rows = range_list(0, index.settings.signature_bits)
@@ -62,4 +62,79 @@ internal proof fn count_follows(index: Index, stream: [List<u64>], column: Int) 
     row => index.has_bit(row, column),
     row => is_set_by(index.settings, stream, batch.records, row),
   )
+}
+
+// A batch that's made of whole batches had a mark throughout only if each of them did.
+proof fn combined_follows_marks(before: Index, after: Index, stream: [Entry]) {
+  require before.follows_marks(stream), identical(after.marking, before.marking)
+  require after.open_batch() == before.open_batch()
+  require every batch in after.batches { combining.splits_none(batch.records, before.batches) }
+  claim after.follows_marks(stream)
+
+  prove every term: u64 {
+    every batch in after.batches {
+      every record in batch.records.start..batch.records.end {
+        if is_marked_for(stream, batch.records, term) { before.was_marked(term, record) }
+      }
+    }
+  } by {
+    batching.some_batch_has(before.batches, record)
+    prove every part in before.batches {
+      if part.records.has(record) { is_marked_for(stream, part.records, term) }
+    }
+  }
+}
+
+// A record's terms and pairs set the bits that a list of them does.
+proof fn sets_like_list(index: Index, entry: Entry, all: [u64]) {
+  require every term: u64 { entry.marked.has(term) == index.is_marked(term) }
+  require marking.lists_with_pairs(all, index.marking.histories, entry.terms)
+  claim entry.sets_like(index.settings, all)
+}
+
+// The batch of a record that matches has all that the query needs.
+proof fn match_passes(index: Index, column: Int, record: Int, terms: [u64], query: Query) {
+  require 0 <= column < index.batches.size, index.batches[column].records.has(record)
+  require query.matches(terms), index.summarizes_all(record, terms)
+  claim index.passes(column, query)
+
+  prove every term in terms {
+    every other in terms { index.is_partner(column, term, other) }
+  } by {
+    prove pair(term, other) == pair(other, term)
+    prove if index.is_paired(column, term) { index.was_marked(term, record) }
+    prove if index.is_paired(column, other) { index.was_marked(other, record) }
+  }
+
+  prove every term in terms { index.backs(column, term, query) }
+}
+
+// The groups that `Query.clauses` drops ask for nothing more, even of pairs.
+proof fn clauses_pass_alike(index: Index, column: Int, query: Query, clauses: [List<u64>]) {
+  require every clause in clauses { query.implies(clause) }
+  require every term in query.required { clauses.has([term]) }
+  require every group in query.alternatives { query.is_covered(group, clauses) }
+  claim index.passes(column, query) == index.passes_all(column, clauses)
+
+  prove every term: u64 {
+    index.backs(column, term, query) == index.backs_all(column, term, clauses)
+  }
+}
+
+proof fn groups_pass_alike(index: Index, column: Int, clauses: [List<u64>], groups: [Group]) {
+  require groups.size == clauses.size, every at, terms in clauses { groups[at].is_of(terms) }
+  claim index.passes_all(column, clauses)
+    == every group in groups { index.backs_any(column, group.terms, groups) }
+
+  prove every term: u64 {
+    every at, terms in clauses {
+      index.has_partner(column, term, groups[at].terms)
+        == any other in terms { index.is_partner(column, term, other) }
+    }
+  }
+
+  prove every at, terms in clauses {
+    index.backs_any(column, groups[at].terms, groups)
+      == any term in terms { index.backs_all(column, term, clauses) }
+  }
 }

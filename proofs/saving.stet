@@ -22,6 +22,7 @@ proof fn saves_soundly(
   open: Signature,
   marked: Histories,
 ) {
+  require is_readable(saved)
   require fit_together(batches, grid, open, marked), holds(saved, batches, grid, open, marked)
   claim unwrap(saved) is some(index) and index.is_sound()
 
@@ -40,6 +41,7 @@ pub proof fn holds_one(
   other_open: Signature,
   other_marked: Histories,
 ) {
+  require is_readable(saved)
   require fit_together(batches, grid, open, marked), holds(saved, batches, grid, open, marked)
   require fit_together(other_batches, other_grid, other_open, other_marked)
   require holds(saved, other_batches, other_grid, other_open, other_marked)
