@@ -13,6 +13,7 @@ part pairing, routes, proofs/batchsig
 import ./bands { Bands }
 import ./batch as batching
 import ./combining
+import ./counts { Counts }
 import ./estimate
 import ./grid { Grid }
 import ./leads

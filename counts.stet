@@ -6,6 +6,10 @@ import ./mask
 pub type Counts { pub readonly mask_size: Size, digits: List<List<u64>> }
   claim @digits.size <= 56 and every digit in @digits { digit.size == @mask_size }
 
+pub spec fn Counts.is_for(self, most: Size, mask_size: Size) -> Bool {
+  @mask_size == mask_size and @digits.size == u64(most).bit_width()
+}
+
 // There are enough digits for a count of `most`.
 pub fn Counts.new(most: Size, mask_size: Size) -> Counts {
   require most < 1 << 56

@@ -11,6 +11,9 @@ type Asked { term: u64, seen: List<u64>, paired: List<u64>, is_paired: Bool }
 // query goes by its pairs that have a marked term, and not by all of its pairs.
 type Group { terms: List<Asked>, paired: List<Asked>, plain: List<u64> }
 
+// Whether a batch might have this term and one of the group's, and the two not go together.
+fn Asked.may_part_from(self, group: Group) -> Bool { @is_paired or not group.paired.is_empty() }
+
 // Takes out of `found`, which has the batches that seem to meet the clauses, those whose terms
 // don't go together. It returns about how many false leads to expect, or none if pairs had no say.
 fn Index.narrow_by_pairs(
@@ -112,7 +115,7 @@ fn Index.columns_together(self, groups: [Group], candidates: [u64]) -> List<u64>
           == (mask.has(found, column) and @backs_any(column, group.terms[..next], groups))
       }
 
-      backed = @columns_backing(asked, groups, [at], found)
+      backed = @columns_backing(asked, groups, at, found)
       prove every column: Int {
         if @seems_to_have(column, asked.term) { @has_partner(column, asked.term, group.terms) }
       }
@@ -127,12 +130,12 @@ fn Index.columns_together(self, groups: [Group], candidates: [u64]) -> List<u64>
 }
 
 // Of a mask's batches, which seem to have a term of every group, returns those that seem to have
-// this term, and a partner for it in each group whose number isn't skipped.
+// this term, and a partner for it in each group but its own.
 fn Index.columns_backing(
   self,
   asked: Asked,
   groups: [Group],
-  skipped: [Size],
+  own: Size,
   candidates: [u64],
 ) -> List<u64> {
   proved require @knows(asked), @are_candidates(candidates, groups)
@@ -142,7 +145,7 @@ fn Index.columns_backing(
       == (mask.has(candidates, column)
         and @seems_to_have(column, asked.term)
         and every at, group in groups {
-          skipped.has(at) or @has_partner(column, asked.term, group.terms)
+          at == own or @has_partner(column, asked.term, group.terms)
         })
   }
 
@@ -154,11 +157,11 @@ fn Index.columns_backing(
         == (mask.has(candidates, column)
           and @seems_to_have(column, asked.term)
           and every done in 0..at {
-            skipped.has(done) or @has_partner(column, asked.term, groups[done].terms)
+            done == own or @has_partner(column, asked.term, groups[done].terms)
           })
     }
 
-    if (asked.is_paired or not group.paired.is_empty()) and not skipped.has(at) {
+    if at != own and asked.may_part_from(group) {
       if mask.is_empty(found) { break }
       mask.intersect(edit found, @columns_with_partner(asked, group))
     }
@@ -264,19 +267,21 @@ spec fn Index.describes(self, group: Group) -> Bool {
     }
 }
 
+spec fn Index.describes_all(self, groups: [Group]) -> Bool {
+  every group in groups { @describes(group) }
+}
+
 spec fn Group.is_of(self, terms: [u64]) -> Bool {
   @terms.size == terms.size and every at, term in terms { @terms[at].term == term }
 }
 
 // Whether each of a mask's batches seems to have a term of every group.
 spec fn Index.are_candidates(self, columns: [u64], groups: [Group]) -> Bool {
-  columns.size == @grid.mask_size()
-    and (every group in groups { @describes(group) })
-    and every column: Int {
-      if mask.has(columns, column) {
-        0 <= column < @batches.size and every group in groups {
-          any asked in group.terms { @seems_to_have(column, asked.term) }
-        }
+  columns.size == @grid.mask_size() and @describes_all(groups) and every column: Int {
+    if mask.has(columns, column) {
+      0 <= column < @batches.size and every group in groups {
+        any asked in group.terms { @seems_to_have(column, asked.term) }
       }
     }
+  }
 }

@@ -20,8 +20,9 @@ fn Index.false_leads_with_pairs(self, groups: [Group], outcome: Outcome) -> F64 
   proved require outcome.searched.size == @grid.mask_size(), outcome.found.size == @grid.mask_size()
   claim not result < 0.0
 
+  missing = @missing_partners(groups)
   var total = @false_leads_by(route_by_terms(groups, outcome.searched), outcome)
-  total += @false_leads_by(@route_by_required(groups, outcome.candidates), outcome)
+  total += @false_leads_by(@route_by_required(groups, outcome.candidates, missing), outcome)
 
   var parted = copy outcome.candidates
   mask.subtract(edit parted, outcome.found)
@@ -31,7 +32,7 @@ fn Index.false_leads_with_pairs(self, groups: [Group], outcome: Outcome) -> F64 
   for place, alternatives in paired_alternatives(groups, done) {
     invariant not total < 0.0
 
-    partners = @partners_outside(place, groups, outcome.candidates)
+    partners = @partners_outside(place, groups, missing)
     var by_any = 0.0
     for asked in alternatives {
       invariant not by_any < 0.0
@@ -81,8 +82,8 @@ fn route_by_terms(groups: [Group], searched: [u64]) -> Route {
   route
 }
 
-fn Index.route_by_required(self, groups: [Group], candidates: [u64]) -> Route {
-  proved require @are_candidates(candidates, groups)
+fn Index.route_by_required(self, groups: [Group], candidates: [u64], missing: Missing) -> Route {
+  proved require @are_candidates(candidates, groups), @can_count(missing, groups)
   claim result.searched == candidates
 
   var route = Route.new(candidates), done = Set<u64>()
@@ -92,7 +93,7 @@ fn Index.route_by_required(self, groups: [Group], candidates: [u64]) -> Route {
 
   places = paired_places(groups)
   place = paired.flat_map(asked => places.get(asked.term) else [])
-  partners = @partners_outside(place, groups, candidates).filter(others => others.size > 1)
+  partners = @partners_outside(place, groups, missing).filter(others => others.size > 1)
   for asked in paired {
     done.add(asked.term)
     for other in required {
@@ -133,27 +134,77 @@ fn Index.require_partner(self, edit route: Route, asked: Asked, others: [Asked],
 }
 
 // Returns the terms of each group whose number isn't in `place`. A term is only seen where it has
-// partners in all of those groups.
+// partners in all of those groups, as it does if all that it misses are in `place`.
 fn Index.partners_outside(
   self,
   place: [Size],
   groups: [Group],
-  candidates: [u64],
+  missing: Missing,
 ) -> List<List<Asked>> {
-  proved require @are_candidates(candidates, groups)
-  claim every others in result { have_size(others, candidates.size) }
+  proved require @describes_all(groups), @can_count(missing, groups)
+  claim every others in result { have_size(others, @grid.mask_size()) }
 
   var partners = List<List<Asked>>()
   for at, group in groups {
     if place.has(at) { continue }
-    skipped = place + [at]
-    partners.push(group.terms.map(asked => Asked {
-      ..asked,
-      seen: @columns_backing(asked, groups, skipped, candidates),
+    partners.push(group.terms.map(asked => {
+      in_place = @count_missing(asked, groups, number => place.has(number))
+      var seen = copy asked.seen
+      mask.subtract(edit seen, in_place.differences(missing[asked.term]))
+      Asked { ..asked, seen }
     }))
   }
 
   partners
+}
+
+// For each term, in how many groups each batch has no partner for it.
+type Missing = Map<u64, Counts>
+
+fn Index.missing_partners(self, groups: [Group]) -> Missing {
+  proved require @describes_all(groups)
+  claim @can_count(result, groups)
+
+  var missing = Missing()
+  for at, group in groups {
+    invariant every _, counts in missing { counts.is_for(groups.size, @grid.mask_size()) }
+    invariant every done in groups[..at] {
+      every asked in done.terms { missing.has(asked.term) }
+    }
+
+    for next, asked in group.terms {
+      invariant every _, counts in missing { counts.is_for(groups.size, @grid.mask_size()) }
+      invariant every done in groups[..at] {
+        every other in done.terms { missing.has(other.term) }
+      }
+
+      invariant every other in group.terms[..next] { missing.has(other.term) }
+
+      missing[asked.term] = @count_missing(asked, groups, number => number != at)
+    }
+  }
+
+  missing
+}
+
+// Counts the wanted groups in which a batch seems to have a term, but no partner for this one.
+fn Index.count_missing(
+  self,
+  asked: Asked,
+  groups: [Group],
+  is_wanted: pure fn(Size) -> Bool,
+) -> Counts {
+  proved require @knows(asked), @describes_all(groups)
+  claim result.is_for(groups.size, @grid.mask_size())
+
+  var counts = Counts.new(groups.size, @grid.mask_size())
+  for at, group in groups {
+    if asked.may_part_from(group) and is_wanted(at) {
+      counts.add(mask.complement(@columns_with_partner(asked, group)))
+    }
+  }
+
+  counts
 }
 
 // The terms that are groups of one.
@@ -198,4 +249,12 @@ fn paired_alternatives(groups: [Group], required: Set<u64>) -> Map<List<Size>, L
 
 spec fn have_size(terms: [Asked], size: Int) -> Bool {
   every asked in terms { asked.has_size(size) }
+}
+
+// Whether each of the groups' terms has counts, which are of the right size.
+spec fn Index.can_count(self, missing: Missing, groups: [Group]) -> Bool {
+  (every _, counts in missing { counts.is_for(groups.size, @grid.mask_size()) })
+    and every group in groups {
+      every asked in group.terms { missing.has(asked.term) }
+    }
 }
