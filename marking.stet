@@ -109,8 +109,11 @@ pub fn Marking.with_pairs(self, terms: [u64]) -> List<u64> {
   claim lists_with_pairs(result, @histories, terms)
   claim if not @has_any(terms) { result == terms }
 
-  var all = copy terms
-  marked = without_repeats(terms.filter(term => @has(term)))
+  var all = List<u64>()
+  all.reserve(2 * terms.size)
+  all.extend(terms)
+  var marked = terms.filter(term => @has(term))
+  if marked.size > 1 { marked = without_repeats(marked) }
   for done, term in marked {
     invariant terms.is_prefix_of(all) and (done > 0 or all == terms)
     invariant every item in all { terms.has(item) or is_pair_among(@histories, terms, item) }
