@@ -24,11 +24,14 @@ fn has_match(span: Span, query: Query) -> Bool {
 // `matched` counts the spans that have a match.
 data Totals { batches: Int, spans: Int = 0, matched: Int = 0, estimated: F64 = 0.0 }
 
-fn totals_with(marked: [u64]) -> Totals {
+fn filled(marked: [u64]) -> Index {
   var index = Index.new()
   for term in marked { index.mark(term) }
   for record in 0..records { index.add(terms_of(record)) }
+  index
+}
 
+fn totals_of(name: Str, index: Index) -> Totals {
   loaded = Index.from_bytes(index.to_bytes())
   var totals = Totals { batches: index.batches.size }
   for number in 0..host_count {
@@ -40,25 +43,33 @@ fn totals_with(marked: [u64]) -> Totals {
     totals.estimated += leads.false_leads
   }
 
-  Console.print("{totals} with marks on {marked}")
+  Console.print("{name}: {totals}")
   totals
 }
 
+// Every batch is paired, and has every host and an error, so a span with no match is a false lead.
+fn check_estimate(totals: Totals) {
+  false_leads = F64(totals.spans - totals.matched)
+  if (totals.estimated - false_leads).abs() > 0.3 * false_leads { panic("the estimate is far off") }
+}
+
 fn main() {
-  plain = totals_with([])
+  plain = totals_of("no marks", filled([]))
   if (plain.batches, plain.spans, plain.matched) != (759, 151_800, 4009) {
     panic("an index with no marks has changed")
   }
 
-  marked = totals_with([error])
+  var index = filled([error])
+  marked = totals_of("errors marked", index)
   if marked.batches > 770 or marked.spans > 5000 or marked.matched != 4009 {
     panic("marking should leave few spans, and every match")
   }
 
-  false_leads = F64(marked.spans - marked.matched)
-  if (marked.estimated - false_leads).abs() > 0.3 * false_leads { panic("the estimate is far off") }
+  check_estimate(marked)
+  index.combine(before: records / 2, max_fill_percent: 80)
+  check_estimate(totals_of("errors marked, and the older half combined", index))
 
-  common = totals_with([ok])
+  common = totals_of("the other status marked", filled([ok]))
   if (marked.batches, marked.spans, common.batches) != (762, 4634, 1639) {
     panic("README.md's figures are out of date")
   }
