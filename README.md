@@ -33,10 +33,12 @@ A term is any u64, such as a word's hash or an id. Records are numbered from 0. 
 | `Index.new(settings)` | Makes an empty index. The settings are optional. |
 | `add(terms)` | Adds a record and returns its number. A record that would overcrowd the open batch starts a new one. |
 | `seal()` | Ends the open batch early, as at the end of a file. A stream that only repeats itself never crowds a batch, so use this to keep its spans short. |
+| `mark(term)`, `unmark(term)` | Start and stop keeping what comes with a term, from the next record. See "Marking a term". |
+| `marked_terms()` | Lists the terms that are marked now, in ascending order. |
 | `search(query)` | Returns `spans`, one for each batch that might hold a match, and `false_leads`, an estimate. The open batch is searched too. |
 | `combine(before, from, max_fill_percent)` | Joins sparse sealed neighbors that lie wholly within records `from..before`, and returns how many batches that saved. Only `before` is needed. |
 | `batches`, `record_count()` | Show the batches, with the open one last, and the number of records. |
-| `to_bytes()`, `Index.from_bytes(saved)` | Save and load the index. Loading fails with `Damaged` if the bytes were changed. |
+| `to_bytes()`, `Index.from_bytes(saved)` | Save and load the index, with its marks. Loading fails with `Damaged` if the bytes were changed. |
 | `query.matches(terms)` | Tests one record exactly. It needs every required term, and one from each group of alternatives. |
 
 | Setting | Default | What it does |
@@ -47,10 +49,44 @@ A term is any u64, such as a word's hash or an id. Records are numbered from 0. 
 
 With the defaults, a batch takes 4 KiB and holds about 2,800 different terms, and a term that it lacks seems to be there once in 256 times.
 
-## False leads
-`false_leads` estimates how many spans lack the query's terms, and came up only because other terms set the same bits. It goes by the batches that nearly passed, and how crowded they are. So it holds up whether a term is mostly in crowded batches or in sparse ones, however they came to differ.
+## Marking a term
+Nearly every batch of a log has a given host, and has some error, so a search for that host's errors returns nearly all of them. Mark the error status, and the index keeps what came with it. Queries stay as they are.
 
-With the older half of a stream combined to 80% full, its total over 100 searches is within 30% of the truth for a term that's only in the old batches, only in the new ones, in one record or in none (test/periods.stet). **No single search has a bound,** beyond being from zero to the number of spans.
+```stet
+import fnv
+import local/batchsig { Index, Query }
+
+fn term(word: Str) -> u64 { fnv.hash_64(word) }
+
+fn main() {
+  var index = Index.new()
+  index.mark(term("error"))
+  for day in [["error db", "info web"], ["error web", "info db"]] {
+    for line in day { index.add(line.words().map(word => term(word))) }
+    index.seal()
+  }
+
+  // Both days have an error and the db, but only the first has them in one record.
+  for span in index.search(Query { required: [term("error"), term("db")] }).spans {
+    Console.print("{span.start}..{span.end}")  // 0..2
+  }
+}
+```
+
+A record that has a marked term also adds a *pair* of it with each of its other terms. A batch is *paired* for a term if the term was marked when each of its records was added. A search passes over a paired batch that lacks the pairs that a match would have added. Other batches are searched by their terms alone, so you can mark and unmark at any point, and miss nothing. A new mark helps from the next batch on, so call `seal()` too if it should help at once. Combining a paired batch with one that isn't makes one that isn't.
+
+**Mark rare terms, since a common one costs room and time.** A pair crowds a signature as much as a term does. A term that's in nearly every record adds a pair for nearly every other term, so marking it about doubles the number of batches. The index is then twice as large, a search has twice as many false leads, and adding takes three to four times as long. Each further common term adds as much again. These figures are for 2 million records, each with an id, one of 200 hosts and a status, where one in 499 is an error (test/host_errors.stet).
+
+| Marked | Batches | Spans for all 200 hosts' errors | Those with a match |
+|-|-|-|-|
+| Nothing | 759 | 151,800 | 4,009 |
+| The error status | 762 | 4,634 | 4,009 |
+| The other status | 1,639 | 327,800 | 4,009 |
+
+## False leads
+`false_leads` estimates how many spans lack the query's terms, or a pair that a paired batch needs, and came up only because others set the same bits. It goes by the batches that nearly passed, and how crowded they are. So it holds up whether a term is mostly in crowded batches or in sparse ones, however they came to differ.
+
+With the older half of a stream combined to 80% full, its total over 100 searches is within 30% of the truth for a term that's only in the old batches, only in the new ones, in one record or in none (test/periods.stet). That doesn't cover a batch that would pass anyway (see below). **No single search has a bound,** beyond being from zero to the number of spans.
 
 **It runs low for a rare term,** most of all when a search has few leads, since a lone lead looks like a real one. With the defaults, a full batch gives a false lead once in 256 searches for a term that it lacks, and this is how much of that the estimate reports, over 2,000 searches (test/accuracy.stet).
 
@@ -65,12 +101,14 @@ The first figures are for the log of bench/main.stet, and those in parentheses a
 Other streams and queries can be much further off (test/accuracy.stet):
 - If half of a batch's terms are in every batch, the estimate for one id in 4,000 batches is about 40% of the truth.
 - Few leads run low after combining too. With the older half 80% full, an absent id gets 69% of the truth in 55 batches, and 93% in 1,084.
-- A batch that's so crowded that it would pass anyway says nothing, so it's taken to be like the others. For a term that's in every recent batch and no old one, the estimate is 99% of the truth if the old ones are combined to 80% full, but 0% if they're combined to 100%.
+- A batch that would pass anyway, because it's so crowded or is asked for so many alternatives, says nothing, so it's taken to be like the others. **The estimate has no bound there, high or low,** and the promise about terms of one period doesn't cover such batches. For a term that's in every recent batch and no old one, the estimate is 99% of the truth if the old ones are combined to 80% full, but 0% if they're combined to 100%.
 - A very long query may run high. A group of 5,000 alternatives passes any full batch, so half of its spans count as false even if all are real. A real lead for 1,000 required terms does count as real.
 
 With 1,024 bits and 3 to a term, where a search has more false leads, the total for simple queries is within 20% of the truth. For every query of three unrelated terms, including those whose groups share a term, it's within 40% and half a lead for each search (estimate.tests).
 
-**It doesn't count a batch that has the terms in different records.** A signature can't tell those from a match. If you often ask for a pair of terms, give each record a term for the pair too.
+Pairs have the same limits. In the table under "Marking a term", 625 spans are false leads, and the estimates add up to 578. With 4,096 bits and 4 to a term, the total over 20 searches is within 30% and 25 leads for each of 18 shapes of query, whether the marks cover the old batches, the new ones or all, and before and after combining (paired_estimate.tests).
+
+**It doesn't count a batch that has the terms in different records,** unless the batch is paired for one of them. Without a mark, a signature can't tell those from a match.
 
 ## Only for input that you trust
 The package isn't built to withstand hostile terms or saved bytes.
@@ -94,28 +132,32 @@ bench/main.stet indexes a made-up log with five terms to a record.
 | 10 million | 4,257 | 0.21 s | under 2 µs | 0.01 s | 17 MB |
 | 1 billion | 425,657 | 21 s | 70 µs | 0.6 s | 1.7 GB |
 
-A large index takes little more memory than its signatures, even during `combine`. The extra is room for about 80 signatures, and for 2,048 more while a block of them is packed or unpacked. That's 8 MiB with the defaults, but 1 GiB with signatures of 4 million bits. Its saved bytes are as large again, in steps of 64 signatures, and so is an index that's loaded from them. The peak above is all three at once, so drop the old index before you load if memory is short.
+bench/marks.stet times marks, on 10 million records of five terms. With 1,000 marks on rare terms, adding takes up to a third longer than with none. A search for a host's errors takes 6 µs with the mark, and 4 µs without. A search looks up a pair for each marked term and each term of the other groups, so 1,000 marked alternatives against 1,000 others take seconds. Likewise, a record takes time and 8 bytes for each of its pairs while it's added.
+
+A large index takes little more memory than its signatures, even during `combine`. The extra is room for about 80 signatures, and for 2,048 more while a block of them is packed or unpacked. That's 8 MiB with the defaults, but 1 GiB with signatures of 4 million bits. Its saved bytes are as large again, in steps of 64 signatures, and so is an index that's loaded from them. The peak above is all three at once, so drop the old index before you load if memory is short. The index also keeps when each term was marked: an entry for the term, and up to about one span for each batch that it was marked in, however often you mark and unmark it.
 
 Signatures are kept in blocks of 2,048 batches, and `combine` repacks every block from the one that has `from`. With the defaults, that takes a few milliseconds for each, so combine many batches at a time. bench/unusual.stet times that, along with tiny indexes and odd settings.
 
 ## What's proved
-These hold for any settings and records, and any order of adding, sealing, combining, saving and loading. The laws about whole runs are in proved.stet, and the claims on each call are in batchsig.stet.
+These hold for any settings and records, and any order of adding, marking, unmarking, sealing, combining, saving and loading. The laws about whole runs are in proved.stet, and the claims on each call are in batchsig.stet.
 
 - Once a record is added, every query that it matches returns a span that holds it, at once and ever after.
 - The batches start at record 0, end at the last record, and have no gaps or overlaps, so no record is split. Only the open batch can be empty.
-- A batch's signature has the bits of its own records' terms and no others, and `set_bits` is their number.
-- A search returns exactly the batches that have records and whose signatures fit the query, whole, in order and once each.
-- No batch is fuller than `max_fill_percent`, unless it has just one record. For a batch that `combine` made, the limit is that of the call.
-- `add` seals the open batch only if the record doesn't fit in it, and the record's own batch only if the record alone overcrowds it.
+- A batch's signature has the bits of its own records' terms and pairs, and no others, and `set_bits` is their number.
+- A search returns exactly the batches that have records and whose signatures fit the query, whole, in order and once each. To fit, each group needs a term that seems to be there, and that goes together with one from each other group. Two terms don't go together if they differ, one was marked for each of the batch's records, and the signature lacks their pair.
+- So two required terms never lead to a batch that's paired for one of them, and whose signature lacks their pair.
+- `marked_terms` lists just the terms that were marked and not unmarked since, in ascending order. `mark` and `unmark` change no batch or signature.
+- No batch is fuller than `max_fill_percent`, pairs included, unless it has just one record. For a batch that `combine` made, the limit is that of the call.
+- `add` seals the open batch only if the record and its pairs don't fit in it, and the record's own batch only if the record alone overcrowds it.
 - `combine` leaves the open batch alone, and any batch that isn't wholly within its range. Within the range, it leaves no two neighbors that would fit together.
-- What `to_bytes` returns always loads, with the same settings, batches and signatures. For that, each save reads its own header back, and would fall back on a plain, slower encoder.
+- What `to_bytes` returns always loads, with the same settings, batches, signatures and marks, and with each batch paired as it was. For that, each save reads its own header back, and would fall back on a plain, slower encoder.
 - `false_leads` is a number from zero to the number of spans, even with rounding. It's capped at that number on every call.
 - Every index and size in the package is in range. What's checked at run time is that there are no more than 2^56 records or batches, and that the saved bytes fit in a list. That last is the package's one explicit panic.
 
-The proofs say nothing of time or memory. Nor can they vouch for bytes that `to_bytes` didn't write. If those load, their batches cover the stream and their counts are true, but their signatures and the crowding of their sealed batches are taken on trust.
+The proofs say nothing of time or memory. Nor can they vouch for bytes that `to_bytes` didn't write. If those load, their batches cover the stream and their counts are true, but their signatures, their marks and the crowding of their sealed batches are taken on trust.
 
 These are only tested, mostly against a plain model that keeps every record:
 - That `combine` goes from the oldest, when a batch would fit with either neighbor.
-- The value of `false_leads`: how near the truth it is, and that it gives the plain version's answer to the last bit.
-- Which bits a term sets: that they're spread evenly, and never change. The claims take that choice as given.
-- That damaged bytes are refused, that the saved format stays the same, and that saving needs no fallback.
+- The value of `false_leads`: how near the truth it is, and that it gives the plain version's answer to the last bit for a search that uses no pairs. With pairs, it's compared with the truth alone.
+- Which bits a term or a pair sets: that they're spread evenly, and never change. The claims take that choice as given.
+- That damaged bytes are refused, that older saved indexes load, that one with no marks is saved as it always was, and that saving needs no fallback.

@@ -1,8 +1,8 @@
 // Says which batches of a long stream of records might hold what you're looking for, so that you
 // can leave the rest unread.
 //
-// A record is a list of hashed terms. The index keeps no records and no terms, only one small
-// signature (a Bloom filter) for each batch of consecutive records.
+// A record is a list of hashed terms. The index keeps no records, only one small
+// signature (a Bloom filter) for each batch of consecutive records, and when terms were marked.
 
 pub module
 
@@ -36,8 +36,9 @@ pub type Damaged = saving.Damaged
 pub data Leads {
   // The records worth reading, oldest first. Each span is one whole batch.
   spans: List<Span>,
-  // About how many of the spans lack the query's terms, and are here only because other terms set
-  // the same bits. A span that has the terms, but in different records, isn't counted.
+  // About how many of the spans lack the query's terms, or a pair of them that a paired batch
+  // needs, and are here only because others set the same bits. A span that has the terms, but in
+  // different records, isn't counted unless it needs their pair.
   false_leads: F64,
 }
 
