@@ -104,8 +104,6 @@ pub fn along(route: Route, bands: Bands, open: Batch, found: [u64]) -> F64 {
     invariant not pairs < 0.0
 
     for (term_count, tried) in route.by_term_count(shared.terms) {
-      invariant not pairs < 0.0
-
       (tallies, misses) =
         (bands.tally(open, mask.in_both(leads, tried)), mask.in_both(shared.misses, tried))
       passes += chance_passes(bands.recount(tallies, misses), term_count)

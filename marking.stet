@@ -68,7 +68,6 @@ fn hints_for(histories: Histories) -> Hints {
   terms = histories.keys()
   var hints = Hints.new(2 * histories.size + 64)
   for at, term in terms {
-    invariant hints.room >= terms.size - at
     invariant every done in terms[..at] {
       if is_marked(histories, done) { hints.might_have(done) }
     }

@@ -100,7 +100,6 @@ fn Index.columns_together(self, groups: [Group], candidates: [u64]) -> List<u64>
 
   var found = copy candidates
   for at, group in groups {
-    invariant found.size == candidates.size
     invariant every column: Int {
       mask.has(found, column)
         == (mask.has(candidates, column)
@@ -109,16 +108,12 @@ fn Index.columns_together(self, groups: [Group], candidates: [u64]) -> List<u64>
 
     var met = List.filled(found.size, u64(0))
     for next, asked in group.terms {
-      invariant met.size == found.size
       invariant every column: Int {
         mask.has(met, column)
           == (mask.has(found, column) and @backs_any(column, group.terms[..next], groups))
       }
 
       backed = @columns_backing(asked, groups, at, found)
-      prove every column: Int {
-        if @seems_to_have(column, asked.term) { @has_partner(column, asked.term, group.terms) }
-      }
 
       mask.unite(edit met, backed)
     }
@@ -183,7 +178,6 @@ fn Index.columns_with_partner(self, asked: Asked, group: Group) -> List<u64> {
   var found = if asked.is_paired { List.filled(group.plain.size, u64(0)) } else { group.plain }
   others = if asked.is_paired { group.terms[..] } else { group.paired[..] }
   for at, other in others {
-    invariant found.size == @grid.mask_size()
     invariant every column: Int {
       mask.has(found, column)
         == ((not asked.is_paired and mask.has(group.plain, column))

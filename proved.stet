@@ -207,12 +207,6 @@ proof fn passes_if_fits(index: Index, stream: [Entry], column: Int, query: Query
   }
 
   prove every term: u64 {
-    every other: u64 {
-      index.is_partner(column, term, other) == comes_with(index.settings, stream, span, term, other)
-    }
-  }
-
-  prove every term: u64 {
     index.backs(column, term, query) == fits_with(index.settings, stream, span, query, term)
   }
 }

@@ -167,11 +167,6 @@ fn Index.missing_partners(self, groups: [Group]) -> Missing {
 
   var missing = Missing()
   for at, group in groups {
-    invariant every _, counts in missing { counts.is_for(groups.size, @grid.mask_size()) }
-    invariant every done in groups[..at] {
-      every asked in done.terms { missing.has(asked.term) }
-    }
-
     for next, asked in group.terms {
       invariant every _, counts in missing { counts.is_for(groups.size, @grid.mask_size()) }
       invariant every done in groups[..at] {

@@ -100,10 +100,6 @@ proof fn match_passes(index: Index, column: Int, record: Int, terms: [u64], quer
 
   prove every term in terms {
     every other in terms { index.is_partner(column, term, other) }
-  } by {
-    prove pair(term, other) == pair(other, term)
-    prove if index.is_paired(column, term) { index.was_marked(term, record) }
-    prove if index.is_paired(column, other) { index.was_marked(other, record) }
   }
 
   prove every term in terms { index.backs(column, term, query) }
