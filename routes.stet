@@ -134,7 +134,7 @@ fn Index.require_partner(self, edit route: Route, asked: Asked, others: [Asked],
 }
 
 // Returns the terms of each group whose number isn't in `place`. A term is only seen where it has
-// partners in all of those groups, as it does if all that it misses are in `place`.
+// partners in all of those groups.
 fn Index.partners_outside(
   self,
   place: [Size],
@@ -146,16 +146,39 @@ fn Index.partners_outside(
 
   var partners = List<List<Asked>>()
   for at, group in groups {
+    invariant every done in partners { have_size(done, @grid.mask_size()) }
+
     if place.has(at) { continue }
-    partners.push(group.terms.map(asked => {
-      in_place = @count_missing(asked, groups, number => place.has(number))
-      var seen = copy asked.seen
-      mask.subtract(edit seen, in_place.differences(missing[asked.term]))
-      Asked { ..asked, seen }
-    }))
+    var others = List<Asked>()
+    for asked in group.terms {
+      invariant have_size(others, @grid.mask_size())
+
+      others.push(@backed_outside(asked, place, groups, missing[asked.term]))
+    }
+
+    partners.push(others)
   }
 
   partners
+}
+
+// Leaves a term seen just where all the groups in which it has no partner are in `place`.
+fn Index.backed_outside(
+  self,
+  asked: Asked,
+  place: [Size],
+  groups: [Group],
+  missing: Counts,
+) -> Asked {
+  proved require @knows(asked),
+    @describes_all(groups),
+    missing.is_for(groups.size, @grid.mask_size())
+  claim result.has_size(@grid.mask_size())
+
+  in_place = @count_missing(asked, groups, number => place.has(number))
+  var seen = copy asked.seen
+  mask.subtract(edit seen, in_place.differences(missing))
+  Asked { ..asked, seen }
 }
 
 // For each term, in how many groups each batch has no partner for it.
@@ -182,7 +205,8 @@ fn Index.missing_partners(self, groups: [Group]) -> Missing {
   missing
 }
 
-// Counts the wanted groups in which a batch seems to have a term, but no partner for this one.
+// Counts the wanted groups in which each batch has no partner for a term. It leaves out a group
+// that can't be parted from the term, where any term that's seen will do.
 fn Index.count_missing(
   self,
   asked: Asked,
