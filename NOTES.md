@@ -1,11 +1,11 @@
 # Notes
 
 ## Open questions
-None.
+- What should happen to a batch that's only partly forgotten? The ticket's cases all forget whole batches. For now, its span starts at the first kept record, and it keeps its signature, since the forgotten records' bits can't be told from the others. So a search for a term that only they had can still return the rest of that batch, and the estimate doesn't count that as a false lead. Only the oldest batch is ever like that.
 
 ## Rules that must always hold
-1. A search never misses a record: every record that matches lies inside a returned span, whenever I marked or unmarked a term, and whatever I combined, saved or loaded since.
-2. Every record is in exactly one batch, whole. Batches follow each other with no gap or overlap.
+1. A search never misses a record: every kept record that matches lies inside a returned span, whenever I marked or unmarked a term, and whatever I combined, saved or loaded since, or forgot before it.
+2. Every kept record is in exactly one batch, whole. Batches follow each other from the first kept record, with no gap or overlap.
 3. A record can be found as soon as it's added, before its batch is sealed.
 4. Combining batches loses no record, and changes no record's number.
 5. No batch is more crowded than I allowed, unless one record alone makes it so. Pairs count toward that as terms do.
@@ -13,14 +13,21 @@ None.
 7. Combining old batches doesn't make the estimate mislead me about a term that's only in the old ones, or only in the new ones. Nor does sealing early. This doesn't cover a batch that would pass anyway.
 8. An index that I saved before still loads, and a search of it returns the same spans.
 9. If I require two terms, I'm never sent to a batch that's paired for one of them and whose signature lacks their pair.
+10. A search never sends me to a record that I've forgotten, whatever I add, combine, save or load afterwards.
+11. If I keep only a fixed number of recent records, the index stops growing, in memory and when it's saved.
 
 ## Other rules
+- Forgetting drops the records before a number, and returns how many of them weren't forgotten already. A number at or below the first kept record does nothing, and one past the end counts as the number of records so far.
+- The first kept record is 0 until some are forgotten. Records keep their numbers, the count of records includes the forgotten ones, and marked terms stay marked.
+- A batch whose records are all forgotten is gone. It isn't listed, combined or saved, and plays no part in the estimate. If it was the open one, an empty batch takes its place. Forgetting seals nothing.
+- A saved index remembers what was forgotten. One from before there was forgetting loads with nothing forgotten.
+- Forgetting may take as long as combining the whole index. An index that never forgets gives the same answers as before there was forgetting, about as fast.
 - Marking or unmarking a term takes effect from the next record. Neither seals a batch or changes a signature, and doing either twice does nothing more.
 - A record that has a marked term also adds a pair of that term with each of its other, different terms. A pair has no order, and sets as many bits as a term.
-- A batch is paired for a term if that term was marked when each of its records was added. That goes for the open batch and for combined ones. Pairing has no say in which neighbors are combined.
+- A batch is paired for a term if that term was marked when each of its kept records was added. That goes for the open batch and for combined ones, and forgetting a batch's first records can make it paired. (A version from before there was forgetting didn't save a mark that began and ended within one batch, so such a mark pairs nothing.) Pairing has no say in which neighbors are combined.
 - Two terms go together in a batch unless they differ, the batch is paired for one of them, and its signature lacks their pair. A required term counts as a group of one. A batch is returned just when every group has a term that seems to be in it, and that goes together with a term from each other group that also seems to be in it.
 - A saved index keeps its marks, and what each batch is paired for. One from before there were marks loads with none.
-- An index that never had a mark gives the same batches, spans, estimates and saved bytes as before there were marks, about as fast. With 1,000 marks on terms that few records have, adding takes no more than about twice as long as with none.
+- An index that never had a mark, and never forgot, gives the same batches, spans, estimates and saved bytes as before there were marks, about as fast. With 1,000 marks on terms that few records have, adding takes no more than about twice as long as with none.
 - A false lead is a span that's returned only because other bits happen to cover a term, or a pair in a paired batch. One that has the terms in different records isn't counted, unless it needed such a pair.
 - A batch that would pass anyway is taken to be like the others, and the estimate has no bound there, high or low.
 - A record needs every required term, and one term from each group of alternatives.
@@ -33,6 +40,5 @@ None.
 - Neighboring spans aren't joined, so each span is one batch. An empty open batch is never returned.
 - `combine` goes from the oldest batch, and joins each to the one before it if the two fit together. It only runs when it's called.
 - Loading refuses an open batch that breaks rule 5, or that has bits and no records, and a mark on records that haven't come yet, even if the checksum is good.
-- An index that was saved with marks or their histories can't be loaded by a version from before there were marks.
-- No record is ever forgotten, so an index grows with its stream.
+- An index that was saved with marks or their histories can't be loaded by a version from before there were marks. Nor can one that has forgotten records be loaded by a version from before there was forgetting.
 - Saved indexes depend on which bits a term or a pair sets, so that choice must never change.
