@@ -210,6 +210,44 @@ pub fn Grid.split_off(edit self, first: Size) -> Taken {
   @shelf.split_off(first, last)
 }
 
+// Removes the first `count` columns, and moves the rest down to take their place.
+pub fn Grid.remove_first(edit self, count: Size) {
+  require count <= @width
+  claim @height() == old @height() and @width == old @width - count
+  claim every r in 0..@height() {
+    every c in 0..@width { @has(r, c) == (old self).has(r, c + count) }
+  }
+
+  if count == 0 { return }
+  width = @width - count
+  var tiles = @split_off(0)
+  for _ in 0..count / 64 { _ = tiles.next() }
+
+  var low = tiles.next()
+  while @width < width {
+    high = if tiles.size() > 0 { tiles.next() } else { List.filled(low.size, u64(0)) }
+    shift_tile(edit low, high, count % 64)
+    @push_tile(replace(edit low, high), min(width - @width, 64))
+  }
+}
+
+// Drops a tile's first `count` columns, and fills it up from the tile after it.
+simd fn shift_tile(edit tile: [u64], next: [u64], count: masks.Lane64) {
+  require tile.size == next.size
+  claim every row in 0..tile.size { tile[row] == shifted((old tile)[row], next[row], count) }
+
+  for row in 0..tile.size { tile[row] = shifted(tile[row], next[row], count) }
+}
+
+inline fn shifted(low: u64, high: u64, count: masks.Lane64) -> u64 {
+  claim every bit in 0..64 {
+    has_bit(result, bit)
+      == if bit + count < 64 { has_bit(low, bit + count) } else { has_bit(high, bit + count - 64) }
+  }
+
+  if count == 0 { low } else { (low >> count) | (high <<% (64 - count)) }
+}
+
 // Writes every tile, as little-endian words. The last has room for one more column.
 pub fn Grid.write(self, edit out: [u8]) {
   require out.size == @mask_size() * @height() * 8

@@ -5,9 +5,9 @@ fn is_in_pattern(row: Size, column: Size) -> Bool {
   splitmix.mix(u64(column * 1000 + row)) & 1 == 1
 }
 
-fn patterned(width: Size, height: Size = 8) -> Grid {
+fn patterned(width: Size, height: Size = 8, from: Size = 0) -> Grid {
   var grid = Grid.new(height)
-  for column in 0..width {
+  for column in from..width {
     grid.push(List.filled_by(height, row => Mark(Int(is_in_pattern(row, column)))))
   }
 
@@ -58,6 +58,14 @@ test "tiles that are taken out and laid down again are as they were" {
 
   while grid.width < width { grid.push_tile(tiles.next(), min(width - grid.width, 64)) }
   expect grid == patterned(width)
+}
+
+test "removing the first columns leaves the grid that the rest would have made" {
+  width = each(widths)
+  count = min(each(0, 1, 8, 63, 64, 65, 139, block_width, block_width + 70, 10_000), width)
+  var grid = patterned(width)
+  grid.remove_first(count)
+  expect grid == patterned(width, from: count)
 }
 
 test "a grid is written a tile at a time, and read back" {

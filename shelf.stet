@@ -102,7 +102,7 @@ pub type Taken {
 }
   claim are_tall(@blocks, @ready, @height) and are_tall(@blocks, @rest, @height)
 
-pub spec fn Taken.size(self) -> Int { @ready.size + @blocks.size * block_tiles + @rest.size }
+pub fn Taken.size(self) -> Int { @ready.size + @blocks.size * block_tiles + @rest.size }
 
 pub spec fn Taken.word(self, row: Int, at: Int) -> u64 {
   later = at - @ready.size
