@@ -23,11 +23,9 @@ internal fn Batch.keeps_to(self, limit: Size) -> Bool {
   }
 }
 
-// Whether the batches start at record 0 and follow each other with no gap or overlap, and none but
-// the last is empty.
+// Whether the batches follow each other with no gap or overlap, and none but the last is empty.
 pub spec fn cover_stream(batches: [Batch]) -> Bool {
   batches.size > 0
-    and batches[0].records.start == 0
     and (every at in 1..batches.size { batches[at].records.start == batches[at - 1].records.end })
     and (every at in 0..batches.size - 1 { batches[at].records.start < batches[at].records.end })
     and every later in 0..batches.size {
@@ -37,7 +35,7 @@ pub spec fn cover_stream(batches: [Batch]) -> Bool {
 
 pub proof fn some_batch_has(batches: [Batch], record: Int) {
   require cover_stream(batches)
-  claim if 0 <= record < batches[batches.size - 1].records.end {
+  claim if batches[0].records.start <= record < batches[batches.size - 1].records.end {
     any batch in batches { batch.records.has(record) }
   }
 

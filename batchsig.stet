@@ -66,7 +66,7 @@ pub type Index {
   claim marking.end_by(@marking.histories, @batches[@batches.size - 1].records.end)
 
 pub fn Index.new(settings: Settings = Settings {}) -> Index {
-  claim result.record_count() == 0 and result.settings == settings
+  claim result.record_count() == 0 and result.first_kept() == 0 and result.settings == settings
   claim result.batches.size == 1 and result.batches[0].set_bits == 0
   claim every stream: List<Entry> { result.follows(stream) and result.follows_marks(stream) }
   claim every term: u64 { not result.is_marked(term) }
@@ -98,7 +98,11 @@ fn Index.of(
   }
 }
 
+// The number of records that were ever added, forgotten ones included.
 pub fn Index.record_count(self) -> Size { @open_batch().records.end }
+
+// The number of the first record that isn't forgotten. If they all are, that's the next to come.
+pub fn Index.first_kept(self) -> Size { @batches[0].records.start }
 
 fn Index.open_batch(self) -> Batch { @batches[@batches.size - 1] }
 

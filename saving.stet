@@ -23,15 +23,21 @@ Damaged is Shown {
   fn text(self) -> Text { "these bytes aren't a whole, undamaged index" }
 }
 
-// `ends` has the end of each batch's span, and `tiles` has the grid's tiles as little-endian words.
+// `first` is the first kept record, `ends` has the end of each batch's span, and `tiles` has the
+// grid's tiles as little-endian words. The format orders fields by a hash of their names, and these
+// names leave `tiles` last.
 data SavedIndex is Bytes {
   settings: Settings,
+  first: Size = 0,
   ends: List<Size>,
   marked: Histories = Map(),
   tiles: [u8],
 }
 
-// An index with nothing in `marked` is saved without it, just as before there were marks.
+// An index that has forgotten nothing is saved just as before there was forgetting.
+data WholeIndex is Bytes { settings: Settings, ends: List<Size>, marked: Histories, tiles: [u8] }
+
+// If it has nothing in `marked` either, it's saved just as before there were marks.
 data UnmarkedIndex is Bytes { settings: Settings, ends: List<Size>, tiles: [u8] }
 
 // Whether these can be the parts of an index.
@@ -73,6 +79,7 @@ spec fn SavedIndex.has_parts(
   @settings == open.settings
     and @ends.size == batches.size
     and (every at, batch in batches { @ends[at] == batch.records.end })
+    and batches.first()?.records.start == @first
     and @marked == marked
     and has_bits(@tiles, grid, open.marks)
 }
@@ -91,19 +98,19 @@ spec fn has_bits(tiles: [u8], grid: Grid, open: [Mark]) -> Bool {
 
 // The tiles are nearly all of the bytes, so they're written straight to their place.
 pub fn encode(batches: [Batch], grid: Grid, open: Signature, marked: Histories) -> List<u8> {
-  require open.marks.size == grid.height()
+  require open.marks.size == grid.height(), batches.size > 0
   claim holds(result, batches, grid, open, marked)
 
   tile_size = grid.height() * 8
   tiles_size = Size.of(i128(grid.mask_size()) * tile_size) else panic("the grid is in memory")
-  ends = batches.map(batch => batch.records.end)
-  start = before_tiles(open.settings, ends, marked, tiles_size)
+  (first, ends) = (batches[0].records.start, batches.map(batch => batch.records.end))
+  start = before_tiles(open.settings, first, ends, marked, tiles_size)
   end = start.size + tiles_size
 
   var out = List.filled(end + 4, u8(0))
   out[..start.size].copy_from(start)
   write_tiles(grid, open.marks, edit out[start.size..end])
-  finish(out, open.settings, ends, marked, start.size)
+  finish(out, open.settings, first, ends, marked, start.size)
 }
 
 fn write_tiles(grid: Grid, open: [Mark], edit out: [u8]) {
@@ -142,19 +149,21 @@ inline fn with_mark(word: u64, mark: Mark, column: Lane64) -> u64 {
 fn finish(
   take out: List<u8>,
   settings: Settings,
+  first: Size,
   ends: List<Size>,
   marked: Histories,
   tiles_start: Size,
 ) -> List<u8> {
   require tiles_start + 4 <= out.size
   claim unwrap(result)
-    == SavedIndex { settings, ends, marked, tiles: out[tiles_start..out.size - 4] }
+    == SavedIndex { settings, first, ends, marked, tiles: out[tiles_start..out.size - 4] }
 
   // `before_tiles` relies on a detail of the format that can't be proved, so its work is read back.
   // That's quick, since the tiles are only borrowed. If it's wrong, they're copied the plain way.
   var saved = take out
   index = SavedIndex {
     settings,
+    first,
     ends,
     marked: copy marked,
     tiles: saved[tiles_start..saved.size - 4],
@@ -178,14 +187,17 @@ fn unwrap(saved: [u8]) -> SavedIndex? {
 // Returns the bytes of a SavedIndex up to those of its tiles, which the format puts last.
 fn before_tiles(
   settings: Settings,
+  first: Size,
   ends: List<Size>,
   marked: Histories,
   tiles_size: Size,
 ) -> List<u8> {
-  var out = if marked.is_empty() {
+  var out = if first > 0 {
+    bytes.encode(SavedIndex { settings, first, ends, marked: copy marked, tiles: [] })
+  } else if marked.is_empty() {
     bytes.encode(UnmarkedIndex { settings, ends, tiles: [] })
   } else {
-    bytes.encode(SavedIndex { settings, ends, marked: copy marked, tiles: [] })
+    bytes.encode(WholeIndex { settings, ends, marked: copy marked, tiles: [] })
   }
 
   // A run of bytes starts with its size, which is written as a number is, but for its kind.
@@ -237,7 +249,7 @@ spec fn SavedIndex.is_sound(self) -> Bool {
     }
 }
 
-spec fn SavedIndex.start(self, column: Int) -> Int { @ends.get(column - 1) else 0 }
+spec fn SavedIndex.start(self, column: Int) -> Int { @ends.get(column - 1) else @first }
 
 spec fn SavedIndex.count_set(self, column: Int) -> Int {
   height = @settings.signature_bits
@@ -271,12 +283,14 @@ fn load(index: SavedIndex) -> (List<Batch>, Grid, Signature, Histories) fails Da
     )
   }
 
-  var batches = List<Batch>(), start: Size = 0
+  var batches = List<Batch>(), start = index.first
   for column, end in index.ends {
     invariant if column == 0 {
-      start == 0
+      start == index.first
     } else {
-      cover_stream(batches) and start == batches[column - 1].records.end
+      cover_stream(batches)
+        and batches[0].records.start == index.first
+        and start == batches[column - 1].records.end
     }
 
     invariant if 0 < column < index.ends.size { batches[column - 1].records.start < start }

@@ -57,9 +57,9 @@ test "any flipped bit or lost ending is refused" {
 
 fn with_checksum(body: [u8]) -> List<u8> { concat([body, crc.crc32(0, body).le_bytes()]) }
 
-fn forged(settings: Settings, ends: List<Size>, tile_bytes: Size) -> List<u8> {
+fn forged(settings: Settings, ends: List<Size>, tile_bytes: Size, first: Size = 0) -> List<u8> {
   tiles = List.filled(tile_bytes, u8(0))
-  with_checksum(bytes.encode(SavedIndex { settings, ends, tiles }))
+  with_checksum(bytes.encode(SavedIndex { settings, first, ends, tiles }))
 }
 
 test "a good checksum doesn't excuse parts that don't fit together" {
@@ -70,6 +70,16 @@ test "a good checksum doesn't excuse parts that don't fit together" {
   expect Index.from_bytes(forged(small, [1], each(0, 56, 65, 128))) fails Damaged {}
   expect Index.from_bytes(forged(Settings { signature_bits: 1 << 55 }, [1], 64)) fails Damaged {}
   expect Index.from_bytes(with_checksum("not an index")) fails Damaged {}
+}
+
+test "the first batch starts at the first kept record, and is only empty if it's the open one" {
+  index = Index.from_bytes(forged(small, [5, 6], 64, first: 4))
+  expect index.first_kept() == 4 and index.record_count() == 6
+  expect index.search(Query {}).spans == [Span { start: 4, end: 5 }, Span { start: 5, end: 6 }]
+  expect index.to_bytes() == forged(small, [5, 6], 64, first: 4)
+  expect Index.from_bytes(forged(small, [5], 64, first: 5)).first_kept() == 5
+  expect Index.from_bytes(forged(small, [5, 6], 64, first: 5)) fails Damaged {}
+  expect Index.from_bytes(forged(small, [5], 64, first: 6)) fails Damaged {}
 }
 
 fn history_of_9(history: History) -> Histories { Map.of_pairs([(u64(9), history)]) }
@@ -116,24 +126,34 @@ test "no record joins a loaded open batch that its first has overcrowded" {
 test "the tiles are introduced as the format would do it, at any size" {
   tiles = List.filled(each(8, 23, 24, 255, 256, 65_535, 65_536, 1 << 24), u8(0))
   unmarked = bytes.encode(UnmarkedIndex { settings: small, ends: [3, 700], tiles })
-  expect before_tiles(small, [3, 700], Map(), tiles.size) == unmarked[..unmarked.size - tiles.size]
+  expect before_tiles(small, 0, [3, 700], Map(), tiles.size)
+    == unmarked[..unmarked.size - tiles.size]
   marked = history_of_9(History { unmarked_from: none })
-  whole = bytes.encode(SavedIndex { settings: small, ends: [3, 700], marked, tiles })
-  expect before_tiles(small, [3, 700], marked, tiles.size) == whole[..whole.size - tiles.size]
+  whole = bytes.encode(WholeIndex { settings: small, ends: [3, 700], marked, tiles })
+  expect before_tiles(small, 0, [3, 700], marked, tiles.size) == whole[..whole.size - tiles.size]
+  rest = bytes.encode(SavedIndex { settings: small, first: 2, ends: [3, 700], marked, tiles })
+  expect before_tiles(small, 2, [3, 700], marked, tiles.size) == rest[..rest.size - tiles.size]
 }
 
 test "tiles that were introduced wrongly are saved the plain way" {
   tiles = List.filled_by(64, at => u8(at))
   marked = history_of_9(History { unmarked_from: 2 })
   start = each(
-    before_tiles(small, [3], marked, 64),
-    before_tiles(small, [3], marked, 63),
-    before_tiles(small, [4], marked, 64),
-    before_tiles(small, [3], Map(), 64),
+    before_tiles(small, 1, [3], marked, 64),
+    before_tiles(small, 1, [3], marked, 63),
+    before_tiles(small, 1, [4], marked, 64),
+    before_tiles(small, 1, [3], Map(), 64),
+    before_tiles(small, 0, [3], marked, 64),
     [],
   )
-  expect finish(concat([start, tiles, [0, 0, 0, 0]]), small, [3], marked, start.size)
-    == with_checksum(bytes.encode(SavedIndex { settings: small, ends: [3], marked, tiles }))
+  expect finish(concat([start, tiles, [0, 0, 0, 0]]), small, 1, [3], marked, start.size)
+    == with_checksum(bytes.encode(SavedIndex {
+      settings: small,
+      first: 1,
+      ends: [3],
+      marked,
+      tiles,
+    }))
 }
 
 test "the columns of a tile are counted, even if they're full and tall" {
