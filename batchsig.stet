@@ -324,6 +324,32 @@ pub fn Index.combine(
   old_count - @batches.size
 }
 
+// Forgets the records before a number, and returns how many of them weren't forgotten already. The
+// rest keep their numbers. A batch that's only partly forgotten keeps its whole signature.
+//
+// It moves every signature that's kept, so it takes time for each.
+pub fn Index.forget(edit self, before: Int) -> ignorable Size {
+  claim @first_kept() == max(old @first_kept(), min(before, @record_count()))
+  claim result == @first_kept() - old @first_kept() and @record_count() == old @record_count()
+  claim if result == 0 { identical(self, old self) }
+
+  (old_first, first) = (@first_kept(), min(before, @record_count()))
+  if first <= old_first { return 0 }
+
+  gone = @batches[..@grid.width].partition_point(batch => batch.records.end <= first)
+  @batches.remove_range(0, gone)
+  @grid.remove_first(gone)
+  if first < @batches[0].records.end {
+    @batches[0].records.start = first
+  } else {
+    @batches[0] = Batch.empty_at(first)
+    @open.clear()
+  }
+
+  @bands = Bands.of(@settings, @batches)
+  first - old_first
+}
+
 // Finds the batches that might hold a match, the open one included. No match lies outside them.
 pub fn Index.search(self, query: Query) -> Leads {
   // No match is missed.

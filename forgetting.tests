@@ -1,0 +1,118 @@
+// Small cases of forgetting, at the default settings.
+
+import codec
+import ./batchsig { Index, Leads, Query }
+
+type Step = add(List<u64>) | seal | mark(u64) | unmark(u64)
+
+fn index_of(steps: [Step]) -> Index {
+  var index = Index.new()
+  for step in steps {
+    match step {
+      :add(terms) => index.add(terms)
+      :seal => index.seal()
+      :mark(term) => index.mark(term)
+      :unmark(term) => index.unmark(term)
+    }
+  }
+
+  index
+}
+
+fn bounds(index: Index) -> List<(Int, Int)> {
+  index.batches.map(batch => (Int(batch.records.start), Int(batch.records.end)))
+}
+
+fn found(index: Index, required: List<u64>) -> List<(Int, Int)> {
+  index.search(Query { required }).spans.map(span => (Int(span.start), Int(span.end)))
+}
+
+fn three_batches() -> Index {
+  index_of([:add([1]), :add([2]), :seal, :add([1]), :add([3]), :seal, :add([1]), :add([2])])
+}
+
+test "a batch whose records are all forgotten is gone, and the rest keep their numbers" {
+  var index = three_batches()
+  expect index.first_kept() == 0 and index.forget(before: 2) == 2
+  expect index.first_kept() == 2 and index.record_count() == 6
+  expect bounds(index) == [(2, 4), (4, 6)]
+  expect found(index, [1]) == [(2, 4), (4, 6)] and found(index, [2]) == [(4, 6)]
+}
+
+test "a number at or below the first kept record does nothing" {
+  var index = three_batches()
+  index.forget(before: 2)
+  saved = index.to_bytes()
+  for before in [2, 1, 0, -5, Int.min_value()] {
+    expect index.forget(before) == 0 and index.to_bytes() == saved
+  }
+
+  expect index.forget(before: 4) == 2
+  expect index.add([3]) == 6 and found(index, [3]) == [(4, 7)]
+}
+
+test "a number past the end forgets just the records so far" {
+  var index = index_of([:add([1]), :add([2])])
+  if each(true, false) { index.seal() }
+  expect index.forget(before: each(100, Int.max_value())) == 2 and index.first_kept() == 2
+  expect index.search(Query {}) == Leads { spans: [], false_leads: 0.0 }
+  if each(false, true) { index = Index.from_bytes(index.to_bytes()) }
+  expect index.add([1]) == 2
+  expect found(index, [1]) == [(2, 3)] and found(index, [2]) == []
+}
+
+test "a forgotten batch isn't combined" {
+  var index = index_of([:add([1]), :seal, :add([2]), :seal, :add([3]), :seal, :add([4])])
+  index.forget(before: 1)
+  expect index.combine(before: 3, from: 0) == 1 and bounds(index) == [(1, 3), (3, 4)]
+  expect found(index, [1]) == [] and found(index, [2]) == [(1, 3)]
+}
+
+test "a batch that's partly forgotten starts at the first kept record, and keeps its signature" {
+  var index = three_batches()
+  expect index.forget(before: 1) == 1 and bounds(index) == [(1, 2), (2, 4), (4, 6)]
+  expect found(index, [2]) == [(1, 2), (4, 6)] and found(index, [1]) == bounds(index)
+  expect index.combine(before: 4) == 1
+  expect found(Index.from_bytes(index.to_bytes()), [2]) == [(1, 4), (4, 6)]
+}
+
+test "an open batch that's partly forgotten goes on filling" {
+  var index = three_batches()
+  expect index.forget(before: 5) == 5 and index.add([3]) == 6
+  expect bounds(index) == [(5, 7)]
+  expect found(index, [2]) == [(5, 7)] and found(index, [3]) == [(5, 7)]
+}
+
+fn marked_after_one() -> Index {
+  index_of([:add([1, 9]), :seal, :mark(9), :add([1]), :add([2, 9]), :seal, :add([1, 9])])
+}
+
+test "a saved index remembers what was forgotten, and marked terms stay marked" {
+  var index = marked_after_one()
+  expect found(index, [1, 9]) == [(0, 1), (3, 4)]
+  index.forget(before: 1)
+  loaded = Index.from_bytes(index.to_bytes())
+  expect loaded.first_kept() == 1 and loaded.marked_terms() == [9]
+  expect found(loaded, [1, 9]) == [(3, 4)] and found(loaded, [9]) == [(1, 3), (3, 4)]
+}
+
+// What the package saved for `marked_after_one` before there was forgetting. It's mostly zeros.
+fn saved_before_forgetting() -> List<u8> {
+  var tile = List.filled(32_768 * 8, u8(0))
+  for row in [299, 3676, 5124, 9532, 10728, 11640, 11880, 12273] { tile[row * 8] = 7 }
+  for row in [16680, 18364, 23559, 23938, 24298, 24657, 28101, 31788] { tile[row * 8] = 7 }
+  for row in [795, 2782, 8368, 15349, 15764, 17864, 19050, 21929] { tile[row * 8] = 2 }
+  for row in [24311, 27536, 28381, 28686, 30874, 31783, 32523, 32740] { tile[row * 8] = 2 }
+  for row in [335, 781, 1838, 4430, 6320, 16592, 17400, 30140] { tile[row * 8] = 4 }
+  hex = "840e13d8135982dca183362f82e6e2f9190080081832430103046209829e221b8ba102241ff4610100e0"
+    + "5a000004"
+
+  concat([codec.from_hex(hex) else panic("it's in hex"), tile, [0x3c, 0x5a, 0x9e, 0x6d]])
+}
+
+test "an index from before there was forgetting loads with nothing forgotten" {
+  expect marked_after_one().to_bytes() == saved_before_forgetting()
+  var index = Index.from_bytes(saved_before_forgetting())
+  expect index.first_kept() == 0 and found(index, [1, 9]) == [(0, 1), (3, 4)]
+  expect index.forget(before: 3) == 3 and found(index, [9]) == [(3, 4)]
+}
