@@ -347,6 +347,7 @@ pub fn Index.forget(edit self, before: Int) -> ignorable Size {
   }
 
   @bands = Bands.of(@settings, @batches)
+  @marking.forget(before: first)
   first - old_first
 }
 

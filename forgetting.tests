@@ -1,7 +1,7 @@
 // Small cases of forgetting, at the default settings.
 
 import codec
-import ./batchsig { Index, Leads, Query }
+import ./batchsig { Index, Leads, Query, Settings }
 
 type Step = add(List<u64>) | seal | mark(u64) | unmark(u64)
 
@@ -115,4 +115,24 @@ test "an index from before there was forgetting loads with nothing forgotten" {
   var index = Index.from_bytes(saved_before_forgetting())
   expect index.first_kept() == 0 and found(index, [1, 9]) == [(0, 1), (3, 4)]
   expect index.forget(before: 3) == 3 and found(index, [9]) == [(3, 4)]
+}
+
+// Numbers from 256 to 65,535 are all saved in as many bytes, so the sizes can be compared.
+test "an index that keeps a fixed number of records stops growing, though marks come and go" {
+  per_batch = each(1, 7, 1 << 40)
+  var index = Index.new(Settings { signature_bits: 512, bits_per_term: 2 }), sizes = List<Size>()
+  for record in 0..14_000 {
+    if record % 20 == 0 {
+      index.unmark(u64(record + 980))
+      index.mark(u64(record + 1000))
+    }
+
+    if record % 10 < 5 { index.mark(9) } else { index.unmark(9) }
+    index.add([u64(record % 3)])
+    if (record + 1) % per_batch == 0 { index.seal() }
+    index.forget(before: record - 100)
+    if (record + 1) % 1400 == 0 { sizes.push(index.to_bytes().size) }
+  }
+
+  expect sizes == List.filled(10, sizes[0])
 }

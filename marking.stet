@@ -205,6 +205,36 @@ pub fn Marking.unmark(edit self, term: u64, open: Span) {
   if history == History {} { @histories.swap_remove(term) }
 }
 
+// Drops what the histories say of the records before a number, and any that say nothing more.
+pub fn Marking.forget(edit self, before: Size) {
+  claim every count: Size {
+    if end_by(old @histories, count) { end_by(@histories, count) }
+  }
+
+  claim reach_past(@histories, before)
+  claim every term: u64 {
+    is_marked(@histories, term) == is_marked(old @histories, term)
+  }
+
+  claim every term: u64 {
+    every record: Size {
+      record < before
+        or was_marked(@histories, term, record) == was_marked(old @histories, term, record)
+    }
+  }
+
+  @histories.retain((_, history) => history.unmarked_from is not some(end) or end > before)
+  for _, edit history in @histories { history.gaps.retain(gap => gap.end > before) }
+}
+
+// Whether the histories have no mark or gap that had ended before a record came.
+pub spec fn reach_past(histories: Histories, record: Int) -> Bool {
+  every _, history in histories {
+    (history.unmarked_from else record + 1) > record
+      and every gap in history.gaps { gap.end > record }
+  }
+}
+
 // Whether any of the clauses' terms has a history. If not, no batch is paired for them.
 pub inline fn Marking.knows_any(self, clauses: [List<u64>]) -> Bool {
   claim result or every terms in clauses {

@@ -33,6 +33,21 @@ test "marks that come and go within a batch leave nothing behind" {
   expect marking.histories.is_empty()
 }
 
+test "forgetting drops the gaps and marks that had ended, and no term that's still marked" {
+  var marking = Marking.new()
+  marking.mark(8, next: 0)
+  marking.mark(9, next: 2)
+  marking.unmark(9, open: span(4, 5))
+  marking.mark(9, next: 7)
+  marking.unmark(9, open: span(8, 9))
+  marking.forget(before: 6)
+  expect marking.histories[9] == History { gaps: [span(5, 7)], unmarked_from: 9 }
+  marking.forget(before: 8)
+  expect marking.histories[9] == History { unmarked_from: 9 }
+  marking.forget(before: 9)
+  expect marking.histories.keys() == [8] and marking.terms() == [8]
+}
+
 // Saved indexes depend on these, so they must never change. They were worked out apart from this
 // code, from the formula.
 expect pair(1, 9) == 0x9b56_ae49_b3f1_6995 and pair(9, 1) == pair(1, 9)
