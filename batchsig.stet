@@ -110,8 +110,8 @@ fn Index.open_batch(self) -> Batch { @batches[@batches.size - 1] }
 // batch, it starts a new one. If it's too much even for an empty batch, it gets one to itself.
 pub fn Index.add(edit self, terms: [u64]) -> ignorable Size {
   claim result == old @record_count() and @record_count() == result + 1
-  claim @summarizes_all(result, terms)
-  claim @keeps_all_of(old self) and identical(@marking, old @marking)
+  claim @summarizes_all(result, terms) and @keeps_all_of(old self)
+  claim every term: u64 { @is_marked(term) == (old self).is_marked(term) }
   claim every stream: List<Entry> {
     if (old self).follows(stream) and (old self).is_next(stream, terms) { @follows(stream) }
   }
@@ -154,6 +154,7 @@ pub fn Index.add(edit self, terms: [u64]) -> ignorable Size {
     sets_like_list(old self, stream[record], added)
   }
 
+  @marking.settle(open_start: @open_batch().records.start)
   record
 }
 
@@ -262,7 +263,7 @@ pub fn Index.unmark(edit self, term: u64) {
   claim @has_signatures_of(old self)
   claim @keeps_all_of(old self) and @follows_like(old self) and @follows_marks_like(old self)
 
-  @marking.unmark(term, open: @open_batch().records)
+  @marking.unmark(term, next: @record_count())
 }
 
 // Lists the terms that are marked now, in ascending order.

@@ -96,6 +96,23 @@ test "a saved index remembers what was forgotten, and marked terms stay marked" 
   expect found(loaded, [1, 9]) == [(3, 4)] and found(loaded, [9]) == [(1, 3), (3, 4)]
 }
 
+test "a batch is paired once the records from before its mark are forgotten" {
+  late: List<Step> = [:add([1]), :mark(9), :add([1]), :add([2, 9])]
+  after: List<Step> =
+    each([], [:unmark(9)], [:unmark(9), :seal, :add([3])], [:unmark(9), :mark(9), :add([3])])
+
+  var index = index_of(late + after)
+  if each(false, true) { index = Index.from_bytes(index.to_bytes()) }
+  expect found(index, [1, 9]).size == 1
+  index.forget(before: 1)
+  expect found(index, [1, 9]) == [] and found(index, [2, 9]).size == 1
+}
+
+test "a mark that covers neither end of a batch isn't saved" {
+  index = index_of([:add([1]), :mark(9), :add([2]), :unmark(9), :add([3])])
+  expect index.to_bytes() == index_of([:add([1]), :add([2]), :add([3])]).to_bytes()
+}
+
 // What the package saved for `marked_after_one` before there was forgetting. It's mostly zeros.
 fn saved_before_forgetting() -> List<u8> {
   var tile = List.filled(32_768 * 8, u8(0))

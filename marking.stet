@@ -30,7 +30,8 @@ pub fn end_by(histories: Histories, count: Size) -> Bool {
   }
 }
 
-pub type Marking { pub readonly histories: Histories, hints: Hints }
+// `ended` has the terms that may have been unmarked since the last record.
+pub type Marking { pub readonly histories: Histories, hints: Hints, ended: Set<u64> }
   claim every term: u64 {
     if is_marked(@histories, term) { @hints.might_have(term) }
   }
@@ -39,8 +40,8 @@ pub spec fn is_marked(histories: Histories, term: u64) -> Bool {
   histories.get(term) is some(history) and history.unmarked_from is none
 }
 
-// Whether a term is known to have been marked when a record was added. See `unmark` for what's
-// forgotten.
+// Whether a term is known to have been marked when a record was added. See `settle` for what
+// isn't kept.
 pub spec fn was_marked(histories: Histories, term: u64, record: Int) -> Bool {
   histories.get(term) is some(history)
     and 0 <= record < (history.unmarked_from else record + 1)
@@ -56,7 +57,8 @@ pub fn Marking.of(take histories: Histories) -> Marking {
   claim identical(result.histories, histories)
 
   hints = hints_for(histories)
-  Marking { histories, hints }
+  ended = Set.of(histories.keys())
+  Marking { histories, hints, ended }
 }
 
 // Leaves room for as many terms again, so that making new hints takes little time for each mark.
@@ -173,36 +175,66 @@ pub fn Marking.mark(edit self, term: u64, next: Size) {
   if @hints.room > 0 { @hints.add(term) } else { @hints = hints_for(@histories) }
 }
 
-// `open` has the records of the open batch.
-pub fn Marking.unmark(edit self, term: u64, open: Span) {
-  proved require end_by(@histories, open.end)
-  claim end_by(@histories, open.end)
+pub fn Marking.unmark(edit self, term: u64, next: Size) {
+  proved require end_by(@histories, next)
+  claim end_by(@histories, next)
   claim every other: u64 {
     is_marked(@histories, other) == (other != term and is_marked(old @histories, other))
   }
 
   claim every other: u64 {
-    every record in 0..open.end {
-      if record < open.start or is_paired(old @histories, other, open) {
-        was_marked(@histories, other, record) == was_marked(old @histories, other, record)
-      } else {
-        was_marked(old @histories, other, record) or not was_marked(@histories, other, record)
-      }
+    every record in 0..next {
+      was_marked(@histories, other, record) == was_marked(old @histories, other, record)
     }
   }
 
   if not @has(term) { return }
-  edit history = @histories[term]
-  history.unmarked_from = open.end
+  @histories[term].unmarked_from = next
+  @drop_ended_mark(term, from: next)  // It may have met no record.
+  if @histories.has(term) { @ended.add(term) }
+}
 
-  // A mark that came too late for the open batch, or that met no record, can never pair a batch.
-  // Forgetting it leaves a term at most one gap for each batch, however often it's marked.
-  if history.gaps.last() is some(gap) and (gap.end > open.start or gap.end == open.end) {
+// Catches up with a new record, given the open batch's first.
+//
+// A mark that covers only the last records of a batch pairs it once the others are forgotten. But
+// one that covers neither end of it can never pair it. Dropping those leaves a term about one gap
+// for each batch, however often it's marked.
+pub inline fn Marking.settle(edit self, open_start: Size) {
+  claim has_dropped_at_most(@histories, old @histories, open_start + 1)
+
+  if @ended.is_empty() { return }
+  for term in replace(edit @ended, Set()) {
+    invariant has_dropped_at_most(@histories, old @histories, open_start + 1)
+
+    @drop_ended_mark(term, from: open_start + 1)
+  }
+}
+
+// Drops a term's last mark, if that has ended, and began no earlier than record `from`.
+fn Marking.drop_ended_mark(edit self, term: u64, from: Int) {
+  claim has_dropped_at_most(@histories, old @histories, from)
+
+  edit history = @histories.get(term) else return
+  if history.unmarked_from is none { return }
+  if history.gaps.last() is some(gap) and gap.end >= from {
     history.unmarked_from = gap.start
     _ = history.gaps.pop()
   }
 
   if history == History {} { @histories.swap_remove(term) }
+}
+
+// Whether all that's been lost is when terms that aren't marked now were, from record `from` on.
+pub spec fn has_dropped_at_most(histories: Histories, earlier: Histories, from: Int) -> Bool {
+  (every term: u64 { is_marked(histories, term) == is_marked(earlier, term) }) and every term: u64 {
+    every record: Int {
+      if record < from or is_marked(earlier, term) {
+        was_marked(histories, term, record) == was_marked(earlier, term, record)
+      } else {
+        was_marked(earlier, term, record) or not was_marked(histories, term, record)
+      }
+    }
+  }
 }
 
 // Drops what the histories say of the records before a number, and any that say nothing more.

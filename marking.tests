@@ -4,8 +4,8 @@ test "a history has the records that came while its term wasn't marked" {
   var marking = Marking.new()
   marking.mark(9, next: 2)
   marking.mark(9, next: 3)
-  marking.unmark(9, open: span(4, 5))
-  marking.unmark(9, open: span(4, 6))
+  marking.unmark(9, next: 5)
+  marking.unmark(9, next: 6)
   expect marking.histories[9] == History { gaps: [span(0, 2)], unmarked_from: 5 }
   marking.mark(9, next: 7)
   expect marking.histories[9] == History { gaps: [span(0, 2), span(5, 7)], unmarked_from: none }
@@ -14,7 +14,7 @@ test "a history has the records that came while its term wasn't marked" {
 test "unmarking and marking again between two records leaves no gap" {
   var marking = Marking.new()
   marking.mark(9, next: 0)
-  marking.unmark(9, open: span(0, 1))
+  marking.unmark(9, next: 1)
   marking.mark(9, next: 1)
   expect marking.histories[9] == History { unmarked_from: none }
 }
@@ -24,22 +24,34 @@ test "marks that come and go within a batch leave nothing behind" {
   for record in 11..100 by 2 {
     for term in [9, u64(record)] {
       marking.mark(term, next: record)
-      marking.unmark(term, open: span(10, record + 1))
+      marking.unmark(term, next: record + 1)
     }
+
+    marking.settle(open_start: 10)
   }
 
-  marking.mark(9, next: 100)
-  marking.unmark(9, open: span(100, 100))
+  marking.mark(9, next: 101)
+  marking.unmark(9, next: 101)
   expect marking.histories.is_empty()
+}
+
+test "a mark on a batch's last records is kept, unless another record joins them" {
+  is_sealed = each(false, true)
+  var marking = Marking.new()
+  marking.mark(9, next: 11)
+  marking.unmark(9, next: 13)
+  if each(false, true) { marking = Marking.of(marking.histories) }
+  marking.settle(open_start: if is_sealed { 13 } else { 10 })
+  expect marking.histories.has(9) == is_sealed
 }
 
 test "forgetting drops the gaps and marks that had ended, and no term that's still marked" {
   var marking = Marking.new()
   marking.mark(8, next: 0)
   marking.mark(9, next: 2)
-  marking.unmark(9, open: span(4, 5))
+  marking.unmark(9, next: 5)
   marking.mark(9, next: 7)
-  marking.unmark(9, open: span(8, 9))
+  marking.unmark(9, next: 9)
   marking.forget(before: 6)
   expect marking.histories[9] == History { gaps: [span(5, 7)], unmarked_from: 9 }
   marking.forget(before: 8)
@@ -72,7 +84,7 @@ test "a term is marked just from its mark to its unmark, however many others com
   var marking = Marking.new()
   for n in 0..3000 {
     marking.mark(u64(n), next: n)
-    if n % 3 == 2 { marking.unmark(u64(n - 1), open: span(n - n % 10, n)) }
+    if n % 3 == 2 { marking.unmark(u64(n - 1), next: n) }
     expect marking.has_any([5000, u64(n)]) and not marking.has_any([u64(n + 1)])
   }
 
