@@ -256,14 +256,17 @@ pub fn Marking.forget(edit self, before: Size) {
   }
 
   @histories.retain((_, history) => history.unmarked_from is not some(end) or end > before)
-  for _, edit history in @histories { history.gaps.retain(gap => gap.end > before) }
+
+  // A gap that ends just there stays, so that `unmark` can still tell if the mark met no record.
+  for _, edit history in @histories { history.gaps.retain(gap => gap.end >= before) }
 }
 
-// Whether the histories have no mark or gap that had ended before a record came.
+// Whether each term that has a history is marked, or was unmarked after this record came, and has
+// no gap that ends before it.
 pub spec fn reach_past(histories: Histories, record: Int) -> Bool {
   every _, history in histories {
     (history.unmarked_from else record + 1) > record
-      and every gap in history.gaps { gap.end > record }
+      and every gap in history.gaps { gap.end >= record }
   }
 }
 

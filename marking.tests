@@ -60,6 +60,14 @@ test "forgetting drops the gaps and marks that had ended, and no term that's sti
   expect marking.histories.keys() == [8] and marking.terms() == [8]
 }
 
+test "a mark that meets no record leaves nothing behind, even if all before it are forgotten" {
+  var marking = Marking.new()
+  marking.mark(0, next: 1)
+  marking.forget(before: 1)
+  marking.unmark(0, next: 1)
+  expect marking.histories.is_empty()
+}
+
 // Saved indexes depend on these, so they must never change. They were worked out apart from this
 // code, from the formula.
 expect pair(1, 9) == 0x9b56_ae49_b3f1_6995 and pair(9, 1) == pair(1, 9)

@@ -13,6 +13,7 @@ type Model {
   settings: Settings,
   records: List<List<u64>> = [],
   starts: List<Size> = [0],
+  since: Size = 0,  // The oldest batch also has the bits of the forgotten records from here on.
   marked: Set<u64> = Set(),
   marked_at: List<Set<u64>> = [],  // What was marked when each record was added.
 }
@@ -25,7 +26,8 @@ fn Model.spans(self) -> List<Span> {
 
 fn Model.signature(self, start: Size, end: Size) -> Set<Size> {
   var rows = Set<Size>()
-  for record in start..end {
+  from = if start == @starts[0] { @since } else { start }
+  for record in from..end {
     for term in @records[record] {
       rows.extend(@settings.rows(term))
       if not @marked_at[record].has(term) { continue }
@@ -63,6 +65,19 @@ fn Model.combine(edit self, from: Int, before: Int, percent: Int) {
       at += 1
     }
   }
+}
+
+// Forgets one record at a time, and returns how many.
+fn Model.forget(edit self, before: Int) -> Int {
+  var count = 0
+  while @starts[0] < before and @starts[0] < @records.size {
+    @starts[0] += 1
+    count += 1
+    if @starts[0] == (@starts.get(1) else @records.size) { @since = @starts[0] }
+    @starts.dedup()
+  }
+
+  count
 }
 
 fn is_met(query: Query, has: fn(u64) -> Bool) -> Bool {
@@ -133,7 +148,9 @@ fn Model.to_bytes(self, marked: Histories) -> List<u8> {
   }
 
   ends = spans.map(span => span.end)
-  var out = if marked.is_empty() {
+  var out = if @starts[0] > 0 {
+    bytes.encode(PlainForgotten { settings: @settings, first: @starts[0], ends, marked, tiles })
+  } else if marked.is_empty() {
     bytes.encode(PlainSaved { settings: @settings, ends, tiles })
   } else {
     bytes.encode(PlainMarked { settings: @settings, ends, marked, tiles })
@@ -148,12 +165,20 @@ data PlainSaved is Bytes { settings: Settings, ends: List<Size>, tiles: List<u8>
 data PlainMarked is Bytes {
   settings: Settings,
   ends: List<Size>,
+  marked: Histories,
+  tiles: List<u8>,
+}
+
+data PlainForgotten is Bytes {
+  settings: Settings,
+  first: Size = 0,
+  ends: List<Size>,
   marked: Histories = Map(),
   tiles: List<u8>,
 }
 
 fn expect_same_bytes(saved: [u8], model: Model) {
-  parts = bytes.try_decode<PlainMarked>(saved[..saved.size - 4]) else panic("it can't be read")
+  parts = bytes.try_decode<PlainForgotten>(saved[..saved.size - 4]) else panic("it can't be read")
   expect saved == model.to_bytes(parts.marked)
   for term, _ in parts.marked {
     expect model.marked.has(term) or model.marked_at.any(marked => marked.has(term))
@@ -170,6 +195,7 @@ type Step =
   | unmark(Term)
   | reload
   | combine(Int, Int, Percent?)
+  | forget(Int)
   | search(List<Term>, List<List<Term>>)
 
 fn widened(terms: [Term]) -> List<u64> { terms.map(term => u64(term)) }
@@ -182,14 +208,13 @@ fn expect_same_search(index: Index, model: Model, query: Query) {
   for record, terms in model.records {
     is_match = is_met(query, term => terms.has(term))
     expect query.matches(terms) == is_match
-    if is_match {
-      expect leads.spans.count(span => span.start <= record < span.end) == 1
-    }
+    holders = leads.spans.count(span => span.start <= record < span.end)
+    if record < model.starts[0] { expect holders == 0 } else if is_match { expect holders == 1 }
   }
 }
 
 fn expect_same_batches(index: Index, model: Model) {
-  expect index.record_count() == model.records.size
+  expect index.record_count() == model.records.size and index.first_kept() == model.starts[0]
   expect index.marked_terms() == model.marked.keys().sorted()
   expect index.batches.map(batch => batch.records) == model.spans()
   for batch in index.batches {
@@ -226,6 +251,10 @@ fn run(settings: Settings, steps: [Step]) -> Index {
         old_count = model.starts.size
         model.combine(from, before, percent else settings.max_fill_percent)
         expect index.combine(before, from, percent) == old_count - model.starts.size
+        expect_same_batches(index, model)
+      }
+      :forget(before) => {
+        expect index.forget(before) == model.forget(before)
         expect_same_batches(index, model)
       }
       :search(required, groups) => {
@@ -365,4 +394,33 @@ test "the index agrees with the model when marks last for many batches" {
 
   steps.extend([:search([0, 1], []), :combine(120, 134, none), :reload])
   _ = run(Settings { signature_bits: 130, bits_per_term: 3 }, steps)
+}
+
+// With few records kept, the open batch is often cut. With many, the tiles move down by any amount.
+test "the index agrees with the model while old records are forgotten" {
+  set_time_limit(120s)
+  (kept, change_percent) = (each(0, 3, 20, 300), each(0, 15, 60))
+  var rng = random.new(kept + change_percent), steps = List<Step>(), records = 0
+  while records < 600 {
+    step = marking_step(edit rng, records, change_percent)
+    if step is :add(_) { records += 1 }
+    steps.push(step)
+    if rng.chance(0.1) {
+      steps.push(:forget(records - kept + rng.below(4) - 2))
+      steps.push(:search(early_terms(edit rng, 2), []))
+    }
+  }
+
+  index = run(Settings { signature_bits: each(40, 500), bits_per_term: 2 }, steps)
+  expect index.first_kept() > 200
+}
+
+test "the index agrees with the model when it forgets part of several blocks" {
+  set_time_limit(120s)
+  before = each(1, 2048, 2117)
+  var rng = random.new(before), steps = List<Step>()
+  for _ in 0..4500 { steps.extend([:add(random_terms(edit rng, 3)), :seal]) }
+  steps.extend([:add([1]), :forget(before), :add([2]), :seal, :reload])
+  index = run(Settings { signature_bits: 70, bits_per_term: 3 }, steps)
+  expect index.batches.size > 2048
 }
