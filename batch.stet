@@ -41,3 +41,10 @@ pub proof fn some_batch_has(batches: [Batch], record: Int) {
 
   if batches.size > 1 { some_batch_has(batches[..batches.size - 1], record) }
 }
+
+pub proof fn has_enough_records(batches: [Batch]) {
+  require cover_stream(batches)
+  claim batches.size - 1 <= batches[batches.size - 1].records.start - batches[0].records.start
+
+  if batches.size > 1 { has_enough_records(batches[..batches.size - 1]) }
+}

@@ -68,7 +68,7 @@ pub type Index {
 pub fn Index.new(settings: Settings = Settings {}) -> Index {
   claim result.record_count() == 0 and result.first_kept() == 0 and result.settings == settings
   claim result.batches.size == 1 and result.batches[0].set_bits == 0
-  claim every stream: List<Entry> { result.follows(stream) and result.follows_marks(stream) }
+  claim every stream: List<Entry> { result.follows(stream, 0) and result.follows_marks(stream) }
   claim every term: u64 { not result.is_marked(term) }
 
   Index.of([Batch.empty_at(0)], Grid.new(settings.signature_bits), Signature.new(settings), Map())
@@ -113,7 +113,11 @@ pub fn Index.add(edit self, terms: [u64]) -> ignorable Size {
   claim @summarizes_all(result, terms) and @keeps_all_of(old self)
   claim every term: u64 { @is_marked(term) == (old self).is_marked(term) }
   claim every stream: List<Entry> {
-    if (old self).follows(stream) and (old self).is_next(stream, terms) { @follows(stream) }
+    every since: Size {
+      if (old self).follows(stream, since) and (old self).is_next(stream, terms) {
+        @follows(stream, since)
+      }
+    }
   }
 
   claim every stream: List<Entry> {
@@ -164,10 +168,12 @@ inline fn Index.add_terms(edit self, terms: [u64]) -> Size {
   claim every term in terms { @summarizes(result, term) }
   claim @keeps_all_of(old self) and identical(@marking, old @marking)
   claim every stream: List<Entry> {
-    if (old self).follows(stream)
-        and result < stream.size
-        and stream[result].sets_like(@settings, terms) {
-      @follows(stream)
+    every since: Size {
+      if (old self).follows(stream, since)
+          and result < stream.size
+          and stream[result].sets_like(@settings, terms) {
+        @follows(stream, since)
+      }
     }
   }
 
@@ -203,13 +209,20 @@ inline fn Index.add_to_open_batch(edit self, terms: [u64]) -> Size {
   claim every term in terms { @summarizes(result, term) }
   claim @keeps_all_of(old self) and identical(@marking, old @marking)
   claim every stream: List<Entry> {
-    if (old self).follows(stream)
-        and result < stream.size
-        and stream[result].sets_like(@settings, terms) {
-      @follows(stream)
+    every since: Size {
+      if (old self).follows(stream, since)
+          and result < stream.size
+          and stream[result].sets_like(@settings, terms) {
+        @follows(stream, since)
+      }
     }
   } by {
-    one_more_record(@settings, stream, old @open_batch().records, @open_batch().records)
+    one_more_record(
+      @settings,
+      stream,
+      (old self).sources(old @open_batch().records, since),
+      @sources(@open_batch().records, since),
+    )
   }
 
   new_bits = @open.add(terms)
@@ -311,9 +324,11 @@ pub fn Index.combine(
   combining.combine(edit @batches, edit @grid, first, end, limit)
   @bands.update(@batches, from: first)
   prove every stream: List<Entry> {
-    if (old self).follows(stream) { @follows(stream) }
+    every since: Size {
+      if (old self).follows(stream, since) { @follows(stream, since) }
+    }
   } by {
-    combined_follows(old self, self, stream)
+    combined_follows(old self, self, stream, since)
   }
 
   prove every stream: List<Entry> {
@@ -333,6 +348,22 @@ pub fn Index.forget(edit self, before: Int) -> ignorable Size {
   claim @first_kept() == max(old @first_kept(), min(before, @record_count()))
   claim result == @first_kept() - old @first_kept() and @record_count() == old @record_count()
   claim if result == 0 { identical(self, old self) }
+  claim @is_rest_of(old self)
+  claim every term: u64 { @is_marked(term) == (old self).is_marked(term) }
+  claim result == 0 or marking.reach_past(@marking.histories, @first_kept())
+  claim every record in @first_kept()..@record_count() {
+    every term: u64 {
+      @summarizes(record, term) == (old self).summarizes(record, term)
+        and @was_marked(term, record) == (old self).was_marked(term, record)
+    }
+  }
+
+  claim @follows_marks_like(old self)
+  claim every stream: List<Entry> {
+    every since: Size {
+      if (old self).follows(stream, since) { @follows(stream, @since_after(old self, since)) }
+    }
+  }
 
   (old_first, first) = (@first_kept(), min(before, @record_count()))
   if first <= old_first { return 0 }
@@ -378,6 +409,7 @@ pub fn Index.search(self, query: Query) -> Leads {
     every at in 0..later { result.spans[at].end <= span.start }
   }
 
+  claim every span in result.spans { @first_kept() <= span.start }
   claim 0.0 <= result.false_leads <= F64(result.spans.size)
 
   // An empty open batch has nothing to read, even for the empty query.
@@ -534,16 +566,16 @@ spec fn Index.seems_to_meet(self, column: Int, clauses: [List<u64>]) -> Bool {
   }
 }
 
-// Whether the record has been added, and its batch's signature has the term.
+// Whether the record has been added and is kept, and its batch's signature has the term.
 pub spec fn Index.summarizes(self, record: Int, term: u64) -> Bool {
-  0 <= record < @record_count() and every column, batch in @batches {
+  @first_kept() <= record < @record_count() and every column, batch in @batches {
     if batch.records.has(record) { @seems_to_have(column, term) }
   }
 }
 
 // The same for all of a record's terms, and for the pairs of those that were marked for it.
 pub spec fn Index.summarizes_all(self, record: Int, terms: [u64]) -> Bool {
-  0 <= record < @record_count()
+  @first_kept() <= record < @record_count()
     and (every term in terms { @summarizes(record, term) })
     and every term in terms {
       every other in terms {
@@ -555,6 +587,7 @@ pub spec fn Index.summarizes_all(self, record: Int, terms: [u64]) -> Bool {
 // Whether this index still summarizes all that an earlier one did, and expects no more pairs.
 pub spec fn Index.keeps_all_of(self, earlier: Index) -> Bool {
   @settings == earlier.settings
+    and @first_kept() == earlier.first_kept()
     and (every record: Int {
       every term: u64 {
         if earlier.summarizes(record, term) { @summarizes(record, term) }
@@ -565,6 +598,25 @@ pub spec fn Index.keeps_all_of(self, earlier: Index) -> Bool {
       every term: u64 {
         if @was_marked(term, record) { earlier.was_marked(term, record) }
       }
+    }
+}
+
+// Whether this index has just the batches of an earlier one that aren't wholly forgotten, with
+// their signatures, and no forgotten record in their spans. The open one stays, even if it's empty.
+pub spec fn Index.is_rest_of(self, earlier: Index) -> Bool {
+  gone = earlier.batches.size - @batches.size
+  @settings == earlier.settings
+    and gone >= 0
+    and (every batch in earlier.batches[..gone] { batch.records.end <= @first_kept() })
+    and every column, batch in @batches {
+      was = earlier.batches[gone + column]
+      batch.records.start == max(was.records.start, @first_kept())
+        and batch.records.end == was.records.end
+        and batch.set_bits == (if batch.records.size() > 0 { was.set_bits } else { 0 })
+        and every row in 0..@settings.signature_bits {
+          @has_bit(row, column)
+            == (batch.records.size() > 0 and earlier.has_bit(row, gone + column))
+        }
     }
 }
 
@@ -595,13 +647,29 @@ pub spec fn Index.is_next(self, stream: [Entry], terms: [u64]) -> Bool {
 }
 
 // Whether this is an index of the stream's first records: each signature has exactly the bits that
-// its own records set.
-pub spec fn Index.follows(self, stream: [Entry]) -> Bool {
-  @record_count() <= stream.size and every column, batch in @batches {
+// its own records set. For the oldest batch, those begin at `since`, and some may be forgotten.
+pub spec fn Index.follows(self, stream: [Entry], since: Size) -> Bool {
+  since <= @first_kept() and @record_count() <= stream.size and every column, batch in @batches {
     every row in 0..@settings.signature_bits {
-      @has_bit(row, column) == is_set_by(@settings, stream, batch.records, row)
+      @has_bit(row, column) == is_set_by(@settings, stream, @sources(batch.records, since), row)
     }
   }
+}
+
+// The records that a batch's signature was made from, given its span.
+pub spec fn Index.sources(self, span: Span, since: Size) -> Span {
+  Span {
+    start: if span.start == @first_kept() { min(since, span.start) } else { span.start },
+    end: span.end,
+  }
+}
+
+// What becomes of `since` when an earlier index forgets records.
+pub spec fn Index.since_after(self, earlier: Index, since: Size) -> Size {
+  if @first_kept() == earlier.first_kept() { return since }
+  if @first_kept() == @record_count() { return @first_kept() }
+  was = earlier.batches.get(earlier.batches.size - @batches.size) else return since
+  earlier.sources(was.records, since).start
 }
 
 pub spec fn is_set_by(settings: Settings, stream: [Entry], span: Span, row: Int) -> Bool {
@@ -610,26 +678,31 @@ pub spec fn is_set_by(settings: Settings, stream: [Entry], span: Span, row: Int)
   }
 }
 
-// Whether the index has made up no mark, and has forgotten none that lasted for a whole batch.
+// Whether the index has made up no mark on a kept record, and has lost none that lasted to the end
+// of a batch.
 pub spec fn Index.follows_marks(self, stream: [Entry]) -> Bool {
   @record_count() <= stream.size
     and (every term: u64 {
-      every record in 0..@record_count() {
+      every record in @first_kept()..@record_count() {
         if @was_marked(term, record) { stream[record].marked.has(term) }
       }
     })
     and every term: u64 {
       every batch in @batches {
-        if is_marked_for(stream, batch.records, term) {
-          every record in batch.records.start..batch.records.end { @was_marked(term, record) }
+        every record in batch.records.start..batch.records.end {
+          if is_marked_from(stream, record, batch.records.end, term) { @was_marked(term, record) }
         }
       }
     }
 }
 
 pub spec fn is_marked_for(stream: [Entry], span: Span, term: u64) -> Bool {
+  is_marked_from(stream, span.start, span.end, term)
+}
+
+spec fn is_marked_from(stream: [Entry], start: Int, end: Int, term: u64) -> Bool {
   every record, entry in stream {
-    if span.start <= record < span.end { entry.marked.has(term) }
+    if start <= record < end { entry.marked.has(term) }
   }
 }
 
@@ -642,7 +715,9 @@ pub spec fn Index.follows_marks_like(self, earlier: Index) -> Bool {
 // Whether this index follows every stream that an earlier one did.
 pub spec fn Index.follows_like(self, earlier: Index) -> Bool {
   every stream: List<Entry> {
-    if earlier.follows(stream) { @follows(stream) }
+    every since: Size {
+      if earlier.follows(stream, since) { @follows(stream, since) }
+    }
   }
 }
 

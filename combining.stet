@@ -50,6 +50,7 @@ pub fn combine(edit batches: List<Batch>, edit grid: Grid, first: Size, end: Siz
   proved require cover_stream(batches), has_true_counts(batches, grid)
   claim cover_stream(batches) and batches.size == grid.width + 1
   claim first < batches.size <= old batches.size and grid.height() == old grid.height()
+  claim batches[0].records.start == (old batches)[0].records.start
   claim batches[batches.size - 1] == (old batches)[old batches.size - 1]
   claim every record: Int {
     every row: Int {
@@ -86,6 +87,7 @@ pub fn combine(edit batches: List<Batch>, edit grid: Grid, first: Size, end: Siz
 
   for offset, batch in later[..later.size - 1] {
     invariant cover_stream(batches) and batches.size == output.width()
+    invariant batches[0].records.start == (old batches)[0].records.start
     invariant min(first, start + offset) < batches.size <= start + 1 + offset
     invariant batches[batches.size - 1].records.end == (old batches)[start + offset].records.end
     invariant batches[batches.size - 1].records.start <= (old batches)[start + offset].records.start

@@ -218,17 +218,44 @@ pub fn Grid.remove_first(edit self, count: Size) {
     every c in 0..@width { @has(r, c) == (old self).has(r, c + count) }
   }
 
+  claim every c in 0..@width { @count_set(c) == (old self).count_set(c + count) }
+
   if count == 0 { return }
   width = @width - count
   var tiles = @split_off(0)
-  for _ in 0..count / 64 { _ = tiles.next() }
-
   var low = tiles.next()
-  while @width < width {
+  for at in 0..count / 64 {
+    invariant (old self).has_tiles(at, low, tiles)
+
+    low = tiles.next()
+  }
+
+  for at in 0..width.ceil_div(64) {
+    invariant @height() == old @height() and @width == min(at * 64, width)
+    invariant @width == width or (old self).has_tiles(count / 64 + at, low, tiles)
+    invariant every r in 0..@height() {
+      every c in 0..@width { @has(r, c) == (old self).has(r, c + count) }
+    }
+
     high = if tiles.size() > 0 { tiles.next() } else { List.filled(low.size, u64(0)) }
     shift_tile(edit low, high, count % 64)
     @push_tile(replace(edit low, high), min(width - @width, 64))
   }
+}
+
+// Whether `tile` is the grid's tile with this number, and `later` has those after it.
+spec fn Grid.has_tiles(self, number: Int, tile: [u64], later: Taken) -> Bool {
+  tile.size == @height()
+    and later.height == @height()
+    and later.size() == @width / 64 - number
+    and every r in 0..@height() {
+      every c in number * 64..@width {
+        @has(r, c) == has_bit(
+          if c / 64 == number { tile[r] } else { later.word(r, c / 64 - number - 1) },
+          c % 64,
+        )
+      }
+    }
 }
 
 // Drops a tile's first `count` columns, and fills it up from the tile after it.

@@ -30,6 +30,12 @@ pub fn end_by(histories: Histories, count: Size) -> Bool {
   }
 }
 
+pub spec fn ends_no_later(histories: Histories, earlier: Histories) -> Bool {
+  every count: Size {
+    if end_by(earlier, count) { end_by(histories, count) }
+  }
+}
+
 // `ended` has the terms that may have been unmarked since the last record.
 pub type Marking { pub readonly histories: Histories, hints: Hints, ended: Set<u64> }
   claim every term: u64 {
@@ -215,8 +221,8 @@ fn Marking.drop_ended_mark(edit self, term: u64, from: Int) {
   claim has_dropped_at_most(@histories, old @histories, from)
 
   edit history = @histories.get(term) else return
-  if history.unmarked_from is none { return }
-  if history.gaps.last() is some(gap) and gap.end >= from {
+  end = history.unmarked_from else return
+  if history.gaps.last() is some(gap) and from <= gap.end <= end {
     history.unmarked_from = gap.start
     _ = history.gaps.pop()
   }
@@ -226,23 +232,22 @@ fn Marking.drop_ended_mark(edit self, term: u64, from: Int) {
 
 // Whether all that's been lost is when terms that aren't marked now were, from record `from` on.
 pub spec fn has_dropped_at_most(histories: Histories, earlier: Histories, from: Int) -> Bool {
-  (every term: u64 { is_marked(histories, term) == is_marked(earlier, term) }) and every term: u64 {
-    every record: Int {
-      if record < from or is_marked(earlier, term) {
-        was_marked(histories, term, record) == was_marked(earlier, term, record)
-      } else {
-        was_marked(earlier, term, record) or not was_marked(histories, term, record)
+  ends_no_later(histories, earlier)
+    and (every term: u64 { is_marked(histories, term) == is_marked(earlier, term) })
+    and every term: u64 {
+      every record: Int {
+        if record < from or is_marked(earlier, term) {
+          was_marked(histories, term, record) == was_marked(earlier, term, record)
+        } else {
+          was_marked(earlier, term, record) or not was_marked(histories, term, record)
+        }
       }
     }
-  }
 }
 
 // Drops what the histories say of the records before a number, and any that say nothing more.
 pub fn Marking.forget(edit self, before: Size) {
-  claim every count: Size {
-    if end_by(old @histories, count) { end_by(@histories, count) }
-  }
-
+  claim ends_no_later(@histories, old @histories)
   claim reach_past(@histories, before)
   claim every term: u64 {
     is_marked(@histories, term) == is_marked(old @histories, term)

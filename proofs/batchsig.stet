@@ -9,8 +9,9 @@ proof fn one_more_record(settings: Settings, stream: [Entry], span: Span, longer
 }
 
 // If combining loses no bit and makes none up, each signature is still that of its records.
-proof fn combined_follows(before: Index, after: Index, stream: [Entry]) {
-  require before.follows(stream), after.settings == before.settings
+proof fn combined_follows(before: Index, after: Index, stream: [Entry], since: Size) {
+  require before.follows(stream, since), after.settings == before.settings
+  require after.first_kept() == before.first_kept()
   require after.open_batch() == before.open_batch(), after.open.marks == before.open.marks
   require every record: Int {
     every row: Int {
@@ -28,59 +29,63 @@ proof fn combined_follows(before: Index, after: Index, stream: [Entry]) {
     }
   }
 
-  claim after.follows(stream)
+  claim after.follows(stream, since)
 
   prove every column in 0..after.grid.width {
     every row in 0..after.settings.signature_bits {
       if after.grid.has(row, column) {
-        is_set_by(after.settings, stream, after.batches[column].records, row)
+        is_set_by(after.settings, stream, after.sources(after.batches[column].records, since), row)
       }
     }
   }
 
-  prove every record in 0..before.open_batch().records.start {
+  // A forgotten record's bits go with the first kept one.
+  prove every record in since..before.open_batch().records.start {
     every row in 0..after.settings.signature_bits {
-      if stream[record].sets(after.settings, row) {
-        combining.is_set_for(after.batches, after.grid, record, row)
+      if after.grid.width > 0 and stream[record].sets(after.settings, row) {
+        combining.is_set_for(after.batches, after.grid, max(record, after.first_kept()), row)
       }
     }
   } by {
-    prove combining.is_set_for(before.batches, before.grid, record, row)
+    prove combining.is_set_for(before.batches, before.grid, max(record, after.first_kept()), row)
   }
 }
 
-internal proof fn count_follows(index: Index, stream: [Entry], column: Int) {
-  require index.follows(stream), 0 <= column < index.batches.size
+internal proof fn count_follows(index: Index, stream: [Entry], since: Size, column: Int) {
+  require index.follows(stream, since), 0 <= column < index.batches.size
 
   spec rows = range_list(0, index.settings.signature_bits)
   spec batch = index.batches[column]
-  claim batch.set_bits == rows.count(row => is_set_by(index.settings, stream, batch.records, row))
+  spec sources = index.sources(batch.records, since)
+  claim batch.set_bits == rows.count(row => is_set_by(index.settings, stream, sources, row))
 
   prove batch.set_bits == rows.count(row => index.has_bit(row, column))
   count_same(
     rows,
     row => index.has_bit(row, column),
-    row => is_set_by(index.settings, stream, batch.records, row),
+    row => is_set_by(index.settings, stream, sources, row),
   )
 }
 
-// A batch that's made of whole batches had a mark throughout only if each of them did.
+// A batch that's made of whole batches had a mark to its end only if each later one did.
 proof fn combined_follows_marks(before: Index, after: Index, stream: [Entry]) {
   require before.follows_marks(stream), identical(after.marking, before.marking)
-  require after.open_batch() == before.open_batch()
+  require after.open_batch() == before.open_batch(), after.first_kept() == before.first_kept()
   require every batch in after.batches { combining.splits_none(batch.records, before.batches) }
   claim after.follows_marks(stream)
 
   prove every term: u64 {
     every batch in after.batches {
       every record in batch.records.start..batch.records.end {
-        if is_marked_for(stream, batch.records, term) { before.was_marked(term, record) }
+        if is_marked_from(stream, record, batch.records.end, term) {
+          before.was_marked(term, record)
+        }
       }
     }
   } by {
     batching.some_batch_has(before.batches, record)
     prove every part in before.batches {
-      if part.records.has(record) { is_marked_for(stream, part.records, term) }
+      if part.records.has(record) { is_marked_from(stream, record, part.records.end, term) }
     }
   }
 }
