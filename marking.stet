@@ -209,11 +209,7 @@ pub inline fn Marking.settle(edit self, open_start: Size) {
   claim has_dropped_at_most(@histories, old @histories, open_start + 1)
 
   if @ended.is_empty() { return }
-  for term in replace(edit @ended, Set()) {
-    invariant has_dropped_at_most(@histories, old @histories, open_start + 1)
-
-    @drop_ended_mark(term, from: open_start + 1)
-  }
+  for term in replace(edit @ended, Set()) { @drop_ended_mark(term, from: open_start + 1) }
 }
 
 // Drops a term's last mark, if that has ended, and began no earlier than record `from`.
