@@ -39,6 +39,6 @@
 - The empty query matches every record. An empty group of alternatives matches none.
 - Neighboring spans aren't joined, so each span is one batch. An empty open batch is never returned.
 - `combine` goes from the oldest batch, and joins each to the one before it if the two fit together. It only runs when it's called.
-- Loading refuses an open batch that breaks rule 5, or that has bits and no records, and a mark on records that haven't come yet, even if the checksum is good.
+- Loading refuses an open batch that breaks rule 5, or that has bits and no records, an oldest batch that ends before the first kept record, and a mark on records that haven't come yet, even if the checksum is good.
 - An index that was saved with marks or their histories can't be loaded by a version from before there were marks. Nor can one that has forgotten records be loaded by a version from before there was forgetting.
 - Saved indexes depend on which bits a term or a pair sets, so that choice must never change.

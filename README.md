@@ -37,8 +37,10 @@ A term is any u64, such as a word's hash or an id. Records are numbered from 0. 
 | `marked_terms()` | Lists the terms that are marked now, in ascending order. |
 | `search(query)` | Returns `spans`, one for each batch that might hold a match, and `false_leads`, an estimate. The open batch is searched too. |
 | `combine(before, from, max_fill_percent)` | Joins sparse sealed neighbors that lie wholly within records `from..before`, and returns how many batches that saved. Only `before` is needed. |
-| `batches`, `record_count()` | Show the batches, with the open one last, and the number of records. |
-| `to_bytes()`, `Index.from_bytes(saved)` | Save and load the index, with its marks. Loading fails with `Damaged` if the bytes were changed. |
+| `forget(before)` | Forgets the records before a number, and returns how many weren't forgotten already. See "Forgetting old records". |
+| `first_kept()` | Returns the number of the first record that's kept, which is 0 until you forget some. |
+| `batches`, `record_count()` | Show the batches, with the open one last, and the number of records, forgotten ones included. |
+| `to_bytes()`, `Index.from_bytes(saved)` | Save and load the index, with its marks and what it has forgotten. Loading fails with `Damaged` if the bytes were changed. |
 | `query.matches(terms)` | Tests one record exactly. It needs every required term, and one from each group of alternatives. |
 
 | Setting | Default | What it does |
@@ -48,6 +50,32 @@ A term is any u64, such as a word's hash or an id. Records are numbered from 0. 
 | `max_fill_percent` | 50 | How much of a signature may be set. |
 
 With the defaults, a batch takes 4 KiB and holds about 2,800 different terms, and a term that it lacks seems to be there once in 256 times.
+
+## Forgetting old records
+When you delete old records, forget them too. No search leads to them again, and an index that keeps a fixed number of records stops growing. The rest keep their numbers, and marked terms stay marked.
+
+```stet
+import local/batchsig { Index, Query }
+
+fn main() {
+  var index = Index.new(), day_starts = List<Size>()
+  for day in 0..100 {
+    day_starts.push(index.record_count())
+    for n in 0..1000 { index.add([u64(day * 1000 + n)]) }
+    index.seal()
+    if day >= 30 { index.forget(before: day_starts[day - 29]) }  // This keeps 30 days.
+  }
+
+  Console.print("{index.first_kept()}..{index.record_count()}")  // 70000..100000
+  Console.print("{index.search(Query { required: [500] }).spans.size}")  // 0
+}
+```
+
+A number at or below `first_kept()` does nothing, and one past the end forgets every record so far. A batch whose records are all forgotten is gone, along with what was kept of the marks on them. Keeping the last 10 of 100 days, with 100,000 ids a day, leaves 360 sealed batches and 1.6 MB of saved bytes, in place of 3,600 and 15 MB (test/recent_days.stet).
+
+**It takes time for every batch that's kept,** however few records you forget, since their signatures all move. So call it now and then, and not for each record. That's about half as long as combining the whole index: 10 ms for 4,300 batches, and 0.7 s for 420,000 (bench/forgetting.stet). It needs no more extra memory than `combine` does. Keeping 30 days, the peak was 35 MB after 40 days, and the same after 1,000.
+
+**Seal where you'll later forget,** as at the end of each day, and don't combine across that point if you can help it. A batch that's only partly forgotten starts at the first kept record, but keeps its whole signature. Until the rest of it goes, a term that only its forgotten records had still leads to that rest, and `false_leads` doesn't count it. Only the oldest batch is ever like that.
 
 ## Marking a term
 Nearly every batch of a log has a given host, and has some error, so a search for that host's errors returns nearly all of them. Mark the error status, and the index keeps what came with it. Queries stay as they are.
@@ -73,7 +101,7 @@ fn main() {
 }
 ```
 
-A record that has a marked term also adds a *pair* of it with each of its other terms. A batch is *paired* for a term if the term was marked when each of its records was added. A search passes over a paired batch that lacks the pairs that a match would have added. Other batches are searched by their terms alone, so you can mark and unmark at any point, and miss nothing. A new mark helps from the next batch on, so call `seal()` too if it should help at once. Combining a paired batch with one that isn't makes one that isn't.
+A record that has a marked term also adds a *pair* of it with each of its other terms. A batch is *paired* for a term if the term was marked when each of its kept records was added. A search passes over a paired batch that lacks the pairs that a match would have added. Other batches are searched by their terms alone, so you can mark and unmark at any point, and miss nothing. A new mark helps from the next batch on, so call `seal()` too if it should help at once. Combining a paired batch with one that isn't makes one that isn't.
 
 **Mark rare terms, since a common one costs room and time.** A pair crowds a signature as much as a term does. A term that's in nearly every record adds a pair for nearly every other term, so marking it about doubles the number of batches. The index is then twice as large, a search has twice as many false leads, and adding takes three to four times as long. Each further common term adds as much again. These figures are for 2 million records, each with an id, one of 200 hosts and a status, where one in 499 is an error (test/host_errors.stet).
 
@@ -139,12 +167,16 @@ A large index takes little more memory than its signatures, even during `combine
 Signatures are kept in blocks of 2,048 batches, and `combine` repacks every block from the one that has `from`. With the defaults, that takes a few milliseconds for each, so combine many batches at a time. bench/unusual.stet times that, along with tiny indexes and odd settings.
 
 ## What's proved
-These hold for any settings and records, and any order of adding, marking, unmarking, sealing, combining, saving and loading. The laws about whole runs are in proved.stet, and the claims on each call are in batchsig.stet.
+These hold for any settings and records, and any order of adding, marking, unmarking, sealing, combining, forgetting, saving and loading. The laws about whole runs are in proved.stet, and the claims on each call are in batchsig.stet.
 
-- Once a record is added, every query that it matches returns a span that holds it, at once and ever after.
-- The batches start at record 0, end at the last record, and have no gaps or overlaps, so no record is split. Only the open batch can be empty.
-- A batch's signature has the bits of its own records' terms and pairs, and no others, and `set_bits` is their number.
-- A search returns exactly the batches that have records and whose signatures fit the query, whole, in order and once each. To fit, each group needs a term that seems to be there, and that goes together with one from each other group. Two terms don't go together if they differ, one was marked for each of the batch's records, and the signature lacks their pair.
+- Once a record is added, every query that it matches returns a span that holds it, at once and until it's forgotten.
+- Once a record is forgotten, no search returns a span that holds it.
+- `forget` moves the first kept record to its number, or to the end if that's sooner, and never back. It returns how far that was, and changes nothing if that's 0. No other call moves it.
+- `forget` drops just the sealed batches that are wholly forgotten, and empties the open one if that is. The rest keep their ends and their signatures, and marked terms stay marked.
+- After `forget`, there are no more sealed batches than kept records. If it forgot any, no history is left for a term that was unmarked before the first kept record came.
+- The batches start at the first kept record, end at the last record, and have no gaps or overlaps, so no record is split. Only the open batch can be empty.
+- A batch's signature has the bits of its own records' terms and pairs, and no others, and `set_bits` is their number. The oldest batch may also have those of records that were forgotten.
+- A search returns exactly the batches that have records and whose signatures fit the query, whole, in order and once each. To fit, each group needs a term that seems to be there, and that goes together with one from each other group. Two terms don't go together if they differ, one was marked for each of the batch's kept records, and the signature lacks their pair.
 - So two required terms never lead to a batch that's paired for one of them, and whose signature lacks their pair.
 - `marked_terms` lists just the terms that were marked and not unmarked since, in ascending order. `mark` and `unmark` change no batch or signature.
 - No batch is fuller than `max_fill_percent`, pairs included, unless it has just one record. For a batch that `combine` made, the limit is that of the call.
@@ -154,10 +186,11 @@ These hold for any settings and records, and any order of adding, marking, unmar
 - `false_leads` is a number from zero to the number of spans, even with rounding. It's capped at that number on every call.
 - Every index and size in the package is in range. What's checked at run time is that there are no more than 2^56 records or batches, and that the saved bytes fit in a list. That last is the package's one explicit panic.
 
-The proofs say nothing of time or memory. Nor can they vouch for bytes that `to_bytes` didn't write. If those load, their batches cover the stream and their counts are true, but their signatures, their marks and the crowding of their sealed batches are taken on trust.
+The proofs say nothing of time or memory. Nor can they vouch for bytes that `to_bytes` didn't write. If those load, their batches have no gaps or overlaps and their counts are true, but their signatures, their marks and the crowding of their sealed batches are taken on trust.
 
 These are only tested, mostly against a plain model that keeps every record:
+- That the saved bytes stop growing when a fixed number of records is kept, though marks come and go. They do take a few more bytes for a record's number as those get large. Memory was measured by hand.
 - That `combine` goes from the oldest, when a batch would fit with either neighbor.
 - The value of `false_leads`: how near the truth it is, and that it gives the plain version's answer to the last bit for a search that uses no pairs. With pairs, it's compared with the truth alone.
 - Which bits a term or a pair sets: that they're spread evenly, and never change. The claims take that choice as given.
-- That damaged bytes are refused, that older saved indexes load, that one with no marks is saved as it always was, and that saving needs no fallback.
+- That damaged bytes are refused, that older saved indexes load, that one which has forgotten nothing is saved in the format that it always was, and that saving needs no fallback.

@@ -44,7 +44,8 @@ pub data Leads {
 
 pub type Index {
   pub readonly settings: Settings,
-  // Oldest first. The last is the open batch, which is still being filled and may be empty.
+  // Oldest first, from the first kept record. The last is the open batch, which is still being
+  // filled and may be empty.
   pub readonly batches: List<Batch>,
   grid: Grid,  // A column for each sealed batch.
   open: Signature,
@@ -463,7 +464,7 @@ pub fn Index.search(self, query: Query) -> Leads {
   Leads { spans, false_leads }
 }
 
-// Returns the whole index, with its open batch and its marks, as bytes to keep.
+// Returns the whole index, with its open batch, its marks and its first kept record, as bytes.
 pub fn Index.to_bytes(self) -> List<u8> {
   claim @is_saved_as(result)
 
