@@ -169,28 +169,34 @@ Signatures are kept in blocks of 2,048 batches, and `combine` repacks every bloc
 ## What's proved
 These hold for any settings and records, and any order of adding, marking, unmarking, sealing, combining, forgetting, saving and loading. The laws about whole runs are in proved.stet, and the claims on each call are in batchsig.stet.
 
+**Searching**
 - Once a record is added, every query that it matches returns a span that holds it, at once and until it's forgotten.
 - Once a record is forgotten, no search returns a span that holds it.
-- `forget` moves the first kept record to its number, or to the end if that's sooner, and never back. It returns how far that was, and changes nothing if that's 0. No other call moves it.
-- `forget` drops just the sealed batches that are wholly forgotten, and empties the open one if that is. The rest keep their ends and their signatures, and marked terms stay marked.
-- After `forget`, there are no more sealed batches than kept records. If it forgot any, no history is left for a term that was unmarked before the first kept record came.
-- The batches start at the first kept record, end at the last record, and have no gaps or overlaps, so no record is split. Only the open batch can be empty.
-- A batch's signature has the bits of its own records' terms and pairs, and no others, and `set_bits` is their number. The oldest batch may also have those of records that were forgotten.
-- A search returns exactly the batches that have records and whose signatures fit the query, whole, in order and once each. To fit, each group needs a term that seems to be there, and that goes together with one from each other group. Two terms don't go together if they differ, one was marked for each of the batch's kept records, and the signature lacks their pair.
-- So two required terms never lead to a batch that's paired for one of them, and whose signature lacks their pair.
-- `marked_terms` lists just the terms that were marked and not unmarked since, in ascending order. `mark` and `unmark` change no batch or signature.
-- No batch is fuller than `max_fill_percent`, pairs included, unless it has just one record. For a batch that `combine` made, the limit is that of the call.
-- `add` seals the open batch only if the record and its pairs don't fit in it, and the record's own batch only if the record alone overcrowds it.
-- `combine` leaves the open batch alone, and any batch that isn't wholly within its range. Within the range, it leaves no two neighbors that would fit together.
-- What `to_bytes` returns always loads, with the same settings, batches, signatures and marks, and with each batch paired as it was. For that, each save reads its own header back, and would fall back on a plain, slower encoder.
-- `false_leads` is a number from zero to the number of spans, even with rounding. It's capped at that number on every call.
-- Every index and size in the package is in range. What's checked at run time is that there are no more than 2^56 records or batches, and that the saved bytes fit in a list. That last is the package's one explicit panic.
+- A search returns exactly the batches that have records and whose signatures fit the query, whole, in order and once each. A signature fits if it seems to have a term from each group, where a required term is a group of one.
+- In a batch that's paired for some of the query's terms, each group's term must also go together with one from each other group. Two different terms go together unless the batch is paired for one of them, and its signature lacks their pair. So requiring both never leads to such a batch.
+- `false_leads` is from zero to the number of spans, because every search caps it there. How near it is to the truth is only tested.
 
-The proofs say nothing of time or memory. Nor can they vouch for bytes that `to_bytes` didn't write. If those load, their batches have no gaps or overlaps and their counts are true, but their signatures, their marks and the crowding of their sealed batches are taken on trust.
+**Batches**
+- The batches run from the first kept record to the last, with no gaps or overlaps, so no record is split. Only the open batch can be empty.
+- A batch's signature has just the bits of its own records' terms and pairs, and `set_bits` is their number. The exception is the oldest batch, which may keep bits of forgotten records, so their terms can still lead to it.
+- No batch is fuller than `max_fill_percent`, pairs included, unless it has just one record. For a batch that `combine` made, the limit is that of the call.
+- `add` seals the open batch only if the record and its pairs don't fit in it. It seals the record's own batch only if the record alone overcrowds it.
+- `combine` leaves the open batch alone, and any batch that isn't wholly within its range. Within the range, it leaves no two neighbors that would fit together.
+
+**Marking, forgetting and saving**
+- `marked_terms` lists just the terms that were marked and not unmarked since, in ascending order. `mark` and `unmark` change no batch or signature.
+- `forget` moves the first kept record up to the number that you give, but never past the end, and never back. No other call moves it. It returns how many records it forgot, and changes nothing if that's 0.
+- `forget` drops just the sealed batches that are wholly forgotten, and empties the open batch if all of its records are. The others keep their ends and their signatures, and marked terms stay marked.
+- What `to_bytes` returns always loads, with the same settings, batches, signatures and marks, and with each batch paired as it was.
+
+The package's own code never reads out of range or overflows, with two exceptions that are checked as it runs. It panics at more than 2^56 records or batches, or if the saved bytes wouldn't fit in a list.
+
+The proofs say nothing of time or memory. Nor do they vouch for bytes that this version didn't save. If those load, their batches have no gaps or overlaps, and `set_bits` is right. But their signatures, their marks and the crowding of their sealed batches are taken on trust.
 
 These are only tested, mostly against a plain model that keeps every record:
-- That the saved bytes stop growing when a fixed number of records is kept, though marks come and go. They do take a few more bytes for a record's number as those get large. Memory was measured by hand.
+- That an index stops growing when it keeps a fixed number of records. What's proved is much less: there are no more sealed batches than kept records, and forgetting records also drops the marks that ended before the first kept one. The saved size is tested, with marks coming and going, and only grows by a few bytes for each record number as those get large. Memory was measured by hand.
 - That `combine` goes from the oldest, when a batch would fit with either neighbor.
-- The value of `false_leads`: how near the truth it is, and that it gives the plain version's answer to the last bit for a search that uses no pairs. With pairs, it's compared with the truth alone.
-- Which bits a term or a pair sets: that they're spread evenly, and never change. The claims take that choice as given.
-- That damaged bytes are refused, that older saved indexes load, that one which has forgotten nothing is saved in the format that it always was, and that saving needs no fallback.
+- The value of `false_leads`. It's compared with the truth, and for a search that uses no pairs, it must also equal a plain version's answer exactly.
+- That the bits which a term or a pair sets are spread evenly, and never change. The proofs would hold for any choice of bits, so they don't show that false leads are rare.
+- That damaged bytes are refused, that older saved indexes load, and that an index which has forgotten nothing is saved in the format that it always was.
+- That saving takes its fast path. Each save reads its own header back, and would use a plain, slower encoder if that were wrong.
