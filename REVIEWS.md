@@ -30,3 +30,33 @@ README.md or NOTES.md names each of these gaps, but they could hurt a user.
 - Every cut and every flipped bit of a saved index, blank bytes, and the same bytes twice. All were refused. A saved index of 4.6 GB loaded and answered rightly.
 - The version from before forgetting. With marks coming and going, it gave the same spans and estimates, and each version read the other's bytes.
 - A million marks, a record of 10 million terms, and README.md's three examples.
+
+## 2027-01-09, of 1204dc0
+A second look at the same code, where the review above didn't look. I found no missed record, lost data or panic. There are three bugs: two in what a search costs when a term is marked, and a small one in the estimate. All use the default settings, and the first two use bench/marks.stet's log.
+
+### Bug 1: with a marked term, a search for a list of ids takes 25 times the index's memory
+- **Input:** Mark `error`, and add 100 million records. Require `error`, with one group of 100,000 ids, `term(5, k * 997)`. That asks which of a list of ids had an error.
+- **Right answer:** 33,050 spans, in little more than the index's 174 MB. README.md says that a large index takes little more memory than its signatures, and warns only of a search's time. The same ids in 100 searches of 1,000 give as many spans, and peak at 216 MB. With no mark, the one search peaks at 186 MB.
+- **What it did:** It gave 33,050 spans, and peaked at 4.4 GB. The extra is about 8 bits for each id in each batch. At 1 billion records, just 10,000 ids peak at 5.8 GB, against 1.7 GB with no mark. At that rate 100,000 would need over 40 GB, which I didn't run.
+
+### Bug 2: with marked terms, a query that repeats a few terms in many groups takes minutes
+- **Input:** Mark the ten users `term(4, k * 100)`, for k from 0 to 9, and add 10 million records. Ask for (user 0 and host 0) or … or (user 9 and host 9). As one query, that's 1,024 groups, one for each way to pick either the user or the host for every k.
+- **Right answer:** 49 spans, in well under a second. The query has only 20 different terms, and so 145 pairs with a marked term. With no marks it takes 3 ms. Ten separate searches give the same 49 spans in 0.1 ms.
+- **What it did:** It gave the right spans after 90 s. With eight users it takes 3 s. "Any two of 100 marked users", as 100 groups that each leave one out, takes 65 s, against 3 ms with no marks. Unlike the first review's slow search, these have few different terms.
+
+### Bug 3: after combining, a group that adds nothing to a query can nearly double its estimate
+- **Input:** Add a million records `[n]`, seal, and add a million more `[n, a, a + 1]`, where a is 10,000,000 + n % 100 * 10. Combine the first million to 80%. For each of the 100 values of a, search with the alternatives `[[a], [a + 1], [a, a + 2]]`.
+- **Right answer:** Estimates that add up to within 30% of the 181 false leads. The terms are only in the new batches (rule 7), and no batch would pass anyway. A required term counts as a group of one, and with a and a + 1 required, the same searches give 180.
+- **What it did:** The estimates added up to 325, and to 352 with the group `[a + 1, a + 3]` as well. The number of spans was the same each way. At the default fill there's one false lead, and each form estimates 1.
+
+### For the owner to decide
+1. **A short query's estimate can run high in crowded batches.** README.md only warns of that for a very long query, or a batch that would pass anyway. With half of the batches 80% full, and some terms marked, a few queries of three or four groups of one or two terms came out at 2 to 2.5 times the truth. One gave 895 for 396 false leads, over 60 searches. Should there be a bound, or a warning?
+2. **A record pays for its pairs again each time that a term repeats.** Take a document of a million words, 1,000 of them different, with 200 of those marked. Adding it takes 3.6 s and 1.6 GB, though it has only 179,900 different pairs. Without the repeats it takes 4 ms and 4 MB. README.md's "8 bytes for each of its pairs" doesn't say that repeats count.
+3. **Combining doesn't shrink the marks' histories.** Mark 1,000 terms for every other one of 10,000 small batches, and combine them into one. The saved index is still 30 MB, of which the signatures are 0.3 MB. README.md's "one span for each batch that it was marked in" goes by the batches before combining.
+
+### What I tried
+- The estimate against the truth, for 30,000 random queries of up to four groups, each totaled over 60 searches. They ran on 500 streams, where how common each term is changed halfway, and often the marks and the crowding too. Of the totals over 100, 97% were within 30%. The lowest was 43% of the truth, for a search with few leads, as README.md warns. Reversing a query's groups and terms never changed its spans.
+- Up to 200 marked alternatives against one or three hosts, with true matches in none, some or all of the batches. All 96 totals were within 30% and 25 leads.
+- Searching, saving and loading one index from several threads at once, and loading its bytes from the middle of a larger buffer, at 16 offsets. The answers and the bytes were the same.
+- Combining and forgetting in a copy of an index, with the largest and smallest Int as the limits. The original didn't change.
+- Marking, saving, unmarking and forgetting a million terms that differ only in their high bits. It was about as fast as with plain numbers.
