@@ -83,6 +83,51 @@ test "an open batch that's partly forgotten goes on filling" {
   expect found(index, [2]) == [(5, 7)] and found(index, [3]) == [(5, 7)]
 }
 
+// Its oldest batch lost a record while it was still open.
+fn cut_while_open() -> Index {
+  var index = index_of([:add([1]), :add([2])])
+  index.forget(before: 1)
+  for term in 3..=6 {
+    index.add([u64(term)])
+    index.seal()
+  }
+
+  index
+}
+
+test "combining leaves a partly forgotten batch alone, and combines the others" {
+  var index = cut_while_open()
+  if each(true, false) { index = Index.from_bytes(index.to_bytes()) }
+  expect index.combine(before: 5, from: 0) == 1
+  expect bounds(index) == [(1, 3), (3, 5), (5, 6), (6, 6)] and found(index, [1]) == [(1, 3)]
+  index.forget(before: 3)
+  expect index.combine(before: 6, from: 0) == 1
+  expect bounds(index) == [(3, 6), (6, 6)] and found(index, [1]) == []
+}
+
+// What the package saved for `cut_while_open` before it kept whether a batch is partly forgotten.
+fn saved_without_the_cut() -> List<u8> {
+  var tile = List.filled(32_768 * 8, u8(0))
+  for row in [299, 1350, 3455, 3676, 5124, 8368, 10691, 10728] { tile[row * 8] = 1 }
+  for row in [11640, 12273, 13044, 19050, 19479, 21929, 24298, 24311] { tile[row * 8] = 1 }
+  for row in [27090, 27135, 27536, 28101, 28381, 29573, 31783, 32740] { tile[row * 8] = 1 }
+  for row in [838, 2835, 8392, 12648, 19165, 20058, 24110, 25216] { tile[row * 8] = 2 }
+  for row in [13275, 17158, 19793, 19974, 20782, 24999, 27274, 31811] { tile[row * 8] = 4 }
+  for row in [6005, 9326, 14496, 22664, 23123, 23964, 26076, 31058] { tile[row * 8] = 8 }
+  hex = "850e13d8135982c090dca183362f82e6e2f919008008183245030405060660015a000004"
+
+  concat([codec.from_hex(hex) else panic("it's in hex"), tile, [0xa2, 0xce, 0x5a, 0xd5]])
+}
+
+test "in an index from before that was kept, no batch is partly forgotten until it's cut again" {
+  var index = Index.from_bytes(saved_without_the_cut())
+  expect index.batches == cut_while_open().batches and index.to_bytes() == saved_without_the_cut()
+  expect index.forget(before: 1) == 0
+  expect index.combine(before: 5, from: 0) == 2 and bounds(index) == [(1, 5), (5, 6), (6, 6)]
+  index.forget(before: 2)
+  expect index.combine(before: 6, from: 0) == 0
+}
+
 fn marked_after_one() -> Index {
   index_of([:add([1, 9]), :seal, :mark(9), :add([1]), :add([2, 9]), :seal, :add([1, 9])])
 }
