@@ -55,8 +55,10 @@ fn Model.add(edit self, terms: List<u64>) {
   if @is_crowded(end - 1, end, percent) { @seal_at(end) }
 }
 
+fn Model.is_partly_forgotten(self) -> Bool { @since < @starts[0] }
+
 fn Model.combine(edit self, from: Int, before: Int, percent: Int) {
-  var at = 0
+  var at = if @is_partly_forgotten() { 1 } else { 0 }
   while at + 2 < @starts.size {
     (start, end) = (@starts[at], @starts[at + 2])
     if from <= start and end <= before and not @is_crowded(start, end, percent) {

@@ -68,6 +68,31 @@ pub fn forget_then_search(
   index.search(query)
 }
 
+// Once a batch has lost some of its records, even while it was open, combining never adds to it,
+// whatever changes came between. This returns the index as it was just before that combining.
+pub fn cut_then_combine(
+  edit index: Index,
+  cut: Int,
+  changes: [Change],
+  before: Int,
+  from: Int,
+  percent: Percent?,
+) -> Index {
+  spec batches = old index.batches
+  claim succeeds and every batch in batches {
+    if batch.records.start < cut <= result.first_kept() < batch.records.end {
+      index.batches[0] == result.batches[0]
+    }
+  }
+
+  index.forget(before: cut)
+  for change in changes { apply(edit index, change) }
+
+  earlier = copy index
+  index.combine(before, from, percent)
+  earlier
+}
+
 // However long its stream has been, an index that keeps only its last `count` records has no more
 // sealed batches than that.
 pub fn keep_last(edit index: Index, count: Size) {
