@@ -1,7 +1,7 @@
 # Notes
 
 ## Open questions
-- What should happen to a batch that's only partly forgotten? The ticket's cases all forget whole batches. For now, its span starts at the first kept record, and it keeps its signature, since the forgotten records' bits can't be told from the others. So a search for a term that only they had can still return the rest of that batch, and the estimate doesn't count that as a false lead. Only the oldest batch is ever like that.
+None.
 
 ## Rules that must always hold
 1. A search never misses a record: every kept record that matches lies inside a returned span, whenever I marked or unmarked a term, and whatever I combined, saved or loaded since, or forgot before it.
@@ -15,12 +15,14 @@
 9. If I require two terms, I'm never sent to a batch that's paired for one of them and whose signature lacks their pair.
 10. A search never sends me to a record that I've forgotten, whatever I add, combine, save or load afterwards.
 11. If I keep only a fixed number of recent records, the index stops growing, in memory and when it's saved.
+12. Combining never adds to a partly forgotten batch, whatever I save or load.
 
 ## Other rules
 - Forgetting drops the records before a number, and returns how many of them weren't forgotten already. A number at or below the first kept record does nothing, and one past the end counts as the number of records so far.
 - The first kept record is 0 until some are forgotten. Records keep their numbers, the count of records includes the forgotten ones, and marked terms stay marked.
 - A batch whose records are all forgotten is gone. It isn't listed, combined or saved, and plays no part in the estimate. If it was the open one, an empty batch takes its place. Forgetting seals nothing.
-- A saved index remembers what was forgotten. One from before there was forgetting loads with nothing forgotten.
+- A batch is partly forgotten once it has lost some of its records but not all, even if it was open then. An open one goes on filling.
+- A saved index remembers what was forgotten, and whether its oldest batch is partly forgotten. One from before there was forgetting loads with nothing forgotten. In one from before the second was kept, no batch counts as partly forgotten until part of it is next forgotten.
 - Forgetting may take as long as combining the whole index. An index that never forgets gives the same answers as before there was forgetting, about as fast.
 - Marking or unmarking a term takes effect from the next record. Neither seals a batch or changes a signature, and doing either twice does nothing more.
 - A record that has a marked term also adds a pair of that term with each of its other, different terms. A pair has no order, and sets as many bits as a term.
@@ -38,7 +40,7 @@
 - A record that overcrowds a batch all by itself gets a batch of its own, which is sealed at once.
 - The empty query matches every record. An empty group of alternatives matches none.
 - Neighboring spans aren't joined, so each span is one batch. An empty open batch is never returned.
-- `combine` goes from the oldest batch, and joins each to the one before it if the two fit together. It only runs when it's called.
+- `combine` goes from the oldest batch, and joins each to the one before it if the two fit together, and that one isn't partly forgotten. It only runs when it's called.
 - Loading refuses an open batch that breaks rule 5, or that has bits and no records, an oldest batch that ends before the first kept record, and a mark on records that haven't come yet, even if the checksum is good.
-- An index that was saved with marks or their histories can't be loaded by a version from before there were marks. Nor can one that has forgotten records be loaded by a version from before there was forgetting.
+- An index that was saved with marks or their histories can't be loaded by a version from before there were marks. Nor can one that has forgotten records be loaded by a version from before there was forgetting, or one with a partly forgotten batch by a version from before that was kept.
 - Saved indexes depend on which bits a term or a pair sets, so that choice must never change.

@@ -36,7 +36,7 @@ A term is any u64, such as a word's hash or an id. Records are numbered from 0. 
 | `mark(term)`, `unmark(term)` | Start and stop keeping what comes with a term, from the next record. See "Marking a term". |
 | `marked_terms()` | Lists the terms that are marked now, in ascending order. |
 | `search(query)` | Returns `spans`, one for each batch that might hold a match, and `false_leads`, an estimate. The open batch is searched too. |
-| `combine(before, from, max_fill_percent)` | Joins sparse sealed neighbors that lie wholly within records `from..before`, and returns how many batches that saved. Only `before` is needed. |
+| `combine(before, from, max_fill_percent)` | Joins sparse sealed neighbors that lie wholly within records `from..before`, and returns how many batches that saved. It leaves a partly forgotten batch alone. Only `before` is needed. |
 | `forget(before)` | Forgets the records before a number, and returns how many weren't forgotten already. See "Forgetting old records". |
 | `first_kept()` | Returns the number of the first record that's kept, which is 0 until you forget some. |
 | `batches`, `record_count()` | Show the batches, with the open one last, and the number of records, forgotten ones included. |
@@ -76,6 +76,8 @@ A number at or below `first_kept()` does nothing, and one past the end forgets e
 **It takes time for every batch that's kept,** however few records you forget, since their signatures all move. So call it now and then, and not for each record. That's about half as long as combining the whole index: 10 ms for 4,300 batches, and 0.7 s for 420,000 (bench/forgetting.stet). It needs no more extra memory than `combine` does. Keeping 30 days, the peak was 35 MB after 40 days, and the same after 1,000.
 
 **Seal where you'll later forget,** as at the end of each day, and don't combine across that point if you can help it. A batch that's only partly forgotten starts at the first kept record, but keeps its whole signature. Until the rest of it goes, a term that only its forgotten records had still leads to that rest, and `false_leads` doesn't count it. Only the oldest batch is ever like that.
+
+`combine` leaves that batch alone, so it does go in the end. If you add 100 ids a day, and each night combine everything to 100% and keep 30 days, then after a year 8% of the forgotten ids still return a span, and under 1% of those that you never added (test/nightly.stet). An index that was saved by a version without this rule doesn't know that its oldest batch is partly forgotten, until you next forget part of it.
 
 ## Marking a term
 Nearly every batch of a log has a given host, and has some error, so a search for that host's errors returns nearly all of them. Mark the error status, and the index keeps what came with it. Queries stay as they are.
@@ -181,13 +183,14 @@ These hold for any settings and records, and any order of adding, marking, unmar
 - A batch's signature has just the bits of its own records' terms and pairs, and `set_bits` is their number. The exception is the oldest batch, which may keep bits of forgotten records, so their terms can still lead to it.
 - No batch is fuller than `max_fill_percent`, pairs included, unless it has just one record. For a batch that `combine` made, the limit is that of the call.
 - `add` seals the open batch only if the record and its pairs don't fit in it. It seals the record's own batch only if the record alone overcrowds it.
-- `combine` leaves the open batch alone, and any batch that isn't wholly within its range. Within the range, it leaves no two neighbors that would fit together.
+- `combine` leaves the open batch alone, and any batch that isn't wholly within its range. Within the range, it leaves no two neighbors that would fit together, unless one is partly forgotten.
+- Once a batch has lost some of its records, even while it was open, `combine` never adds to it.
 
 **Marking, forgetting and saving**
 - `marked_terms` lists just the terms that were marked and not unmarked since, in ascending order. `mark` and `unmark` change no batch or signature.
 - `forget` moves the first kept record up to the number that you give, but never past the end, and never back. No other call moves it. It returns how many records it forgot, and changes nothing if that's 0.
 - `forget` drops just the sealed batches that are wholly forgotten, and empties the open batch if all of its records are. The others keep their ends and their signatures, and marked terms stay marked.
-- What `to_bytes` returns always loads, with the same settings, batches, signatures and marks, and with each batch paired as it was.
+- What `to_bytes` returns always loads, with the same settings, batches, signatures and marks, and with each batch paired, and partly forgotten or not, as it was.
 
 The package's own code never reads out of range or overflows, with two exceptions that are checked as it runs. It panics at more than 2^56 records or batches, or if the saved bytes wouldn't fit in a list.
 

@@ -47,7 +47,8 @@ pub type Index {
   // Oldest first, from the first kept record. The last is the open batch, which is still being
   // filled and may be empty.
   pub readonly batches: List<Batch>,
-  grid: Grid,  // A column for each sealed batch.
+  is_cut: Bool,  // Whether the oldest batch is partly forgotten.
+  grid: Grid,    // A column for each sealed batch.
   open: Signature,
   marking: Marking,
   bands: Bands,
@@ -72,7 +73,8 @@ pub fn Index.new(settings: Settings = Settings {}) -> Index {
   claim every stream: List<Entry> { result.follows(stream, 0) and result.follows_marks(stream) }
   claim every term: u64 { not result.is_marked(term) }
 
-  Index.of([Batch.empty_at(0)], Grid.new(settings.signature_bits), Signature.new(settings), Map())
+  (grid, open) = (Grid.new(settings.signature_bits), Signature.new(settings))
+  Index.of([Batch.empty_at(0)], grid, open, Map(), is_cut: false)
 }
 
 fn Index.of(
@@ -80,17 +82,19 @@ fn Index.of(
   take grid: Grid,
   take open: Signature,
   take marked: Histories,
+  is_cut: Bool,
 ) -> Index {
   proved require saving.fit_together(batches, grid, open, marked)
   claim result.batches == batches and result.settings == open.settings
   claim identical(result.grid, grid) and identical(result.open, open)
-  claim identical(result.marking.histories, marked)
+  claim identical(result.marking.histories, marked) and result.is_cut == is_cut
 
   settings = open.settings
   bands = Bands.of(settings, batches)
   Index {
     settings,
     batches,
+    is_cut,
     grid,
     open,
     marking: Marking.of(marked),
@@ -291,7 +295,8 @@ pub fn Index.marked_terms(self) -> List<u64> {
 // Combines sparse neighbors among the sealed batches that lie wholly within records `from..before`,
 // and returns how many fewer batches there are. Going from the oldest, a batch joins the one before
 // it if together they're no more than `max_fill_percent` full, which defaults to the index's own
-// limit. A higher one saves more room, and gives more false leads.
+// limit. A higher one saves more room, and gives more false leads. A batch that's partly forgotten
+// is left alone, or its forgotten records' bits might never go.
 //
 // It takes time for each batch from `from` on, so pass that to skip those that were done before.
 pub fn Index.combine(
@@ -309,14 +314,16 @@ pub fn Index.combine(
     (old @batches).has(batch) or (from <= batch.records.start and batch.records.end <= before)
   }
 
-  // No two neighbors that are left in the range would fit together.
-  claim every column in 1..@batches.size - 1 {
+  claim if @is_partly_forgotten() { @batches[0] == (old @batches)[0] }
+
+  // No two other neighbors that are left in the range would fit together.
+  claim every column in (if @is_partly_forgotten() { 2 } else { 1 })..@batches.size - 1 {
     if from <= @batches[column - 1].records.start and @batches[column].records.end <= before {
       not @is_within(@grid.count_pair(column), max_fill_percent else @settings.max_fill_percent)
     }
   }
 
-  first = @batches.partition_point(batch => batch.records.start < from)
+  first = max(@batches.partition_point(batch => batch.records.start < from), Int(@is_cut))
   end = @batches[..@batches.size - 1].partition_point(batch => batch.records.end <= before)
   if end - first < 2 { return 0 }
 
@@ -342,7 +349,8 @@ pub fn Index.combine(
 }
 
 // Forgets the records before a number, and returns how many of them weren't forgotten already. The
-// rest keep their numbers. A batch that's only partly forgotten keeps its whole signature.
+// rest keep their numbers. A batch that's only partly forgotten keeps its whole signature, and is
+// never combined.
 //
 // It moves every signature that's kept, so it takes time for each.
 pub fn Index.forget(edit self, before: Int) -> ignorable Size {
@@ -350,6 +358,10 @@ pub fn Index.forget(edit self, before: Int) -> ignorable Size {
   claim result == @first_kept() - old @first_kept() and @record_count() == old @record_count()
   claim if result == 0 { identical(self, old self) }
   claim @is_rest_of(old self)
+  claim result == 0
+    or @is_partly_forgotten()
+      == any batch in old @batches { batch.records.start < @first_kept() < batch.records.end }
+
   claim every term: u64 { @is_marked(term) == (old self).is_marked(term) }
   claim result == 0 or marking.reach_past(@marking.histories, @first_kept())
   claim every record in @first_kept()..@record_count() {
@@ -372,6 +384,7 @@ pub fn Index.forget(edit self, before: Int) -> ignorable Size {
   gone = @batches[..@grid.width].partition_point(batch => batch.records.end <= first)
   @batches.remove_range(0, gone)
   @grid.remove_first(gone)
+  @is_cut = @batches[0].records.start < first < @batches[0].records.end
   if first < @batches[0].records.end {
     @batches[0].records.start = first
   } else {
@@ -464,11 +477,11 @@ pub fn Index.search(self, query: Query) -> Leads {
   Leads { spans, false_leads }
 }
 
-// Returns the whole index, with its open batch, its marks and its first kept record, as bytes.
+// Returns the whole index, with its open batch, its marks and what it has forgotten, as bytes.
 pub fn Index.to_bytes(self) -> List<u8> {
   claim @is_saved_as(result)
 
-  saving.encode(@batches, @grid, @open, @marking.histories)
+  saving.encode(@batches, @grid, @open, @marking.histories, @is_cut)
 }
 
 // Reads what `to_bytes` wrote. The index carries on from record number `record_count()`.
@@ -482,8 +495,8 @@ pub fn Index.from_bytes(saved: [u8]) -> Index fails Damaged {
     )
   }
 
-  (loaded, grid, open, marked) = saving.decode(saved)
-  Index.of(loaded, grid, open, marked)
+  (loaded, grid, open, marked, is_cut) = saving.decode(saved)
+  Index.of(loaded, grid, open, marked, is_cut)
 }
 
 // Returns a mask of the batches that seem to have at least one of the terms.
@@ -521,6 +534,9 @@ pub spec fn Index.seems_to_have(self, column: Int, term: u64) -> Bool {
 pub spec fn Index.has_bit(self, row: Int, column: Int) -> Bool {
   if column == @batches.size - 1 { @open.marks.get(row) == 1 } else { @grid.has(row, column) }
 }
+
+// Whether the oldest batch is known to have lost some of its records.
+pub spec fn Index.is_partly_forgotten(self) -> Bool { @is_cut }
 
 pub spec fn Index.is_marked(self, term: u64) -> Bool { marking.is_marked(@marking.histories, term) }
 
@@ -589,6 +605,7 @@ pub spec fn Index.summarizes_all(self, record: Int, terms: [u64]) -> Bool {
 pub spec fn Index.keeps_all_of(self, earlier: Index) -> Bool {
   @settings == earlier.settings
     and @first_kept() == earlier.first_kept()
+    and @is_cut == earlier.is_cut
     and (every record: Int {
       every term: u64 {
         if earlier.summarizes(record, term) { @summarizes(record, term) }
@@ -741,6 +758,7 @@ pub spec fn Index.crowds_no_more_than(self, earlier: Index, percent: Int) -> Boo
 
 pub spec fn Index.is_saved_as(self, saved: [u8]) -> Bool {
   saving.holds(saved, @batches, @grid, @open, @marking.histories)
+    and saving.holds_cut(saved, @is_cut)
 }
 
 // Whether this index has the same settings, batches and signatures as another.
@@ -750,7 +768,10 @@ pub spec fn Index.has_signatures_of(self, other: Index) -> Bool {
   }
 }
 
-// Whether it has the same marks too, and the same histories of them.
+// Whether it has the same marks too, the same histories of them, and the same batch partly
+// forgotten.
 pub spec fn Index.is_copy_of(self, other: Index) -> Bool {
-  @has_signatures_of(other) and @marking.histories == other.marking.histories
+  @has_signatures_of(other)
+    and @marking.histories == other.marking.histories
+    and @is_cut == other.is_cut
 }

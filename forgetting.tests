@@ -72,8 +72,8 @@ test "a batch that's partly forgotten starts at the first kept record, and keeps
   var index = three_batches()
   expect index.forget(before: 1) == 1 and bounds(index) == [(1, 2), (2, 4), (4, 6)]
   expect found(index, [2]) == [(1, 2), (4, 6)] and found(index, [1]) == bounds(index)
-  expect index.combine(before: 4) == 1
-  expect found(Index.from_bytes(index.to_bytes()), [2]) == [(1, 4), (4, 6)]
+  expect index.combine(before: 4) == 0
+  expect found(Index.from_bytes(index.to_bytes()), [2]) == [(1, 2), (4, 6)]
 }
 
 test "an open batch that's partly forgotten goes on filling" {

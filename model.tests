@@ -150,7 +150,16 @@ fn Model.to_bytes(self, marked: Histories) -> List<u8> {
   }
 
   ends = spans.map(span => span.end)
-  var out = if @starts[0] > 0 {
+  var out = if @is_partly_forgotten() {
+    bytes.encode(PlainCut {
+      settings: @settings,
+      first: @starts[0],
+      is_cut: true,
+      ends,
+      marked,
+      tiles,
+    })
+  } else if @starts[0] > 0 {
     bytes.encode(PlainForgotten { settings: @settings, first: @starts[0], ends, marked, tiles })
   } else if marked.is_empty() {
     bytes.encode(PlainSaved { settings: @settings, ends, tiles })
@@ -173,14 +182,23 @@ data PlainMarked is Bytes {
 
 data PlainForgotten is Bytes {
   settings: Settings,
+  first: Size,
+  ends: List<Size>,
+  marked: Histories,
+  tiles: List<u8>,
+}
+
+data PlainCut is Bytes {
+  settings: Settings,
   first: Size = 0,
+  is_cut: Bool = false,
   ends: List<Size>,
   marked: Histories = Map(),
   tiles: List<u8>,
 }
 
 fn expect_same_bytes(saved: [u8], model: Model) {
-  parts = bytes.try_decode<PlainForgotten>(saved[..saved.size - 4]) else panic("it can't be read")
+  parts = bytes.try_decode<PlainCut>(saved[..saved.size - 4]) else panic("it can't be read")
   expect saved == model.to_bytes(parts.marked)
   for term, _ in parts.marked {
     expect model.marked.has(term) or model.marked_at.any(marked => marked.has(term))

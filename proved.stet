@@ -86,7 +86,16 @@ pub fn cut_then_combine(
   }
 
   index.forget(before: cut)
-  for change in changes { apply(edit index, change) }
+  for change in changes {
+    invariant every batch in batches {
+      if batch.records.start < cut < batch.records.end {
+        index.first_kept() >= batch.records.end
+          or (index.is_partly_forgotten() and index.batches[0].records.end >= batch.records.end)
+      }
+    }
+
+    apply(edit index, change)
+  }
 
   earlier = copy index
   index.combine(before, from, percent)

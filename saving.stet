@@ -23,18 +23,28 @@ Damaged is Shown {
   fn text(self) -> Text { "these bytes aren't a whole, undamaged index" }
 }
 
-// `first` is the first kept record, `ends` has the end of each batch's span, and `tiles` has the
-// grid's tiles as little-endian words. The format orders fields by a hash of their names, and these
-// names leave `tiles` last.
+// `first` is the first kept record, `is_cut` says whether its batch is partly forgotten, `ends` has
+// the end of each batch's span, and `tiles` has the grid's tiles as little-endian words. The format
+// orders fields by a hash of their names, and these names leave `tiles` last.
 data SavedIndex is Bytes {
   settings: Settings,
   first: Size = 0,
+  is_cut: Bool = false,
   ends: List<Size>,
   marked: Histories = Map(),
   tiles: [u8],
 }
 
-// An index that has forgotten nothing is saved just as before there was forgetting.
+// An index with no partly forgotten batch is saved just as before that was kept.
+data UncutIndex is Bytes {
+  settings: Settings,
+  first: Size,
+  ends: List<Size>,
+  marked: Histories,
+  tiles: [u8],
+}
+
+// One that has forgotten nothing is saved just as before there was forgetting.
 data WholeIndex is Bytes { settings: Settings, ends: List<Size>, marked: Histories, tiles: [u8] }
 
 // If it has nothing in `marked` either, it's saved just as before there were marks.
@@ -67,6 +77,11 @@ pub spec fn holds(
   }
 }
 
+// Whether they say this about the oldest batch being partly forgotten.
+pub spec fn holds_cut(saved: [u8], is_cut: Bool) -> Bool {
+  if unwrap(saved) returns body { body is some(index) and index.is_cut == is_cut }
+}
+
 pub spec fn is_readable(saved: [u8]) -> Bool { unwrap(saved) returns _ }
 
 spec fn SavedIndex.has_parts(
@@ -97,20 +112,26 @@ spec fn has_bits(tiles: [u8], grid: Grid, open: [Mark]) -> Bool {
 }
 
 // The tiles are nearly all of the bytes, so they're written straight to their place.
-pub fn encode(batches: [Batch], grid: Grid, open: Signature, marked: Histories) -> List<u8> {
+pub fn encode(
+  batches: [Batch],
+  grid: Grid,
+  open: Signature,
+  marked: Histories,
+  is_cut: Bool,
+) -> List<u8> {
   require open.marks.size == grid.height(), batches.size > 0
-  claim holds(result, batches, grid, open, marked)
+  claim holds(result, batches, grid, open, marked) and holds_cut(result, is_cut)
 
   tile_size = grid.height() * 8
   tiles_size = Size.of(i128(grid.mask_size()) * tile_size) else panic("the grid is in memory")
   (first, ends) = (batches[0].records.start, batches.map(batch => batch.records.end))
-  start = before_tiles(open.settings, first, ends, marked, tiles_size)
+  start = before_tiles(open.settings, first, is_cut, ends, marked, tiles_size)
   end = start.size + tiles_size
 
   var out = List.filled(end + 4, u8(0))
   out[..start.size].copy_from(start)
   write_tiles(grid, open.marks, edit out[start.size..end])
-  finish(out, open.settings, first, ends, marked, start.size)
+  finish(out, open.settings, first, is_cut, ends, marked, start.size)
 }
 
 fn write_tiles(grid: Grid, open: [Mark], edit out: [u8]) {
@@ -150,13 +171,14 @@ fn finish(
   take out: List<u8>,
   settings: Settings,
   first: Size,
+  is_cut: Bool,
   ends: List<Size>,
   marked: Histories,
   tiles_start: Size,
 ) -> List<u8> {
   require tiles_start + 4 <= out.size
   claim unwrap(result)
-    == SavedIndex { settings, first, ends, marked, tiles: out[tiles_start..out.size - 4] }
+    == SavedIndex { settings, first, is_cut, ends, marked, tiles: out[tiles_start..out.size - 4] }
 
   // `before_tiles` relies on a detail of the format that can't be proved, so its work is read back.
   // That's quick, since the tiles are only borrowed. If it's wrong, they're copied the plain way.
@@ -164,6 +186,7 @@ fn finish(
   index = SavedIndex {
     settings,
     first,
+    is_cut,
     ends,
     marked: copy marked,
     tiles: saved[tiles_start..saved.size - 4],
@@ -188,12 +211,15 @@ fn unwrap(saved: [u8]) -> SavedIndex? {
 fn before_tiles(
   settings: Settings,
   first: Size,
+  is_cut: Bool,
   ends: List<Size>,
   marked: Histories,
   tiles_size: Size,
 ) -> List<u8> {
-  var out = if first > 0 {
-    bytes.encode(SavedIndex { settings, first, ends, marked: copy marked, tiles: [] })
+  var out = if is_cut {
+    bytes.encode(SavedIndex { settings, first, is_cut, ends, marked: copy marked, tiles: [] })
+  } else if first > 0 {
+    bytes.encode(UncutIndex { settings, first, ends, marked: copy marked, tiles: [] })
   } else if marked.is_empty() {
     bytes.encode(UnmarkedIndex { settings, ends, tiles: [] })
   } else {
@@ -208,10 +234,11 @@ fn before_tiles(
   out
 }
 
-pub fn decode(saved: [u8]) -> (List<Batch>, Grid, Signature, Histories) fails Damaged {
+pub fn decode(saved: [u8]) -> (List<Batch>, Grid, Signature, Histories, Bool) fails Damaged {
   claim if succeeds {
     fit_together(result.0, result.1, result.2, result.3)
       and holds(saved, result.0, result.1, result.2, result.3)
+      and holds_cut(saved, result.4)
   }
 
   claim is_readable(saved)
@@ -256,11 +283,12 @@ spec fn SavedIndex.count_set(self, column: Int) -> Int {
   range_list(0, height).count(row => layout.has(@tiles, height, row, column))
 }
 
-fn load(index: SavedIndex) -> (List<Batch>, Grid, Signature, Histories) fails Damaged {
+fn load(index: SavedIndex) -> (List<Batch>, Grid, Signature, Histories, Bool) fails Damaged {
   claim if index.is_sound() { succeeds }
   claim if succeeds {
     fit_together(result.0, result.1, result.2, result.3)
       and index.has_parts(result.0, result.1, result.2, result.3)
+      and result.4 == index.is_cut
   }
 
   if index.ends.is_empty() { fail Damaged {} }
@@ -327,7 +355,7 @@ fn load(index: SavedIndex) -> (List<Batch>, Grid, Signature, Histories) fails Da
     )
   }
 
-  (batches, grid, Signature.of(index.settings, marks), index.marked)
+  (batches, grid, Signature.of(index.settings, marks), index.marked, index.is_cut)
 }
 
 // Each byte of a sum counts one column, and can count up to 255.

@@ -59,7 +59,7 @@ fn with_checksum(body: [u8]) -> List<u8> { concat([body, crc.crc32(0, body).le_b
 
 fn forged(settings: Settings, ends: List<Size>, tile_bytes: Size, first: Size = 0) -> List<u8> {
   tiles = List.filled(tile_bytes, u8(0))
-  with_checksum(bytes.encode(SavedIndex { settings, first, ends, tiles }))
+  with_checksum(bytes.encode(UncutIndex { settings, first, ends, marked: Map(), tiles }))
 }
 
 test "a good checksum doesn't excuse parts that don't fit together" {
@@ -126,30 +126,44 @@ test "no record joins a loaded open batch that its first has overcrowded" {
 test "the tiles are introduced as the format would do it, at any size" {
   tiles = List.filled(each(8, 23, 24, 255, 256, 65_535, 65_536, 1 << 24), u8(0))
   unmarked = bytes.encode(UnmarkedIndex { settings: small, ends: [3, 700], tiles })
-  expect before_tiles(small, 0, [3, 700], Map(), tiles.size)
+  expect before_tiles(small, 0, false, [3, 700], Map(), tiles.size)
     == unmarked[..unmarked.size - tiles.size]
   marked = history_of_9(History { unmarked_from: none })
   whole = bytes.encode(WholeIndex { settings: small, ends: [3, 700], marked, tiles })
-  expect before_tiles(small, 0, [3, 700], marked, tiles.size) == whole[..whole.size - tiles.size]
-  rest = bytes.encode(SavedIndex { settings: small, first: 2, ends: [3, 700], marked, tiles })
-  expect before_tiles(small, 2, [3, 700], marked, tiles.size) == rest[..rest.size - tiles.size]
+  expect before_tiles(small, 0, false, [3, 700], marked, tiles.size)
+    == whole[..whole.size - tiles.size]
+  rest = bytes.encode(UncutIndex { settings: small, first: 2, ends: [3, 700], marked, tiles })
+  expect before_tiles(small, 2, false, [3, 700], marked, tiles.size)
+    == rest[..rest.size - tiles.size]
+  cut = bytes.encode(SavedIndex {
+    settings: small,
+    first: 2,
+    is_cut: true,
+    ends: [3, 700],
+    marked,
+    tiles,
+  })
+
+  expect before_tiles(small, 2, true, [3, 700], marked, tiles.size) == cut[..cut.size - tiles.size]
 }
 
 test "tiles that were introduced wrongly are saved the plain way" {
   tiles = List.filled_by(64, at => u8(at))
   marked = history_of_9(History { unmarked_from: 2 })
   start = each(
-    before_tiles(small, 1, [3], marked, 64),
-    before_tiles(small, 1, [3], marked, 63),
-    before_tiles(small, 1, [4], marked, 64),
-    before_tiles(small, 1, [3], Map(), 64),
-    before_tiles(small, 0, [3], marked, 64),
+    before_tiles(small, 1, true, [3], marked, 64),
+    before_tiles(small, 1, true, [3], marked, 63),
+    before_tiles(small, 1, true, [4], marked, 64),
+    before_tiles(small, 1, true, [3], Map(), 64),
+    before_tiles(small, 0, true, [3], marked, 64),
+    before_tiles(small, 1, false, [3], marked, 64),
     [],
   )
-  expect finish(concat([start, tiles, [0, 0, 0, 0]]), small, 1, [3], marked, start.size)
+  expect finish(concat([start, tiles, [0, 0, 0, 0]]), small, 1, true, [3], marked, start.size)
     == with_checksum(bytes.encode(SavedIndex {
       settings: small,
       first: 1,
+      is_cut: true,
       ends: [3],
       marked,
       tiles,
