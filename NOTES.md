@@ -16,6 +16,7 @@ None.
 10. A search never sends me to a record that I've forgotten, whatever I add, combine, save or load afterwards.
 11. If I keep only a fixed number of recent records, the index stops growing, in memory and when it's saved.
 12. Combining never adds to a partly forgotten batch, whatever I save or load.
+13. Repeating a term in a record changes no answer.
 
 ## Other rules
 - Forgetting drops the records before a number, and returns how many of them weren't forgotten already. A number at or below the first kept record does nothing, and one past the end counts as the number of records so far.

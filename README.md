@@ -162,7 +162,7 @@ bench/main.stet indexes a made-up log with five terms to a record.
 | 10 million | 4,257 | 0.21 s | under 2 µs | 0.01 s | 17 MB |
 | 1 billion | 425,657 | 21 s | 70 µs | 0.6 s | 1.7 GB |
 
-bench/marks.stet times marks, on 10 million records of five terms. With 1,000 marks on rare terms, adding takes up to a third longer than with none. A search for a host's errors takes 6 µs with the mark, and 4 µs without. A search looks up a pair for each marked term and each term of the other groups, so 1,000 marked alternatives against 1,000 others take seconds. Likewise, a record takes time and 8 bytes for each of its pairs while it's added.
+bench/marks.stet times marks, on 10 million records of five terms. With 1,000 marks on rare terms, adding takes up to a third longer than with none. A search for a host's errors takes 6 µs with the mark, and 4 µs without. A search looks up a pair for each marked term and each term of the other groups, so 1,000 marked alternatives against 1,000 others take seconds. Likewise, a record takes time and 8 bytes for each of its different pairs while it's added. Repeating a term costs little, so a million words, 1,000 of them different and 200 of those marked, take about 40 ms (test/documents.stet).
 
 A large index takes little more memory than its signatures, even during `combine`. The extra is room for about 80 signatures, and for 2,048 more while a block of them is packed or unpacked. That's 8 MiB with the defaults, but 1 GiB with signatures of 4 million bits. Its saved bytes are as large again, in steps of 64 signatures, and so is an index that's loaded from them. The peak above is all three at once, so drop the old index before you load if memory is short. The index also keeps when each term was marked: an entry for the term, and up to about one span for each batch that it was marked in, however often you mark and unmark it.
 

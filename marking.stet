@@ -121,6 +121,10 @@ pub fn Marking.with_pairs(self, terms: [u64]) -> List<u64> {
   all.extend(terms)
   var marked = terms.filter(term => @has(term))
   if marked.size > 1 { marked = without_repeats(marked) }
+
+  // A repeat would be paired again with each marked term. With only a few of those, that costs less
+  // than looking for repeats would.
+  others = if marked.size > 3 { without_repeats(terms)[..] } else { terms }
   for done, term in marked {
     invariant terms.is_prefix_of(all) and (done > 0 or all == terms)
     invariant every item in all { terms.has(item) or is_pair_among(@histories, terms, item) }
@@ -129,10 +133,10 @@ pub fn Marking.with_pairs(self, terms: [u64]) -> List<u64> {
     }
 
     spec before = all
-    for at, other in terms {
+    for at, other in others {
       invariant before.is_prefix_of(all)
       invariant every item in all { terms.has(item) or is_pair_among(@histories, terms, item) }
-      invariant every earlier in terms[..at] { earlier == term or all.has(pair(term, earlier)) }
+      invariant every earlier in others[..at] { earlier == term or all.has(pair(term, earlier)) }
 
       if other != term { all.push(pair(term, other)) }
     }
