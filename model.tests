@@ -1,6 +1,5 @@
 // Compares the index with a plain version that keeps every record, and works out each signature
-// afresh. All that the two share is the choice of rows for a term or a pair, and of the estimate's
-// clauses.
+// afresh. All that the two share is the choice of rows for a term or a pair.
 
 import bytes { Bytes }
 import crc
@@ -87,6 +86,19 @@ fn is_met(query: Query, has: fn(u64) -> Bool) -> Bool {
     and query.alternatives.all(group => group.any(term => has(term)))
 }
 
+// The groups that ask for something, with a required term as a group of one. Of those that have the
+// same terms, that's the first.
+fn needed_groups(query: Query) -> List<List<u64>> {
+  all = query.required.map(term => [term].list()) + query.alternatives
+  groups = all.map(group => Set.of(group))
+  needed = plain_estimate.positions(groups.size, at => {
+    not groups[..at].has(groups[at])
+      and not groups.any(other => groups[at].has_all(other) and other != groups[at])
+  })
+
+  needed.map(at => groups[at].keys())
+}
+
 fn Model.is_paired(self, span: Span, term: u64) -> Bool {
   @marked_at[span.start..span.end].all(marked => marked.has(term))
 }
@@ -118,14 +130,14 @@ fn Model.has_partner(self, span: Span, signature: Set<Size>, term: u64, others: 
 
 // Whether some batch is paired for one of the query's terms, and it has more than one clause.
 fn Model.uses_pairs(self, query: Query) -> Bool {
-  asked = query.clauses()
+  asked = needed_groups(query)
   asked.size > 1 and @spans().any(span => {
     span.start < span.end and asked.flatten().any(term => @is_paired(span, term))
   })
 }
 
 fn Model.false_leads(self, query: Query) -> F64 {
-  asked = query.clauses()
+  asked = needed_groups(query)
   tried = @spans().filter(span => span.start < span.end).map(span => {
     signature = @signature(span.start, span.end)
     failed = plain_estimate.positions(asked.size, at => {
