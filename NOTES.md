@@ -1,7 +1,7 @@
 # Notes
 
 ## Open questions
-None.
+- Should an estimate that uses no pairs stop depending on the order of a query's groups and terms? It does for a few queries, which have three or more overlapping groups, by up to 7% in my trials. So a second copy of a group that's put *before* the first can shift it as reordering would, which bends rule 13. Sorting the query would end that, but would change those estimates, and the ticket says that they stay. So for now, the later of two groups with the same terms counts as the one that was added. A search that uses pairs is sorted, and has no such exception.
 
 ## Rules that must always hold
 1. A search never misses a record: every kept record that matches lies inside a returned span, whenever I marked or unmarked a term, and whatever I combined, saved or loaded since, or forgot before it.
@@ -16,7 +16,7 @@ None.
 10. A search never sends me to a record that I've forgotten, whatever I add, combine, save or load afterwards.
 11. If I keep only a fixed number of recent records, the index stops growing, in memory and when it's saved.
 12. Combining never adds to a partly forgotten batch, whatever I save or load.
-13. Repeating a term in a record changes no answer.
+13. Repeating a term in a record, or adding a group that holds all of another group's terms, changes no answer, but for rounding in the estimate.
 
 ## Other rules
 - Forgetting drops the records before a number, and returns how many of them weren't forgotten already. A number at or below the first kept record does nothing, and one past the end counts as the number of records so far.
@@ -30,7 +30,7 @@ None.
 - A batch is paired for a term if that term was marked when each of its kept records was added. That goes for the open batch and for combined ones, and forgetting a batch's first records can make it paired. (A version from before there was forgetting didn't save a mark that began and ended within one batch, so such a mark pairs nothing.) Pairing has no say in which neighbors are combined.
 - Two terms go together in a batch unless they differ, the batch is paired for one of them, and its signature lacks their pair. A required term counts as a group of one. A batch is returned just when every group has a term that seems to be in it, and that goes together with a term from each other group that also seems to be in it.
 - A saved index keeps its marks, and what each batch is paired for. One from before there were marks loads with none.
-- An index that never had a mark, and never forgot, gives the same batches, spans, estimates and saved bytes as before there were marks, about as fast. With 1,000 marks on terms that few records have, adding takes no more than about twice as long as with none.
+- An index that never had a mark, and never forgot, gives the same batches, spans, estimates and saved bytes as before there were marks, about as fast. The exception is the estimate for a query with a group that rule 13 now leaves out. With 1,000 marks on terms that few records have, adding takes no more than about twice as long as with none.
 - A false lead is a span that's returned only because other bits happen to cover a term, or a pair in a paired batch. One that has the terms in different records isn't counted, unless it needed such a pair.
 - A batch that would pass anyway is taken to be like the others, and the estimate has no bound there, high or low.
 - A record needs every required term, and one term from each group of alternatives.

@@ -138,6 +138,8 @@ With 1,024 bits and 3 to a term, where a search has more false leads, the total 
 
 Pairs have the same limits. In the table under "Marking a term", 625 spans are false leads, and the estimates add up to 578. With 4,096 bits and 4 to a term, the total over 20 searches is within 30% and 25 leads for each of 18 shapes of query, whether the marks cover the old batches, the new ones or all, and before and after combining (paired_estimate.tests).
 
+A group that holds every term of another adds nothing, so it's left out, and changes neither the spans nor the estimate (wider_groups.tests). Of two groups with the same terms, the first is kept. That can matter, since with three or more overlapping groups and no pairs, their order can shift the estimate by a few percent.
+
 **It doesn't count a batch that has the terms in different records,** unless the batch is paired for one of them. Without a mark, a signature can't tell those from a match.
 
 ## Only for input that you trust

@@ -37,8 +37,11 @@ fn Index.narrow_by_pairs(
   claim if result is some(expected) { not expected < 0.0 }
 
   if clauses.size < 2 or not @marking.knows_any(clauses) or mask.is_empty(found) { return none }
-  groups = clauses.map(terms => @group_of(terms))
-  prove every at, terms in clauses { @describes(groups[at]) and groups[at].is_of(terms) }
+
+  // The estimate depends on the order, which a group that's given twice would otherwise change.
+  ordered = queries.in_order(clauses)
+  groups = ordered.map(terms => @group_of(terms))
+  prove every at, terms in ordered { @describes(groups[at]) and groups[at].is_of(terms) }
   if groups.all(group => group.paired.is_empty()) {
     prove every terms in clauses {
       every term in terms {
@@ -53,7 +56,7 @@ fn Index.narrow_by_pairs(
     @passes_all(column, clauses)
       == every group in groups { @backs_any(column, group.terms, groups) }
   } by {
-    groups_pass_alike(self, column, clauses, groups)
+    groups_pass_alike(self, column, ordered, groups)
   }
 
   candidates = replace(edit found, @columns_together(groups, found))

@@ -1,3 +1,5 @@
+import ./wider_groups
+
 // A record matches if it has every required term, and at least one term from each group of
 // alternatives. So the empty query matches every record, and an empty group matches none.
 pub data Query { required: List<u64> = [], alternatives: List<List<u64>> = [] }
@@ -9,30 +11,25 @@ pub fn Query.matches(self, terms: [u64]) -> Bool {
 }
 
 // The query as a list of clauses, each of which a record meets by having any one of its terms.
-// Repeats are dropped, as are groups that a required term already meets, so that they cost no time
-// and don't count as more evidence against a false lead. Clauses may still share terms.
+// Repeats are dropped, as are groups that have a required term or all of another group's, so that
+// they cost no time and don't count as more evidence of a false lead. Clauses may still share
+// terms.
 internal fn Query.clauses(self) -> List<List<u64>> {
   claim every clause in result { @implies(clause) }
   claim every term in @required { result.has([term]) }
   claim every group in @alternatives { @is_covered(group, result) }
 
-  var clauses = List<List<u64>>()
-  for at, term in @required {
-    invariant every done in @required[..at] { clauses.has([done]) }
-
-    clauses.push([term])
-  }
-
   required = Set.of(@required)
-  for at, group in @alternatives {
-    invariant every clause in clauses { @implies(clause) }
-    invariant every term in @required { clauses.has([term]) }
-    invariant every done in @alternatives[..at] { @is_covered(done, clauses) }
+  groups = @alternatives.filter_map(group => {
+    if group.any(term => required.has(term)) { none } else { without_repeats(group) }
+  })
 
-    if not group.any(term => required.has(term)) { clauses.push(without_repeats(group)) }
-  }
+  required.keys().map(term => [term].list()) + wider_groups.leave_out(groups)
+}
 
-  without_repeats(clauses)
+// The same clauses in an order that doesn't depend on how the query was written.
+internal fn in_order(clauses: [List<u64>]) -> List<List<u64>> {
+  clauses.map(terms => terms.sorted()).sorted()
 }
 
 internal fn without_repeats<T: Key + Copy>(items: [T]) -> List<T> {
@@ -52,6 +49,6 @@ internal spec fn Query.is_covered(self, group: [u64], clauses: [List<u64>]) -> B
   (any term in @required { group.has(term) }) or any clause in clauses { is_within(clause, group) }
 }
 
-spec fn is_within(terms: [u64], others: [u64]) -> Bool {
+internal spec fn is_within(terms: [u64], others: [u64]) -> Bool {
   every term in terms { others.has(term) }
 }
