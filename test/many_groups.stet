@@ -1,6 +1,7 @@
 // Times queries that repeat a few terms in many groups, when some of those terms are marked.
 import batchsig { Index, Query }
-import ./marked_log { check_spans, filled, host, user }
+import random
+import ./marked_log { check_spans, filled, host, id, user }
 import ./usage { Usage }
 
 const records = 10_000_000
@@ -21,8 +22,26 @@ fn any_two(terms: [u64]) -> Query {
   Query { alternatives: terms.map(left_out => terms.filter(term => term != left_out)) }
 }
 
+// However up to 40 terms are spread over hundreds of groups, a search is quick. The groups are all
+// of one size, so that none can be left out for holding another, unless it's the same.
+fn check_drawn(index: Index, edit rng: random.Rng) {
+  var terms = users(1 + rng.below(20))
+  terms.extend(List.filled_by(4 + rng.below(10), k => host(k)))
+  terms.extend(List.filled_by(rng.below(8), k => id(1000 * k)))
+  size = 2 + rng.below(terms.size - 2)
+  alternatives = List.filled_by(200 + rng.below(800), _ => {
+    rng.shuffle(edit terms)
+    copy terms[..size]
+  })
+
+  usage.limit("{terms.size} terms in {alternatives.size} groups of {size}", most, () => {
+    _ = index.search(Query { alternatives })
+  })
+}
+
 fn main() {
-  var index = filled(records, marked: users(10))
+  var index = filled(records, marked: users(10)), rng = random.new(1)
+  for _ in 0..20 { check_drawn(index, edit rng) }
   usage.limit("any of ten combinations of a user and a host", most, () => {
     check_spans(index.search(any_combination(10)), 49, 225_157_202)
   })
