@@ -16,11 +16,12 @@ import ./combining
 import ./counts { Counts }
 import ./estimate
 import ./grid { Grid }
+import ./kinds
 import ./leads
 import ./marking { Histories, Marking, pair }
 import ./mask
 import ./query as queries
-import ./route { Route }
+import ./route { Offer, Route }
 import ./saving
 import ./settings as shape
 import ./signature { Signature, count_set }

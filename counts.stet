@@ -2,31 +2,41 @@
 
 import ./mask
 
-// There's a mask for each binary digit, with the lowest first.
+// There's a mask for each binary digit that's been needed, with the lowest first.
 pub type Counts { pub readonly mask_size: Size, digits: List<List<u64>> }
   claim @digits.size <= 56 and every digit in @digits { digit.size == @mask_size }
 
-pub spec fn Counts.is_for(self, most: Size, mask_size: Size) -> Bool {
-  @mask_size == mask_size and @digits.size == u64(most).bit_width()
-}
+pub fn Counts.new(mask_size: Size) -> Counts { Counts { mask_size, digits: [] } }
 
-// There are enough digits for a count of `most`.
-pub fn Counts.new(most: Size, mask_size: Size) -> Counts {
-  require most < 1 << 56
-
-  Counts { mask_size, digits: List.filled(u64(most).bit_width(), List.filled(mask_size, u64(0))) }
-}
-
-// Adds one for each of a mask's batches.
-pub simd fn Counts.add(edit self, take columns: List<u64>) {
+// Adds one for each of a mask's batches, or two to the power of `place`.
+pub simd fn Counts.add(edit self, take columns: List<u64>, place: Size = 0) {
   require columns.size == @mask_size
 
-  var carry = take columns
-  for edit digit in @digits {
+  var carry = take columns, next = place
+  while not mask.is_empty(carry) {
+    if next >= 56 { panic("a query has fewer than 2^56 terms") }
+    while @digits.size <= next { @digits.push(List.filled(@mask_size, u64(0))) }
+    edit digit = @digits[next]
     for at in 0..carry.size {
       (digit[at], carry[at]) = (digit[at] ^ carry[at], digit[at] & carry[at])
     }
+
+    next += 1
   }
+}
+
+pub fn Counts.add_times(edit self, columns: [u64], times: Size) {
+  require columns.size == @mask_size
+
+  for place in 0..u64(times).bit_width() {
+    if (times >> place) & 1 == 1 { @add(columns, place) }
+  }
+}
+
+pub fn Counts.add_all(edit self, other: Counts) {
+  require other.mask_size == @mask_size
+
+  for place, digit in other.digits { @add(digit, place) }
 }
 
 pub fn Counts.more_than_one(self, searched: [u64]) -> List<u64> {
@@ -40,13 +50,16 @@ pub fn Counts.more_than_one(self, searched: [u64]) -> List<u64> {
 
 // Returns a mask of the batches whose two counts differ.
 pub simd fn Counts.differences(self, other: Counts) -> List<u64> {
-  require other.mask_size == @mask_size, other.digits.size == @digits.size
+  require other.mask_size == @mask_size
 
   var found = List.filled(@mask_size, u64(0))
-  for place, digit in @digits {
+  shared = min(@digits.size, other.digits.size)
+  for place, digit in @digits[..shared] {
     for at, word in other.digits[place] { found[at] |= word ^ digit[at] }
   }
 
+  for digit in @digits[shared..] { mask.unite(edit found, digit) }
+  for digit in other.digits[shared..] { mask.unite(edit found, digit) }
   found
 }
 

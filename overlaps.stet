@@ -15,12 +15,12 @@ pub fn conditions(clauses: [Clause], searched: [u64]) -> List<Condition> {
   overlaps = shared_terms(clauses)
   if overlaps.is_empty() { return found }
 
-  var all = Counts.new(clauses.size, searched.size)
+  var all = Counts.new(searched.size)
   for clause in clauses { all.add(mask.complement(clause.passed)) }
   several = all.more_than_one(searched)
 
   for numbers, terms in overlaps {
-    var own = Counts.new(clauses.size, searched.size)
+    var own = Counts.new(searched.size)
     for number in numbers { own.add(mask.complement(clauses[number].passed)) }
     var misses = copy several
     mask.subtract(edit misses, own.differences(all))

@@ -6,13 +6,30 @@ part of batchsig
 // it. Most terms have none of the latter, and `is_paired` says so.
 type Asked { term: u64, seen: List<u64>, paired: List<u64>, is_paired: Bool }
 
-// One of a query's clauses. `paired` repeats those of its terms that some batch is paired for, and
-// `plain` is a mask of the batches that seem to have any of the others. So the work for a long
-// query goes by its pairs that have a marked term, and not by all of its pairs.
-type Group { terms: List<Asked>, paired: List<Asked>, plain: List<u64> }
+// Terms that are in just the same groups (kinds.stet). Those that no batch is paired for are
+// `plain`, and `plain_seen` is a mask of the batches that seem to have any of them. So the work for
+// a long query goes by its different pairs that have a marked term, and not by all of its pairs.
+type Kind { groups: List<Size>, paired: List<Asked>, plain: List<u64>, plain_seen: List<u64> }
 
-// Whether a batch might have this term and one of the group's, and the two not go together.
-fn Asked.may_part_from(self, group: Group) -> Bool { @is_paired or not group.paired.is_empty() }
+// One of a query's clauses, with its terms in ascending order, and the numbers of their kinds.
+type Group { terms: List<u64>, kinds: List<Size> }
+
+// `all` has the numbers of the groups, and `paired` of those that have paired terms.
+type Plan { kinds: List<Kind>, groups: List<Group>, all: List<Size>, paired: List<Size> }
+
+// The numbers of the groups that may have a term which doesn't go together with this one.
+fn Plan.may_part_from(self, asked: Asked) -> [Size] {
+  if asked.is_paired { @all } else { @paired }
+}
+
+fn Group.has(self, term: u64) -> Bool {
+  claim if result { @terms.has(term) }
+
+  @terms.get(@terms.partition_point(other => other < term)) == term
+}
+
+// One term's partners, by the number of their kind, as far as they've been looked up.
+type Partners = Map<Size, List<u64>>
 
 // Takes out of `found`, which has the batches that seem to meet the clauses, those whose terms
 // don't go together. It returns about how many false leads to expect, or none if pairs had no say.
@@ -39,130 +56,90 @@ fn Index.narrow_by_pairs(
   if clauses.size < 2 or not @marking.knows_any(clauses) or mask.is_empty(found) { return none }
 
   // The estimate depends on the order, which a group that's given twice would otherwise change.
-  ordered = queries.in_order(clauses)
-  groups = ordered.map(terms => @group_of(terms))
-  prove every at, terms in ordered { @describes(groups[at]) and groups[at].is_of(terms) }
-  if groups.all(group => group.paired.is_empty()) {
-    prove every terms in clauses {
-      every term in terms {
-        every column: Int { not @is_paired(column, term) }
-      }
-    }
+  plan = @plan_for(queries.in_order(clauses))
+  if plan.paired.is_empty() { return none }
 
-    return none
-  }
-
-  prove every column: Int {
-    @passes_all(column, clauses)
-      == every group in groups { @backs_any(column, group.terms, groups) }
-  } by {
-    groups_pass_alike(self, column, ordered, groups)
-  }
-
-  candidates = replace(edit found, @columns_together(groups, found))
-  @false_leads_with_pairs(groups, Outcome { searched, candidates, found })
+  candidates = replace(edit found, @columns_together(plan, found))
+  @false_leads_with_pairs(plan, Outcome { searched, candidates, found })
 }
 
-fn Index.group_of(self, terms: [u64]) -> Group {
-  claim @describes(result) and result.is_of(terms)
-
-  var group = Group { terms: [], paired: [], plain: List.filled(@grid.mask_size(), u64(0)) }
-  for at, term in terms {
-    invariant @describes(group) and group.is_of(terms[..at])
-
-    paired = @marking.paired_columns(term, @batches)
-    asked = Asked {
-      term,
-      seen: @columns_with_any([term]),
-      paired,
-      is_paired: not mask.is_empty(paired),
-    }
-
-    if asked.is_paired {
-      group.paired.push(asked)
-    } else {
-      mask.unite(edit group.plain, asked.seen)
-    }
-
-    group.terms.push(asked)
+fn Index.plan_for(self, clauses: [List<u64>]) -> Plan {
+  sorted = kinds.of(clauses).map(kind => @kind_of(kind.terms, kind.groups))
+  var groups = clauses.map(terms => Group { terms, kinds: [] })
+  for number, kind in sorted {
+    for at in kind.groups { groups[at].kinds.push(number) }
   }
 
-  group
+  all = List.filled_by(groups.size, at => Size(at))
+  paired = all.filter(at => groups[at].kinds.any(number => not sorted[number].paired.is_empty()))
+  Plan { kinds: sorted, groups, all, paired }
+}
+
+fn Index.kind_of(self, terms: [u64], groups: [Size]) -> Kind {
+  var paired = List<Asked>(), plain = List<u64>()
+  for term in terms {
+    if mask.is_empty(@marking.paired_columns(term, @batches)) {
+      plain.push(term)
+    } else {
+      paired.push(@asked(term))
+    }
+  }
+
+  plain_seen = @columns_with_any(plain)
+  Kind { groups, paired, plain, plain_seen }
+}
+
+fn Index.asked(self, term: u64) -> Asked {
+  claim @knows(result) and result.term == term
+
+  paired = @marking.paired_columns(term, @batches)
+  is_paired = not mask.is_empty(paired)
+  Asked { term, seen: @columns_with_any([term]), paired, is_paired }
 }
 
 // Of a mask's batches, which seem to have a term of every group, returns those in which each group
 // has a term that's backed by all the others.
-fn Index.columns_together(self, groups: [Group], candidates: [u64]) -> List<u64> {
-  proved require @are_candidates(candidates, groups)
-  claim result.size == candidates.size
-  claim every column: Int {
-    mask.has(result, column)
-      == (mask.has(candidates, column)
-        and every group in groups { @backs_any(column, group.terms, groups) })
-  }
-
+fn Index.columns_together(self, plan: Plan, candidates: [u64]) -> List<u64> {
+  backed = plan.kinds.map(kind => @columns_backing_any(kind, plan, candidates))
   var found = copy candidates
-  for at, group in groups {
-    invariant every column: Int {
-      mask.has(found, column)
-        == (mask.has(candidates, column)
-          and every done in groups[..at] { @backs_any(column, done.terms, groups) })
-    }
-
+  for group in plan.groups {
     var met = List.filled(found.size, u64(0))
-    for next, asked in group.terms {
-      invariant every column: Int {
-        mask.has(met, column)
-          == (mask.has(found, column) and @backs_any(column, group.terms[..next], groups))
-      }
-
-      backed = @columns_backing(asked, groups, at, found)
-
-      mask.unite(edit met, backed)
-    }
-
-    found = met
+    for number in group.kinds { mask.unite(edit met, backed[number]) }
+    mask.intersect(edit found, met)
   }
 
   found
 }
 
-// Of a mask's batches, which seem to have a term of every group, returns those that seem to have
-// this term, and a partner for it in each group but its own.
+// Of those batches, returns the ones in which some term of this kind is backed.
+fn Index.columns_backing_any(self, kind: Kind, plan: Plan, candidates: [u64]) -> List<u64> {
+  var found = List.filled(candidates.size, u64(0))
+  for asked in kind.paired {
+    mask.unite(edit found, @columns_backing(asked, plan, plan.may_part_from(asked), candidates))
+  }
+
+  for term in kind.plain {
+    asked = @asked(term)
+    mask.unite(edit found, @columns_backing(asked, plan, plan.may_part_from(asked), candidates))
+  }
+
+  found
+}
+
+// Of a mask's batches, returns those that seem to have this term, and a partner for it in each of
+// the groups with these numbers.
 fn Index.columns_backing(
   self,
   asked: Asked,
-  groups: [Group],
-  own: Size,
+  plan: Plan,
+  numbers: [Size],
   candidates: [u64],
 ) -> List<u64> {
-  proved require @knows(asked), @are_candidates(candidates, groups)
-  claim result.size == candidates.size
-  claim every column: Int {
-    mask.has(result, column)
-      == (mask.has(candidates, column)
-        and @seems_to_have(column, asked.term)
-        and every at, group in groups {
-          at == own or @has_partner(column, asked.term, group.terms)
-        })
-  }
-
-  var found = mask.in_both(candidates, asked.seen)
-  for at, group in groups {
-    invariant found.size == candidates.size
-    invariant every column: Int {
-      mask.has(found, column)
-        == (mask.has(candidates, column)
-          and @seems_to_have(column, asked.term)
-          and every done in 0..at {
-            done == own or @has_partner(column, asked.term, groups[done].terms)
-          })
-    }
-
-    if at != own and asked.may_part_from(group) {
-      if mask.is_empty(found) { break }
-      mask.intersect(edit found, @columns_with_partner(asked, group))
-    }
+  var found = mask.in_both(candidates, asked.seen), known = Partners()
+  for at in numbers {
+    if plan.groups[at].has(asked.term) { continue }  // There it's its own partner.
+    if mask.is_empty(found) { break }
+    mask.intersect(edit found, @columns_with_partner(asked, plan.groups[at], plan, edit known))
   }
 
   found
@@ -170,29 +147,39 @@ fn Index.columns_backing(
 
 // Returns a mask of the batches that seem to have a term of the group which goes together with this
 // one.
-fn Index.columns_with_partner(self, asked: Asked, group: Group) -> List<u64> {
-  proved require @knows(asked), @describes(group)
-  claim result.size == @grid.mask_size()
-  claim every column: Int {
-    mask.has(result, column)
-      == (0 <= column < @batches.size and @has_partner(column, asked.term, group.terms))
-  }
-
-  var found = if asked.is_paired { List.filled(group.plain.size, u64(0)) } else { group.plain }
-  others = if asked.is_paired { group.terms[..] } else { group.paired[..] }
-  for at, other in others {
-    invariant every column: Int {
-      mask.has(found, column)
-        == ((not asked.is_paired and mask.has(group.plain, column))
-          or (0 <= column < @batches.size and @has_partner(column, asked.term, others[..at])))
-    }
-
-    var partners = copy other.seen
-    mask.subtract(edit partners, @columns_apart(asked, other))
+fn Index.columns_with_partner(
+  self,
+  asked: Asked,
+  group: Group,
+  plan: Plan,
+  edit known: Partners,
+) -> List<u64> {
+  var found = List.filled(asked.seen.size, u64(0))
+  for number in group.kinds {
+    partners = known.get_or_insert_by(number, () => @partners_of_kind(asked, plan.kinds[number]))
     mask.unite(edit found, partners)
   }
 
   found
+}
+
+// The same for one kind.
+fn Index.partners_of_kind(self, asked: Asked, kind: Kind) -> List<u64> {
+  var found = if asked.is_paired { List.filled(asked.seen.size, u64(0)) } else { kind.plain_seen }
+  for other in kind.paired { mask.unite(edit found, @columns_where_partner(asked, other)) }
+  if not asked.is_paired { return found }
+  for term in kind.plain {
+    mask.unite(edit found, @columns_where_partner(asked, @asked(term)))
+  }
+
+  found
+}
+
+// Returns a mask of the batches in which the other term is a partner for this one.
+fn Index.columns_where_partner(self, asked: Asked, other: Asked) -> List<u64> {
+  var partners = copy other.seen
+  mask.subtract(edit partners, @columns_apart(asked, other))
+  partners
 }
 
 // Returns a mask of the batches in which two terms don't go together.
@@ -225,18 +212,6 @@ spec fn Index.backs_all(self, column: Int, term: u64, clauses: [List<u64>]) -> B
   }
 }
 
-// Whether a batch seems to have one of the terms, and a partner for it in each group.
-spec fn Index.backs_any(self, column: Int, terms: [Asked], groups: [Group]) -> Bool {
-  any asked in terms {
-    @seems_to_have(column, asked.term)
-      and every group in groups { @has_partner(column, asked.term, group.terms) }
-  }
-}
-
-spec fn Index.has_partner(self, column: Int, term: u64, others: [Asked]) -> Bool {
-  any other in others { @is_partner(column, term, other.term) }
-}
-
 // Whether a term's masks are right.
 spec fn Index.knows(self, asked: Asked) -> Bool {
   asked.has_size(@grid.mask_size())
@@ -251,34 +226,3 @@ spec fn Index.knows(self, asked: Asked) -> Bool {
 }
 
 spec fn Asked.has_size(self, size: Int) -> Bool { @seen.size == size and @paired.size == size }
-
-spec fn Index.describes(self, group: Group) -> Bool {
-  group.plain.size == @grid.mask_size()
-    and (every asked in group.terms {
-      @knows(asked) and (group.paired.has(asked) or not asked.is_paired)
-    })
-    and (every asked in group.paired { @knows(asked) and group.terms.has(asked) })
-    and every column: Int {
-      mask.has(group.plain, column)
-        == any asked in group.terms { not asked.is_paired and mask.has(asked.seen, column) }
-    }
-}
-
-spec fn Index.describes_all(self, groups: [Group]) -> Bool {
-  every group in groups { @describes(group) }
-}
-
-spec fn Group.is_of(self, terms: [u64]) -> Bool {
-  @terms.size == terms.size and every at, term in terms { @terms[at].term == term }
-}
-
-// Whether each of a mask's batches seems to have a term of every group.
-spec fn Index.are_candidates(self, columns: [u64], groups: [Group]) -> Bool {
-  columns.size == @grid.mask_size() and @describes_all(groups) and every column: Int {
-    if mask.has(columns, column) {
-      0 <= column < @batches.size and every group in groups {
-        any asked in group.terms { @seems_to_have(column, asked.term) }
-      }
-    }
-  }
-}

@@ -4,37 +4,59 @@ import ./counts { Counts }
 import ./estimate { Clause }
 import ./mask
 
-// Clauses whose terms may only count in some batches, as a pair does in those that are paired and
-// seem to have both of its terms. A term that isn't in `counted` counts in all that were
-// `searched`.
+// What some terms do for each clause that they're in: the batches that they let pass, and how many
+// of them count in each. A pair only counts in the batches that are paired and seem to have both of
+// its terms.
+pub type Offer { pub readonly passed: List<u64>, counts: Counts }
+  claim @counts.mask_size == @passed.size
+
+pub fn Offer.new(mask_size: Size) -> Offer {
+  claim result.passed.size == mask_size
+
+  Offer { passed: List.filled(mask_size, u64(0)), counts: Counts.new(mask_size) }
+}
+
+// Adds a term, or several that count in the same batches.
+pub fn Offer.add(edit self, passed: [u64], counted: [u64], times: Size = 1) {
+  require passed.size == @passed.size, counted.size == @passed.size
+  claim @passed.size == old @passed.size
+
+  mask.unite(edit @passed, passed)
+  @counts.add_times(counted, times)
+}
+
+// Each of a clause's terms stands for those of an offer, and is the place of its `counts`.
 pub type Route {
   pub readonly searched: List<u64>,
   pub readonly clauses: List<Clause> = [],
-  counted: Map<u64, List<u64>> = Map(),
+  counts: List<Counts> = [],
 }
   claim every clause in @clauses { clause.passed.size == @searched.size }
-  claim every _, columns in @counted { columns.size == @searched.size }
+  claim every counts in @counts { counts.mask_size == @searched.size }
 
 pub fn Route.new(take searched: List<u64>) -> Route { Route { searched } }
 
-pub fn Route.add(edit self, take terms: List<u64>, take passed: List<u64>) {
-  require passed.size == @searched.size
+// Adds a clause for each group, which has the numbers of some of these offers.
+pub fn Route.add(edit self, take offers: List<Offer>, groups: [List<Size>]) {
+  proved require every offer in offers { offer.passed.size == @searched.size }
+  claim @searched == old @searched
 
-  @clauses.push(Clause { terms, passed })
+  for numbers in groups {
+    var passed = List.filled(@searched.size, u64(0))
+    for number in numbers { mask.unite(edit passed, offers[number].passed) }
+    @clauses.push(Clause { terms: numbers.map(number => u64(@counts.size + number)), passed })
+  }
+
+  for offer in take offers { @counts.push(take offer.counts) }
 }
 
-pub fn Route.count_only_in(edit self, term: u64, take columns: List<u64>) {
-  require columns.size == @searched.size
-
-  @counted[term] = columns
-}
-
-// Sorts the searched batches into masks, by how many of the terms count in each.
+// Sorts the searched batches into masks, by how many terms count in each, of those that these stand
+// for.
 pub fn Route.by_term_count(self, terms: [u64]) -> List<(Size, List<u64>)> {
   claim every part in result { part.1.size == @searched.size }
 
-  var counts = Counts.new(terms.size, @searched.size)
-  for term in terms { counts.add(@counted.get(term) else @searched) }
+  var counts = Counts.new(@searched.size)
+  for term in terms { counts.add_all(@counts[Int(term)]) }
   counts.split(@searched)
 }
 

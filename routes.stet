@@ -15,31 +15,39 @@ part of batchsig
 // leads.
 type Outcome { searched: List<u64>, candidates: List<u64>, found: List<u64> }
 
-fn Index.false_leads_with_pairs(self, groups: [Group], outcome: Outcome) -> F64 {
-  proved require @are_candidates(outcome.candidates, groups)
-  proved require outcome.searched.size == @grid.mask_size(), outcome.found.size == @grid.mask_size()
+// Paired terms whose routes go through the same groups, and the numbers of the groups that they're
+// in themselves. They're either all the required ones, or the alternatives of one kind.
+type Place { terms: List<Asked>, groups: Set<Size> }
+
+// For some terms, in how many groups each batch has no partner for the term.
+type Missing = Map<u64, Counts>
+
+fn Index.false_leads_with_pairs(self, plan: Plan, outcome: Outcome) -> F64 {
   claim not result < 0.0
 
-  missing = @missing_partners(groups)
-  var total = @false_leads_by(route_by_terms(groups, outcome.searched), outcome)
-  total += @false_leads_by(@route_by_required(groups, outcome.candidates, missing), outcome)
+  var missing = Missing()
+  required = plan.required_place()
+  by_required = @route_by_required(required, plan, outcome.candidates, edit missing)
+  var total = @false_leads_by(route_by_terms(plan, outcome.searched), outcome)
+  total += @false_leads_by(by_required, outcome)
 
   var parted = copy outcome.candidates
   mask.subtract(edit parted, outcome.found)
   misses = @bands.recount(@bands.tally(@open_batch(), outcome.found), parted)
 
-  var done = Set.of(required_terms(groups).map(asked => asked.term))
-  for place, alternatives in paired_alternatives(groups, done) {
+  var done = Set.of(required.terms.map(asked => asked.term))
+  for place in plan.alternative_places() {
     invariant not total < 0.0
 
-    partners = @partners_outside(place, groups, missing)
+    outside = plan.all.filter(at => not place.groups.has(at)).map(at => plan.groups[at].kinds)
+    partners = @partners_in(outside, place, plan, edit missing)
     var by_any = 0.0
-    for asked in alternatives {
+    for asked in place.terms {
       invariant not by_any < 0.0
 
       var route =
         Route.new(mask.in_both(mask.in_both(outcome.candidates, asked.seen), asked.paired))
-      for others in partners { @require_partner(edit route, asked, others, done) }
+      route.add(@offers_to(asked, partners, done), outside)
       by_any = estimate.either(by_any, @false_leads_by(route, outcome), misses)
       done.add(asked.term)
     }
@@ -57,223 +65,140 @@ fn Index.false_leads_by(self, route: Route, outcome: Outcome) -> F64 {
   estimate.along(route, @bands, @open_batch(), outcome.found)
 }
 
-fn route_by_terms(groups: [Group], searched: [u64]) -> Route {
-  proved require every group in groups {
-    group.plain.size == searched.size and have_size(group.paired, searched.size)
-  }
-
-  claim result.searched == searched
-
-  var route = Route.new(searched)
-  places = paired_places(groups)
-  for group in groups {
-    var passed = copy group.plain
-    for asked in group.paired {
+fn route_by_terms(plan: Plan, searched: [u64]) -> Route {
+  offers = plan.kinds.map(kind => {
+    var offer = Offer.new(searched.size)
+    offer.add(kind.plain_seen, searched, times: kind.plain.size)
+    for asked in kind.paired {
       // A term that's in every group is its own partner, so it needs no pair.
       var unpaired = copy searched
-      if places.get(asked.term)?.size != groups.size { mask.subtract(edit unpaired, asked.paired) }
-      mask.unite(edit passed, mask.in_both(asked.seen, unpaired))
-      route.count_only_in(asked.term, unpaired)
+      if kind.groups.size != plan.groups.size { mask.subtract(edit unpaired, asked.paired) }
+      offer.add(mask.in_both(asked.seen, unpaired), unpaired)
     }
 
-    route.add(group.terms.map(asked => asked.term), passed)
-  }
+    offer
+  })
 
+  var route = Route.new(searched)
+  route.add(offers, plan.groups.map(group => group.kinds))
   route
 }
 
-fn Index.route_by_required(self, groups: [Group], candidates: [u64], missing: Missing) -> Route {
-  proved require @are_candidates(candidates, groups), @can_count(missing, groups)
-  claim result.searched == candidates
-
+fn Index.route_by_required(
+  self,
+  place: Place,
+  plan: Plan,
+  candidates: [u64],
+  edit missing: Missing,
+) -> Route {
   var route = Route.new(candidates), done = Set<u64>()
-  required = required_terms(groups)
-  paired = required.filter(asked => asked.is_paired)
-  if paired.is_empty() { return route }
+  if place.terms.is_empty() { return route }
 
-  places = paired_places(groups)
-  place = paired.flat_map(asked => places.get(asked.term) else [])
-  partners = @partners_outside(place, groups, missing).filter(others => others.size > 1)
-  for asked in paired {
+  required =
+    plan.groups.filter_map(group => if group.terms is [only] { @asked(only) } else { none })
+  outside = plan.all.filter(at => plan.groups[at].terms.size > 1).map(at => plan.groups[at].kinds)
+  partners = @partners_in(outside, place, plan, edit missing)
+  for asked in place.terms {
     done.add(asked.term)
     for other in required {
       if done.has(other.term) { continue }
-      var passed = copy candidates, counted = copy asked.paired
-      mask.subtract(edit passed, @columns_apart(asked, other))
+      var offer = Offer.new(candidates.size), counted = copy asked.paired
       mask.unite(edit counted, other.paired)
-      both = pair(asked.term, other.term)
-      route.count_only_in(both, counted)
-      route.add([both], passed)
+      offer.add(mask.complement(@columns_apart(asked, other)), counted)
+      route.add([offer], [[0]])
     }
 
-    for others in partners { @require_partner(edit route, asked, others, done) }
+    if not outside.is_empty() { route.add(@offers_to(asked, partners, done), outside) }
   }
 
   route
 }
 
-// Adds a clause of a term's pairs with some others. If a batch is paired for one of those that's
-// `done`, then their pair was counted with that one.
-fn Index.require_partner(self, edit route: Route, asked: Asked, others: [Asked], done: Set<u64>) {
-  proved require route.searched.size == @grid.mask_size()
-  proved require asked.has_size(@grid.mask_size()), have_size(others, @grid.mask_size())
-  claim route.searched == old route.searched
-
-  var passed = List.filled(asked.seen.size, u64(0)), pairs = List<u64>()
-  for other in others {
-    var together = copy other.seen, counted = mask.in_both(other.seen, asked.paired)
-    mask.subtract(edit together, @columns_apart(asked, other))
-    mask.unite(edit passed, together)
-    if done.has(other.term) { mask.subtract(edit counted, other.paired) }
-    both = pair(asked.term, other.term)
-    route.count_only_in(both, counted)
-    pairs.push(both)
-  }
-
-  route.add(pairs, passed)
+// Returns what a term's pairs with each kind's partners do for its route.
+fn Index.offers_to(self, asked: Asked, partners: [List<Asked>], done: Set<u64>) -> List<Offer> {
+  partners.map(others => {
+    var offer = Offer.new(@grid.mask_size())
+    for other in others { @add_pair(edit offer, asked, other, done.has(other.term)) }
+    offer
+  })
 }
 
-// Returns the terms of each group whose number isn't in `place`. A term is only seen where it has
-// partners in all of those groups.
-fn Index.partners_outside(
+// If the other term is done, and a batch is paired for it, then their pair was counted with that.
+fn Index.add_pair(self, edit offer: Offer, asked: Asked, other: Asked, is_done: Bool) {
+  var counted = mask.in_both(other.seen, asked.paired)
+  if is_done { mask.subtract(edit counted, other.paired) }
+  offer.add(@columns_where_partner(asked, other), counted)
+}
+
+// Returns the terms of each kind that's in one of these groups, as partners for a place's terms.
+fn Index.partners_in(
   self,
-  place: [Size],
-  groups: [Group],
-  missing: Missing,
+  groups: [List<Size>],
+  place: Place,
+  plan: Plan,
+  edit missing: Missing,
 ) -> List<List<Asked>> {
-  proved require @describes_all(groups), @can_count(missing, groups)
-  claim every others in result { have_size(others, @grid.mask_size()) }
-
-  var partners = List<List<Asked>>()
-  for at, group in groups {
-    invariant every done in partners { have_size(done, @grid.mask_size()) }
-
-    if place.has(at) { continue }
-    var others = List<Asked>()
-    for asked in group.terms {
-      invariant have_size(others, @grid.mask_size())
-
-      others.push(@backed_outside(asked, place, groups, missing[asked.term]))
+  var partners = List.filled(plan.kinds.size, List<Asked>())
+  for number in Set.of(groups.flatten()) {
+    kind = plan.kinds[number]
+    for asked in kind.paired + kind.plain.map(term => @asked(term)) {
+      partners[number].push(@backed_outside(asked, place, plan, edit missing))
     }
-
-    partners.push(others)
   }
 
   partners
 }
 
-// Leaves a term seen just where all the groups in which it has no partner are in `place`.
+// Leaves a term seen just where it has partners in all the groups that aren't the place's.
 fn Index.backed_outside(
   self,
   asked: Asked,
-  place: [Size],
-  groups: [Group],
-  missing: Counts,
+  place: Place,
+  plan: Plan,
+  edit missing: Missing,
 ) -> Asked {
-  proved require @knows(asked),
-    @describes_all(groups),
-    missing.is_for(groups.size, @grid.mask_size())
-  claim result.has_size(@grid.mask_size())
+  numbers = plan.may_part_from(asked)
+  if numbers.size <= 2 * place.groups.size {
+    outside = numbers.filter(at => not place.groups.has(at))
+    return Asked { ..asked, seen: @columns_backing(asked, plan, outside, asked.seen) }
+  }
 
-  in_place = @count_missing(asked, groups, number => place.has(number))
+  // Here most groups are outside, so it's quicker to see where the place's are all that's missing.
+  in_place = @count_missing(asked, plan, place.groups.keys())
+  in_all = missing.get_or_insert_by(asked.term, () => @count_missing(asked, plan, numbers))
   var seen = copy asked.seen
-  mask.subtract(edit seen, in_place.differences(missing))
+  mask.subtract(edit seen, in_place.differences(in_all))
   Asked { ..asked, seen }
 }
 
-// For each term, in how many groups each batch has no partner for it.
-type Missing = Map<u64, Counts>
-
-fn Index.missing_partners(self, groups: [Group]) -> Missing {
-  proved require @describes_all(groups)
-  claim @can_count(result, groups)
-
-  var missing = Missing()
-  for at, group in groups {
-    for next, asked in group.terms {
-      invariant every _, counts in missing { counts.is_for(groups.size, @grid.mask_size()) }
-      invariant every done in groups[..at] {
-        every other in done.terms { missing.has(other.term) }
-      }
-
-      invariant every other in group.terms[..next] { missing.has(other.term) }
-
-      missing[asked.term] = @count_missing(asked, groups, number => number != at)
-    }
-  }
-
-  missing
-}
-
-// Counts the wanted groups in which each batch has no partner for a term. It leaves out a group
-// that can't be parted from the term, where any term that's seen will do.
-fn Index.count_missing(
-  self,
-  asked: Asked,
-  groups: [Group],
-  is_wanted: pure fn(Size) -> Bool,
-) -> Counts {
-  proved require @knows(asked), @describes_all(groups)
-  claim result.is_for(groups.size, @grid.mask_size())
-
-  var counts = Counts.new(groups.size, @grid.mask_size())
-  for at, group in groups {
-    if asked.may_part_from(group) and is_wanted(at) {
-      counts.add(mask.complement(@columns_with_partner(asked, group)))
-    }
+// Counts the groups with these numbers in which each batch has no partner for a term.
+fn Index.count_missing(self, asked: Asked, plan: Plan, numbers: [Size]) -> Counts {
+  var counts = Counts.new(@grid.mask_size()), known = Partners()
+  for at in numbers {
+    if plan.groups[at].has(asked.term) { continue }
+    counts.add(mask.complement(@columns_with_partner(asked, plan.groups[at], plan, edit known)))
   }
 
   counts
 }
 
-// The terms that are groups of one.
-fn required_terms(groups: [Group]) -> List<Asked> {
-  claim every asked in result {
-    any group in groups { group.terms.has(asked) }
+// A required term is a group of one.
+fn Plan.is_required(self, kind: Kind) -> Bool { kind.groups.any(at => @groups[at].terms.size == 1) }
+
+fn Plan.required_place(self) -> Place {
+  var place = Place { terms: [], groups: Set() }
+  for kind in @kinds {
+    if kind.paired.is_empty() or not @is_required(kind) { continue }
+    place.terms.extend(kind.paired)
+    place.groups.extend(kind.groups)
   }
 
-  groups.filter_map(group => if group.terms is [only] { only } else { none })
+  place
 }
 
-// Returns the numbers of the groups that each paired term is in.
-fn paired_places(groups: [Group]) -> Map<u64, List<Size>> {
-  var places = Map<u64, List<Size>>()
-  for at, group in groups {
-    for asked in group.paired { places.get_or_insert(asked.term, []).push(at) }
-  }
-
-  places
-}
-
-// Returns the paired terms that aren't required, by the numbers of the groups that they're in.
-fn paired_alternatives(groups: [Group], required: Set<u64>) -> Map<List<Size>, List<Asked>> {
-  claim every _, terms in result {
-    every asked in terms {
-      any group in groups { group.paired.has(asked) }
-    }
-  }
-
-  var alternatives = Map<List<Size>, List<Asked>>(), listed = copy required
-  places = paired_places(groups)
-  for group in groups {
-    for asked in group.paired {
-      if listed.add(asked.term) and places.get(asked.term) is some(place) {
-        alternatives.get_or_insert(place, []).push(asked)
-      }
-    }
-  }
-
-  alternatives
-}
-
-spec fn have_size(terms: [Asked], size: Int) -> Bool {
-  every asked in terms { asked.has_size(size) }
-}
-
-// Whether each of the groups' terms has counts, which are of the right size.
-spec fn Index.can_count(self, missing: Missing, groups: [Group]) -> Bool {
-  (every _, counts in missing { counts.is_for(groups.size, @grid.mask_size()) })
-    and every group in groups {
-      every asked in group.terms { missing.has(asked.term) }
-    }
+fn Plan.alternative_places(self) -> List<Place> {
+  @kinds.filter_map(kind => {
+    if kind.paired.is_empty() or @is_required(kind) { return none }
+    Place { terms: kind.paired, groups: Set.of(kind.groups) }
+  })
 }

@@ -121,21 +121,3 @@ proof fn clauses_pass_alike(index: Index, column: Int, query: Query, clauses: [L
     index.backs(column, term, query) == index.backs_all(column, term, clauses)
   }
 }
-
-proof fn groups_pass_alike(index: Index, column: Int, clauses: [List<u64>], groups: [Group]) {
-  require groups.size == clauses.size, every at, terms in clauses { groups[at].is_of(terms) }
-  claim index.passes_all(column, clauses)
-    == every group in groups { index.backs_any(column, group.terms, groups) }
-
-  prove every term: u64 {
-    every at, terms in clauses {
-      index.has_partner(column, term, groups[at].terms)
-        == any other in terms { index.is_partner(column, term, other) }
-    }
-  }
-
-  prove every at, terms in clauses {
-    index.backs_any(column, groups[at].terms, groups)
-      == any term in terms { index.backs_all(column, term, clauses) }
-  }
-}
