@@ -17,6 +17,7 @@
 11. If I keep only a fixed number of recent records, the index stops growing, in memory and when it's saved.
 12. Combining never adds to a partly forgotten batch, whatever I save or load.
 13. Repeating a term in a record, or adding a group that holds all of another group's terms, changes no answer, but for rounding in the estimate.
+14. A long group of unmarked alternatives doesn't take memory for each of them in each batch.
 
 ## Other rules
 - Forgetting drops the records before a number, and returns how many of them weren't forgotten already. A number at or below the first kept record does nothing, and one past the end counts as the number of records so far.

@@ -68,14 +68,14 @@ fn from_near_misses(bands: Bands, tallies: [Tally], clauses: [Clause], searched:
     passes += chance_passes(bands.recount(tallies, misses), size.term_count)
   }
 
-  for shared in overlaps.conditions(clauses, searched) {
+  overlaps.each_condition(clauses, searched, shared => {
     invariant not pairs < 0.0
 
     passes += chance_passes(bands.recount(tallies, shared.misses), shared.terms.size)
     own = mask.in_both(twice, shared.misses)
     mask.subtract(edit twice, own)
     pairs += pairs_from(bands, tallies, sizes, own, shared.terms.size)
-  }
+  })
 
   distinct_leads(passes, pairs + pairs_from(bands, tallies, sizes, twice, shared: 0))
 }
@@ -100,7 +100,7 @@ pub fn along(route: Route, bands: Bands, open: Batch, found: [u64]) -> F64 {
   }
 
   all = bands.tally(open, leads)
-  for shared in overlaps.conditions(route.clauses, missed) {
+  overlaps.each_condition(route.clauses, missed, shared => {
     invariant not pairs < 0.0
 
     for (term_count, tried) in route.by_term_count(shared.terms) {
@@ -111,7 +111,7 @@ pub fn along(route: Route, bands: Bands, open: Batch, found: [u64]) -> F64 {
       mask.subtract(edit twice, own)
       pairs += pairs_from(bands, all, sizes, own, term_count)
     }
-  }
+  })
 
   distinct_leads(passes, pairs + pairs_from(bands, all, sizes, twice, shared: 0))
 }

@@ -5,15 +5,14 @@ import ./counts { Counts }
 import ./estimate { Clause, Condition }
 import ./mask
 
-// Returns a condition for each set of terms that are in the same two or more clauses. Its misses
-// are the batches that failed at least two of those clauses, and no other.
-pub fn conditions(clauses: [Clause], searched: [u64]) -> List<Condition> {
+// Visits a condition for each set of terms that are in the same two or more clauses. Its misses are
+// the batches that failed at least two of those clauses, and no other. They come one at a time,
+// since there may be as many as there are terms.
+pub fn each_condition(clauses: [Clause], searched: [u64], visit: fn(Condition)) {
   proved require every clause in clauses { clause.passed.size == searched.size }
-  claim every condition in result { condition.misses.size == searched.size }
 
-  var found = List<Condition>()
   overlaps = shared_terms(clauses)
-  if overlaps.is_empty() { return found }
+  if overlaps.is_empty() { return }
 
   var all = Counts.new(searched.size)
   for clause in clauses { all.add(mask.complement(clause.passed)) }
@@ -24,10 +23,8 @@ pub fn conditions(clauses: [Clause], searched: [u64]) -> List<Condition> {
     for number in numbers { own.add(mask.complement(clauses[number].passed)) }
     var misses = copy several
     mask.subtract(edit misses, own.differences(all))
-    if not mask.is_empty(misses) { found.push(Condition { terms, misses }) }
+    if not mask.is_empty(misses) { visit(Condition { terms, misses }) }
   }
-
-  found
 }
 
 // Returns the terms that are in several clauses, grouped by the numbers of those clauses.

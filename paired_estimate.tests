@@ -108,6 +108,8 @@ const shapes: List<List<List<Word>>> = [
   [[:host, :host_2], [:error, :error_2]],
   [[:error, :absent], [:error, :absent_2]],
   [[:error, :error_2], [:error_2, :error_3]],
+  [[:error], [:error_2, :warning], [:host, :host_2, :host_3, :absent, :absent_2]],
+  [[:error, :error_2], [:error, :host_2], [:host, :error_2], [:host, :host_2]],
 ]
 
 test "the estimates add up to about the truth, whenever the terms were marked" {

@@ -12,10 +12,18 @@ type Asked { term: u64, seen: List<u64>, paired: List<u64>, is_paired: Bool }
 type Kind { groups: List<Size>, paired: List<Asked>, plain: List<u64>, plain_seen: List<u64> }
 
 // One of a query's clauses, with its terms in ascending order, and the numbers of their kinds.
-type Group { terms: List<u64>, kinds: List<Size> }
+// `paired` repeats those that have paired terms, and `plain_seen` is for all of them together.
+type Group { terms: List<u64>, kinds: List<Size>, paired: List<Size>, plain_seen: List<u64> }
 
-// `all` has the numbers of the groups, and `paired` of those that have paired terms.
-type Plan { kinds: List<Kind>, groups: List<Group>, all: List<Size>, paired: List<Size> }
+// `all` has the numbers of the groups, and `paired` of those that have paired terms. There
+// are `paired_count` different ones.
+type Plan {
+  kinds: List<Kind>,
+  groups: List<Group>,
+  all: List<Size>,
+  paired: List<Size>,
+  paired_count: Size,
+}
 
 // The numbers of the groups that may have a term which doesn't go together with this one.
 fn Plan.may_part_from(self, asked: Asked) -> [Size] {
@@ -64,29 +72,41 @@ fn Index.narrow_by_pairs(
 }
 
 fn Index.plan_for(self, clauses: [List<u64>]) -> Plan {
-  sorted = kinds.of(clauses).map(kind => @kind_of(kind.terms, kind.groups))
-  var groups = clauses.map(terms => Group { terms, kinds: [] })
+  sorted = kinds
+    .of(clauses, may_split: term => @is_plain(term))
+    .map(kind => @kind_of(kind.terms, kind.groups))
+  var members = List.filled(clauses.size, List<Size>())
   for number, kind in sorted {
-    for at in kind.groups { groups[at].kinds.push(number) }
+    for at in kind.groups { members[at].push(number) }
   }
 
+  groups = List.filled_by(clauses.size, at => @group_of(clauses[at], members[at], sorted))
   all = List.filled_by(groups.size, at => Size(at))
-  paired = all.filter(at => groups[at].kinds.any(number => not sorted[number].paired.is_empty()))
-  Plan { kinds: sorted, groups, all, paired }
+  paired = all.filter(at => not groups[at].paired.is_empty())
+  Plan { kinds: sorted, groups, all, paired, paired_count: sorted.sum(kind => kind.paired.size) }
 }
 
 fn Index.kind_of(self, terms: [u64], groups: [Size]) -> Kind {
   var paired = List<Asked>(), plain = List<u64>()
   for term in terms {
-    if mask.is_empty(@marking.paired_columns(term, @batches)) {
-      plain.push(term)
-    } else {
-      paired.push(@asked(term))
-    }
+    if @is_plain(term) { plain.push(term) } else { paired.push(@asked(term)) }
   }
 
   plain_seen = @columns_with_any(plain)
   Kind { groups, paired, plain, plain_seen }
+}
+
+fn Index.group_of(self, terms: [u64], numbers: [Size], all: [Kind]) -> Group {
+  var plain_seen = List.filled(@grid.mask_size(), u64(0))
+  for number in numbers { mask.unite(edit plain_seen, all[number].plain_seen) }
+  paired = numbers.filter(number => not all[number].paired.is_empty())
+  Group { terms, kinds: numbers, paired, plain_seen }
+}
+
+fn Index.is_plain(self, term: u64) -> Bool {
+  claim if result { @is_never_paired(term) }
+
+  not @marking.histories.has(term) or mask.is_empty(@marking.paired_columns(term, @batches))
 }
 
 fn Index.asked(self, term: u64) -> Asked {
@@ -154,8 +174,8 @@ fn Index.columns_with_partner(
   plan: Plan,
   edit known: Partners,
 ) -> List<u64> {
-  var found = List.filled(asked.seen.size, u64(0))
-  for number in group.kinds {
+  var found = if asked.is_paired { List.filled(asked.seen.size, u64(0)) } else { group.plain_seen }
+  for number in if asked.is_paired { group.kinds[..] } else { group.paired[..] } {
     partners = known.get_or_insert_by(number, () => @partners_of_kind(asked, plan.kinds[number]))
     mask.unite(edit found, partners)
   }
@@ -222,7 +242,11 @@ spec fn Index.knows(self, asked: Asked) -> Bool {
     and (every column: Int {
       mask.has(asked.paired, column) == @is_paired(column, asked.term)
     })
-    and (asked.is_paired or every column: Int { not @is_paired(column, asked.term) })
+    and (asked.is_paired or @is_never_paired(asked.term))
+}
+
+spec fn Index.is_never_paired(self, term: u64) -> Bool {
+  every column: Int { not @is_paired(column, term) }
 }
 
 spec fn Asked.has_size(self, size: Int) -> Bool { @seen.size == size and @paired.size == size }

@@ -22,12 +22,16 @@ type Place { terms: List<Asked>, groups: Set<Size> }
 // For some terms, in how many groups each batch has no partner for the term.
 type Missing = Map<u64, Counts>
 
+// The offers of the long kinds, by the paired term that they're for and the kind's number.
+type LongOffers = Map<(u64, Size), Offer>
+
 fn Index.false_leads_with_pairs(self, plan: Plan, outcome: Outcome) -> F64 {
   claim not result < 0.0
 
   var missing = Missing()
-  required = plan.required_place()
-  by_required = @route_by_required(required, plan, outcome.candidates, edit missing)
+  (required, alternatives) = (plan.required_place(), plan.alternative_places())
+  long = @long_offers([required] + alternatives, plan)
+  by_required = @route_by_required(required, plan, outcome.candidates, long, edit missing)
   var total = @false_leads_by(route_by_terms(plan, outcome.searched), outcome)
   total += @false_leads_by(by_required, outcome)
 
@@ -36,7 +40,7 @@ fn Index.false_leads_with_pairs(self, plan: Plan, outcome: Outcome) -> F64 {
   misses = @bands.recount(@bands.tally(@open_batch(), outcome.found), parted)
 
   var done = Set.of(required.terms.map(asked => asked.term))
-  for place in plan.alternative_places() {
+  for place in alternatives {
     invariant not total < 0.0
 
     outside = plan.all.filter(at => not place.groups.has(at)).map(at => plan.groups[at].kinds)
@@ -47,7 +51,7 @@ fn Index.false_leads_with_pairs(self, plan: Plan, outcome: Outcome) -> F64 {
 
       var route =
         Route.new(mask.in_both(mask.in_both(outcome.candidates, asked.seen), asked.paired))
-      route.add(@offers_to(asked, partners, done), outside)
+      route.add(@offers_to(asked, partners, long, done), outside)
       by_any = estimate.either(by_any, @false_leads_by(route, outcome), misses)
       done.add(asked.term)
     }
@@ -89,6 +93,7 @@ fn Index.route_by_required(
   place: Place,
   plan: Plan,
   candidates: [u64],
+  long: LongOffers,
   edit missing: Missing,
 ) -> Route {
   var route = Route.new(candidates), done = Set<u64>()
@@ -108,19 +113,51 @@ fn Index.route_by_required(
       route.add([offer], [[0]])
     }
 
-    if not outside.is_empty() { route.add(@offers_to(asked, partners, done), outside) }
+    if not outside.is_empty() { route.add(@offers_to(asked, partners, long, done), outside) }
   }
 
   route
 }
 
 // Returns what a term's pairs with each kind's partners do for its route.
-fn Index.offers_to(self, asked: Asked, partners: [List<Asked>], done: Set<u64>) -> List<Offer> {
-  partners.map(others => {
-    var offer = Offer.new(@grid.mask_size())
-    for other in others { @add_pair(edit offer, asked, other, done.has(other.term)) }
+fn Index.offers_to(
+  self,
+  asked: Asked,
+  partners: [List<Asked>],
+  long: LongOffers,
+  done: Set<u64>,
+) -> List<Offer> {
+  List.filled_by(partners.size, number => {
+    var offer = long.get((asked.term, number)) else Offer.new(@grid.mask_size())
+    for other in partners[number] { @add_pair(edit offer, asked, other, done.has(other.term)) }
     offer
   })
+}
+
+// Works out the offers of the long kinds' plain terms for every route at once, so that each term's
+// masks can go before the next one's are made.
+fn Index.long_offers(self, places: [Place], plan: Plan) -> LongOffers {
+  var offers = LongOffers()
+  for number, kind in plan.kinds {
+    if not plan.is_long(kind) { continue }
+    others = places.filter(
+      place => not place.terms.is_empty() and kind.groups.any(at => not place.groups.has(at))
+    )
+    for term in kind.plain {
+      var missing = Missing()
+      plain = @asked(term)
+      for place in others {
+        other = @backed_outside(plain, place, plan, edit missing)
+        for asked in place.terms {
+          edit offer =
+            offers.get_or_insert_by((asked.term, number), () => Offer.new(@grid.mask_size()))
+          @add_pair(edit offer, asked, other, is_done: false)
+        }
+      }
+    }
+  }
+
+  offers
 }
 
 // If the other term is done, and a batch is paired for it, then their pair was counted with that.
@@ -131,6 +168,7 @@ fn Index.add_pair(self, edit offer: Offer, asked: Asked, other: Asked, is_done: 
 }
 
 // Returns the terms of each kind that's in one of these groups, as partners for a place's terms.
+// It leaves out a long kind's plain terms.
 fn Index.partners_in(
   self,
   groups: [List<Size>],
@@ -141,7 +179,8 @@ fn Index.partners_in(
   var partners = List.filled(plan.kinds.size, List<Asked>())
   for number in Set.of(groups.flatten()) {
     kind = plan.kinds[number]
-    for asked in kind.paired + kind.plain.map(term => @asked(term)) {
+    plain = if plan.is_long(kind) { [] } else { kind.plain.map(term => @asked(term)) }
+    for asked in kind.paired + plain {
       partners[number].push(@backed_outside(asked, place, plan, edit missing))
     }
   }
@@ -181,6 +220,10 @@ fn Index.count_missing(self, asked: Asked, plan: Plan, numbers: [Size]) -> Count
 
   counts
 }
+
+// Whether masks for each of a kind's plain terms would take more room than an offer for each of the
+// query's paired terms.
+fn Plan.is_long(self, kind: Kind) -> Bool { kind.plain.size > 2 * @paired_count }
 
 // A required term is a group of one.
 fn Plan.is_required(self, kind: Kind) -> Bool { kind.groups.any(at => @groups[at].terms.size == 1) }

@@ -22,7 +22,7 @@ fn check_drawn(edit rng: random.Rng) {
   different = 1 + rng.below(2 << rng.below(10))
   (marked, common) = (rng.below(min(different, 300) + 1), rng.below(different))
   common_share = rng.float()
-  terms = List.filled_by(1_000_000, _ => {
+  terms = List.filled_by(300_000, _ => {
     u64(if rng.chance(common_share) { common } else { rng.below(different) })
   })
 

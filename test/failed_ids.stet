@@ -1,12 +1,13 @@
-// Asks which of 100,000 ids had an error, in a log of 100 million records.
+// Asks which of 100,000 ids had an error, as slow/failed_ids.stet does in ten times the records.
+// Keeping just one bit for each id in each batch would take 51 MiB, besides the index's 17.
 import batchsig { Query }
 import ./marked_log { check_spans, error, filled, id }
 import ./usage { Usage }
 
 fn main() {
-  index = filled(100_000_000, marked: [error])
-  query = Query { required: [error], alternatives: [List.filled_by(100_000, k => id(997 * k))] }
-  usage.limit("the search", Usage { time: 30s, peak_mib: 400 }, () => {
-    check_spans(index.search(query), 33_050, 1_647_099_276_225)
+  index = filled(10_000_000, marked: [error])
+  query = Query { required: [error], alternatives: [List.filled_by(100_000, k => id(97 * k))] }
+  usage.limit("the search", Usage { time: 30s, peak_mib: 60 }, () => {
+    check_spans(index.search(query), 3437, 17_177_754_243)
   })
 }
