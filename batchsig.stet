@@ -21,7 +21,7 @@ import ./leads
 import ./marking { Histories, Marking, pair }
 import ./mask
 import ./query as queries
-import ./route { Offer, Route }
+import ./route { Offer, Route, are_below }
 import ./saving
 import ./settings as shape
 import ./signature { Signature, count_set }

@@ -12,14 +12,11 @@ import ./bands { Bands, Tally }
 import ./batch { Batch }
 import ./chances { is_chance }
 import ./mask
-import ./overlaps
+import ./overlaps { Overlaps }
 import ./route { Route }
 
 // What a search learned about one clause: its terms, and a mask of the batches that passed it.
 pub data Clause { terms: List<u64>, passed: List<u64> }
-
-// A mask of the batches that failed, but would have passed with any one of these terms.
-pub data Condition { terms: List<u64>, misses: List<u64> }
 
 // `searched` is a mask of all the batches that were tried, and `found` of the `lead_count` that
 // passed.
@@ -68,14 +65,17 @@ fn from_near_misses(bands: Bands, tallies: [Tally], clauses: [Clause], searched:
     passes += chance_passes(bands.recount(tallies, misses), size.term_count)
   }
 
-  overlaps.each_condition(clauses, searched, shared => {
+  shared = Overlaps.of(clauses, searched.size)
+  for numbers, terms in shared.sets {
     invariant not pairs < 0.0
 
-    passes += chance_passes(bands.recount(tallies, shared.misses), shared.terms.size)
-    own = mask.in_both(twice, shared.misses)
+    misses = shared.misses(numbers, clauses, searched)
+    if mask.is_empty(misses) { continue }
+    passes += chance_passes(bands.recount(tallies, misses), terms.size)
+    own = mask.in_both(twice, misses)
     mask.subtract(edit twice, own)
-    pairs += pairs_from(bands, tallies, sizes, own, shared.terms.size)
-  })
+    pairs += pairs_from(bands, tallies, sizes, own, terms.size)
+  }
 
   distinct_leads(passes, pairs + pairs_from(bands, tallies, sizes, twice, shared: 0))
 }
@@ -100,18 +100,21 @@ pub fn along(route: Route, bands: Bands, open: Batch, found: [u64]) -> F64 {
   }
 
   all = bands.tally(open, leads)
-  overlaps.each_condition(route.clauses, missed, shared => {
+  shared = Overlaps.of(route.clauses, missed.size)
+  for numbers, terms in shared.sets {
     invariant not pairs < 0.0
 
-    for (term_count, tried) in route.by_term_count(shared.terms) {
+    all_misses = shared.misses(numbers, route.clauses, missed)
+    if mask.is_empty(all_misses) { continue }
+    for (term_count, tried) in route.by_term_count(terms) {
       (tallies, misses) =
-        (bands.tally(open, mask.in_both(leads, tried)), mask.in_both(shared.misses, tried))
+        (bands.tally(open, mask.in_both(leads, tried)), mask.in_both(all_misses, tried))
       passes += chance_passes(bands.recount(tallies, misses), term_count)
       own = mask.in_both(twice, misses)
       mask.subtract(edit twice, own)
       pairs += pairs_from(bands, all, sizes, own, term_count)
     }
-  })
+  }
 
   distinct_leads(passes, pairs + pairs_from(bands, all, sizes, twice, shared: 0))
 }

@@ -4,6 +4,9 @@
 // `groups` has the numbers of the kind's groups.
 pub data Kind { terms: List<u64>, groups: List<Size> }
 
+// The terms of each kind, by the numbers of its groups.
+type Kinds = Map<List<Size>, List<u64>>
+
 // A search keeps a few masks for each kind, and long groups that overlap in many ways could make a
 // kind of each term. So once there are this many more kinds than groups, a term that would start
 // another joins a kind of each of its groups instead, if it may. The spans are the same, but the
@@ -23,24 +26,85 @@ pub fn of(groups: [List<u64>], may_split: pure fn(u64) -> Bool) -> List<Kind> {
     }
   }
 
-  var kinds = Map<List<Size>, List<u64>>()
-  for term, numbers in places(groups) {
+  var kinds = Kinds()
+  all = places(groups)
+  for term, numbers in all {
+    invariant are_in(kinds, groups)
+    invariant every done, done_numbers in all {
+      _rest.has(done) or every at in done_numbers { is_listed(kinds, done, at) }
+    }
+
     if kinds.size - groups.size < spare_kinds or kinds.has(numbers) or not may_split(term) {
-      kinds.get_or_insert(numbers, []).push(term)
+      add(edit kinds, numbers, term)
     } else {
-      for at in numbers { kinds.get_or_insert([at], []).push(term) }
+      spec before = kinds
+      for next, at in numbers {
+        invariant are_in(kinds, groups) and keeps(kinds, before)
+        invariant every done in numbers[..next] { is_listed(kinds, term, done) }
+
+        add(edit kinds, [at], term)
+      }
     }
   }
 
   kinds.map((numbers, terms) => Kind { terms, groups: numbers })
 }
 
+fn add(edit kinds: Kinds, numbers: List<Size>, term: u64) {
+  claim keeps(kinds, old kinds) and every at in numbers { is_listed(kinds, term, at) }
+  claim every key, terms in kinds {
+    (key == numbers or (old kinds).has(key)) and every other in terms {
+      (key == numbers and other == term) or ((old kinds).has(key) and (old kinds)[key].has(other))
+    }
+  }
+
+  kinds.get_or_insert(numbers, []).push(term)
+}
+
 // Returns the numbers of the groups that each term is in.
 fn places(groups: [List<u64>]) -> Map<u64, List<Size>> {
+  claim are_places(result, groups) and every at, group in groups { has_place(result, group, at) }
+
   var found = Map<u64, List<Size>>()
   for at, group in groups {
-    for term in group { found.get_or_insert(term, []).push(at) }
+    for next, term in group {
+      invariant are_places(found, groups) and has_place(found, group[..next], at)
+      invariant every done in 0..at { has_place(found, groups[done], done) }
+
+      found.get_or_insert(term, []).push(at)
+    }
   }
 
   found
+}
+
+spec fn are_places(found: Map<u64, List<Size>>, groups: [List<u64>]) -> Bool {
+  every term, numbers in found {
+    every at in numbers { at < groups.size and groups[at].has(term) }
+  }
+}
+
+spec fn has_place(found: Map<u64, List<Size>>, terms: [u64], at: Int) -> Bool {
+  every term in terms {
+    found.get(term) is some(numbers) and any number in numbers { number == at }
+  }
+}
+
+// Whether each kind's terms are in all of its groups.
+spec fn are_in(kinds: Kinds, groups: [List<u64>]) -> Bool {
+  every numbers, terms in kinds {
+    every at in numbers {
+      at < groups.size and every term in terms { groups[at].has(term) }
+    }
+  }
+}
+
+spec fn is_listed(kinds: Kinds, term: u64, at: Size) -> Bool {
+  any numbers, terms in kinds { numbers.has(at) and terms.has(term) }
+}
+
+spec fn keeps(kinds: Kinds, earlier: Kinds) -> Bool {
+  every numbers, terms in earlier {
+    kinds.has(numbers) and every term in terms { kinds[numbers].has(term) }
+  }
 }

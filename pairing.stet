@@ -9,7 +9,13 @@ type Asked { term: u64, seen: List<u64>, paired: List<u64>, is_paired: Bool }
 // Terms that are in just the same groups (kinds.stet). Those that no batch is paired for are
 // `plain`, and `plain_seen` is a mask of the batches that seem to have any of them. So the work for
 // a long query goes by its different pairs that have a marked term, and not by all of its pairs.
-type Kind { groups: List<Size>, paired: List<Asked>, plain: List<u64>, plain_seen: List<u64> }
+type Kind {
+  terms: List<u64>,
+  groups: List<Size>,
+  paired: List<Asked>,
+  plain: List<u64>,
+  plain_seen: List<u64>,
+}
 
 // One of a query's clauses, with its terms in ascending order, and the numbers of their kinds.
 // `paired` repeats those that have paired terms, and `plain_seen` is for all of them together.
@@ -22,7 +28,7 @@ type Plan {
   groups: List<Group>,
   all: List<Size>,
   paired: List<Size>,
-  paired_count: Size,
+  paired_count: i128,
 }
 
 // The numbers of the groups that may have a term which doesn't go together with this one.
@@ -64,41 +70,89 @@ fn Index.narrow_by_pairs(
   if clauses.size < 2 or not @marking.knows_any(clauses) or mask.is_empty(found) { return none }
 
   // The estimate depends on the order, which a group that's given twice would otherwise change.
-  plan = @plan_for(queries.in_order(clauses))
-  if plan.paired.is_empty() { return none }
+  ordered = queries.in_order(clauses)
+  plan = @plan_for(ordered)
+  prove every column: Int {
+    @passes_all(column, clauses) == @passes_groups(column, plan.groups)
+      and @seems_to_meet(column, clauses) == @meets_groups(column, plan.groups)
+  } by {
+    groups_pass_alike(self, column, clauses, ordered, plan.groups)
+  }
+
+  if plan.paired.is_empty() {
+    proof all_plain_pass(self, plan)
+    return none
+  }
 
   candidates = replace(edit found, @columns_together(plan, found))
   @false_leads_with_pairs(plan, Outcome { searched, candidates, found })
 }
 
 fn Index.plan_for(self, clauses: [List<u64>]) -> Plan {
+  claim @describes(result) and result.groups.size == clauses.size
+  claim every at, terms in clauses { result.groups[at].terms == terms }
+
   sorted = kinds
     .of(clauses, may_split: term => @is_plain(term))
     .map(kind => @kind_of(kind.terms, kind.groups))
   var members = List.filled(clauses.size, List<Size>())
   for number, kind in sorted {
-    for at in kind.groups { members[at].push(number) }
+    invariant list_members(members, sorted[..number]) and members.size == clauses.size
+
+    spec before = members
+    for next, at in kind.groups {
+      invariant members.size == before.size
+      invariant every group, numbers in members {
+        every member: Size {
+          numbers.has(member)
+            == (before[group].has(member) or (member == number and kind.groups[..next].has(group)))
+        }
+      }
+
+      members[at].push(number)
+    }
   }
 
   groups = List.filled_by(clauses.size, at => @group_of(clauses[at], members[at], sorted))
   all = List.filled_by(groups.size, at => Size(at))
   paired = all.filter(at => not groups[at].paired.is_empty())
-  Plan { kinds: sorted, groups, all, paired, paired_count: sorted.sum(kind => kind.paired.size) }
+  Plan {
+    kinds: sorted,
+    groups,
+    all,
+    paired,
+    paired_count: sorted.sum(kind => i128(kind.paired.size)),
+  }
 }
 
 fn Index.kind_of(self, terms: [u64], groups: [Size]) -> Kind {
+  claim @describes_kind(result) and result.terms == terms and result.groups == groups
+
   var paired = List<Asked>(), plain = List<u64>()
-  for term in terms {
+  for at, term in terms {
+    invariant @sorts(terms[..at], paired, plain)
+
     if @is_plain(term) { plain.push(term) } else { paired.push(@asked(term)) }
   }
 
   plain_seen = @columns_with_any(plain)
-  Kind { groups, paired, plain, plain_seen }
+  Kind { terms, groups, paired, plain, plain_seen }
 }
 
 fn Index.group_of(self, terms: [u64], numbers: [Size], all: [Kind]) -> Group {
+  proved require make_up(terms, numbers, all), every kind in all { @describes_kind(kind) }
+  claim @describes_group(result, all) and result.terms == terms
+
   var plain_seen = List.filled(@grid.mask_size(), u64(0))
-  for number in numbers { mask.unite(edit plain_seen, all[number].plain_seen) }
+  for at, number in numbers {
+    invariant every column: Int {
+      mask.has(plain_seen, column)
+        == any done in numbers[..at] { mask.has(all[done].plain_seen, column) }
+    }
+
+    mask.unite(edit plain_seen, all[number].plain_seen)
+  }
+
   paired = numbers.filter(number => not all[number].paired.is_empty())
   Group { terms, kinds: numbers, paired, plain_seen }
 }
@@ -120,11 +174,39 @@ fn Index.asked(self, term: u64) -> Asked {
 // Of a mask's batches, which seem to have a term of every group, returns those in which each group
 // has a term that's backed by all the others.
 fn Index.columns_together(self, plan: Plan, candidates: [u64]) -> List<u64> {
+  proved require @describes(plan), @are_candidates(candidates, plan.groups)
+  claim result.size == candidates.size
+  claim every column: Int {
+    mask.has(result, column)
+      == (mask.has(candidates, column) and @passes_groups(column, plan.groups))
+  }
+
   backed = plan.kinds.map(kind => @columns_backing_any(kind, plan, candidates))
   var found = copy candidates
-  for group in plan.groups {
+  for at, group in plan.groups {
+    invariant found.size == candidates.size
+    invariant every column: Int {
+      mask.has(found, column)
+        == (mask.has(candidates, column)
+          and every done in plan.groups[..at] { @backs_any(column, done.terms, plan.groups) })
+    }
+
     var met = List.filled(found.size, u64(0))
-    for number in group.kinds { mask.unite(edit met, backed[number]) }
+    for next, number in group.kinds {
+      invariant every column: Int {
+        mask.has(met, column) == any done in group.kinds[..next] { mask.has(backed[done], column) }
+      }
+
+      mask.unite(edit met, backed[number])
+    }
+
+    prove every column: Int {
+      @backs_any(column, group.terms, plan.groups)
+        == any number in group.kinds { @backs_any(column, plan.kinds[number].terms, plan.groups) }
+    } by {
+      backed_by_kinds(self, column, group, plan)
+    }
+
     mask.intersect(edit found, met)
   }
 
@@ -133,17 +215,49 @@ fn Index.columns_together(self, plan: Plan, candidates: [u64]) -> List<u64> {
 
 // Of those batches, returns the ones in which some term of this kind is backed.
 fn Index.columns_backing_any(self, kind: Kind, plan: Plan, candidates: [u64]) -> List<u64> {
-  var found = List.filled(candidates.size, u64(0))
-  for asked in kind.paired {
-    mask.unite(edit found, @columns_backing(asked, plan, plan.may_part_from(asked), candidates))
+  proved require @describes_kind(kind), @describes(plan), @are_candidates(candidates, plan.groups)
+  claim result.size == candidates.size
+  claim every column: Int {
+    mask.has(result, column)
+      == (mask.has(candidates, column) and @backs_any(column, kind.terms, plan.groups))
   }
 
-  for term in kind.plain {
-    asked = @asked(term)
-    mask.unite(edit found, @columns_backing(asked, plan, plan.may_part_from(asked), candidates))
+  var found = List.filled(candidates.size, u64(0))
+  for at, asked in kind.paired {
+    invariant every column: Int {
+      mask.has(found, column)
+        == (mask.has(candidates, column)
+          and any done in kind.paired[..at] { @is_backed(column, done.term, plan.groups) })
+    }
+
+    mask.unite(edit found, @columns_backing_fully(asked, plan, candidates))
+  }
+
+  spec by_paired = found
+  for at, term in kind.plain {
+    invariant every column: Int {
+      mask.has(found, column)
+        == (mask.has(by_paired, column)
+          or (mask.has(candidates, column) and @backs_any(column, kind.plain[..at], plan.groups)))
+    }
+
+    mask.unite(edit found, @columns_backing_fully(@asked(term), plan, candidates))
   }
 
   found
+}
+
+// The same for one term.
+fn Index.columns_backing_fully(self, asked: Asked, plan: Plan, candidates: [u64]) -> List<u64> {
+  proved require @knows(asked), @describes(plan), @are_candidates(candidates, plan.groups)
+  claim result.size == candidates.size
+  claim every column: Int {
+    mask.has(result, column)
+      == (mask.has(candidates, column) and @is_backed(column, asked.term, plan.groups))
+  }
+
+  proof others_are_plain(self, plan)
+  @columns_backing(asked, plan, plan.may_part_from(asked), candidates)
 }
 
 // Of a mask's batches, returns those that seem to have this term, and a partner for it in each of
@@ -155,8 +269,28 @@ fn Index.columns_backing(
   numbers: [Size],
   candidates: [u64],
 ) -> List<u64> {
+  proved require @knows(asked), @describes(plan), plan.has_groups(numbers)
+  proved require candidates.size == @grid.mask_size()
+  claim result.size == candidates.size
+  claim every column: Int {
+    mask.has(result, column)
+      == (mask.has(candidates, column)
+        and mask.has(asked.seen, column)
+        and every at in numbers { @has_partner(column, asked.term, plan.groups[at].terms) })
+  }
+
   var found = mask.in_both(candidates, asked.seen), known = Partners()
-  for at in numbers {
+  for next, at in numbers {
+    invariant found.size == candidates.size and @are_partners(known, asked.term, plan)
+    invariant every column: Int {
+      mask.has(found, column)
+        == (mask.has(candidates, column)
+          and mask.has(asked.seen, column)
+          and every done in numbers[..next] {
+            @has_partner(column, asked.term, plan.groups[done].terms)
+          })
+    }
+
     if plan.groups[at].has(asked.term) { continue }  // There it's its own partner.
     if mask.is_empty(found) { break }
     mask.intersect(edit found, @columns_with_partner(asked, plan.groups[at], plan, edit known))
@@ -174,10 +308,30 @@ fn Index.columns_with_partner(
   plan: Plan,
   edit known: Partners,
 ) -> List<u64> {
+  proved require @knows(asked), @describes(plan), @describes_group(group, plan.kinds)
+  proved require @are_partners(known, asked.term, plan)
+  claim @shows_partners(result, asked.term, group.terms) and @are_partners(known, asked.term, plan)
+
   var found = if asked.is_paired { List.filled(asked.seen.size, u64(0)) } else { group.plain_seen }
-  for number in if asked.is_paired { group.kinds[..] } else { group.paired[..] } {
+  numbers = if asked.is_paired { group.kinds[..] } else { group.paired[..] }
+  for at, number in numbers {
+    invariant found.size == @grid.mask_size() and @are_partners(known, asked.term, plan)
+    invariant every column: Int {
+      mask.has(found, column)
+        == ((not asked.is_paired and mask.has(group.plain_seen, column))
+          or (0 <= column < @batches.size and any done in numbers[..at] {
+            @has_partner(column, asked.term, plan.kinds[done].terms)
+          }))
+    }
+
     partners = known.get_or_insert_by(number, () => @partners_of_kind(asked, plan.kinds[number]))
     mask.unite(edit found, partners)
+  }
+
+  prove every column in 0..@batches.size {
+    mask.has(found, column) == @has_partner(column, asked.term, group.terms)
+  } by {
+    partners_by_kinds(self, column, asked.term, group, plan.kinds)
   }
 
   found
@@ -185,10 +339,30 @@ fn Index.columns_with_partner(
 
 // The same for one kind.
 fn Index.partners_of_kind(self, asked: Asked, kind: Kind) -> List<u64> {
+  proved require @knows(asked), @describes_kind(kind)
+  claim @shows_partners(result, asked.term, kind.terms)
+
   var found = if asked.is_paired { List.filled(asked.seen.size, u64(0)) } else { kind.plain_seen }
-  for other in kind.paired { mask.unite(edit found, @columns_where_partner(asked, other)) }
+  for at, other in kind.paired {
+    invariant every column: Int {
+      mask.has(found, column)
+        == ((not asked.is_paired and mask.has(kind.plain_seen, column))
+          or (0 <= column < @batches.size
+            and any done in kind.paired[..at] { @is_partner(column, asked.term, done.term) }))
+    }
+
+    mask.unite(edit found, @columns_where_partner(asked, other))
+  }
+
   if not asked.is_paired { return found }
-  for term in kind.plain {
+  spec by_paired = found
+  for at, term in kind.plain {
+    invariant every column: Int {
+      mask.has(found, column)
+        == (mask.has(by_paired, column)
+          or (0 <= column < @batches.size and @has_partner(column, asked.term, kind.plain[..at])))
+    }
+
     mask.unite(edit found, @columns_where_partner(asked, @asked(term)))
   }
 
@@ -197,6 +371,15 @@ fn Index.partners_of_kind(self, asked: Asked, kind: Kind) -> List<u64> {
 
 // Returns a mask of the batches in which the other term is a partner for this one.
 fn Index.columns_where_partner(self, asked: Asked, other: Asked) -> List<u64> {
+  proved require asked.has_size(@grid.mask_size()), other.has_size(@grid.mask_size())
+  claim result.size == @grid.mask_size()
+  claim if @knows(asked) and @knows(other) {
+    every column: Int {
+      mask.has(result, column)
+        == (0 <= column < @batches.size and @is_partner(column, asked.term, other.term))
+    }
+  }
+
   var partners = copy other.seen
   mask.subtract(edit partners, @columns_apart(asked, other))
   partners
@@ -232,6 +415,52 @@ spec fn Index.backs_all(self, column: Int, term: u64, clauses: [List<u64>]) -> B
   }
 }
 
+// The same again, for a plan's groups.
+spec fn Index.passes_groups(self, column: Int, groups: [Group]) -> Bool {
+  every group in groups { @backs_any(column, group.terms, groups) }
+}
+
+spec fn Index.backs_any(self, column: Int, terms: [u64], groups: [Group]) -> Bool {
+  any term in terms { @is_backed(column, term, groups) }
+}
+
+spec fn Index.is_backed(self, column: Int, term: u64, groups: [Group]) -> Bool {
+  @seems_to_have(column, term) and every group in groups { @has_partner(column, term, group.terms) }
+}
+
+spec fn Index.has_partner(self, column: Int, term: u64, others: [u64]) -> Bool {
+  any other in others { @is_partner(column, term, other) }
+}
+
+spec fn Index.meets_groups(self, column: Int, groups: [Group]) -> Bool {
+  every group in groups {
+    any term in group.terms { @seems_to_have(column, term) }
+  }
+}
+
+// Whether each of a mask's batches seems to have a term of every group.
+spec fn Index.are_candidates(self, columns: [u64], groups: [Group]) -> Bool {
+  columns.size == @grid.mask_size() and every column: Int {
+    if mask.has(columns, column) {
+      0 <= column < @batches.size and @meets_groups(column, groups)
+    }
+  }
+}
+
+// Whether a mask has just the batches in which a term has a partner among some others.
+spec fn Index.shows_partners(self, columns: [u64], term: u64, others: [u64]) -> Bool {
+  columns.size == @grid.mask_size() and every column: Int {
+    mask.has(columns, column)
+      == (0 <= column < @batches.size and @has_partner(column, term, others))
+  }
+}
+
+spec fn Index.are_partners(self, known: Partners, term: u64, plan: Plan) -> Bool {
+  every number, columns in known {
+    number < plan.kinds.size and @shows_partners(columns, term, plan.kinds[number].terms)
+  }
+}
+
 // Whether a term's masks are right.
 spec fn Index.knows(self, asked: Asked) -> Bool {
   asked.has_size(@grid.mask_size())
@@ -250,3 +479,65 @@ spec fn Index.is_never_paired(self, term: u64) -> Bool {
 }
 
 spec fn Asked.has_size(self, size: Int) -> Bool { @seen.size == size and @paired.size == size }
+
+// Whether each of the terms is either paired or plain, and there are no others.
+spec fn Index.sorts(self, terms: [u64], paired: [Asked], plain: [u64]) -> Bool {
+  (every asked in paired { @knows(asked) and terms.has(asked.term) })
+    and (every term in plain { @is_never_paired(term) and terms.has(term) })
+    and every term in terms {
+      plain.has(term) or any asked in paired { asked.term == term }
+    }
+}
+
+spec fn Index.describes_kind(self, kind: Kind) -> Bool {
+  @sorts(kind.terms, kind.paired, kind.plain)
+    and kind.plain_seen.size == @grid.mask_size()
+    and every column: Int {
+      mask.has(kind.plain_seen, column)
+        == (0 <= column < @batches.size and any term in kind.plain { @seems_to_have(column, term) })
+    }
+}
+
+// Whether the kinds with these numbers have just these terms between them.
+spec fn make_up(terms: [u64], numbers: [Size], all: [Kind]) -> Bool {
+  (every number in numbers {
+    number < all.size and every term in all[number].terms { terms.has(term) }
+  })
+    and every term in terms {
+      any number in numbers { all[number].terms.has(term) }
+    }
+}
+
+// Whether each group's list has the numbers of just the kinds that are in it.
+spec fn list_members(members: [List<Size>], all: [Kind]) -> Bool {
+  every at, numbers in members {
+    every number: Size {
+      numbers.has(number) == (number < all.size and all[number].groups.has(at))
+    }
+  }
+}
+
+spec fn Index.describes_group(self, group: Group, all: [Kind]) -> Bool {
+  make_up(group.terms, group.kinds, all)
+    and (every number in group.paired { group.kinds.has(number) })
+    and (every number in group.kinds { group.paired.has(number) or all[number].paired.is_empty() })
+    and group.plain_seen.size == @grid.mask_size()
+    and every column: Int {
+      mask.has(group.plain_seen, column)
+        == any number in group.kinds { mask.has(all[number].plain_seen, column) }
+    }
+}
+
+spec fn Index.describes(self, plan: Plan) -> Bool {
+  (every kind in plan.kinds { @describes_kind(kind) and plan.has_groups(kind.groups) })
+    and (every group in plan.groups { @describes_group(group, plan.kinds) })
+    and plan.has_groups(plan.all)
+    and plan.has_groups(plan.paired)
+    and every at, group in plan.groups {
+      plan.all.has(at) and (plan.paired.has(at) or group.paired.is_empty())
+    }
+}
+
+spec fn Plan.has_groups(self, numbers: [Size]) -> Bool {
+  every at in numbers { at < @groups.size }
+}

@@ -24,11 +24,16 @@ internal fn Query.clauses(self) -> List<List<u64>> {
     if group.any(term => required.has(term)) { none } else { without_repeats(group) }
   })
 
-  required.keys().map(term => [term].list()) + wider_groups.leave_out(groups)
+  prove every group in @alternatives { @is_covered(group, groups) }
+  needed = wider_groups.leave_out(groups)
+  prove every group in @alternatives { @is_covered(group, needed) }
+  required.keys().map(term => [term].list()) + needed
 }
 
 // The same clauses in an order that doesn't depend on how the query was written.
 internal fn in_order(clauses: [List<u64>]) -> List<List<u64>> {
+  claim are_among(clauses, result) and are_among(result, clauses)
+
   clauses.map(terms => terms.sorted()).sorted()
 }
 
@@ -47,6 +52,13 @@ internal spec fn Query.implies(self, clause: [u64]) -> Bool {
 // Whatever has the required terms and meets the clauses meets this group.
 internal spec fn Query.is_covered(self, group: [u64], clauses: [List<u64>]) -> Bool {
   (any term in @required { group.has(term) }) or any clause in clauses { is_within(clause, group) }
+}
+
+// Whether each clause has just the terms of one of the others.
+internal spec fn are_among(clauses: [List<u64>], others: [List<u64>]) -> Bool {
+  every clause in clauses {
+    any other in others { is_within(clause, other) and is_within(other, clause) }
+  }
 }
 
 internal spec fn is_within(terms: [u64], others: [u64]) -> Bool {

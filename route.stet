@@ -32,27 +32,40 @@ pub type Route {
   counts: List<Counts> = [],
 }
   claim every clause in @clauses { clause.passed.size == @searched.size }
+  claim every clause in @clauses { @has_terms(clause.terms) }
   claim every counts in @counts { counts.mask_size == @searched.size }
+
+pub spec fn Route.has_terms(self, terms: [u64]) -> Bool {
+  every term in terms { term < @counts.size }
+}
+
+pub spec fn are_below(groups: [List<Size>], limit: Int) -> Bool {
+  every numbers in groups {
+    every number in numbers { number < limit }
+  }
+}
 
 pub fn Route.new(take searched: List<u64>) -> Route { Route { searched } }
 
 // Adds a clause for each group, which has the numbers of some of these offers.
-pub fn Route.add(edit self, take offers: List<Offer>, groups: [List<Size>]) {
+pub fn Route.add(edit self, offers: [Offer], groups: [List<Size>]) {
   proved require every offer in offers { offer.passed.size == @searched.size }
+  proved require are_below(groups, offers.size)
   claim @searched == old @searched
 
+  first = @counts.size
+  @counts.append(offers.map(offer => offer.counts))
   for numbers in groups {
     var passed = List.filled(@searched.size, u64(0))
     for number in numbers { mask.unite(edit passed, offers[number].passed) }
-    @clauses.push(Clause { terms: numbers.map(number => u64(@counts.size + number)), passed })
+    @clauses.push(Clause { terms: numbers.map(number => u64(first + number)), passed })
   }
-
-  for offer in take offers { @counts.push(take offer.counts) }
 }
 
 // Sorts the searched batches into masks, by how many terms count in each, of those that these stand
 // for.
 pub fn Route.by_term_count(self, terms: [u64]) -> List<(Size, List<u64>)> {
+  proved require @has_terms(terms)
   claim every part in result { part.1.size == @searched.size }
 
   var counts = Counts.new(@searched.size)

@@ -26,13 +26,15 @@ type Missing = Map<u64, Counts>
 type LongOffers = Map<(u64, Size), Offer>
 
 fn Index.false_leads_with_pairs(self, plan: Plan, outcome: Outcome) -> F64 {
+  proved require @describes(plan), outcome.candidates.size == @grid.mask_size()
+  proved require outcome.searched.size == @grid.mask_size(), outcome.found.size == @grid.mask_size()
   claim not result < 0.0
 
   var missing = Missing()
   (required, alternatives) = (plan.required_place(), plan.alternative_places())
   long = @long_offers([required] + alternatives, plan)
   by_required = @route_by_required(required, plan, outcome.candidates, long, edit missing)
-  var total = @false_leads_by(route_by_terms(plan, outcome.searched), outcome)
+  var total = @false_leads_by(@route_by_terms(plan, outcome.searched), outcome)
   total += @false_leads_by(by_required, outcome)
 
   var parted = copy outcome.candidates
@@ -41,7 +43,7 @@ fn Index.false_leads_with_pairs(self, plan: Plan, outcome: Outcome) -> F64 {
 
   var done = Set.of(required.terms.map(asked => asked.term))
   for place in alternatives {
-    invariant not total < 0.0
+    invariant not total < 0.0 and @can_count(missing)
 
     outside = plan.all.filter(at => not place.groups.has(at)).map(at => plan.groups[at].kinds)
     partners = @partners_in(outside, place, plan, edit missing)
@@ -69,7 +71,10 @@ fn Index.false_leads_by(self, route: Route, outcome: Outcome) -> F64 {
   estimate.along(route, @bands, @open_batch(), outcome.found)
 }
 
-fn route_by_terms(plan: Plan, searched: [u64]) -> Route {
+fn Index.route_by_terms(self, plan: Plan, searched: [u64]) -> Route {
+  proved require @describes(plan), searched.size == @grid.mask_size()
+  claim result.searched == searched
+
   offers = plan.kinds.map(kind => {
     var offer = Offer.new(searched.size)
     offer.add(kind.plain_seen, searched, times: kind.plain.size)
@@ -96,6 +101,10 @@ fn Index.route_by_required(
   long: LongOffers,
   edit missing: Missing,
 ) -> Route {
+  proved require @describes(plan), plan.has_place(place), candidates.size == @grid.mask_size()
+  proved require @can_offer(long), @can_count(missing)
+  claim result.searched == candidates and @can_count(missing)
+
   var route = Route.new(candidates), done = Set<u64>()
   if place.terms.is_empty() { return route }
 
@@ -104,8 +113,12 @@ fn Index.route_by_required(
   outside = plan.all.filter(at => plan.groups[at].terms.size > 1).map(at => plan.groups[at].kinds)
   partners = @partners_in(outside, place, plan, edit missing)
   for asked in place.terms {
+    invariant route.searched == candidates
+
     done.add(asked.term)
     for other in required {
+      invariant route.searched == candidates
+
       if done.has(other.term) { continue }
       var offer = Offer.new(candidates.size), counted = copy asked.paired
       mask.unite(edit counted, other.paired)
@@ -127,6 +140,10 @@ fn Index.offers_to(
   long: LongOffers,
   done: Set<u64>,
 ) -> List<Offer> {
+  proved require asked.has_size(@grid.mask_size()), @have_sizes(partners), @can_offer(long)
+  claim result.size == partners.size
+  claim every offer in result { offer.passed.size == @grid.mask_size() }
+
   List.filled_by(partners.size, number => {
     var offer = long.get((asked.term, number)) else Offer.new(@grid.mask_size())
     for other in partners[number] { @add_pair(edit offer, asked, other, done.has(other.term)) }
@@ -137,6 +154,9 @@ fn Index.offers_to(
 // Works out the offers of the long kinds' plain terms for every route at once, so that each term's
 // masks can go before the next one's are made.
 fn Index.long_offers(self, places: [Place], plan: Plan) -> LongOffers {
+  proved require @describes(plan), every place in places { plan.has_place(place) }
+  claim @can_offer(result)
+
   var offers = LongOffers()
   for number, kind in plan.kinds {
     if not plan.is_long(kind) { continue }
@@ -144,11 +164,17 @@ fn Index.long_offers(self, places: [Place], plan: Plan) -> LongOffers {
       place => not place.terms.is_empty() and kind.groups.any(at => not place.groups.has(at))
     )
     for term in kind.plain {
+      invariant @can_offer(offers)
+
       var missing = Missing()
       plain = @asked(term)
       for place in others {
+        invariant @can_offer(offers) and @can_count(missing)
+
         other = @backed_outside(plain, place, plan, edit missing)
         for asked in place.terms {
+          invariant @can_offer(offers)
+
           edit offer =
             offers.get_or_insert_by((asked.term, number), () => Offer.new(@grid.mask_size()))
           @add_pair(edit offer, asked, other, is_done: false)
@@ -162,6 +188,10 @@ fn Index.long_offers(self, places: [Place], plan: Plan) -> LongOffers {
 
 // If the other term is done, and a batch is paired for it, then their pair was counted with that.
 fn Index.add_pair(self, edit offer: Offer, asked: Asked, other: Asked, is_done: Bool) {
+  proved require asked.has_size(@grid.mask_size()), other.has_size(@grid.mask_size())
+  proved require offer.passed.size == @grid.mask_size()
+  claim offer.passed.size == @grid.mask_size()
+
   var counted = mask.in_both(other.seen, asked.paired)
   if is_done { mask.subtract(edit counted, other.paired) }
   offer.add(@columns_where_partner(asked, other), counted)
@@ -176,11 +206,17 @@ fn Index.partners_in(
   plan: Plan,
   edit missing: Missing,
 ) -> List<List<Asked>> {
+  proved require @describes(plan), plan.has_place(place), @can_count(missing)
+  proved require are_below(groups, plan.kinds.size)
+  claim result.size == plan.kinds.size and @have_sizes(result) and @can_count(missing)
+
   var partners = List.filled(plan.kinds.size, List<Asked>())
   for number in Set.of(groups.flatten()) {
     kind = plan.kinds[number]
     plain = if plan.is_long(kind) { [] } else { kind.plain.map(term => @asked(term)) }
     for asked in kind.paired + plain {
+      invariant @can_count(missing) and @have_sizes(partners) and partners.size == plan.kinds.size
+
       partners[number].push(@backed_outside(asked, place, plan, edit missing))
     }
   }
@@ -196,6 +232,9 @@ fn Index.backed_outside(
   plan: Plan,
   edit missing: Missing,
 ) -> Asked {
+  proved require @knows(asked), @describes(plan), plan.has_place(place), @can_count(missing)
+  claim result.has_size(@grid.mask_size()) and @can_count(missing)
+
   numbers = plan.may_part_from(asked)
   if numbers.size <= 2 * place.groups.size {
     outside = numbers.filter(at => not place.groups.has(at))
@@ -212,8 +251,13 @@ fn Index.backed_outside(
 
 // Counts the groups with these numbers in which each batch has no partner for a term.
 fn Index.count_missing(self, asked: Asked, plan: Plan, numbers: [Size]) -> Counts {
+  proved require @knows(asked), @describes(plan), plan.has_groups(numbers)
+  claim result.mask_size == @grid.mask_size()
+
   var counts = Counts.new(@grid.mask_size()), known = Partners()
   for at in numbers {
+    invariant counts.mask_size == @grid.mask_size() and @are_partners(known, asked.term, plan)
+
     if plan.groups[at].has(asked.term) { continue }
     counts.add(mask.complement(@columns_with_partner(asked, plan.groups[at], plan, edit known)))
   }
@@ -223,14 +267,23 @@ fn Index.count_missing(self, asked: Asked, plan: Plan, numbers: [Size]) -> Count
 
 // Whether masks for each of a kind's plain terms would take more room than an offer for each of the
 // query's paired terms.
-fn Plan.is_long(self, kind: Kind) -> Bool { kind.plain.size > 2 * @paired_count }
+fn Plan.is_long(self, kind: Kind) -> Bool { kind.plain.size.ceil_div(2) > @paired_count }
 
 // A required term is a group of one.
-fn Plan.is_required(self, kind: Kind) -> Bool { kind.groups.any(at => @groups[at].terms.size == 1) }
+fn Plan.is_required(self, kind: Kind) -> Bool {
+  proved require @has_groups(kind.groups)
+
+  kind.groups.any(at => @groups[at].terms.size == 1)
+}
 
 fn Plan.required_place(self) -> Place {
+  proved require every kind in @kinds { @has_groups(kind.groups) }
+  claim @has_place(result)
+
   var place = Place { terms: [], groups: Set() }
   for kind in @kinds {
+    invariant @has_place(place)
+
     if kind.paired.is_empty() or not @is_required(kind) { continue }
     place.terms.extend(kind.paired)
     place.groups.extend(kind.groups)
@@ -240,8 +293,32 @@ fn Plan.required_place(self) -> Place {
 }
 
 fn Plan.alternative_places(self) -> List<Place> {
+  proved require every kind in @kinds { @has_groups(kind.groups) }
+  claim every place in result { @has_place(place) }
+
   @kinds.filter_map(kind => {
     if kind.paired.is_empty() or @is_required(kind) { return none }
     Place { terms: kind.paired, groups: Set.of(kind.groups) }
   })
+}
+
+spec fn Plan.has_place(self, place: Place) -> Bool {
+  (every at in place.groups { at < @groups.size }) and every asked in place.terms {
+    any kind in @kinds { kind.paired.has(asked) }
+  }
+}
+
+// The rest say that masks are of the right size.
+spec fn Index.have_sizes(self, partners: [List<Asked>]) -> Bool {
+  every others in partners {
+    every other in others { other.has_size(@grid.mask_size()) }
+  }
+}
+
+spec fn Index.can_count(self, missing: Missing) -> Bool {
+  every _, counts in missing { counts.mask_size == @grid.mask_size() }
+}
+
+spec fn Index.can_offer(self, offers: LongOffers) -> Bool {
+  every _, offer in offers { offer.passed.size == @grid.mask_size() }
 }

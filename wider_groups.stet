@@ -88,6 +88,8 @@ fn holds_smaller(group: [u64], groups: [List<u64>], filed: Filed) -> Bool {
   for term in group {
     cards = filed.get(term) else continue
     for card in cards {
+      invariant every other in terms { group.has(other) }
+
       if card.size >= group.size { break }
       if card.sketch & ~sketch != 0 { continue }
       if terms.is_empty() { terms = Set.of(group) }

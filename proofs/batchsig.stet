@@ -121,3 +121,92 @@ proof fn clauses_pass_alike(index: Index, column: Int, query: Query, clauses: [L
     index.backs(column, term, query) == index.backs_all(column, term, clauses)
   }
 }
+
+proof fn groups_pass_alike(
+  index: Index,
+  column: Int,
+  clauses: [List<u64>],
+  ordered: [List<u64>],
+  groups: [Group],
+) {
+  require queries.are_among(clauses, ordered), queries.are_among(ordered, clauses)
+  require groups.size == ordered.size, every at, terms in ordered { groups[at].terms == terms }
+  claim index.passes_all(column, clauses) == index.passes_groups(column, groups)
+  claim index.seems_to_meet(column, clauses) == index.meets_groups(column, groups)
+
+  prove every term: u64 {
+    index.backs_all(column, term, clauses) == index.backs_all(column, term, ordered)
+      and index.backs_all(column, term, ordered) == index.is_backed(column, term, groups)
+  }
+
+  prove index.passes_all(column, clauses) == index.passes_all(column, ordered)
+}
+
+proof fn group_is_plain(index: Index, group: Group, all: [Kind]) {
+  require index.describes_group(group, all), every kind in all { index.describes_kind(kind) }
+  claim if group.paired.is_empty() {
+    every term in group.terms { index.is_never_paired(term) }
+  }
+
+  prove every number in group.kinds {
+    if group.paired.is_empty() {
+      every term in all[number].terms { index.is_never_paired(term) }
+    }
+  } by {
+    prove if group.paired.is_empty() { all[number].paired.is_empty() }
+  }
+}
+
+// A group that the plan doesn't list as paired has no term that any batch is paired for.
+proof fn others_are_plain(index: Index, plan: Plan) {
+  require index.describes(plan)
+  claim every at, group in plan.groups {
+    plan.paired.has(at) or every term in group.terms { index.is_never_paired(term) }
+  } by {
+    group_is_plain(index, group, plan.kinds)
+  }
+}
+
+proof fn all_plain_pass(index: Index, plan: Plan) {
+  require index.describes(plan), plan.paired.is_empty()
+  claim every column: Int {
+    index.passes_groups(column, plan.groups) == index.meets_groups(column, plan.groups)
+  }
+
+  others_are_plain(index, plan)
+  prove every at in 0..plan.groups.size { not plan.paired.has(at) }
+}
+
+proof fn backed_by_kinds(index: Index, column: Int, group: Group, plan: Plan) {
+  require make_up(group.terms, group.kinds, plan.kinds)
+  claim index.backs_any(column, group.terms, plan.groups) == any number in group.kinds {
+    index.backs_any(column, plan.kinds[number].terms, plan.groups)
+  }
+}
+
+// For a term that's never paired, any plain one that's seen is a partner.
+proof fn partners_by_kinds(index: Index, column: Int, term: u64, group: Group, all: [Kind]) {
+  require index.describes_group(group, all), every kind in all { index.describes_kind(kind) }
+  require 0 <= column < index.batches.size
+  claim index.has_partner(column, term, group.terms)
+    == any number in group.kinds { index.has_partner(column, term, all[number].terms) }
+  claim if index.is_never_paired(term) {
+    index.has_partner(column, term, group.terms)
+      == (mask.has(group.plain_seen, column)
+        or any number in group.paired { index.has_partner(column, term, all[number].terms) })
+  }
+
+  prove index.has_partner(column, term, group.terms)
+    == any number in group.kinds { index.has_partner(column, term, all[number].terms) }
+  prove every number in group.kinds {
+    if index.is_never_paired(term) and mask.has(all[number].plain_seen, column) {
+      index.has_partner(column, term, all[number].terms)
+    }
+  }
+
+  prove every number in group.kinds {
+    if all[number].paired.is_empty() and index.has_partner(column, term, all[number].terms) {
+      mask.has(all[number].plain_seen, column)
+    }
+  }
+}
