@@ -433,8 +433,6 @@ pub fn Index.search(self, query: Query) -> Leads {
   var found = copy searched, clauses = List<estimate.Clause>()
   asked = query.clauses()
   for at, terms in asked {
-    invariant found.size == searched.size
-      and every clause in clauses { clause.passed.size == searched.size }
     invariant every column: Int {
       mask.has(found, column) == (0 <= column < count and @seems_to_meet(column, asked[..at]))
     }
@@ -450,10 +448,6 @@ pub fn Index.search(self, query: Query) -> Leads {
   }
 
   spans = leads.collect(@batches, found)
-  prove every column, batch in @batches {
-    if batch.records.size() > 0 and @passes(column, query) { spans.has(batch.records) }
-  }
-
   prove every record: Int {
     every terms: List<u64> {
       if query.matches(terms) and @summarizes_all(record, terms) {

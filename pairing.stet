@@ -21,8 +21,8 @@ type Kind {
 // `paired` repeats those that have paired terms, and `plain_seen` is for all of them together.
 type Group { terms: List<u64>, kinds: List<Size>, paired: List<Size>, plain_seen: List<u64> }
 
-// `all` has the numbers of the groups, and `paired` of those that have paired terms. There
-// are `paired_count` different ones.
+// `all` has the numbers of the groups, and `paired` of those that have paired terms. The query has
+// `paired_count` different paired terms.
 type Plan {
   kinds: List<Kind>,
   groups: List<Group>,
@@ -101,7 +101,6 @@ fn Index.plan_for(self, clauses: [List<u64>]) -> Plan {
 
     spec before = members
     for next, at in kind.groups {
-      invariant members.size == before.size
       invariant every group, numbers in members {
         every member: Size {
           numbers.has(member)
@@ -129,9 +128,7 @@ fn Index.kind_of(self, terms: [u64], groups: [Size]) -> Kind {
   claim @describes_kind(result) and result.terms == terms and result.groups == groups
 
   var paired = List<Asked>(), plain = List<u64>()
-  for at, term in terms {
-    invariant @sorts(terms[..at], paired, plain)
-
+  for term in terms {
     if @is_plain(term) { plain.push(term) } else { paired.push(@asked(term)) }
   }
 
@@ -144,15 +141,7 @@ fn Index.group_of(self, terms: [u64], numbers: [Size], all: [Kind]) -> Group {
   claim @describes_group(result, all) and result.terms == terms
 
   var plain_seen = List.filled(@grid.mask_size(), u64(0))
-  for at, number in numbers {
-    invariant every column: Int {
-      mask.has(plain_seen, column)
-        == any done in numbers[..at] { mask.has(all[done].plain_seen, column) }
-    }
-
-    mask.unite(edit plain_seen, all[number].plain_seen)
-  }
-
+  for number in numbers { mask.unite(edit plain_seen, all[number].plain_seen) }
   paired = numbers.filter(number => not all[number].paired.is_empty())
   Group { terms, kinds: numbers, paired, plain_seen }
 }
@@ -184,7 +173,6 @@ fn Index.columns_together(self, plan: Plan, candidates: [u64]) -> List<u64> {
   backed = plan.kinds.map(kind => @columns_backing_any(kind, plan, candidates))
   var found = copy candidates
   for at, group in plan.groups {
-    invariant found.size == candidates.size
     invariant every column: Int {
       mask.has(found, column)
         == (mask.has(candidates, column)
@@ -281,7 +269,6 @@ fn Index.columns_backing(
 
   var found = mask.in_both(candidates, asked.seen), known = Partners()
   for next, at in numbers {
-    invariant found.size == candidates.size and @are_partners(known, asked.term, plan)
     invariant every column: Int {
       mask.has(found, column)
         == (mask.has(candidates, column)

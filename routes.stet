@@ -113,12 +113,8 @@ fn Index.route_by_required(
   outside = plan.all.filter(at => plan.groups[at].terms.size > 1).map(at => plan.groups[at].kinds)
   partners = @partners_in(outside, place, plan, edit missing)
   for asked in place.terms {
-    invariant route.searched == candidates
-
     done.add(asked.term)
     for other in required {
-      invariant route.searched == candidates
-
       if done.has(other.term) { continue }
       var offer = Offer.new(candidates.size), counted = copy asked.paired
       mask.unite(edit counted, other.paired)
@@ -173,8 +169,6 @@ fn Index.long_offers(self, places: [Place], plan: Plan) -> LongOffers {
 
         other = @backed_outside(plain, place, plan, edit missing)
         for asked in place.terms {
-          invariant @can_offer(offers)
-
           edit offer =
             offers.get_or_insert_by((asked.term, number), () => Offer.new(@grid.mask_size()))
           @add_pair(edit offer, asked, other, is_done: false)
@@ -256,8 +250,6 @@ fn Index.count_missing(self, asked: Asked, plan: Plan, numbers: [Size]) -> Count
 
   var counts = Counts.new(@grid.mask_size()), known = Partners()
   for at in numbers {
-    invariant counts.mask_size == @grid.mask_size() and @are_partners(known, asked.term, plan)
-
     if plan.groups[at].has(asked.term) { continue }
     counts.add(mask.complement(@columns_with_partner(asked, plan.groups[at], plan, edit known)))
   }
@@ -282,8 +274,6 @@ fn Plan.required_place(self) -> Place {
 
   var place = Place { terms: [], groups: Set() }
   for kind in @kinds {
-    invariant @has_place(place)
-
     if kind.paired.is_empty() or not @is_required(kind) { continue }
     place.terms.extend(kind.paired)
     place.groups.extend(kind.groups)

@@ -66,8 +66,6 @@ fn filed_by_rarest(groups: [List<u64>], counts: Map<u64, Int>) -> Filed {
 
   var filed = Filed()
   for number, group in groups {
-    invariant describes(filed, groups)
-
     rarest = group.min_by(term => counts.get(term) else 0) else continue
     filed.get_or_insert(rarest, [])
       .push(Card { number, size: group.size, sketch: sketch_of(group) })

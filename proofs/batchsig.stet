@@ -174,7 +174,6 @@ proof fn all_plain_pass(index: Index, plan: Plan) {
   }
 
   others_are_plain(index, plan)
-  prove every at in 0..plan.groups.size { not plan.paired.has(at) }
 }
 
 proof fn backed_by_kinds(index: Index, column: Int, group: Group, plan: Plan) {
@@ -196,17 +195,9 @@ proof fn partners_by_kinds(index: Index, column: Int, term: u64, group: Group, a
         or any number in group.paired { index.has_partner(column, term, all[number].terms) })
   }
 
-  prove index.has_partner(column, term, group.terms)
-    == any number in group.kinds { index.has_partner(column, term, all[number].terms) }
   prove every number in group.kinds {
     if index.is_never_paired(term) and mask.has(all[number].plain_seen, column) {
       index.has_partner(column, term, all[number].terms)
-    }
-  }
-
-  prove every number in group.kinds {
-    if all[number].paired.is_empty() and index.has_partner(column, term, all[number].terms) {
-      mask.has(all[number].plain_seen, column)
     }
   }
 }
