@@ -36,6 +36,7 @@
 - A batch that would pass anyway is taken to be like the others, and the estimate has no bound there, high or low.
 - A record needs every required term, and one term from each group of alternatives.
 - The estimates add up to within 30% of the truth in each case of test/periods.stet. No single search has a bound beyond rule 6. The estimate may run low where a false lead looks just like a real one (a lone lead, or batches that share most of their terms), and high for a very long query.
+- With pairs, a query whose groups overlap in more than about a thousand different ways has some of its unmarked terms estimated as if no other group had them, to keep to rule 14. Its spans are exact.
 - An index gives the same estimates after it's saved and loaded.
 - Terms and saved bytes are trusted, and the checksum is only for accidents. Chosen terms can cause false leads, and forged bytes can cause misses or stop the program.
 - A record may have no terms, or the same term twice. It gets a number like any other.

@@ -136,7 +136,7 @@ Other streams and queries can be much further off (test/accuracy.stet):
 
 With 1,024 bits and 3 to a term, where a search has more false leads, the total for simple queries is within 20% of the truth. For every query of three unrelated terms, including those whose groups share a term, it's within 40% and half a lead for each search (estimate.tests).
 
-Pairs have the same limits. In the table under "Marking a term", 625 spans are false leads, and the estimates add up to 578. With 4,096 bits and 4 to a term, the total over 20 searches is within 30% and 25 leads for each of 18 shapes of query, whether the marks cover the old batches, the new ones or all, and before and after combining (paired_estimate.tests).
+Pairs have the same limits. In the table under "Marking a term", 625 spans are false leads, and the estimates add up to 578. With 4,096 bits and 4 to a term, the total over 20 searches is within 30% and 25 leads for each of 20 shapes of query, whether the marks cover the old batches, the new ones or all, and before and after combining (paired_estimate.tests). **With pairs and crowded batches, even a short query's estimate has no bound.** It can be half the truth, or over twice it.
 
 A group that holds every term of another adds nothing, so it's left out, and changes neither the spans nor the estimate (wider_groups.tests). Of two groups with the same terms, the first is kept. That can matter, since with three or more overlapping groups and no pairs, their order can shift the estimate by a few percent.
 
@@ -164,9 +164,15 @@ bench/main.stet indexes a made-up log with five terms to a record.
 | 10 million | 4,257 | 0.21 s | under 2 µs | 0.01 s | 17 MB |
 | 1 billion | 425,657 | 21 s | 70 µs | 0.6 s | 1.7 GB |
 
-bench/marks.stet times marks, on 10 million records of five terms. With 1,000 marks on rare terms, adding takes up to a third longer than with none. A search for a host's errors takes 6 µs with the mark, and 4 µs without. A search looks up a pair for each marked term and each term of the other groups, so 1,000 marked alternatives against 1,000 others take seconds. Likewise, a record takes time and 8 bytes for each of its different pairs while it's added. Repeating a term costs little, so a million words, 1,000 of them different and 200 of those marked, take about 40 ms (test/documents.stet).
+bench/marks.stet times marks, on 10 million records of five terms. With 1,000 marks on rare terms, adding takes up to a third longer than with none. A search for a host's errors takes 6 µs with the mark, and 4 µs without.
 
-A large index takes little more memory than its signatures, even during `combine`. The extra is room for about 80 signatures, and for 2,048 more while a block of them is packed or unpacked. That's 8 MiB with the defaults, but 1 GiB with signatures of 4 million bits. Its saved bytes are as large again, in steps of 64 signatures, and so is an index that's loaded from them. The peak above is all three at once, so drop the old index before you load if memory is short. The index also keeps when each term was marked: an entry for the term, and up to about one span for each batch that it was marked in, however often you mark and unmark it.
+Marks cost more in a long query or record:
+- **Many marked alternatives against many others take time for every batch,** since a search looks up the pair of each marked term with each different term of the other groups. 1,000 against 1,000 take about 3 s at 10 million records, and 30 s at 100 million.
+- Repeating terms in many groups costs little. Any of ten combinations of a marked user and a host, written as 1,024 groups, takes about 40 ms, and so do any two of 100 marked users (test/many_groups.stet). A mark with 50,000 required terms takes 0.2 s.
+- A long group of unmarked alternatives takes no memory for each of them in each batch. Requiring a marked error with any of 100,000 ids, in 100 million records, takes about 7 s and peaks at 184 MiB, nearly all of which is the index (slow/failed_ids.stet). A search does keep a few bits in each batch for each group and each term that was ever marked, and more if it has many of both.
+- A record takes time and 8 bytes for each of its different pairs while it's added. Repeating a term costs little, so a million words, 1,000 of them different and 200 of those marked, take about 40 ms (test/documents.stet).
+
+A large index takes little more memory than its signatures, even during `combine`. The extra is room for about 80 signatures, and for 2,048 more while a block of them is packed or unpacked. That's 8 MiB with the defaults, but 1 GiB with signatures of 4 million bits. Its saved bytes are as large again, in steps of 64 signatures, and so is an index that's loaded from them. The peak above is all three at once, so drop the old index before you load if memory is short. The index also keeps when each term was marked: an entry for the term, and up to about one span for each batch that it was marked in, however often you mark and unmark it. **Combining doesn't shrink that,** so it goes by the batches as they were before. Only forgetting does.
 
 Signatures are kept in blocks of 2,048 batches, and `combine` repacks every block from the one that has `from`. With the defaults, that takes a few milliseconds for each, so combine many batches at a time. bench/unusual.stet times that, along with tiny indexes and odd settings.
 
@@ -194,14 +200,15 @@ These hold for any settings and records, and any order of adding, marking, unmar
 - `forget` drops just the sealed batches that are wholly forgotten, and empties the open batch if all of its records are. The others keep their ends and their signatures, and marked terms stay marked.
 - What `to_bytes` returns always loads, with the same settings, batches, signatures and marks, and with each batch paired, and partly forgotten or not, as it was.
 
-The package's own code never reads out of range or overflows, with two exceptions that are checked as it runs. It panics at more than 2^56 records or batches, or if the saved bytes wouldn't fit in a list.
+The package's own code never reads out of range or overflows, with two exceptions that are checked as it runs. It panics at more than 2^56 records, batches or terms of a query, or if the saved bytes wouldn't fit in a list.
 
-The proofs say nothing of time or memory. Nor do they vouch for bytes that this version didn't save. If those load, their batches have no gaps or overlaps, and `set_bits` is right. But their signatures, their marks and the crowding of their sealed batches are taken on trust.
+The proofs say nothing of time or memory, which the scripts in test/ and slow/ limit for the long queries and records above. Nor do the proofs vouch for bytes that this version didn't save. If those load, their batches have no gaps or overlaps, and `set_bits` is right. But their signatures, their marks and the crowding of their sealed batches are taken on trust.
 
 These are only tested, mostly against a plain model that keeps every record:
 - That an index stops growing when it keeps a fixed number of records. What's proved is much less: there are no more sealed batches than kept records, and forgetting records also drops the marks that ended before the first kept one. The saved size is tested, with marks coming and going, and only grows by a few bytes for each record number as those get large. Memory was measured by hand.
 - That `combine` goes from the oldest, when a batch would fit with either neighbor.
 - The value of `false_leads`. It's compared with the truth, and for a search that uses no pairs, it must also equal a plain version's answer exactly.
+- That a group which holds all of another's terms leaves the estimate as it was.
 - That the bits which a term or a pair sets are spread evenly, and never change. The proofs would hold for any choice of bits, so they don't show that false leads are rare.
 - That damaged bytes are refused, that older saved indexes load, and that an index which has forgotten nothing is saved in the format that it always was.
 - That saving takes its fast path. Each save reads its own header back, and would use a plain, slower encoder if that were wrong.
