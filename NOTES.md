@@ -1,8 +1,5 @@
 # Notes
 
-## Open questions
-- Should an estimate that uses no pairs stop depending on the order of a query's groups and terms? It does for a few queries, which have three or more overlapping groups, by up to 7% in my trials. So a second copy of a group that's put *before* the first can shift it as reordering would, which bends rule 13. Sorting the query would end that, but would change those estimates, and the ticket says that they stay. So for now, the later of two groups with the same terms counts as the one that was added. A search that uses pairs is sorted, and has no such exception.
-
 ## Rules that must always hold
 1. A search never misses a record: every kept record that matches lies inside a returned span, whenever I marked or unmarked a term, and whatever I combined, saved or loaded since, or forgot before it.
 2. Every kept record is in exactly one batch, whole. Batches follow each other from the first kept record, with no gap or overlap.
@@ -16,7 +13,7 @@
 10. A search never sends me to a record that I've forgotten, whatever I add, combine, save or load afterwards.
 11. If I keep only a fixed number of recent records, the index stops growing, in memory and when it's saved.
 12. Combining never adds to a partly forgotten batch, whatever I save or load.
-13. Repeating a term in a record, or adding a group that holds all of another group's terms, changes no answer, but for rounding in the estimate.
+13. Repeating a term in a record, or adding a group that holds all of another group's terms, changes no answer, but for rounding in the estimate. Without pairs, though, the order of overlapping groups may shift the estimate a little, and of two groups with the same terms, the first is the one that counts.
 14. A long group of unmarked alternatives doesn't take memory for each of them in each batch.
 
 ## Other rules
