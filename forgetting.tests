@@ -105,6 +105,19 @@ test "combining leaves a partly forgotten batch alone, and combines the others" 
   expect bounds(index) == [(3, 6), (6, 6)] and found(index, [1]) == []
 }
 
+test "a combined batch can be partly forgotten too" {
+  var index = index_of([:add([1]), :seal, :add([2]), :seal, :add([3]), :seal, :add([4]), :seal])
+  expect index.combine(before: 2, from: 0) == 1
+  expect index.forget(before: 1) == 1 and index.forget(before: 1) == 0
+  expect index.combine(before: 4, from: 0) == 1 and bounds(index) == [(1, 2), (2, 4), (4, 4)]
+  expect found(index, [1]) == [(1, 2)]
+  index.forget(before: 2)
+  index.add([5])
+  index.seal()
+  expect index.combine(before: 5, from: 0) == 1 and bounds(index) == [(2, 5), (5, 5)]
+  expect found(index, [1]) == []
+}
+
 // What the package saved for `cut_while_open` before it kept whether a batch is partly forgotten.
 fn saved_without_the_cut() -> List<u8> {
   var tile = List.filled(32_768 * 8, u8(0))

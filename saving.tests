@@ -43,6 +43,29 @@ test "an index with marks is saved as it was when they were new, and keeps them"
   expect index.marked_terms() == [9] and codec.hex(index.to_bytes()) == hex
 }
 
+test "an index with a partly forgotten batch is saved in the newest format" {
+  hex = "860e13d8137b675982c090dca183362f82e6e2f908021864420203016209829e221b8b6002015840"
+    + "02000000000000000100000000000000030000000000000000000000000000000000000000000000"
+    + "010000000000000001000000000000000100000000000000140d8428"
+
+  var index = Index.new(Settings { ..small, max_fill_percent: 100 })
+  index.mark(9)
+  index.add([1])
+  index.add([2, 9])
+  index.seal()
+  index.unmark(9)
+  index.add([3])
+  index.forget(before: 1)
+  expect index.batches == [
+    Batch { records: Span { start: 1, end: 2 }, set_bits: 5 },
+    Batch { records: Span { start: 2, end: 3 }, set_bits: 2 },
+  ]
+
+  expect codec.hex(index.to_bytes()) == hex
+  loaded = Index.from_bytes(codec.from_hex(hex) else panic("the sample is in hex"))
+  expect codec.hex(loaded.to_bytes()) == hex
+}
+
 test "any flipped bit or lost ending is refused" {
   saved = (if each(false, true) { marked_sample() } else { sample() }).to_bytes()
   for at in 0..saved.size {
