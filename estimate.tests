@@ -113,9 +113,9 @@ fn Stream.totals(self, query: fn(u64) -> Query, searches: Int = 100) -> (F64, F6
   (estimated, F64(actual))
 }
 
-type Kind = absent | rare | with_common | together | either | one_absent
+type Ask = absent | rare | with_common | together | either | one_absent
 
-fn Kind.query(self, n: u64) -> Query {
+fn Ask.query(self, n: u64) -> Query {
   match self {
     :absent => Query { required: [5000 + n] }
     :rare => Query { required: [1000 + n] }
@@ -127,10 +127,10 @@ fn Kind.query(self, n: u64) -> Query {
 }
 
 test "the estimates add up to about the truth" {
-  kind = each(Kind.all)
+  ask = each(Ask.all)
   is_uneven = each(false, true)
   stream = Stream.new(number => if is_uneven { number * 7 % 300 } else { 200 })
-  (estimated, actual) = stream.totals(n => kind.query(n))
+  (estimated, actual) = stream.totals(n => ask.query(n))
   expect actual > 500.0 and 0.8 * actual < estimated < 1.2 * actual
 }
 

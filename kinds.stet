@@ -1,11 +1,8 @@
 // Sorts a query's terms into kinds, each of which has the terms that are in just the same groups.
 // Work that's done for a kind then serves all of those groups.
 
-// `groups` has the numbers of the kind's groups.
-pub data Kind { terms: List<u64>, groups: List<Size> }
-
 // The terms of each kind, by the numbers of its groups.
-type Kinds = Map<List<Size>, List<u64>>
+pub type Kinds = Map<List<Size>, List<u64>>
 
 // A search keeps a few masks for each kind, and long groups that overlap in many ways could make a
 // kind of each term. So once there are this many more kinds than groups, a term that would start
@@ -13,21 +10,14 @@ type Kinds = Map<List<Size>, List<u64>>
 // estimate doesn't see that the groups share it.
 const spare_kinds = 1024
 
-pub fn of(groups: [List<u64>], may_split: pure fn(u64) -> Bool) -> List<Kind> {
-  claim every kind in result {
-    every at in kind.groups {
-      at < groups.size and every term in kind.terms { groups[at].has(term) }
-    }
-  }
-
+pub fn of(groups: [List<u64>], may_split: pure fn(u64) -> Bool) -> Kinds {
+  claim are_in(result, groups)
   claim every at, group in groups {
-    every term in group {
-      any kind in result { kind.terms.has(term) and kind.groups.has(at) }
-    }
+    every term in group { is_listed(result, term, at) }
   }
 
   var kinds = Kinds()
-  all = places(groups)
+  all = memberships(groups)
   for term, numbers in all {
     invariant are_in(kinds, groups)
     invariant every done, done_numbers in all {
@@ -47,7 +37,7 @@ pub fn of(groups: [List<u64>], may_split: pure fn(u64) -> Bool) -> List<Kind> {
     }
   }
 
-  kinds.map((numbers, terms) => Kind { terms, groups: numbers })
+  kinds
 }
 
 fn add(edit kinds: Kinds, numbers: List<Size>, term: u64) {
@@ -62,14 +52,15 @@ fn add(edit kinds: Kinds, numbers: List<Size>, term: u64) {
 }
 
 // Returns the numbers of the groups that each term is in.
-fn places(groups: [List<u64>]) -> Map<u64, List<Size>> {
-  claim are_places(result, groups) and every at, group in groups { has_place(result, group, at) }
+fn memberships(groups: [List<u64>]) -> Map<u64, List<Size>> {
+  claim are_memberships(result, groups)
+    and every at, group in groups { are_members(result, group, at) }
 
   var found = Map<u64, List<Size>>()
   for at, group in groups {
     for next, term in group {
-      invariant are_places(found, groups) and has_place(found, group[..next], at)
-      invariant every done in 0..at { has_place(found, groups[done], done) }
+      invariant are_memberships(found, groups) and are_members(found, group[..next], at)
+      invariant every done in 0..at { are_members(found, groups[done], done) }
 
       found.get_or_insert(term, []).push(at)
     }
@@ -78,20 +69,20 @@ fn places(groups: [List<u64>]) -> Map<u64, List<Size>> {
   found
 }
 
-spec fn are_places(found: Map<u64, List<Size>>, groups: [List<u64>]) -> Bool {
+spec fn are_memberships(found: Map<u64, List<Size>>, groups: [List<u64>]) -> Bool {
   every term, numbers in found {
     every at in numbers { at < groups.size and groups[at].has(term) }
   }
 }
 
-spec fn has_place(found: Map<u64, List<Size>>, terms: [u64], at: Int) -> Bool {
+spec fn are_members(found: Map<u64, List<Size>>, terms: [u64], at: Int) -> Bool {
   every term in terms {
     found.get(term) is some(numbers) and any number in numbers { number == at }
   }
 }
 
 // Whether each kind's terms are in all of its groups.
-spec fn are_in(kinds: Kinds, groups: [List<u64>]) -> Bool {
+pub spec fn are_in(kinds: Kinds, groups: [List<u64>]) -> Bool {
   every numbers, terms in kinds {
     every at in numbers {
       at < groups.size and every term in terms { groups[at].has(term) }
@@ -99,7 +90,7 @@ spec fn are_in(kinds: Kinds, groups: [List<u64>]) -> Bool {
   }
 }
 
-spec fn is_listed(kinds: Kinds, term: u64, at: Size) -> Bool {
+pub spec fn is_listed(kinds: Kinds, term: u64, at: Size) -> Bool {
   any numbers, terms in kinds { numbers.has(at) and terms.has(term) }
 }
 

@@ -1,10 +1,7 @@
 test "terms that are in just the same groups are of one kind" {
   found = of([[1, 2, 3, 4], [2, 4, 5], [5]], may_split: _ => true)
-  expect found == [
-    Kind { terms: [1, 3], groups: [0] },
-    Kind { terms: [2, 4], groups: [0, 1] },
-    Kind { terms: [5], groups: [1, 2] },
-  ]
+  expect found.keys() == [[0], [0, 1], [1, 2]]
+  expect found.values() == [[1, 3], [2, 4], [5]]
 }
 
 // A term is in the groups of its binary digits.
@@ -13,8 +10,8 @@ test "the kinds are few however groups overlap, and a term is only split if it m
   groups = List.filled_by(12, at => terms.filter(term => (term >> at) & 1 == 1))
   found = of(groups, may_split: term => term != 4094)
   expect found.size <= spare_kinds + 2 * groups.size + 1
-  expect found.count(kind => kind.terms.has(4094)) == 1
+  expect found.values().count(kind => kind.has(4094)) == 1
   for at, group in groups {
-    expect found.filter(kind => kind.groups.has(at)).flat_map(kind => kind.terms).sorted() == group
+    expect found.filter((numbers, _) => numbers.has(at)).values().flatten().sorted() == group
   }
 }

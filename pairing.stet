@@ -4,36 +4,37 @@ part of batchsig
 
 // One of a query's terms, with masks of the batches that seem to have it, and that are paired for
 // it. Most terms have none of the latter, and `is_paired` says so.
-type Asked { term: u64, seen: List<u64>, paired: List<u64>, is_paired: Bool }
+type Asked { term: u64, seen: List<u64>, paired_columns: List<u64>, is_paired: Bool }
 
-// Terms that are in just the same groups (kinds.stet). Those that no batch is paired for are
-// `plain`, and `plain_seen` is a mask of the batches that seem to have any of them. So the work for
-// a long query goes by its different pairs that have a marked term, and not by all of its pairs.
+// Terms that are in just the same groups (kinds.stet), and the numbers of those. A term is plain if
+// no batch is paired for it, and `plain_seen` is a mask of the batches that seem to have any that
+// is. So the work for a long query goes by its different pairs that have a marked term, and not by
+// all of its pairs.
 type Kind {
   terms: List<u64>,
   groups: List<Size>,
-  paired: List<Asked>,
-  plain: List<u64>,
+  paired_terms: List<Asked>,
+  plain_terms: List<u64>,
   plain_seen: List<u64>,
 }
 
 // One of a query's clauses, with its terms in ascending order, and the numbers of their kinds.
-// `paired` repeats those that have paired terms, and `plain_seen` is for all of them together.
-type Group { terms: List<u64>, kinds: List<Size>, paired: List<Size>, plain_seen: List<u64> }
+// `paired_kinds` repeats those that have paired terms, and `plain_seen` is for all of them.
+type Group { terms: List<u64>, kinds: List<Size>, paired_kinds: List<Size>, plain_seen: List<u64> }
 
-// `all` has the numbers of the groups, and `paired` of those that have paired terms. The query has
-// `paired_count` different paired terms.
+// A query, as a search with pairs sees it. `all_groups` has the numbers of the groups, and
+// `paired_groups` of those that have paired terms.
 type Plan {
   kinds: List<Kind>,
   groups: List<Group>,
-  all: List<Size>,
-  paired: List<Size>,
-  paired_count: i128,
+  all_groups: List<Size>,
+  paired_groups: List<Size>,
+  paired_term_count: i128,
 }
 
 // The numbers of the groups that may have a term which doesn't go together with this one.
 fn Plan.may_part_from(self, asked: Asked) -> [Size] {
-  if asked.is_paired { @all } else { @paired }
+  if asked.is_paired { @all_groups } else { @paired_groups }
 }
 
 fn Group.has(self, term: u64) -> Bool {
@@ -79,7 +80,7 @@ fn Index.narrow_by_pairs(
     groups_pass_alike(self, column, clauses, ordered, plan.groups)
   }
 
-  if plan.paired.is_empty() {
+  if plan.paired_groups.is_empty() {
     proof all_plain_pass(self, plan)
     return none
   }
@@ -94,7 +95,7 @@ fn Index.plan_for(self, clauses: [List<u64>]) -> Plan {
 
   sorted = kinds
     .of(clauses, may_split: term => @is_plain(term))
-    .map(kind => @kind_of(kind.terms, kind.groups))
+    .map((numbers, terms) => @kind_of(terms, numbers))
   var members = List.filled(clauses.size, List<Size>())
   for number, kind in sorted {
     invariant list_members(members, sorted[..number]) and members.size == clauses.size
@@ -113,27 +114,27 @@ fn Index.plan_for(self, clauses: [List<u64>]) -> Plan {
   }
 
   groups = List.filled_by(clauses.size, at => @group_of(clauses[at], members[at], sorted))
-  all = List.filled_by(groups.size, at => Size(at))
-  paired = all.filter(at => not groups[at].paired.is_empty())
+  all_groups = List.filled_by(groups.size, at => Size(at))
+  paired_groups = all_groups.filter(at => not groups[at].paired_kinds.is_empty())
   Plan {
     kinds: sorted,
     groups,
-    all,
-    paired,
-    paired_count: sorted.sum(kind => i128(kind.paired.size)),
+    all_groups,
+    paired_groups,
+    paired_term_count: sorted.sum(kind => i128(kind.paired_terms.size)),
   }
 }
 
 fn Index.kind_of(self, terms: [u64], groups: [Size]) -> Kind {
   claim @describes_kind(result) and result.terms == terms and result.groups == groups
 
-  var paired = List<Asked>(), plain = List<u64>()
+  var paired_terms = List<Asked>(), plain_terms = List<u64>()
   for term in terms {
-    if @is_plain(term) { plain.push(term) } else { paired.push(@asked(term)) }
+    if @is_plain(term) { plain_terms.push(term) } else { paired_terms.push(@asked(term)) }
   }
 
-  plain_seen = @columns_with_any(plain)
-  Kind { terms, groups, paired, plain, plain_seen }
+  plain_seen = @columns_with_any(plain_terms)
+  Kind { terms, groups, paired_terms, plain_terms, plain_seen }
 }
 
 fn Index.group_of(self, terms: [u64], numbers: [Size], all: [Kind]) -> Group {
@@ -142,8 +143,8 @@ fn Index.group_of(self, terms: [u64], numbers: [Size], all: [Kind]) -> Group {
 
   var plain_seen = List.filled(@grid.mask_size(), u64(0))
   for number in numbers { mask.unite(edit plain_seen, all[number].plain_seen) }
-  paired = numbers.filter(number => not all[number].paired.is_empty())
-  Group { terms, kinds: numbers, paired, plain_seen }
+  paired_kinds = numbers.filter(number => not all[number].paired_terms.is_empty())
+  Group { terms, kinds: numbers, paired_kinds, plain_seen }
 }
 
 fn Index.is_plain(self, term: u64) -> Bool {
@@ -155,9 +156,9 @@ fn Index.is_plain(self, term: u64) -> Bool {
 fn Index.asked(self, term: u64) -> Asked {
   claim @knows(result) and result.term == term
 
-  paired = @marking.paired_columns(term, @batches)
-  is_paired = not mask.is_empty(paired)
-  Asked { term, seen: @columns_with_any([term]), paired, is_paired }
+  paired_columns = @marking.paired_columns(term, @batches)
+  is_paired = not mask.is_empty(paired_columns)
+  Asked { term, seen: @columns_with_any([term]), paired_columns, is_paired }
 }
 
 // Of a mask's batches, which seem to have a term of every group, returns those in which each group
@@ -211,22 +212,23 @@ fn Index.columns_backing_any(self, kind: Kind, plan: Plan, candidates: [u64]) ->
   }
 
   var found = List.filled(candidates.size, u64(0))
-  for at, asked in kind.paired {
+  for at, asked in kind.paired_terms {
     invariant every column: Int {
       mask.has(found, column)
         == (mask.has(candidates, column)
-          and any done in kind.paired[..at] { @is_backed(column, done.term, plan.groups) })
+          and any done in kind.paired_terms[..at] { @is_backed(column, done.term, plan.groups) })
     }
 
     mask.unite(edit found, @columns_backing_fully(asked, plan, candidates))
   }
 
   spec by_paired = found
-  for at, term in kind.plain {
+  for at, term in kind.plain_terms {
     invariant every column: Int {
       mask.has(found, column)
         == (mask.has(by_paired, column)
-          or (mask.has(candidates, column) and @backs_any(column, kind.plain[..at], plan.groups)))
+          or (mask.has(candidates, column)
+            and @backs_any(column, kind.plain_terms[..at], plan.groups)))
     }
 
     mask.unite(edit found, @columns_backing_fully(@asked(term), plan, candidates))
@@ -300,7 +302,7 @@ fn Index.columns_with_partner(
   claim @shows_partners(result, asked.term, group.terms) and @are_partners(known, asked.term, plan)
 
   var found = if asked.is_paired { List.filled(asked.seen.size, u64(0)) } else { group.plain_seen }
-  numbers = if asked.is_paired { group.kinds[..] } else { group.paired[..] }
+  numbers = if asked.is_paired { group.kinds[..] } else { group.paired_kinds[..] }
   for at, number in numbers {
     invariant found.size == @grid.mask_size() and @are_partners(known, asked.term, plan)
     invariant every column: Int {
@@ -330,12 +332,12 @@ fn Index.partners_of_kind(self, asked: Asked, kind: Kind) -> List<u64> {
   claim @shows_partners(result, asked.term, kind.terms)
 
   var found = if asked.is_paired { List.filled(asked.seen.size, u64(0)) } else { kind.plain_seen }
-  for at, other in kind.paired {
+  for at, other in kind.paired_terms {
     invariant every column: Int {
       mask.has(found, column)
         == ((not asked.is_paired and mask.has(kind.plain_seen, column))
           or (0 <= column < @batches.size
-            and any done in kind.paired[..at] { @is_partner(column, asked.term, done.term) }))
+            and any done in kind.paired_terms[..at] { @is_partner(column, asked.term, done.term) }))
     }
 
     mask.unite(edit found, @columns_where_partner(asked, other))
@@ -343,11 +345,12 @@ fn Index.partners_of_kind(self, asked: Asked, kind: Kind) -> List<u64> {
 
   if not asked.is_paired { return found }
   spec by_paired = found
-  for at, term in kind.plain {
+  for at, term in kind.plain_terms {
     invariant every column: Int {
       mask.has(found, column)
         == (mask.has(by_paired, column)
-          or (0 <= column < @batches.size and @has_partner(column, asked.term, kind.plain[..at])))
+          or (0 <= column < @batches.size
+            and @has_partner(column, asked.term, kind.plain_terms[..at])))
     }
 
     mask.unite(edit found, @columns_where_partner(asked, @asked(term)))
@@ -374,7 +377,8 @@ fn Index.columns_where_partner(self, asked: Asked, other: Asked) -> List<u64> {
 
 // Returns a mask of the batches in which two terms don't go together.
 fn Index.columns_apart(self, asked: Asked, other: Asked) -> List<u64> {
-  proved require asked.paired.size == @grid.mask_size(), other.paired.size == @grid.mask_size()
+  proved require asked.paired_columns.size == @grid.mask_size(),
+    other.paired_columns.size == @grid.mask_size()
   claim result.size == @grid.mask_size()
   claim if @knows(asked) and @knows(other) {
     every column: Int {
@@ -382,9 +386,9 @@ fn Index.columns_apart(self, asked: Asked, other: Asked) -> List<u64> {
     }
   }
 
-  if asked.term == other.term { return List.filled(asked.paired.size, u64(0)) }
-  var apart = copy asked.paired
-  mask.unite(edit apart, other.paired)
+  if asked.term == other.term { return List.filled(asked.paired_columns.size, u64(0)) }
+  var apart = copy asked.paired_columns
+  mask.unite(edit apart, other.paired_columns)
   mask.subtract(edit apart, @columns_with_any([pair(asked.term, other.term)]))
   apart
 }
@@ -456,7 +460,7 @@ spec fn Index.knows(self, asked: Asked) -> Bool {
         == (0 <= column < @batches.size and @seems_to_have(column, asked.term))
     })
     and (every column: Int {
-      mask.has(asked.paired, column) == @is_paired(column, asked.term)
+      mask.has(asked.paired_columns, column) == @is_paired(column, asked.term)
     })
     and (asked.is_paired or @is_never_paired(asked.term))
 }
@@ -465,7 +469,9 @@ spec fn Index.is_never_paired(self, term: u64) -> Bool {
   every column: Int { not @is_paired(column, term) }
 }
 
-spec fn Asked.has_size(self, size: Int) -> Bool { @seen.size == size and @paired.size == size }
+spec fn Asked.has_size(self, size: Int) -> Bool {
+  @seen.size == size and @paired_columns.size == size
+}
 
 // Whether each of the terms is either paired or plain, and there are no others.
 spec fn Index.sorts(self, terms: [u64], paired: [Asked], plain: [u64]) -> Bool {
@@ -477,11 +483,12 @@ spec fn Index.sorts(self, terms: [u64], paired: [Asked], plain: [u64]) -> Bool {
 }
 
 spec fn Index.describes_kind(self, kind: Kind) -> Bool {
-  @sorts(kind.terms, kind.paired, kind.plain)
+  @sorts(kind.terms, kind.paired_terms, kind.plain_terms)
     and kind.plain_seen.size == @grid.mask_size()
     and every column: Int {
       mask.has(kind.plain_seen, column)
-        == (0 <= column < @batches.size and any term in kind.plain { @seems_to_have(column, term) })
+        == (0 <= column < @batches.size
+          and any term in kind.plain_terms { @seems_to_have(column, term) })
     }
 }
 
@@ -506,8 +513,10 @@ spec fn list_members(members: [List<Size>], all: [Kind]) -> Bool {
 
 spec fn Index.describes_group(self, group: Group, all: [Kind]) -> Bool {
   make_up(group.terms, group.kinds, all)
-    and (every number in group.paired { group.kinds.has(number) })
-    and (every number in group.kinds { group.paired.has(number) or all[number].paired.is_empty() })
+    and (every number in group.paired_kinds { group.kinds.has(number) })
+    and (every number in group.kinds {
+      group.paired_kinds.has(number) or all[number].paired_terms.is_empty()
+    })
     and group.plain_seen.size == @grid.mask_size()
     and every column: Int {
       mask.has(group.plain_seen, column)
@@ -518,10 +527,10 @@ spec fn Index.describes_group(self, group: Group, all: [Kind]) -> Bool {
 spec fn Index.describes(self, plan: Plan) -> Bool {
   (every kind in plan.kinds { @describes_kind(kind) and plan.has_groups(kind.groups) })
     and (every group in plan.groups { @describes_group(group, plan.kinds) })
-    and plan.has_groups(plan.all)
-    and plan.has_groups(plan.paired)
+    and plan.has_groups(plan.all_groups)
+    and plan.has_groups(plan.paired_groups)
     and every at, group in plan.groups {
-      plan.all.has(at) and (plan.paired.has(at) or group.paired.is_empty())
+      plan.all_groups.has(at) and (plan.paired_groups.has(at) or group.paired_kinds.is_empty())
     }
 }
 

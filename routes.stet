@@ -45,14 +45,15 @@ fn Index.false_leads_with_pairs(self, plan: Plan, outcome: Outcome) -> F64 {
   for place in alternatives {
     invariant not total < 0.0 and @can_count(missing)
 
-    outside = plan.all.filter(at => not place.groups.has(at)).map(at => plan.groups[at].kinds)
+    outside =
+      plan.all_groups.filter(at => not place.groups.has(at)).map(at => plan.groups[at].kinds)
     partners = @partners_in(outside, place, plan, edit missing)
     var by_any = 0.0
     for asked in place.terms {
       invariant not by_any < 0.0
 
       var route =
-        Route.new(mask.in_both(mask.in_both(outcome.candidates, asked.seen), asked.paired))
+        Route.new(mask.in_both(mask.in_both(outcome.candidates, asked.seen), asked.paired_columns))
       route.add(@offers_to(asked, partners, long, done), outside)
       by_any = estimate.either(by_any, @false_leads_by(route, outcome), misses)
       done.add(asked.term)
@@ -77,11 +78,11 @@ fn Index.route_by_terms(self, plan: Plan, searched: [u64]) -> Route {
 
   offers = plan.kinds.map(kind => {
     var offer = Offer.new(searched.size)
-    offer.add(kind.plain_seen, searched, times: kind.plain.size)
-    for asked in kind.paired {
+    offer.add(kind.plain_seen, searched, times: kind.plain_terms.size)
+    for asked in kind.paired_terms {
       // A term that's in every group is its own partner, so it needs no pair.
       var unpaired = copy searched
-      if kind.groups.size != plan.groups.size { mask.subtract(edit unpaired, asked.paired) }
+      if kind.groups.size != plan.groups.size { mask.subtract(edit unpaired, asked.paired_columns) }
       offer.add(mask.in_both(asked.seen, unpaired), unpaired)
     }
 
@@ -110,14 +111,15 @@ fn Index.route_by_required(
 
   required =
     plan.groups.filter_map(group => if group.terms is [only] { @asked(only) } else { none })
-  outside = plan.all.filter(at => plan.groups[at].terms.size > 1).map(at => plan.groups[at].kinds)
+  outside =
+    plan.all_groups.filter(at => plan.groups[at].terms.size > 1).map(at => plan.groups[at].kinds)
   partners = @partners_in(outside, place, plan, edit missing)
   for asked in place.terms {
     done.add(asked.term)
     for other in required {
       if done.has(other.term) { continue }
-      var offer = Offer.new(candidates.size), counted = copy asked.paired
-      mask.unite(edit counted, other.paired)
+      var offer = Offer.new(candidates.size), counted = copy asked.paired_columns
+      mask.unite(edit counted, other.paired_columns)
       offer.add(mask.complement(@columns_apart(asked, other)), counted)
       route.add([offer], [[0]])
     }
@@ -159,7 +161,7 @@ fn Index.long_offers(self, places: [Place], plan: Plan) -> LongOffers {
     others = places.filter(
       place => not place.terms.is_empty() and kind.groups.any(at => not place.groups.has(at))
     )
-    for term in kind.plain {
+    for term in kind.plain_terms {
       invariant @can_offer(offers)
 
       var missing = Missing()
@@ -186,8 +188,8 @@ fn Index.add_pair(self, edit offer: Offer, asked: Asked, other: Asked, is_done: 
   proved require offer.passed.size == @grid.mask_size()
   claim offer.passed.size == @grid.mask_size()
 
-  var counted = mask.in_both(other.seen, asked.paired)
-  if is_done { mask.subtract(edit counted, other.paired) }
+  var counted = mask.in_both(other.seen, asked.paired_columns)
+  if is_done { mask.subtract(edit counted, other.paired_columns) }
   offer.add(@columns_where_partner(asked, other), counted)
 }
 
@@ -207,8 +209,8 @@ fn Index.partners_in(
   var partners = List.filled(plan.kinds.size, List<Asked>())
   for number in Set.of(groups.flatten()) {
     kind = plan.kinds[number]
-    plain = if plan.is_long(kind) { [] } else { kind.plain.map(term => @asked(term)) }
-    for asked in kind.paired + plain {
+    plain = if plan.is_long(kind) { [] } else { kind.plain_terms.map(term => @asked(term)) }
+    for asked in kind.paired_terms + plain {
       invariant @can_count(missing) and @have_sizes(partners) and partners.size == plan.kinds.size
 
       partners[number].push(@backed_outside(asked, place, plan, edit missing))
@@ -259,7 +261,7 @@ fn Index.count_missing(self, asked: Asked, plan: Plan, numbers: [Size]) -> Count
 
 // Whether masks for each of a kind's plain terms would take more room than an offer for each of the
 // query's paired terms.
-fn Plan.is_long(self, kind: Kind) -> Bool { kind.plain.size.ceil_div(2) > @paired_count }
+fn Plan.is_long(self, kind: Kind) -> Bool { kind.plain_terms.size.ceil_div(2) > @paired_term_count }
 
 // A required term is a group of one.
 fn Plan.is_required(self, kind: Kind) -> Bool {
@@ -274,8 +276,8 @@ fn Plan.required_place(self) -> Place {
 
   var place = Place { terms: [], groups: Set() }
   for kind in @kinds {
-    if kind.paired.is_empty() or not @is_required(kind) { continue }
-    place.terms.extend(kind.paired)
+    if kind.paired_terms.is_empty() or not @is_required(kind) { continue }
+    place.terms.extend(kind.paired_terms)
     place.groups.extend(kind.groups)
   }
 
@@ -287,14 +289,14 @@ fn Plan.alternative_places(self) -> List<Place> {
   claim every place in result { @has_place(place) }
 
   @kinds.filter_map(kind => {
-    if kind.paired.is_empty() or @is_required(kind) { return none }
-    Place { terms: kind.paired, groups: Set.of(kind.groups) }
+    if kind.paired_terms.is_empty() or @is_required(kind) { return none }
+    Place { terms: kind.paired_terms, groups: Set.of(kind.groups) }
   })
 }
 
 spec fn Plan.has_place(self, place: Place) -> Bool {
   (every at in place.groups { at < @groups.size }) and every asked in place.terms {
-    any kind in @kinds { kind.paired.has(asked) }
+    any kind in @kinds { kind.paired_terms.has(asked) }
   }
 }
 

@@ -144,16 +144,16 @@ proof fn groups_pass_alike(
 
 proof fn group_is_plain(index: Index, group: Group, all: [Kind]) {
   require index.describes_group(group, all), every kind in all { index.describes_kind(kind) }
-  claim if group.paired.is_empty() {
+  claim if group.paired_kinds.is_empty() {
     every term in group.terms { index.is_never_paired(term) }
   }
 
   prove every number in group.kinds {
-    if group.paired.is_empty() {
+    if group.paired_kinds.is_empty() {
       every term in all[number].terms { index.is_never_paired(term) }
     }
   } by {
-    prove if group.paired.is_empty() { all[number].paired.is_empty() }
+    prove if group.paired_kinds.is_empty() { all[number].paired_terms.is_empty() }
   }
 }
 
@@ -161,14 +161,14 @@ proof fn group_is_plain(index: Index, group: Group, all: [Kind]) {
 proof fn others_are_plain(index: Index, plan: Plan) {
   require index.describes(plan)
   claim every at, group in plan.groups {
-    plan.paired.has(at) or every term in group.terms { index.is_never_paired(term) }
+    plan.paired_groups.has(at) or every term in group.terms { index.is_never_paired(term) }
   } by {
     group_is_plain(index, group, plan.kinds)
   }
 }
 
 proof fn all_plain_pass(index: Index, plan: Plan) {
-  require index.describes(plan), plan.paired.is_empty()
+  require index.describes(plan), plan.paired_groups.is_empty()
   claim every column: Int {
     index.passes_groups(column, plan.groups) == index.meets_groups(column, plan.groups)
   }
@@ -192,7 +192,7 @@ proof fn partners_by_kinds(index: Index, column: Int, term: u64, group: Group, a
   claim if index.is_never_paired(term) {
     index.has_partner(column, term, group.terms)
       == (mask.has(group.plain_seen, column)
-        or any number in group.paired { index.has_partner(column, term, all[number].terms) })
+        or any number in group.paired_kinds { index.has_partner(column, term, all[number].terms) })
   }
 
   prove every number in group.kinds {
