@@ -8,7 +8,7 @@ pub module
 
 must only panic explicitly
 
-part pairing, routes, proofs/batchsig
+part plan, pairing, paired_estimate, proofs/batchsig
 
 import ./bands { Bands }
 import ./batch as batching

@@ -1,4 +1,4 @@
-// One way for a batch to pass a search that uses pairs (routes.stet).
+// One way for a batch to pass a search that uses pairs (paired_estimate.stet).
 
 import ./counts { Counts }
 import ./estimate { Clause }
