@@ -8,9 +8,9 @@ pub module
 
 must only panic explicitly
 
-part plan, pairing, paired_estimate, proofs/batchsig
+part plan, pairing, paired_estimate, pair_offers, proofs/batchsig
 
-import ./bands { Bands }
+import ./bands { Bands, Tally }
 import ./batch as batching
 import ./combining
 import ./counts { Counts }

@@ -3,9 +3,9 @@
 // A batch that lacks a term lacks its pairs too. So where a pair is needed, a lead is false just
 // when the pair is there by chance, however its terms came to be seen. That gives a false lead
 // several routes, each of which is judged as a query of its own:
-// - by the terms that its batch isn't paired for
-// - by the pairs of the required terms
-// - by the pairs of one term of a group of alternatives
+// - by the terms that its batch isn't paired for (`route_by_terms`)
+// - by the pairs of the required terms (`route_by_required`)
+// - by the pairs of one term of a group of alternatives (`false_leads_by_alternatives`)
 //
 // A route only counts the batches that passed all that it leaves out, and no pair is in two routes.
 
@@ -19,47 +19,21 @@ type Outcome { searched: List<u64>, candidates: List<u64>, found: List<u64> }
 // in themselves. They're either all the required ones, or the alternatives of one kind.
 type Place { terms: List<Asked>, groups: Set<Size> }
 
-// For some terms, in how many groups each batch has no partner for the term.
-type Missing = Map<u64, Counts>
-
-// The offers of the long kinds, by the paired term that they're for and the kind's number.
-type LongOffers = Map<(u64, Size), Offer>
-
 fn Index.false_leads_with_pairs(self, plan: Plan, outcome: Outcome) -> F64 {
-  proved require @describes(plan), outcome.candidates.size == @grid.mask_size()
-  proved require outcome.searched.size == @grid.mask_size(), outcome.found.size == @grid.mask_size()
+  proved require @describes(plan), outcome.has_size(@grid.mask_size())
   claim not result < 0.0
 
-  var missing = Missing()
   (required, alternatives) = (plan.required_place(), plan.alternative_places())
-  long = @long_offers([required] + alternatives, plan)
-  by_required = @route_by_required(required, plan, outcome.candidates, long, edit missing)
+  var ledger = @ledger_for([required] + alternatives, plan)
+  by_required = @route_by_required(required, plan, outcome.candidates, edit ledger)
   var total = @false_leads_by(@route_by_terms(plan, outcome.searched), outcome)
   total += @false_leads_by(by_required, outcome)
 
-  var parted = copy outcome.candidates
-  mask.subtract(edit parted, outcome.found)
-  misses = @bands.recount(@bands.tally(@open_batch(), outcome.found), parted)
-
-  var done = Set.of(required.terms.map(asked => asked.term))
+  misses = @tally_parted(outcome)
   for place in alternatives {
-    invariant not total < 0.0 and @can_count(missing)
+    invariant not total < 0.0 and @serves(ledger, plan)
 
-    outside =
-      plan.all_groups.filter(at => not place.groups.has(at)).map(at => plan.groups[at].kinds)
-    partners = @partners_in(outside, place, plan, edit missing)
-    var by_any = 0.0
-    for asked in place.terms {
-      invariant not by_any < 0.0
-
-      var route =
-        Route.new(mask.in_both(mask.in_both(outcome.candidates, asked.seen), asked.paired_columns))
-      route.add(@offers_to(asked, partners, long, done), outside)
-      by_any = estimate.either(by_any, @false_leads_by(route, outcome), misses)
-      done.add(asked.term)
-    }
-
-    total += by_any
+    total += @false_leads_by_alternatives(place, plan, outcome, misses, edit ledger)
   }
 
   total
@@ -99,169 +73,73 @@ fn Index.route_by_required(
   place: Place,
   plan: Plan,
   candidates: [u64],
-  long: LongOffers,
-  edit missing: Missing,
+  edit ledger: Ledger,
 ) -> Route {
   proved require @describes(plan), plan.has_place(place), candidates.size == @grid.mask_size()
-  proved require @can_offer(long), @can_count(missing)
-  claim result.searched == candidates and @can_count(missing)
+  proved require @serves(ledger, plan)
+  claim result.searched == candidates and @serves(ledger, plan)
 
-  var route = Route.new(candidates), done = Set<u64>()
+  var route = Route.new(candidates)
   if place.terms.is_empty() { return route }
 
   required =
     plan.groups.filter_map(group => if group.terms is [only] { @asked(only) } else { none })
   outside =
     plan.all_groups.filter(at => plan.groups[at].terms.size > 1).map(at => plan.groups[at].kinds)
-  partners = @partners_in(outside, place, plan, edit missing)
+  partners = @partners_in(outside, place, plan, edit ledger)
   for asked in place.terms {
-    done.add(asked.term)
+    ledger.done.add(asked.term)
     for other in required {
-      if done.has(other.term) { continue }
+      if ledger.done.has(other.term) { continue }
       var offer = Offer.new(candidates.size), counted = copy asked.paired_columns
       mask.unite(edit counted, other.paired_columns)
       offer.add(mask.complement(@columns_apart(asked, other)), counted)
       route.add([offer], [[0]])
     }
 
-    if not outside.is_empty() { route.add(@offers_to(asked, partners, long, done), outside) }
+    if not outside.is_empty() { route.add(@offers_to(asked, partners, ledger), outside) }
   }
 
   route
 }
 
-// Returns what a term's pairs with each kind's partners do for its route.
-fn Index.offers_to(
+// Each of a place's alternatives has a route of its own. `misses` is from `tally_parted`.
+fn Index.false_leads_by_alternatives(
   self,
-  asked: Asked,
-  partners: [List<Asked>],
-  long: LongOffers,
-  done: Set<u64>,
-) -> List<Offer> {
-  proved require asked.has_size(@grid.mask_size()), @have_sizes(partners), @can_offer(long)
-  claim result.size == partners.size
-  claim every offer in result { offer.passed.size == @grid.mask_size() }
-
-  List.filled_by(partners.size, number => {
-    var offer = long.get((asked.term, number)) else Offer.new(@grid.mask_size())
-    for other in partners[number] { @add_pair(edit offer, asked, other, done.has(other.term)) }
-    offer
-  })
-}
-
-// Works out the offers of the long kinds' plain terms for every route at once, so that each term's
-// masks can go before the next one's are made.
-fn Index.long_offers(self, places: [Place], plan: Plan) -> LongOffers {
-  proved require @describes(plan), every place in places { plan.has_place(place) }
-  claim @can_offer(result)
-
-  var offers = LongOffers()
-  for number, kind in plan.kinds {
-    if not plan.is_long(kind) { continue }
-    others = places.filter(
-      place => not place.terms.is_empty() and kind.groups.any(at => not place.groups.has(at))
-    )
-    for term in kind.plain_terms {
-      invariant @can_offer(offers)
-
-      var missing = Missing()
-      plain = @asked(term)
-      for place in others {
-        invariant @can_offer(offers) and @can_count(missing)
-
-        other = @backed_outside(plain, place, plan, edit missing)
-        for asked in place.terms {
-          edit offer =
-            offers.get_or_insert_by((asked.term, number), () => Offer.new(@grid.mask_size()))
-          @add_pair(edit offer, asked, other, is_done: false)
-        }
-      }
-    }
-  }
-
-  offers
-}
-
-// If the other term is done, and a batch is paired for it, then their pair was counted with that.
-fn Index.add_pair(self, edit offer: Offer, asked: Asked, other: Asked, is_done: Bool) {
-  proved require asked.has_size(@grid.mask_size()), other.has_size(@grid.mask_size())
-  proved require offer.passed.size == @grid.mask_size()
-  claim offer.passed.size == @grid.mask_size()
-
-  var counted = mask.in_both(other.seen, asked.paired_columns)
-  if is_done { mask.subtract(edit counted, other.paired_columns) }
-  offer.add(@columns_where_partner(asked, other), counted)
-}
-
-// Returns the terms of each kind that's in one of these groups, as partners for a place's terms.
-// It leaves out a long kind's plain terms.
-fn Index.partners_in(
-  self,
-  groups: [List<Size>],
   place: Place,
   plan: Plan,
-  edit missing: Missing,
-) -> List<List<Asked>> {
-  proved require @describes(plan), plan.has_place(place), @can_count(missing)
-  proved require are_below(groups, plan.kinds.size)
-  claim result.size == plan.kinds.size and @have_sizes(result) and @can_count(missing)
+  outcome: Outcome,
+  misses: [Tally],
+  edit ledger: Ledger,
+) -> F64 {
+  proved require @describes(plan), plan.has_place(place), @serves(ledger, plan)
+  proved require outcome.has_size(@grid.mask_size())
+  claim not result < 0.0 and @serves(ledger, plan)
 
-  var partners = List.filled(plan.kinds.size, List<Asked>())
-  for number in Set.of(groups.flatten()) {
-    kind = plan.kinds[number]
-    plain = if plan.is_long(kind) { [] } else { kind.plain_terms.map(term => @asked(term)) }
-    for asked in kind.paired_terms + plain {
-      invariant @can_count(missing) and @have_sizes(partners) and partners.size == plan.kinds.size
+  outside = plan.all_groups.filter(at => not place.groups.has(at)).map(at => plan.groups[at].kinds)
+  partners = @partners_in(outside, place, plan, edit ledger)
+  var by_any = 0.0
+  for asked in place.terms {
+    invariant not by_any < 0.0 and @serves(ledger, plan)
 
-      partners[number].push(@backed_outside(asked, place, plan, edit missing))
-    }
+    candidates = mask.in_both(outcome.candidates, asked.seen)
+    var route = Route.new(mask.in_both(candidates, asked.paired_columns))
+    route.add(@offers_to(asked, partners, ledger), outside)
+    by_any = estimate.either(by_any, @false_leads_by(route, outcome), misses)
+    ledger.done.add(asked.term)
   }
 
-  partners
+  by_any
 }
 
-// Leaves a term seen just where it has partners in all the groups that aren't the place's.
-fn Index.backed_outside(
-  self,
-  asked: Asked,
-  place: Place,
-  plan: Plan,
-  edit missing: Missing,
-) -> Asked {
-  proved require @knows(asked), @describes(plan), plan.has_place(place), @can_count(missing)
-  claim result.has_size(@grid.mask_size()) and @can_count(missing)
+// Tallies the leads, with just the batches that pairs ruled out as their misses.
+fn Index.tally_parted(self, outcome: Outcome) -> List<Tally> {
+  proved require outcome.has_size(@grid.mask_size())
 
-  numbers = plan.may_part_from(asked)
-  if numbers.size <= 2 * place.groups.size {
-    outside = numbers.filter(at => not place.groups.has(at))
-    return Asked { ..asked, seen: @columns_backing(asked, plan, outside, asked.seen) }
-  }
-
-  // Here most groups are outside, so it's quicker to see where the place's are all that's missing.
-  in_place = @count_missing(asked, plan, place.groups.keys())
-  in_all = missing.get_or_insert_by(asked.term, () => @count_missing(asked, plan, numbers))
-  var seen = copy asked.seen
-  mask.subtract(edit seen, in_place.differences(in_all))
-  Asked { ..asked, seen }
+  var parted = copy outcome.candidates
+  mask.subtract(edit parted, outcome.found)
+  @bands.recount(@bands.tally(@open_batch(), outcome.found), parted)
 }
-
-// Counts the groups with these numbers in which each batch has no partner for a term.
-fn Index.count_missing(self, asked: Asked, plan: Plan, numbers: [Size]) -> Counts {
-  proved require @knows(asked), @describes(plan), plan.has_groups(numbers)
-  claim result.mask_size == @grid.mask_size()
-
-  var counts = Counts.new(@grid.mask_size()), known = Partners()
-  for at in numbers {
-    if plan.groups[at].has(asked.term) { continue }
-    counts.add(mask.complement(@columns_with_partner(asked, plan.groups[at], plan, edit known)))
-  }
-
-  counts
-}
-
-// Whether masks for each of a kind's plain terms would take more room than an offer for each of the
-// query's paired terms.
-fn Plan.is_long(self, kind: Kind) -> Bool { kind.plain_terms.size.ceil_div(2) > @paired_term_count }
 
 // A required term is a group of one.
 fn Plan.is_required(self, kind: Kind) -> Bool {
@@ -300,17 +178,6 @@ spec fn Plan.has_place(self, place: Place) -> Bool {
   }
 }
 
-// The rest say that masks are of the right size.
-spec fn Index.have_sizes(self, partners: [List<Asked>]) -> Bool {
-  every others in partners {
-    every other in others { other.has_size(@grid.mask_size()) }
-  }
-}
-
-spec fn Index.can_count(self, missing: Missing) -> Bool {
-  every _, counts in missing { counts.mask_size == @grid.mask_size() }
-}
-
-spec fn Index.can_offer(self, offers: LongOffers) -> Bool {
-  every _, offer in offers { offer.passed.size == @grid.mask_size() }
+spec fn Outcome.has_size(self, size: Int) -> Bool {
+  @searched.size == size and @candidates.size == size and @found.size == size
 }
