@@ -20,8 +20,9 @@ import ./kinds
 import ./leads
 import ./marking { Histories, Marking, pair }
 import ./mask
+import ./memberships { are_below }
 import ./query as queries
-import ./route { Offer, Route, are_below }
+import ./route { Offer, Route }
 import ./saving
 import ./settings as shape
 import ./signature { Signature, count_set }
@@ -430,7 +431,7 @@ pub fn Index.search(self, query: Query) -> Leads {
   // An empty open batch has nothing to read, even for the empty query.
   count = @batches.size - Int(@open_batch().records.size() == 0)
   searched = mask.first_columns(count, @grid.mask_size())
-  var found = copy searched, clauses = List<estimate.Clause>()
+  var found = copy searched, clauses = List<estimate.Clause<u64>>()
   asked = query.clauses()
   for at, terms in asked {
     invariant every column: Int {
@@ -439,7 +440,7 @@ pub fn Index.search(self, query: Query) -> Leads {
 
     passed = @columns_with_any(terms)
     mask.intersect(edit found, passed)
-    clauses.push(estimate.Clause { terms, passed })
+    clauses.push(estimate.Clause { members: terms, passed })
   }
 
   with_pairs = @narrow_by_pairs(asked, searched, edit found)

@@ -12,18 +12,19 @@ import ./bands { Bands, Tally }
 import ./batch { Batch }
 import ./chances { is_chance }
 import ./mask
-import ./overlaps { Overlaps }
+import ./overlaps
 import ./route { Route }
 
-// What a search learned about one clause: its terms, and a mask of the batches that passed it.
-pub data Clause { terms: List<u64>, passed: List<u64> }
+// What a search learned about one clause: its members, and a mask of the batches that passed it.
+// The members of a query's clause are terms, and those of a route's are the numbers of offers.
+pub data Clause<Member: Plain> { members: List<Member>, passed: List<u64> }
 
 // `searched` is a mask of all the batches that were tried, and `found` of the `lead_count` that
 // passed.
 pub fn false_leads(
   bands: Bands,
   open: Batch,
-  clauses: [Clause],
+  clauses: [Clause<u64>],
   searched: [u64],
   found: [u64],
   lead_count: Size,
@@ -36,7 +37,7 @@ pub fn false_leads(
   if lead_count == 0 { return 0.0 }
   tallies = bands.tally(open, found)
   expected = match clauses {
-    [only] => chance_passes(tallies, only.terms.size)  // Every batch that failed is a near miss.
+    [only] => chance_passes(tallies, only.members.size)  // Every batch that failed is a near miss.
     else => from_near_misses(bands, tallies, clauses, searched)
   }
 
@@ -50,7 +51,12 @@ pub fn at_most(expected: F64, lead_count: Size) -> F64 {
   if expected < F64(lead_count) { expected } else { F64(lead_count) }
 }
 
-fn from_near_misses(bands: Bands, tallies: [Tally], clauses: [Clause], searched: [u64]) -> F64 {
+fn from_near_misses(
+  bands: Bands,
+  tallies: [Tally],
+  clauses: [Clause<u64>],
+  searched: [u64],
+) -> F64 {
   require searched.size == bands.size() / 64 + 1
   proved require every clause in clauses { clause.passed.size == searched.size }
   claim not result < 0.0
@@ -65,7 +71,7 @@ fn from_near_misses(bands: Bands, tallies: [Tally], clauses: [Clause], searched:
     passes += chance_passes(bands.recount(tallies, misses), size.term_count)
   }
 
-  shared = Overlaps.of(clauses, searched.size)
+  shared = overlaps.of(clauses, searched.size)
   for numbers, terms in shared.sets {
     invariant not pairs < 0.0
 
@@ -100,13 +106,13 @@ pub fn along(route: Route, bands: Bands, open: Batch, found: [u64]) -> F64 {
   }
 
   all = bands.tally(open, leads)
-  shared = Overlaps.of(route.clauses, missed.size)
-  for numbers, terms in shared.sets {
+  shared = overlaps.of(route.clauses, missed.size)
+  for numbers, offers in shared.sets {
     invariant not pairs < 0.0
 
     all_misses = shared.misses(numbers, route.clauses, missed)
     if mask.is_empty(all_misses) { continue }
-    for (term_count, tried) in route.by_term_count(terms) {
+    for (term_count, tried) in route.by_term_count(offers) {
       (tallies, misses) =
         (bands.tally(open, mask.in_both(leads, tried)), mask.in_both(all_misses, tried))
       passes += chance_passes(bands.recount(tallies, misses), term_count)
@@ -165,7 +171,10 @@ fn pairs_from(
 }
 
 // Returns masks of the batches that failed just one clause, and just two.
-simd fn near_misses(clauses: [Clause], searched: [u64]) -> (List<u64>, List<u64>) {
+simd fn near_misses<Member: Plain>(
+  clauses: [Clause<Member>],
+  searched: [u64],
+) -> (List<u64>, List<u64>) {
   proved require every clause in clauses { clause.passed.size == searched.size }
   claim result.0.size == searched.size and result.1.size == searched.size
 
@@ -185,17 +194,17 @@ simd fn near_misses(clauses: [Clause], searched: [u64]) -> (List<u64>, List<u64>
 // equally easy to pass by chance, so a long query needs no more tallies than a short one.
 type Failures { term_count: Size, failed: List<u64> }
 
-simd fn failures_by_size(clauses: [Clause], mask_size: Size) -> List<Failures> {
+simd fn failures_by_size(clauses: [Clause<u64>], mask_size: Size) -> List<Failures> {
   proved require every clause in clauses { clause.passed.size == mask_size }
   claim every size in result { size.failed.size == mask_size }
 
   var sizes = List<Failures>()
   for clause in clauses {
-    if edit sizes.first_where(size => size.term_count == clause.terms.size) is some(size) {
+    if edit sizes.first_where(size => size.term_count == clause.members.size) is some(size) {
       for at, passed in clause.passed { size.failed[at] |= ~passed }
     } else {
       sizes.push(Failures {
-        term_count: clause.terms.size,
+        term_count: clause.members.size,
         failed: clause.passed.map(word => ~word),
       })
     }

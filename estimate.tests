@@ -5,9 +5,9 @@ import ./plain_estimate { Tried, positions }
 
 test "a near miss fails one clause or two, and no other" {
   clauses = [
-    Clause { terms: [1], passed: [0b000011] },
-    Clause { terms: [2], passed: [0b001101] },
-    Clause { terms: [3], passed: [0b011111] },
+    Clause<u64> { members: [1], passed: [0b000011] },
+    Clause<u64> { members: [2], passed: [0b001101] },
+    Clause<u64> { members: [3], passed: [0b011111] },
   ]
 
   (once, twice) = near_misses(clauses, [0b111111])
@@ -28,7 +28,7 @@ fn expect_plain_estimate(settings: Settings, asked: [List<u64>], tried: [Tried])
   batches =
     tried.map(batch => Batch { records: Span { start: 0, end: 1 }, set_bits: batch.set_bits })
   clauses = List.filled_by(asked.size, at => {
-    Clause { terms: asked[at], passed: mask_of(tried, batch => not batch.failed.has(at)) }
+    Clause<u64> { members: asked[at], passed: mask_of(tried, batch => not batch.failed.has(at)) }
   })
 
   (bands, open) = (Bands.of(settings, batches), batches[batches.size - 1])

@@ -1,6 +1,8 @@
 // Sorts a query's terms into kinds, each of which has the terms that are in just the same groups.
 // Work that's done for a kind then serves all of those groups.
 
+import ./memberships
+
 // The terms of each kind, by the numbers of its groups.
 pub type Kinds = Map<List<Size>, List<u64>>
 
@@ -17,7 +19,7 @@ pub fn of(groups: [List<u64>], may_split: pure fn(u64) -> Bool) -> Kinds {
   }
 
   var kinds = Kinds()
-  all = memberships(groups)
+  all = memberships.of(groups.map(group => group[..]))
   for term, numbers in all {
     invariant are_in(kinds, groups)
     invariant every done, done_numbers in all {
@@ -49,36 +51,6 @@ fn add(edit kinds: Kinds, numbers: List<Size>, term: u64) {
   }
 
   kinds.get_or_insert(numbers, []).push(term)
-}
-
-// Returns the numbers of the groups that each term is in.
-fn memberships(groups: [List<u64>]) -> Map<u64, List<Size>> {
-  claim are_memberships(result, groups)
-    and every at, group in groups { are_members(result, group, at) }
-
-  var found = Map<u64, List<Size>>()
-  for at, group in groups {
-    for next, term in group {
-      invariant are_memberships(found, groups) and are_members(found, group[..next], at)
-      invariant every done in 0..at { are_members(found, groups[done], done) }
-
-      found.get_or_insert(term, []).push(at)
-    }
-  }
-
-  found
-}
-
-spec fn are_memberships(found: Map<u64, List<Size>>, groups: [List<u64>]) -> Bool {
-  every term, numbers in found {
-    every at in numbers { at < groups.size and groups[at].has(term) }
-  }
-}
-
-spec fn are_members(found: Map<u64, List<Size>>, terms: [u64], at: Int) -> Bool {
-  every term in terms {
-    found.get(term) is some(numbers) and any number in numbers { number == at }
-  }
 }
 
 // Whether each kind's terms are in all of its groups.

@@ -65,7 +65,7 @@ fn Index.partners_in(
   edit ledger: Ledger,
 ) -> List<List<Asked>> {
   proved require @describes(plan), plan.has_place(place), @serves(ledger, plan)
-  proved require are_below(groups, plan.kinds.size)
+  proved require every numbers in groups { are_below(numbers, plan.kinds.size) }
   claim result.size == plan.kinds.size and @have_sizes(result) and @serves(ledger, plan)
 
   var partners = List.filled(plan.kinds.size, List<Asked>())

@@ -3,6 +3,7 @@
 import ./counts { Counts }
 import ./estimate { Clause }
 import ./mask
+import ./memberships { are_below }
 
 // What some terms do for each clause that they're in: the batches that they let pass, and how many
 // of them count in each. A pair only counts in the batches that are paired and seem to have both of
@@ -25,32 +26,24 @@ pub fn Offer.add(edit self, passed: [u64], counted: [u64], times: Size = 1) {
   @counts.add_times(counted, times)
 }
 
-// Each of a clause's terms stands for those of an offer, and is the place of its `counts`.
+// A clause's members are the numbers of offers, and `counts` has those of each offer.
 pub type Route {
   pub readonly searched: List<u64>,
-  pub readonly clauses: List<Clause> = [],
+  pub readonly clauses: List<Clause<Size>> = [],
   counts: List<Counts> = [],
 }
   claim every clause in @clauses { clause.passed.size == @searched.size }
-  claim every clause in @clauses { @has_terms(clause.terms) }
+  claim every clause in @clauses { @has_offers(clause.members) }
   claim every counts in @counts { counts.mask_size == @searched.size }
 
-pub spec fn Route.has_terms(self, terms: [u64]) -> Bool {
-  every term in terms { term < @counts.size }
-}
-
-pub spec fn are_below(groups: [List<Size>], limit: Int) -> Bool {
-  every numbers in groups {
-    every number in numbers { number < limit }
-  }
-}
+pub spec fn Route.has_offers(self, numbers: [Size]) -> Bool { are_below(numbers, @counts.size) }
 
 pub fn Route.new(take searched: List<u64>) -> Route { Route { searched } }
 
 // Adds a clause for each group, which has the numbers of some of these offers.
 pub fn Route.add(edit self, offers: [Offer], groups: [List<Size>]) {
   proved require every offer in offers { offer.passed.size == @searched.size }
-  proved require are_below(groups, offers.size)
+  proved require every numbers in groups { are_below(numbers, offers.size) }
   claim @searched == old @searched
 
   first = @counts.size
@@ -58,18 +51,17 @@ pub fn Route.add(edit self, offers: [Offer], groups: [List<Size>]) {
   for numbers in groups {
     var passed = List.filled(@searched.size, u64(0))
     for number in numbers { mask.unite(edit passed, offers[number].passed) }
-    @clauses.push(Clause { terms: numbers.map(number => u64(first + number)), passed })
+    @clauses.push(Clause { members: numbers.map(number => Size(first + number)), passed })
   }
 }
 
-// Sorts the searched batches into masks, by how many terms count in each, of those that these stand
-// for.
-pub fn Route.by_term_count(self, terms: [u64]) -> List<(Size, List<u64>)> {
-  proved require @has_terms(terms)
+// Sorts the searched batches into masks, by how many of these offers' terms count in each.
+pub fn Route.by_term_count(self, offers: [Size]) -> List<(Size, List<u64>)> {
+  proved require @has_offers(offers)
   claim every part in result { part.1.size == @searched.size }
 
   var counts = Counts.new(@searched.size)
-  for term in terms { counts.add_all(@counts[Int(term)]) }
+  for number in offers { counts.add_all(@counts[number]) }
   counts.split(@searched)
 }
 
@@ -88,7 +80,7 @@ pub fn Route.by_size(self) -> Map<Size, Trials> {
   for clause in @clauses {
     invariant every _, trials in sizes { trials.has_size(@searched.size) }
 
-    for (term_count, tried) in @by_term_count(clause.terms) {
+    for (term_count, tried) in @by_term_count(clause.members) {
       invariant every _, trials in sizes { trials.has_size(@searched.size) }
 
       edit trials = sizes.get_or_insert(term_count, Trials { tried: blank, failed: blank })
