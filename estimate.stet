@@ -65,7 +65,7 @@ fn from_near_misses(
   sizes = failures_by_size(clauses, searched.size)
 
   // How many times a lead passed a condition by chance, and how many times one passed two clauses.
-  var passes = 0.0, pairs = 0.0
+  var passes = 0.0, doubles = 0.0
   for size in sizes {
     misses = mask.in_both(once, size.failed)
     passes += chance_passes(bands.recount(tallies, misses), size.term_count)
@@ -73,17 +73,17 @@ fn from_near_misses(
 
   shared = overlaps.of(clauses, searched.size)
   for numbers, terms in shared.sets {
-    invariant not pairs < 0.0
+    invariant not doubles < 0.0
 
     misses = shared.misses(numbers, clauses, searched)
     if mask.is_empty(misses) { continue }
     passes += chance_passes(bands.recount(tallies, misses), terms.size)
     own = mask.in_both(twice, misses)
     mask.subtract(edit twice, own)
-    pairs += pairs_from(bands, tallies, sizes, own, terms.size)
+    doubles += double_passes(bands, tallies, sizes, own, terms.size)
   }
 
-  distinct_leads(passes, pairs + pairs_from(bands, tallies, sizes, twice, shared: 0))
+  distinct_leads(passes, doubles + double_passes(bands, tallies, sizes, twice, shared: 0))
 }
 
 // Does for one route what `from_near_misses` does for a query, though here the size of a clause may
@@ -98,7 +98,7 @@ pub fn along(route: Route, bands: Bands, open: Batch, found: [u64]) -> F64 {
   for clause in route.clauses { mask.intersect(edit leads, clause.passed) }
   var (once, twice) = near_misses(route.clauses, missed)
 
-  var passes = 0.0, pairs = 0.0, sizes = List<Failures>()
+  var passes = 0.0, doubles = 0.0, sizes = List<Failures>()
   for term_count, size in route.by_size() {
     tallies = bands.tally(open, mask.in_both(leads, size.tried))
     passes += chance_passes(bands.recount(tallies, mask.in_both(once, size.failed)), term_count)
@@ -108,7 +108,7 @@ pub fn along(route: Route, bands: Bands, open: Batch, found: [u64]) -> F64 {
   all = bands.tally(open, leads)
   shared = overlaps.of(route.clauses, missed.size)
   for numbers, offers in shared.sets {
-    invariant not pairs < 0.0
+    invariant not doubles < 0.0
 
     all_misses = shared.misses(numbers, route.clauses, missed)
     if mask.is_empty(all_misses) { continue }
@@ -118,11 +118,11 @@ pub fn along(route: Route, bands: Bands, open: Batch, found: [u64]) -> F64 {
       passes += chance_passes(bands.recount(tallies, misses), term_count)
       own = mask.in_both(twice, misses)
       mask.subtract(edit twice, own)
-      pairs += pairs_from(bands, all, sizes, own, term_count)
+      doubles += double_passes(bands, all, sizes, own, term_count)
     }
   }
 
-  distinct_leads(passes, pairs + pairs_from(bands, all, sizes, twice, shared: 0))
+  distinct_leads(passes, doubles + double_passes(bands, all, sizes, twice, shared: 0))
 }
 
 // Estimates the false leads of two alternatives, from those that passed by each alone. Some more
@@ -139,7 +139,7 @@ pub fn either(first: F64, second: F64, tallies: [Tally]) -> F64 {
 
 // Estimates how many leads passed two clauses by separate chances. `twice` is a mask of batches
 // that each failed two clauses, which have `shared` terms in common.
-fn pairs_from(
+fn double_passes(
   bands: Bands,
   tallies: [Tally],
   sizes: [Failures],
@@ -150,9 +150,9 @@ fn pairs_from(
   proved require every size in sizes { size.failed.size == twice.size }
   claim not result < 0.0
 
-  var pairs = 0.0, left = take twice
+  var doubles = 0.0, left = take twice
   for at, size in sizes {
-    invariant not pairs < 0.0
+    invariant not doubles < 0.0
 
     if mask.count_in_both(left, size.failed) == 0 { continue }
 
@@ -162,12 +162,12 @@ fn pairs_from(
       mask.subtract(edit left, misses)
       (first, second) = (size.term_count - shared, other.term_count - shared)
       if first > 0 and second > 0 and not mask.is_empty(misses) {
-        pairs += chance_pairs(bands.recount(tallies, misses), first, second, shared)
+        doubles += chance_doubles(bands.recount(tallies, misses), first, second, shared)
       }
     }
   }
 
-  pairs
+  doubles
 }
 
 // Returns masks of the batches that failed just one clause, and just two.
@@ -236,7 +236,7 @@ fn chance_passes(tallies: [Tally], term_count: Size) -> F64 {
 
 // Estimates how many leads passed two clauses by chance, from the batches that missed only those.
 // Each clause has some terms of its own, besides those that they share.
-fn chance_pairs(tallies: [Tally], own: Size, other_own: Size, shared: Size) -> F64 {
+fn chance_doubles(tallies: [Tally], own: Size, other_own: Size, shared: Size) -> F64 {
   claim not result < 0.0
 
   tallies.sum(tally => {
@@ -270,9 +270,9 @@ fn lacking_share(misses: F64, possible: F64, otherwise: F64) -> F64 {
 }
 
 // A lead that passed k conditions by chance is one false lead, but it adds k to `passes`, and
-// k (k - 1) / 2 to `pairs`. This is exact if k is the same for all, and otherwise a little low.
-fn distinct_leads(passes: F64, pairs: F64) -> F64 {
-  claim if not pairs < 0.0 { not result < 0.0 }
+// k (k - 1) / 2 to `doubles`. This is exact if k is the same for all, and otherwise a little low.
+fn distinct_leads(passes: F64, doubles: F64) -> F64 {
+  claim if not doubles < 0.0 { not result < 0.0 }
 
-  if passes > 0.0 { passes * (passes / (passes + 2.0 * pairs)) } else { 0.0 }
+  if passes > 0.0 { passes * (passes / (passes + 2.0 * doubles)) } else { 0.0 }
 }

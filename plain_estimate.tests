@@ -10,7 +10,7 @@ type Count { fluke: F64, leads: F64, misses: F64 }
 
 pub fn false_leads(settings: Settings, clauses: [List<u64>], batches: [Tried]) -> F64 {
   bands = in_bands(settings, batches)
-  var passes = 0.0, pairs = 0.0
+  var passes = 0.0, doubles = 0.0
   for size in Set.of(clauses.map(terms => terms.size)) {
     counts = count(settings, bands, failed => failed.size == 1 and clauses[failed[0]].size == size)
     passes += chance_passes(counts, size)
@@ -25,22 +25,22 @@ pub fn false_leads(settings: Settings, clauses: [List<u64>], batches: [Tried]) -
     if batches.any(batch => mends(place, batch.failed)) {
       shared = places.count(other => other == place)
       passes += chance_passes(count(settings, bands, failed => mends(place, failed)), shared)
-      pairs += all_pairs(settings, bands, clauses, shared, failed => {
+      doubles += all_doubles(settings, bands, clauses, shared, failed => {
         places.find_where(other => mends(other, failed)) == places.find(place)
       })
     }
   }
 
-  pairs += all_pairs(settings, bands, clauses, 0, failed => {
+  doubles += all_doubles(settings, bands, clauses, 0, failed => {
     not places.any(place => mends(place, failed))
   })
 
   if passes == 0.0 { return 0.0 }
-  min(passes * (passes / (passes + 2.0 * pairs)), F64(batches.count(batch => batch.failed == [])))
+  min(passes * (passes / (passes + 2.0 * doubles)), F64(batches.count(batch => batch.failed == [])))
 }
 
 // Goes by the wanted batches that failed two clauses, which have `shared` terms in common.
-fn all_pairs(
+fn all_doubles(
   settings: Settings,
   bands: [List<Tried>],
   clauses: [List<u64>],
@@ -48,7 +48,7 @@ fn all_pairs(
   is_wanted: fn([Size]) -> Bool,
 ) -> F64 {
   sizes = Set.of(clauses.map(terms => terms.size)).keys()
-  var pairs = 0.0
+  var doubles = 0.0
   for at, size in sizes {
     for other in reverse sizes[at..] {
       if min(size, other) <= shared { continue }
@@ -57,11 +57,11 @@ fn all_pairs(
           and is_wanted(failed)
       })
 
-      pairs += chance_pairs(counts, size - shared, other - shared, shared)
+      doubles += chance_doubles(counts, size - shared, other - shared, shared)
     }
   }
 
-  pairs
+  doubles
 }
 
 fn mends(place: [Size], failed: [Size]) -> Bool {
@@ -110,7 +110,7 @@ fn chance_passes(counts: [Count], term_count: Size) -> F64 {
   passes
 }
 
-fn chance_pairs(counts: [Count], own: Size, other_own: Size, shared: Size) -> F64 {
+fn chance_doubles(counts: [Count], own: Size, other_own: Size, shared: Size) -> F64 {
   counts.sum(band => {
     size = band.leads + band.misses
     (a, b) = ((1.0 - band.fluke).powi(own), (1.0 - band.fluke).powi(other_own))
