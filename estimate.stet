@@ -38,7 +38,12 @@ pub fn false_leads(
   tallies = bands.tally(open, found)
   expected = match clauses {
     [only] => chance_passes(tallies, only.members.size)  // Every batch that failed is a near miss.
-    else => from_near_misses(bands, tallies, clauses, searched)
+    else => {
+      sizes = failures_by_size(clauses, searched.size)
+      from_near_misses(bands, tallies, clauses, searched, sizes, by_size: (terms, failed) => {
+        [Failures { term_count: terms.size, failed }]
+      })
+    }
   }
 
   at_most(expected, lead_count)
@@ -51,42 +56,7 @@ pub fn at_most(expected: F64, lead_count: Size) -> F64 {
   if expected < F64(lead_count) { expected } else { F64(lead_count) }
 }
 
-fn from_near_misses(
-  bands: Bands,
-  tallies: [Tally],
-  clauses: [Clause<u64>],
-  searched: [u64],
-) -> F64 {
-  require searched.size == bands.size() / 64 + 1
-  proved require every clause in clauses { clause.passed.size == searched.size }
-  claim not result < 0.0
-
-  var (once, twice) = near_misses(clauses, searched)
-  sizes = failures_by_size(clauses, searched.size)
-
-  // How many times a lead passed a condition by chance, and how many times one passed two clauses.
-  var passes = 0.0, doubles = 0.0
-  for size in sizes {
-    misses = mask.in_both(once, size.failed)
-    passes += chance_passes(bands.recount(tallies, misses), size.term_count)
-  }
-
-  shared = overlaps.of(clauses, searched.size)
-  for numbers, terms in shared.sets {
-    invariant not doubles < 0.0
-
-    misses = shared.misses(numbers, clauses, searched)
-    if mask.is_empty(misses) { continue }
-    passes += chance_passes(bands.recount(tallies, misses), terms.size)
-    own = mask.in_both(twice, misses)
-    mask.subtract(edit twice, own)
-    doubles += double_passes(bands, tallies, sizes, own, terms.size)
-  }
-
-  distinct_leads(passes, doubles + double_passes(bands, tallies, sizes, twice, shared: 0))
-}
-
-// Does for one route what `from_near_misses` does for a query, though here the size of a clause may
+// Does for one route what `false_leads` does for a query, though here the size of a clause may
 // differ from batch to batch. `found` has all of the search's leads.
 pub fn along(route: Route, bands: Bands, open: Batch, found: [u64]) -> F64 {
   require route.searched.size == bands.size() / 64 + 1, found.size == route.searched.size
@@ -96,33 +66,60 @@ pub fn along(route: Route, bands: Bands, open: Batch, found: [u64]) -> F64 {
   var leads = mask.in_both(found, route.searched), missed = copy route.searched
   mask.subtract(edit missed, found)
   for clause in route.clauses { mask.intersect(edit leads, clause.passed) }
-  var (once, twice) = near_misses(route.clauses, missed)
 
-  var passes = 0.0, doubles = 0.0, sizes = List<Failures>()
-  for term_count, size in route.by_size() {
-    tallies = bands.tally(open, mask.in_both(leads, size.tried))
-    passes += chance_passes(bands.recount(tallies, mask.in_both(once, size.failed)), term_count)
-    sizes.push(Failures { term_count, failed: size.failed })
+  sizes = route.by_size().map((term_count, trials) => {
+    own_tallies = bands.tally(open, mask.in_both(leads, trials.tried))
+    Failures { term_count, failed: trials.failed, own_tallies }
+  })
+
+  tallies = bands.tally(open, leads)
+  from_near_misses(bands, tallies, route.clauses, missed, sizes, by_size: (offers, failed) => {
+    parts = route.by_term_count(offers)
+    parts.map(((term_count, tried)) => {
+      own_tallies = bands.tally(open, mask.in_both(leads, tried))
+      Failures { term_count, failed: mask.in_both(failed, tried), own_tallies }
+    })
+  })
+}
+
+// `sizes` has the batches that failed the clauses. `by_size` is given some members that clauses
+// share and a mask of batches that lacked them, and sorts those by how many terms that is in each.
+inline fn from_near_misses<Member: Key + Plain>(
+  bands: Bands,
+  tallies: [Tally],
+  clauses: [Clause<Member>],
+  searched: [u64],
+  sizes: [Failures],
+  by_size: fn([Member], [u64]) -> List<Failures>,
+) -> F64 {
+  proved require searched.size == bands.size() / 64 + 1
+  proved require every clause in clauses { clause.passed.size == searched.size }
+  proved require every size in sizes { size.failed.size == searched.size }
+
+  var (once, twice) = near_misses(clauses, searched)
+
+  // How many times a lead passed a condition by chance, and how many times one passed two clauses.
+  var passes = 0.0, doubles = 0.0
+  for size in sizes {
+    misses = mask.in_both(once, size.failed)
+    passes += chance_passes(bands.recount(size.tallies_or(tallies), misses), size.term_count)
   }
 
-  all = bands.tally(open, leads)
-  shared = overlaps.of(route.clauses, missed.size)
-  for numbers, offers in shared.sets {
+  shared = overlaps.of(clauses, searched.size)
+  for numbers, members in shared.sets {
     invariant not doubles < 0.0
 
-    all_misses = shared.misses(numbers, route.clauses, missed)
-    if mask.is_empty(all_misses) { continue }
-    for (term_count, tried) in route.by_term_count(offers) {
-      (tallies, misses) =
-        (bands.tally(open, mask.in_both(leads, tried)), mask.in_both(all_misses, tried))
-      passes += chance_passes(bands.recount(tallies, misses), term_count)
-      own = mask.in_both(twice, misses)
+    misses = shared.misses(numbers, clauses, searched)
+    if mask.is_empty(misses) { continue }
+    for size in by_size(members, misses) {
+      passes += chance_passes(bands.recount(size.tallies_or(tallies), size.failed), size.term_count)
+      own = mask.in_both(twice, size.failed)
       mask.subtract(edit twice, own)
-      doubles += double_passes(bands, all, sizes, own, term_count)
+      doubles += double_passes(bands, tallies, sizes, own, size.term_count)
     }
   }
 
-  distinct_leads(passes, doubles + double_passes(bands, all, sizes, twice, shared: 0))
+  distinct_leads(passes, doubles + double_passes(bands, tallies, sizes, twice, shared: 0))
 }
 
 // Estimates the false leads of two alternatives, from those that passed by each alone. Some more
@@ -156,7 +153,7 @@ fn double_passes(
 
     if mask.count_in_both(left, size.failed) == 0 { continue }
 
-    // A size is paired with itself last, when its batches that failed another size are gone.
+    // A size is taken with itself last, when its batches that failed another size are gone.
     for other in reverse sizes[at..] {
       misses = mask.in_both(mask.in_both(left, size.failed), other.failed)
       mask.subtract(edit left, misses)
@@ -190,10 +187,17 @@ simd fn near_misses<Member: Plain>(
   (once, twice)
 }
 
-// A mask of the batches that failed any clause with this many terms. Clauses of one size are
-// equally easy to pass by chance, so a long query needs no more tallies than a short one.
-type Failures { term_count: Size, failed: List<u64> }
+// A mask of the batches that failed a condition with this many terms. Conditions of one size are
+// equally easy to pass by chance, so a long query needs no more tallies than a short one. If it has
+// that size in only some batches, `own_tallies` has just the leads among those.
+type Failures { term_count: Size, failed: List<u64>, own_tallies: List<Tally>? = none }
 
+fn Failures.tallies_or(self, all: [Tally]) -> [Tally] {
+  if @own_tallies is some(own) { own } else { all }
+}
+
+// `Route.by_size` does the same for clauses whose size differs from batch to batch, which takes
+// several new masks for each clause. This copy stays for speed: it makes just one for each size.
 simd fn failures_by_size(clauses: [Clause<u64>], mask_size: Size) -> List<Failures> {
   proved require every clause in clauses { clause.passed.size == mask_size }
   claim every size in result { size.failed.size == mask_size }

@@ -72,6 +72,7 @@ pub spec fn Trials.has_size(self, size: Int) -> Bool {
   @tried.size == size and @failed.size == size
 }
 
+// Sorts the clauses' trials by size. For speed, a query has `failures_by_size` in estimate.stet.
 pub fn Route.by_size(self) -> Map<Size, Trials> {
   claim every _, trials in result { trials.has_size(@searched.size) }
 
