@@ -64,7 +64,7 @@ pub type Index {
   claim @bands.is_fresh(@batches, @grid.width)
   // Each batch's `set_bits` is the true count.
   claim combining.has_true_counts(@batches, @grid)
-  claim @batches[@batches.size - 1].set_bits == count_set(@open.marks)
+  claim @batches[@batches.size - 1].set_bits == count_set(@open.bits)
   claim @bit_limit == @settings.bit_limit(@settings.max_fill_percent)
   claim @batches[@batches.size - 1].keeps_to(@bit_limit)
   claim marking.end_by(@marking.histories, @batches[@batches.size - 1].records.end)
@@ -256,7 +256,7 @@ pub fn Index.seal(edit self) {
   if @open_batch().records.size() == 0 { return }
   @batches.push(Batch.empty_at(@record_count()))
   @bands.update(@batches, from: @grid.width)
-  @grid.push(@open.marks)
+  @grid.push(@open.bits)
   @open.clear()
 }
 
@@ -321,7 +321,7 @@ pub fn Index.combine(
   // No two other neighbors that are left in the range would fit together.
   claim every column in (if @is_partly_forgotten() { 2 } else { 1 })..@batches.size - 1 {
     if from <= @batches[column - 1].records.start and @batches[column].records.end <= before {
-      not @is_within(@grid.count_pair(column), max_fill_percent else @settings.max_fill_percent)
+      not @is_within(@grid.count_joined(column), max_fill_percent else @settings.max_fill_percent)
     }
   }
 
@@ -528,7 +528,7 @@ pub spec fn Index.seems_to_have(self, column: Int, term: u64) -> Bool {
 }
 
 pub spec fn Index.has_bit(self, row: Int, column: Int) -> Bool {
-  if column == @batches.size - 1 { @open.marks.get(row) == 1 } else { @grid.has(row, column) }
+  if column == @batches.size - 1 { @open.bits.get(row) == 1 } else { @grid.has(row, column) }
 }
 
 // Whether the oldest batch is known to have lost some of its records.

@@ -70,7 +70,7 @@ pub fn combine(edit batches: List<Batch>, edit grid: Grid, first: Size, end: Siz
   claim every batch in batches { splits_none(batch.records, old batches) }
   claim every column in first + 1..grid.width {
     if batches[column].records.end <= (old batches)[end - 1].records.end {
-      grid.count_pair(column) > limit
+      grid.count_joined(column) > limit
     }
   }
 
@@ -138,7 +138,7 @@ pub fn combine(edit batches: List<Batch>, edit grid: Grid, first: Size, end: Siz
     // Neighbors that didn't fit together still don't, since a column only gains bits.
     invariant every c in first + 1..batches.size {
       if batches[c].records.end <= (old batches)[end - 1].records.end {
-        output.count_pair(c) > limit
+        output.count_joined(c) > limit
       }
     }
 
@@ -201,7 +201,7 @@ spec fn Output.count_set(self, column: Int) -> Int {
   range_list(0, @height()).count(row => @has(row, column))
 }
 
-spec fn Output.count_pair(self, column: Int) -> Int {
+spec fn Output.count_joined(self, column: Int) -> Int {
   opaque
   range_list(0, @height()).count(row => @has(row, column - 1) or @has(row, column))
 }
@@ -220,7 +220,7 @@ proof fn pair_was_counted(output: Output, earlier: Output, source: Sheet, from: 
       and output.has(row, earlier.width()) == source.has(row, from)
   }
 
-  claim output.count_pair(earlier.width()) == earlier.count_with(source, from)
+  claim output.count_joined(earlier.width()) == earlier.count_with(source, from)
 }
 
 // Starts with one of the source's columns after the grid's.
@@ -246,7 +246,7 @@ fn Output.add_column(edit self) {
   }
 
   claim every c in 0..old @width() { @count_set(c) == (old self).count_set(c) }
-  claim every c in 1..old @width() { @count_pair(c) == (old self).count_pair(c) }
+  claim every c in 1..old @width() { @count_joined(c) == (old self).count_joined(c) }
 
   if @count < 64 {
     @count += 1
@@ -269,7 +269,7 @@ fn Output.merge(edit self, source: Sheet, from: Lane64) {
 
   claim every c in 0..@width() - 1 { @count_set(c) == (old self).count_set(c) }
   claim @count_set(@width() - 1) == (old self).count_with(source, from)
-  claim every c in 1..@width() { @count_pair(c) >= (old self).count_pair(c) }
+  claim every c in 1..@width() { @count_joined(c) >= (old self).count_joined(c) }
 
   @sheet.merge(@count - 1, source, from)
 }
@@ -294,7 +294,7 @@ fn Output.finish(take self) -> Grid {
   }
 
   claim every c in 0..@width() { result.count_set(c) == @count_set(c) }
-  claim every c in 1..@width() { result.count_pair(c) == @count_pair(c) }
+  claim every c in 1..@width() { result.count_joined(c) == @count_joined(c) }
 
   Output { grid, sheet, count } = take self
   var finished = take grid

@@ -8,7 +8,7 @@ import masks
 import ./layout
 import ./mask
 import ./shelf { Shelf, Taken }
-import ./signature { Mark, count_set }
+import ./signature { Bit, count_set }
 
 pub type Grid {
   shelf: Shelf,
@@ -65,7 +65,7 @@ pub spec fn Grid.count_set(self, column: Int) -> Int {
 }
 
 // The number of bits that are set in a column or the one before it.
-pub spec fn Grid.count_pair(self, column: Int) -> Int {
+pub spec fn Grid.count_joined(self, column: Int) -> Int {
   opaque
   range_list(0, @height()).count(row => @has(row, column - 1) or @has(row, column))
 }
@@ -87,48 +87,48 @@ pub fn Grid.height(self) -> Size { @tile.size }
 pub fn Grid.mask_size(self) -> Size { @width / 64 + 1 }
 
 // Adds a column.
-pub fn Grid.push(edit self, marks: [Mark]) {
-  require marks.size == @height()
+pub fn Grid.push(edit self, bits: [Bit]) {
+  require bits.size == @height()
   claim @height() == old @height() and @width == old @width + 1
   claim every r in 0..@height() {
     every c in 0..@width {
-      @has(r, c) == if c < old @width { (old self).has(r, c) } else { marks[r] == 1 }
+      @has(r, c) == if c < old @width { (old self).has(r, c) } else { bits[r] == 1 }
     }
   }
 
   claim every c in 0..old @width { @count_set(c) == (old self).count_set(c) }
-  claim @count_set(old @width) == count_set(marks)
+  claim @count_set(old @width) == count_set(bits)
 
-  add_to_strip(edit @strip, marks, @width % 8)
+  add_to_strip(edit @strip, bits, @width % 8)
   if @width % 8 == 7 {
     add_to_tile(edit @tile, @strip, @width)
     @strip.fill(0)
   }
 
   if @width % 64 == 63 {
-    @shelf.push(replace(edit @tile, List.filled(marks.size, u64(0))))
+    @shelf.push(replace(edit @tile, List.filled(bits.size, u64(0))))
   }
 
   @width += 1
 }
 
-simd fn add_to_strip(edit strip: [u8], marks: [Mark], column: Size) {
-  require strip.size == marks.size, column < 8
+simd fn add_to_strip(edit strip: [u8], bits: [Bit], column: Size) {
+  require strip.size == bits.size, column < 8
   claim every row in 0..strip.size {
-    strip[row] == with_mark((old strip)[row], marks[row], column)
+    strip[row] == byte_with_bit((old strip)[row], bits[row], column)
   }
 
-  for row in 0..strip.size { strip[row] = with_mark(strip[row], marks[row], column) }
+  for row in 0..strip.size { strip[row] = byte_with_bit(strip[row], bits[row], column) }
 }
 
-inline fn with_mark(byte: u8, mark: Mark, column: Size) -> u8 {
+inline fn byte_with_bit(byte: u8, new_bit: Bit, column: Size) -> u8 {
   require column < 8
   claim every bit in 0..64 {
-    has_bit(u64(result), bit) == (has_bit(u64(byte), bit) or (bit == column and mark == 1))
+    has_bit(u64(result), bit) == (has_bit(u64(byte), bit) or (bit == column and new_bit == 1))
   }
 
   bit = u8(1) << column
-  byte | if mark == 0 { 0 } else { bit }
+  byte | if new_bit == 0 { 0 } else { bit }
 }
 
 simd fn add_to_tile(edit tile: [u64], strip: [u8], width: Size) {

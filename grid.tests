@@ -8,7 +8,7 @@ fn is_in_pattern(row: Size, column: Size) -> Bool {
 fn patterned(width: Size, height: Size = 8, from: Size = 0) -> Grid {
   var grid = Grid.new(height)
   for column in from..width {
-    grid.push(List.filled_by(height, row => Mark(Int(is_in_pattern(row, column)))))
+    grid.push(List.filled_by(height, row => Bit(Int(is_in_pattern(row, column)))))
   }
 
   grid

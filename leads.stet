@@ -5,7 +5,7 @@ import ./batch { Batch, Span, cover_stream }
 import ./mask
 
 pub simd fn collect(batches: [Batch], found: [u64]) -> List<Span> {
-  proved require cover_stream(batches), is_within(found, batches)
+  proved require cover_stream(batches), is_mask_of(found, batches)
   claim lists_up_to(result, batches, found, batches.size)
 
   var spans = List<Span>()
@@ -33,7 +33,7 @@ pub simd fn collect(batches: [Batch], found: [u64]) -> List<Span> {
 
 // Adds the spans for one word of the mask, which covers `size` batches.
 inline fn pick_word(edit spans: List<Span>, batches: [Batch], found: [u64], at: Size, size: Size) {
-  proved require cover_stream(batches), is_within(found, batches), at < found.size
+  proved require cover_stream(batches), is_mask_of(found, batches), at < found.size
   proved require size == min(batches.size - at * 64, 64),
     lists_up_to(spans, batches, found, at * 64)
   claim lists_up_to(spans, batches, found, at * 64 + size)
@@ -56,7 +56,7 @@ inline fn pick_word(edit spans: List<Span>, batches: [Batch], found: [u64], at: 
 }
 
 // Whether the mask has a bit for each batch, and no others are set.
-pub spec fn is_within(found: [u64], batches: [Batch]) -> Bool {
+pub spec fn is_mask_of(found: [u64], batches: [Batch]) -> Bool {
   found.size == (batches.size + 63) / 64
     and every column in batches.size..found.size * 64 { not mask.has(found, column) }
 }

@@ -46,21 +46,21 @@ internal fn without_repeats<T: Key + Copy>(items: [T]) -> List<T> {
 // Whatever meets the query meets this clause.
 internal spec fn Query.implies(self, clause: [u64]) -> Bool {
   (any term in @required { clause.has(term) })
-    or any group in @alternatives { is_within(group, clause) }
+    or any group in @alternatives { is_subset(group, clause) }
 }
 
 // Whatever has the required terms and meets the clauses meets this group.
 internal spec fn Query.is_covered(self, group: [u64], clauses: [List<u64>]) -> Bool {
-  (any term in @required { group.has(term) }) or any clause in clauses { is_within(clause, group) }
+  (any term in @required { group.has(term) }) or any clause in clauses { is_subset(clause, group) }
 }
 
 // Whether each clause has just the terms of one of the others.
 internal spec fn are_among(clauses: [List<u64>], others: [List<u64>]) -> Bool {
   every clause in clauses {
-    any other in others { is_within(clause, other) and is_within(other, clause) }
+    any other in others { is_subset(clause, other) and is_subset(other, clause) }
   }
 }
 
-internal spec fn is_within(terms: [u64], others: [u64]) -> Bool {
+internal spec fn is_subset(terms: [u64], others: [u64]) -> Bool {
   every term in terms { others.has(term) }
 }

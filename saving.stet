@@ -14,7 +14,7 @@ import ./grid { Grid }
 import ./layout
 import ./marking { Histories, end_by }
 import ./settings { Settings }
-import ./signature { Mark, Signature, count_set }
+import ./signature { Bit, Signature, count_set }
 
 // The bytes were cut short or changed, or were never an index.
 pub data Damaged {}
@@ -57,7 +57,7 @@ pub spec fn fit_together(batches: [Batch], grid: Grid, open: Signature, marked: 
     and grid.height() == settings.signature_bits
     and grid.width == batches.size - 1
     and has_true_counts(batches, grid)
-    and batches[grid.width].set_bits == count_set(open.marks)
+    and batches[grid.width].set_bits == count_set(open.bits)
     and batches[grid.width].keeps_to(settings.bit_limit(settings.max_fill_percent))
     and end_by(marked, batches[grid.width].records.end)
 }
@@ -96,11 +96,11 @@ spec fn SavedIndex.has_parts(
     and (every at, batch in batches { @ends[at] == batch.records.end })
     and batches.first()?.records.start == @first
     and @marked == marked
-    and has_bits(@tiles, grid, open.marks)
+    and has_bits(@tiles, grid, open.bits)
 }
 
 // The open batch is saved as the last column.
-spec fn has_bits(tiles: [u8], grid: Grid, open: [Mark]) -> Bool {
+spec fn has_bits(tiles: [u8], grid: Grid, open: [Bit]) -> Bool {
   tiles.size == grid.mask_size() * grid.height() * 8
     and open.size == grid.height()
     and every row in 0..grid.height() {
@@ -119,7 +119,7 @@ pub fn encode(
   marked: Histories,
   is_cut: Bool,
 ) -> List<u8> {
-  require open.marks.size == grid.height(), batches.size > 0
+  require open.bits.size == grid.height(), batches.size > 0
   claim holds(result, batches, grid, open, marked) and holds_cut(result, is_cut)
 
   tile_size = grid.height() * 8
@@ -130,23 +130,23 @@ pub fn encode(
 
   var out = List.filled(end + 4, u8(0))
   out[..start.size].copy_from(start)
-  write_tiles(grid, open.marks, edit out[start.size..end])
+  write_tiles(grid, open.bits, edit out[start.size..end])
   finish(out, open.settings, first, is_cut, ends, marked, start.size)
 }
 
-fn write_tiles(grid: Grid, open: [Mark], edit out: [u8]) {
+fn write_tiles(grid: Grid, open: [Bit], edit out: [u8]) {
   require open.size == grid.height(), out.size == grid.mask_size() * grid.height() * 8
   claim has_bits(out, grid, open)
 
   grid.write(edit out)
   spec sealed = out
   (height, last) = (grid.height(), grid.width / 64)
-  for row, mark in open {
+  for row, bit in open {
     invariant every tile in 0..=last {
       every r in 0..height {
         layout.word(out, height, r, tile)
           == if tile == last and r < row {
-            with_mark(layout.word(sealed, height, r, tile), open[r], grid.width % 64)
+            word_with_bit(layout.word(sealed, height, r, tile), open[r], grid.width % 64)
           } else {
             layout.word(sealed, height, r, tile)
           }
@@ -154,16 +154,16 @@ fn write_tiles(grid: Grid, open: [Mark], edit out: [u8]) {
     }
 
     word = out.load_le64((last * height + row) * 8)
-    layout.put(edit out, height, row, last, with_mark(word, mark, grid.width % 64))
+    layout.put(edit out, height, row, last, word_with_bit(word, bit, grid.width % 64))
   }
 }
 
-inline fn with_mark(word: u64, mark: Mark, column: Lane64) -> u64 {
+inline fn word_with_bit(word: u64, new_bit: Bit, column: Lane64) -> u64 {
   claim every bit in 0..64 {
-    has_bit(result, bit) == (has_bit(word, bit) or (bit == column and mark == 1))
+    has_bit(result, bit) == (has_bit(word, bit) or (bit == column and new_bit == 1))
   }
 
-  word | (u64(mark) << column)
+  word | (u64(new_bit) << column)
 }
 
 // Fills in the checksum, for which `out` has room after the tiles.
@@ -340,9 +340,9 @@ fn load(index: SavedIndex) -> (List<Batch>, Grid, Signature, Histories, Bool) fa
   if not batches[last].keeps_to(limit) { fail Damaged {} }
   if not end_by(index.marked, index.ends[last]) { fail Damaged {} }
 
-  marks = index.tiles.last_items(tile_size).load_le64s(word => Mark((word >> (last % 64)) & 1))
+  bits = index.tiles.last_items(tile_size).load_le64s(word => Bit((word >> (last % 64)) & 1))
   prove every row in 0..height {
-    (marks[row] == 1) == layout.has(index.tiles, height, row, last)
+    (bits[row] == 1) == layout.has(index.tiles, height, row, last)
   }
 
   grid = Grid.read(index.tiles, height, last)
@@ -355,7 +355,7 @@ fn load(index: SavedIndex) -> (List<Batch>, Grid, Signature, Histories, Bool) fa
     )
   }
 
-  (batches, grid, Signature.of(index.settings, marks), index.marked, index.is_cut)
+  (batches, grid, Signature.of(index.settings, bits), index.marked, index.is_cut)
 }
 
 // Each byte of a sum counts one column, and can count up to 255.

@@ -8,7 +8,7 @@ import bitset { BitSet }
 import splitmix
 import ./settings { Settings }
 
-pub type Mark = u8 where it <= 1
+pub type Bit = u8 where it <= 1
 
 // Any more of these wouldn't stay in the processor's nearest caches.
 const most_recent = 4096
@@ -18,57 +18,57 @@ const sift_size = 16
 
 pub type Signature {
   pub readonly settings: Settings,
-  pub readonly marks: List<Mark>,
+  pub readonly bits: List<Bit>,
   recent: List<u64>,
   unseen: [u64; sift_size] = [0; sift_size],  // Scratch space.
 }
-  claim @marks.size == @settings.signature_bits and @recent.size == recent_size(@settings)
+  claim @bits.size == @settings.signature_bits and @recent.size == recent_size(@settings)
   // A term that's in its own slot has all of its bits set.
   claim every slot, term in @recent {
-    if slot_of(term, @recent.size) == slot { covers(@marks, @settings, term) }
+    if slot_of(term, @recent.size) == slot { covers(@bits, @settings, term) }
   }
 
 // Whether all of a term's bits are set.
-pub spec fn covers(marks: [Mark], settings: Settings, term: u64) -> Bool {
-  marks.size == settings.signature_bits
-    and every n in 0..settings.bits_per_term { marks[settings.row(term, n)] == 1 }
+pub spec fn covers(bits: [Bit], settings: Settings, term: u64) -> Bool {
+  bits.size == settings.signature_bits
+    and every n in 0..settings.bits_per_term { bits[settings.row(term, n)] == 1 }
 }
 
-pub spec fn keeps(marks: [Mark], earlier: [Mark]) -> Bool {
-  marks.size == earlier.size and every row in 0..marks.size { earlier[row] <= marks[row] }
+pub spec fn keeps(bits: [Bit], earlier: [Bit]) -> Bool {
+  bits.size == earlier.size and every row in 0..bits.size { earlier[row] <= bits[row] }
 }
 
 // Whether each bit that wasn't set earlier is one of the terms'.
-pub spec fn adds_only(marks: [Mark], earlier: [Mark], settings: Settings, terms: [u64]) -> Bool {
-  marks.size == earlier.size
-    and every row in 0..marks.size { marks[row] == earlier[row] or settings.sets(terms, row) }
+pub spec fn adds_only(bits: [Bit], earlier: [Bit], settings: Settings, terms: [u64]) -> Bool {
+  bits.size == earlier.size
+    and every row in 0..bits.size { bits[row] == earlier[row] or settings.sets(terms, row) }
 }
 
 // The number of bits that are set.
-pub spec fn count_set(marks: [Mark]) -> Int {
-  claim 0 <= result <= marks.size
+pub spec fn count_set(bits: [Bit]) -> Int {
+  claim 0 <= result <= bits.size
 
-  marks.count(mark => mark == 1)
+  bits.count(bit => bit == 1)
 }
 
 // The signature that these terms would leave.
-pub spec fn with_terms(marks: [Mark], settings: Settings, terms: [u64]) -> [Mark] {
+pub spec fn with_terms(bits: [Bit], settings: Settings, terms: [u64]) -> [Bit] {
   opaque
 
-  require marks.size == settings.signature_bits
-  claim keeps(result, marks) and adds_only(result, marks, settings, terms)
+  require bits.size == settings.signature_bits
+  claim keeps(result, bits) and adds_only(result, bits, settings, terms)
   claim every term in terms { covers(result, settings, term) }
-  claim 0 <= count_set(result) - count_set(marks) <= terms.size * settings.bits_per_term
+  claim 0 <= count_set(result) - count_set(bits) <= terms.size * settings.bits_per_term
 
-  var after = marks
+  var after = bits
   for at, term in terms {
-    invariant keeps(after, marks) and adds_only(after, marks, settings, terms)
+    invariant keeps(after, bits) and adds_only(after, bits, settings, terms)
     invariant every done in terms[..at] { covers(after, settings, done) }
-    invariant 0 <= count_set(after) - count_set(marks) <= at * settings.bits_per_term
+    invariant 0 <= count_set(after) - count_set(bits) <= at * settings.bits_per_term
 
     before = after
     for n in 0..settings.bits_per_term {
-      invariant keeps(after, before) and adds_only(after, marks, settings, terms)
+      invariant keeps(after, before) and adds_only(after, bits, settings, terms)
       invariant every done in 0..n { after[settings.row(term, done)] == 1 }
       invariant 0 <= count_set(after) - count_set(before) <= n
 
@@ -90,29 +90,29 @@ inline fn slot_of(term: u64, slots: Size) -> Size {
 }
 
 pub fn Signature.new(settings: Settings) -> Signature {
-  claim result.settings == settings and every mark in result.marks { mark == 0 }
+  claim result.settings == settings and every bit in result.bits { bit == 0 }
 
-  Signature.of(settings, List.filled(settings.signature_bits, Mark(0)))
+  Signature.of(settings, List.filled(settings.signature_bits, Bit(0)))
 }
 
-pub fn Signature.of(settings: Settings, take marks: List<Mark>) -> Signature {
-  require marks.size == settings.signature_bits
-  claim result.settings == settings and result.marks == marks
+pub fn Signature.of(settings: Settings, take bits: List<Bit>) -> Signature {
+  require bits.size == settings.signature_bits
+  claim result.settings == settings and result.bits == bits
 
   var recent = List.filled(recent_size(settings), u64(0))
-  forget(edit recent)
-  Signature { settings, marks, recent }
+  clear_recent(edit recent)
+  Signature { settings, bits: bits, recent }
 }
 
 pub fn Signature.clear(edit self) {
-  claim @settings == old @settings and every mark in @marks { mark == 0 }
+  claim @settings == old @settings and every bit in @bits { bit == 0 }
 
-  @marks.fill(0)
-  forget(edit @recent)
+  @bits.fill(0)
+  clear_recent(edit @recent)
 }
 
 // Leaves no term in its own slot. That of the term 0 is the first, and that of 1 never is.
-fn forget(edit recent: [u64]) {
+fn clear_recent(edit recent: [u64]) {
   require 2 <= recent.size <= most_recent
   claim every slot, term in recent { slot_of(term, recent.size) != slot }
 
@@ -121,17 +121,17 @@ fn forget(edit recent: [u64]) {
 }
 
 pub fn Signature.has_term(self, term: u64) -> Bool {
-  claim result == covers(@marks, @settings, term)
+  claim result == covers(@bits, @settings, term)
 
   for n in 0..@settings.bits_per_term {
-    if @marks[@settings.row(term, n)] == 0 { return false }
+    if @bits[@settings.row(term, n)] == 0 { return false }
   }
 
   true
 }
 
 pub spec fn Signature.new_bits(self, terms: [u64]) -> Int {
-  count_set(with_terms(@marks, @settings, terms)) - count_set(@marks)
+  count_set(with_terms(@bits, @settings, terms)) - count_set(@bits)
 }
 
 // Whether the terms would set at most `spare` more bits.
@@ -147,19 +147,19 @@ fn Signature.has_room_exactly(self, terms: [u64], spare: Int) -> Bool {
 
   // Most of the others fit even if none of their new bits are the same.
   var most = 0
-  spec all = with_terms(@marks, @settings, terms)
-  spec var after = @marks[..]
+  spec all = with_terms(@bits, @settings, terms)
+  spec var after = @bits[..]
   for at, term in terms {
-    invariant keeps(after, @marks) and count_set(after) - count_set(@marks) <= most
+    invariant keeps(after, @bits) and count_set(after) - count_set(@bits) <= most
     invariant every done in terms[..at] { covers(after, @settings, done) }
 
     if @recent[slot_of(term, @recent.size)] == term { continue }
     spec before = after
     for n in 0..@settings.bits_per_term {
-      invariant keeps(after, before) and count_set(after) - count_set(@marks) <= most
+      invariant keeps(after, before) and count_set(after) - count_set(@bits) <= most
       invariant every done in 0..n { after[@settings.row(term, done)] == 1 }
 
-      most += 1 - Int(@marks[@settings.row(term, n)])
+      most += 1 - Int(@bits[@settings.row(term, n)])
       spec after = after.with_item_at(@settings.row(term, n), 1)
     }
 
@@ -170,7 +170,7 @@ fn Signature.has_room_exactly(self, terms: [u64], spare: Int) -> Bool {
   if most <= spare { return true }
 
   var new_rows = BitSet.new(), count = 0
-  spec after = @marks[..]
+  spec after = @bits[..]
   for at, term in terms {
     invariant every done in terms[..at] { covers(after, @settings, done) }
 
@@ -178,13 +178,13 @@ fn Signature.has_room_exactly(self, terms: [u64], spare: Int) -> Bool {
     for n in 0..@settings.bits_per_term {
       invariant keeps(after, before) and keeps(all, after)
       invariant every done in 0..n { after[@settings.row(term, done)] == 1 }
-      invariant count == count_set(after) - count_set(@marks)
+      invariant count == count_set(after) - count_set(@bits)
       invariant every row in 0..after.size {
-        (after[row] == 1) == (@marks[row] == 1 or new_rows.has(row))
+        (after[row] == 1) == (@bits[row] == 1 or new_rows.has(row))
       }
 
       row = @settings.row(term, n)
-      if @marks[row] == 0 and new_rows.add(row) { count += 1 }
+      if @bits[row] == 0 and new_rows.add(row) { count += 1 }
       spec after = after.with_item_at(row, 1)
     }
 
@@ -198,12 +198,12 @@ fn Signature.has_room_exactly(self, terms: [u64], spare: Int) -> Bool {
 
 // Sets the terms' bits, and returns how many were new.
 pub inline fn Signature.add(edit self, terms: [u64]) -> Size {
-  claim @settings == old @settings and keeps(@marks, old @marks)
-  claim every term in terms { covers(@marks, @settings, term) }
-  claim adds_only(@marks, old @marks, @settings, terms)
-  claim result == count_set(@marks) - count_set(old @marks)
+  claim @settings == old @settings and keeps(@bits, old @bits)
+  claim every term in terms { covers(@bits, @settings, term) }
+  claim adds_only(@bits, old @bits, @settings, terms)
+  claim result == count_set(@bits) - count_set(old @bits)
   claim result == (old self).new_bits(terms) by {
-    is_with_terms(@marks, old @marks, @settings, terms)
+    is_with_terms(@bits, old @bits, @settings, terms)
   }
 
   // This copy of the code has the default sizes built in, which turns multiplications into shifts.
@@ -215,10 +215,10 @@ pub inline fn Signature.add(edit self, terms: [u64]) -> Size {
 }
 
 fn Signature.add_any(edit self, terms: [u64]) -> Size {
-  claim @settings == old @settings and keeps(@marks, old @marks)
-  claim every term in terms { covers(@marks, @settings, term) }
-  claim adds_only(@marks, old @marks, @settings, terms)
-  claim result == count_set(@marks) - count_set(old @marks)
+  claim @settings == old @settings and keeps(@bits, old @bits)
+  claim every term in terms { covers(@bits, @settings, term) }
+  claim adds_only(@bits, old @bits, @settings, terms)
+  claim result == count_set(@bits) - count_set(old @bits)
 
   var count: Size = 0, start: Size = 0
   while start < terms.size {
@@ -232,13 +232,13 @@ fn Signature.add_any(edit self, terms: [u64]) -> Size {
 
 inline fn Signature.add_few(edit self, settings: Settings, slots: Size, terms: [u64]) -> Size {
   proved require settings == @settings, slots == @recent.size, terms.size <= sift_size
-  claim @settings == old @settings and keeps(@marks, old @marks)
-  claim every term in terms { covers(@marks, @settings, term) }
-  claim adds_only(@marks, old @marks, @settings, terms)
-  claim result == count_set(@marks) - count_set(old @marks)
+  claim @settings == old @settings and keeps(@bits, old @bits)
+  claim every term in terms { covers(@bits, @settings, term) }
+  claim adds_only(@bits, old @bits, @settings, terms)
+  claim result == count_set(@bits) - count_set(old @bits)
 
   count = sift(terms, slots, edit @recent[..slots], edit @unseen)
-  mark(settings, @unseen[..count], edit @marks[..settings.signature_bits])
+  set_term_bits(settings, @unseen[..count], edit @bits[..settings.signature_bits])
 }
 
 // Makes the terms recent. Those that weren't are put in `unseen`, and counted.
@@ -280,29 +280,29 @@ spec fn is_among(term: u64, terms: [u64], count: Int) -> Bool {
 }
 
 // Sets the terms' bits, and returns how many were new.
-inline fn mark(settings: Settings, terms: [u64], edit marks: [Mark]) -> Size {
-  proved require marks.size == settings.signature_bits, terms.size <= sift_size
-  claim keeps(marks, old marks)
-  claim every term in terms { covers(marks, settings, term) }
-  claim adds_only(marks, old marks, settings, terms)
-  claim result == count_set(marks) - count_set(old marks)
+inline fn set_term_bits(settings: Settings, terms: [u64], edit bits: [Bit]) -> Size {
+  proved require bits.size == settings.signature_bits, terms.size <= sift_size
+  claim keeps(bits, old bits)
+  claim every term in terms { covers(bits, settings, term) }
+  claim adds_only(bits, old bits, settings, terms)
+  claim result == count_set(bits) - count_set(old bits)
 
-  var bits = 0, repeats = 0
+  var tried = 0, repeats = 0
   for term in terms {
-    spec before = marks
+    spec before = bits
     for n in 0..settings.bits_per_term {
       // The count of repeats can't overflow, and the earlier terms' bits stay set.
-      invariant 0 <= repeats <= bits + n and keeps(marks, before)
-      invariant every done in 0..n { marks[settings.row(term, done)] == 1 }
-      invariant bits + n - repeats == count_set(marks) - count_set(old marks)
+      invariant 0 <= repeats <= tried + n and keeps(bits, before)
+      invariant every done in 0..n { bits[settings.row(term, done)] == 1 }
+      invariant tried + n - repeats == count_set(bits) - count_set(old bits)
 
       row = settings.row(term, n)
-      repeats += marks[row]
-      marks[row] = 1
+      repeats += bits[row]
+      bits[row] = 1
     }
 
-    bits += settings.bits_per_term
+    tried += settings.bits_per_term
   }
 
-  bits - repeats
+  tried - repeats
 }

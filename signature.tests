@@ -1,7 +1,7 @@
 import random
 
 fn Signature.rows(self) -> Set<Size> {
-  Set.of(List.filled_by(@marks.size, row => Size(row)).filter(row => @marks[row] == 1))
+  Set.of(List.filled_by(@bits.size, row => Size(row)).filter(row => @bits[row] == 1))
 }
 
 test "a bit is new only once, until the signature is cleared" {

@@ -2,7 +2,7 @@
 // A query may have far too many groups to compare each with every other.
 
 import splitmix
-import ./query { is_within }
+import ./query { is_subset }
 
 // Leaves those groups out, and keeps the rest in order. Of groups with just the same terms, the
 // first stays. No group may repeat a term. An empty one, which leaves a search with no spans
@@ -29,7 +29,7 @@ pub fn leave_out(take groups: List<List<u64>>) -> List<List<u64>> {
 }
 
 spec fn holds_any(group: [u64], others: [List<u64>]) -> Bool {
-  any other in others { is_within(other, group) }
+  any other in others { is_subset(other, group) }
 }
 
 fn without_copies(groups: [List<u64>]) -> List<List<u64>> {
@@ -99,7 +99,7 @@ fn holds_smaller(group: [u64], groups: [List<u64>], filed: Filed) -> Bool {
 }
 
 spec fn is_smaller_part(other: [u64], group: [u64]) -> Bool {
-  other.size < group.size and is_within(other, group)
+  other.size < group.size and is_subset(other, group)
 }
 
 spec fn describes(filed: Filed, groups: [List<u64>]) -> Bool {

@@ -12,7 +12,7 @@ proof fn one_more_record(settings: Settings, stream: [Entry], span: Span, longer
 proof fn combined_follows(before: Index, after: Index, stream: [Entry], since: Size) {
   require before.follows(stream, since), after.settings == before.settings
   require after.first_kept() == before.first_kept()
-  require after.open_batch() == before.open_batch(), after.open.marks == before.open.marks
+  require after.open_batch() == before.open_batch(), after.open.bits == before.open.bits
   require every record: Int {
     every row: Int {
       if combining.is_set_for(before.batches, before.grid, record, row) {

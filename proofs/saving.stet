@@ -46,7 +46,7 @@ pub proof fn holds_one(
   require fit_together(other_batches, other_grid, other_open, other_marked)
   require holds(saved, other_batches, other_grid, other_open, other_marked)
   claim batches == other_batches and open.settings == other_open.settings
-  claim open.marks == other_open.marks and marked == other_marked
+  claim open.bits == other_open.bits and marked == other_marked
   claim every row: Int {
     every column: Int { grid.has(row, column) == other_grid.has(row, column) }
   }
