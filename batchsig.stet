@@ -49,8 +49,8 @@ pub type Index {
   // Oldest first, from the first kept record. The last is the open batch, which is still being
   // filled and may be empty.
   pub readonly batches: List<Batch>,
-  is_cut: Bool,  // Whether the oldest batch is partly forgotten.
-  grid: Grid,    // A column for each sealed batch.
+  is_partly_forgotten: Bool,  // Whether the oldest batch is partly forgotten.
+  grid: Grid,                 // A column for each sealed batch.
   open: Signature,
   marking: Marking,
   bands: Bands,
@@ -76,7 +76,7 @@ pub fn Index.new(settings: Settings = Settings {}) -> Index {
   claim every term: u64 { not result.is_marked(term) }
 
   (grid, open) = (Grid.new(settings.signature_bits), Signature.new(settings))
-  Index.of([Batch.empty_at(0)], grid, open, Map(), is_cut: false)
+  Index.of([Batch.empty_at(0)], grid, open, Map(), is_partly_forgotten: false)
 }
 
 fn Index.of(
@@ -84,19 +84,20 @@ fn Index.of(
   take grid: Grid,
   take open: Signature,
   take marked: Histories,
-  is_cut: Bool,
+  is_partly_forgotten: Bool,
 ) -> Index {
   proved require saving.fit_together(batches, grid, open, marked)
   claim result.batches == batches and result.settings == open.settings
   claim identical(result.grid, grid) and identical(result.open, open)
-  claim identical(result.marking.histories, marked) and result.is_cut == is_cut
+  claim identical(result.marking.histories, marked)
+    and result.is_partly_forgotten == is_partly_forgotten
 
   settings = open.settings
   bands = Bands.of(settings, batches)
   Index {
     settings,
     batches,
-    is_cut,
+    is_partly_forgotten,
     grid,
     open,
     marking: Marking.of(marked),
@@ -325,7 +326,7 @@ pub fn Index.combine(
     }
   }
 
-  first = max(@batches.partition_point(batch => batch.records.start < from), Int(@is_cut))
+  first = max(@batches.partition_point(batch => batch.records.start < from), @first_combinable())
   end = @batches[..@batches.size - 1].partition_point(batch => batch.records.end <= before)
   if end - first < 2 { return 0 }
 
@@ -348,6 +349,11 @@ pub fn Index.combine(
   }
 
   old_count - @batches.size
+}
+
+// The first batch that combining may touch. It passes over the oldest if that's partly forgotten.
+inline fn Index.first_combinable(self) -> Size {
+  if @is_partly_forgotten { 1 } else { 0 }
 }
 
 // Forgets the records before a number, and returns how many of them weren't forgotten already. The
@@ -386,7 +392,7 @@ pub fn Index.forget(edit self, before: Int) -> ignorable Size {
   gone = @batches[..@grid.width].partition_point(batch => batch.records.end <= first)
   @batches.remove_range(0, gone)
   @grid.remove_first(gone)
-  @is_cut = @batches[0].records.start < first < @batches[0].records.end
+  @is_partly_forgotten = @batches[0].records.start < first < @batches[0].records.end
   if first < @batches[0].records.end {
     @batches[0].records.start = first
   } else {
@@ -477,7 +483,7 @@ pub fn Index.search(self, query: Query) -> Leads {
 pub fn Index.to_bytes(self) -> List<u8> {
   claim @is_saved_as(result)
 
-  saving.encode(@batches, @grid, @open, @marking.histories, @is_cut)
+  saving.encode(@batches, @grid, @open, @marking.histories, @is_partly_forgotten)
 }
 
 // Reads what `to_bytes` wrote. The index carries on from record number `record_count()`.
@@ -491,8 +497,8 @@ pub fn Index.from_bytes(saved: [u8]) -> Index fails Damaged {
     )
   }
 
-  (loaded, grid, open, marked, is_cut) = saving.decode(saved)
-  Index.of(loaded, grid, open, marked, is_cut)
+  (loaded, grid, open, marked, is_partly_forgotten) = saving.decode(saved)
+  Index.of(loaded, grid, open, marked, is_partly_forgotten)
 }
 
 // Returns a mask of the batches that seem to have at least one of the terms.
@@ -532,7 +538,7 @@ pub spec fn Index.has_bit(self, row: Int, column: Int) -> Bool {
 }
 
 // Whether the oldest batch is known to have lost some of its records.
-pub spec fn Index.is_partly_forgotten(self) -> Bool { @is_cut }
+pub spec fn Index.is_partly_forgotten(self) -> Bool { @is_partly_forgotten }
 
 pub spec fn Index.is_marked(self, term: u64) -> Bool { marking.is_marked(@marking.histories, term) }
 
@@ -601,7 +607,7 @@ pub spec fn Index.summarizes_all(self, record: Int, terms: [u64]) -> Bool {
 pub spec fn Index.keeps_all_of(self, earlier: Index) -> Bool {
   @settings == earlier.settings
     and @first_kept() == earlier.first_kept()
-    and @is_cut == earlier.is_cut
+    and @is_partly_forgotten == earlier.is_partly_forgotten
     and (every record: Int {
       every term: u64 {
         if earlier.summarizes(record, term) { @summarizes(record, term) }
@@ -754,7 +760,7 @@ pub spec fn Index.crowds_no_more_than(self, earlier: Index, percent: Int) -> Boo
 
 pub spec fn Index.is_saved_as(self, saved: [u8]) -> Bool {
   saving.holds(saved, @batches, @grid, @open, @marking.histories)
-    and saving.holds_cut(saved, @is_cut)
+    and saving.holds_cut(saved, @is_partly_forgotten)
 }
 
 // Whether this index has the same settings, batches and signatures as another.
@@ -769,5 +775,5 @@ pub spec fn Index.has_signatures_of(self, other: Index) -> Bool {
 pub spec fn Index.is_copy_of(self, other: Index) -> Bool {
   @has_signatures_of(other)
     and @marking.histories == other.marking.histories
-    and @is_cut == other.is_cut
+    and @is_partly_forgotten == other.is_partly_forgotten
 }

@@ -84,7 +84,7 @@ test "an open batch that's partly forgotten goes on filling" {
 }
 
 // Its oldest batch lost a record while it was still open.
-fn cut_while_open() -> Index {
+fn partly_forgotten_while_open() -> Index {
   var index = index_of([:add([1]), :add([2])])
   index.forget(before: 1)
   for term in 3..=6 {
@@ -96,7 +96,7 @@ fn cut_while_open() -> Index {
 }
 
 test "combining leaves a partly forgotten batch alone, and combines the others" {
-  var index = cut_while_open()
+  var index = partly_forgotten_while_open()
   if each(true, false) { index = Index.from_bytes(index.to_bytes()) }
   expect index.combine(before: 5, from: 0) == 1
   expect bounds(index) == [(1, 3), (3, 5), (5, 6), (6, 6)] and found(index, [1]) == [(1, 3)]
@@ -118,8 +118,9 @@ test "a combined batch can be partly forgotten too" {
   expect found(index, [1]) == []
 }
 
-// What the package saved for `cut_while_open` before it kept whether a batch is partly forgotten.
-fn saved_without_the_cut() -> List<u8> {
+// What the package saved for `partly_forgotten_while_open` before it kept whether a batch is partly
+// forgotten.
+fn saved_before_partly_forgotten() -> List<u8> {
   var tile = List.filled(32_768 * 8, u8(0))
   for row in [299, 1350, 3455, 3676, 5124, 8368, 10691, 10728] { tile[row * 8] = 1 }
   for row in [11640, 12273, 13044, 19050, 19479, 21929, 24298, 24311] { tile[row * 8] = 1 }
@@ -132,9 +133,10 @@ fn saved_without_the_cut() -> List<u8> {
   concat([codec.from_hex(hex) else panic("it's in hex"), tile, [0xa2, 0xce, 0x5a, 0xd5]])
 }
 
-test "in an index from before that was kept, no batch is partly forgotten until it's cut again" {
-  var index = Index.from_bytes(saved_without_the_cut())
-  expect index.batches == cut_while_open().batches and index.to_bytes() == saved_without_the_cut()
+test "in an index from before that was kept, a batch is only partly forgotten once it loses more" {
+  var index = Index.from_bytes(saved_before_partly_forgotten())
+  expect index.batches == partly_forgotten_while_open().batches
+    and index.to_bytes() == saved_before_partly_forgotten()
   expect index.forget(before: 1) == 0
   expect index.combine(before: 5, from: 0) == 2 and bounds(index) == [(1, 5), (5, 6), (6, 6)]
   index.forget(before: 2)

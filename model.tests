@@ -163,7 +163,7 @@ fn Model.to_bytes(self, marked: Histories) -> List<u8> {
 
   ends = spans.map(span => span.end)
   var out = if @is_partly_forgotten() {
-    bytes.encode(PlainCut {
+    bytes.encode(PlainPartlyForgotten {
       settings: @settings,
       first: @starts[0],
       is_cut: true,
@@ -200,7 +200,7 @@ data PlainForgotten is Bytes {
   tiles: List<u8>,
 }
 
-data PlainCut is Bytes {
+data PlainPartlyForgotten is Bytes {
   settings: Settings,
   first: Size = 0,
   is_cut: Bool = false,
@@ -210,7 +210,8 @@ data PlainCut is Bytes {
 }
 
 fn expect_same_bytes(saved: [u8], model: Model) {
-  parts = bytes.try_decode<PlainCut>(saved[..saved.size - 4]) else panic("it can't be read")
+  parts =
+    bytes.try_decode<PlainPartlyForgotten>(saved[..saved.size - 4]) else panic("it can't be read")
   expect saved == model.to_bytes(parts.marked)
   for term, _ in parts.marked {
     expect model.marked.has(term) or model.marked_at.any(marked => marked.has(term))
@@ -428,7 +429,8 @@ test "the index agrees with the model when marks last for many batches" {
   _ = run(Settings { signature_bits: 130, bits_per_term: 3 }, steps)
 }
 
-// With few records kept, the open batch is often cut. With many, the tiles move down by any amount.
+// With few records kept, the open batch is often partly forgotten. With many, the tiles move down
+// by any amount.
 test "the index agrees with the model while old records are forgotten" {
   set_time_limit(120s)
   (kept, change_percent) = (each(0, 3, 20, 300), each(0, 15, 60))

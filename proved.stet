@@ -70,9 +70,9 @@ pub fn forget_then_search(
 
 // Once a batch has lost some of its records, even while it was open, combining never adds to it,
 // whatever changes came between. This returns the index as it was just before that combining.
-pub fn cut_then_combine(
+pub fn forget_then_combine(
   edit index: Index,
-  cut: Int,
+  first: Int,
   changes: [Change],
   before: Int,
   from: Int,
@@ -80,15 +80,15 @@ pub fn cut_then_combine(
 ) -> Index {
   spec batches = old index.batches
   claim succeeds and every batch in batches {
-    if batch.records.start < cut <= result.first_kept() < batch.records.end {
+    if batch.records.start < first <= result.first_kept() < batch.records.end {
       index.batches[0] == result.batches[0]
     }
   }
 
-  index.forget(before: cut)
+  index.forget(before: first)
   for change in changes {
     invariant every batch in batches {
-      if batch.records.start < cut < batch.records.end {
+      if batch.records.start < first < batch.records.end {
         index.first_kept() >= batch.records.end
           or (index.is_partly_forgotten() and index.batches[0].records.end >= batch.records.end)
       }

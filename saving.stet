@@ -23,20 +23,23 @@ Damaged is Shown {
   fn text(self) -> Text { "these bytes aren't a whole, undamaged index" }
 }
 
-// `first` is the first kept record, `is_cut` says whether its batch is partly forgotten, `ends` has
-// the end of each batch's span, and `tiles` has the grid's tiles as little-endian words. The format
-// orders fields by a hash of their names, and these names leave `tiles` last.
-data SavedIndex is Bytes {
+// `first` is the first kept record, `is_partly_forgotten` says whether its batch is partly
+// forgotten, `ends` has the end of each batch's span, and `tiles` has the grid's tiles as
+// little-endian words. The format orders fields by a hash of their names, and these names leave
+// `tiles` last.
+data SavedIndex {
   settings: Settings,
   first: Size = 0,
-  is_cut: Bool = false,
+  is_partly_forgotten: Bool = false,
   ends: List<Size>,
   marked: Histories = Map(),
   tiles: [u8],
 }
 
+SavedIndex is Bytes { is_partly_forgotten as "is_cut" }
+
 // An index with no partly forgotten batch is saved just as before that was kept.
-data UncutIndex is Bytes {
+data SavedIndexV3 is Bytes {
   settings: Settings,
   first: Size,
   ends: List<Size>,
@@ -45,10 +48,10 @@ data UncutIndex is Bytes {
 }
 
 // One that has forgotten nothing is saved just as before there was forgetting.
-data WholeIndex is Bytes { settings: Settings, ends: List<Size>, marked: Histories, tiles: [u8] }
+data SavedIndexV2 is Bytes { settings: Settings, ends: List<Size>, marked: Histories, tiles: [u8] }
 
 // If it has nothing in `marked` either, it's saved just as before there were marks.
-data UnmarkedIndex is Bytes { settings: Settings, ends: List<Size>, tiles: [u8] }
+data SavedIndexV1 is Bytes { settings: Settings, ends: List<Size>, tiles: [u8] }
 
 // Whether these can be the parts of an index.
 pub spec fn fit_together(batches: [Batch], grid: Grid, open: Signature, marked: Histories) -> Bool {
@@ -78,8 +81,10 @@ pub spec fn holds(
 }
 
 // Whether they say this about the oldest batch being partly forgotten.
-pub spec fn holds_cut(saved: [u8], is_cut: Bool) -> Bool {
-  if unwrap(saved) returns body { body is some(index) and index.is_cut == is_cut }
+pub spec fn holds_cut(saved: [u8], is_partly_forgotten: Bool) -> Bool {
+  if unwrap(saved) returns body {
+    body is some(index) and index.is_partly_forgotten == is_partly_forgotten
+  }
 }
 
 pub spec fn is_readable(saved: [u8]) -> Bool { unwrap(saved) returns _ }
@@ -117,21 +122,21 @@ pub fn encode(
   grid: Grid,
   open: Signature,
   marked: Histories,
-  is_cut: Bool,
+  is_partly_forgotten: Bool,
 ) -> List<u8> {
   require open.bits.size == grid.height(), batches.size > 0
-  claim holds(result, batches, grid, open, marked) and holds_cut(result, is_cut)
+  claim holds(result, batches, grid, open, marked) and holds_cut(result, is_partly_forgotten)
 
   tile_size = grid.height() * 8
   tiles_size = Size.of(i128(grid.mask_size()) * tile_size) else panic("the grid is in memory")
   (first, ends) = (batches[0].records.start, batches.map(batch => batch.records.end))
-  start = before_tiles(open.settings, first, is_cut, ends, marked, tiles_size)
+  start = before_tiles(open.settings, first, is_partly_forgotten, ends, marked, tiles_size)
   end = start.size + tiles_size
 
   var out = List.filled(end + 4, u8(0))
   out[..start.size].copy_from(start)
   write_tiles(grid, open.bits, edit out[start.size..end])
-  finish(out, open.settings, first, is_cut, ends, marked, start.size)
+  finish(out, open.settings, first, is_partly_forgotten, ends, marked, start.size)
 }
 
 fn write_tiles(grid: Grid, open: [Bit], edit out: [u8]) {
@@ -171,14 +176,20 @@ fn finish(
   take out: List<u8>,
   settings: Settings,
   first: Size,
-  is_cut: Bool,
+  is_partly_forgotten: Bool,
   ends: List<Size>,
   marked: Histories,
   tiles_start: Size,
 ) -> List<u8> {
   require tiles_start + 4 <= out.size
-  claim unwrap(result)
-    == SavedIndex { settings, first, is_cut, ends, marked, tiles: out[tiles_start..out.size - 4] }
+  claim unwrap(result) == SavedIndex {
+    settings,
+    first,
+    is_partly_forgotten,
+    ends,
+    marked,
+    tiles: out[tiles_start..out.size - 4],
+  }
 
   // `before_tiles` relies on a detail of the format that can't be proved, so its work is read back.
   // That's quick, since the tiles are only borrowed. If it's wrong, they're copied the plain way.
@@ -186,7 +197,7 @@ fn finish(
   index = SavedIndex {
     settings,
     first,
-    is_cut,
+    is_partly_forgotten,
     ends,
     marked: copy marked,
     tiles: saved[tiles_start..saved.size - 4],
@@ -211,19 +222,26 @@ fn unwrap(saved: [u8]) -> SavedIndex? {
 fn before_tiles(
   settings: Settings,
   first: Size,
-  is_cut: Bool,
+  is_partly_forgotten: Bool,
   ends: List<Size>,
   marked: Histories,
   tiles_size: Size,
 ) -> List<u8> {
-  var out = if is_cut {
-    bytes.encode(SavedIndex { settings, first, is_cut, ends, marked: copy marked, tiles: [] })
+  var out = if is_partly_forgotten {
+    bytes.encode(SavedIndex {
+      settings,
+      first,
+      is_partly_forgotten,
+      ends,
+      marked: copy marked,
+      tiles: [],
+    })
   } else if first > 0 {
-    bytes.encode(UncutIndex { settings, first, ends, marked: copy marked, tiles: [] })
+    bytes.encode(SavedIndexV3 { settings, first, ends, marked: copy marked, tiles: [] })
   } else if marked.is_empty() {
-    bytes.encode(UnmarkedIndex { settings, ends, tiles: [] })
+    bytes.encode(SavedIndexV1 { settings, ends, tiles: [] })
   } else {
-    bytes.encode(WholeIndex { settings, ends, marked: copy marked, tiles: [] })
+    bytes.encode(SavedIndexV2 { settings, ends, marked: copy marked, tiles: [] })
   }
 
   // A run of bytes starts with its size, which is written as a number is, but for its kind.
@@ -288,7 +306,7 @@ fn load(index: SavedIndex) -> (List<Batch>, Grid, Signature, Histories, Bool) fa
   claim if succeeds {
     fit_together(result.0, result.1, result.2, result.3)
       and index.has_parts(result.0, result.1, result.2, result.3)
-      and result.4 == index.is_cut
+      and result.4 == index.is_partly_forgotten
   }
 
   if index.ends.is_empty() { fail Damaged {} }
@@ -355,7 +373,7 @@ fn load(index: SavedIndex) -> (List<Batch>, Grid, Signature, Histories, Bool) fa
     )
   }
 
-  (batches, grid, Signature.of(index.settings, bits), index.marked, index.is_cut)
+  (batches, grid, Signature.of(index.settings, bits), index.marked, index.is_partly_forgotten)
 }
 
 // Each byte of a sum counts one column, and can count up to 255.

@@ -82,7 +82,7 @@ fn with_checksum(body: [u8]) -> List<u8> { concat([body, crc.crc32(0, body).le_b
 
 fn forged(settings: Settings, ends: List<Size>, tile_bytes: Size, first: Size = 0) -> List<u8> {
   tiles = List.filled(tile_bytes, u8(0))
-  with_checksum(bytes.encode(UncutIndex { settings, first, ends, marked: Map(), tiles }))
+  with_checksum(bytes.encode(SavedIndexV3 { settings, first, ends, marked: Map(), tiles }))
 }
 
 test "a good checksum doesn't excuse parts that don't fit together" {
@@ -148,26 +148,27 @@ test "no record joins a loaded open batch that its first has overcrowded" {
 
 test "the tiles are introduced as the format would do it, at any size" {
   tiles = List.filled(each(8, 23, 24, 255, 256, 65_535, 65_536, 1 << 24), u8(0))
-  unmarked = bytes.encode(UnmarkedIndex { settings: small, ends: [3, 700], tiles })
+  unmarked = bytes.encode(SavedIndexV1 { settings: small, ends: [3, 700], tiles })
   expect before_tiles(small, 0, false, [3, 700], Map(), tiles.size)
     == unmarked[..unmarked.size - tiles.size]
   marked = history_of_9(History { unmarked_from: none })
-  whole = bytes.encode(WholeIndex { settings: small, ends: [3, 700], marked, tiles })
+  whole = bytes.encode(SavedIndexV2 { settings: small, ends: [3, 700], marked, tiles })
   expect before_tiles(small, 0, false, [3, 700], marked, tiles.size)
     == whole[..whole.size - tiles.size]
-  rest = bytes.encode(UncutIndex { settings: small, first: 2, ends: [3, 700], marked, tiles })
+  rest = bytes.encode(SavedIndexV3 { settings: small, first: 2, ends: [3, 700], marked, tiles })
   expect before_tiles(small, 2, false, [3, 700], marked, tiles.size)
     == rest[..rest.size - tiles.size]
-  cut = bytes.encode(SavedIndex {
+  newest = bytes.encode(SavedIndex {
     settings: small,
     first: 2,
-    is_cut: true,
+    is_partly_forgotten: true,
     ends: [3, 700],
     marked,
     tiles,
   })
 
-  expect before_tiles(small, 2, true, [3, 700], marked, tiles.size) == cut[..cut.size - tiles.size]
+  expect before_tiles(small, 2, true, [3, 700], marked, tiles.size)
+    == newest[..newest.size - tiles.size]
 }
 
 test "tiles that were introduced wrongly are saved the plain way" {
@@ -186,7 +187,7 @@ test "tiles that were introduced wrongly are saved the plain way" {
     == with_checksum(bytes.encode(SavedIndex {
       settings: small,
       first: 1,
-      is_cut: true,
+      is_partly_forgotten: true,
       ends: [3],
       marked,
       tiles,
