@@ -15,6 +15,7 @@ import ./batch as batching
 import ./combining
 import ./counts { Counts }
 import ./estimate
+import ./formats
 import ./grid { Grid }
 import ./kinds
 import ./leads
@@ -33,7 +34,7 @@ pub type Percent = shape.Percent
 pub type Span = batching.Span
 pub type Batch = batching.Batch
 pub type Query = queries.Query
-pub type Damaged = saving.Damaged
+pub type Damaged = formats.Damaged
 
 pub data Leads {
   // The records worth reading, oldest first. Each span is one whole batch.

@@ -1,5 +1,7 @@
 part of saving
 
+import ../formats
+
 proof fn saves_counts(
   index: SavedIndex,
   batches: [Batch],
@@ -7,7 +9,7 @@ proof fn saves_counts(
   open: Signature,
   marked: Histories,
 ) {
-  require fit_together(batches, grid, open, marked), index.has_parts(batches, grid, open, marked)
+  require fit_together(batches, grid, open, marked), has_parts(index, batches, grid, open, marked)
   claim every column, batch in batches {
     batch.set_bits == index.count_set(column) and batch.records.start == index.start(column)
   }
@@ -22,11 +24,11 @@ proof fn saves_soundly(
   open: Signature,
   marked: Histories,
 ) {
-  require is_readable(saved)
+  require formats.is_readable(saved)
   require fit_together(batches, grid, open, marked), holds(saved, batches, grid, open, marked)
-  claim unwrap(saved) is some(index) and index.is_sound()
+  claim formats.unwrap(saved) is some(index) and index.is_sound()
 
-  if unwrap(saved) is some(index) { saves_counts(index, batches, grid, open, marked) }
+  if formats.unwrap(saved) is some(index) { saves_counts(index, batches, grid, open, marked) }
 }
 
 // The same bytes can't hold two different indexes.
@@ -41,7 +43,7 @@ pub proof fn holds_one(
   other_open: Signature,
   other_marked: Histories,
 ) {
-  require is_readable(saved)
+  require formats.is_readable(saved)
   require fit_together(batches, grid, open, marked), holds(saved, batches, grid, open, marked)
   require fit_together(other_batches, other_grid, other_open, other_marked)
   require holds(saved, other_batches, other_grid, other_open, other_marked)
@@ -51,7 +53,7 @@ pub proof fn holds_one(
     every column: Int { grid.has(row, column) == other_grid.has(row, column) }
   }
 
-  if unwrap(saved) is some(index) {
+  if formats.unwrap(saved) is some(index) {
     saves_counts(index, batches, grid, open, marked)
     saves_counts(index, other_batches, other_grid, other_open, other_marked)
   }
