@@ -8,25 +8,27 @@ pub module
 
 must only panic explicitly
 
-part plan, pairing, paired_estimate, pair_offers, proofs/batchsig
+part plan, pairing, paired_estimate, pair_offers, saving, proofs/batchsig, proofs/saving
 
+import parallel
 import ./bands { Bands, Tally }
 import ./batch as batching
 import ./combining
 import ./counts { Counts }
 import ./estimate
-import ./formats
+import ./formats { SavedIndex }
 import ./grid { Grid }
 import ./kinds
+import ./layout
 import ./leads
-import ./marking { Histories, Marking, pair }
+import ./marking { Marking, pair }
 import ./mask
 import ./memberships { are_below }
 import ./query as queries
 import ./route { Offer, Route }
-import ./saving
+import ./saved_tiles
 import ./settings as shape
-import ./signature { Signature, count_set }
+import ./signature { Bit, Signature, count_set }
 
 pub type BitsPerTerm = shape.BitsPerTerm
 pub type Settings = shape.Settings
@@ -76,32 +78,15 @@ pub fn Index.new(settings: Settings = Settings {}) -> Index {
   claim every stream: List<Entry> { result.follows(stream, 0) and result.follows_marks(stream) }
   claim every term: u64 { not result.is_marked(term) }
 
-  (grid, open) = (Grid.new(settings.signature_bits), Signature.new(settings))
-  Index.of([Batch.empty_at(0)], grid, open, Map(), is_partly_forgotten: false)
-}
-
-fn Index.of(
-  take batches: List<Batch>,
-  take grid: Grid,
-  take open: Signature,
-  take marked: Histories,
-  is_partly_forgotten: Bool,
-) -> Index {
-  proved require saving.fit_together(batches, grid, open, marked)
-  claim result.batches == batches and result.settings == open.settings
-  claim identical(result.grid, grid) and identical(result.open, open)
-  claim identical(result.marking.histories, marked)
-    and result.is_partly_forgotten == is_partly_forgotten
-
-  settings = open.settings
+  batches: List<Batch> = [Batch.empty_at(0)]
   bands = Bands.of(settings, batches)
   Index {
     settings,
     batches,
-    is_partly_forgotten,
-    grid,
-    open,
-    marking: Marking.of(marked),
+    is_partly_forgotten: false,
+    grid: Grid.new(settings.signature_bits),
+    open: Signature.new(settings),
+    marking: Marking.new(),
     bands,
     bit_limit: settings.bit_limit(settings.max_fill_percent),
   }
@@ -484,7 +469,7 @@ pub fn Index.search(self, query: Query) -> Leads {
 pub fn Index.to_bytes(self) -> List<u8> {
   claim @is_saved_as(result)
 
-  saving.encode(@batches, @grid, @open, @marking.histories, @is_partly_forgotten)
+  encode(self)
 }
 
 // Reads what `to_bytes` wrote. The index carries on from record number `record_count()`.
@@ -492,14 +477,10 @@ pub fn Index.from_bytes(saved: [u8]) -> Index fails Damaged {
   claim every index: Index {
     if index.is_saved_as(saved) { succeeds and result.is_copy_of(index) }
   } by {
-    saving.holds_one(
-      saved, index.batches, index.grid, index.open, index.marking.histories, result.batches,
-      result.grid, result.open, result.marking.histories,
-    )
+    holds_one(saved, index, result)
   }
 
-  (loaded, grid, open, marked, is_partly_forgotten) = saving.decode(saved)
-  Index.of(loaded, grid, open, marked, is_partly_forgotten)
+  decode(saved)
 }
 
 // Returns a mask of the batches that seem to have at least one of the terms.
@@ -759,10 +740,7 @@ pub spec fn Index.crowds_no_more_than(self, earlier: Index, percent: Int) -> Boo
   }
 }
 
-pub spec fn Index.is_saved_as(self, saved: [u8]) -> Bool {
-  saving.holds(saved, @batches, @grid, @open, @marking.histories)
-    and saving.holds_cut(saved, @is_partly_forgotten)
-}
+pub spec fn Index.is_saved_as(self, saved: [u8]) -> Bool { holds(saved, self) }
 
 // Whether this index has the same settings, batches and signatures as another.
 pub spec fn Index.has_signatures_of(self, other: Index) -> Bool {
