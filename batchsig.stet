@@ -8,21 +8,15 @@ pub module
 
 must only panic explicitly
 
-part definitions
-part plan
-part pairing
-part paired_estimate
-part pair_offers
-part saving
-part proofs/batchsig
-part proofs/saving
+part adding, searching, plan, pairing, paired_estimate, pair_offers, saving
+part definitions, proofs/batchsig, proofs/saving
 
 import parallel
 import ./bands { Bands, Tally }
 import ./batch as batching
 import ./combining
 import ./counts { Counts }
-import ./estimate
+import ./estimate { Clause }
 import ./formats { SavedIndex }
 import ./grid { Grid }
 import ./kinds
@@ -142,95 +136,8 @@ pub fn Index.add(edit self, terms: [u64]) -> ignorable Size {
     }
   }
 
-  spec var added = terms
-  record = if @marking.has_any(terms) {
-    all = @marking.with_pairs(terms)
-    spec added = all
-    @add_terms(all)
-  } else {
-    @add_terms(terms)
-  }
-
-  prove marking.lists_with_pairs(added, @marking.histories, terms)
-  prove every term: u64 { @was_marked(term, record) == @is_marked(term) }
-  prove every stream: List<Entry> {
-    if (old self).is_next(stream, terms) { stream[record].sets_like(@settings, added) }
-  } by {
-    sets_like_list(old self, stream[record], added)
-  }
-
+  record = @add_with_pairs(terms)
   @marking.settle(open_start: @open_batch().records.start)
-  record
-}
-
-// Adds a record whose pairs are among its terms.
-inline fn Index.add_terms(edit self, terms: [u64]) -> Size {
-  claim result == old @record_count() and @record_count() == result + 1
-  claim every term in terms { @summarizes(result, term) }
-  claim @keeps_all_of(old self) and identical(@marking, old @marking)
-  claim every stream: List<Entry> {
-    every since: Size {
-      if (old self).follows(stream, since)
-          and result < stream.size
-          and stream[result].sets_like(@settings, terms) {
-        @follows(stream, since)
-      }
-    }
-  }
-
-  claim @crowds_no_more_than(old self, @settings.max_fill_percent)
-  claim (old @batches)[..old @batches.size - 1].is_prefix_of(@batches)
-  claim if (old self).has_room_for(terms) { @batches.size == old @batches.size }
-  claim every column, batch in @batches {
-    if batch.records.has(result) {
-      (column == @batches.size - 1) == @is_within(batch.set_bits, @settings.max_fill_percent)
-    }
-  }
-
-  claim every batch in @batches {
-    batch.records.size() == 0
-      or (old @batches).has(batch)
-      or (batch.records.end == result + 1
-        and (batch.records.start == result
-          or batch.records.start == old @open_batch().records.start))
-  }
-
-  if not @open.has_room(terms, @bit_limit - @open_batch().set_bits) { @seal() }
-  record = @add_to_open_batch(terms)
-  if @open_batch().set_bits > @bit_limit { @seal() }
-  record
-}
-
-inline fn Index.add_to_open_batch(edit self, terms: [u64]) -> Size {
-  proved require @open_batch().records.size() == 0 or @has_room_for(terms)
-  claim result == old @record_count() and @record_count() == result + 1
-  claim @batches == (old @batches).with_item_at(old @batches.size - 1, @open_batch())
-  claim @open_batch().records.start == old @open_batch().records.start
-  claim @open_batch().set_bits == old @open_batch().set_bits + (old @open).new_bits(terms)
-  claim every term in terms { @summarizes(result, term) }
-  claim @keeps_all_of(old self) and identical(@marking, old @marking)
-  claim every stream: List<Entry> {
-    every since: Size {
-      if (old self).follows(stream, since)
-          and result < stream.size
-          and stream[result].sets_like(@settings, terms) {
-        @follows(stream, since)
-      }
-    }
-  } by {
-    one_more_record(
-      @settings,
-      stream,
-      (old self).sources(old @open_batch().records, since),
-      @sources(@open_batch().records, since),
-    )
-  }
-
-  new_bits = @open.add(terms)
-  edit batch = @batches[@batches.size - 1]
-  record = batch.records.end
-  batch.set_bits += new_bits
-  batch.records.end += 1
   record
 }
 
@@ -327,20 +234,7 @@ pub fn Index.combine(
   old_count = @batches.size
   combining.combine(edit @batches, edit @grid, first, end, limit)
   @bands.update(@batches, from: first)
-  prove every stream: List<Entry> {
-    every since: Size {
-      if (old self).follows(stream, since) { @follows(stream, since) }
-    }
-  } by {
-    combined_follows(old self, self, stream, since)
-  }
-
-  prove every stream: List<Entry> {
-    if (old self).follows_marks(stream) { @follows_marks(stream) }
-  } by {
-    combined_follows_marks(old self, self, stream)
-  }
-
+  proof combined_follows_all(old self, self)
   old_count - @batches.size
 }
 
@@ -427,41 +321,12 @@ pub fn Index.search(self, query: Query) -> Leads {
   claim every span in result.spans { @first_kept() <= span.start }
   claim 0.0 <= result.false_leads <= F64(result.spans.size)
 
-  // An empty open batch has nothing to read, even for the empty query.
-  count = @batches.size - Int(@open_batch().records.size() == 0)
-  searched = mask.first_columns(count, @grid.mask_size())
-  var found = copy searched, clauses = List<estimate.Clause<u64>>()
-  asked = query.clauses()
-  for at, terms in asked {
-    invariant every column: Int {
-      mask.has(found, column) == (0 <= column < count and @seems_to_meet(column, asked[..at]))
-    }
-
-    passed = @columns_with_any(terms)
-    mask.intersect(edit found, passed)
-    clauses.push(estimate.Clause { members: terms, passed })
-  }
-
+  (asked, searched) = (query.clauses(), @columns_with_records())
+  var found = copy searched
+  clauses = @narrow_by_terms(asked, edit found)
   with_pairs = @narrow_by_pairs(asked, searched, edit found)
-  prove every column in 0..count { mask.has(found, column) == @passes(column, query) } by {
-    clauses_pass_alike(self, column, query, asked)
-  }
-
   spans = leads.collect(@batches, found)
-  prove every record: Int {
-    every terms: List<u64> {
-      if query.matches(terms) and @summarizes_all(record, terms) {
-        any span in spans { span.has(record) }
-      }
-    }
-  } by {
-    batching.some_batch_has(@batches, record)
-    prove every column, batch in @batches {
-      if batch.records.has(record) { @passes(column, query) }
-    } by {
-      match_passes(self, column, record, terms, query)
-    }
-  }
+  proof finds_all_that_pass(self, query, asked, found, spans)
 
   false_leads = if with_pairs is some(expected) {
     estimate.at_most(expected, spans.size)
@@ -488,29 +353,4 @@ pub fn Index.from_bytes(saved: [u8]) -> Index fails Damaged {
   }
 
   decode(saved)
-}
-
-// Returns a mask of the batches that seem to have at least one of the terms.
-fn Index.columns_with_any(self, terms: [u64]) -> List<u64> {
-  claim result.size == @grid.mask_size()
-  claim every column: Int {
-    mask.has(result, column)
-      == (0 <= column < @batches.size and any term in terms { @seems_to_have(column, term) })
-  }
-
-  var found = List.filled(@grid.mask_size(), u64(0))
-  for at, term in terms {
-    invariant every column: Int {
-      mask.has(found, column)
-        == (0 <= column < @grid.width and any done in terms[..at] { @seems_to_have(column, done) })
-    }
-
-    @grid.find(@settings.rows(term), edit found)
-  }
-
-  if terms.any(term => @open.has_term(term)) {
-    found[@grid.width / 64] |= u64(1) << (@grid.width % 64)
-  }
-
-  found
 }

@@ -8,27 +8,52 @@ proof fn one_more_record(settings: Settings, stream: [Entry], span: Span, longer
   }
 }
 
-// If combining loses no bit and makes none up, each signature is still that of its records.
-proof fn combined_follows(before: Index, after: Index, stream: [Entry], since: Size) {
-  require before.follows(stream, since), after.settings == before.settings
+// What combining keeps, for every stream at once.
+proof fn combined_follows_all(before: Index, after: Index) {
+  require after.settings == before.settings, identical(after.marking, before.marking)
   require after.first_kept() == before.first_kept()
   require after.open_batch() == before.open_batch(), after.open.bits == before.open.bits
-  require every record: Int {
+  require every batch in after.batches { combining.splits_none(batch.records, before.batches) }
+  require has_same_bits(before, after)
+  claim every stream: List<Entry> {
+    every since: Size {
+      if before.follows(stream, since) { after.follows(stream, since) }
+    }
+  } by {
+    combined_follows(before, after, stream, since)
+  }
+
+  claim every stream: List<Entry> {
+    if before.follows_marks(stream) { after.follows_marks(stream) }
+  } by {
+    combined_follows_marks(before, after, stream)
+  }
+}
+
+// Whether combining lost no sealed record's bit, and made none up.
+spec fn has_same_bits(before: Index, after: Index) -> Bool {
+  (every record: Int {
     every row: Int {
       if combining.is_set_for(before.batches, before.grid, record, row) {
         combining.is_set_for(after.batches, after.grid, record, row)
       }
     }
-  }
-
-  require every column, batch in after.batches {
-    every row: Int {
-      if after.grid.has(row, column) {
-        combining.is_set_within(before.batches, before.grid, batch.records, row)
+  })
+    and every column, batch in after.batches {
+      every row: Int {
+        if after.grid.has(row, column) {
+          combining.is_set_within(before.batches, before.grid, batch.records, row)
+        }
       }
     }
-  }
+}
 
+// If combining loses no bit and makes none up, each signature is still that of its records.
+proof fn combined_follows(before: Index, after: Index, stream: [Entry], since: Size) {
+  require before.follows(stream, since), after.settings == before.settings
+  require after.first_kept() == before.first_kept()
+  require after.open_batch() == before.open_batch(), after.open.bits == before.open.bits
+  require has_same_bits(before, after)
   claim after.follows(stream, since)
 
   prove every column in 0..after.grid.width {
@@ -95,6 +120,45 @@ proof fn sets_like_list(index: Index, entry: Entry, all: [u64]) {
   require every term: u64 { entry.marked.has(term) == index.is_marked(term) }
   require marking.lists_with_pairs(all, index.marking.histories, entry.terms)
   claim entry.sets_like(index.settings, all)
+}
+
+// A search's mask has just the batches that pass, so its spans hold every match.
+proof fn finds_all_that_pass(
+  index: Index,
+  query: Query,
+  clauses: [List<u64>],
+  found: [u64],
+  spans: [Span],
+) {
+  require every clause in clauses { query.implies(clause) }
+  require every term in query.required { clauses.has([term]) }
+  require every group in query.alternatives { query.is_covered(group, clauses) }
+  require every column, batch in index.batches {
+    mask.has(found, column) == (batch.records.size() > 0 and index.passes_all(column, clauses))
+  }
+
+  require leads.lists_up_to(spans, index.batches, found, index.batches.size)
+  claim every column, batch in index.batches {
+    mask.has(found, column) == (batch.records.size() > 0 and index.passes(column, query))
+  } by {
+    clauses_pass_alike(index, column, query, clauses)
+  }
+
+  claim every record: Int {
+    every terms: List<u64> {
+      if query.matches(terms) and index.summarizes_all(record, terms) {
+        any span in spans { span.has(record) }
+      }
+    }
+  } by {
+    batching.some_batch_has(index.batches, record)
+    prove every column, batch in index.batches {
+      if batch.records.has(record) { index.passes_all(column, clauses) }
+    } by {
+      match_passes(index, column, record, terms, query)
+      clauses_pass_alike(index, column, query, clauses)
+    }
+  }
 }
 
 // The batch of a record that matches has all that the query needs.
