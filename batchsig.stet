@@ -3,6 +3,17 @@
 //
 // A record is a list of hashed terms. The index keeps no records, only one small
 // signature (a Bloom filter) for each batch of consecutive records, and when terms were marked.
+//
+// An Index has these calls, in this order:
+// - to start and look: `new`, `record_count` and `first_kept`
+// - to fill: `add`, `seal`, `mark`, `unmark` and `marked_terms`
+// - to shrink: `combine` and `forget`
+// - to ask: `search`
+// - to save and load: `to_bytes` and `from_bytes`
+//
+// The claims at the top of each are what it promises, in the words of definitions.stet. Two come up
+// often. `keeps_all_of` says that no record gets lost, and the `follows` family says that the
+// signatures and marks are still just those of the records that were added.
 
 pub module
 
@@ -73,6 +84,7 @@ pub type Index {
   claim @batches[@batches.size - 1].keeps_to(@bit_limit)
   claim marking.end_by(@marking.histories, @batches[@batches.size - 1].records.end)
 
+// Makes an empty index.
 pub fn Index.new(settings: Settings = Settings {}) -> Index {
   claim result.record_count() == 0 and result.first_kept() == 0 and result.settings == settings
   claim result.batches.size == 1 and result.batches[0].set_bits == 0
@@ -99,14 +111,16 @@ pub fn Index.record_count(self) -> Size { @open_batch().records.end }
 // The number of the first record that isn't forgotten. If they all are, that's the next to come.
 pub fn Index.first_kept(self) -> Size { @batches[0].records.start }
 
-fn Index.open_batch(self) -> Batch { @batches[@batches.size - 1] }
-
 // Adds the stream's next record, and returns its number. If the record would overcrowd the open
 // batch, it starts a new one. If it's too much even for an empty batch, it gets one to itself.
 pub fn Index.add(edit self, terms: [u64]) -> ignorable Size {
   claim result == old @record_count() and @record_count() == result + 1
+
+  // The record can be found at once, and nothing else is lost.
   claim @summarizes_all(result, terms) and @keeps_all_of(old self)
   claim every term: u64 { @is_marked(term) == (old self).is_marked(term) }
+
+  // The signatures gain just this record's bits.
   claim every stream: List<Entry> {
     every since: Size {
       if (old self).follows(stream, since) and (old self).is_next(stream, terms) {
@@ -213,6 +227,8 @@ pub fn Index.combine(
   claim identical(@marking, old @marking)
   claim @crowds_no_more_than(old self, max_fill_percent else @settings.max_fill_percent)
   claim result == old @batches.size - @batches.size
+
+  // Batches outside the range stay as they are, and so does one that's partly forgotten.
   claim every batch in @batches {
     (old @batches).has(batch) or (from <= batch.records.start and batch.records.end <= before)
   }
@@ -238,11 +254,6 @@ pub fn Index.combine(
   old_count - @batches.size
 }
 
-// The first batch that combining may touch. It passes over the oldest if that's partly forgotten.
-inline fn Index.first_combinable(self) -> Size {
-  if @is_partly_forgotten { 1 } else { 0 }
-}
-
 // Forgets the records before a number, and returns how many of them weren't forgotten already. The
 // rest keep their numbers. A batch that's only partly forgotten keeps its whole signature, and is
 // never combined.
@@ -252,11 +263,14 @@ pub fn Index.forget(edit self, before: Int) -> ignorable Size {
   claim @first_kept() == max(old @first_kept(), min(before, @record_count()))
   claim result == @first_kept() - old @first_kept() and @record_count() == old @record_count()
   claim if result == 0 { identical(self, old self) }
+
+  // Just the batches that are wholly forgotten go.
   claim @is_rest_of(old self)
   claim result == 0
     or @is_partly_forgotten()
       == any batch in old @batches { batch.records.start < @first_kept() < batch.records.end }
 
+  // Marks that have ended go too, but the kept records are summarized as they were.
   claim every term: u64 { @is_marked(term) == (old self).is_marked(term) }
   claim result == 0 or marking.reach_past(@marking.histories, @first_kept())
   claim every record in @first_kept()..@record_count() {
@@ -346,6 +360,7 @@ pub fn Index.to_bytes(self) -> List<u8> {
 
 // Reads what `to_bytes` wrote. The index carries on from record number `record_count()`.
 pub fn Index.from_bytes(saved: [u8]) -> Index fails Damaged {
+  // Whatever was saved loads, as the same index.
   claim every index: Index {
     if index.is_saved_as(saved) { succeeds and result.is_copy_of(index) }
   } by {
@@ -353,4 +368,11 @@ pub fn Index.from_bytes(saved: [u8]) -> Index fails Damaged {
   }
 
   decode(saved)
+}
+
+fn Index.open_batch(self) -> Batch { @batches[@batches.size - 1] }
+
+// The first batch that combining may touch. It passes over the oldest if that's partly forgotten.
+inline fn Index.first_combinable(self) -> Size {
+  if @is_partly_forgotten { 1 } else { 0 }
 }
