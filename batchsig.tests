@@ -1,13 +1,9 @@
+import ./helpers { bounds, found, terms }
+
 // A batch holds ten different terms, as long as no two share a bit, and 10 to 20 don't.
 const ten_terms = Settings { signature_bits: 1000, bits_per_term: 1, max_fill_percent: 1 }
 
-fn terms(from: Int, to: Int) -> List<u64> { List.filled_by(to - from, n => u64(from + n)) }
-
 expect Set.of(terms(10, 21).map(term => ten_terms.row(term, 0))).size == 11
-
-fn bounds(spans: [Span]) -> List<(Int, Int)> { spans.map(span => (Int(span.start), Int(span.end))) }
-
-fn Index.bounds(self) -> List<(Int, Int)> { bounds(@batches.map(batch => batch.records)) }
 
 test "records are numbered in order, even those with no terms" {
   var index = Index.new()
@@ -20,9 +16,9 @@ test "a batch may fill to its limit, and the record that would pass it starts th
   var index = Index.new(ten_terms)
   index.add(terms(10, 16))
   index.add(terms(16, 20))
-  expect index.bounds() == [(0, 2)] and index.batches[0].set_bits == 10
+  expect bounds(index) == [(0, 2)] and index.batches[0].set_bits == 10
   index.add(terms(19, 21))
-  expect index.bounds() == [(0, 2), (2, 3)] and index.batches[1].set_bits == 2
+  expect bounds(index) == [(0, 2), (2, 3)] and index.batches[1].set_bits == 2
 }
 
 test "repeated terms take no more room" {
@@ -30,7 +26,7 @@ test "repeated terms take no more room" {
   index.add(terms(10, 19))
   index.add(List.filled(50, u64(19)))
   for _ in 0..100 { index.add(terms(10, 20)) }
-  expect index.bounds() == [(0, 102)]
+  expect bounds(index) == [(0, 102)]
 }
 
 test "a record that's too large for any batch gets one to itself" {
@@ -38,7 +34,7 @@ test "a record that's too large for any batch gets one to itself" {
   index.add([1])
   index.add(terms(0, 50))
   index.add([1])
-  expect index.bounds() == [(0, 1), (1, 2), (2, 3)]
+  expect bounds(index) == [(0, 1), (1, 2), (2, 3)]
 }
 
 test "sealing never leaves an empty batch behind" {
@@ -47,10 +43,8 @@ test "sealing never leaves an empty batch behind" {
   index.add([])
   index.seal()
   index.seal()
-  expect index.bounds() == [(0, 1), (1, 1)]
+  expect bounds(index) == [(0, 1), (1, 1)]
 }
-
-fn Index.found(self, query: Query) -> List<(Int, Int)> { bounds(@search(query).spans) }
 
 // Makes an index with one sealed batch for each record.
 fn one_batch_each(records: [List<u64>], settings: Settings = Settings {}) -> Index {
@@ -65,40 +59,40 @@ fn one_batch_each(records: [List<u64>], settings: Settings = Settings {}) -> Ind
 
 test "a search needs all of the required terms, and one of each group of alternatives" {
   index = one_batch_each([[1, 2], [1, 3], [2, 3], [1, 4]])
-  expect index.found(Query { required: [1] }) == [(0, 1), (1, 2), (3, 4)]
-  expect index.found(Query { required: [1, 3] }) == [(1, 2)]
-  expect index.found(Query { alternatives: [[2, 4]] }) == [(0, 1), (2, 3), (3, 4)]
-  expect index.found(Query { required: [1], alternatives: [[2, 4]] }) == [(0, 1), (3, 4)]
-  expect index.found(Query { alternatives: [[1, 2], [3, 5]] }) == [(1, 2), (2, 3)]
-  expect index.found(Query { required: [5] }) == []
+  expect found(index, [1]) == [(0, 1), (1, 2), (3, 4)]
+  expect found(index, [1, 3]) == [(1, 2)]
+  expect found(index, [], [[2, 4]]) == [(0, 1), (2, 3), (3, 4)]
+  expect found(index, [1], [[2, 4]]) == [(0, 1), (3, 4)]
+  expect found(index, [], [[1, 2], [3, 5]]) == [(1, 2), (2, 3)]
+  expect found(index, [5]) == []
 }
 
 test "the open batch is searched with the sealed ones" {
   var index = one_batch_each([[1], [2]])
   index.add([1])
-  expect index.found(Query { required: [1] }) == [(0, 1), (2, 3)]
+  expect found(index, [1]) == [(0, 1), (2, 3)]
 }
 
 test "the empty query finds every record, and an empty group finds none" {
   index = one_batch_each([[1], []])
-  expect index.found(Query {}) == [(0, 1), (1, 2)]
-  expect index.found(Query { alternatives: [[]] }) == []
-  expect Index.new().found(Query {}) == []
+  expect found(index, []) == [(0, 1), (1, 2)]
+  expect found(index, [], [[]]) == []
+  expect found(Index.new(), []) == []
 }
 
 test "one search covers thousands of batches" {
   records: List<List<u64>> = List.filled_by(3000, n => [u64(n % 1000)])
   index = one_batch_each(records, Settings { signature_bits: 512 })
-  expect index.found(Query { required: [63] }) == [(63, 64), (1063, 1064), (2063, 2064)]
-  expect index.found(Query { required: [999] }) == [(999, 1000), (1999, 2000), (2999, 3000)]
+  expect found(index, [63]) == [(63, 64), (1063, 1064), (2063, 2064)]
+  expect found(index, [999]) == [(999, 1000), (1999, 2000), (2999, 3000)]
 }
 
 test "sparse neighbors are combined as far as they fit, and their records are still found" {
   var index = one_batch_each([terms(10, 15), terms(13, 20), [20], [10]], ten_terms)
   expect index.combine(before: 4) == 2
-  expect index.bounds() == [(0, 2), (2, 4), (4, 4)]
-  expect index.found(Query { required: [19] }) == [(0, 2)]
-  expect index.found(Query { required: [10] }) == [(0, 2), (2, 4)]
+  expect bounds(index) == [(0, 2), (2, 4), (4, 4)]
+  expect found(index, [19]) == [(0, 2)]
+  expect found(index, [10]) == [(0, 2), (2, 4)]
   expect index.combine(before: 4) == 0
   expect index.combine(before: 4, max_fill_percent: 2) == 1
 }
@@ -111,7 +105,7 @@ test "only batches that lie wholly in the range are combined" {
   }
 
   expect index.combine(before: 7, from: 1) == 1
-  expect index.bounds() == [(0, 2), (2, 6), (6, 8), (8, 10), (10, 10)]
+  expect bounds(index) == [(0, 2), (2, 6), (6, 8), (8, 10), (10, 10)]
 }
 
 test "the open batch is never combined, and goes on filling afterward" {
@@ -119,8 +113,8 @@ test "the open batch is never combined, and goes on filling afterward" {
   index.add([500])
   expect index.combine(before: Int.max_value(), from: Int.min_value()) == 199
   expect index.add([501]) == 201
-  expect index.found(Query { required: [500, 501] }) == [(200, 202)]
-  expect index.found(Query { required: [0, 199] }) == [(0, 200)]
+  expect found(index, [500, 501]) == [(200, 202)]
+  expect found(index, [0, 199]) == [(0, 200)]
 }
 
 test "marked terms are listed once each, in ascending order" {
@@ -160,5 +154,5 @@ test "pairs count toward crowding, so they can give a record a batch to itself" 
   index.add([1])
   index.add([u64(9)] + terms(1000, 3000))
   index.add([2])
-  expect index.bounds() == if is_marked { [(0, 1), (1, 2), (2, 3)] } else { [(0, 3)] }
+  expect bounds(index) == if is_marked { [(0, 1), (1, 2), (2, 3)] } else { [(0, 3)] }
 }

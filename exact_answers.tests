@@ -2,10 +2,7 @@
 // plain version to compare their estimates with.
 
 import ./batchsig { Index, Query, Settings, Span }
-
-fn terms(first: Int, last: Int) -> List<u64> {
-  List.filled_by(last - first + 1, n => u64(first + n))
-}
+import ./helpers { terms }
 
 // Each batch has one more term than the one before, so they range from sparse to crowded.
 fn stream(has_marks: Bool) -> Index {
@@ -50,8 +47,8 @@ test "groups, with pairs" {
 
 test "long groups, with pairs" {
   index = stream(has_marks: true)
-  expect answer(index, [0], [terms(20, 69)]) == (171, 77_244, "11.9581")
-  expect answer(index, [], [[0, 1], terms(20, 69), terms(25, 74)]) == (188, 94_737, "48.0703")
+  expect answer(index, [0], [terms(20, 70)]) == (171, 77_244, "11.9581")
+  expect answer(index, [], [[0, 1], terms(20, 70), terms(25, 75)]) == (188, 94_737, "48.0703")
 }
 
 test "pairs, after forgetting, combining and loading" {

@@ -2,30 +2,7 @@
 
 import codec
 import ./batchsig { Index, Leads, Query, Settings }
-
-type Step = add(List<u64>) | seal | mark(u64) | unmark(u64)
-
-fn index_of(steps: [Step]) -> Index {
-  var index = Index.new()
-  for step in steps {
-    match step {
-      :add(terms) => index.add(terms)
-      :seal => index.seal()
-      :mark(term) => index.mark(term)
-      :unmark(term) => index.unmark(term)
-    }
-  }
-
-  index
-}
-
-fn bounds(index: Index) -> List<(Int, Int)> {
-  index.batches.map(batch => (Int(batch.records.start), Int(batch.records.end)))
-}
-
-fn found(index: Index, required: List<u64>) -> List<(Int, Int)> {
-  index.search(Query { required }).spans.map(span => (Int(span.start), Int(span.end)))
-}
+import ./helpers { Step, bounds, found, index_of }
 
 fn three_batches() -> Index {
   index_of([:add([1]), :add([2]), :seal, :add([1]), :add([3]), :seal, :add([1]), :add([2])])

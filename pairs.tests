@@ -2,33 +2,7 @@
 
 import codec
 import ./batchsig { Index, Query }
-
-type Step = add(List<u64>) | seal | mark(u64) | unmark(u64)
-
-fn apply(edit index: Index, steps: [Step]) {
-  for step in steps {
-    match step {
-      :add(terms) => index.add(terms)
-      :seal => index.seal()
-      :mark(term) => index.mark(term)
-      :unmark(term) => index.unmark(term)
-    }
-  }
-}
-
-fn index_of(steps: [Step]) -> Index {
-  var index = Index.new()
-  apply(edit index, steps)
-  index
-}
-
-fn found(
-  index: Index,
-  required: List<u64>,
-  alternatives: List<List<u64>> = [],
-) -> List<(Int, Int)> {
-  index.search(Query { required, alternatives }).spans.map(span => (Int(span.start), Int(span.end)))
-}
+import ./helpers { Step, apply, found, index_of }
 
 test "a batch is passed over if a marked term never came with another that's required" {
   var index = index_of([:mark(9)]), unmarked = Index.new()
