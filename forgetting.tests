@@ -1,8 +1,7 @@
 // Small cases of forgetting, at the default settings.
 
-import codec
 import ./batchsig { Index, Leads, Query, Settings }
-import ./helpers { Step, bounds, found, index_of }
+import ./helpers { Step, bounds, found, index_of, marked_after_one, partly_forgotten_while_open }
 
 fn three_batches() -> Index {
   index_of([:add([1]), :add([2]), :seal, :add([1]), :add([3]), :seal, :add([1]), :add([2])])
@@ -60,18 +59,6 @@ test "an open batch that's partly forgotten goes on filling" {
   expect found(index, [2]) == [(5, 7)] and found(index, [3]) == [(5, 7)]
 }
 
-// Its oldest batch lost a record while it was still open.
-fn partly_forgotten_while_open() -> Index {
-  var index = index_of([:add([1]), :add([2])])
-  index.forget(before: 1)
-  for term in 3..=6 {
-    index.add([u64(term)])
-    index.seal()
-  }
-
-  index
-}
-
 test "combining leaves a partly forgotten batch alone, and combines the others" {
   var index = partly_forgotten_while_open()
   if each(true, false) { index = Index.from_bytes(index.to_bytes()) }
@@ -93,35 +80,6 @@ test "a combined batch can be partly forgotten too" {
   index.seal()
   expect index.combine(before: 5, from: 0) == 1 and bounds(index) == [(2, 5), (5, 5)]
   expect found(index, [1]) == []
-}
-
-// What the package saved for `partly_forgotten_while_open` before it kept whether a batch is partly
-// forgotten.
-fn saved_before_partly_forgotten() -> List<u8> {
-  var tile = List.filled(32_768 * 8, u8(0))
-  for row in [299, 1350, 3455, 3676, 5124, 8368, 10691, 10728] { tile[row * 8] = 1 }
-  for row in [11640, 12273, 13044, 19050, 19479, 21929, 24298, 24311] { tile[row * 8] = 1 }
-  for row in [27090, 27135, 27536, 28101, 28381, 29573, 31783, 32740] { tile[row * 8] = 1 }
-  for row in [838, 2835, 8392, 12648, 19165, 20058, 24110, 25216] { tile[row * 8] = 2 }
-  for row in [13275, 17158, 19793, 19974, 20782, 24999, 27274, 31811] { tile[row * 8] = 4 }
-  for row in [6005, 9326, 14496, 22664, 23123, 23964, 26076, 31058] { tile[row * 8] = 8 }
-  hex = "850e13d8135982c090dca183362f82e6e2f919008008183245030405060660015a000004"
-
-  concat([codec.from_hex(hex) else panic("it's in hex"), tile, [0xa2, 0xce, 0x5a, 0xd5]])
-}
-
-test "in an index from before that was kept, a batch is only partly forgotten once it loses more" {
-  var index = Index.from_bytes(saved_before_partly_forgotten())
-  expect index.batches == partly_forgotten_while_open().batches
-    and index.to_bytes() == saved_before_partly_forgotten()
-  expect index.forget(before: 1) == 0
-  expect index.combine(before: 5, from: 0) == 2 and bounds(index) == [(1, 5), (5, 6), (6, 6)]
-  index.forget(before: 2)
-  expect index.combine(before: 6, from: 0) == 0
-}
-
-fn marked_after_one() -> Index {
-  index_of([:add([1, 9]), :seal, :mark(9), :add([1]), :add([2, 9]), :seal, :add([1, 9])])
 }
 
 test "a saved index remembers what was forgotten, and marked terms stay marked" {
@@ -148,27 +106,6 @@ test "a batch is paired once the records from before its mark are forgotten" {
 test "a mark that covers neither end of a batch isn't saved" {
   index = index_of([:add([1]), :mark(9), :add([2]), :unmark(9), :add([3])])
   expect index.to_bytes() == index_of([:add([1]), :add([2]), :add([3])]).to_bytes()
-}
-
-// What the package saved for `marked_after_one` before there was forgetting. It's mostly zeros.
-fn saved_before_forgetting() -> List<u8> {
-  var tile = List.filled(32_768 * 8, u8(0))
-  for row in [299, 3676, 5124, 9532, 10728, 11640, 11880, 12273] { tile[row * 8] = 7 }
-  for row in [16680, 18364, 23559, 23938, 24298, 24657, 28101, 31788] { tile[row * 8] = 7 }
-  for row in [795, 2782, 8368, 15349, 15764, 17864, 19050, 21929] { tile[row * 8] = 2 }
-  for row in [24311, 27536, 28381, 28686, 30874, 31783, 32523, 32740] { tile[row * 8] = 2 }
-  for row in [335, 781, 1838, 4430, 6320, 16592, 17400, 30140] { tile[row * 8] = 4 }
-  hex = "840e13d8135982dca183362f82e6e2f9190080081832430103046209829e221b8ba102241ff4610100e0"
-    + "5a000004"
-
-  concat([codec.from_hex(hex) else panic("it's in hex"), tile, [0x3c, 0x5a, 0x9e, 0x6d]])
-}
-
-test "an index from before there was forgetting loads with nothing forgotten" {
-  expect marked_after_one().to_bytes() == saved_before_forgetting()
-  var index = Index.from_bytes(saved_before_forgetting())
-  expect index.first_kept() == 0 and found(index, [1, 9]) == [(0, 1), (3, 4)]
-  expect index.forget(before: 3) == 3 and found(index, [9]) == [(3, 4)]
 }
 
 // Numbers from 256 to 65,535 are all saved in as many bytes, so the sizes can be compared.

@@ -40,3 +40,20 @@ pub fn found(
 }
 
 fn ends_of(span: Span) -> (Int, Int) { (span.start, span.end) }
+
+// saving.tests has the bytes that earlier versions saved for this index and the next.
+pub fn marked_after_one() -> Index {
+  index_of([:add([1, 9]), :seal, :mark(9), :add([1]), :add([2, 9]), :seal, :add([1, 9])])
+}
+
+// Its oldest batch lost a record while it was still open.
+pub fn partly_forgotten_while_open() -> Index {
+  var index = index_of([:add([1]), :add([2])])
+  index.forget(before: 1)
+  for term in 3..=6 {
+    index.add([u64(term)])
+    index.seal()
+  }
+
+  index
+}

@@ -1,6 +1,5 @@
 // Small searches with marks, at the default settings.
 
-import codec
 import ./batchsig { Index, Query }
 import ./helpers { Step, apply, found, index_of }
 
@@ -66,25 +65,6 @@ test "a saved index keeps its marks, and what each batch is paired for" {
   expect loaded.marked_terms() == [9] and loaded.search(query) == index.search(query)
   loaded.add([9, 1])
   expect found(loaded, [1, 9]) == [(0, 2), (6, 8), (8, 11)]
-}
-
-// What the package saved for [1, 9], seal, [1], [2, 9] before there were marks. It's mostly zeros.
-fn saved_before_marks() -> List<u8> {
-  var tile = List.filled(32_768 * 8, u8(0))
-  for row in [299, 3676, 5124, 9532, 10728, 11640, 11880, 12273] { tile[row * 8] = 3 }
-  for row in [16680, 18364, 23559, 23938, 24298, 24657, 28101, 31788] { tile[row * 8] = 3 }
-  for row in [8368, 19050, 21929, 24311, 27536, 28381, 31783, 32740] { tile[row * 8] = 2 }
-  start = codec.from_hex("830e13d813dca183362f82e6e2f91900800818324201035a000004")
-    else panic("it's in hex")
-  concat([start, tile, [0xd4, 0x66, 0x5f, 0x57]])
-}
-
-test "an index from before there were marks has none, and its batches aren't paired" {
-  expect index_of([:add([1, 9]), :seal, :add([1]), :add([2, 9])]).to_bytes() == saved_before_marks()
-  var index = Index.from_bytes(saved_before_marks())
-  expect index.marked_terms() == []
-  apply(edit index, [:mark(9), :seal, :add([1]), :add([2, 9])])
-  expect found(index, [1, 9]) == [(0, 1), (1, 3)]
 }
 
 test "a record that starts a batch pairs it, though its mark came too late for the one before" {
