@@ -2,10 +2,9 @@
 // of records in each. To see that memory stops growing, compare a short run's peak with a long
 // one's.
 import batchsig { Index }
+import ../test/terms { term }
 
 const kept_days = 30
-
-fn term(field: u64, value: Int) -> u64 { (field << 56) | u64(value) }
 
 // Each of a day's 24 jobs is marked while it runs, and is in one record in a thousand.
 fn add_day(edit index: Index, records: Int) {

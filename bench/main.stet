@@ -1,21 +1,10 @@
 // Times an index with the default settings on a made-up log. The argument is the number of records,
 // which defaults to ten million.
 import batchsig { Index, Query }
+import ../test/request_log { level, terms_of }
+import ../test/terms { id }
 
 const queries = 1000
-
-// Each record has a level, a host, a path, a user and a request id. The top byte tells them apart.
-fn term(field: u64, value: Int) -> u64 { (field << 56) | u64(value) }
-
-fn terms_of(record: Int) -> [u64; 5] {
-  [
-    term(1, record % 4),
-    term(2, record % 50),
-    term(3, record * 31 % 200),
-    term(4, record / 10 % 100_000),
-    term(5, record),
-  ]
-}
 
 fn time_searches(index: Index, name: Str, query: fn(Int) -> Query) {
   var spans = 0, false_leads = 0.0
@@ -50,14 +39,14 @@ fn main() -> u8 {
   Console.print("{records} records in {index.batches.size} batches: {Clock.monotonic() - start}")
 
   step = records / queries
-  time_searches(index, "an absent id", n => Query { required: [term(5, records + n)] })
-  time_searches(index, "one id", n => Query { required: [term(5, n * step)] })
+  time_searches(index, "an absent id", n => Query { required: [id(records + n)] })
+  time_searches(index, "one id", n => Query { required: [id(n * step)] })
   time_searches(index, "a whole record", n => Query { required: terms_of(n * step).list() })
   time_searches(index, "any of ten ids", n => {
-    Query { alternatives: [List.filled_by(10, k => term(5, (n * step + k * 7919) % records))] }
+    Query { alternatives: [List.filled_by(10, k => id((n * step + k * 7919) % records))] }
   })
 
-  time_searches(index, "a level, in every batch", n => Query { required: [term(1, n % 4)] })
+  time_searches(index, "a level, in every batch", n => Query { required: [level(n)] })
 
   combine_start = Clock.monotonic()
   removed = index.combine(before: records, max_fill_percent: 80)

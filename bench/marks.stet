@@ -1,20 +1,9 @@
 // Times what marks cost, in adding and in searching.
 import batchsig { Index, Query }
+import ../test/marked_log { error, host, ok, terms_of }
+import ../test/terms { id, user }
 
 const records = 10_000_000
-
-fn term(field: u64, value: Int) -> u64 { (field << 56) | u64(value) }
-
-fn host(number: Int) -> u64 { term(2, number % 200) }
-
-const ok = term(1, 0)
-const error = term(1, 1)
-
-// One record in 499 is an error. Each id is in one record, and each user in a hundred.
-fn terms_of(record: Int) -> [u64; 5] {
-  status = if record % 499 == 0 { error } else { ok }
-  [term(5, record), status, host(record), term(3, record % 7), term(4, record / 10 % 100_000)]
-}
 
 // Each record has the first `width` of its terms.
 fn filled(name: Str, marked: [u64], width: Size = 5) -> Index {
@@ -45,12 +34,8 @@ fn main() {
   search(filled("no marks", []))
   search(filled("a mark on the error status", [error]))
   _ = filled("a mark on the other status", [ok])
-  _ = filled("marks on 1,000 users", List.filled_by(1000, n => term(4, n * 100)))
-  _ = filled("marks on 1,000 ids", List.filled_by(1000, n => term(5, n * 9973)))
+  _ = filled("marks on 1,000 users", List.filled_by(1000, n => user(n * 100)))
+  _ = filled("marks on 1,000 ids", List.filled_by(1000, n => id(n * 9973)))
   _ = filled("no marks, and only ids", [], width: 1)
-  _ = filled(
-    "marks on 1,000 ids, and only ids",
-    List.filled_by(1000, n => term(5, n * 9973)),
-    width: 1,
-  )
+  _ = filled("marks on 1,000 ids, and only ids", List.filled_by(1000, n => id(n * 9973)), width: 1)
 }

@@ -1,7 +1,8 @@
 // Asks which of 100,000 ids had an error, in a log of 100 million records. It takes over a minute
 // as a script, so build it and run it by hand. test/failed_ids.stet is a smaller one.
 import batchsig { Query }
-import ../test/marked_log { check_spans, error, filled, id }
+import ../test/marked_log { check_spans, error, filled }
+import ../test/terms { id }
 import ../test/usage { Usage }
 
 fn main() {

@@ -1,26 +1,18 @@
 // Compares the estimate of false leads with the truth, at the default settings. README.md gives
 // these figures, so change it along with them.
 import batchsig { Index, Percent, Query }
+import ./request_log
+import ./terms { id, term }
 
-fn term(field: u64, value: Int) -> u64 { (field << 56) | u64(value) }
-
-fn id(number: Int) -> u64 { term(5, number) }
-
-// A service's log is that of bench/main.stet, where 254 terms are in every batch. In the last
-// stream, half of a batch's terms are.
+// A service's log is that of request_log.stet. In the last stream, half of a batch's terms are in
+// every batch.
 type Stream = service | ids_only | half_common
 
 fn Stream.terms(self, record: Int) -> List<u64> {
   match self {
     :ids_only => [id(record)]
     :half_common => [term(1, record % 1400), id(record)]
-    :service => [
-      term(1, record % 4),
-      term(2, record % 50),
-      term(3, record * 31 % 200),
-      term(4, record / 10 % 100_000),
-      id(record),
-    ]
+    :service => request_log.terms_of(record).list()
   }
 }
 

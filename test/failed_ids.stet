@@ -1,7 +1,8 @@
 // Asks which of 100,000 ids had an error, as slow/failed_ids.stet does in ten times the records.
 // Keeping just one bit for each id in each batch would take 51 MiB, besides the index's 17.
 import batchsig { Query }
-import ./marked_log { check_spans, error, filled, id }
+import ./marked_log { check_spans, error, filled }
+import ./terms { id }
 import ./usage { Usage }
 
 fn main() {

@@ -1,7 +1,8 @@
 // Times queries that repeat a few terms in many groups, when some of those terms are marked.
 import batchsig { Index, Query }
 import random
-import ./marked_log { check_spans, filled, host, id, user }
+import ./marked_log { check_spans, filled, host }
+import ./terms { id, user }
 import ./usage { Usage }
 
 const records = 10_000_000

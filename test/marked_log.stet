@@ -1,24 +1,22 @@
-// The log on which README.md times marks, which is that of bench/marks.stet.
+// A made-up log to mark terms in, for bench/marks.stet and the scripts that limit what marks cost.
 import batchsig { Index, Leads }
+import ./terms { id, term, user }
 
-fn term(field: u64, value: Int) -> u64 { (field << 56) | u64(value) }
-
+pub const ok = term(1, 0)
 pub const error = term(1, 1)
 
-pub fn host(number: Int) -> u64 { term(2, number) }
+pub fn host(number: Int) -> u64 { term(2, number % 200) }
 
-pub fn user(number: Int) -> u64 { term(4, number) }
-
-pub fn id(number: Int) -> u64 { term(5, number) }
+// One record in 499 is an error. Each id is in one record, and each user in ten of every million.
+pub fn terms_of(record: Int) -> [u64; 5] {
+  status = if record % 499 == 0 { error } else { ok }
+  [id(record), status, host(record), term(3, record % 7), user(record / 10 % 100_000)]
+}
 
 pub fn filled(records: Int, marked: [u64]) -> Index {
   var index = Index.new()
   for each_term in marked { index.mark(each_term) }
-  for n in 0..records {
-    status = if n % 499 == 0 { error } else { term(1, 0) }
-    index.add([id(n), status, host(n % 200), term(3, n % 7), user(n / 10 % 100_000)])
-  }
-
+  for record in 0..records { index.add(terms_of(record)) }
   index
 }
 
