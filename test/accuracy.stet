@@ -1,4 +1,4 @@
-// Compares the estimate of false leads with the truth, at the default settings. README.md gives
+// Compares the estimate of false leads with the truth, at the default settings. FIGURES.md gives
 // these figures, so change it along with them.
 import batchsig { Index, Percent, Query }
 import ./request_log

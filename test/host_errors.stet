@@ -1,4 +1,4 @@
-// Searches a log for each host's errors, with and without a mark on the error status. README.md
+// Searches a log for each host's errors, with and without a mark on the error status. FIGURES.md
 // gives these figures, so change it along with them.
 import batchsig { Index, Query, Span }
 
@@ -71,6 +71,6 @@ fn main() {
 
   common = totals_of("the other status marked", filled([ok]))
   if (marked.batches, marked.spans, common.batches) != (762, 4634, 1639) {
-    panic("README.md's figures are out of date")
+    panic("FIGURES.md's figures are out of date")
   }
 }

@@ -1,5 +1,5 @@
 // Keeps the last 10 of 100 days, and compares that with an index that only ever had those 10.
-// README.md gives these figures, so change it along with them.
+// FIGURES.md gives these figures, so change it along with them.
 import batchsig { Index, Query, Span }
 
 const per_day = 100_000
@@ -43,7 +43,7 @@ fn main() {
   }
 
   if (whole.batches.size - 1, saved.size / 100_000, whole_size / 100_000) != (3600, 15, 149) {
-    panic("README.md's figures are out of date")
+    panic("FIGURES.md's figures are out of date")
   }
 
   compare_searches(index, fresh)
