@@ -36,8 +36,8 @@ A record is a list of terms, and a term is any u64, such as a word's hash or an 
 | `seal()` | Ends the open batch early, as at the end of a file or a day. |
 | `search(query)` | Returns `spans`, one for each batch that might hold a match, and the estimate `false_leads`. |
 | `query.matches(terms)` | Tests one record exactly. |
-| `mark(term)`, `unmark(term)`, `marked_terms()` | Mark a term from the next record on, unmark it, and list those that are marked. |
-| `combine(before, from, max_fill_percent)` | Joins sparse sealed neighbors within records `from..before`, and returns how many batches that saved. Only `before` is needed. |
+| `mark(term)`, `unmark(term)`, `marked_terms()` | Mark a term from the next record on, unmark it, and list those that are marked, in ascending order. |
+| `combine(before, from, max_fill_percent)` | Joins sparse sealed neighbors within records `from..before`, and returns how many batches that saved. Only `before` is needed, and the fill defaults to the index's own. |
 | `forget(before)` | Forgets the records before a number, and returns how many it forgot. The rest keep their numbers. |
 | `batches`, `first_kept()`, `record_count()` | Give the batches with the open one last, the first kept record, and the number of records ever added. |
 | `to_bytes()`, `Index.from_bytes(saved)` | Save and load the whole index. Loading fails with `Damaged` if the bytes were changed. |
