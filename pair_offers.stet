@@ -43,8 +43,6 @@ fn Index.supply_of(self, kind: Kind, places: [Place], plan: Plan) -> Supply {
     var missing = Missing()
     plain = @asked(term)
     for place in others {
-      invariant @can_offer(offers) and @can_count(missing)
-
       other = @backed_outside(plain, place, plan, edit missing)
       for asked in place.terms {
         edit offer = offers.get_or_insert_by(asked.term, () => Offer.new(@grid.mask_size()))

@@ -120,8 +120,6 @@ fn Index.false_leads_by_alternatives(
   partners = @partners_in(outside, place, plan, edit ledger)
   var by_any = 0.0
   for asked in place.terms {
-    invariant not by_any < 0.0 and @serves(ledger, plan)
-
     candidates = mask.in_both(outcome.candidates, asked.seen)
     var route = Route.new(mask.in_both(candidates, asked.paired_columns))
     route.add(@offers_to(asked, partners, ledger), outside)

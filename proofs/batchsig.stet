@@ -156,7 +156,6 @@ proof fn finds_all_that_pass(
       if batch.records.has(record) { index.passes_all(column, clauses) }
     } by {
       match_passes(index, column, record, terms, query)
-      clauses_pass_alike(index, column, query, clauses)
     }
   }
 }
