@@ -62,17 +62,18 @@ These hold for any settings and records, and any order of calls. The claims are 
 
 - Once a record is added, every query that it matches returns a span that holds it, until it's forgotten. After that, no span holds it.
 - A search returns exactly the batches that have records and whose signatures fit the query, with the pairs that they need. They're whole, in order and once each.
+- `false_leads` is from zero to the number of spans, because every search caps it there.
 - The batches cover the kept records with no gaps or overlaps. A signature has just the bits of its own records, though the oldest may keep those of forgotten ones.
 - No batch is fuller than the settings or a call of `combine` allowed, unless it has just one record. `add` seals a batch only when it has to for that.
-- `combine` changes only sealed batches within its range, and never adds to a partly forgotten one. It leaves no other two neighbors there that would fit together.
+- `combine` changes only sealed batches within its range, and never adds to a partly forgotten one. Apart from that one, it leaves no two neighbors there that would fit together.
 - `forget` drops just the batches that are wholly forgotten, and `mark` and `unmark` change no batch. `marked_terms` lists just the terms that are marked.
-- What `to_bytes` returns always loads, with the same settings, batches, signatures and marks. Other bytes that load give batches with no gaps or overlaps, but their signatures are taken on trust.
+- What `to_bytes` returns always loads, with the same settings, batches, signatures and marks. Other bytes that load give batches with no gaps or overlaps, but their signatures, marks and crowding are taken on trust.
 - The package's own code never reads out of range or overflows. It does check as it runs, and panics, if there are more than 2^56 records, batches or terms of a query, or the saved bytes wouldn't fit in a list.
 
 ## What's only tested
 `stet test --scripts` runs the tests, many of which compare the index with a plain model that keeps every record.
 
-- Every search caps `false_leads` at the number of spans, and it's proved not to be negative. How near it is to the truth is only tested, and so is that a group which adds nothing leaves it alone.
+- Tests compare `false_leads` with the truth, and show that a group which adds nothing leaves it alone.
 - The proofs would hold for any choice of bits. Tests show that false leads are rare, and that the bits of a term or a pair never change.
 - Tests show that damaged bytes are refused, and that every earlier format is still read and written.
 - Tests show that `combine` goes from the oldest batch.

@@ -82,8 +82,9 @@ pub fn along(route: Route, bands: Bands, open: Batch, found: [u64]) -> F64 {
   })
 }
 
-// `sizes` has the batches that failed the clauses. `by_size` is given some members that clauses
-// share and a mask of batches that lacked them, and sorts those by how many terms that is in each.
+// Estimates the false leads of a query or a route. `sizes` has the batches that failed its clauses.
+// `by_size` takes some members that the clauses share, and a mask of batches that lacked them. It
+// sorts those batches by how many terms the members count as there.
 inline fn from_near_misses<Member: Key + Plain>(
   bands: Bands,
   tallies: [Tally],

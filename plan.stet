@@ -137,11 +137,11 @@ spec fn Asked.has_size(self, size: Int) -> Bool {
 }
 
 // Whether each of the terms is either paired or plain, and there are no others.
-spec fn Index.sorts(self, terms: [u64], paired: [Asked], plain: [u64]) -> Bool {
-  (every asked in paired { @knows(asked) and terms.has(asked.term) })
-    and (every term in plain { @is_never_paired(term) and terms.has(term) })
+spec fn Index.sorts(self, terms: [u64], paired_terms: [Asked], plain_terms: [u64]) -> Bool {
+  (every asked in paired_terms { @knows(asked) and terms.has(asked.term) })
+    and (every term in plain_terms { @is_never_paired(term) and terms.has(term) })
     and every term in terms {
-      plain.has(term) or any asked in paired { asked.term == term }
+      plain_terms.has(term) or any asked in paired_terms { asked.term == term }
     }
 }
 
