@@ -15,6 +15,7 @@
 12. Combining never adds to a partly forgotten batch, whatever I save or load.
 13. Repeating a term in a record, or adding a group that holds all of another group's terms, changes no answer, but for rounding in the estimate. Without pairs, though, the order of overlapping groups may shift the estimate a little, and of two groups with the same terms, the first is the one that counts.
 14. A long group of unmarked alternatives doesn't take memory for each of them in each batch.
+15. Saving takes room for its bytes twice, and for just one more copy of the marks, whatever has been forgotten.
 
 ## Other rules
 **Records and searches**
