@@ -28,7 +28,7 @@ import ./batch as batching
 import ./combining
 import ./counts { Counts }
 import ./estimate { Clause }
-import ./formats { SavedIndex }
+import ./formats { Header, SavedIndex }
 import ./grid { Grid }
 import ./kinds
 import ./layout

@@ -14,8 +14,7 @@ Damaged is Shown {
   fn text(self) -> Text { "these bytes aren't a whole, undamaged index" }
 }
 
-// The newest format, which reads the earlier ones too. All of its fields but `tiles` are its
-// header.
+// The newest format, which reads the earlier ones too.
 pub data SavedIndex {
   settings: Settings,
   first: Size = 0,                    // The first kept record.
@@ -44,8 +43,24 @@ data SavedIndexV3 is Bytes {
   tiles: [u8],
 }
 
-// Returns the bytes of an index up to those of its tiles. `header` is the index with no tiles.
-pub fn before_tiles(header: SavedIndex, tiles_size: Size) -> List<u8> {
+// All of a SavedIndex but its tiles. It only borrows the marks, which can be most of an index.
+pub data Header {
+  settings: Settings,
+  first: Size,
+  is_partly_forgotten: Bool,
+  ends: List<Size>,
+  marked: read Histories,
+}
+
+// A format has to own its marks, but an optimized build leaves out a copy that's only read. So pass
+// this straight to `bytes.encode`, and don't keep it.
+inline fn Header.with_tiles(self, tiles: [u8]) -> SavedIndex {
+  Header { settings, first, is_partly_forgotten, ends, marked } = self
+  SavedIndex { settings, first, is_partly_forgotten, ends, marked: copy marked, tiles }
+}
+
+// Returns the bytes of an index up to those of its tiles.
+pub fn before_tiles(header: Header, tiles_size: Size) -> List<u8> {
   var out = encode_earliest(header)
 
   // A run of bytes starts with its size, which is written as a number is, but for its kind.
@@ -56,10 +71,11 @@ pub fn before_tiles(header: SavedIndex, tiles_size: Size) -> List<u8> {
   out
 }
 
-fn encode_earliest(index: SavedIndex) -> List<u8> {
-  SavedIndex { settings, first, is_partly_forgotten, ends, marked, tiles } = index
+fn encode_earliest(header: Header) -> List<u8> {
+  Header { settings, first, is_partly_forgotten, ends, marked } = header
+  tiles: [u8] = []
   if is_partly_forgotten {
-    bytes.encode(index)
+    bytes.encode(header.with_tiles(tiles))
   } else if first > 0 {
     bytes.encode(SavedIndexV3 { settings, first, ends, marked: copy marked, tiles })
   } else if not marked.is_empty() {
@@ -70,21 +86,32 @@ fn encode_earliest(index: SavedIndex) -> List<u8> {
 }
 
 // Fills in the checksum, for which `out` has room after the tiles.
-pub fn finish(take out: List<u8>, take header: SavedIndex, tiles_start: Size) -> List<u8> {
+pub fn finish(take out: List<u8>, header: Header, tiles_start: Size) -> List<u8> {
   require tiles_start + 4 <= out.size
-  claim unwrap(result) == SavedIndex { ..header, tiles: out[tiles_start..out.size - 4] }
+  claim unwrap(result) == header.with_tiles(out[tiles_start..out.size - 4])
 
   // `before_tiles` relies on a detail of the format that can't be proved, so its work is read back.
   // That's quick, since the tiles are only borrowed. If it's wrong, they're copied the plain way.
   var saved = take out
-  index = SavedIndex { ..header, tiles: saved[tiles_start..saved.size - 4] }
-  if bytes.try_decode<SavedIndex>(saved[..saved.size - 4]) != index {
-    saved = concat([bytes.encode(index), [0, 0, 0, 0]])
+  tiles = saved[tiles_start..saved.size - 4]
+  if not reads_as(saved[..saved.size - 4], header, tiles) {
+    saved = concat([bytes.encode(header.with_tiles(tiles)), [0, 0, 0, 0]])
   }
 
   end = saved.size - 4
   saved.store_le32(end, crc.crc32(0, saved[..end]))
   saved
+}
+
+// This goes field by field, so that it needn't copy the marks into a SavedIndex to compare with.
+inline fn reads_as(body: [u8], header: Header, tiles: [u8]) -> Bool {
+  bytes.try_decode<SavedIndex>(body) is some(index)
+    and index.settings == header.settings
+    and index.first == header.first
+    and index.is_partly_forgotten == header.is_partly_forgotten
+    and index.ends == header.ends
+    and index.marked == header.marked
+    and index.tiles == tiles
 }
 
 // Reads bytes of any format, if their checksum is good.

@@ -71,8 +71,8 @@ test "no record joins a loaded open batch that its first has overcrowded" {
   expect index.batches.map(batch => batch.records.size()) == [1, 1]
 }
 
-fn header_of(first: Size, is_partly_forgotten: Bool, take marked: Histories) -> SavedIndex {
-  SavedIndex { settings: small, first, is_partly_forgotten, ends: [3, 700], marked, tiles: [] }
+fn header_of(first: Size, is_partly_forgotten: Bool, marked: Histories) -> Header {
+  Header { settings: small, first, is_partly_forgotten, ends: [3, 700], marked }
 }
 
 test "the tiles are introduced as each format would do it, at any size" {
@@ -84,24 +84,34 @@ test "the tiles are introduced as each format would do it, at any size" {
   expect before_tiles(header_of(0, false, marked), tiles.size) == v2[..v2.size - tiles.size]
   v3 = bytes.encode(SavedIndexV3 { settings: small, first: 2, ends: [3, 700], marked, tiles })
   expect before_tiles(header_of(2, false, marked), tiles.size) == v3[..v3.size - tiles.size]
-  newest = bytes.encode(SavedIndex { ..header_of(2, true, marked), tiles })
+  newest = bytes.encode(SavedIndex {
+    settings: small,
+    first: 2,
+    is_partly_forgotten: true,
+    ends: [3, 700],
+    marked,
+    tiles,
+  })
+
   expect before_tiles(header_of(2, true, marked), tiles.size) == newest[..newest.size - tiles.size]
 }
 
 test "tiles that were introduced wrongly are saved the plain way" {
   tiles = List.filled_by(64, at => u8(at))
-  header = header_of(1, true, history_of_9(History { unmarked_from: 2 }))
+  marked = history_of_9(History { unmarked_from: 2 })
+  header = header_of(1, true, marked)
   start = each(
     before_tiles(header, 64),
     before_tiles(header, 63),
-    before_tiles(SavedIndex { ..header, ends: [4, 700] }, 64),
-    before_tiles(SavedIndex { ..header, marked: Map() }, 64),
-    before_tiles(SavedIndex { ..header, first: 0 }, 64),
-    before_tiles(SavedIndex { ..header, is_partly_forgotten: false }, 64),
+    before_tiles(Header { ..header, settings: Settings {} }, 64),
+    before_tiles(Header { ..header, ends: [4, 700] }, 64),
+    before_tiles(Header { ..header, marked: Map() }, 64),
+    before_tiles(Header { ..header, first: 0 }, 64),
+    before_tiles(Header { ..header, is_partly_forgotten: false }, 64),
     [],
   )
   expect finish(concat([start, tiles, [0, 0, 0, 0]]), header, start.size)
-    == with_checksum(bytes.encode(SavedIndex { ..header, tiles }))
+    == with_checksum(bytes.encode(header.with_tiles(tiles)))
 }
 
 test "stray bits after the last column reach no batch" {

@@ -18,14 +18,13 @@ fn encode(index: Index) -> List<u8> {
   formats.finish(out, header, start.size)
 }
 
-fn header_of(index: Index) -> SavedIndex {
-  SavedIndex {
+fn header_of(index: Index) -> Header {
+  Header {
     settings: index.settings,
     first: index.first_kept(),
     is_partly_forgotten: index.is_partly_forgotten,
     ends: index.batches.map(batch => batch.records.end),
-    marked: copy index.marking.histories,
-    tiles: [],
+    marked: index.marking.histories,
   }
 }
 
@@ -43,7 +42,7 @@ fn decode(saved: [u8]) -> Index fails Damaged {
   load(formats.unwrap(saved) else fail Damaged {})
 }
 
-fn load(saved: SavedIndex) -> Index fails Damaged {
+fn load(take saved: SavedIndex) -> Index fails Damaged {
   claim if saved.is_sound() { succeeds }
   claim if succeeds { stands_for(saved, result) }
 
