@@ -92,7 +92,7 @@ fn load(take saved: SavedIndex) -> Index fails Damaged {
     start = end
   }
 
-  // No saved is saved in such a state, and later records would inherit it.
+  // No index is saved in such a state, and later records would inherit it.
   limit = saved.settings.bit_limit(saved.settings.max_fill_percent)
   if not batches[last].keeps_to(limit) { fail Damaged {} }
   if not marking.end_by(saved.marked, saved.ends[last]) { fail Damaged {} }
