@@ -285,6 +285,9 @@ pub fn Index.forget(edit self, before: Int) -> ignorable Size {
     every since: Size {
       if (old self).follows(stream, since) { @follows(stream, @since_after(old self, since)) }
     }
+  } by {
+    // The prover can do without this, but only by its longer search.
+    rest_follows(old self, self, stream, since)
   }
 
   (old_first, first) = (@first_kept(), min(before, @record_count()))

@@ -38,12 +38,7 @@ pub fn false_leads(
   tallies = bands.tally(open, found)
   expected = match clauses {
     [only] => chance_passes(tallies, only.members.size)  // Every batch that failed is a near miss.
-    else => {
-      sizes = failures_by_size(clauses, searched.size)
-      from_near_misses(bands, tallies, clauses, searched, sizes, by_size: (terms, failed) => {
-        [Failures { term_count: terms.size, failed }]
-      })
-    }
+    else => from_near_misses(bands, tallies, clauses, searched)
   }
 
   at_most(expected, lead_count)
@@ -56,7 +51,28 @@ pub fn at_most(expected: F64, lead_count: Size) -> F64 {
   if expected < F64(lead_count) { expected } else { F64(lead_count) }
 }
 
-// Does for one route what `false_leads` does for a query, though here the size of a clause may
+fn from_near_misses(
+  bands: Bands,
+  tallies: [Tally],
+  clauses: [Clause<u64>],
+  searched: [u64],
+) -> F64 {
+  proved require searched.size == bands.size() / 64 + 1
+  proved require every clause in clauses { clause.passed.size == searched.size }
+  claim not result < 0.0
+
+  sizes = failures_by_size(clauses, searched.size)
+  var sums = Sums.of(bands, tallies, sizes, near_misses(clauses, searched))
+  shared = overlaps.of(clauses, searched.size)
+  for numbers, terms in shared.sets {
+    failed = shared.misses(numbers, clauses, searched)
+    if not mask.is_empty(failed) { sums.add_shared(Failures { term_count: terms.size, failed }) }
+  }
+
+  sums.false_leads()
+}
+
+// Does for one route what `from_near_misses` does for a query, though here the size of a clause may
 // differ from batch to batch. `found` has all of the search's leads.
 pub fn along(route: Route, bands: Bands, open: Batch, found: [u64]) -> F64 {
   require route.searched.size == bands.size() / 64 + 1, found.size == route.searched.size
@@ -67,60 +83,77 @@ pub fn along(route: Route, bands: Bands, open: Batch, found: [u64]) -> F64 {
   mask.subtract(edit missed, found)
   for clause in route.clauses { mask.intersect(edit leads, clause.passed) }
 
-  sizes = route.by_size().map((term_count, trials) => {
+  var sizes = List<Failures>()
+  for term_count, trials in route.by_size() {
     own_tallies = bands.tally(open, mask.in_both(leads, trials.tried))
-    Failures { term_count, failed: trials.failed, own_tallies }
-  })
+    sizes.push(Failures { term_count, failed: trials.failed, own_tallies })
+  }
 
   tallies = bands.tally(open, leads)
-  from_near_misses(bands, tallies, route.clauses, missed, sizes, by_size: (offers, failed) => {
-    parts = route.by_term_count(offers)
-    parts.map(((term_count, tried)) => {
+  var sums = Sums.of(bands, tallies, sizes, near_misses(route.clauses, missed))
+  shared = overlaps.of(route.clauses, missed.size)
+  for numbers, offers in shared.sets {
+    failed = shared.misses(numbers, route.clauses, missed)
+    if mask.is_empty(failed) { continue }
+    for (term_count, tried) in route.by_term_count(offers) {
       own_tallies = bands.tally(open, mask.in_both(leads, tried))
-      Failures { term_count, failed: mask.in_both(failed, tried), own_tallies }
-    })
-  })
+      sums.add_shared(Failures { term_count, failed: mask.in_both(failed, tried), own_tallies })
+    }
+  }
+
+  sums.false_leads()
 }
 
-// Estimates the false leads of a query or a route. `sizes` has the batches that failed its clauses.
-// `by_size` takes some members that the clauses share, and a mask of batches that lacked them. It
-// sorts those batches by how many terms the members count as there.
-inline fn from_near_misses<Member: Key + Plain>(
+// What the near misses of a query or a route add up to so far. Each has its own loop over what its
+// clauses share, since one loop that took a closure made the package take minutes longer to prove.
+type Sums {
+  bands: read Bands,
+  tallies: [Tally],
+  sizes: [Failures],  // The batches that failed the clauses.
+  twice: List<u64>,   // Those that failed just two, and aren't in `doubles` yet.
+  passes: F64,        // How many times a lead passed a condition by chance.
+  doubles: F64,       // How many times one passed two clauses.
+}
+  claim @twice.size == @bands.size() / 64 + 1
+  claim every size in @sizes { size.failed.size == @twice.size }
+  claim not @doubles < 0.0
+
+// Starts with the batches that failed just one clause. `near` is from `near_misses`.
+fn Sums.of(
   bands: Bands,
   tallies: [Tally],
-  clauses: [Clause<Member>],
-  searched: [u64],
   sizes: [Failures],
-  by_size: fn([Member], [u64]) -> List<Failures>,
-) -> F64 {
-  proved require searched.size == bands.size() / 64 + 1
-  proved require every clause in clauses { clause.passed.size == searched.size }
-  proved require every size in sizes { size.failed.size == searched.size }
+  take near: (List<u64>, List<u64>),
+) -> Sums {
+  proved require near.0.size == bands.size() / 64 + 1, near.1.size == near.0.size
+  proved require every size in sizes { size.failed.size == near.0.size }
+  claim result.twice.size == near.0.size
 
-  var (once, twice) = near_misses(clauses, searched)
-
-  // How many times a lead passed a condition by chance, and how many times one passed two clauses.
-  var passes = 0.0, doubles = 0.0
+  (once, twice) = take near
+  var passes = 0.0
   for size in sizes {
     misses = mask.in_both(once, size.failed)
     passes += chance_passes(bands.recount(size.tallies_or(tallies), misses), size.term_count)
   }
 
-  shared = overlaps.of(clauses, searched.size)
-  for numbers, members in shared.sets {
-    invariant not doubles < 0.0
+  Sums { bands, tallies, sizes, twice, passes, doubles: 0.0 }
+}
 
-    misses = shared.misses(numbers, clauses, searched)
-    if mask.is_empty(misses) { continue }
-    for size in by_size(members, misses) {
-      passes += chance_passes(bands.recount(size.tallies_or(tallies), size.failed), size.term_count)
-      own = mask.in_both(twice, size.failed)
-      mask.subtract(edit twice, own)
-      doubles += double_passes(bands, tallies, sizes, own, size.term_count)
-    }
-  }
+// Adds the batches that only lacked some terms which several clauses share.
+fn Sums.add_shared(edit self, size: Failures) {
+  proved require size.failed.size == @twice.size
+  claim @twice.size == old @twice.size
 
-  distinct_leads(passes, doubles + double_passes(bands, tallies, sizes, twice, shared: 0))
+  @passes += chance_passes(@bands.recount(size.tallies_or(@tallies), size.failed), size.term_count)
+  own = mask.in_both(@twice, size.failed)
+  mask.subtract(edit @twice, own)
+  @doubles += double_passes(@bands, @tallies, @sizes, own, size.term_count)
+}
+
+fn Sums.false_leads(take self) -> F64 {
+  claim not result < 0.0
+
+  distinct_leads(@passes, @doubles + double_passes(@bands, @tallies, @sizes, @twice, shared: 0))
 }
 
 // Estimates the false leads of two alternatives, from those that passed by each alone. Some more

@@ -86,14 +86,19 @@ fn Index.offers_to(self, asked: Asked, partners: [List<Asked>], ledger: Ledger) 
   claim result.size == partners.size
   claim every offer in result { offer.passed.size == @grid.mask_size() }
 
-  List.filled_by(partners.size, number => {
+  // A loop is much quicker to prove here than `List.filled_by`.
+  var offers = List<Offer>()
+  offers.reserve(partners.size)
+  for number, others in partners {
     var offer = ledger.supplies[number].offers.get(asked.term) else Offer.new(@grid.mask_size())
-    for other in partners[number] {
+    for other in others {
       @add_pair(edit offer, asked, other, ledger.done.has(other.term))
     }
 
-    offer
-  })
+    offers.push(offer)
+  }
+
+  offers
 }
 
 // If the other term is done, and a batch is paired for it, then their pair was counted with that.

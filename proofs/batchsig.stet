@@ -76,6 +76,21 @@ proof fn combined_follows(before: Index, after: Index, stream: [Entry], since: S
   }
 }
 
+// The batches that forgetting leaves have the signatures that they had, from the same records.
+proof fn rest_follows(before: Index, after: Index, stream: [Entry], since: Size) {
+  require before.follows(stream, since), after.is_rest_of(before)
+  require before.first_kept() <= after.first_kept(), after.record_count() == before.record_count()
+  claim after.follows(stream, after.since_after(before, since))
+
+  spec gone = before.batches.size - after.batches.size
+  prove every column, batch in after.batches {
+    if batch.records.size() > 0 {
+      after.sources(batch.records, after.since_after(before, since))
+        == before.sources(before.batches[gone + column].records, since)
+    }
+  }
+}
+
 internal proof fn count_follows(index: Index, stream: [Entry], since: Size, column: Int) {
   require index.follows(stream, since), 0 <= column < index.batches.size
 
