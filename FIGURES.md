@@ -70,4 +70,6 @@ Marks cost more in a long query or record:
 
 A large index takes little more memory than its signatures, even during `combine`. The extra is room for about 80 signatures, and for 2,048 more while a block of them is packed or unpacked. That's 8 MiB with the defaults, but 1 GiB with signatures of 4 million bits. Its saved bytes are as large again, in steps of 64 signatures, and so is an index that's loaded from them. The peak above is all three at once, so drop the old index before you load if memory is short. The index also keeps when each term was marked: an entry for the term, and up to about one span for each batch that it was marked in, however often you mark and unmark it. **Combining doesn't shrink that,** so it goes by the batches as they were before. Only forgetting does.
 
+Saving reads its own bytes back, so it briefly takes room for another copy of the marks, and for their bytes twice (test/saving_memory.stet). That copy can have as much spare room again. With 1,000 terms that were each marked 5,000 times, the index saves as 30 MB and the run peaks at about 260 MiB. Saving a million marked terms and loading a copy peaks at about 254 MiB (test/many_marks.stet).
+
 Signatures are kept in blocks of 2,048 batches, and `combine` repacks every block from the one that has `from`. With the defaults, that takes a few milliseconds for each, so combine many batches at a time. bench/unusual.stet times that, along with tiny indexes and odd settings.

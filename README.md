@@ -2,7 +2,9 @@
 Searching old logs or shipments is slow when every batch of them has to be opened. This Stet package tells you which batches might have what you're looking for, so that you can leave the rest unread. You keep the records, and it keeps one small signature (a Bloom filter) for each batch. A search never misses a match, but it may return a few *false leads*, and it estimates how many.
 
 ## Searching a log
-Add the package to your program with `stet add PATH/TO/batchsig local/batchsig`. Then save this as src/main.stet, and run it with `stet run src/main.stet`. It prints `error db timeout`.
+Add the package to your program with `stet add PATH/TO/batchsig local/batchsig`. **The first time takes two or three minutes** on four cores, and prints nothing for most of that, while Stet proves that the package is safe to call. After that it takes a second or two.
+
+Then save this as src/main.stet, and run it with `stet run src/main.stet`. It prints `error db timeout`.
 
 ```stet
 import fnv
@@ -52,7 +54,7 @@ A signature can't tell whether two terms were in the same record, so a search fo
 - **Seal a stream that only repeats itself,** since it never fills a batch.
 - **Seal where you'll later forget,** and don't combine across that point. A partly forgotten batch keeps its whole signature, so forgotten terms still lead to the rest of it, and `false_leads` doesn't count that. It's never combined.
 - **Forget and combine now and then,** and not for each record. Forgetting takes time for every kept batch, and combining for every batch from `from` on.
-- **The index is in memory,** and its saved bytes are as large again. Only forgetting shrinks its history of marks. With very large signatures, leave room for about 2,100 more of them.
+- **The index is in memory,** and its saved bytes are as large again. Saving also needs room for a copy of its marks. Only forgetting shrinks its history of marks. With very large signatures, leave room for about 2,100 more of them.
 - **Use only input that you trust.** Chosen terms can cause false leads. The checksum is only for accidents, and forged bytes can cause misses or stop the program.
 
 [FIGURES.md](FIGURES.md) has measurements of accuracy, speed and memory.
@@ -77,4 +79,4 @@ These hold for any settings and records, and any order of calls. The claims are 
 - The proofs would hold for any choice of bits. Tests show that false leads are rare, and that the bits of a term or a pair never change.
 - Tests show that damaged bytes are refused, and that every earlier format is still read and written.
 - Tests show that `combine` goes from the oldest batch.
-- Nothing is proved of time or memory. Tests limit both for long queries and records, and show that a saved index stops growing if it keeps a fixed number of records. That its memory does too was measured by hand.
+- Nothing is proved of time or memory. Tests limit both for long queries and records, and for saving many marks. They also show that a saved index stops growing if it keeps a fixed number of records. That its memory does too was measured by hand.
