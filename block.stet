@@ -119,6 +119,7 @@ pub simd fn Block.write(self, edit out: [u8]) {
 
   height = @height()
   for band in 0..height.ceil_div(saving_rows) {
+    // The earlier bands are written, in every tile.
     invariant every t in 0..block_tiles {
       every r in 0..min(band * saving_rows, height) {
         layout.word(out, height, r, t) == @word(r, t)

@@ -120,13 +120,13 @@ simd fn turn(edit words: [u64], span: Size) {
   proof turns_finer(old words, at_16, words, span, 8)
   spec at_8 = words
   swap_corners(edit words, span, 4)
-  proof turns_finer(old words, at_8, words, span, 4)
+  proof turns_finer(old words, at_8, words, span, 4)  // Squares of 4 have moved.
   spec at_4 = words
   swap_corners(edit words, span, 2)
   proof turns_finer(old words, at_4, words, span, 2)
   spec at_2 = words
   swap_corners(edit words, span, 1)
-  proof turns_finer(old words, at_2, words, span, 1)
+  proof turns_finer(old words, at_2, words, span, 1)  // So has each single bit.
 }
 
 // Whether each square of bits that's `side` wide has moved across the diagonal, in one piece.
